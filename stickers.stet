@@ -1,3 +1,12 @@
 // Cuts the patch of a triangle mesh that lies under a projected rectangle.
 
 pub module
+
+import ./src/geometry
+import ./src/problem
+import ./src/surface as surfaces
+
+pub type Vec3 = geometry.Vec3
+pub type Face = geometry.Face
+pub type Surface = surfaces.Surface
+pub type Problem = problem.Problem
