@@ -8,5 +8,7 @@ import ./src/surface as surfaces
 
 pub type Vec3 = geometry.Vec3
 pub type Face = geometry.Face
+pub type Weights = geometry.Weights
 pub type Surface = surfaces.Surface
+pub type Anchor = surfaces.Anchor
 pub type Problem = problem.Problem

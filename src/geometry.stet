@@ -13,3 +13,19 @@ internal const max_length = 1e50
 internal fn is_in_range(point: Vec3) -> Bool {
   point.x.abs() <= max_length and point.y.abs() <= max_length and point.z.abs() <= max_length
 }
+
+// How much each of a face's three vertices counts toward a point (its barycentric coordinates).
+pub type Weights = [F64; 3]
+
+internal fn corners_of(face: Face, positions: [Vec3]) -> [Vec3; 3] {
+  [positions[face[0]], positions[face[1]], positions[face[2]]]
+}
+
+internal fn blend(corners: [Vec3; 3], weights: Weights) -> Vec3 {
+  corners[0] * weights[0] + corners[1] * weights[1] + corners[2] * weights[2]
+}
+
+// Points out of the triangle's front, and is as long as twice its area.
+internal fn normal_of(corners: [Vec3; 3]) -> Vec3 {
+  (corners[1] - corners[0]).cross(corners[2] - corners[0])
+}

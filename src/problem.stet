@@ -3,12 +3,18 @@
 pub type Problem =
   | bad_position(Int)  // The vertex.
   | bad_face(Int)      // The face.
+  | bad_point
+  | no_faces
+  | bad_anchor
 
 pub Problem is Shown {
   fn text(self) -> Text {
     match self {
       :bad_position(vertex) => "vertex {vertex} has a coordinate that isn't from -1e50 to 1e50"
       :bad_face(face) => "face {face} names a vertex that the mesh doesn't have"
+      :bad_point => "the point has a coordinate that isn't from -1e50 to 1e50"
+      :no_faces => "the mesh has no faces"
+      :bad_anchor => "an anchor needs a face of the mesh, and weights from 0 to 1 that add up to 1"
     }
   }
 }

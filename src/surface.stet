@@ -1,8 +1,13 @@
 // A mesh that has been checked, and whose faces know their neighbors.
 
 import ./edges
-import ./geometry { Face, Vec3 }
+import ./geometry { Face, Vec3, Weights }
+import ./nearest
 import ./problem { Problem }
+
+// A point on a face, which follows the face when it moves. The weights go with the face's three
+// vertices, in order. They aren't negative, and they add up to 1, apart from rounding.
+pub data Anchor { face: Int, weights: Weights }
 
 // Make one for each mesh, and cut any number of patches from it.
 pub type Surface {
@@ -18,6 +23,45 @@ pub fn Surface.new(take positions: List<Vec3>, take faces: List<Face>) -> Surfac
   check_faces(faces, positions.size)
   next_sides = edges.link_sides(faces, positions.size)
   Surface { positions, faces, next_sides }
+}
+
+// The point of the surface that's nearest to `point`. It looks at every face, so if a ray cast has
+// already given you a face and weights, make an Anchor from those instead.
+pub fn Surface.nearest(self, point: Vec3) -> Anchor fails Problem {
+  if not geometry.is_in_range(point) { fail :bad_point }
+
+  var best: Anchor? = none, distance_squared = F64.infinity()
+  for face in 0..@faces.size {
+    corners = @corners(face)
+    if nearest.lower_bound(corners, point) >= distance_squared { continue }
+    found = nearest.on_triangle(corners, point)
+    if found.distance_squared < distance_squared {
+      best = Anchor { face, weights: found.weights }
+      distance_squared = found.distance_squared
+    }
+  }
+
+  best else fail :no_faces
+}
+
+// Where an anchor is in space.
+pub fn Surface.position(self, anchor: Anchor) -> Vec3 fails Problem {
+  if not @holds(anchor) { fail :bad_anchor }
+  geometry.blend(@corners(anchor.face), anchor.weights)
+}
+
+// How far a caller's weights may be off, which allows for a ray cast in F32.
+const weight_slack = 1e-5
+
+internal fn Surface.holds(self, anchor: Anchor) -> Bool {
+  [u, v, w] = anchor.weights
+  0 <= anchor.face < @faces.size
+    and min(u, min(v, w)) >= -weight_slack
+    and (u + v + w - 1.0).abs() <= weight_slack
+}
+
+internal fn Surface.corners(self, face: Int) -> [Vec3; 3] {
+  geometry.corners_of(@faces[face], @positions)
 }
 
 // The next side in the ring of those that lie along the same edge.
