@@ -8,6 +8,7 @@ pub type Vec3 = vectors.Vec3<F64>
 pub type Face = [Int; 3]
 
 // Finding an area takes a length to the fourth power, which has to fit in an F64.
+internal const min_length = 1e-50
 internal const max_length = 1e50
 
 internal fn is_in_range(point: Vec3) -> Bool {
@@ -28,4 +29,16 @@ internal fn blend(corners: [Vec3; 3], weights: Weights) -> Vec3 {
 // Points out of the triangle's front, and is as long as twice its area.
 internal fn normal_of(corners: [Vec3; 3]) -> Vec3 {
   (corners[1] - corners[0]).cross(corners[2] - corners[0])
+}
+
+// How much of a triangle's normal may be due to rounding, in its positions or in `normal_of`.
+internal fn normal_noise(corners: [Vec3; 3]) -> F64 {
+  [a, b, c] = corners
+  extent = max((b - a).max_abs_component(), (c - a).max_abs_component())
+  32.0 * F64.epsilon() * extent * largest_coordinate(corners)
+}
+
+internal fn largest_coordinate(corners: [Vec3; 3]) -> F64 {
+  [a, b, c] = corners
+  max(a.max_abs_component(), max(b.max_abs_component(), c.max_abs_component()))
 }

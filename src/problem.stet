@@ -6,15 +6,23 @@ pub type Problem =
   | bad_point
   | no_faces
   | bad_anchor
+  | bad_size
+  | bad_direction
+  | bad_up
+  | bad_fade
 
 pub Problem is Shown {
   fn text(self) -> Text {
     match self {
       :bad_position(vertex) => "vertex {vertex} has a coordinate that isn't from -1e50 to 1e50"
       :bad_face(face) => "face {face} names a vertex that the mesh doesn't have"
-      :bad_point => "the point has a coordinate that isn't from -1e50 to 1e50"
+      :bad_point => "the point or center has a coordinate that isn't from -1e50 to 1e50"
       :no_faces => "the mesh has no faces"
       :bad_anchor => "an anchor needs a face of the mesh, and weights from 0 to 1 that add up to 1"
+      :bad_size => "the box's width, height and depth have to be from 1e-50 to 1e50"
+      :bad_direction => "the direction has to be finite, and not zero"
+      :bad_up => "up has to be finite, not zero, and not parallel to the direction"
+      :bad_fade => "the fade needs 0 <= start_degrees <= end_degrees <= 90, and end_degrees above 0"
     }
   }
 }
