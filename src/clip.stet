@@ -16,19 +16,21 @@ data Wall { axis: Axis, at: F64 }
 // would shave off slivers that are made of nothing but rounding.
 const wall_thickness = 1e-9
 
-// Replaces `piece` with the part of a face that's in the box. That's a convex polygon which winds
+// Returns the part of a face that's in the box. That's a convex polygon which winds
 // as the face does, or nothing if the face misses the box or only touches it.
-internal fn to_box(places: [Vec3; 3], edit piece: List<Corner>) {
-  piece.clear()
-  piece.push(Corner { weights: [1.0, 0.0, 0.0], place: snap(places[0]) })
-  piece.push(Corner { weights: [0.0, 1.0, 0.0], place: snap(places[1]) })
-  piece.push(Corner { weights: [0.0, 0.0, 1.0], place: snap(places[2]) })
+internal fn to_box(places: [Vec3; 3]) -> List<Corner> {
+  var piece: List<Corner> = [
+    Corner { weights: [1.0, 0.0, 0.0], place: snap(places[0]) },
+    Corner { weights: [0.0, 1.0, 0.0], place: snap(places[1]) },
+    Corner { weights: [0.0, 0.0, 1.0], place: snap(places[2]) },
+  ]
+
   for axis in 0..3 {
     trim(edit piece, Wall { axis, at: -1.0 })
     trim(edit piece, Wall { axis, at: 1.0 })
   }
 
-  if piece.size < 3 { piece.clear() }
+  if piece.size < 3 { [] } else { piece }
 }
 
 // Whether a piece has more than a single point of the side that's opposite its face's corner `k`.
