@@ -2,7 +2,9 @@
 
 pub module
 
+import ./src/cut as cutting
 import ./src/geometry
+import ./src/patch
 import ./src/problem
 import ./src/projector as projectors
 import ./src/surface as surfaces
@@ -14,4 +16,13 @@ pub type Surface = surfaces.Surface
 pub type Anchor = surfaces.Anchor
 pub type Projector = projectors.Projector
 pub type Fade = projectors.Fade
+pub type Patch = patch.Patch
+pub type Vertex = patch.Vertex
+pub type Triangle = patch.Triangle
 pub type Problem = problem.Problem
+
+// Cuts the patch that's in the projector's box and connected to `start`. The work depends on the
+// size of the patch, and not on the size of the mesh.
+pub fn cut(surface: Surface, start: Anchor, projector: Projector) -> Patch fails Problem {
+  cutting.cut(surface, start, projector)
+}

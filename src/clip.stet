@@ -33,6 +33,8 @@ internal fn to_box(places: [Vec3; 3]) -> List<Corner> {
   if piece.size < 3 { [] } else { piece }
 }
 
+internal fn is_in_box(place: Vec3) -> Bool { snap(place).max_abs_component() <= 1.0 }
+
 // Whether a piece has more than a single point of the side that's opposite its face's corner `k`.
 internal fn runs_along(piece: [Corner], k: Int) -> Bool {
   for at, corner in piece {

@@ -1,0 +1,121 @@
+// Joins the pieces of faces into one small mesh.
+
+import vectors { Vec2, vec2 }
+import ./clip { Corner }
+import ./geometry { Face, Vec3, Weights }
+import ./problem { Problem }
+import ./spread { Piece }
+import ./surface { Anchor, Surface }
+
+pub data Vertex {
+  // A vertex on a source edge or vertex is shared, and is anchored to one of the faces around it.
+  // Its weights are exactly 0 for any source vertex that the others lack.
+  anchor: Anchor,
+
+  // The vertices of the anchor's face, which its weights apply to.
+  sources: Face,
+
+  // From (0, 0) at the picture's top left to (1, 1) at its bottom right.
+  uv: Vec2<F64>,
+}
+
+pub data Triangle {
+  // Indexes into the patch's vertices. They wind the same way as the face.
+  vertices: [Int; 3],
+
+  // The source face that it lies within.
+  face: Int,
+
+  // That face's fade, which is above 0 and at most 1.
+  opacity: F64,
+}
+
+pub type Patch {
+  pub readonly vertices: List<Vertex>,
+  pub readonly triangles: List<Triangle>,
+  source_count: Size,
+}
+
+pub Patch is Equal
+
+// The positions of the patch's vertices, given the source mesh's positions as they are now. It
+// blends any other vector that the mesh has for each vertex too, such as its normals.
+pub fn Patch.follow(self, positions: [Vec3]) -> List<Vec3> fails Problem {
+  if positions.size != @source_count { fail :wrong_vertex_count(@source_count) }
+
+  @vertices.map(vertex => {
+    geometry.blend(geometry.corners_of(vertex.sources, positions), vertex.anchor.weights)
+  })
+}
+
+internal fn join(surface: Surface, pieces: [Piece]) -> Patch {
+  var pool = Pool {}, triangles = List<Triangle>()
+  for piece in pieces {
+    :toward(opacity) = piece.facing else continue
+    add_fan(edit triangles, pool.add_all(piece, surface.faces[piece.face]), piece.face, opacity)
+  }
+
+  Patch { vertices: pool.vertices, triangles, source_count: surface.positions.size }
+}
+
+// A piece is convex, so a fan from any of its corners covers it.
+fn add_fan(edit triangles: List<Triangle>, outline: [Int], face: Int, opacity: F64) {
+  for at in 2..outline.size {
+    triangles.push(Triangle { vertices: [outline[0], outline[at - 1], outline[at]], face, opacity })
+  }
+}
+
+// Names a point on a face's outline in a way that's the same for each face that has the point.
+type Site = at_vertex(Int) | on_edge(EdgePoint)
+
+// The weights are kept as bits, since they have to match exactly.
+data EdgePoint { low: Int, high: Int, low_weight: u64, high_weight: u64 }
+
+// Returns none for a point inside the face, which no other face has.
+fn site_of(face: Face, weights: Weights) -> Site? {
+  [a, b, c] = face
+  [u, v, w] = weights
+  match (u == 0.0, v == 0.0, w == 0.0) {
+    (false, true, true) => :at_vertex(a)
+    (true, false, true) => :at_vertex(b)
+    (true, true, false) => :at_vertex(c)
+    (true, false, false) => :on_edge(edge_point(b, v, c, w))
+    (false, true, false) => :on_edge(edge_point(c, w, a, u))
+    (false, false, true) => :on_edge(edge_point(a, u, b, v))
+    else => none
+  }
+}
+
+fn edge_point(a: Int, a_weight: F64, b: Int, b_weight: F64) -> EdgePoint {
+  if a < b {
+    EdgePoint { low: a, high: b, low_weight: a_weight.bits(), high_weight: b_weight.bits() }
+  } else {
+    EdgePoint { low: b, high: a, low_weight: b_weight.bits(), high_weight: a_weight.bits() }
+  }
+}
+
+// The vertices so far, and the index of each one that another piece may share.
+type Pool { vertices: List<Vertex> = [], by_site: Map<Site, Int> = Map() }
+
+// Returns the index of each of a piece's corners.
+fn Pool.add_all(edit self, piece: Piece, sources: Face) -> List<Int> {
+  var outline = List<Int>()
+  for corner in piece.corners { outline.push(@add(vertex_at(corner, piece.face, sources))) }
+  outline
+}
+
+// Returns the index of the vertex that's already at that site, if there is one.
+fn Pool.add(edit self, vertex: Vertex) -> Int {
+  if site_of(vertex.sources, vertex.anchor.weights) is some(site) {
+    if @by_site.get(site) is some(index) { return index }
+    @by_site[site] = @vertices.size
+  }
+
+  @vertices.push(vertex)
+  @vertices.size - 1
+}
+
+fn vertex_at(corner: Corner, face: Int, sources: Face) -> Vertex {
+  uv = vec2(corner.place.x + 1.0, corner.place.y + 1.0) / 2
+  Vertex { anchor: Anchor { face, weights: corner.weights }, sources, uv }
+}

@@ -1,0 +1,69 @@
+import stickers { Anchor, Patch, Projector, Surface }
+import vectors { vec2, vec3 }
+import ./shapes { floor, from_above, sheet }
+
+fn cut_at_center(surface: Surface, projector: Projector) -> Patch {
+  stickers.cut(surface, surface.nearest(projector.center), projector)
+}
+
+test "a box whose corners are on a cell's diagonal gives two triangles on four vertices" {
+  patch = cut_at_center(floor(1), from_above(vec3(0.5, 0.5, 0.0), 0.3, 0.3))
+  expect patch.triangles.map(triangle => triangle.face) == [0, 1]
+  expect patch.vertices.size == 4
+}
+
+test "a box that lines up with the grid shaves off no slivers" {
+  surface = sheet(10, (x, y) => vec3(x, y, 0.0) * 0.1)
+  patch = cut_at_center(surface, from_above(vec3(0.45, 0.5, 0.0), 0.3, 0.4))
+  expect patch.triangles.size == 3 * 4 * 2 and patch.vertices.size == 4 * 5
+}
+
+test "the picture is upright and not mirrored" {
+  surface = floor(8)
+  patch = cut_at_center(surface, from_above(vec3(4.0, 4.0, 0.0), 3.0, 1.0))
+  positions = patch.follow(surface.positions)
+  (uv, expected) = each(
+    (vec2(0.0, 0.0), vec3(2.5, 4.5, 0.0)),
+    (vec2(1.0, 0.0), vec3(5.5, 4.5, 0.0)),
+    (vec2(0.0, 1.0), vec3(2.5, 3.5, 0.0)),
+  )
+
+  expect patch.vertices.find_where(vertex => vertex.uv == uv) is some(at)
+    and (positions[at] - expected).length() < 1e-12
+}
+
+test "a steep face's triangles are faded" {
+  slope = 72.5.to_radians().tan()
+  surface = sheet(2, (x, y) => vec3(x, y, max(x - 1.0, 0.0) * slope))
+  patch = cut_at_center(surface, from_above(vec3(0.9, 0.5, 0.0), 1.0, 0.8))
+  expect Set.of(patch.triangles.map(triangle => triangle.face)) == Set.of([0, 1, 2, 3])
+  for triangle in patch.triangles {
+    expect (triangle.opacity - if triangle.face < 2 { 1.0 } else { 0.5 }).abs() < 1e-12
+  }
+}
+
+test "a patch follows the mesh when it folds" {
+  surface = floor(4)
+  patch = cut_at_center(surface, from_above(vec3(2.1, 1.7, 0.0), 2.5, 1.5))
+  before = patch.follow(surface.positions)
+  after = patch.follow(surface.positions.map(p => vec3(min(p.x, 2.0), p.y, max(p.x - 2.0, 0.0))))
+  for at, p in before {
+    expect (after[at] - vec3(min(p.x, 2.0), p.y, max(p.x - 2.0, 0.0))).length() < 1e-12
+  }
+
+  expect patch.follow(floor(each(3, 5)).positions) fails :wrong_vertex_count(25)
+}
+
+test "a start that can't take the picture is refused" {
+  surface = floor(1)
+  start = surface.nearest(vec3(1.0, 0.5, 0.0))
+  projector = from_above(vec3(1.0, 0.5, 0.0), 1.0, 1.0)
+  from_below = Projector { ..projector, direction: vec3(0.0, 0.0, 1.0) }
+  touching = Projector { ..projector, center: vec3(1.5, 0.5, 0.0) }
+  elsewhere = Projector { ..projector, center: vec3(0.4, 0.5, 0.0) }
+
+  expect stickers.cut(surface, Anchor { ..start, face: 2 }, projector) fails :bad_anchor
+  expect stickers.cut(surface, start, from_below) fails :start_turned_away
+  expect stickers.cut(surface, start, touching) fails :nothing_covered
+  expect stickers.cut(surface, start, elsewhere) fails :start_outside_box
+}
