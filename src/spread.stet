@@ -1,4 +1,4 @@
-// Spreads from a starting face across the edges that are inside the box.
+// Spreads from the starting faces across the edges that are inside the box.
 
 import ./clip { Corner }
 import ./projector { Facing, Frame }
@@ -15,10 +15,10 @@ type Search {
   tried: Map<Int, Bool> = Map(),
 }
 
-// Returns the pieces breadth first, or nothing if the picture can't start on that face.
-internal fn from_face(surface: Surface, frame: Frame, start: Int) -> List<Piece> {
+// Returns the pieces breadth first, or nothing if the picture can't start on any of those faces.
+internal fn from_faces(surface: Surface, frame: Frame, starts: [Int]) -> List<Piece> {
   var search = Search {}, done = 0
-  _ = search.enter(surface, frame, start)
+  for start in starts { _ = search.enter(surface, frame, start) }
   while done < search.pieces.size {
     for k in 0..3 {
       if clip.runs_along(search.pieces[done].corners, k) {

@@ -14,7 +14,7 @@ fn reached(points: [[Int; 3]], faces: [Face]) -> List<Int> {
     depth: 20.0,
   })
 
-  from_face(Surface.new(positions, faces), frame, 0).map(piece => piece.face).sorted()
+  from_faces(Surface.new(positions, faces), frame, [0]).map(piece => piece.face).sorted()
 }
 
 // The same for a ribbon with two faces for each stretch of a path of (x, z) points.

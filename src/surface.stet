@@ -47,7 +47,11 @@ pub fn Surface.nearest(self, point: Vec3) -> Anchor fails Problem {
 // Where an anchor is in space.
 pub fn Surface.position(self, anchor: Anchor) -> Vec3 fails Problem {
   if not @holds(anchor) { fail :bad_anchor }
-  geometry.blend(@corners(anchor.face), anchor.weights)
+
+  // Measuring from a corner keeps an error in the weights from growing with the distance to the
+  // origin.
+  [a, b, c] = @corners(anchor.face)
+  a + (b - a) * anchor.weights[1] + (c - a) * anchor.weights[2]
 }
 
 // How far a caller's weights may be off, which allows for a ray cast in F32.
@@ -58,6 +62,31 @@ internal fn Surface.holds(self, anchor: Anchor) -> Bool {
   0 <= anchor.face < @faces.size
     and min(u, min(v, w)) >= -weight_slack
     and (u + v + w - 1.0).abs() <= weight_slack
+}
+
+// A point with a weight this small counts as being on the opposite side of its face.
+const negligible_weight = 1e-9
+
+// The anchor's face, and if it's on an edge or a vertex, the other faces that meet around it.
+internal fn Surface.faces_at(self, anchor: Anchor) -> List<Int> {
+  var needed = List<Int>()
+  for k, vertex in @faces[anchor.face] {
+    if anchor.weights[k] > negligible_weight { needed.push(vertex) }
+  }
+
+  var found: List<Int> = [anchor.face], seen = Set.of([anchor.face]), done = 0
+  while done < found.size {
+    for k in 0..3 {
+      other = @next_side(3 * found[done] + k)
+      (low, high) = edges.edge_of(@faces, other)
+      has_point = needed.all(vertex => vertex == low or vertex == high)
+      if has_point and seen.add(other / 3) { found.push(other / 3) }
+    }
+
+    done += 1
+  }
+
+  found
 }
 
 internal fn Surface.corners(self, face: Int) -> [Vec3; 3] {

@@ -67,3 +67,24 @@ test "a start that can't take the picture is refused" {
   expect stickers.cut(surface, start, touching) fails :nothing_covered
   expect stickers.cut(surface, start, elsewhere) fails :start_outside_box
 }
+
+test "a start on the brink of a cliff works, even if it names the cliff's face" {
+  surface = sheet(2, (x, y) => vec3(max(x, 1.0), y, min(x - 1.0, 0.0)))
+  projector = from_above(vec3(1.0, each(0.5, 1.0), 0.0), 4.0, 4.0)
+  expect surface.nearest(projector.center).face == 0
+  patch = cut_at_center(surface, projector)
+  expect patch.triangles.map(triangle => triangle.face).sorted() == [2, 3, 6, 7]
+}
+
+test "a start on a vertex doesn't spread to a surface that only touches there" {
+  surface = Surface.new(floor(2).positions, [[0, 1, 4], [4, 5, 8]])
+  patch = cut_at_center(surface, from_above(vec3(1.0, 1.0, 0.0), 4.0, 4.0))
+  expect patch.triangles.map(triangle => triangle.face) == [0]
+}
+
+test "a start with rounded weights is in a small box that's far from the origin" {
+  surface = sheet(1, (x, y) => vec3(x + 6e6, y, 0.0))
+  start = Anchor { face: 0, weights: [0.25, 0.5000001, 0.25] }
+  patch = stickers.cut(surface, start, from_above(vec3(6e6 + 0.75, 0.25, 0.0), 0.1, 0.1))
+  expect patch.triangles.size == 2
+}
