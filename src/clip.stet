@@ -30,7 +30,7 @@ internal fn to_box(places: [Vec3; 3]) -> List<Corner> {
     trim(edit piece, Wall { axis, at: 1.0 })
   }
 
-  if piece.size < 3 { [] } else { piece }
+  piece
 }
 
 internal fn is_in_box(place: Vec3) -> Bool { snap(place).max_abs_component() <= 1.0 }
@@ -59,7 +59,9 @@ fn trim(edit piece: List<Corner>, wall: Wall) {
     if here < 0.0 and there > 0.0 { kept.push(wall.crossing(next, corner)) }
   }
 
-  piece = kept
+  // What only touches the wall has to go now, or the next wall could cut its two corners into
+  // three.
+  piece = if kept.size < 3 { [] } else { kept }
 }
 
 fn after(piece: [Corner], at: Int) -> Corner {

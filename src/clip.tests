@@ -19,6 +19,10 @@ test "a face that misses the box or only touches it leaves nothing" {
   expect to_box([flat(x, 0.0), flat(3.0, 0.0), flat(each(x, 3.0), 0.5)]).is_empty()
 }
 
+test "a face that touches one wall and crosses another leaves nothing" {
+  expect to_box([flat(1.0, 0.0), flat(3.0, 0.0), flat(1.0, 2.0)]).is_empty()
+}
+
 test "a side that only grazes the box's corner isn't a side of the piece" {
   piece = to_box([flat(0.0, 0.0), flat(2.0, 0.0), flat(0.0, 2.0)])
   expect piece.size == 4 and not runs_along(piece, 0) and runs_along(piece, 1)
