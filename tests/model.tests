@@ -1,0 +1,126 @@
+// A slow model of how much of each face a patch should cover. It's written from the spec, and calls
+// none of the package's code. It doesn't clip, but tries each point where two limits meet.
+
+import stickers { Anchor, Face, Projector, Surface, Vec3 }
+import vectors { Vec2, vec2, vec3 }
+
+// Where a point is in the box, from 0 to 1 rightward, downward and inward.
+pub fn in_box(projector: Projector, point: Vec3) -> Vec3 {
+  back = -projector.direction.normalize_or_zero()
+  up = (projector.up - back * projector.up.dot(back)).normalize_or_zero()
+  offset = point - projector.center
+  along = vec3(offset.dot(up.cross(back)), -offset.dot(up), -offset.dot(back))
+  along / vec3(projector.width, projector.height, projector.depth) + 0.5
+}
+
+// Six numbers, none of which is negative for a point in the box.
+fn margins(projector: Projector, point: Vec3) -> [F64; 6] {
+  p = in_box(projector, point)
+  [p.x, p.y, p.z, 1.0 - p.x, 1.0 - p.y, 1.0 - p.z]
+}
+
+pub fn corners(face: Face, positions: [Vec3]) -> [Vec3; 3] {
+  [positions[face[0]], positions[face[1]], positions[face[2]]]
+}
+
+// Returns none for a face with no area.
+pub fn opacity(projector: Projector, triangle: [Vec3; 3]) -> F64? {
+  [a, b, c] = triangle
+  normal = (b - a).cross(c - a)
+  if normal.length() <= 1e-9 * (b - a).length() * (c - a).length() { return none }
+  back = -projector.direction
+  degrees = normal.cross(back).length().atan2(normal.dot(back)).to_degrees()
+  fade = projector.fade
+  ((fade.end_degrees - degrees) / (fade.end_degrees - fade.start_degrees)).clamp(0.0, 1.0)
+}
+
+// The fraction of a triangle that's in the box.
+fn fraction_in_box(projector: Projector, triangle: [Vec3; 3]) -> F64 {
+  // The point a + s (b - a) + t (c - a) is within a limit if limit . (s, t, 1) isn't negative.
+  var limits: List<Vec3> = [vec3(1.0, 0.0, 0.0), vec3(0.0, 1.0, 0.0), vec3(-1.0, -1.0, 1.0)]
+  at = triangle.map(corner => margins(projector, corner))
+  for i in 0..6 {
+    limits.push(vec3(at[1][i] - at[0][i], at[2][i] - at[0][i], at[0][i]))
+  }
+
+  var points = List<Vec2<F64>>()
+  for i, first in limits {
+    for second in limits[..i] {
+      meeting = first.cross(second)
+      if meeting.z.abs() < 1e-12 { continue }
+      point = meeting / meeting.z
+      if limits.all(limit => limit.dot(point) >= -1e-11) { points.push(point.xy()) }
+    }
+  }
+
+  2.0 * convex_area(points)
+}
+
+fn convex_area(points: [Vec2<F64>]) -> F64 {
+  var middle = vec2(0.0, 0.0), area = 0.0
+  for point in points { middle += point / F64(points.size) }
+  around = points.map(point => point - middle).sorted_by(point => point.y.atan2(point.x))
+  for i, point in around { area += point.cross(around[(i + 1) % around.size]) / 2.0 }
+
+  // A polygon may be tiny, but one that's only as thick as rounding is a line or a point.
+  if around.any(point => area < 1e-11 * point.length()) { 0.0 } else { area }
+}
+
+fn has_length_in_box(projector: Projector, from: Vec3, to: Vec3) -> Bool {
+  var first = 0.0, last = 1.0
+  for i in 0..6 {
+    (here, there) = (margins(projector, from)[i], margins(projector, to)[i])
+    if here < -1e-11 and there < -1e-11 { return false }
+    if here < -1e-11 { first = max(first, here / (here - there)) }
+    if there < -1e-11 { last = min(last, here / (here - there)) }
+  }
+
+  from != to and last - first > 1e-10
+}
+
+fn are_joined(surface: Surface, projector: Projector, one: Face, other: Face) -> Bool {
+  [(one[0], one[1]), (one[1], one[2]), (one[2], one[0])].any(((a, b)) => {
+    other.has(a)
+      and other.has(b)
+      and has_length_in_box(projector, surface.positions[a], surface.positions[b])
+  })
+}
+
+// The faces that can be reached from an anchor's own, across edges that the anchor is on.
+fn starting_faces(faces: [Face], start: Anchor) -> List<Int> {
+  under = [0, 1, 2].filter(k => start.weights[k] > 0.0).map(k => faces[start.face][k])
+  var found = List<Int>(), waiting: List<Int> = [start.face]
+  while waiting.pop() is some(face) {
+    if found.has(face) { continue }
+    found.push(face)
+    for edge in edges(faces[face]).filter(edge => edge.has_all(Set.of(under))) {
+      for other, vertices in faces {
+        if edges(vertices).has(edge) { waiting.push(other) }
+      }
+    }
+  }
+
+  found
+}
+
+fn edges(face: Face) -> List<Set<Int>> { [0, 1, 2].map(k => Set.of([face[k], face[(k + 1) % 3]])) }
+
+// The fraction of each face that a patch covers.
+pub fn coverage(surface: Surface, start: Anchor, projector: Projector) -> List<F64> {
+  triangles = surface.faces.map(face => corners(face, surface.positions))
+  fractions = triangles.map(triangle => fraction_in_box(projector, triangle))
+  opacities = triangles.map(triangle => opacity(projector, triangle))
+
+  var covered = List.filled(triangles.size, 0.0), seen = Set<Int>()
+  var waiting = starting_faces(surface.faces, start)
+  while waiting.pop() is some(face) {
+    is_turned_away = opacities[face] is some(value) and value < 1e-9
+    if not seen.add(face) or is_turned_away or fractions[face] == 0.0 { continue }
+    if opacities[face] is not none { covered[face] = fractions[face] }
+    for other, vertices in surface.faces {
+      if are_joined(surface, projector, surface.faces[face], vertices) { waiting.push(other) }
+    }
+  }
+
+  covered
+}

@@ -1,0 +1,192 @@
+// Tries the rules in NOTES.md on generated scenes. Each is measured from where the patch's vertices
+// end up, and not from what they say about themselves.
+
+import random { Rng }
+import stickers { Anchor, Fade, Patch, Projector, Surface, Vec3 }
+import vectors { vec3 }
+import ./model
+import ./shapes { from_above, sheet }
+
+data Scene { surface: Surface, start: Anchor, projector: Projector }
+
+fn Scene.cut(self) -> Patch { stickers.cut(@surface, @start, @projector) }
+
+// The weights that come nearest to `point` on a face.
+fn Scene.weights_on(self, face: Int, point: Vec3) -> Vec3 {
+  [a, b, c] = model.corners(@surface.faces[face], @surface.positions)
+  normal = (b - a).cross(c - a)
+  v = (point - a).cross(c - a).dot(normal) / normal.length_squared()
+  w = (b - a).cross(point - a).dot(normal) / normal.length_squared()
+  vec3(1.0 - v - w, v, w)
+}
+
+fn random_point(edit rng: Rng) -> Vec3 { vec3(rng.float(), rng.float(), rng.float()) * 2 - 1 }
+
+fn expect_within_faces(scene: Scene, patch: Patch) {
+  var rng = random.new(1)
+  scrambled = scene.surface.positions.map(_ => random_point(edit rng))
+  (before, after) = (patch.follow(scene.surface.positions), patch.follow(scrambled))
+  for triangle in patch.triangles {
+    [a, b, c] = model.corners(scene.surface.faces[triangle.face], scrambled)
+    for vertex in triangle.vertices {
+      weights = scene.weights_on(triangle.face, before[vertex])
+      expect min(weights.x, min(weights.y, weights.z)) > -1e-9
+      expect (a * weights.x + b * weights.y + c * weights.z - after[vertex]).length() < 1e-9
+    }
+  }
+}
+
+fn expect_faded(scene: Scene, patch: Patch) {
+  for triangle in patch.triangles {
+    corners = model.corners(scene.surface.faces[triangle.face], scene.surface.positions)
+    expect model.opacity(scene.projector, corners) is some(opacity)
+      and opacity > 0.0
+      and (triangle.opacity - opacity).abs() < 1e-9
+  }
+}
+
+fn expect_no_cracks(scene: Scene, patch: Patch) {
+  points = patch.follow(scene.surface.positions)
+  var used = Map<Int, Set<Int>>(), along_edges = Map<(Int, Int), Set<Int>>()
+  for triangle in patch.triangles {
+    used.get_or_insert(triangle.face, Set()).extend(triangle.vertices)
+  }
+
+  for face, vertices in used {
+    for k in 0..3 {
+      (a, b) = (scene.surface.faces[face][(k + 1) % 3], scene.surface.faces[face][(k + 2) % 3])
+      along = vertices.filter(at => scene.weights_on(face, points[at]).component(k) < 1e-11)
+      expect along_edges.get_or_insert((min(a, b), max(a, b)), along) == along
+    }
+  }
+}
+
+// Triangles that wind as their face does, never use a side twice in one direction, and have the
+// right area between them, leave no hole or overlap.
+fn expect_coverage(scene: Scene, patch: Patch, expected: [F64]) {
+  points = patch.follow(scene.surface.positions)
+  var covered = List.filled(expected.size, 0.0), sides = Set<(Int, Int, Int)>()
+  for triangle in patch.triangles {
+    [a, b, c] = triangle.vertices
+    weights = triangle.vertices.map(vertex => scene.weights_on(triangle.face, points[vertex]))
+    fraction = (weights[1] - weights[0]).xy().cross((weights[2] - weights[0]).xy())
+    expect fraction > 0.0 and expected[triangle.face] > 0.0
+    covered[triangle.face] += fraction
+    for (from, to) in [(a, b), (b, c), (c, a)] { expect sides.add((triangle.face, from, to)) }
+  }
+
+  for face, fraction in covered { expect (fraction - expected[face]).abs() < 1e-7 }
+  expect Set.of(sides.map(side => side.1)).size == patch.vertices.size
+}
+
+fn expect_aimed(scene: Scene, patch: Patch) {
+  points = patch.follow(scene.surface.positions)
+  for at, vertex in patch.vertices {
+    place = model.in_box(scene.projector, points[at])
+    expect (place.xy() - vertex.uv).length() < 1e-8 and (place.z - 0.5).abs() < 0.5 + 1e-8
+    expect 0.0 <= vertex.uv.x <= 1.0 and 0.0 <= vertex.uv.y <= 1.0
+
+    anchored = model.in_box(scene.projector, scene.surface.position(vertex.anchor))
+    expect (anchored - place).length() < 1e-9
+  }
+}
+
+fn expect_rules(scene: Scene) {
+  expected = model.coverage(scene.surface, scene.start, scene.projector)
+  if expected.all(fraction => fraction == 0.0) {
+    expect scene.cut() fails :start_turned_away | :nothing_covered
+    return
+  }
+
+  patch = scene.cut()
+  expect_within_faces(scene, patch)
+  expect_faded(scene, patch)
+  expect_no_cracks(scene, patch)
+  expect_coverage(scene, patch, expected)
+  expect_aimed(scene, patch)
+}
+
+fn random_start(surface: Surface, edit rng: Rng) -> Anchor {
+  weights = [[0.25, 0.25, 0.5], [0.5, 0.0, 0.5], [0.0, 1.0, 0.0]][rng.below(3)]
+  Anchor { face: rng.below(surface.faces.size), weights }
+}
+
+// The same scene, turned, moved and scaled, so that what lined up exactly is off by rounding.
+fn Scene.tumbled(self, edit rng: Rng) -> Scene {
+  x = random_point(edit rng).normalize_or_zero()
+  y = x.cross(random_point(edit rng)).normalize_or_zero()
+  (shift, scale) = (random_point(edit rng), 10.0.powi(rng.between(-40, 40)))
+  positions = @surface.positions.map(position => (turn(position, x, y) + shift) * scale)
+  projector = Projector {
+    center: (turn(@projector.center, x, y) + shift) * scale,
+    direction: turn(@projector.direction, x, y),
+    up: turn(@projector.up, x, y),
+    width: @projector.width * scale,
+    height: @projector.height * scale,
+    depth: @projector.depth * scale,
+    fade: @projector.fade,
+  }
+
+  Scene { surface: Surface.new(positions, @surface.faces), start: @start, projector }
+}
+
+fn turn(point: Vec3, x: Vec3, y: Vec3) -> Vec3 { x * point.x + y * point.y + x.cross(y) * point.z }
+
+// With its walls on whole numbers, the box runs through vertices, along edges and flat on faces.
+fn expect_rules_on_lattice(surface: Surface, edit rng: Rng) {
+  start = random_start(surface, edit rng)
+  sizes = List.filled_by(3, _ => F64(2 * rng.between(1, 3)))
+  projector = Projector {
+    ..from_above(surface.position(start).map(F64.round), sizes[0], sizes[1]),
+    depth: sizes[2],
+    fade: Fade { start_degrees: 30.0, end_degrees: if rng.chance(0.5) { 90.0 } else { 70.0 } },
+  }
+
+  scene = Scene { surface, start, projector }
+  expect_rules(scene)
+  expect_rules(scene.tumbled(edit rng))
+}
+
+fn expect_rules_on_crumpled_sheet(seed: u64) {
+  var rng = random.new(seed)
+  roughness = rng.float()
+  surface = sheet(6, (x, y) => vec3(x, y, 0.0) + random_point(edit rng) * roughness)
+  start = random_start(surface, edit rng)
+  projector = Projector {
+    center: surface.position(start) + random_point(edit rng) * 0.05,
+    direction: vec3(0.0, 0.0, -1.1) + random_point(edit rng),
+    up: random_point(edit rng),
+    width: 0.2 + 6.0 * rng.float(),
+    height: 0.2 + 6.0 * rng.float(),
+    depth: 0.2 + 3.0 * rng.float(),
+  }
+
+  expect_rules(Scene { surface, start, projector })
+}
+
+test "the rules hold on a crumpled sheet" (seed: u64) { expect_rules_on_crumpled_sheet(seed) }
+
+test "the rules hold where the box barely nicks a face" {
+  expect_rules_on_crumpled_sheet(3926178071825324032)
+}
+
+test "the rules hold on terraces that line up with the box" (seed: u64) {
+  var rng = random.new(seed)
+  surface = sheet(5, (x, y) => vec3(x, y + x, F64(rng.below(3))))
+  expect_rules_on_lattice(surface, edit rng)
+}
+
+fn expect_rules_on_tangle(seed: u64) {
+  var rng = random.new(seed)
+  positions = List.filled_by(7, _ => (random_point(edit rng) * vec3(3.0, 3.0, 1.0)).map(F64.round))
+  faces = List.filled_by(24, _ => [rng.below(7), rng.below(7), rng.below(7)])
+  expect_rules_on_lattice(Surface.new(positions, faces), edit rng)
+}
+
+test "the rules hold on a tangle of repeated, flipped and collapsed faces" (seed: u64) {
+  expect_rules_on_tangle(seed)
+}
+
+test "the rules hold in a tangle whose starting face has collapsed to a vertex" {
+  expect_rules_on_tangle(1099511627779)
+}
