@@ -31,11 +31,16 @@ internal fn normal_of(corners: [Vec3; 3]) -> Vec3 {
   (corners[1] - corners[0]).cross(corners[2] - corners[0])
 }
 
+internal fn area_of(corners: [Vec3; 3]) -> F64 { normal_of(corners).length() / 2.0 }
+
+// A normal much shorter than this has a square that rounds to 0.
+const min_normal = 1e-150
+
 // How much of a triangle's normal may be due to rounding, in its positions or in `normal_of`.
 internal fn normal_noise(corners: [Vec3; 3]) -> F64 {
   [a, b, c] = corners
   extent = max((b - a).max_abs_component(), (c - a).max_abs_component())
-  32.0 * F64.epsilon() * extent * largest_coordinate(corners)
+  max(32.0 * F64.epsilon() * extent * largest_coordinate(corners), min_normal)
 }
 
 internal fn largest_coordinate(corners: [Vec3; 3]) -> F64 {

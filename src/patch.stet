@@ -33,6 +33,10 @@ pub data Triangle {
 pub type Patch {
   pub readonly vertices: List<Vertex>,
   pub readonly triangles: List<Triangle>,
+
+  // A fade for each vertex, which looks smoother on a curved mesh than the triangles' own.
+  pub readonly vertex_opacities: List<F64>,
+
   source_count: Size,
 }
 
@@ -55,7 +59,13 @@ internal fn join(surface: Surface, pieces: [Piece]) -> Patch {
     add_fan(edit triangles, pool.add_all(piece, surface.faces[piece.face]), piece.face, opacity)
   }
 
-  Patch { vertices: pool.vertices, triangles, source_count: surface.positions.size }
+  vertex_opacities = smooth_opacities(surface, triangles, pool.vertices.size)
+  Patch {
+    vertices: pool.vertices,
+    triangles,
+    vertex_opacities,
+    source_count: surface.positions.size,
+  }
 }
 
 // A piece is convex, so a fan from any of its corners covers it.
@@ -63,6 +73,21 @@ fn add_fan(edit triangles: List<Triangle>, outline: [Int], face: Int, opacity: F
   for at in 2..outline.size {
     triangles.push(Triangle { vertices: [outline[0], outline[at - 1], outline[at]], face, opacity })
   }
+}
+
+// Averages the triangles around each vertex. Each counts by the size of its source face, so that a
+// thin bevel doesn't fade the broad face beside it.
+fn smooth_opacities(surface: Surface, triangles: [Triangle], vertex_count: Size) -> List<F64> {
+  var sums = List.filled(vertex_count, 0.0), weights = List.filled(vertex_count, 0.0)
+  for triangle in triangles {
+    weight = geometry.area_of(surface.corners(triangle.face))
+    for vertex in triangle.vertices {
+      sums[vertex] += weight * triangle.opacity
+      weights[vertex] += weight
+    }
+  }
+
+  List.filled_by(vertex_count, vertex => sums[vertex] / weights[vertex])
 }
 
 // Names a point on a face's outline in a way that's the same for each face that has the point.

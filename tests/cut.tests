@@ -42,6 +42,25 @@ test "a steep face's triangles are faded" {
   }
 }
 
+test "a thin bevel hardly fades the vertices that it shares with a broad face" {
+  angle = 72.5.to_radians()
+  bevel = vec3(angle.cos(), 0.0, -angle.sin()) * 0.01
+  surface = sheet(2, (x, y) => vec3(min(x, 1.0), y, 0.0) + bevel * max(x - 1.0, 0.0))
+  patch = cut_at_center(surface, from_above(vec3(0.5, 1.0, 0.0), 4.0, 4.0))
+  expect patch.vertices.size == 9
+  for at, position in patch.follow(surface.positions) {
+    opacity = patch.vertex_opacities[at]
+    if position.x == 0.0 { expect opacity == 1.0 }
+    if position.x == 1.0 { expect 0.99 < opacity < 1.0 }
+    if position.x > 1.0 { expect (opacity - 0.5).abs() < 1e-9 }
+  }
+}
+
+test "a face too small to measure gets no triangle, and so no NaN for an opacity" {
+  surface = sheet(1, (x, y) => vec3(x, y, 0.0) * 1e-100)
+  expect cut_at_center(surface, from_above(vec3(0.0, 0.0, 0.0), 1.0, 1.0)) fails :nothing_covered
+}
+
 test "a patch follows the mesh when it folds" {
   surface = floor(4)
   patch = cut_at_center(surface, from_above(vec3(2.1, 1.7, 0.0), 2.5, 1.5))

@@ -43,6 +43,14 @@ fn expect_faded(scene: Scene, patch: Patch) {
       and opacity > 0.0
       and (triangle.opacity - opacity).abs() < 1e-9
   }
+
+  expect patch.vertex_opacities.size == patch.vertices.size
+  for vertex, opacity in patch.vertex_opacities {
+    around = patch.triangles.filter(triangle => triangle.vertices.has(vertex))
+    expect 0.0 < opacity <= 1.0
+    expect around.any(triangle => triangle.opacity <= opacity + 1e-12)
+    expect around.any(triangle => triangle.opacity >= opacity - 1e-12)
+  }
 }
 
 fn expect_no_cracks(scene: Scene, patch: Patch) {
