@@ -25,6 +25,32 @@ pub fn Surface.new(take positions: List<Vec3>, take faces: List<Face>) -> Surfac
   Surface { positions, faces, next_sides }
 }
 
+// Like `new`, but vertices at exactly the same position count as one. Use it for a mesh that's
+// split along its texture seams or hard edges, where a patch would otherwise stop.
+//
+// Faces and vertices keep their numbers, and each face names the first copy of each of its
+// vertices. A patch follows those, so the copies should move together.
+pub fn Surface.welded(take positions: List<Vec3>, faces: [Face]) -> Surface fails Problem {
+  check_faces(faces, positions.size)
+
+  var by_position = Map<(u64, u64, u64), Int>(), first = List<Int>()
+  for vertex, position in positions {
+    // Adding 0 turns -0 into 0, whose bits differ.
+    key = ((position.x + 0.0).bits(), (position.y + 0.0).bits(), (position.z + 0.0).bits())
+    first.push(by_position.get_or_insert(key, vertex))
+  }
+
+  Surface.new(positions, faces.map(([a, b, c]) => [first[a], first[b], first[c]]))
+}
+
+// Gives the vertices new positions, so that later patches are cut from this pose. The faces keep
+// their neighbors.
+pub fn Surface.move_to(edit self, take positions: List<Vec3>) fails Problem {
+  if positions.size != @positions.size { fail :wrong_vertex_count(@positions.size) }
+  check_positions(positions)
+  @positions = positions
+}
+
 // The point of the surface that's nearest to `point`. It looks at every face, so if a ray cast has
 // already given you a face and weights, make an Anchor from those instead.
 pub fn Surface.nearest(self, point: Vec3) -> Anchor fails Problem {

@@ -56,3 +56,12 @@ test "an anchor has to be on the mesh, give or take rounding" {
   weights = each([0.5, 0.5, 0.5], [-0.5, 1.0, 0.5], [0.0 / 0.0, 0.5, 0.5])
   expect surface.position(Anchor { face: 0, weights }) fails :bad_anchor
 }
+
+expect Surface.welded(corners, [[0, 1, 3]]) fails :bad_face(0)
+
+test "a move that's refused changes nothing" {
+  var surface = Surface.new(corners, [[0, 1, 2]])
+  expect surface.move_to(corners[1..]) fails :wrong_vertex_count(3)
+  expect surface.move_to([corners[1], corners[2], corners[0] / 0]) fails :bad_position(2)
+  expect surface.positions == corners
+}
