@@ -131,3 +131,27 @@ test "a patch is cut from the surface's latest pose" {
   patch = cut_at_center(surface, from_above(vec3(5.0, 4.5, 0.0), 3.0, 2.0))
   expect patch == cut_at_center(floor(4), from_above(vec3(2.5, 2.25, 0.0), 1.5, 1.0))
 }
+
+fn vast_slope(size: F64) -> Surface {
+  sheet(1, (x, y) => vec3(1.1 * x + 0.13 * y - 0.3, 0.93 * y - 0.3, 0.17 * x) * size)
+}
+
+test "a small sticker keeps its shape on a vast face" {
+  surface = vast_slope(1e11)
+  center = surface.position(surface.nearest(vec3(0.0, 0.0, 0.0)))
+  corners = cut_at_center(surface, from_above(center, 1.0, 1.0)).follow(surface.positions)
+  expect corners.size == 4
+  for corner in corners { expect ((corner - center).xy().abs() - 0.5).length() < 1e-4 }
+}
+
+test "a box that would be lost in rounding is refused" {
+  surface = vast_slope(each(1e13, 1e17, 1e40))
+  center = surface.position(surface.nearest(vec3(0.0, 0.0, 0.0)))
+  expect cut_at_center(surface, from_above(center, 1.0, 1.0)) fails :box_too_small
+}
+
+test "a box is refused if it spreads to a face where it would be lost in rounding" {
+  surface = sheet(2, (x, y) => vec3(if x == 2.0 { 1e20 } else { x }, y, 0.0))
+  expect cut_at_center(surface, from_above(vec3(0.5, 0.5, 0.0), 0.5, 0.5)) succeeds
+  expect cut_at_center(surface, from_above(vec3(0.5, 0.5, 0.0), 2.0, 0.5)) fails :box_too_small
+}
