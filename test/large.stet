@@ -1,0 +1,87 @@
+// Cuts patches from meshes of a million faces or more, checks their sizes, and prints the times.
+
+import math { tau }
+import stickers { Anchor, Face, Patch, Projector, Surface, Vec3 }
+import vectors { vec3 }
+
+data Mesh { positions: List<Vec3> = [], faces: List<Face> = [] }
+
+fn hills(n: Int) -> Mesh {
+  var mesh = Mesh {}
+  for j in 0..=n {
+    for i in 0..=n {
+      at = mesh.positions.size
+      mesh.positions.push(vec3(F64(i), F64(j), 9.0 * (F64(i) / 20.0).sin() * (F64(j) / 30.0).cos()))
+      if i == n or j == n { continue }
+      mesh.faces.extend([[at, at + 1, at + n + 2], [at, at + n + 2, at + n + 1]])
+    }
+  }
+
+  mesh
+}
+
+// All of its faces meet at one vertex.
+fn cone(n: Int) -> Mesh {
+  var mesh = Mesh { positions: [vec3(0.0, 0.0, 1.0)] }
+  for i in 0..n {
+    angle = tau * F64(i) / F64(n)
+    mesh.positions.push(vec3(angle.cos(), angle.sin(), 0.0))
+    mesh.faces.push([0, 1 + i, 1 + (i + 1) % n])
+  }
+
+  mesh
+}
+
+// All of its faces meet at one edge, and every other one is flipped.
+fn book(n: Int) -> Mesh {
+  var mesh = Mesh { positions: [vec3(0.0, 0.0, 0.0), vec3(1.0, 0.0, 0.0)] }
+  for i in 0..n {
+    mesh.positions.push(vec3(0.0, 1.0, F64(i) / F64(n)))
+    mesh.faces.push(if i % 2 == 0 { [0, 1, 2 + i] } else { [1, 0, 2 + i] })
+  }
+
+  mesh
+}
+
+fn timed<T: Owned, E>(label: Str, work: fn() -> T fails E) -> T fails E {
+  began = Clock.monotonic()
+  answer = work()
+  Console.print("{label}: {Clock.monotonic() - began}")
+  answer
+}
+
+fn prepare(name: Str, mesh: Mesh) -> Surface {
+  timed("prepare {name} of {mesh.faces.size} faces", () => Surface.new(mesh.positions, mesh.faces))
+}
+
+fn cut(surface: Surface, start: Anchor, size: F64) -> Patch {
+  projector = Projector {
+    center: surface.position(start),
+    direction: vec3(0.0, 0.0, -1.0),
+    up: vec3(0.0, 1.0, 0.0),
+    width: size,
+    height: size,
+    depth: size,
+  }
+
+  timed("  cut a box of size {size}", () => stickers.cut(surface, start, projector))
+}
+
+fn check_sizes(patch: Patch, vertices: Int, triangles: Int) {
+  found = (patch.vertices.size, patch.triangles.size)
+  if found != (vertices, triangles) { panic("expected {(vertices, triangles)}, but got {found}") }
+}
+
+fn main() {
+  land = prepare("hills", hills(1000))
+  middle = timed("  find the nearest point", () => land.nearest(land.positions[500 * 1001 + 500]))
+  check_sizes(cut(land, middle, 50.0), 51 * 51, 5000)
+  whole = cut(land, middle, 1000.0)
+  check_sizes(whole, 1001 * 1001, 2_000_000)
+  moved = timed("  follow it", () => whole.follow(land.positions))
+  if not moved.has(land.positions[0]) { panic("the patch should reach the corner") }
+
+  corner = Anchor { face: 0, weights: [1.0, 0.0, 0.0] }
+  check_sizes(cut(prepare("a cone", cone(1_000_000)), corner, 4.0), 1_000_001, 1_000_000)
+  check_sizes(cut(prepare("a book", book(1_000_000)), corner, 4.0), 500_002, 500_000)
+}
