@@ -1,6 +1,7 @@
 // The steps of a cut, from checking what the caller gave to joining the pieces.
 
 import ./clip
+import ./connected { are_connected }
 import ./geometry { Vec3 }
 import ./patch { Patch }
 import ./problem { Problem }
@@ -9,21 +10,34 @@ import ./spread
 import ./surface { Anchor, Surface }
 
 pub fn cut(surface: Surface, start: Anchor, projector: Projector) -> Patch fails Problem {
+  // The patch never jumps to a disconnected surface.
+  claim if succeeds {
+    every triangle in result.triangles { are_connected(surface.faces, start.face, triangle.face) }
+  }
+
+  // It never lands on a face that's turned away.
+  claim if succeeds {
+    every triangle in result.triangles {
+      triangle.opacity > 0.0 and Frame.new(projector).sees_front_of(surface.corners(triangle.face))
+    }
+  }
+
   frame = Frame.new(projector)
   point = surface.position(start)
   check_precision(surface.corners(start.face), projector)
   if not clip.is_in_box(frame.place(point)) { fail :start_outside_box }
 
-  // A start on an edge or a vertex works the same whichever of the faces there it names.
-  starts = surface.faces_at(start)
-  if starts.all(face => frame.facing(surface.corners(face)) is :away) { fail :start_turned_away }
-
-  pieces = spread.from_faces(surface, frame, starts)
+  pieces = spread.from_anchor(surface, frame, start)
   for piece in pieces { check_precision(surface.corners(piece.face), projector) }
 
   joined = patch.join(surface, pieces)
-  if joined.triangles.is_empty() { fail :nothing_covered }
+  if joined.triangles.is_empty() { fail why_empty(surface, frame, start) }
   joined
+}
+
+fn why_empty(surface: Surface, frame: Frame, start: Anchor) -> Problem {
+  is_away = surface.faces_at(start).all(face => frame.facing(surface.corners(face)) is :away)
+  if is_away { :start_turned_away } else { :nothing_covered }
 }
 
 // At this ratio, rounding moves a cut by about a ten-thousandth of the box. Much beyond it, the

@@ -17,9 +17,18 @@ internal fn edge_of(faces: [Face], side: Int) -> (Int, Int) {
   (min(from, to), max(from, to))
 }
 
+// Whether each side is linked to one along the same edge.
+internal spec fn are_links(faces: [Face], next: [Int]) -> Bool {
+  next.size == 3 * faces.size and every side in 0..next.size {
+    0 <= next[side] < next.size and edge_of(faces, next[side]) == edge_of(faces, side)
+  }
+}
+
 // Links the sides along each edge into a ring, and returns the next side for each side. A side on
 // the mesh's border is its own next.
 internal fn link_sides(faces: [Face], vertex_count: Size) -> List<Int> {
+  claim are_links(faces, result)
+
   var by_edge = List.filled_by(3 * faces.size, side => {
     (low, high) = edge_of(faces, side)
     (low * vertex_count + high, side)
@@ -29,6 +38,8 @@ internal fn link_sides(faces: [Face], vertex_count: Size) -> List<Int> {
 
   var next = List.filled_by(3 * faces.size, side => side)
   for at in 1..by_edge.size {
+    invariant are_links(faces, next)
+
     (earlier, side) = (by_edge[at - 1].1, by_edge[at].1)
 
     // Swapping two sides' links joins their rings.

@@ -52,9 +52,19 @@ pub fn Patch.follow(self, positions: [Vec3]) -> List<Vec3> fails Problem {
   })
 }
 
+internal spec fn Triangle.is_from(self, pieces: [Piece]) -> Bool {
+  any piece in pieces {
+    piece.face == @face and identical(piece.facing, :toward(@opacity))
+  }
+}
+
 internal fn join(surface: Surface, pieces: [Piece]) -> Patch {
+  claim every triangle in result.triangles { triangle.is_from(pieces) }
+
   var pool = Pool {}, triangles = List<Triangle>()
   for piece in pieces {
+    invariant every triangle in triangles { triangle.is_from(pieces) }
+
     :toward(opacity) = piece.facing else continue
     add_fan(edit triangles, pool.add_all(piece, surface.faces[piece.face]), piece.face, opacity)
   }

@@ -51,7 +51,14 @@ internal fn Frame.place(self, position: Vec3) -> Vec3 {
 // but doesn't stop it from spreading.
 internal type Facing = toward(F64) | away | no_area
 
+// Whether a triangle's normal points against the way that the picture travels.
+internal spec fn Frame.sees_front_of(self, corners: [Vec3; 3]) -> Bool {
+  (corners[1] - corners[0]).cross(corners[2] - corners[0]).dot(@forward) < 0.0
+}
+
 internal fn Frame.facing(self, corners: [Vec3; 3]) -> Facing {
+  claim if result is :toward(opacity) { opacity > 0.0 and @sees_front_of(corners) }
+
   normal = geometry.normal_of(corners)
   noise = geometry.normal_noise(corners)
   if normal.max_abs_component() <= noise { return :no_area }

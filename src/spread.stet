@@ -1,13 +1,15 @@
 // Spreads from the starting faces across the edges that are inside the box.
 
 import ./clip { Corner }
+import ./connected { are_connected }
 import ./projector { Facing, Frame }
-import ./surface { Surface }
+import ./surface { Anchor, Surface }
 
 // A face that the picture has reached, and the part of it that's in the box.
 internal data Piece { face: Int, facing: Facing, corners: List<Corner> }
 
 type Search {
+  origin: ProofOnly<Int>,
   pieces: List<Piece> = [],
 
   // Whether each face that has been tried was given a piece. It's a Map, so that a small patch
@@ -15,12 +17,37 @@ type Search {
   tried: Map<Int, Bool> = Map(),
 }
 
-// Returns the pieces breadth first, or nothing if the picture can't start on any of those faces.
-internal fn from_faces(surface: Surface, frame: Frame, starts: [Int]) -> List<Piece> {
-  var search = Search {}, done = 0
-  for start in starts { _ = search.enter(surface, frame, start) }
+// Whether a piece is connected to the starting face, and only shows if it faces the projector.
+internal spec fn Piece.is_sound(self, surface: Surface, frame: Frame, origin: Int) -> Bool {
+  0 <= @face < surface.faces.size
+    and are_connected(surface.faces, origin, @face)
+    and if @facing is :toward(opacity) {
+      opacity > 0.0 and frame.sees_front_of(surface.corners(@face))
+    }
+}
+
+spec fn Search.is_sound(self, surface: Surface, frame: Frame) -> Bool {
+  every piece in @pieces { piece.is_sound(surface, frame, @origin) }
+}
+
+// Returns the pieces breadth first. A start on an edge or a vertex works the same whichever of the
+// faces there it names.
+internal fn from_anchor(surface: Surface, frame: Frame, start: Anchor) -> List<Piece> {
+  claim every piece in result { piece.is_sound(surface, frame, start.face) }
+
+  var search = Search { origin: proof_only(start.face) }, done = 0
+  for face in surface.faces_at(start) {
+    invariant search.origin == start.face and search.is_sound(surface, frame)
+
+    _ = search.enter(surface, frame, face)
+  }
+
   while done < search.pieces.size {
+    invariant search.origin == start.face and search.is_sound(surface, frame)
+
     for k in 0..3 {
+      invariant search.origin == start.face and search.is_sound(surface, frame)
+
       if clip.runs_along(search.pieces[done].corners, k) {
         search.cross(surface, frame, 3 * search.pieces[done].face + k)
       }
@@ -35,12 +62,27 @@ internal fn from_faces(surface: Surface, frame: Frame, starts: [Int]) -> List<Pi
 // Goes around a side's ring as far as the next face that has a piece. That face goes on from there
 // in its turn, so an edge with many faces is only gone around once.
 fn Search.cross(edit self, surface: Surface, frame: Frame, side: Int) {
+  proved require are_connected(surface.faces, @origin, side / 3)
+  proved require @is_sound(surface, frame)
+
+  claim @origin == old @origin and @is_sound(surface, frame)
+
   var other = surface.next_side(side)
-  while other != side and not @enter(surface, frame, other / 3) { other = surface.next_side(other) }
+  while other != side and not @enter(surface, frame, other / 3) {
+    invariant @origin == old @origin and @is_sound(surface, frame)
+    invariant are_connected(surface.faces, @origin, other / 3)
+
+    other = surface.next_side(other)
+  }
 }
 
 // Gives a face its piece if it's due one, and returns whether it now has one.
 fn Search.enter(edit self, surface: Surface, frame: Frame, face: Int) -> Bool {
+  proved require are_connected(surface.faces, @origin, face)
+  proved require @is_sound(surface, frame)
+
+  claim @origin == old @origin and @is_sound(surface, frame)
+
   if @tried.get(face) is some(has_piece) { return has_piece }
 
   found = piece_of(surface, frame, face)

@@ -14,7 +14,8 @@ fn reached(points: [[Int; 3]], faces: [Face]) -> List<Int> {
     depth: 20.0,
   })
 
-  from_faces(Surface.new(positions, faces), frame, [0]).map(piece => piece.face).sorted()
+  start = Anchor { face: 0, weights: [0.25, 0.25, 0.5] }
+  from_anchor(Surface.new(positions, faces), frame, start).map(piece => piece.face).sorted()
 }
 
 // The same for a ribbon with two faces for each stretch of a path of (x, z) points.

@@ -1,5 +1,6 @@
 // A mesh that has been checked, and whose faces know their neighbors.
 
+import ./connected { are_connected }
 import ./edges
 import ./geometry { Face, Vec3, Weights }
 import ./nearest
@@ -15,6 +16,7 @@ pub type Surface {
   pub readonly faces: List<Face>,
   next_sides: List<Int>,
 }
+  claim edges.are_links(@faces, @next_sides)
 
 // Faces are neighbors if they have two vertex indexes in common. The mesh may have holes, separate
 // parts, faces with no area, and edges with more than two faces.
@@ -95,6 +97,9 @@ const negligible_weight = 1e-9
 
 // The anchor's face, and if it's on an edge or a vertex, the other faces that meet around it.
 internal fn Surface.faces_at(self, anchor: Anchor) -> List<Int> {
+  claim every face in result { are_connected(@faces, anchor.face, face) }
+
+  proof connected.to_itself(@faces, anchor.face)
   var needed = List<Int>()
   for k, vertex in @faces[anchor.face] {
     if anchor.weights[k] > negligible_weight { needed.push(vertex) }
@@ -102,7 +107,11 @@ internal fn Surface.faces_at(self, anchor: Anchor) -> List<Int> {
 
   var found: List<Int> = [anchor.face], seen = Set.of([anchor.face]), done = 0
   while done < found.size {
+    invariant every face in found { are_connected(@faces, anchor.face, face) }
+
     for k in 0..3 {
+      invariant every face in found { are_connected(@faces, anchor.face, face) }
+
       other = @next_side(3 * found[done] + k)
       (low, high) = edges.edge_of(@faces, other)
       has_point = needed.all(vertex => vertex == low or vertex == high)
@@ -120,7 +129,15 @@ internal fn Surface.corners(self, face: Int) -> [Vec3; 3] {
 }
 
 // The next side in the ring of those that lie along the same edge.
-internal fn Surface.next_side(self, side: Int) -> Int { @next_sides[side] }
+internal fn Surface.next_side(self, side: Int) -> Int {
+  claim every from: Int {
+    if are_connected(@faces, from, side / 3) { are_connected(@faces, from, result / 3) }
+  }
+
+  next = @next_sides[side]
+  proof connected.to_neighbor(@faces, side / 3, next / 3)
+  next
+}
 
 fn check_positions(positions: [Vec3]) {
   if positions.find_where(position => not geometry.is_in_range(position)) is some(vertex) {
