@@ -8,7 +8,12 @@ import vectors { Axis, vec3 }
 import ./geometry { Vec3, Weights }
 
 // A corner of a piece. `place` is in the box's coordinates, where the walls are at -1 and 1.
-internal data Corner { weights: Weights, place: Vec3 }
+internal data Corner { weights: Weights, place: Vec3 } where is_within_face(weights)
+
+fn is_within_face(weights: Weights) -> Bool {
+  [u, v, w] = weights
+  u >= 0.0 and v >= 0.0 and w >= 0.0 and (u + v + w - 1.0).abs() <= 1e-13
+}
 
 data Wall { axis: Axis, at: F64 }
 

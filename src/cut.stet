@@ -10,6 +10,13 @@ import ./spread
 import ./surface { Anchor, Surface }
 
 pub fn cut(surface: Surface, start: Anchor, projector: Projector) -> Patch fails Problem {
+  // Each triangle is anchored to the one face that it names, and neighbors share their vertices.
+  claim if succeeds {
+    patch.are_shared(result.vertices) and every triangle in result.triangles {
+      patch.are_on(result.vertices, triangle.vertices, surface.faces[triangle.face])
+    }
+  }
+
   // The patch never jumps to a disconnected surface.
   claim if succeeds {
     every triangle in result.triangles { are_connected(surface.faces, start.face, triangle.face) }

@@ -52,6 +52,29 @@ pub fn Patch.follow(self, positions: [Vec3]) -> List<Vec3> fails Problem {
   })
 }
 
+// Whether a vertex takes all of its weight from a face's vertices, and so moves only with them.
+spec fn Vertex.is_on(self, face: Face) -> Bool {
+  every k in 0..3 {
+    @anchor.weights[k] == 0.0
+      or @sources[k] == face[0]
+      or @sources[k] == face[1]
+      or @sources[k] == face[2]
+  }
+}
+
+internal spec fn are_on(vertices: [Vertex], indexes: [Int], face: Face) -> Bool {
+  every index in indexes { 0 <= index < vertices.size and vertices[index].is_on(face) }
+}
+
+// Whether no source vertex, and no point on a source edge, has two of these vertices.
+internal spec fn are_shared(vertices: [Vertex]) -> Bool {
+  every one in 0..vertices.size {
+    every other in 0..one {
+      vertices[one].site() is none or vertices[one].site() != vertices[other].site()
+    }
+  }
+}
+
 internal spec fn Triangle.is_from(self, pieces: [Piece]) -> Bool {
   any piece in pieces {
     piece.face == @face and identical(piece.facing, :toward(@opacity))
@@ -60,10 +83,17 @@ internal spec fn Triangle.is_from(self, pieces: [Piece]) -> Bool {
 
 internal fn join(surface: Surface, pieces: [Piece]) -> Patch {
   claim every triangle in result.triangles { triangle.is_from(pieces) }
+  claim are_shared(result.vertices)
+  claim every triangle in result.triangles {
+    are_on(result.vertices, triangle.vertices, surface.faces[triangle.face])
+  }
 
   var pool = Pool {}, triangles = List<Triangle>()
   for piece in pieces {
     invariant every triangle in triangles { triangle.is_from(pieces) }
+    invariant every triangle in triangles {
+      are_on(pool.vertices, triangle.vertices, surface.faces[triangle.face])
+    }
 
     :toward(opacity) = piece.facing else continue
     add_fan(edit triangles, pool.add_all(piece, surface.faces[piece.face]), piece.face, opacity)
@@ -107,9 +137,9 @@ type Site = at_vertex(Int) | on_edge(EdgePoint)
 data EdgePoint { low: Int, high: Int, low_weight: u64, high_weight: u64 }
 
 // Returns none for a point inside the face, which no other face has.
-fn site_of(face: Face, weights: Weights) -> Site? {
-  [a, b, c] = face
-  [u, v, w] = weights
+fn Vertex.site(self) -> Site? {
+  [a, b, c] = @sources
+  [u, v, w] = @anchor.weights
   match (u == 0.0, v == 0.0, w == 0.0) {
     (false, true, true) => :at_vertex(a)
     (true, false, true) => :at_vertex(b)
@@ -131,17 +161,38 @@ fn edge_point(a: Int, a_weight: F64, b: Int, b_weight: F64) -> EdgePoint {
 
 // The vertices so far, and the index of each one that another piece may share.
 type Pool { vertices: List<Vertex> = [], by_site: Map<Site, Int> = Map() }
+  claim every site, index in @by_site {
+    0 <= index < @vertices.size and @vertices[index].site() == site
+  }
+  claim every index, vertex in @vertices {
+    if vertex.site() is some(site) { @by_site.get(site) == index }
+  }
+
+spec fn Pool.extends(self, earlier: Pool) -> Bool {
+  earlier.vertices.size <= @vertices.size
+    and every index, vertex in earlier.vertices { identical(@vertices[index], vertex) }
+}
 
 // Returns the index of each of a piece's corners.
 fn Pool.add_all(edit self, piece: Piece, sources: Face) -> List<Int> {
+  claim @extends(old self) and are_on(@vertices, result, sources)
+
   var outline = List<Int>()
-  for corner in piece.corners { outline.push(@add(vertex_at(corner, piece.face, sources))) }
+  for corner in piece.corners {
+    invariant @extends(old self) and are_on(@vertices, outline, sources)
+
+    outline.push(@add(vertex_at(corner, piece.face, sources)))
+  }
+
   outline
 }
 
 // Returns the index of the vertex that's already at that site, if there is one.
 fn Pool.add(edit self, vertex: Vertex) -> Int {
-  if site_of(vertex.sources, vertex.anchor.weights) is some(site) {
+  claim @extends(old self)
+  claim 0 <= result < @vertices.size and @vertices[result].is_on(vertex.sources)
+
+  if vertex.site() is some(site) {
     if @by_site.get(site) is some(index) { return index }
     @by_site[site] = @vertices.size
   }
