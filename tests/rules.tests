@@ -198,3 +198,39 @@ test "the rules hold on a tangle of repeated, flipped and collapsed faces" (seed
 test "the rules hold in a tangle whose starting face has collapsed to a vertex" {
   expect_rules_on_tangle(1099511627779)
 }
+
+fn wild_length(edit rng: Rng) -> F64 {
+  [1e-50, 1e-10, 1e-9, 1.0, 1.0, 2.0, 1e9, 1e11, 1e50][rng.below(9)]
+}
+
+fn wild_point(edit rng: Rng) -> Vec3 {
+  random_point(edit rng) * vec3(wild_length(edit rng), wild_length(edit rng), wild_length(edit rng))
+}
+
+test "wildly mixed scales give a refusal, or a patch whose numbers are in range" (seed: u64) {
+  var rng = random.new(seed)
+  surface = sheet(2, (_, _) => random_point(edit rng) * wild_length(edit rng))
+  start = if rng.chance(0.5) {
+    surface.nearest(wild_point(edit rng))
+  } else {
+    random_start(surface, edit rng)
+  }
+
+  size = wild_length(edit rng)
+  projector = Projector {
+    ..from_above(surface.position(start), size, size),
+    direction: wild_point(edit rng),
+    depth: max(size, wild_length(edit rng)),
+  }
+
+  patch = stickers.cut(surface, start, projector) catch problem {
+    expect problem is :bad_up | :box_too_small | :start_turned_away | :nothing_covered
+    return
+  }
+
+  expect patch.vertices.all(vertex => (vertex.uv - 0.5).max_abs_component() <= 0.5)
+  expect patch.vertex_opacities.all(opacity => 0.0 < opacity <= 1.0)
+  for point in patch.follow(surface.positions) {
+    expect (model.in_box(projector, point) - 0.5).max_abs_component() < 0.501
+  }
+}
