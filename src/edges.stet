@@ -38,8 +38,6 @@ internal fn link_sides(faces: [Face], vertex_count: Size) -> List<Int> {
 
   var next = List.filled_by(3 * faces.size, side => side)
   for at in 1..by_edge.size {
-    invariant are_links(faces, next)
-
     (earlier, side) = (by_edge[at - 1].1, by_edge[at].1)
 
     // Swapping two sides' links joins their rings.

@@ -178,12 +178,7 @@ fn Pool.add_all(edit self, piece: Piece, sources: Face) -> List<Int> {
   claim @extends(old self) and are_on(@vertices, result, sources)
 
   var outline = List<Int>()
-  for corner in piece.corners {
-    invariant @extends(old self) and are_on(@vertices, outline, sources)
-
-    outline.push(@add(vertex_at(corner, piece.face, sources)))
-  }
-
+  for corner in piece.corners { outline.push(@add(vertex_at(corner, piece.face, sources))) }
   outline
 }
 

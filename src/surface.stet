@@ -135,6 +135,8 @@ internal fn Surface.next_side(self, side: Int) -> Int {
   }
 
   next = @next_sides[side]
+
+  // The two sides lie along one edge, so their faces are neighbors.
   proof connected.to_neighbor(@faces, side / 3, next / 3)
   next
 }
