@@ -151,6 +151,31 @@ fn Vertex.site(self) -> Site? {
   }
 }
 
+// `are_shared` relies on `site`, so this says that two vertices with the same weights on the ends
+// of one edge have the same site, however their faces list those ends.
+pub proof fn sites_agree(one: Vertex, other: Vertex) {
+  claim every i in 0..3 {
+    every j in 0..3 {
+      if one.matches_along(i, other, j, 1) or one.matches_along(i, other, j, 2) {
+        one.site() is not none and one.site() == other.site()
+      }
+    }
+  }
+}
+
+// Whether this vertex's side opposite corner i, and the other's opposite j, are one edge with the
+// same weights. `turn` is 1 if the sides run the same way, and 2 if not.
+spec fn Vertex.matches_along(self, i: Int, other: Vertex, j: Int, turn: Int) -> Bool {
+  (a, b, c, d) = ((i + 1) % 3, (i + 2) % 3, (j + turn) % 3, (j + 2 * turn) % 3)
+  (mine, theirs) = (@anchor.weights, other.anchor.weights)
+  @sources[a] != @sources[b]
+    and (@sources[a], @sources[b]) == (other.sources[c], other.sources[d])
+    and identical((mine[a], mine[b]), (theirs[c], theirs[d]))
+    and mine[i] == 0.0
+    and theirs[j] == 0.0
+    and (mine[a] != 0.0 or mine[b] != 0.0)
+}
+
 fn edge_point(a: Int, a_weight: F64, b: Int, b_weight: F64) -> EdgePoint {
   if a < b {
     EdgePoint { low: a, high: b, low_weight: a_weight.bits(), high_weight: b_weight.bits() }
