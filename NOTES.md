@@ -16,3 +16,14 @@
 4. My sticker has no cracks: pieces that are cut along a common edge use the same vertex indexes.
 5. My sticker has no holes or overlaps: it covers all that it can reach inside the box, once.
 6. The picture is where I aimed it, upright and not mirrored, and nothing spills out of the box.
+
+## Other rules
+- A start on an edge or a vertex starts on every face that meets there through shared edges.
+- A start's weights may be off by 1e-5, as they are from a ray cast in F32.
+- The box includes its walls, and a point within a billionth of its half-size of one counts as on it.
+  A face that only touches the box, at a point or along a line, isn't in it.
+- Where more than two faces share an edge, the patch spreads to all of them that face the projector.
+- A face with no area, or none beyond rounding, gets no triangles, even if it opens up in a later
+  pose. The patch spreads through it, but never across an edge of no length.
+- Opacity falls evenly with a face's angle, and is fixed when the patch is cut.
+- If several faces are equally near a point, `nearest` picks the first.
