@@ -1,10 +1,6 @@
-import stickers { Anchor, Face, Patch, Projector, Surface }
+import stickers { Anchor, Face, Projector, Surface }
 import vectors { vec2, vec3 }
-import ./shapes { floor, from_above, sheet }
-
-fn cut_at_center(surface: Surface, projector: Projector) -> Patch {
-  stickers.cut(surface, surface.nearest(projector.center), projector)
-}
+import ./shapes { cut_at_center, floor, from_above, sheet }
 
 test "a box whose corners are on a cell's diagonal gives two triangles on four vertices" {
   patch = cut_at_center(floor(1), from_above(vec3(0.5, 0.5, 0.0), 0.3, 0.3))
