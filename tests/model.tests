@@ -23,6 +23,12 @@ pub fn corners(face: Face, positions: [Vec3]) -> [Vec3; 3] {
   [positions[face[0]], positions[face[1]], positions[face[2]]]
 }
 
+// The faces that a mesh would have if each named the first vertex at each of its positions.
+pub fn weld(positions: [Vec3], faces: [Face]) -> List<Face> {
+  first = positions.map(position => positions.find(position) else panic("it's in the list"))
+  faces.map(([a, b, c]) => [first[a], first[b], first[c]])
+}
+
 // Returns none for a face with no area.
 pub fn opacity(projector: Projector, triangle: [Vec3; 3]) -> F64? {
   [a, b, c] = triangle

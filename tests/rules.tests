@@ -1,8 +1,9 @@
 // Tries the rules in NOTES.md on generated scenes. Each is measured from where the patch's vertices
 // end up, and not from what they say about themselves.
 
+import arrays
 import random { Rng }
-import stickers { Anchor, Fade, Patch, Projector, Surface, Vec3 }
+import stickers { Anchor, Face, Fade, Patch, Projector, Surface, Vec3 }
 import vectors { vec3 }
 import ./model
 import ./shapes { from_above, sheet }
@@ -33,6 +34,19 @@ fn expect_within_faces(scene: Scene, patch: Patch) {
       expect min(weights.x, min(weights.y, weights.z)) > -1e-9
       expect (a * weights.x + b * weights.y + c * weights.z - after[vertex]).length() < 1e-9
     }
+  }
+}
+
+// `faces` are the ones that the caller gave, and not the surface's own account of them.
+fn expect_own_values(scene: Scene, faces: [Face], patch: Patch) {
+  var rng = random.new(1)
+  values = scene.surface.positions.map(_ => random_point(edit rng))
+  for at, value in patch.follow(values) {
+    Anchor { face, weights } = patch.vertices[at].anchor
+    [a, b, c] = model.corners(faces[face], values)
+    expect (a * weights[0] + b * weights[1] + c * weights[2] - value).length() < 1e-12
+    expect patch.vertices[at].sources == faces[face]
+    expect patch.triangles.any(triangle => triangle.face == face and triangle.vertices.has(at))
   }
 }
 
@@ -108,10 +122,42 @@ fn expect_rules(scene: Scene) {
 
   patch = scene.cut()
   expect_within_faces(scene, patch)
+  expect_own_values(scene, scene.surface.faces, patch)
   expect_faded(scene, patch)
   expect_no_cracks(scene, patch)
   expect_coverage(scene, patch, expected)
   expect_aimed(scene, patch)
+}
+
+// A patch on a welded surface differs from one on a mesh that was welded by hand only in the
+// vertices that it follows. So it has the same shared vertices, and no more cracks.
+fn expect_cut_alike(welded: Scene, by_hand: Scene, faces: [Face]) {
+  expected = by_hand.cut() catch problem {
+    expect welded.cut() fails other and other == problem
+    return
+  }
+
+  patch = welded.cut()
+  expect patch.triangles == expected.triangles
+  expect patch.vertex_opacities == expected.vertex_opacities
+  expect patch.vertices.map(v => (v.anchor, v.uv)) == expected.vertices.map(v => (v.anchor, v.uv))
+  expect_own_values(welded, faces, patch)
+}
+
+// Splits a scene's mesh, by having each corner of each face name any of three copies of its vertex.
+// Then it's welded and cut, both before and after the copies drift apart.
+fn expect_rules_when_welded(scene: Scene, edit rng: Rng) {
+  whole = scene.surface.positions
+  positions = whole + whole + whole
+  faces = scene.surface.faces.map(face => arrays.map(face, at => at + whole.size * rng.below(3)))
+  var welded = Scene { ..scene, surface: Surface.welded(positions, faces) }
+  var by_hand = Scene { ..scene, surface: Surface.new(positions, model.weld(positions, faces)) }
+  expect_cut_alike(welded, by_hand, faces)
+
+  pose = positions.map(position => position + random_point(edit rng) * 0.1)
+  welded.surface.move_to(pose)
+  by_hand.surface.move_to(pose)
+  expect_cut_alike(welded, by_hand, faces)
 }
 
 fn random_start(surface: Surface, edit rng: Rng) -> Anchor {
@@ -153,6 +199,7 @@ fn expect_rules_on_lattice(surface: Surface, edit rng: Rng) {
   scene = Scene { surface, start, projector }
   expect_rules(scene)
   expect_rules(scene.tumbled(edit rng))
+  expect_rules_when_welded(scene, edit rng)
 }
 
 fn expect_rules_on_crumpled_sheet(seed: u64) {
@@ -169,7 +216,9 @@ fn expect_rules_on_crumpled_sheet(seed: u64) {
     depth: 0.2 + 3.0 * rng.float(),
   }
 
-  expect_rules(Scene { surface, start, projector })
+  scene = Scene { surface, start, projector }
+  expect_rules(scene)
+  expect_rules_when_welded(scene, edit rng)
 }
 
 test "the rules hold on a crumpled sheet" (seed: u64) { expect_rules_on_crumpled_sheet(seed) }
