@@ -17,6 +17,14 @@ pub fn cut(surface: Surface, start: Anchor, projector: Projector) -> Patch fails
     }
   }
 
+  // Each vertex blends only what the caller gave for the corners of a face that it's drawn on.
+  claim if succeeds {
+    every at, vertex in result.vertices {
+      patch.is_drawn_on(result.triangles, at, vertex.anchor.face)
+        and vertex.sources == surface.given_face(vertex.anchor.face)
+    }
+  }
+
   // The patch never jumps to a disconnected surface.
   claim if succeeds {
     every triangle in result.triangles { are_connected(surface.faces, start.face, triangle.face) }

@@ -66,6 +66,11 @@ internal spec fn are_on(vertices: [Vertex], indexes: [Int], face: Face) -> Bool 
   every index in indexes { 0 <= index < vertices.size and vertices[index].is_on(face) }
 }
 
+// Whether a triangle that names this face uses this vertex.
+internal spec fn is_drawn_on(triangles: [Triangle], vertex: Int, face: Int) -> Bool {
+  any triangle in triangles { triangle.face == face and triangle.vertices.has(vertex) }
+}
+
 // Whether no source vertex, and no point on a source edge, has two of these vertices.
 internal spec fn are_shared(vertices: [Vertex]) -> Bool {
   every one in 0..vertices.size {

@@ -21,6 +21,8 @@ pub type Surface {
 // Faces are neighbors if they have two vertex indexes in common. The mesh may have holes, separate
 // parts, faces with no area, and edges with more than two faces.
 pub fn Surface.new(take positions: List<Vec3>, take faces: List<Face>) -> Surface fails Problem {
+  claim if succeeds { result.was_given(old faces) and result.faces == old faces }
+
   check_positions(positions)
   check_faces(faces, positions.size)
   next_sides = edges.link_sides(faces, positions.size)
@@ -33,6 +35,8 @@ pub fn Surface.new(take positions: List<Vec3>, take faces: List<Face>) -> Surfac
 // Faces and vertices keep their numbers, and each face names the first copy of each of its
 // vertices. A patch follows those, so the copies should move together.
 pub fn Surface.welded(take positions: List<Vec3>, faces: [Face]) -> Surface fails Problem {
+  claim if succeeds { result.was_given(faces) }
+
   check_faces(faces, positions.size)
 
   var by_position = Map<(u64, u64, u64), Int>(), first = List<Int>()
@@ -48,6 +52,8 @@ pub fn Surface.welded(take positions: List<Vec3>, faces: [Face]) -> Surface fail
 // Gives the vertices new positions, so that later patches are cut from this pose. The faces keep
 // their neighbors.
 pub fn Surface.move_to(edit self, take positions: List<Vec3>) fails Problem {
+  claim identical(self, Surface { ..old self, positions: @positions })
+
   if positions.size != @positions.size { fail :wrong_vertex_count(@positions.size) }
   check_positions(positions)
   @positions = positions
@@ -122,6 +128,13 @@ internal fn Surface.faces_at(self, anchor: Anchor) -> List<Int> {
   }
 
   found
+}
+
+// The vertices that the caller gave for a face.
+internal fn Surface.given_face(self, face: Int) -> Face { @faces[face] }
+
+spec fn Surface.was_given(self, faces: [Face]) -> Bool {
+  @faces.size == faces.size and every face in 0..faces.size { @given_face(face) == faces[face] }
 }
 
 internal fn Surface.corners(self, face: Int) -> [Vec3; 3] {
