@@ -24,6 +24,8 @@ const wall_thickness = 1e-9
 // Returns the part of a face that's in the box. That's a convex polygon which winds
 // as the face does, or nothing if the face misses the box or only touches it.
 internal fn to_box(places: [Vec3; 3]) -> List<Corner> {
+  claim result.is_empty() or result.size >= 3
+
   var piece: List<Corner> = [
     Corner { weights: [1.0, 0.0, 0.0], place: snap(places[0]) },
     Corner { weights: [0.0, 1.0, 0.0], place: snap(places[1]) },

@@ -12,17 +12,14 @@ import ./surface { Anchor, Surface }
 pub fn cut(surface: Surface, start: Anchor, projector: Projector) -> Patch fails Problem {
   // Each triangle is anchored to the one face that it names, and neighbors share their vertices.
   claim if succeeds {
-    patch.are_shared(result.vertices) and every triangle in result.triangles {
-      patch.are_on(result.vertices, triangle.vertices, surface.faces[triangle.face])
+    patch.are_shared(surface, result.vertices) and every triangle in result.triangles {
+      patch.are_on(surface, result.vertices, triangle.vertices, triangle.face)
     }
   }
 
   // Each vertex blends only what the caller gave for the corners of a face that it's drawn on.
   claim if succeeds {
-    every at, vertex in result.vertices {
-      patch.is_drawn_on(result.triangles, at, vertex.anchor.face)
-        and vertex.sources == surface.given_face(vertex.anchor.face)
-    }
+    patch.follow_own_faces(surface, result.vertices, result.triangles)
   }
 
   // The patch never jumps to a disconnected surface.

@@ -8,11 +8,11 @@ import ./spread { Piece }
 import ./surface { Anchor, Surface }
 
 pub data Vertex {
-  // A vertex on a source edge or vertex is shared, and is anchored to one of the faces around it.
-  // Its weights are exactly 0 for any source vertex that the others lack.
+  // A vertex on a source edge or vertex is shared, and is anchored to one of the faces that it's
+  // drawn on. Its weights are exactly 0 for any corner that the others lack.
   anchor: Anchor,
 
-  // The vertices of the anchor's face, which its weights apply to.
+  // The vertices of the anchor's face, as the caller gave them, which its weights apply to.
   sources: Face,
 
   // From (0, 0) at the picture's top left to (1, 1) at its bottom right.
@@ -52,30 +52,50 @@ pub fn Patch.follow(self, positions: [Vec3]) -> List<Vec3> fails Problem {
   })
 }
 
-// Whether a vertex takes all of its weight from a face's vertices, and so moves only with them.
-spec fn Vertex.is_on(self, face: Face) -> Bool {
+// Whether a vertex takes all of its weight from a face's vertices, or from copies welded to them.
+spec fn Vertex.is_on(self, surface: Surface, face: Int) -> Bool {
+  mine = surface.faces.get(@anchor.face) else return false
+  theirs = surface.faces.get(face) else return false
   every k in 0..3 {
     @anchor.weights[k] == 0.0
-      or @sources[k] == face[0]
-      or @sources[k] == face[1]
-      or @sources[k] == face[2]
+      or mine[k] == theirs[0]
+      or mine[k] == theirs[1]
+      or mine[k] == theirs[2]
   }
 }
 
-internal spec fn are_on(vertices: [Vertex], indexes: [Int], face: Face) -> Bool {
-  every index in indexes { 0 <= index < vertices.size and vertices[index].is_on(face) }
+internal spec fn are_on(surface: Surface, vertices: [Vertex], indexes: [Int], face: Int) -> Bool {
+  every index in indexes {
+    0 <= index < vertices.size and vertices[index].is_on(surface, face)
+  }
 }
 
 // Whether a triangle that names this face uses this vertex.
-internal spec fn is_drawn_on(triangles: [Triangle], vertex: Int, face: Int) -> Bool {
+spec fn is_drawn_on(triangles: [Triangle], vertex: Int, face: Int) -> Bool {
   any triangle in triangles { triangle.face == face and triangle.vertices.has(vertex) }
 }
 
+// Whether each vertex is anchored to a face that it's drawn on, and has that face's given vertices.
+internal spec fn follow_own_faces(
+  surface: Surface,
+  vertices: [Vertex],
+  triangles: [Triangle],
+) -> Bool {
+  every at, vertex in vertices {
+    is_drawn_on(triangles, at, vertex.anchor.face) and vertex.has_given_sources(surface)
+  }
+}
+
+spec fn Vertex.has_given_sources(self, surface: Surface) -> Bool {
+  0 <= @anchor.face < surface.faces.size and @sources == surface.given_face(@anchor.face)
+}
+
 // Whether no source vertex, and no point on a source edge, has two of these vertices.
-internal spec fn are_shared(vertices: [Vertex]) -> Bool {
+internal spec fn are_shared(surface: Surface, vertices: [Vertex]) -> Bool {
   every one in 0..vertices.size {
     every other in 0..one {
-      vertices[one].site() is none or vertices[one].site() != vertices[other].site()
+      vertices[one].site(surface) is none
+        or vertices[one].site(surface) != vertices[other].site(surface)
     }
   }
 }
@@ -87,21 +107,26 @@ internal spec fn Triangle.is_from(self, pieces: [Piece]) -> Bool {
 }
 
 internal fn join(surface: Surface, pieces: [Piece]) -> Patch {
+  proved require every piece in pieces { piece.corners.size >= 3 }
+
+  claim follow_own_faces(surface, result.vertices, result.triangles)
   claim every triangle in result.triangles { triangle.is_from(pieces) }
-  claim are_shared(result.vertices)
+  claim are_shared(surface, result.vertices)
   claim every triangle in result.triangles {
-    are_on(result.vertices, triangle.vertices, surface.faces[triangle.face])
+    are_on(surface, result.vertices, triangle.vertices, triangle.face)
   }
 
-  var pool = Pool {}, triangles = List<Triangle>()
+  var pool = Pool { surface }, triangles = List<Triangle>()
   for piece in pieces {
+    invariant identical(pool.surface, surface)
+    invariant follow_own_faces(surface, pool.vertices, triangles)
     invariant every triangle in triangles { triangle.is_from(pieces) }
     invariant every triangle in triangles {
-      are_on(pool.vertices, triangle.vertices, surface.faces[triangle.face])
+      are_on(surface, pool.vertices, triangle.vertices, triangle.face)
     }
 
     :toward(opacity) = piece.facing else continue
-    add_fan(edit triangles, pool.add_all(piece, surface.faces[piece.face]), piece.face, opacity)
+    add_fan(edit triangles, pool.add_all(piece), piece.face, opacity)
   }
 
   vertex_opacities = smooth_opacities(surface, triangles, pool.vertices.size)
@@ -115,6 +140,10 @@ internal fn join(surface: Surface, pieces: [Piece]) -> Patch {
 
 // A piece is convex, so a fan from any of its corners covers it.
 fn add_fan(edit triangles: List<Triangle>, outline: [Int], face: Int, opacity: F64) {
+  claim if outline.size >= 3 {
+    every vertex in outline { is_drawn_on(triangles, vertex, face) }
+  }
+
   for at in 2..outline.size {
     triangles.push(Triangle { vertices: [outline[0], outline[at - 1], outline[at]], face, opacity })
   }
@@ -141,9 +170,10 @@ type Site = at_vertex(Int) | on_edge(EdgePoint)
 // The weights are kept as bits, since they have to match exactly.
 data EdgePoint { low: Int, high: Int, low_weight: u64, high_weight: u64 }
 
-// Returns none for a point inside the face, which no other face has.
-fn Vertex.site(self) -> Site? {
-  [a, b, c] = @sources
+// Returns none for a point inside the face, which no other face has. It goes by the surface's faces
+// and not by `sources`, which differ on the two sides of a welded seam.
+fn Vertex.site(self, surface: Surface) -> Site? {
+  [a, b, c] = surface.faces[@anchor.face]
   [u, v, w] = @anchor.weights
   match (u == 0.0, v == 0.0, w == 0.0) {
     (false, true, true) => :at_vertex(a)
@@ -158,11 +188,13 @@ fn Vertex.site(self) -> Site? {
 
 // `are_shared` relies on `site`, so this says that two vertices with the same weights on the ends
 // of one edge have the same site, however their faces list those ends.
-pub proof fn sites_agree(one: Vertex, other: Vertex) {
+pub proof fn sites_agree(surface: Surface, one: Vertex, other: Vertex) {
+  require 0 <= one.anchor.face < surface.faces.size, 0 <= other.anchor.face < surface.faces.size
+
   claim every i in 0..3 {
     every j in 0..3 {
-      if one.matches_along(i, other, j, 1) or one.matches_along(i, other, j, 2) {
-        one.site() is not none and one.site() == other.site()
+      if one.matches_along(surface, i, other, j, 1) or one.matches_along(surface, i, other, j, 2) {
+        one.site(surface) is not none and one.site(surface) == other.site(surface)
       }
     }
   }
@@ -170,11 +202,19 @@ pub proof fn sites_agree(one: Vertex, other: Vertex) {
 
 // Whether this vertex's side opposite corner i, and the other's opposite j, are one edge with the
 // same weights. `turn` is 1 if the sides run the same way, and 2 if not.
-spec fn Vertex.matches_along(self, i: Int, other: Vertex, j: Int, turn: Int) -> Bool {
+spec fn Vertex.matches_along(
+  self,
+  surface: Surface,
+  i: Int,
+  other: Vertex,
+  j: Int,
+  turn: Int,
+) -> Bool {
   (a, b, c, d) = ((i + 1) % 3, (i + 2) % 3, (j + turn) % 3, (j + 2 * turn) % 3)
   (mine, theirs) = (@anchor.weights, other.anchor.weights)
-  @sources[a] != @sources[b]
-    and (@sources[a], @sources[b]) == (other.sources[c], other.sources[d])
+  (my_face, their_face) = (surface.faces[@anchor.face], surface.faces[other.anchor.face])
+  my_face[a] != my_face[b]
+    and (my_face[a], my_face[b]) == (their_face[c], their_face[d])
     and identical((mine[a], mine[b]), (theirs[c], theirs[d]))
     and mine[i] == 0.0
     and theirs[j] == 0.0
@@ -190,23 +230,30 @@ fn edge_point(a: Int, a_weight: F64, b: Int, b_weight: F64) -> EdgePoint {
 }
 
 // The vertices so far, and the index of each one that another piece may share.
-type Pool { vertices: List<Vertex> = [], by_site: Map<Site, Int> = Map() }
+type Pool { surface: read Surface, vertices: List<Vertex> = [], by_site: Map<Site, Int> = Map() }
+  claim every vertex in @vertices { vertex.has_given_sources(@surface) }
   claim every site, index in @by_site {
-    0 <= index < @vertices.size and @vertices[index].site() == site
+    0 <= index < @vertices.size and @vertices[index].site(@surface) == site
   }
   claim every index, vertex in @vertices {
-    if vertex.site() is some(site) { @by_site.get(site) == index }
+    if vertex.site(@surface) is some(site) { @by_site.get(site) == index }
   }
 
 spec fn Pool.extends(self, earlier: Pool) -> Bool {
-  earlier.vertices.size <= @vertices.size
+  identical(@surface, earlier.surface)
+    and earlier.vertices.size <= @vertices.size
     and every index, vertex in earlier.vertices { identical(@vertices[index], vertex) }
 }
 
 // Returns the index of each of a piece's corners.
-fn Pool.add_all(edit self, piece: Piece, sources: Face) -> List<Int> {
-  claim @extends(old self) and are_on(@vertices, result, sources)
+fn Pool.add_all(edit self, piece: Piece) -> List<Int> {
+  claim @extends(old self) and are_on(@surface, @vertices, result, piece.face)
+  claim result.size == piece.corners.size
+  claim every at in (old @vertices).size..@vertices.size {
+    result.has(at) and @vertices[at].anchor.face == piece.face
+  }
 
+  sources = @surface.given_face(piece.face)
   var outline = List<Int>()
   for corner in piece.corners { outline.push(@add(vertex_at(corner, piece.face, sources))) }
   outline
@@ -214,10 +261,12 @@ fn Pool.add_all(edit self, piece: Piece, sources: Face) -> List<Int> {
 
 // Returns the index of the vertex that's already at that site, if there is one.
 fn Pool.add(edit self, vertex: Vertex) -> Int {
-  claim @extends(old self)
-  claim 0 <= result < @vertices.size and @vertices[result].is_on(vertex.sources)
+  proved require vertex.has_given_sources(@surface)
 
-  if vertex.site() is some(site) {
+  claim @extends(old self)
+  claim 0 <= result < @vertices.size and @vertices[result].is_on(@surface, vertex.anchor.face)
+
+  if vertex.site(@surface) is some(site) {
     if @by_site.get(site) is some(index) { return index }
     @by_site[site] = @vertices.size
   }

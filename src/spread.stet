@@ -17,9 +17,11 @@ type Search {
   tried: Map<Int, Bool> = Map(),
 }
 
-// Whether a piece is connected to the starting face, and only shows if it faces the projector.
+// Whether a piece is a polygon that's connected to the starting face, and only shows if it faces
+// the projector.
 internal spec fn Piece.is_sound(self, surface: Surface, frame: Frame, origin: Int) -> Bool {
   0 <= @face < surface.faces.size
+    and @corners.size >= 3
     and are_connected(surface.faces, origin, @face)
     and if @facing is :toward(opacity) {
       opacity > 0.0 and frame.sees_front_of(surface.corners(@face))

@@ -13,10 +13,16 @@ pub data Anchor { face: Int, weights: Weights }
 // Make one for each mesh, and cut any number of patches from it.
 pub type Surface {
   pub readonly positions: List<Vec3>,
+
+  // On a welded surface, these name the first copy of each vertex.
   pub readonly faces: List<Face>,
+
+  // The caller's faces, if welding has renumbered their vertices.
+  before_welding: List<Face>? = none,
   next_sides: List<Int>,
 }
   claim edges.are_links(@faces, @next_sides)
+  claim if @before_welding is some(given) { given.size == @faces.size }
 
 // Faces are neighbors if they have two vertex indexes in common. The mesh may have holes, separate
 // parts, faces with no area, and edges with more than two faces.
@@ -32,8 +38,8 @@ pub fn Surface.new(take positions: List<Vec3>, take faces: List<Face>) -> Surfac
 // Like `new`, but vertices at exactly the same position count as one. Use it for a mesh that's
 // split along its texture seams or hard edges, where a patch would otherwise stop.
 //
-// Faces and vertices keep their numbers, and each face names the first copy of each of its
-// vertices. A patch follows those, so the copies should move together.
+// Faces and vertices keep their numbers, and a patch follows the vertices that each face was given.
+// But its vertices on a seam are shared by both sides, and follow only their anchors' faces.
 pub fn Surface.welded(take positions: List<Vec3>, faces: [Face]) -> Surface fails Problem {
   claim if succeeds { result.was_given(faces) }
 
@@ -46,11 +52,13 @@ pub fn Surface.welded(take positions: List<Vec3>, faces: [Face]) -> Surface fail
     first.push(by_position.get_or_insert(key, vertex))
   }
 
-  Surface.new(positions, faces.map(([a, b, c]) => [first[a], first[b], first[c]]))
+  var surface = Surface.new(positions, faces.map(([a, b, c]) => [first[a], first[b], first[c]]))
+  surface.before_welding = copy faces
+  surface
 }
 
 // Gives the vertices new positions, so that later patches are cut from this pose. The faces keep
-// their neighbors.
+// their neighbors, and a welded vertex is where its first copy is.
 pub fn Surface.move_to(edit self, take positions: List<Vec3>) fails Problem {
   claim identical(self, Surface { ..old self, positions: @positions })
 
@@ -131,7 +139,9 @@ internal fn Surface.faces_at(self, anchor: Anchor) -> List<Int> {
 }
 
 // The vertices that the caller gave for a face.
-internal fn Surface.given_face(self, face: Int) -> Face { @faces[face] }
+internal fn Surface.given_face(self, face: Int) -> Face {
+  if @before_welding is some(given) { given[face] } else { @faces[face] }
+}
 
 spec fn Surface.was_given(self, faces: [Face]) -> Bool {
   @faces.size == faces.size and every face in 0..faces.size { @given_face(face) == faces[face] }
