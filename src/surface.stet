@@ -17,7 +17,7 @@ pub type Surface {
   // On a welded surface, these name the first copy of each vertex.
   pub readonly faces: List<Face>,
 
-  // The caller's faces, if welding has renumbered their vertices.
+  // The caller's faces, if the surface is welded.
   before_welding: List<Face>? = none,
   next_sides: List<Int>,
 }
@@ -28,6 +28,7 @@ pub type Surface {
 // parts, faces with no area, and edges with more than two faces.
 pub fn Surface.new(take positions: List<Vec3>, take faces: List<Face>) -> Surface fails Problem {
   claim if succeeds { result.was_given(old faces) and result.faces == old faces }
+  claim if succeeds { identical(result.positions, old positions) }
 
   check_positions(positions)
   check_faces(faces, positions.size)
@@ -41,20 +42,28 @@ pub fn Surface.new(take positions: List<Vec3>, take faces: List<Face>) -> Surfac
 // Faces and vertices keep their numbers, and a patch follows the vertices that each face was given.
 // But its vertices on a seam are shared by both sides, and follow only their anchors' faces.
 pub fn Surface.welded(take positions: List<Vec3>, faces: [Face]) -> Surface fails Problem {
-  claim if succeeds { result.was_given(faces) }
+  claim if succeeds { result.was_given(faces) and result.is_welded() }
+  claim if succeeds { identical(result.positions, old positions) }
 
   check_faces(faces, positions.size)
 
   var by_position = Map<(u64, u64, u64), Int>(), first = List<Int>()
   for vertex, position in positions {
-    // Adding 0 turns -0 into 0, whose bits differ.
-    key = ((position.x + 0.0).bits(), (position.y + 0.0).bits(), (position.z + 0.0).bits())
-    first.push(by_position.get_or_insert(key, vertex))
+    invariant first.size == vertex
+    invariant every key, at in by_position { 0 <= at < vertex and key_of(positions[at]) == key }
+    invariant every at in 0..vertex { by_position.get(key_of(positions[at])) == first[at] }
+
+    first.push(by_position.get_or_insert(key_of(position), vertex))
   }
 
   var surface = Surface.new(positions, faces.map(([a, b, c]) => [first[a], first[b], first[c]]))
   surface.before_welding = copy faces
   surface
+}
+
+// Adding 0 turns -0 into 0, whose bits differ.
+fn key_of(position: Vec3) -> (u64, u64, u64) {
+  ((position.x + 0.0).bits(), (position.y + 0.0).bits(), (position.z + 0.0).bits())
 }
 
 // Gives the vertices new positions, so that later patches are cut from this pose. The faces keep
@@ -146,6 +155,24 @@ internal fn Surface.given_face(self, face: Int) -> Face {
 spec fn Surface.was_given(self, faces: [Face]) -> Bool {
   @faces.size == faces.size and every face in 0..faces.size { @given_face(face) == faces[face] }
 }
+
+// Whether each corner is where the caller put it, and corners at one position name one vertex.
+spec fn Surface.is_welded(self) -> Bool {
+  every face in 0..@faces.size {
+    every k in 0..3 { @key_at(@faces[face][k]) == @key_at(@given_face(face)[k]) }
+  }
+    and every one in @faces {
+      every other in @faces {
+        every i in 0..3 {
+          every j in 0..3 {
+            if @key_at(one[i]) == @key_at(other[j]) { one[i] == other[j] }
+          }
+        }
+      }
+    }
+}
+
+spec fn Surface.key_at(self, vertex: Int) -> (u64, u64, u64) { key_of(@positions[vertex]) }
 
 internal fn Surface.corners(self, face: Int) -> [Vec3; 3] {
   geometry.corners_of(@faces[face], @positions)
