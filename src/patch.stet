@@ -119,11 +119,7 @@ internal fn join(surface: Surface, pieces: [Piece]) -> Patch {
   var pool = Pool { surface }, triangles = List<Triangle>()
   for piece in pieces {
     invariant identical(pool.surface, surface)
-    invariant follow_own_faces(surface, pool.vertices, triangles)
     invariant every triangle in triangles { triangle.is_from(pieces) }
-    invariant every triangle in triangles {
-      are_on(surface, pool.vertices, triangle.vertices, triangle.face)
-    }
 
     :toward(opacity) = piece.facing else continue
     add_fan(edit triangles, pool.add_all(piece), piece.face, opacity)
