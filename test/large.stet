@@ -43,6 +43,18 @@ fn book(n: Int) -> Mesh {
   mesh
 }
 
+// Gives each face three vertices of its own.
+fn split(whole: Mesh) -> Mesh {
+  var mesh = Mesh {}
+  for face in whole.faces {
+    at = mesh.positions.size
+    for vertex in face { mesh.positions.push(whole.positions[vertex]) }
+    mesh.faces.push([at, at + 1, at + 2])
+  }
+
+  mesh
+}
+
 fn timed<T: Owned, E>(label: Str, work: fn() -> T fails E) -> T fails E {
   began = Clock.monotonic()
   answer = work()
@@ -84,4 +96,11 @@ fn main() {
   corner = Anchor { face: 0, weights: [1.0, 0.0, 0.0] }
   check_sizes(cut(prepare("a cone", cone(1_000_000)), corner, 4.0), 1_000_001, 1_000_000)
   check_sizes(cut(prepare("a book", book(1_000_000)), corner, 4.0), 500_002, 500_000)
+
+  loose = split(hills(1000))
+  welded = timed("weld hills of {loose.faces.size} loose faces", () => {
+    Surface.welded(loose.positions, loose.faces)
+  })
+
+  check_sizes(cut(welded, middle, 1000.0), 1001 * 1001, 2_000_000)
 }
