@@ -80,6 +80,17 @@ test "a sticker goes with a slope that's moved away from the other" {
   expect moved.any(point => is_near(point, vec3(3.25, 0.25, 0.75)))
 }
 
+test "in a new pose, a welded vertex is where its first copy is" {
+  var roof = welded_roof(), pose = copy roof_positions
+  pose[4].z += 3.0
+  roof.move_to(pose)
+  expect roof.faces[2] == [1, 5, 6]
+
+  center = vec3(0.5, 0.0, 0.5)
+  expect is_near(roof.position(roof.nearest(center)), center)
+  expect cut_square(roof, center, 0.5) == cut_square(welded_roof(), center, 0.5)
+}
+
 test "a sticker that ends on the ridge gets its own slope's normals there" {
   patch = cut_square(welded_roof(), vec3(0.5, 0.0, 0.5), 1.0)
   expect (patch.triangles.size, patch.vertices.size) == (4, 6)
