@@ -11,11 +11,15 @@
 
 ## Rules that must always hold
 1. Each triangle of my sticker lies within the one face that it names, however the mesh moves later.
+   The one exception is at a welded seam whose copies move apart, where rule 4 wins.
 2. My sticker never jumps to a surface that isn't connected to where I put it.
 3. My sticker never lands on a face that's turned away, and it fades on the steep ones.
-4. My sticker has no cracks: pieces that are cut along a common edge use the same vertex indexes.
+4. My sticker has no cracks: pieces that are cut along a common edge use the same vertex indexes,
+   even if that edge is a welded seam.
 5. My sticker has no holes or overlaps: it covers all that it can reach inside the box, once.
 6. The picture is where I aimed it, upright and not mirrored, and nothing spills out of the box.
+7. Welded or not, each vertex of my sticker blends only the values that I gave for the corners of a
+   face that it's drawn on.
 
 ## Other rules
 - A start on an edge or a vertex starts on every face that meets there through shared edges.
