@@ -1,13 +1,7 @@
 # Notes
 
 ## Open questions about the spec
-- **What is "connected"?** Taken strictly: two faces are connected if they share an edge, by vertex
-  index, and a stretch of that edge is inside the box. Sharing one vertex isn't enough, and nor is a
-  path that leaves the box or crosses a face that's turned away.
-- **How steep is "too steeply"?** The caller chooses two angles. By default a face starts to fade at
-  60 degrees, and is left out from 85.
-- **Should one part of the patch shade another?** The spec doesn't say so, and it doesn't. If two
-  turns of a spiral ramp are connected inside the box, both get the picture.
+None.
 
 ## Rules that must always hold
 1. Each triangle of my sticker lies within the one face that it names, however the mesh moves later.
@@ -22,6 +16,11 @@
    face that it's drawn on.
 
 ## Other rules
+- Two faces are connected if they share an edge, by vertex index or by welding, and a stretch of
+  that edge is inside the box. Sharing one vertex isn't enough, and nor is a path that leaves the
+  box or crosses a face that's turned away.
+- One part of a patch doesn't shade another. If two turns of a spiral ramp are connected inside the
+  box, both get the picture.
 - A start on an edge or a vertex starts on every face that meets there through shared edges.
 - A start's weights may be off by 1e-5, as they are from a ray cast in F32.
 - The box includes its walls, and a point within a billionth of its half-size of one counts as on it.
