@@ -1,7 +1,6 @@
 // Tries the rules in NOTES.md on generated scenes. Each is measured from where the patch's vertices
 // end up, and not from what they say about themselves.
 
-import arrays
 import random { Rng }
 import stickers { Anchor, Face, Fade, Patch, Projector, Surface, Vec3 }
 import vectors { vec3 }
@@ -149,7 +148,11 @@ fn expect_cut_alike(welded: Scene, by_hand: Scene, faces: [Face]) {
 fn expect_rules_when_welded(scene: Scene, edit rng: Rng) {
   whole = scene.surface.positions
   positions = whole + whole + whole
-  faces = scene.surface.faces.map(face => arrays.map(face, at => at + whole.size * rng.below(3)))
+  var faces = copy scene.surface.faces
+  for edit face in faces {
+    for edit vertex in face { vertex += whole.size * rng.below(3) }
+  }
+
   var welded = Scene { ..scene, surface: Surface.welded(positions, faces) }
   var by_hand = Scene { ..scene, surface: Surface.new(positions, model.weld(positions, faces)) }
   expect_cut_alike(welded, by_hand, faces)
