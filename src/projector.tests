@@ -50,6 +50,12 @@ test "equal angles make a hard cutoff" {
   expect tilted(29.9, fade) == :toward(1.0) and tilted(30.1, fade) == :away
 }
 
+test "a face that's exactly at a hard cutoff is left out" {
+  fade = Fade { start_degrees: 45.0, end_degrees: 45.0 }
+  ramp = [vec3(0.0, 0.0, 0.0), vec3(1.0, 0.0, 0.0), vec3(0.0, 1.0, 1.0)]
+  expect Frame.new(Projector { ..from_above, fade }).facing(ramp) == :away
+}
+
 test "rounding doesn't let in a face that's edge-on" {
   fade = Fade { start_degrees: 90.0, end_degrees: 90.0 }
   expect tilted(89.999, fade) == :toward(1.0) and tilted(90.0 - 1e-13, fade) == :away

@@ -37,7 +37,11 @@ pub fn opacity(projector: Projector, triangle: [Vec3; 3]) -> F64? {
   back = -projector.direction
   degrees = normal.cross(back).length().atan2(normal.dot(back)).to_degrees()
   fade = projector.fade
-  ((fade.end_degrees - degrees) / (fade.end_degrees - fade.start_degrees)).clamp(0.0, 1.0)
+
+  // A face that's at the end of the fade but for rounding is left out, even by a hard cutoff.
+  if degrees >= fade.end_degrees - 1e-9 { return 0.0 }
+  if degrees <= fade.start_degrees { return 1.0 }
+  (fade.end_degrees - degrees) / (fade.end_degrees - fade.start_degrees)
 }
 
 // The fraction of a triangle that's in the box.

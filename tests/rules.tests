@@ -5,7 +5,7 @@ import random { Rng }
 import stickers { Anchor, Face, Fade, Patch, Projector, Surface, Vec3 }
 import vectors { vec3 }
 import ./model
-import ./shapes { from_above, sheet }
+import ./shapes { from_above, sheet, sphere, torus }
 
 data Scene { surface: Surface, start: Anchor, projector: Projector }
 
@@ -187,6 +187,11 @@ fn Scene.tumbled(self, edit rng: Rng) -> Scene {
   Scene { surface: Surface.new(positions, @surface.faces), start: @start, projector }
 }
 
+fn Scene.with_cutoff(self, degrees: F64) -> Scene {
+  fade = Fade { start_degrees: degrees, end_degrees: degrees }
+  Scene { ..self, projector: Projector { ..@projector, fade } }
+}
+
 fn turn(point: Vec3, x: Vec3, y: Vec3) -> Vec3 { x * point.x + y * point.y + x.cross(y) * point.z }
 
 // With its walls on whole numbers, the box runs through vertices, along edges and flat on faces.
@@ -203,6 +208,11 @@ fn expect_rules_on_lattice(surface: Surface, edit rng: Rng) {
   expect_rules(scene)
   expect_rules(scene.tumbled(edit rng))
   expect_rules_when_welded(scene, edit rng)
+
+  // Many of a lattice's faces are exactly edge-on, which is right at a cutoff of 90 degrees.
+  hard = scene.with_cutoff(projector.fade.end_degrees)
+  expect_rules(hard)
+  expect_rules(hard.tumbled(edit rng))
 }
 
 fn expect_rules_on_crumpled_sheet(seed: u64) {
@@ -222,6 +232,7 @@ fn expect_rules_on_crumpled_sheet(seed: u64) {
   scene = Scene { surface, start, projector }
   expect_rules(scene)
   expect_rules_when_welded(scene, edit rng)
+  expect_rules(scene.with_cutoff(90.0 - 80.0 * rng.float()))
 }
 
 test "the rules hold on a crumpled sheet" (seed: u64) { expect_rules_on_crumpled_sheet(seed) }
@@ -249,6 +260,39 @@ test "the rules hold on a tangle of repeated, flipped and collapsed faces" (seed
 
 test "the rules hold in a tangle whose starting face has collapsed to a vertex" {
   expect_rules_on_tangle(1099511627779)
+}
+
+// The box may hold the whole mesh, so that only the fade keeps the patch off its far side.
+fn expect_rules_on_closed_mesh(surface: Surface, edit rng: Rng) {
+  start = random_start(surface, edit rng)
+  [a, b, c] = model.corners(surface.faces[start.face], surface.positions)
+  end_degrees = 90.0 - 60.0 * rng.float()
+  projector = Projector {
+    center: surface.position(start) + random_point(edit rng) * 0.05,
+    direction: (c - a).cross(b - a).normalize_or_zero() + random_point(edit rng),
+    up: random_point(edit rng),
+    width: 0.2 + 13.0 * rng.float().powi(2),
+    height: 0.2 + 13.0 * rng.float().powi(2),
+    depth: 0.2 + 13.0 * rng.float(),
+    fade: Fade { start_degrees: end_degrees * rng.float(), end_degrees },
+  }
+
+  scene = Scene { surface, start, projector }
+  expect_rules(scene)
+  expect_rules(scene.with_cutoff(if rng.chance(0.5) { 90.0 } else { end_degrees }))
+  expect_rules_when_welded(scene, edit rng)
+}
+
+test "the rules hold on a sphere" (seed: u64) {
+  var rng = random.new(seed)
+  surface = sphere(rng.between(3, 8))
+  expect_rules_on_closed_mesh(surface, edit rng)
+}
+
+test "the rules hold on a torus" (seed: u64) {
+  var rng = random.new(seed)
+  surface = torus(rng.between(3, 8))
+  expect_rules_on_closed_mesh(surface, edit rng)
 }
 
 fn wild_length(edit rng: Rng) -> F64 {

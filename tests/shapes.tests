@@ -1,7 +1,9 @@
 // Meshes and projectors that several tests use.
 
+import math { pi, tau }
 import stickers { Face, Patch, Projector, Surface, Vec3 }
 import vectors { vec3 }
+import ./model
 
 // A sheet of n by n cells, each of two faces, whose vertex (i, j) is at `position(i, j)`.
 pub fn sheet(n: Size, position: fn(F64, F64) -> Vec3) -> Surface {
@@ -20,6 +22,33 @@ pub fn sheet(n: Size, position: fn(F64, F64) -> Vec3) -> Surface {
 }
 
 pub fn floor(n: Size) -> Surface { sheet(n, (x, y) => vec3(x, y, 0.0)) }
+
+// Joins a sheet to itself wherever its vertices meet.
+fn closed(surface: Surface) -> Surface {
+  Surface.new(surface.positions, model.weld(surface.positions, surface.faces))
+}
+
+// The point that's `step` nths of the way around the z axis. A whole turn ends just where it began.
+fn around(step: F64, n: Size, radius: F64, z: F64) -> Vec3 {
+  angle = tau * (step % F64(n)) / F64(n)
+  vec3(radius * angle.cos(), radius * angle.sin(), z)
+}
+
+// Its radius is 2. As on most globes, half of the faces at each pole have collapsed to an edge.
+pub fn sphere(n: Size) -> Surface {
+  closed(sheet(n, (i, j) => {
+    angle = pi * j / F64(n)
+    around(i, n, if j == F64(n) { 0.0 } else { 2.0 * angle.sin() }, -2.0 * angle.cos())
+  }))
+}
+
+// A tube of radius 1, around a circle of radius 2.
+pub fn torus(n: Size) -> Surface {
+  closed(sheet(n, (i, j) => {
+    section = around(j, n, 1.0, 0.0)
+    around(i, n, 2.0 + section.x, section.y)
+  }))
+}
 
 pub fn from_above(center: Vec3, width: F64, height: F64) -> Projector {
   direction = vec3(0.0, 0.0, -1.0)
