@@ -7,6 +7,11 @@ pub type Vec3 = vectors.Vec3<F64>
 // The indexes of a triangle's vertices, which run counterclockwise as seen from its front.
 pub type Face = [Int; 3]
 
+// Whether a mesh with this many vertices has all of a face's.
+internal spec fn is_among(face: Face, vertex_count: Int) -> Bool {
+  every k in 0..3 { 0 <= face[k] < vertex_count }
+}
+
 // Finding an area takes a length to the fourth power, which has to fit in an F64.
 internal const min_length = 1e-50
 internal const max_length = 1e50

@@ -22,11 +22,25 @@ pub type Surface {
   next_sides: List<Int>,
 }
   claim edges.are_links(@faces, @next_sides)
-  claim if @before_welding is some(given) { given.size == @faces.size }
+  claim is_mesh(@positions, @faces)
+  claim if @before_welding is some(given) {
+    given.size == @faces.size and is_mesh(@positions, given)
+  }
+
+spec fn is_mesh(positions: [Vec3], faces: [Face]) -> Bool {
+  are_in_range(positions) and every face in faces { geometry.is_among(face, positions.size) }
+}
+
+spec fn are_in_range(positions: [Vec3]) -> Bool {
+  every p in positions {
+    p.x.abs() <= 1e50 and p.y.abs() <= 1e50 and p.z.abs() <= 1e50
+  }
+}
 
 // Faces are neighbors if they have two vertex indexes in common. The mesh may have holes, separate
 // parts, faces with no area, and edges with more than two faces.
 pub fn Surface.new(take positions: List<Vec3>, take faces: List<Face>) -> Surface fails Problem {
+  claim succeeds == is_mesh(old positions, old faces)
   claim if succeeds { result.was_given(old faces) and result.faces == old faces }
   claim if succeeds { identical(result.positions, old positions) }
 
@@ -42,6 +56,7 @@ pub fn Surface.new(take positions: List<Vec3>, take faces: List<Face>) -> Surfac
 // Faces and vertices keep their numbers, and a patch follows the vertices that each face was given.
 // But its vertices on a seam are shared by both sides, and follow only their anchors' faces.
 pub fn Surface.welded(take positions: List<Vec3>, faces: [Face]) -> Surface fails Problem {
+  claim succeeds == is_mesh(old positions, faces)
   claim if succeeds { result.was_given(faces) and result.is_welded() }
   claim if succeeds { identical(result.positions, old positions) }
 
@@ -69,6 +84,8 @@ fn key_of(position: Vec3) -> (u64, u64, u64) {
 // Gives the vertices new positions, so that later patches are cut from this pose. The faces keep
 // their neighbors, and a welded vertex is where its first copy is.
 pub fn Surface.move_to(edit self, take positions: List<Vec3>) fails Problem {
+  claim succeeds == ((old positions).size == (old @positions).size and are_in_range(old positions))
+  claim identical(@positions, if succeeds { old positions } else { old @positions })
   claim identical(self, Surface { ..old self, positions: @positions })
 
   if positions.size != @positions.size { fail :wrong_vertex_count(@positions.size) }
