@@ -10,6 +10,9 @@ import ./spread
 import ./surface { Anchor, Surface }
 
 pub fn cut(surface: Surface, start: Anchor, projector: Projector) -> Patch fails Problem {
+  // An empty patch would meet all the claims below.
+  claim if succeeds { result.triangles.size > 0 }
+
   // Each triangle is anchored to the one face that it names, and neighbors share their vertices.
   claim if succeeds {
     patch.are_shared(surface, result.vertices) and every triangle in result.triangles {
