@@ -5,15 +5,10 @@
 // alone, and where a segment is cut doesn't depend on which way it runs.
 
 import vectors { Axis, vec3 }
-import ./geometry { Vec3, Weights }
+import ./geometry { Vec3, Weights, is_within_face }
 
 // A corner of a piece. `place` is in the box's coordinates, where the walls are at -1 and 1.
 internal data Corner { weights: Weights, place: Vec3 } where is_within_face(weights)
-
-fn is_within_face(weights: Weights) -> Bool {
-  [u, v, w] = weights
-  u >= 0.0 and v >= 0.0 and w >= 0.0 and (u + v + w - 1.0).abs() <= 1e-13
-}
 
 data Wall { axis: Axis, at: F64 }
 

@@ -17,12 +17,14 @@ pub fn cut(surface: Surface, start: Anchor, projector: Projector) -> Patch fails
   claim if succeeds {
     patch.are_shared(surface, result.vertices) and every triangle in result.triangles {
       patch.are_on(surface, result.vertices, triangle.vertices, triangle.face)
+        and geometry.are_distinct(surface.faces[triangle.face])
     }
   }
 
   // Each vertex blends only what the caller gave for the corners of a face that it's drawn on.
   claim if succeeds {
     patch.follow_own_faces(surface, result.vertices, result.triangles)
+      and result.source_count == surface.positions.size
   }
 
   // The patch never jumps to a disconnected surface.

@@ -12,6 +12,14 @@ internal spec fn is_among(face: Face, vertex_count: Int) -> Bool {
   every k in 0..3 { 0 <= face[k] < vertex_count }
 }
 
+internal spec fn has_vertex(face: Face, vertex: Int) -> Bool {
+  face[0] == vertex or face[1] == vertex or face[2] == vertex
+}
+
+internal spec fn are_distinct(face: Face) -> Bool {
+  face[0] != face[1] and face[1] != face[2] and face[2] != face[0]
+}
+
 // Finding an area takes a length to the fourth power, which has to fit in an F64.
 internal const min_length = 1e-50
 internal const max_length = 1e50
@@ -20,8 +28,40 @@ internal fn is_in_range(point: Vec3) -> Bool {
   point.x.abs() <= max_length and point.y.abs() <= max_length and point.z.abs() <= max_length
 }
 
+internal spec fn are_in_range(positions: [Vec3]) -> Bool {
+  every p in positions {
+    p.x.abs() <= 1e50 and p.y.abs() <= 1e50 and p.z.abs() <= 1e50
+  }
+}
+
 // How much each of a face's three vertices counts toward a point (its barycentric coordinates).
 pub type Weights = [F64; 3]
+
+internal fn is_within_face(weights: Weights) -> Bool {
+  [u, v, w] = weights
+  u >= 0.0 and v >= 0.0 and w >= 0.0 and (u + v + w - 1.0).abs() <= 1e-13
+}
+
+// What weights on a face mean. Claims use this, so that they don't share a slip in `blend`.
+internal spec fn point_on(face: Face, weights: Weights, positions: [Vec3]) -> Vec3 {
+  [u, v, w] = weights
+  positions[face[0]] * u + positions[face[1]] * v + positions[face[2]] * w
+}
+
+// The weights on the face `to` that give each of its vertices what it had on the face `from`.
+internal spec fn carried_over(weights: Weights, from: Face, to: Face) -> Weights {
+  [
+    weight_of(to[0], from, weights),
+    weight_of(to[1], from, weights),
+    weight_of(to[2], from, weights),
+  ]
+}
+
+spec fn weight_of(vertex: Int, face: Face, weights: Weights) -> F64 {
+  if face[0] == vertex { return weights[0] }
+  if face[1] == vertex { return weights[1] }
+  if face[2] == vertex { weights[2] } else { 0.0 }
+}
 
 internal fn corners_of(face: Face, positions: [Vec3]) -> [Vec3; 3] {
   [positions[face[0]], positions[face[1]], positions[face[2]]]

@@ -37,14 +37,24 @@ pub type Patch {
   // A fade for each vertex, which looks smoother on a curved mesh than the triangles' own.
   pub readonly vertex_opacities: List<F64>,
 
-  source_count: Size,
+  internal readonly source_count: Size,
 }
+  claim @vertex_opacities.size == @vertices.size
+  claim every vertex in @vertices { geometry.is_among(vertex.sources, @source_count) }
+  claim every vertex in @vertices { geometry.is_within_face(vertex.anchor.weights) }
 
 pub Patch is Equal
 
 // The positions of the patch's vertices, given the source mesh's positions as they are now. It
 // blends any other vector that the mesh has for each vertex too, such as its normals.
 pub fn Patch.follow(self, positions: [Vec3]) -> List<Vec3> fails Problem {
+  claim succeeds == (positions.size == @source_count)
+  claim if succeeds {
+    result.size == @vertices.size and every at, vertex in @vertices {
+      identical(result[at], geometry.point_on(vertex.sources, vertex.anchor.weights, positions))
+    }
+  }
+
   if positions.size != @source_count { fail :wrong_vertex_count(@source_count) }
 
   @vertices.map(vertex => {
@@ -53,14 +63,13 @@ pub fn Patch.follow(self, positions: [Vec3]) -> List<Vec3> fails Problem {
 }
 
 // Whether a vertex takes all of its weight from a face's vertices, or from copies welded to them.
-spec fn Vertex.is_on(self, surface: Surface, face: Int) -> Bool {
+// Only one that's on its own face's outline can be on another face too.
+internal spec fn Vertex.is_on(self, surface: Surface, face: Int) -> Bool {
   mine = surface.faces.get(@anchor.face) else return false
   theirs = surface.faces.get(face) else return false
+  if face != @anchor.face and @site(surface) is none { return false }
   every k in 0..3 {
-    @anchor.weights[k] == 0.0
-      or mine[k] == theirs[0]
-      or mine[k] == theirs[1]
-      or mine[k] == theirs[2]
+    @anchor.weights[k] == 0.0 or geometry.has_vertex(theirs, mine[k])
   }
 }
 
@@ -71,7 +80,7 @@ internal spec fn are_on(surface: Surface, vertices: [Vertex], indexes: [Int], fa
 }
 
 // Whether a triangle that names this face uses this vertex.
-spec fn is_drawn_on(triangles: [Triangle], vertex: Int, face: Int) -> Bool {
+internal spec fn is_drawn_on(triangles: [Triangle], vertex: Int, face: Int) -> Bool {
   any triangle in triangles { triangle.face == face and triangle.vertices.has(vertex) }
 }
 
@@ -86,7 +95,7 @@ internal spec fn follow_own_faces(
   }
 }
 
-spec fn Vertex.has_given_sources(self, surface: Surface) -> Bool {
+internal spec fn Vertex.has_given_sources(self, surface: Surface) -> Bool {
   0 <= @anchor.face < surface.faces.size and @sources == surface.given_face(@anchor.face)
 }
 
@@ -109,6 +118,7 @@ internal spec fn Triangle.is_from(self, pieces: [Piece]) -> Bool {
 internal fn join(surface: Surface, pieces: [Piece]) -> Patch {
   proved require every piece in pieces { piece.corners.size >= 3 }
 
+  claim result.source_count == surface.positions.size
   claim follow_own_faces(surface, result.vertices, result.triangles)
   claim every triangle in result.triangles { triangle.is_from(pieces) }
   claim are_shared(surface, result.vertices)
@@ -228,6 +238,7 @@ fn edge_point(a: Int, a_weight: F64, b: Int, b_weight: F64) -> EdgePoint {
 // The vertices so far, and the index of each one that another piece may share.
 type Pool { surface: read Surface, vertices: List<Vertex> = [], by_site: Map<Site, Int> = Map() }
   claim every vertex in @vertices { vertex.has_given_sources(@surface) }
+  claim every vertex in @vertices { geometry.is_within_face(vertex.anchor.weights) }
   claim every site, index in @by_site {
     0 <= index < @vertices.size and @vertices[index].site(@surface) == site
   }
@@ -258,6 +269,7 @@ fn Pool.add_all(edit self, piece: Piece) -> List<Int> {
 // Returns the index of the vertex that's already at that site, if there is one.
 fn Pool.add(edit self, vertex: Vertex) -> Int {
   proved require vertex.has_given_sources(@surface)
+  proved require geometry.is_within_face(vertex.anchor.weights)
 
   claim @extends(old self)
   claim 0 <= result < @vertices.size and @vertices[result].is_on(@surface, vertex.anchor.face)

@@ -2,6 +2,7 @@
 
 import ./clip { Corner }
 import ./connected { are_connected }
+import ./geometry
 import ./projector { Facing, Frame }
 import ./surface { Anchor, Surface }
 
@@ -24,7 +25,9 @@ internal spec fn Piece.is_sound(self, surface: Surface, frame: Frame, origin: In
     and @corners.size >= 3
     and are_connected(surface.faces, origin, @face)
     and if @facing is :toward(opacity) {
-      opacity > 0.0 and frame.sees_front_of(surface.corners(@face))
+      opacity > 0.0
+        and frame.sees_front_of(surface.corners(@face))
+        and geometry.are_distinct(surface.faces[@face])
     }
 }
 
@@ -98,6 +101,7 @@ fn piece_of(surface: Surface, frame: Frame, face: Int) -> Piece? {
   [a, b, c] = surface.corners(face)
   facing = frame.facing([a, b, c])
   if facing is :away { return none }
+  proof projector.front_has_three_corners(frame, a, b, c)
 
   corners = clip.to_box([frame.place(a), frame.place(b), frame.place(c)])
   if corners.is_empty() { none } else { Piece { face, facing, corners } }

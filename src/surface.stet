@@ -2,7 +2,7 @@
 
 import ./connected { are_connected }
 import ./edges
-import ./geometry { Face, Vec3, Weights }
+import ./geometry { Face, Vec3, Weights, are_in_range }
 import ./nearest
 import ./problem { Problem }
 
@@ -29,12 +29,6 @@ pub type Surface {
 
 spec fn is_mesh(positions: [Vec3], faces: [Face]) -> Bool {
   are_in_range(positions) and every face in faces { geometry.is_among(face, positions.size) }
-}
-
-spec fn are_in_range(positions: [Vec3]) -> Bool {
-  every p in positions {
-    p.x.abs() <= 1e50 and p.y.abs() <= 1e50 and p.z.abs() <= 1e50
-  }
 }
 
 // Faces are neighbors if they have two vertex indexes in common. The mesh may have holes, separate
