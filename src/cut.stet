@@ -32,10 +32,12 @@ pub fn cut(surface: Surface, start: Anchor, projector: Projector) -> Patch fails
     every triangle in result.triangles { are_connected(surface.faces, start.face, triangle.face) }
   }
 
-  // It never lands on a face that's turned away.
+  // It never lands on a face that's turned away from the caller's direction.
+  claim if succeeds { Frame.new(projector).looks_along(projector.direction) }
   claim if succeeds {
     every triangle in result.triangles {
-      triangle.opacity > 0.0 and Frame.new(projector).sees_front_of(surface.corners(triangle.face))
+      0.0 < triangle.opacity <= 1.0
+        and Frame.new(projector).sees_front_of(surface.corners(triangle.face))
     }
   }
 

@@ -21,11 +21,17 @@ pub data Fade { start_degrees: F64 = 60.0, end_degrees: F64 = 85.0 }
 // A projector that has been checked. It has coordinates of its own, in which the box runs from -1
 // to 1 on each axis, x goes right, y goes down and z goes away from the projector.
 internal type Frame { center: Vec3, axes: [Vec3; 3], forward: Vec3, fade: Fade }
+  claim @fade.is_valid()
 
 // If `up` were any closer to `direction`, rounding would decide how the picture is turned.
 const min_up_sine = 1e-6
 
 internal fn Frame.new(projector: Projector) -> Frame fails Problem {
+  claim if succeeds { result.looks_along(projector.direction) }
+  claim if succeeds {
+    identical((result.center, result.fade), (projector.center, projector.fade))
+  }
+
   Projector { center, direction, up, width, height, depth, fade } = projector
   if not geometry.is_in_range(center) { fail :bad_point }
   if not (is_size(width) and is_size(height) and is_size(depth)) { fail :bad_size }
@@ -39,6 +45,10 @@ internal fn Frame.new(projector: Projector) -> Frame fails Problem {
 
   axes = [right * (2.0 / width), down * (2.0 / height), forward * (2.0 / depth)]
   Frame { center, axes, forward, fade }
+}
+
+internal spec fn Frame.looks_along(self, direction: Vec3) -> Bool {
+  is_unit_of(@forward, direction)
 }
 
 // Converts a position to the box's coordinates.
@@ -71,7 +81,7 @@ internal proof fn front_has_three_corners(frame: Frame, a: Vec3, b: Vec3, c: Vec
 proof fn cancels(x: F64, y: F64) { claim x * y - y * x == 0.0 or (x * y - y * x).is_nan() }
 
 internal fn Frame.facing(self, corners: [Vec3; 3]) -> Facing {
-  claim if result is :toward(opacity) { opacity > 0.0 and @sees_front_of(corners) }
+  claim if result is :toward(opacity) { 0.0 < opacity <= 1.0 and @sees_front_of(corners) }
 
   normal = geometry.normal_of(corners)
   noise = geometry.normal_noise(corners)
@@ -90,6 +100,8 @@ fn Fade.is_valid(self) -> Bool {
 }
 
 fn Fade.opacity(self, degrees: F64) -> F64 {
+  claim if @is_valid() and result > 0.0 { degrees < @end_degrees and result <= 1.0 }
+
   if degrees >= @end_degrees { return 0.0 }
   if degrees <= @start_degrees { return 1.0 }
   (@end_degrees - degrees) / (@end_degrees - @start_degrees)
@@ -98,4 +110,60 @@ fn Fade.opacity(self, degrees: F64) -> F64 {
 fn is_size(length: F64) -> Bool { geometry.min_length <= length <= geometry.max_length }
 
 // Scaling first keeps a very long or very short vector's square in range.
-fn unit(vector: Vec3) -> Vec3? { (vector / vector.max_abs_component()).normalize() }
+fn unit(vector: Vec3) -> Vec3? {
+  claim if result is some(found) { is_unit_of(found, vector) }
+
+  scaled = vector / vector.max_abs_component()
+  proof scales_to_one(vector)
+  proof normalizes(scaled)
+  scaled.normalize()
+}
+
+// Whether `found` is 1 long and points the way that `vector` does, apart from rounding.
+spec fn is_unit_of(found: Vec3, vector: Vec3) -> Bool {
+  opaque
+  largest = max(vector.x.abs(), max(vector.y.abs(), vector.z.abs()))
+  largest > 0.0 and stretches_to(found, vector / largest)
+}
+
+spec fn stretches_to(found: Vec3, scaled: Vec3) -> Bool {
+  error = found * scaled.length() - scaled
+  (found.length_squared() - 1.0).abs() <= 1e-14
+    and error.x.abs() <= 1e-14
+    and error.y.abs() <= 1e-14
+    and error.z.abs() <= 1e-14
+}
+
+proof fn scales_to_one(vector: Vec3) {
+  spec scaled = vector / vector.max_abs_component()
+  claim if scaled.normalize() is not none { vector.max_abs_component() > 0.0 and is_scaled(scaled) }
+}
+
+spec fn is_scaled(v: Vec3) -> Bool {
+  v.x.abs() <= 1.0
+    and v.y.abs() <= 1.0
+    and v.z.abs() <= 1.0
+    and (v.x.abs() == 1.0 or v.y.abs() == 1.0 or v.z.abs() == 1.0)
+}
+
+proof fn normalizes(scaled: Vec3) {
+  claim if is_scaled(scaled) {
+    scaled.normalize() is some(found) and stretches_to(found, scaled)
+  }
+
+  if is_scaled(scaled) {
+    prove 0.9 <= scaled.length_squared() <= 3.1
+    divides_by_length(scaled)
+  }
+}
+
+proof fn divides_by_length(v: Vec3) {
+  require v.x.abs() <= 1.0, v.y.abs() <= 1.0, v.z.abs() <= 1.0, 0.9 <= v.length_squared() <= 3.1
+
+  spec found = v * (1.0 / v.length())
+  claim identical(v.normalize(), some(found))
+  claim (found.length_squared() - 1.0).abs() <= 1e-14
+  claim (found.x * v.length() - v.x).abs() <= 1e-14
+  claim (found.y * v.length() - v.y).abs() <= 1e-14
+  claim (found.z * v.length() - v.z).abs() <= 1e-14
+}

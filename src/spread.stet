@@ -25,7 +25,7 @@ internal spec fn Piece.is_sound(self, surface: Surface, frame: Frame, origin: In
     and @corners.size >= 3
     and are_connected(surface.faces, origin, @face)
     and if @facing is :toward(opacity) {
-      opacity > 0.0
+      0.0 < opacity <= 1.0
         and frame.sees_front_of(surface.corners(@face))
         and geometry.are_distinct(surface.faces[@face])
     }
