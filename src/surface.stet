@@ -61,8 +61,21 @@ pub fn Surface.welded(take positions: List<Vec3>, faces: [Face]) -> Surface fail
     invariant first.size == vertex
     invariant every key, at in by_position { 0 <= at < vertex and key_of(positions[at]) == key }
     invariant every at in 0..vertex { by_position.get(key_of(positions[at])) == first[at] }
+    invariant every at in 0..vertex { 0 <= first[at] <= at }
 
     first.push(by_position.get_or_insert(key_of(position), vertex))
+  }
+
+  prove every one in positions {
+    every other in positions {
+      if are_in_range(positions) { (key_of(one) == key_of(other)) == (one == other) }
+    }
+  } by {
+    keys_match(one, other)
+  }
+
+  prove if are_in_range(positions) {
+    every vertex in 0..positions.size { is_first_copy(positions, first[vertex], vertex) }
   }
 
   var surface = Surface.new(positions, faces.map(([a, b, c]) => [first[a], first[b], first[c]]))
@@ -73,6 +86,22 @@ pub fn Surface.welded(take positions: List<Vec3>, faces: [Face]) -> Surface fail
 // Adding 0 turns -0 into 0, whose bits differ.
 fn key_of(position: Vec3) -> (u64, u64, u64) {
   ((position.x + 0.0).bits(), (position.y + 0.0).bits(), (position.z + 0.0).bits())
+}
+
+proof fn keys_match(one: Vec3, other: Vec3) {
+  require geometry.is_in_range(one), geometry.is_in_range(other)
+
+  claim (key_of(one) == key_of(other)) == (one == other)
+
+  bits_match(one.x, other.x)
+  bits_match(one.y, other.y)
+  bits_match(one.z, other.z)
+}
+
+proof fn bits_match(x: F64, y: F64) {
+  require x.abs() <= 1e50, y.abs() <= 1e50
+
+  claim (x == y) == ((x + 0.0).bits() == (y + 0.0).bits())
 }
 
 // Gives the vertices new positions, so that later patches are cut from this pose. The faces keep
@@ -167,23 +196,20 @@ spec fn Surface.was_given(self, faces: [Face]) -> Bool {
   @faces.size == faces.size and every face in 0..faces.size { @given_face(face) == faces[face] }
 }
 
-// Whether each corner is where the caller put it, and corners at one position name one vertex.
+// Whether each corner names the first vertex that's at the position where the caller put it.
 spec fn Surface.is_welded(self) -> Bool {
   every face in 0..@faces.size {
-    every k in 0..3 { @key_at(@faces[face][k]) == @key_at(@given_face(face)[k]) }
-  }
-    and every one in @faces {
-      every other in @faces {
-        every i in 0..3 {
-          every j in 0..3 {
-            if @key_at(one[i]) == @key_at(other[j]) { one[i] == other[j] }
-          }
-        }
-      }
+    every k in 0..3 {
+      is_first_copy(@positions, @faces[face][k], @given_face(face)[k])
     }
+  }
 }
 
-spec fn Surface.key_at(self, vertex: Int) -> (u64, u64, u64) { key_of(@positions[vertex]) }
+spec fn is_first_copy(positions: [Vec3], first: Int, vertex: Int) -> Bool {
+  0 <= first <= vertex < positions.size
+    and positions[first] == positions[vertex]
+    and every earlier in 0..first { positions[earlier] != positions[vertex] }
+}
 
 internal fn Surface.corners(self, face: Int) -> [Vec3; 3] {
   geometry.corners_of(@faces[face], @positions)
