@@ -4,13 +4,21 @@
 // how their pieces come to share vertices. So whether a corner is kept depends on that corner
 // alone, and where a segment is cut doesn't depend on which way it runs.
 
+part proofs/clip
+
 import vectors { Axis, vec3 }
-import ./geometry { Vec3, Weights, is_within_face }
+import ./geometry { Face, Vec3, Weights, is_within_face }
 
 // A corner of a piece. `place` is in the box's coordinates, where the walls are at -1 and 1.
-internal data Corner { weights: Weights, place: Vec3 } where is_within_face(weights)
+internal data Corner { weights: Weights, place: Vec3 }
 
 data Wall { axis: Axis, at: F64 }
+
+type WallIndex = Int where 0 <= it < 6
+
+fn nth_wall(n: WallIndex) -> Wall {
+  Wall { axis: n / 2, at: if n % 2 == 0 { -1.0 } else { 1.0 } }
+}
 
 // A corner this close to a wall is put on it, or else a wall that runs through a row of vertices
 // would shave off slivers that are made of nothing but rounding.
@@ -19,7 +27,9 @@ const wall_thickness = 1e-9
 // Returns the part of a face that's in the box. That's a convex polygon which winds
 // as the face does, or nothing if the face misses the box or only touches it.
 internal fn to_box(places: [Vec3; 3]) -> List<Corner> {
-  claim result.is_empty() or result.size >= 3
+  proved require geometry.are_in_range(places)
+
+  claim result.is_empty() or is_piece_of(result, places)
 
   var piece: List<Corner> = [
     Corner { weights: [1.0, 0.0, 0.0], place: snap(places[0]) },
@@ -27,19 +37,45 @@ internal fn to_box(places: [Vec3; 3]) -> List<Corner> {
     Corner { weights: [0.0, 0.0, 1.0], place: snap(places[2]) },
   ]
 
-  for axis in 0..3 {
-    trim(edit piece, Wall { axis, at: -1.0 })
-    trim(edit piece, Wall { axis, at: 1.0 })
+  proof starts_whole(piece, places)
+  for n in 0..6 {
+    invariant piece.is_empty() or is_trimmed(piece, places, n)
+
+    proof trims(piece, places, n)
+    trim(edit piece, nth_wall(n))
   }
 
+  proof ends_in_box(piece, places)
   piece
+}
+
+// Whether a polygon is within both a face and the box, and meets each of the face's sides just at
+// the ends of that edge's stretch.
+internal spec fn is_piece_of(piece: [Corner], places: [Vec3; 3]) -> Bool {
+  piece.size >= 3
+    and every corner in piece { corner.is_sound() }
+    and every k in 0..3 { fits(piece, k, side_stretch(places, k, 6)) }
+}
+
+internal spec fn Corner.is_sound(self) -> Bool {
+  opaque
+  is_within_face(@weights)
+    and @place.x.abs() <= 1.0
+    and @place.y.abs() <= 1.0
+    and @place.z.abs() <= 1.0
 }
 
 internal fn is_in_box(place: Vec3) -> Bool { snap(place).max_abs_component() <= 1.0 }
 
 // Whether a piece has more than a single point of the side that's opposite its face's corner `k`.
 internal fn runs_along(piece: [Corner], k: Int) -> Bool {
+  require 0 <= k < 3
+
+  claim result == any at in 0..piece.size { is_along(piece[at], next_after(piece, at), k) }
+
   for at, corner in piece {
+    invariant every done in 0..at { not is_along(piece[done], next_after(piece, done), k) }
+
     next = after(piece, at)
     if corner.weights[k] == 0.0 and next.weights[k] == 0.0 and corner.place != next.place {
       return true
@@ -50,10 +86,14 @@ internal fn runs_along(piece: [Corner], k: Int) -> Bool {
 }
 
 fn trim(edit piece: List<Corner>, wall: Wall) {
+  claim identical(piece, trimmed(old piece, wall))
+
   if piece.all(corner => wall.clearance(corner) >= 0.0) { return }
 
   var kept = List<Corner>()
   for at, corner in piece {
+    invariant identical(kept, kept_before(piece, wall, at))
+
     next = after(piece, at)
     (here, there) = (wall.clearance(corner), wall.clearance(next))
     if here >= 0.0 { kept.push(corner) }
@@ -67,6 +107,8 @@ fn trim(edit piece: List<Corner>, wall: Wall) {
 }
 
 fn after(piece: [Corner], at: Int) -> Corner {
+  require 0 <= at < piece.size
+
   piece[if at + 1 == piece.size { 0 } else { at + 1 }]
 }
 
@@ -79,12 +121,20 @@ fn Wall.crossing(self, inside: Corner, outside: Corner) -> Corner {
   (near, far) = (@clearance(inside), -@clearance(outside))
   (inner, outer) = (far / (near + far), near / (near + far))
   weights = [
-    inside.weights[0] * inner + outside.weights[0] * outer,
-    inside.weights[1] * inner + outside.weights[1] * outer,
-    inside.weights[2] * inner + outside.weights[2] * outer,
+    mix(inside.weights[0], inner, outside.weights[0], outer),
+    mix(inside.weights[1], inner, outside.weights[1], outer),
+    mix(inside.weights[2], inner, outside.weights[2], outer),
   ]
 
   Corner { weights, place: @project(snap(inside.place * inner + outside.place * outer)) }
+}
+
+// A weight of 0 says that a corner is on a side of its face, so no other may underflow to 0.
+const min_weight = 1e-300
+
+fn mix(one: F64, one_share: F64, other: F64, other_share: F64) -> F64 {
+  if one == 0.0 and other == 0.0 { return 0.0 }
+  max(one * one_share + other * other_share, min_weight)
 }
 
 fn Wall.project(self, place: Vec3) -> Vec3 {

@@ -21,6 +21,11 @@ pub fn cut(surface: Surface, start: Anchor, projector: Projector) -> Patch fails
     }
   }
 
+  // A vertex on an edge or a vertex of the mesh is used by each face of the patch that meets there.
+  claim if succeeds {
+    patch.have_no_cracks(surface, result.vertices, result.triangles)
+  }
+
   // Each vertex blends only what the caller gave for the corners of a face that it's drawn on.
   claim if succeeds {
     patch.follow_own_faces(surface, result.vertices, result.triangles)
@@ -49,6 +54,7 @@ pub fn cut(surface: Surface, start: Anchor, projector: Projector) -> Patch fails
   pieces = spread.from_anchor(surface, frame, start)
   for piece in pieces { check_precision(surface.corners(piece.face), projector) }
 
+  proof patch.pieces_meet(surface, frame, pieces)
   joined = patch.join(surface, pieces)
   if joined.triangles.is_empty() { fail why_empty(surface, frame, start) }
   joined

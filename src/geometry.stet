@@ -48,6 +48,12 @@ internal spec fn point_on(face: Face, weights: Weights, positions: [Vec3]) -> Ve
   positions[face[0]] * u + positions[face[1]] * v + positions[face[2]] * w
 }
 
+// Whether a point of the face `mine` is on an edge or a vertex that `theirs` has too.
+internal spec fn is_common(weights: Weights, mine: Face, theirs: Face) -> Bool {
+  (weights[0] == 0.0 or weights[1] == 0.0 or weights[2] == 0.0)
+    and every k in 0..3 { weights[k] == 0.0 or has_vertex(theirs, mine[k]) }
+}
+
 // The weights on the face `to` that give each of its vertices what it had on the face `from`.
 internal spec fn carried_over(weights: Weights, from: Face, to: Face) -> Weights {
   [

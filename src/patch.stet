@@ -1,9 +1,12 @@
 // Joins the pieces of faces into one small mesh.
 
+part proofs/patch
+
 import vectors { Vec2, vec2 }
 import ./clip { Corner }
 import ./geometry { Face, Vec3, Weights }
 import ./problem { Problem }
+import ./projector { Frame }
 import ./spread { Piece }
 import ./surface { Anchor, Surface }
 
@@ -41,7 +44,7 @@ pub type Patch {
 }
   claim @vertex_opacities.size == @vertices.size
   claim every vertex in @vertices { geometry.is_among(vertex.sources, @source_count) }
-  claim every vertex in @vertices { geometry.is_within_face(vertex.anchor.weights) }
+  claim every vertex in @vertices { vertex.is_in_range() }
 
 pub Patch is Equal
 
@@ -62,6 +65,10 @@ pub fn Patch.follow(self, positions: [Vec3]) -> List<Vec3> fails Problem {
   })
 }
 
+spec fn Vertex.is_in_range(self) -> Bool {
+  geometry.is_within_face(@anchor.weights) and 0.0 <= @uv.x <= 1.0 and 0.0 <= @uv.y <= 1.0
+}
+
 // Whether a vertex takes all of its weight from a face's vertices, or from copies welded to them.
 // Only one that's on its own face's outline can be on another face too.
 internal spec fn Vertex.is_on(self, surface: Surface, face: Int) -> Bool {
@@ -77,6 +84,10 @@ internal spec fn are_on(surface: Surface, vertices: [Vertex], indexes: [Int], fa
   every index in indexes {
     0 <= index < vertices.size and vertices[index].is_on(surface, face)
   }
+}
+
+internal spec fn has_face(triangles: [Triangle], face: Int) -> Bool {
+  any triangle in triangles { triangle.face == face }
 }
 
 // Whether a triangle that names this face uses this vertex.
@@ -109,6 +120,20 @@ internal spec fn are_shared(surface: Surface, vertices: [Vertex]) -> Bool {
   }
 }
 
+// Whether each vertex is used by every face of the patch that it lies on.
+internal spec fn have_no_cracks(
+  surface: Surface,
+  vertices: [Vertex],
+  triangles: [Triangle],
+) -> Bool {
+  opaque
+  every at, vertex in vertices {
+    every triangle in triangles {
+      if vertex.is_on(surface, triangle.face) { is_drawn_on(triangles, at, triangle.face) }
+    }
+  }
+}
+
 internal spec fn Triangle.is_from(self, pieces: [Piece]) -> Bool {
   any piece in pieces {
     piece.face == @face and identical(piece.facing, :toward(@opacity))
@@ -116,7 +141,13 @@ internal spec fn Triangle.is_from(self, pieces: [Piece]) -> Bool {
 }
 
 internal fn join(surface: Surface, pieces: [Piece]) -> Patch {
-  proved require every piece in pieces { piece.corners.size >= 3 }
+  proved require every piece in pieces { piece.is_polygon_on(surface) }
+  proved require every piece in pieces { meets_all(surface, piece, pieces) }
+
+  claim have_no_cracks(surface, result.vertices, result.triangles)
+  claim every piece in pieces {
+    if piece.facing is :toward(_) { has_face(result.triangles, piece.face) }
+  }
 
   claim result.source_count == surface.positions.size
   claim follow_own_faces(surface, result.vertices, result.triangles)
@@ -127,14 +158,24 @@ internal fn join(surface: Surface, pieces: [Piece]) -> Patch {
   }
 
   var pool = Pool { surface }, triangles = List<Triangle>()
-  for piece in pieces {
+  for at, piece in pieces {
     invariant identical(pool.surface, surface)
     invariant every triangle in triangles { triangle.is_from(pieces) }
+    invariant follow_own_faces(surface, pool.vertices, triangles)
+    invariant every triangle in triangles {
+      are_on(surface, pool.vertices, triangle.vertices, triangle.face)
+    }
 
-    :toward(opacity) = piece.facing else continue
-    add_fan(edit triangles, pool.add_all(piece), piece.face, opacity)
+    invariant are_joined(surface, pieces, at, pool.vertices, triangles)
+
+    spec (vertices_before, triangles_before) = (pool.vertices, triangles)
+    if piece.facing is :toward(opacity) { pool.draw(edit triangles, piece, opacity) }
+    proof joins_one_more(
+      surface, pieces, at, vertices_before, triangles_before, pool.vertices, triangles,
+    )
   }
 
+  proof leaves_no_cracks(surface, pieces, pool.vertices, triangles)
   vertex_opacities = smooth_opacities(surface, triangles, pool.vertices.size)
   Patch {
     vertices: pool.vertices,
@@ -144,8 +185,39 @@ internal fn join(surface: Surface, pieces: [Piece]) -> Patch {
   }
 }
 
+fn Pool.draw(edit self, edit triangles: List<Triangle>, piece: Piece, opacity: F64) {
+  proved require piece.is_polygon_on(@surface), follow_own_faces(@surface, @vertices, triangles)
+  proved require every triangle in triangles {
+    are_on(@surface, @vertices, triangle.vertices, triangle.face)
+  }
+
+  claim identical(@surface, old @surface) and follow_own_faces(@surface, @vertices, triangles)
+  claim every triangle in triangles {
+    are_on(@surface, @vertices, triangle.vertices, triangle.face)
+  }
+
+  claim starts_with(@vertices, old @vertices) and starts_with(triangles, old triangles)
+  claim every at in (old triangles).size..triangles.size {
+    triangles[at].face == piece.face and identical(triangles[at].opacity, opacity)
+  }
+
+  claim every at in (old @vertices).size..@vertices.size { is_corner_of(piece, @vertices[at]) }
+  claim is_drawn(@surface, piece, @vertices, triangles)
+
+  outline = @add_all(piece)
+  add_fan(edit triangles, outline, piece.face, opacity)
+  proof draws_outline(@surface, piece, outline, @vertices, triangles)
+}
+
 // A piece is convex, so a fan from any of its corners covers it.
 fn add_fan(edit triangles: List<Triangle>, outline: [Int], face: Int, opacity: F64) {
+  claim starts_with(triangles, old triangles)
+  claim every at in (old triangles).size..triangles.size {
+    triangles[at].face == face
+      and identical(triangles[at].opacity, opacity)
+      and every vertex in triangles[at].vertices { outline.has(vertex) }
+  }
+
   claim if outline.size >= 3 {
     every vertex in outline { is_drawn_on(triangles, vertex, face) }
   }
@@ -179,8 +251,12 @@ data EdgePoint { low: Int, high: Int, low_weight: u64, high_weight: u64 }
 // Returns none for a point inside the face, which no other face has. It goes by the surface's faces
 // and not by `sources`, which differ on the two sides of a welded seam.
 fn Vertex.site(self, surface: Surface) -> Site? {
-  [a, b, c] = surface.faces[@anchor.face]
-  [u, v, w] = @anchor.weights
+  site_of(surface.faces[@anchor.face], @anchor.weights)
+}
+
+fn site_of(face: Face, weights: Weights) -> Site? {
+  [a, b, c] = face
+  [u, v, w] = weights
   match (u == 0.0, v == 0.0, w == 0.0) {
     (false, true, true) => :at_vertex(a)
     (true, false, true) => :at_vertex(b)
@@ -238,7 +314,7 @@ fn edge_point(a: Int, a_weight: F64, b: Int, b_weight: F64) -> EdgePoint {
 // The vertices so far, and the index of each one that another piece may share.
 type Pool { surface: read Surface, vertices: List<Vertex> = [], by_site: Map<Site, Int> = Map() }
   claim every vertex in @vertices { vertex.has_given_sources(@surface) }
-  claim every vertex in @vertices { geometry.is_within_face(vertex.anchor.weights) }
+  claim every vertex in @vertices { vertex.is_in_range() }
   claim every site, index in @by_site {
     0 <= index < @vertices.size and @vertices[index].site(@surface) == site
   }
@@ -247,32 +323,54 @@ type Pool { surface: read Surface, vertices: List<Vertex> = [], by_site: Map<Sit
   }
 
 spec fn Pool.extends(self, earlier: Pool) -> Bool {
-  identical(@surface, earlier.surface)
-    and earlier.vertices.size <= @vertices.size
-    and every index, vertex in earlier.vertices { identical(@vertices[index], vertex) }
+  identical(@surface, earlier.surface) and starts_with(@vertices, earlier.vertices)
 }
 
 // Returns the index of each of a piece's corners.
 fn Pool.add_all(edit self, piece: Piece) -> List<Int> {
+  proved require piece.is_polygon_on(@surface)
+
   claim @extends(old self) and are_on(@surface, @vertices, result, piece.face)
   claim result.size == piece.corners.size
   claim every at in (old @vertices).size..@vertices.size {
-    result.has(at) and @vertices[at].anchor.face == piece.face
+    result.has(at)
+      and @vertices[at].anchor.face == piece.face
+      and is_corner_of(piece, @vertices[at])
   }
+
+  claim is_outline(@surface, piece, result, @vertices)
 
   sources = @surface.given_face(piece.face)
   var outline = List<Int>()
-  for corner in piece.corners { outline.push(@add(vertex_at(corner, piece.face, sources))) }
+  for done, corner in piece.corners {
+    invariant @extends(old self) and outline.size == done
+    invariant are_on(@surface, @vertices, outline, piece.face)
+    invariant is_outline(@surface, piece, outline, @vertices)
+    invariant every at in (old @vertices).size..@vertices.size {
+      outline.has(at)
+        and @vertices[at].anchor.face == piece.face
+        and is_corner_of(piece, @vertices[at])
+    }
+
+    vertex = vertex_at(corner, piece.face, sources)
+    prove is_corner_of(piece, vertex)
+    outline.push(@add(vertex))
+  }
+
   outline
 }
 
 // Returns the index of the vertex that's already at that site, if there is one.
 fn Pool.add(edit self, vertex: Vertex) -> Int {
   proved require vertex.has_given_sources(@surface)
-  proved require geometry.is_within_face(vertex.anchor.weights)
+  proved require vertex.is_in_range()
 
   claim @extends(old self)
   claim 0 <= result < @vertices.size and @vertices[result].is_on(@surface, vertex.anchor.face)
+  claim @vertices[result].site(@surface) == vertex.site(@surface)
+  claim every at in (old @vertices).size..@vertices.size {
+    at == result and identical(@vertices[at], vertex)
+  }
 
   if vertex.site(@surface) is some(site) {
     if @by_site.get(site) is some(index) { return index }
@@ -284,6 +382,8 @@ fn Pool.add(edit self, vertex: Vertex) -> Int {
 }
 
 fn vertex_at(corner: Corner, face: Int, sources: Face) -> Vertex {
+  claim if corner.is_sound() { result.is_in_range() }
+
   uv = vec2(corner.place.x + 1.0, corner.place.y + 1.0) / 2
   Vertex { anchor: Anchor { face, weights: corner.weights }, sources, uv }
 }

@@ -57,6 +57,10 @@ internal fn Frame.place(self, position: Vec3) -> Vec3 {
   vec3(offset.dot(@axes[0]), offset.dot(@axes[1]), offset.dot(@axes[2]))
 }
 
+internal fn Frame.places(self, corners: [Vec3; 3]) -> [Vec3; 3] {
+  [@place(corners[0]), @place(corners[1]), @place(corners[2])]
+}
+
 // How a face is turned. One that has no area isn't turned any way, so it gets none of the picture,
 // but doesn't stop it from spreading.
 internal type Facing = toward(F64) | away | no_area

@@ -2,7 +2,8 @@
 
 import ./clip { Corner }
 import ./connected { are_connected }
-import ./geometry
+import ./geometry { Vec3 }
+import ./problem { Problem }
 import ./projector { Facing, Frame }
 import ./surface { Anchor, Surface }
 
@@ -18,17 +19,48 @@ type Search {
   tried: Map<Int, Bool> = Map(),
 }
 
-// Whether a piece is a polygon that's connected to the starting face, and only shows if it faces
-// the projector.
-internal spec fn Piece.is_sound(self, surface: Surface, frame: Frame, origin: Int) -> Bool {
+// Where a face's corners are in the box's coordinates.
+internal spec fn places_of(surface: Surface, frame: Frame, face: Int) -> [Vec3; 3] {
+  opaque
+
+  require 0 <= face < surface.faces.size
+
+  frame.places(surface.corners(face))
+}
+
+internal proof fn places_agree(surface: Surface, frame: Frame, one: Int, other: Int) {
+  require 0 <= one < surface.faces.size, 0 <= other < surface.faces.size
+
+  claim clip.are_placed_alike(
+    surface.faces[one],
+    places_of(surface, frame, one),
+    surface.faces[other],
+    places_of(surface, frame, other),
+  )
+}
+
+// Whether a piece is its face's part of the box, and only shows if it faces the projector.
+internal spec fn Piece.is_cut_from(self, surface: Surface, frame: Frame) -> Bool {
+  opaque
   0 <= @face < surface.faces.size
-    and @corners.size >= 3
-    and are_connected(surface.faces, origin, @face)
+    and clip.is_piece_of(@corners, places_of(surface, frame, @face))
     and if @facing is :toward(opacity) {
       0.0 < opacity <= 1.0
         and frame.sees_front_of(surface.corners(@face))
         and geometry.are_distinct(surface.faces[@face])
     }
+}
+
+internal spec fn Piece.is_sound(self, surface: Surface, frame: Frame, origin: Int) -> Bool {
+  0 <= @face < surface.faces.size
+    and @is_cut_from(surface, frame)
+    and are_connected(surface.faces, origin, @face)
+}
+
+internal spec fn Piece.is_polygon_on(self, surface: Surface) -> Bool {
+  0 <= @face < surface.faces.size
+    and @corners.size >= 3
+    and every corner in @corners { corner.is_sound() }
 }
 
 spec fn Search.is_sound(self, surface: Surface, frame: Frame) -> Bool {
@@ -38,7 +70,9 @@ spec fn Search.is_sound(self, surface: Surface, frame: Frame) -> Bool {
 // Returns the pieces breadth first. A start on an edge or a vertex works the same whichever of the
 // faces there it names.
 internal fn from_anchor(surface: Surface, frame: Frame, start: Anchor) -> List<Piece> {
-  claim every piece in result { piece.is_sound(surface, frame, start.face) }
+  claim if succeeds {
+    every piece in result { piece.is_sound(surface, frame, start.face) }
+  }
 
   var search = Search { origin: proof_only(start.face) }, done = 0
   for face in surface.faces_at(start) {
@@ -98,11 +132,19 @@ fn Search.enter(edit self, surface: Surface, frame: Frame, face: Int) -> Bool {
 }
 
 fn piece_of(surface: Surface, frame: Frame, face: Int) -> Piece? {
+  claim if succeeds and result is some(piece) {
+    piece.face == face and piece.is_cut_from(surface, frame)
+  }
+
   [a, b, c] = surface.corners(face)
   facing = frame.facing([a, b, c])
   if facing is :away { return none }
   proof projector.front_has_three_corners(frame, a, b, c)
 
-  corners = clip.to_box([frame.place(a), frame.place(b), frame.place(c)])
+  // A face that reaches this far is beyond what clipping can work with.
+  places = frame.places([a, b, c])
+  if not places.all(geometry.is_in_range) { fail Problem.box_too_small }
+
+  corners = clip.to_box(places)
   if corners.is_empty() { none } else { Piece { face, facing, corners } }
 }

@@ -151,3 +151,9 @@ test "a box is refused if it spreads to a face where it would be lost in roundin
   expect cut_at_center(surface, from_above(vec3(0.5, 0.5, 0.0), 0.5, 0.5)) succeeds
   expect cut_at_center(surface, from_above(vec3(0.5, 0.5, 0.0), 2.0, 0.5)) fails :box_too_small
 }
+
+test "a box is refused if it spreads to a face that's 1e100 times its size" {
+  surface = sheet(2, (x, y) => vec3(if x == 2.0 { 1e50 } else { x * 1e-50 }, y * 1e-50, 0.0))
+  projector = Projector { ..from_above(vec3(0.9e-50, 0.5e-50, 0.0), 1e-50, 1e-50), depth: 1e-50 }
+  expect cut_at_center(surface, projector) fails :box_too_small
+}
