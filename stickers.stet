@@ -2,6 +2,8 @@
 
 pub module
 
+must not panic
+
 import ./src/cut as cutting
 import ./src/geometry
 import ./src/patch

@@ -61,6 +61,8 @@ pub fn cut(surface: Surface, start: Anchor, projector: Projector) -> Patch fails
 }
 
 fn why_empty(surface: Surface, frame: Frame, start: Anchor) -> Problem {
+  require 0 <= start.face < surface.faces.size
+
   is_away = surface.faces_at(start).all(face => frame.facing(surface.corners(face)) is :away)
   if is_away { :start_turned_away } else { :nothing_covered }
 }

@@ -7,6 +7,8 @@ import ./geometry { Face }
 
 // The vertices at the ends of a side, with the lower index first.
 internal fn edge_of(faces: [Face], side: Int) -> (Int, Int) {
+  require 0 <= side < 3 * faces.size
+
   [a, b, c] = faces[side / 3]
   (from, to) = match side % 3 {
     0 => (b, c)

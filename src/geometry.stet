@@ -70,6 +70,8 @@ spec fn weight_of(vertex: Int, face: Face, weights: Weights) -> F64 {
 }
 
 internal fn corners_of(face: Face, positions: [Vec3]) -> [Vec3; 3] {
+  proved require is_among(face, positions.size)
+
   [positions[face[0]], positions[face[1]], positions[face[2]]]
 }
 

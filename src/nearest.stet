@@ -23,6 +23,8 @@ internal fn lower_bound(corners: [Vec3; 3], point: Vec3) -> F64 {
 }
 
 fn on_side(corners: [Vec3; 3], from: Int, point: Vec3) -> Nearest {
+  require 0 <= from < 3
+
   to = (from + 1) % 3
   side = corners[to] - corners[from]
   along = side.dot(point - corners[from])

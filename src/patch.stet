@@ -230,6 +230,10 @@ fn add_fan(edit triangles: List<Triangle>, outline: [Int], face: Int, opacity: F
 // Averages the triangles around each vertex. Each counts by the size of its source face, so that a
 // thin bevel doesn't fade the broad face beside it.
 fn smooth_opacities(surface: Surface, triangles: [Triangle], vertex_count: Size) -> List<F64> {
+  proved require every triangle in triangles {
+    0 <= triangle.face < surface.faces.size and geometry.is_among(triangle.vertices, vertex_count)
+  }
+
   var sums = List.filled(vertex_count, 0.0), weights = List.filled(vertex_count, 0.0)
   for triangle in triangles {
     weight = geometry.area_of(surface.corners(triangle.face))
@@ -251,6 +255,8 @@ data EdgePoint { low: Int, high: Int, low_weight: u64, high_weight: u64 }
 // Returns none for a point inside the face, which no other face has. It goes by the surface's faces
 // and not by `sources`, which differ on the two sides of a welded seam.
 fn Vertex.site(self, surface: Surface) -> Site? {
+  require 0 <= @anchor.face < surface.faces.size
+
   site_of(surface.faces[@anchor.face], @anchor.weights)
 }
 

@@ -70,6 +70,8 @@ spec fn Search.is_sound(self, surface: Surface, frame: Frame) -> Bool {
 // Returns the pieces breadth first. A start on an edge or a vertex works the same whichever of the
 // faces there it names.
 internal fn from_anchor(surface: Surface, frame: Frame, start: Anchor) -> List<Piece> {
+  require 0 <= start.face < surface.faces.size
+
   claim if succeeds {
     every piece in result { piece.is_sound(surface, frame, start.face) }
   }
@@ -101,6 +103,7 @@ internal fn from_anchor(surface: Surface, frame: Frame, start: Anchor) -> List<P
 // Goes around a side's ring as far as the next face that has a piece. That face goes on from there
 // in its turn, so an edge with many faces is only gone around once.
 fn Search.cross(edit self, surface: Surface, frame: Frame, side: Int) {
+  require 0 <= side < 3 * surface.faces.size
   proved require are_connected(surface.faces, @origin, side / 3)
   proved require @is_sound(surface, frame)
 
@@ -117,6 +120,7 @@ fn Search.cross(edit self, surface: Surface, frame: Frame, side: Int) {
 
 // Gives a face its piece if it's due one, and returns whether it now has one.
 fn Search.enter(edit self, surface: Surface, frame: Frame, face: Int) -> Bool {
+  require 0 <= face < surface.faces.size
   proved require are_connected(surface.faces, @origin, face)
   proved require @is_sound(surface, frame)
 
@@ -132,6 +136,8 @@ fn Search.enter(edit self, surface: Surface, frame: Frame, face: Int) -> Bool {
 }
 
 fn piece_of(surface: Surface, frame: Frame, face: Int) -> Piece? {
+  require 0 <= face < surface.faces.size
+
   claim if succeeds and result is some(piece) {
     piece.face == face and piece.is_cut_from(surface, frame)
   }

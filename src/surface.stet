@@ -160,7 +160,11 @@ const negligible_weight = 1e-9
 
 // The anchor's face, and if it's on an edge or a vertex, the other faces that meet around it.
 internal fn Surface.faces_at(self, anchor: Anchor) -> List<Int> {
-  claim every face in result { are_connected(@faces, anchor.face, face) }
+  require 0 <= anchor.face < @faces.size
+
+  claim every face in result {
+    0 <= face < @faces.size and are_connected(@faces, anchor.face, face)
+  }
 
   proof connected.to_itself(@faces, anchor.face)
   var needed = List<Int>()
@@ -189,6 +193,8 @@ internal fn Surface.faces_at(self, anchor: Anchor) -> List<Int> {
 
 // The vertices that the caller gave for a face.
 internal fn Surface.given_face(self, face: Int) -> Face {
+  require 0 <= face < @faces.size
+
   if @before_welding is some(given) { given[face] } else { @faces[face] }
 }
 
@@ -212,11 +218,16 @@ spec fn is_first_copy(positions: [Vec3], first: Int, vertex: Int) -> Bool {
 }
 
 internal fn Surface.corners(self, face: Int) -> [Vec3; 3] {
+  require 0 <= face < @faces.size
+
   geometry.corners_of(@faces[face], @positions)
 }
 
 // The next side in the ring of those that lie along the same edge.
 internal fn Surface.next_side(self, side: Int) -> Int {
+  require 0 <= side < 3 * @faces.size
+
+  claim 0 <= result < 3 * @faces.size
   claim every from: Int {
     if are_connected(@faces, from, side / 3) { are_connected(@faces, from, result / 3) }
   }
