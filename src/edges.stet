@@ -154,3 +154,39 @@ proof fn all_are_linked(faces: [Face], sides: [Int], next: [Int]) {
 
   claim are_links(faces, next)
 }
+
+// Whether going around a ring from `side` meets one of these faces, by the time it gets to
+// `target`.
+internal spec fn leads_toward(faces: [Face], group: SpecSet<Int>, side: Int, target: Int) -> Bool {
+  opaque
+  any stop in 0..3 * faces.size {
+    are_along_one_edge(faces, side, stop)
+      and distance(faces, side, stop) <= distance(faces, side, target)
+      and group.has(stop / 3)
+  }
+}
+
+// If each face in a group leads on to another, they go all the way around the ring.
+internal proof fn goes_around(faces: [Face], group: SpecSet<Int>, from: Int, target: Int) {
+  require are_along_one_edge(faces, from, target), group.has(from / 3)
+  require every side in 0..3 * faces.size {
+    if group.has(side / 3) and are_along_one_edge(faces, side, target) {
+      leads_toward(faces, group, side, target)
+    }
+  }
+
+  decreases distance(faces, from, target)
+
+  claim group.has(target / 3)
+
+  prove leads_toward(faces, group, from, target)
+  prove every stop in 0..3 * faces.size {
+    if are_along_one_edge(faces, from, stop)
+        and distance(faces, from, stop) < distance(faces, from, target)
+        and group.has(stop / 3) {
+      group.has(target / 3)
+    }
+  } by {
+    goes_around(faces, group, stop, target)
+  }
+}

@@ -1,5 +1,6 @@
 // A mesh that has been checked, and whose faces know their neighbors.
 
+import ./around { is_around }
 import ./connected { are_connected }
 import ./edges
 import ./geometry { Face, Vec3, Weights, are_in_range }
@@ -166,29 +167,67 @@ internal fn Surface.faces_at(self, anchor: Anchor) -> List<Int> {
     0 <= face < @faces.size and are_connected(@faces, anchor.face, face)
   }
 
-  proof connected.to_itself(@faces, anchor.face)
-  var needed = List<Int>()
-  for k, vertex in @faces[anchor.face] {
-    if anchor.weights[k] > negligible_weight { needed.push(vertex) }
-  }
+  claim every face: Int { result.has(face) == is_around(@faces, anchor, face) }
 
+  proof connected.to_itself(@faces, anchor.face)
+  proof around.own_face(@faces, anchor)
   var found: List<Int> = [anchor.face], seen = Set.of([anchor.face]), done = 0
   while done < found.size {
     invariant every face in found { are_connected(@faces, anchor.face, face) }
+    invariant @are_found(anchor, found, seen, 3 * done)
+    decreases @faces.size - done
 
+    proof pigeonhole_in_range(found, face => face, 0, @faces.size)
     for k in 0..3 {
       invariant every face in found { are_connected(@faces, anchor.face, face) }
+      invariant @are_found(anchor, found, seen, 3 * done + k)
 
-      other = @next_side(3 * found[done] + k)
-      (low, high) = edges.edge_of(@faces, other)
-      has_point = needed.all(vertex => vertex == low or vertex == high)
-      if has_point and seen.add(other / 3) { found.push(other / 3) }
+      side = 3 * found[done] + k
+      other = @next_side(side)
+      proof around.across(@faces, anchor, side, other)
+      if @is_on_side(anchor, other) and seen.add(other / 3) { found.push(other / 3) }
     }
 
     done += 1
   }
 
+  prove every face in found {
+    every k in 0..3 {
+      around.has_next(@faces, anchor, @next_sides, found, 3 * face + k)
+    }
+  }
+
+  proof around.finds_all(@faces, anchor, @next_sides, found)
   found
+}
+
+// What's true of the faces that `faces_at` has found, once it has tried the first `done` of their
+// sides.
+spec fn Surface.are_found(self, anchor: Anchor, found: [Int], seen: Set<Int>, done: Int) -> Bool {
+  seen.has(anchor.face)
+    and found.all_distinct(face => face)
+    and every face: Int { seen.has(face) == found.has(face) }
+    and every face in found { 0 <= face < @faces.size and is_around(@faces, anchor, face) }
+    and every at, face in found {
+      every k in 0..3 {
+        if 3 * at + k < done {
+          around.has_next(@faces, anchor, @next_sides, found, 3 * face + k)
+        }
+      }
+    }
+}
+
+fn Surface.is_on_side(self, anchor: Anchor, side: Int) -> Bool {
+  require 0 <= anchor.face < @faces.size, 0 <= side < 3 * @faces.size
+
+  claim result == around.is_on_side(@faces, anchor, side)
+
+  (low, high) = edges.edge_of(@faces, side)
+  for k, vertex in @faces[anchor.face] {
+    if anchor.weights[k] > negligible_weight and vertex != low and vertex != high { return false }
+  }
+
+  true
 }
 
 // The vertices that the caller gave for a face.
@@ -227,7 +266,7 @@ internal fn Surface.corners(self, face: Int) -> [Vec3; 3] {
 internal fn Surface.next_side(self, side: Int) -> Int {
   require 0 <= side < 3 * @faces.size
 
-  claim 0 <= result < 3 * @faces.size
+  claim edges.is_next(@faces, side, result)
   claim every from: Int {
     if are_connected(@faces, from, side / 3) { are_connected(@faces, from, result / 3) }
   }
