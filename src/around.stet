@@ -16,7 +16,7 @@ internal spec fn is_on_side(faces: [Face], anchor: Anchor, side: Int) -> Bool {
 
 // Whether a set has the anchor's face, and its members' neighbors across edges that the anchor is
 // on.
-spec fn surrounds(faces: [Face], anchor: Anchor, group: SpecSet<Int>) -> Bool {
+internal spec fn surrounds(faces: [Face], anchor: Anchor, group: SpecSet<Int>) -> Bool {
   opaque
   group.has(anchor.face) and every one in 0..3 * faces.size {
     every other in 0..3 * faces.size {

@@ -29,6 +29,7 @@ const wall_thickness = 1e-9
 internal fn to_box(places: [Vec3; 3]) -> List<Corner> {
   proved require geometry.are_in_range(places)
 
+  claim result.is_empty() == not is_partly_in_box(places)
   claim result.is_empty() or is_piece_of(result, places)
 
   var piece: List<Corner> = [
@@ -39,6 +40,7 @@ internal fn to_box(places: [Vec3; 3]) -> List<Corner> {
 
   proof starts_whole(piece, places)
   for n in 0..6 {
+    invariant identical(piece, clipped(places, n))
     invariant piece.is_empty() or is_trimmed(piece, places, n)
 
     proof trims(piece, places, n)
@@ -65,13 +67,25 @@ internal spec fn Corner.is_sound(self) -> Bool {
     and @place.z.abs() <= 1.0
 }
 
+// Whether clipping leaves any of a face.
+internal spec fn is_partly_in_box(places: [Vec3; 3]) -> Bool {
+  opaque
+  clipped(places, 6).size > 0
+}
+
+// Whether clipping leaves more than a point of an edge.
+internal spec fn has_length_in_box(from: Vec3, to: Vec3) -> Bool {
+  opaque
+  has_length(stretch_of(from, to, 6))
+}
+
 internal fn is_in_box(place: Vec3) -> Bool { snap(place).max_abs_component() <= 1.0 }
 
 // Whether a piece has more than a single point of the side that's opposite its face's corner `k`.
 internal fn runs_along(piece: [Corner], k: Int) -> Bool {
   require 0 <= k < 3
 
-  claim result == any at in 0..piece.size { is_along(piece[at], next_after(piece, at), k) }
+  claim result == has_side(piece, k)
 
   for at, corner in piece {
     invariant every done in 0..at { not is_along(piece[done], next_after(piece, done), k) }

@@ -15,7 +15,7 @@ pub spec fn share_an_edge(one: Face, other: Face) -> Bool {
 }
 
 // Whether a set of faces has all of its members' neighbors.
-spec fn is_closed(faces: [Face], group: Set<Int>) -> Bool {
+pub spec fn is_closed(faces: [Face], group: SpecSet<Int>) -> Bool {
   every one in 0..faces.size {
     every other in 0..faces.size {
       if group.has(one) and share_an_edge(faces[one], faces[other]) { group.has(other) }
@@ -26,18 +26,7 @@ spec fn is_closed(faces: [Face], group: Set<Int>) -> Bool {
 // Two faces are connected if the mesh can't be split between them without parting two neighbors.
 pub spec fn are_connected(faces: [Face], from: Int, to: Int) -> Bool {
   opaque
-  every group: Set<Int> {
+  every group: SpecSet<Int> {
     if is_closed(faces, group) and group.has(from) { group.has(to) }
-  }
-}
-
-pub proof fn to_itself(faces: [Face], face: Int) { claim are_connected(faces, face, face) }
-
-pub proof fn to_neighbor(faces: [Face], face: Int, neighbor: Int) {
-  require 0 <= face < faces.size, 0 <= neighbor < faces.size
-  require share_an_edge(faces[face], faces[neighbor])
-
-  claim every from: Int {
-    if are_connected(faces, from, face) { are_connected(faces, from, neighbor) }
   }
 }

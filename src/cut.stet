@@ -6,6 +6,7 @@ import ./geometry { Vec3 }
 import ./patch { Patch }
 import ./problem { Problem }
 import ./projector { Frame, Projector }
+import ./reach { is_reached }
 import ./spread
 import ./surface { Anchor, Surface }
 
@@ -37,6 +38,13 @@ pub fn cut(surface: Surface, start: Anchor, projector: Projector) -> Patch fails
     every triangle in result.triangles { are_connected(surface.faces, start.face, triangle.face) }
   }
 
+  // Nor does it spread by a path that leaves the box, or crosses a face that's turned away.
+  claim if succeeds {
+    every triangle in result.triangles {
+      is_reached(surface, Frame.new(projector), start, triangle.face)
+    }
+  }
+
   // It never lands on a face that's turned away from the caller's direction.
   claim if succeeds { Frame.new(projector).looks_along(projector.direction) }
   claim if succeeds {
@@ -54,6 +62,7 @@ pub fn cut(surface: Surface, start: Anchor, projector: Projector) -> Patch fails
   pieces = spread.from_anchor(surface, frame, start)
   for piece in pieces { check_precision(surface.corners(piece.face), projector) }
 
+  proof reach.stays_connected(surface, frame, start)
   proof patch.pieces_meet(surface, frame, pieces)
   joined = patch.join(surface, pieces)
   if joined.triangles.is_empty() { fail why_empty(surface, frame, start) }

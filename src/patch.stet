@@ -7,6 +7,7 @@ import ./clip { Corner }
 import ./geometry { Face, Vec3, Weights }
 import ./problem { Problem }
 import ./projector { Frame }
+import ./reach
 import ./spread { Piece }
 import ./surface { Anchor, Surface }
 

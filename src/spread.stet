@@ -1,31 +1,23 @@
 // Spreads from the starting faces across the edges that are inside the box.
 
 import ./clip { Corner }
-import ./connected { are_connected }
+import ./edges { are_along_one_edge }
 import ./geometry { Vec3 }
 import ./problem { Problem }
 import ./projector { Facing, Frame }
+import ./reach { is_open, is_reached, places_of }
 import ./surface { Anchor, Surface }
 
 // A face that the picture has reached, and the part of it that's in the box.
 internal data Piece { face: Int, facing: Facing, corners: List<Corner> }
 
 type Search {
-  origin: ProofOnly<Int>,
+  start: ProofOnly<Anchor>,
   pieces: List<Piece> = [],
 
   // Whether each face that has been tried was given a piece. It's a Map, so that a small patch
   // costs no more on a large mesh.
   tried: Map<Int, Bool> = Map(),
-}
-
-// Where a face's corners are in the box's coordinates.
-internal spec fn places_of(surface: Surface, frame: Frame, face: Int) -> [Vec3; 3] {
-  opaque
-
-  require 0 <= face < surface.faces.size
-
-  frame.places(surface.corners(face))
 }
 
 internal proof fn places_agree(surface: Surface, frame: Frame, one: Int, other: Int) {
@@ -51,10 +43,20 @@ internal spec fn Piece.is_cut_from(self, surface: Surface, frame: Frame) -> Bool
     }
 }
 
-internal spec fn Piece.is_sound(self, surface: Surface, frame: Frame, origin: Int) -> Bool {
+internal spec fn Piece.is_sound(self, surface: Surface, frame: Frame, start: Anchor) -> Bool {
   0 <= @face < surface.faces.size
     and @is_cut_from(surface, frame)
-    and are_connected(surface.faces, origin, @face)
+    and is_reached(surface, frame, start, @face)
+}
+
+proof fn runs_along_edge(surface: Surface, frame: Frame, piece: Piece, k: Int) {
+  require piece.is_cut_from(surface, frame), 0 <= k < 3
+
+  claim clip.has_side(piece.corners, k) == reach.is_in_box(surface, frame, 3 * piece.face + k) by {
+    cases k
+  }
+
+  clip.runs_along_edge(piece.corners, places_of(surface, frame, piece.face), k)
 }
 
 internal spec fn Piece.is_polygon_on(self, surface: Surface) -> Bool {
@@ -64,7 +66,7 @@ internal spec fn Piece.is_polygon_on(self, surface: Surface) -> Bool {
 }
 
 spec fn Search.is_sound(self, surface: Surface, frame: Frame) -> Bool {
-  every piece in @pieces { piece.is_sound(surface, frame, @origin) }
+  every piece in @pieces { piece.is_sound(surface, frame, @start) }
 }
 
 // Returns the pieces breadth first. A start on an edge or a vertex works the same whichever of the
@@ -73,22 +75,24 @@ internal fn from_anchor(surface: Surface, frame: Frame, start: Anchor) -> List<P
   require 0 <= start.face < surface.faces.size
 
   claim if succeeds {
-    every piece in result { piece.is_sound(surface, frame, start.face) }
+    every piece in result { piece.is_sound(surface, frame, start) }
   }
 
-  var search = Search { origin: proof_only(start.face) }, done = 0
+  var search = Search { start: proof_only(start) }, done = 0
   for face in surface.faces_at(start) {
-    invariant search.origin == start.face and search.is_sound(surface, frame)
+    invariant identical(search.start, start) and search.is_sound(surface, frame)
 
+    proof reach.at_start(surface, frame, start, face)
     _ = search.enter(surface, frame, face)
   }
 
   while done < search.pieces.size {
-    invariant search.origin == start.face and search.is_sound(surface, frame)
+    invariant identical(search.start, start) and search.is_sound(surface, frame)
 
     for k in 0..3 {
-      invariant search.origin == start.face and search.is_sound(surface, frame)
+      invariant identical(search.start, start) and search.is_sound(surface, frame)
 
+      proof runs_along_edge(surface, frame, search.pieces[done], k)
       if clip.runs_along(search.pieces[done].corners, k) {
         search.cross(surface, frame, 3 * search.pieces[done].face + k)
       }
@@ -104,16 +108,18 @@ internal fn from_anchor(surface: Surface, frame: Frame, start: Anchor) -> List<P
 // in its turn, so an edge with many faces is only gone around once.
 fn Search.cross(edit self, surface: Surface, frame: Frame, side: Int) {
   require 0 <= side < 3 * surface.faces.size
-  proved require are_connected(surface.faces, @origin, side / 3)
+  proved require is_reached(surface, frame, @start, side / 3), reach.is_in_box(surface, frame, side)
   proved require @is_sound(surface, frame)
 
-  claim @origin == old @origin and @is_sound(surface, frame)
+  claim identical(@start, old @start) and @is_sound(surface, frame)
 
   var other = surface.next_side(side)
-  while other != side and not @enter(surface, frame, other / 3) {
-    invariant @origin == old @origin and @is_sound(surface, frame)
-    invariant are_connected(surface.faces, @origin, other / 3)
+  while other != side {
+    invariant identical(@start, old @start) and @is_sound(surface, frame)
+    invariant are_along_one_edge(surface.faces, side, other)
 
+    proof reach.across(surface, frame, @start, side, other)
+    if @enter(surface, frame, other / 3) { return }
     other = surface.next_side(other)
   }
 }
@@ -121,10 +127,10 @@ fn Search.cross(edit self, surface: Surface, frame: Frame, side: Int) {
 // Gives a face its piece if it's due one, and returns whether it now has one.
 fn Search.enter(edit self, surface: Surface, frame: Frame, face: Int) -> Bool {
   require 0 <= face < surface.faces.size
-  proved require are_connected(surface.faces, @origin, face)
+  proved require if is_open(surface, frame, face) { is_reached(surface, frame, @start, face) }
   proved require @is_sound(surface, frame)
 
-  claim @origin == old @origin and @is_sound(surface, frame)
+  claim identical(@start, old @start) and @is_sound(surface, frame)
 
   if @tried.get(face) is some(has_piece) { return has_piece }
 
@@ -138,6 +144,7 @@ fn Search.enter(edit self, surface: Surface, frame: Frame, face: Int) -> Bool {
 fn piece_of(surface: Surface, frame: Frame, face: Int) -> Piece? {
   require 0 <= face < surface.faces.size
 
+  claim if succeeds { (result is not none) == is_open(surface, frame, face) }
   claim if succeeds and result is some(piece) {
     piece.face == face and piece.is_cut_from(surface, frame)
   }

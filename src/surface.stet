@@ -1,7 +1,6 @@
 // A mesh that has been checked, and whose faces know their neighbors.
 
 import ./around { is_around }
-import ./connected { are_connected }
 import ./edges
 import ./geometry { Face, Vec3, Weights, are_in_range }
 import ./nearest
@@ -163,23 +162,17 @@ const negligible_weight = 1e-9
 internal fn Surface.faces_at(self, anchor: Anchor) -> List<Int> {
   require 0 <= anchor.face < @faces.size
 
-  claim every face in result {
-    0 <= face < @faces.size and are_connected(@faces, anchor.face, face)
-  }
-
+  claim every face in result { 0 <= face < @faces.size }
   claim every face: Int { result.has(face) == is_around(@faces, anchor, face) }
 
-  proof connected.to_itself(@faces, anchor.face)
   proof around.own_face(@faces, anchor)
   var found: List<Int> = [anchor.face], seen = Set.of([anchor.face]), done = 0
   while done < found.size {
-    invariant every face in found { are_connected(@faces, anchor.face, face) }
     invariant @are_found(anchor, found, seen, 3 * done)
     decreases @faces.size - done
 
     proof pigeonhole_in_range(found, face => face, 0, @faces.size)
     for k in 0..3 {
-      invariant every face in found { are_connected(@faces, anchor.face, face) }
       invariant @are_found(anchor, found, seen, 3 * done + k)
 
       side = 3 * found[done] + k
@@ -267,15 +260,8 @@ internal fn Surface.next_side(self, side: Int) -> Int {
   require 0 <= side < 3 * @faces.size
 
   claim edges.is_next(@faces, side, result)
-  claim every from: Int {
-    if are_connected(@faces, from, side / 3) { are_connected(@faces, from, result / 3) }
-  }
 
-  next = @next_sides[side]
-
-  // The two sides lie along one edge, so their faces are neighbors.
-  proof connected.to_neighbor(@faces, side / 3, next / 3)
-  next
+  @next_sides[side]
 }
 
 fn check_positions(positions: [Vec3]) {

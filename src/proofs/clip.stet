@@ -28,6 +28,10 @@ spec fn side_stretch(places: [Vec3; 3], k: Int, n: Int) -> Stretch? {
   }
 }
 
+spec fn has_length(stretch: Stretch?) -> Bool {
+  stretch is some(ends) and ends.first.place != ends.last.place
+}
+
 spec fn end_at(place: Vec3) -> Corner { Corner { weights: [1.0, 0.0, 0.0], place: snap(place) } }
 
 spec fn shortened(stretch: Stretch?, wall: Wall) -> Stretch? {
@@ -94,6 +98,18 @@ spec fn next_after(piece: [Corner], at: Int) -> Corner {
   require 0 <= at < piece.size
 
   piece[if at + 1 == piece.size { 0 } else { at + 1 }]
+}
+
+// What's left of a face after the first `n` walls.
+spec fn clipped(places: [Vec3; 3], n: Int) -> [Corner] {
+  decreases max(n, 0)
+
+  if 0 < n <= 6 { return trimmed(clipped(places, n - 1), nth_wall(n - 1)) }
+  [
+    Corner { weights: [1.0, 0.0, 0.0], place: snap(places[0]) },
+    Corner { weights: [0.0, 1.0, 0.0], place: snap(places[1]) },
+    Corner { weights: [0.0, 0.0, 1.0], place: snap(places[2]) },
+  ]
 }
 
 // What `trim` does.
@@ -691,4 +707,38 @@ proof fn has_end(piece: [Corner], k: Int, stretch: Stretch?, corner: Corner) {
       prove piece[at].weights == corner.weights or next_after(piece, at).weights == corner.weights
     }
   }
+}
+
+// A piece runs along a side of its face exactly when that edge, run either way, has length in the
+// box.
+internal proof fn runs_along_edge(piece: [Corner], places: [Vec3; 3], k: Int) {
+  require is_piece_of(piece, places), 0 <= k < 3
+
+  spec (from, to) = (places[(k + 1) % 3], places[(k + 2) % 3])
+  claim has_side(piece, k) == has_length_in_box(from, to)
+  claim has_length_in_box(to, from) == has_length_in_box(from, to)
+
+  runs_either_way(from, to, 6)
+  stretch = side_stretch(places, k, 6)
+  prove identical(stretch, stretch_of(from, to, 6)) and fits(piece, k, stretch)
+  prove every corner in piece { corner.place == corner.place }
+  prove every at in 0..piece.size {
+    if is_along(piece[at], next_after(piece, at), k) { has_length(stretch) }
+  } by {
+    prove is_end(turned(piece[at], k), stretch)
+      and is_end(turned(next_after(piece, at), k), stretch)
+  }
+
+  if stretch is some(ends) and has_length(stretch) {
+    prove every at in 0..piece.size {
+      if starts_at(piece, at, k, ends) { has_side(piece, k) }
+    } by {
+      prove is_along(piece[at], next_after(piece, at), k)
+    }
+  }
+}
+
+internal spec fn has_side(piece: [Corner], k: Int) -> Bool {
+  opaque
+  any at in 0..piece.size { is_along(piece[at], next_after(piece, at), k) }
 }

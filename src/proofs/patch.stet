@@ -81,8 +81,8 @@ proof fn corner_meets(surface: Surface, frame: Frame, piece: Piece, at: Int, oth
   claim has_site(surface, other, site_on(surface, piece.face, weights))
 
   (mine, theirs) = (surface.faces[piece.face], surface.faces[other.face])
-  my_places = spread.places_of(surface, frame, piece.face)
-  their_places = spread.places_of(surface, frame, other.face)
+  my_places = reach.places_of(surface, frame, piece.face)
+  their_places = reach.places_of(surface, frame, other.face)
   spread.places_agree(surface, frame, piece.face, other.face)
   clip.shares_corner(mine, my_places, piece.corners, theirs, their_places, other.corners, at)
   prove every corner in other.corners {

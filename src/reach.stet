@@ -1,0 +1,99 @@
+// Which faces a picture reaches from its start. Only claims use this.
+
+import ./around { is_around }
+import ./clip
+import ./connected { are_connected }
+import ./edges { are_along_one_edge }
+import ./geometry { Vec3 }
+import ./projector { Frame }
+import ./surface { Anchor, Surface }
+
+// Where a face's corners are in the box's coordinates.
+internal spec fn places_of(surface: Surface, frame: Frame, face: Int) -> [Vec3; 3] {
+  opaque
+
+  require 0 <= face < surface.faces.size
+
+  frame.places(surface.corners(face))
+}
+
+// Whether a face is partly in the box, and isn't turned away.
+internal spec fn is_open(surface: Surface, frame: Frame, face: Int) -> Bool {
+  opaque
+  0 <= face < surface.faces.size
+    and frame.facing(surface.corners(face)) is not :away
+    and clip.is_partly_in_box(places_of(surface, frame, face))
+}
+
+// Whether more than a point of the edge that a side lies along is in the box.
+internal spec fn is_in_box(surface: Surface, frame: Frame, side: Int) -> Bool {
+  opaque
+  if not 0 <= side < 3 * surface.faces.size { return false }
+  (low, high) = edges.edge_of(surface.faces, side)
+  clip.has_length_in_box(frame.place(surface.positions[low]), frame.place(surface.positions[high]))
+}
+
+// Whether the picture can pass from one side's face to another's.
+spec fn passes(surface: Surface, frame: Frame, from: Int, to: Int) -> Bool {
+  are_along_one_edge(surface.faces, from, to)
+    and is_in_box(surface, frame, from)
+    and is_open(surface, frame, to / 3)
+}
+
+// Whether a set has the open faces that the start is on, and each face that its members pass to.
+spec fn holds_picture(surface: Surface, frame: Frame, start: Anchor, group: SpecSet<Int>) -> Bool {
+  opaque
+  every face in 0..surface.faces.size {
+    if is_around(surface.faces, start, face) and is_open(surface, frame, face) { group.has(face) }
+  }
+    and every from in 0..3 * surface.faces.size {
+      every to in 0..3 * surface.faces.size {
+        if group.has(from / 3) and passes(surface, frame, from, to) { group.has(to / 3) }
+      }
+    }
+}
+
+// Whether there's a path from the start to a face, which only enters open faces, and only crosses
+// edges that are in the box.
+internal spec fn is_reached(surface: Surface, frame: Frame, start: Anchor, face: Int) -> Bool {
+  opaque
+  every group: SpecSet<Int> {
+    if holds_picture(surface, frame, start, group) { group.has(face) }
+  }
+}
+
+internal proof fn at_start(surface: Surface, frame: Frame, start: Anchor, face: Int) {
+  require is_around(surface.faces, start, face)
+
+  claim if is_open(surface, frame, face) { is_reached(surface, frame, start, face) }
+}
+
+internal proof fn across(surface: Surface, frame: Frame, start: Anchor, from: Int, to: Int) {
+  require are_along_one_edge(surface.faces, from, to), is_in_box(surface, frame, from)
+  require is_reached(surface, frame, start, from / 3)
+
+  claim if is_open(surface, frame, to / 3) { is_reached(surface, frame, start, to / 3) }
+}
+
+// Such a path is also a path on the mesh.
+internal proof fn stays_connected(surface: Surface, frame: Frame, start: Anchor) {
+  claim every face: Int {
+    if is_reached(surface, frame, start, face) { are_connected(surface.faces, start.face, face) }
+  }
+
+  prove every group: SpecSet<Int> {
+    if connected.is_closed(surface.faces, group) and group.has(start.face) {
+      holds_picture(surface, frame, start, group)
+    }
+  } by {
+    prove every from in 0..3 * surface.faces.size {
+      every to in 0..3 * surface.faces.size {
+        if group.has(from / 3) and are_along_one_edge(surface.faces, from, to) { group.has(to / 3) }
+      }
+    } by {
+      prove connected.share_an_edge(surface.faces[from / 3], surface.faces[to / 3])
+    }
+
+    prove around.surrounds(surface.faces, start, group)
+  }
+}
