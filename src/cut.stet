@@ -45,6 +45,16 @@ pub fn cut(surface: Surface, start: Anchor, projector: Projector) -> Patch fails
     }
   }
 
+  // It leaves out no face that it can reach, unless that has no area.
+  claim if succeeds {
+    every face in 0..surface.faces.size {
+      if is_reached(surface, Frame.new(projector), start, face) {
+        patch.has_face(result.triangles, face)
+          or Frame.new(projector).facing(surface.corners(face)) is :no_area
+      }
+    }
+  }
+
   // It never lands on a face that's turned away from the caller's direction.
   claim if succeeds { Frame.new(projector).looks_along(projector.direction) }
   claim if succeeds {

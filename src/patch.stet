@@ -5,6 +5,7 @@ part proofs/patch
 import vectors { Vec2, vec2 }
 import ./clip { Corner }
 import ./geometry { Face, Vec3, Weights }
+import ./lists { starts_with }
 import ./problem { Problem }
 import ./projector { Frame }
 import ./reach

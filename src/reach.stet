@@ -34,14 +34,19 @@ internal spec fn is_in_box(surface: Surface, frame: Frame, side: Int) -> Bool {
 }
 
 // Whether the picture can pass from one side's face to another's.
-spec fn passes(surface: Surface, frame: Frame, from: Int, to: Int) -> Bool {
+internal spec fn passes(surface: Surface, frame: Frame, from: Int, to: Int) -> Bool {
   are_along_one_edge(surface.faces, from, to)
     and is_in_box(surface, frame, from)
     and is_open(surface, frame, to / 3)
 }
 
 // Whether a set has the open faces that the start is on, and each face that its members pass to.
-spec fn holds_picture(surface: Surface, frame: Frame, start: Anchor, group: SpecSet<Int>) -> Bool {
+internal spec fn holds_picture(
+  surface: Surface,
+  frame: Frame,
+  start: Anchor,
+  group: SpecSet<Int>,
+) -> Bool {
   opaque
   every face in 0..surface.faces.size {
     if is_around(surface.faces, start, face) and is_open(surface, frame, face) { group.has(face) }

@@ -1,8 +1,12 @@
 // Spreads from the starting faces across the edges that are inside the box.
 
+part proofs/spread
+
+import ./around
 import ./clip { Corner }
 import ./edges { are_along_one_edge }
-import ./geometry { Vec3 }
+import ./geometry
+import ./lists { starts_with }
 import ./problem { Problem }
 import ./projector { Facing, Frame }
 import ./reach { is_open, is_reached, places_of }
@@ -20,21 +24,12 @@ type Search {
   tried: Map<Int, Bool> = Map(),
 }
 
-internal proof fn places_agree(surface: Surface, frame: Frame, one: Int, other: Int) {
-  require 0 <= one < surface.faces.size, 0 <= other < surface.faces.size
-
-  claim clip.are_placed_alike(
-    surface.faces[one],
-    places_of(surface, frame, one),
-    surface.faces[other],
-    places_of(surface, frame, other),
-  )
-}
-
 // Whether a piece is its face's part of the box, and only shows if it faces the projector.
 internal spec fn Piece.is_cut_from(self, surface: Surface, frame: Frame) -> Bool {
   opaque
   0 <= @face < surface.faces.size
+    and identical(@facing, frame.facing(surface.corners(@face)))
+    and @facing is not :away
     and clip.is_piece_of(@corners, places_of(surface, frame, @face))
     and if @facing is :toward(opacity) {
       0.0 < opacity <= 1.0
@@ -49,24 +44,14 @@ internal spec fn Piece.is_sound(self, surface: Surface, frame: Frame, start: Anc
     and is_reached(surface, frame, start, @face)
 }
 
-proof fn runs_along_edge(surface: Surface, frame: Frame, piece: Piece, k: Int) {
-  require piece.is_cut_from(surface, frame), 0 <= k < 3
-
-  claim clip.has_side(piece.corners, k) == reach.is_in_box(surface, frame, 3 * piece.face + k) by {
-    cases k
-  }
-
-  clip.runs_along_edge(piece.corners, places_of(surface, frame, piece.face), k)
-}
-
 internal spec fn Piece.is_polygon_on(self, surface: Surface) -> Bool {
   0 <= @face < surface.faces.size
     and @corners.size >= 3
     and every corner in @corners { corner.is_sound() }
 }
 
-spec fn Search.is_sound(self, surface: Surface, frame: Frame) -> Bool {
-  every piece in @pieces { piece.is_sound(surface, frame, @start) }
+internal spec fn has_piece(pieces: [Piece], face: Int) -> Bool {
+  any piece in pieces { piece.face == face }
 }
 
 // Returns the pieces breadth first. A start on an edge or a vertex works the same whichever of the
@@ -78,29 +63,50 @@ internal fn from_anchor(surface: Surface, frame: Frame, start: Anchor) -> List<P
     every piece in result { piece.is_sound(surface, frame, start) }
   }
 
+  claim if succeeds { result.all_distinct(piece => piece.face) }
+  claim if succeeds {
+    every face: Int {
+      if is_reached(surface, frame, start, face) { has_piece(result, face) }
+    }
+  }
+
   var search = Search { start: proof_only(start) }, done = 0
-  for face in surface.faces_at(start) {
+  first_faces = surface.faces_at(start)
+  for at, face in first_faces {
     invariant identical(search.start, start) and search.is_sound(surface, frame)
+    invariant have_pieces(surface, frame, search.pieces, first_faces[..at])
 
     proof reach.at_start(surface, frame, start, face)
     _ = search.enter(surface, frame, face)
   }
 
+  spec first_pieces = search.pieces
   while done < search.pieces.size {
     invariant identical(search.start, start) and search.is_sound(surface, frame)
+    invariant starts_with(search.pieces, first_pieces) and done <= search.pieces.size
+    invariant are_crossed(surface, frame, search.pieces, 3 * done)
+    decreases surface.faces.size - done
 
+    proof pigeonhole_in_range(search.pieces, piece => piece.face, 0, surface.faces.size)
     for k in 0..3 {
       invariant identical(search.start, start) and search.is_sound(surface, frame)
+      invariant starts_with(search.pieces, first_pieces) and done < search.pieces.size
+      invariant are_crossed(surface, frame, search.pieces, 3 * done + k)
 
+      spec before = search.pieces
       proof runs_along_edge(surface, frame, search.pieces[done], k)
       if clip.runs_along(search.pieces[done].corners, k) {
         search.cross(surface, frame, 3 * search.pieces[done].face + k)
       }
+
+      proof crosses_one_more(surface, frame, before, search.pieces, done, k)
     }
 
     done += 1
   }
 
+  prove have_pieces(surface, frame, search.pieces, first_faces)
+  proof leaves_none_out(surface, frame, start, first_faces, search.pieces)
   search.pieces
 }
 
@@ -109,19 +115,25 @@ internal fn from_anchor(surface: Surface, frame: Frame, start: Anchor) -> List<P
 fn Search.cross(edit self, surface: Surface, frame: Frame, side: Int) {
   require 0 <= side < 3 * surface.faces.size
   proved require is_reached(surface, frame, @start, side / 3), reach.is_in_box(surface, frame, side)
-  proved require @is_sound(surface, frame)
+  proved require @is_sound(surface, frame), has_piece(@pieces, side / 3)
 
-  claim identical(@start, old @start) and @is_sound(surface, frame)
+  claim @extends(old self) and @is_sound(surface, frame)
+  claim if succeeds { is_crossed(surface, frame, @pieces, side) }
 
   var other = surface.next_side(side)
   while other != side {
-    invariant identical(@start, old @start) and @is_sound(surface, frame)
-    invariant are_along_one_edge(surface.faces, side, other)
+    invariant identical(@pieces, old @pieces)
+      and identical(@start, old @start)
+      and @is_sound(surface, frame)
+    invariant is_first_open(surface, frame, side, other)
+    decreases 3 * surface.faces.size - edges.distance(surface.faces, side, other)
 
     proof reach.across(surface, frame, @start, side, other)
-    if @enter(surface, frame, other / 3) { return }
+    if @enter(surface, frame, other / 3) { break }
     other = surface.next_side(other)
   }
+
+  prove is_first_open(surface, frame, side, other) and has_piece(@pieces, other / 3)
 }
 
 // Gives a face its piece if it's due one, and returns whether it now has one.
@@ -130,9 +142,13 @@ fn Search.enter(edit self, surface: Surface, frame: Frame, face: Int) -> Bool {
   proved require if is_open(surface, frame, face) { is_reached(surface, frame, @start, face) }
   proved require @is_sound(surface, frame)
 
-  claim identical(@start, old @start) and @is_sound(surface, frame)
+  claim @extends(old self) and @is_sound(surface, frame)
+  claim if succeeds { result == is_open(surface, frame, face) }
+  claim if succeeds {
+    if result { has_piece(@pieces, face) } else { identical(@pieces, old @pieces) }
+  }
 
-  if @tried.get(face) is some(has_piece) { return has_piece }
+  if @tried.get(face) is some(was_given) { return was_given }
 
   found = piece_of(surface, frame, face)
   @tried[face] = found is not none

@@ -2,10 +2,6 @@
 
 part of patch
 
-spec fn starts_with<T: Exact>(items: [T], earlier: [T]) -> Bool {
-  earlier.size <= items.size and every at, item in earlier { identical(items[at], item) }
-}
-
 spec fn site_on(surface: Surface, face: Int, weights: Weights) -> Site? {
   opaque
   site_of(try surface.faces.get(face), weights)
