@@ -28,6 +28,7 @@ pub type Problem = problem.Problem
 pub fn cut(surface: Surface, start: Anchor, projector: Projector) -> Patch fails Problem {
   // So the claims on that function, which are the package's rules, hold of this one.
   claim same as cutting.cut
+  claim terminates
 
   cutting.cut(surface, start, projector)
 }

@@ -70,7 +70,7 @@ internal fn from_anchor(surface: Surface, frame: Frame, start: Anchor) -> List<P
     }
   }
 
-  var search = Search { start: proof_only(start) }, done = 0
+  var search = Search { start: proof_only(start) }
   first_faces = surface.faces_at(start)
   for at, face in first_faces {
     invariant identical(search.start, start) and search.is_sound(surface, frame)
@@ -81,13 +81,14 @@ internal fn from_anchor(surface: Surface, frame: Frame, start: Anchor) -> List<P
   }
 
   spec first_pieces = search.pieces
-  while done < search.pieces.size {
+
+  // The list grows as it's gone through, by at most one piece for each face.
+  for done in 0..surface.faces.size {
     invariant identical(search.start, start) and search.is_sound(surface, frame)
     invariant starts_with(search.pieces, first_pieces) and done <= search.pieces.size
     invariant are_crossed(surface, frame, search.pieces, 3 * done)
-    decreases surface.faces.size - done
 
-    proof pigeonhole_in_range(search.pieces, piece => piece.face, 0, surface.faces.size)
+    if done >= search.pieces.size { break }
     for k in 0..3 {
       invariant identical(search.start, start) and search.is_sound(surface, frame)
       invariant starts_with(search.pieces, first_pieces) and done < search.pieces.size
@@ -101,10 +102,9 @@ internal fn from_anchor(surface: Surface, frame: Frame, start: Anchor) -> List<P
 
       proof crosses_one_more(surface, frame, before, search.pieces, done, k)
     }
-
-    done += 1
   }
 
+  proof pigeonhole_in_range(search.pieces, piece => piece.face, 0, surface.faces.size)
   prove have_pieces(surface, frame, search.pieces, first_faces)
   proof leaves_none_out(surface, frame, start, first_faces, search.pieces)
   search.pieces
@@ -121,15 +121,15 @@ fn Search.cross(edit self, surface: Surface, frame: Frame, side: Int) {
   claim if succeeds { is_crossed(surface, frame, @pieces, side) }
 
   var other = surface.next_side(side)
-  while other != side {
+  for steps in 0..3 * surface.faces.size {
     invariant identical(@pieces, old @pieces)
       and identical(@start, old @start)
       and @is_sound(surface, frame)
     invariant is_first_open(surface, frame, side, other)
-    decreases 3 * surface.faces.size - edges.distance(surface.faces, side, other)
+    invariant steps < edges.distance(surface.faces, side, other)
 
     proof reach.across(surface, frame, @start, side, other)
-    if @enter(surface, frame, other / 3) { break }
+    if other == side or @enter(surface, frame, other / 3) { break }
     other = surface.next_side(other)
   }
 

@@ -166,12 +166,14 @@ internal fn Surface.faces_at(self, anchor: Anchor) -> List<Int> {
   claim every face: Int { result.has(face) == is_around(@faces, anchor, face) }
 
   proof around.own_face(@faces, anchor)
-  var found: List<Int> = [anchor.face], seen = Set.of([anchor.face]), done = 0
-  while done < found.size {
-    invariant @are_found(anchor, found, seen, 3 * done)
-    decreases @faces.size - done
+  var found: List<Int> = [anchor.face], seen = Set.of([anchor.face])
 
-    proof pigeonhole_in_range(found, face => face, 0, @faces.size)
+  // The list grows as it's gone through, but has each face at most once.
+  for done in 0..@faces.size {
+    invariant @are_found(anchor, found, seen, 3 * done)
+    invariant done <= found.size
+
+    if done >= found.size { break }
     for k in 0..3 {
       invariant @are_found(anchor, found, seen, 3 * done + k)
 
@@ -180,10 +182,9 @@ internal fn Surface.faces_at(self, anchor: Anchor) -> List<Int> {
       proof around.across(@faces, anchor, side, other)
       if @is_on_side(anchor, other) and seen.add(other / 3) { found.push(other / 3) }
     }
-
-    done += 1
   }
 
+  proof pigeonhole_in_range(found, face => face, 0, @faces.size)
   prove every face in found {
     every k in 0..3 {
       around.has_next(@faces, anchor, @next_sides, found, 3 * face + k)
