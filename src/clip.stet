@@ -4,7 +4,7 @@
 // how their pieces come to share vertices. So whether a corner is kept depends on that corner
 // alone, and where a segment is cut doesn't depend on which way it runs.
 
-part proofs/clip
+part proofs/clip, proofs/placing
 
 import vectors { Axis, vec3 }
 import ./geometry { Face, Vec3, Weights, is_within_face }
@@ -31,6 +31,7 @@ internal fn to_box(places: [Vec3; 3]) -> List<Corner> {
 
   claim result.is_empty() == not is_partly_in_box(places)
   claim result.is_empty() or is_piece_of(result, places)
+  claim every corner in result { corner.is_true_to(places) } by { ends_placed(corner, places) }
 
   var piece: List<Corner> = [
     Corner { weights: [1.0, 0.0, 0.0], place: snap(places[0]) },
@@ -39,10 +40,16 @@ internal fn to_box(places: [Vec3; 3]) -> List<Corner> {
   ]
 
   proof starts_whole(piece, places)
+  prove every k, corner in piece { is_placed(corner, places, 0) } by {
+    starts_placed(corner, places, k)
+  }
+
   for n in 0..6 {
     invariant identical(piece, clipped(places, n))
     invariant piece.is_empty() or is_trimmed(piece, places, n)
+    invariant every corner in piece { is_placed(corner, places, n) }
 
+    proof stays_placed(piece, places, n)
     proof trims(piece, places, n)
     trim(edit piece, nth_wall(n))
   }
@@ -65,6 +72,20 @@ internal spec fn Corner.is_sound(self) -> Bool {
     and @place.x.abs() <= 1.0
     and @place.y.abs() <= 1.0
     and @place.z.abs() <= 1.0
+}
+
+// Whether a face is within a million half-sizes of the box. Rounding grows with that distance.
+internal spec fn are_near(places: [Vec3; 3]) -> Bool {
+  every p in places { p.x.abs() <= 1e6 and p.y.abs() <= 1e6 and p.z.abs() <= 1e6 }
+}
+
+// Whether a corner is where its weights put it, on a face that's near the box.
+internal spec fn Corner.is_true_to(self, places: [Vec3; 3]) -> Bool {
+  opaque
+  error = @place - geometry.point_on([0, 1, 2], @weights, places)
+  if are_near(places) {
+    error.x.abs() <= 9e-7 and error.y.abs() <= 9e-7 and error.z.abs() <= 9e-7
+  }
 }
 
 // Whether clipping leaves any of a face.

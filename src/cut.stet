@@ -64,6 +64,11 @@ pub fn cut(surface: Surface, start: Anchor, projector: Projector) -> Patch fails
     }
   }
 
+  // Nothing spills out of the box, and each vertex shows the point of the picture that's over it.
+  claim if succeeds {
+    every vertex in result.vertices { vertex.is_aimed(surface, Frame.new(projector)) }
+  }
+
   frame = Frame.new(projector)
   point = surface.position(start)
   check_precision(surface.corners(start.face), projector)
@@ -75,6 +80,10 @@ pub fn cut(surface: Surface, start: Anchor, projector: Projector) -> Patch fails
   proof reach.stays_connected(surface, frame, start)
   proof patch.pieces_meet(surface, frame, pieces)
   joined = patch.join(surface, pieces)
+  prove every vertex in joined.vertices { vertex.is_aimed(surface, frame) } by {
+    patch.aims_vertex(surface, frame, pieces, vertex)
+  }
+
   if joined.triangles.is_empty() { fail why_empty(surface, frame, start) }
   joined
 }

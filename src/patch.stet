@@ -82,6 +82,22 @@ internal spec fn Vertex.is_on(self, surface: Surface, face: Int) -> Bool {
   }
 }
 
+// Whether a vertex's weights put it in the box, under its point of the picture.
+internal spec fn Vertex.is_aimed(self, surface: Surface, frame: Frame) -> Bool {
+  opaque
+  if not 0 <= @anchor.face < surface.faces.size { return false }
+  places = reach.places_of(surface, frame, @anchor.face)
+  if clip.are_near(places) {
+    @shows(geometry.point_on([0, 1, 2], @anchor.weights, places))
+  }
+}
+
+spec fn Vertex.shows(self, place: Vec3) -> Bool {
+  (2.0 * @uv.x - 1.0 - place.x).abs() <= 1e-6
+    and (2.0 * @uv.y - 1.0 - place.y).abs() <= 1e-6
+    and place.z.abs() <= 1.0 + 1e-6
+}
+
 internal spec fn are_on(surface: Surface, vertices: [Vertex], indexes: [Int], face: Int) -> Bool {
   every index in indexes {
     0 <= index < vertices.size and vertices[index].is_on(surface, face)
@@ -154,6 +170,7 @@ internal fn join(surface: Surface, pieces: [Piece]) -> Patch {
   claim result.source_count == surface.positions.size
   claim follow_own_faces(surface, result.vertices, result.triangles)
   claim every triangle in result.triangles { triangle.is_from(pieces) }
+  claim every vertex in result.vertices { vertex.is_from(pieces) }
   claim are_shared(surface, result.vertices)
   claim every triangle in result.triangles {
     are_on(surface, result.vertices, triangle.vertices, triangle.face)
@@ -163,6 +180,7 @@ internal fn join(surface: Surface, pieces: [Piece]) -> Patch {
   for at, piece in pieces {
     invariant identical(pool.surface, surface)
     invariant every triangle in triangles { triangle.is_from(pieces) }
+    invariant every vertex in pool.vertices { vertex.is_from(pieces) }
     invariant follow_own_faces(surface, pool.vertices, triangles)
     invariant every triangle in triangles {
       are_on(surface, pool.vertices, triangle.vertices, triangle.face)

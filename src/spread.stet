@@ -31,6 +31,7 @@ internal spec fn Piece.is_cut_from(self, surface: Surface, frame: Frame) -> Bool
     and identical(@facing, frame.facing(surface.corners(@face)))
     and @facing is not :away
     and clip.is_piece_of(@corners, places_of(surface, frame, @face))
+    and every corner in @corners { corner.is_true_to(places_of(surface, frame, @face)) }
     and if @facing is :toward(opacity) {
       0.0 < opacity <= 1.0
         and frame.sees_front_of(surface.corners(@face))

@@ -13,8 +13,13 @@ spec fn site_at(surface: Surface, vertex: Vertex) -> Site? {
 
 spec fn is_corner_of(piece: Piece, vertex: Vertex) -> Bool {
   opaque
-  vertex.anchor.face == piece.face
-    and any corner in piece.corners { identical(corner.weights, vertex.anchor.weights) }
+  vertex.anchor.face == piece.face and any corner in piece.corners { vertex.is_at(corner) }
+}
+
+spec fn Vertex.is_at(self, corner: Corner) -> Bool {
+  identical(@anchor.weights, corner.weights)
+    and identical(@uv.x, (corner.place.x + 1.0) / 2.0)
+    and identical(@uv.y, (corner.place.y + 1.0) / 2.0)
 }
 
 spec fn has_site(surface: Surface, piece: Piece, site: Site?) -> Bool {
@@ -300,4 +305,48 @@ proof fn leaves_no_cracks(
       }
     }
   }
+}
+
+internal spec fn Vertex.is_from(self, pieces: [Piece]) -> Bool {
+  opaque
+  any piece in pieces { is_corner_of(piece, self) }
+}
+
+internal proof fn aims_vertex(surface: Surface, frame: Frame, pieces: [Piece], vertex: Vertex) {
+  require vertex.is_from(pieces), every piece in pieces { piece.is_cut_from(surface, frame) }
+
+  claim vertex.is_aimed(surface, frame)
+
+  prove every piece in pieces {
+    every corner in piece.corners {
+      if vertex.anchor.face == piece.face and vertex.is_at(corner) {
+        vertex.is_aimed(surface, frame)
+      }
+    }
+  } by {
+    aims_corner(reach.places_of(surface, frame, piece.face), corner, vertex)
+  }
+}
+
+proof fn aims_corner(places: [Vec3; 3], corner: Corner, vertex: Vertex) {
+  require corner.is_sound(), corner.is_true_to(places), vertex.is_at(corner)
+
+  claim if clip.are_near(places) {
+    vertex.shows(geometry.point_on([0, 1, 2], vertex.anchor.weights, places))
+  }
+
+  if clip.are_near(places) {
+    point = geometry.point_on([0, 1, 2], corner.weights, places)
+    converts(corner.place.x, point.x)
+    converts(corner.place.y, point.y)
+    converts(corner.place.z, point.z)
+  }
+}
+
+proof fn converts(x: F64, exact: F64) {
+  require x.abs() <= 1.0, (x - exact).abs() <= 9e-7
+
+  claim exact.abs() <= 1.0 + 1e-6 and (2.0 * ((x + 1.0) / 2.0) - 1.0 - exact).abs() <= 1e-6
+
+  prove exact.abs() <= 3.0
 }
