@@ -100,6 +100,25 @@ internal spec fn has_length_in_box(from: Vec3, to: Vec3) -> Bool {
   has_length(stretch_of(from, to, 6))
 }
 
+// `has_length_in_box` shares its arithmetic with the code, so this says that an edge which passes
+// it really has a point in the box.
+pub proof fn edge_meets_box(from: Vec3, to: Vec3) {
+  require are_near([from, to, to]), has_length_in_box(from, to)
+
+  claim any weights: Weights {
+    is_within_face(weights)
+      and weights[2] == 0.0
+      and is_about_in_box(geometry.point_on([0, 1, 2], weights, [from, to, to]))
+  }
+
+  stretch_stays_placed(from, to, 6)
+  if stretch_of(from, to, 6) is some(ends) { ends_near_box(ends.first, [from, to, to]) }
+}
+
+spec fn is_about_in_box(place: Vec3) -> Bool {
+  place.x.abs() <= 1.0 + 1e-6 and place.y.abs() <= 1.0 + 1e-6 and place.z.abs() <= 1.0 + 1e-6
+}
+
 internal fn is_in_box(place: Vec3) -> Bool { snap(place).max_abs_component() <= 1.0 }
 
 // Whether a piece has more than a single point of the side that's opposite its face's corner `k`.

@@ -49,8 +49,7 @@ pub fn cut(surface: Surface, start: Anchor, projector: Projector) -> Patch fails
   claim if succeeds {
     every face in 0..surface.faces.size {
       if is_reached(surface, Frame.new(projector), start, face) {
-        patch.has_face(result.triangles, face)
-          or Frame.new(projector).facing(surface.corners(face)) is :no_area
+        patch.has_face(result.triangles, face) or geometry.is_collapsed(surface.corners(face))
       }
     }
   }

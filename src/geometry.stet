@@ -37,7 +37,7 @@ internal spec fn are_in_range(positions: [Vec3]) -> Bool {
 // How much each of a face's three vertices counts toward a point (its barycentric coordinates).
 pub type Weights = [F64; 3]
 
-internal fn is_within_face(weights: Weights) -> Bool {
+internal spec fn is_within_face(weights: Weights) -> Bool {
   [u, v, w] = weights
   u >= 0.0 and v >= 0.0 and w >= 0.0 and (u + v + w - 1.0).abs() <= 1e-13
 }
@@ -85,6 +85,14 @@ internal fn normal_of(corners: [Vec3; 3]) -> Vec3 {
 }
 
 internal fn area_of(corners: [Vec3; 3]) -> F64 { normal_of(corners).length() / 2.0 }
+
+// Whether a triangle's area is nothing but rounding.
+internal spec fn is_collapsed(corners: [Vec3; 3]) -> Bool {
+  [a, b, c] = corners
+  extent = max((b - a).max_abs_component(), (c - a).max_abs_component())
+  (b - a).cross(c - a).max_abs_component()
+    <= max(32.0 * F64.epsilon() * extent * largest_coordinate(corners), 1e-150)
+}
 
 // A normal much shorter than this has a square that rounds to 0.
 const min_normal = 1e-150

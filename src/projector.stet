@@ -87,6 +87,9 @@ proof fn cancels(x: F64, y: F64) { claim x * y - y * x == 0.0 or (x * y - y * x)
 internal fn Frame.facing(self, corners: [Vec3; 3]) -> Facing {
   claim if result is :toward(opacity) { 0.0 < opacity <= 1.0 and @sees_front_of(corners) }
 
+  // Only a face that has collapsed can be crossed whichever way it's turned.
+  claim if result is :no_area { geometry.is_collapsed(corners) }
+
   normal = geometry.normal_of(corners)
   noise = geometry.normal_noise(corners)
   if normal.max_abs_component() <= noise { return :no_area }

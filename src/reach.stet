@@ -25,6 +25,14 @@ internal spec fn is_open(surface: Surface, frame: Frame, face: Int) -> Bool {
     and clip.is_partly_in_box(places_of(surface, frame, face))
 }
 
+// `is_open` goes by the code's own `facing`, so this says that it lets in no face that's turned
+// away.
+pub proof fn open_faces_look_back(surface: Surface, frame: Frame, face: Int) {
+  require 0 <= face < surface.faces.size, is_open(surface, frame, face)
+
+  claim frame.sees_front_of(surface.corners(face)) or geometry.is_collapsed(surface.corners(face))
+}
+
 // Whether more than a point of the edge that a side lies along is in the box.
 internal spec fn is_in_box(surface: Surface, frame: Frame, side: Int) -> Bool {
   opaque

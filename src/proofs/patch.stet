@@ -339,14 +339,14 @@ proof fn aims_corner(places: [Vec3; 3], corner: Corner, vertex: Vertex) {
     point = geometry.point_on([0, 1, 2], corner.weights, places)
     converts(corner.place.x, point.x)
     converts(corner.place.y, point.y)
-    converts(corner.place.z, point.z)
+    clip.stays_near_box(corner.place.z, point.z)
   }
 }
 
 proof fn converts(x: F64, exact: F64) {
   require x.abs() <= 1.0, (x - exact).abs() <= 9e-7
 
-  claim exact.abs() <= 1.0 + 1e-6 and (2.0 * ((x + 1.0) / 2.0) - 1.0 - exact).abs() <= 1e-6
+  claim (2.0 * ((x + 1.0) / 2.0) - 1.0 - exact).abs() <= 1e-6
 
-  prove exact.abs() <= 3.0
+  clip.stays_near_box(x, exact)
 }

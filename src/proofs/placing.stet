@@ -270,3 +270,70 @@ proof fn drifts_add_up(
 proof fn ends_placed(corner: Corner, places: [Vec3; 3]) {
   claim if is_placed(corner, places, 6) { corner.is_true_to(places) }
 }
+
+spec fn is_end_in_box(end: Corner, places: [Vec3; 3], n: Int) -> Bool {
+  is_on_side(end, 2)
+    and is_bounded(end, n)
+    and is_inside(end.place, n)
+    and is_placed(end, places, n)
+}
+
+// An edge that's clipped by itself stays in place, just as a piece does.
+proof fn stretch_stays_placed(from: Vec3, to: Vec3, n: Int) {
+  require are_near([from, to, to]), 0 <= n <= 6
+  decreases n
+
+  spec places = [from, to, to]
+  claim if stretch_of(from, to, n) is some(ends) {
+    is_end_in_box(ends.first, places, n) and is_end_in_box(ends.last, places, n)
+  }
+
+  if n == 0 {
+    starts_placed(end_at(from), places, 0)
+    starts_placed(flipped(end_at(to)), places, 1)
+  } else {
+    stretch_stays_placed(from, to, n - 1)
+    if stretch_of(from, to, n - 1) is some(ends) {
+      pulls_in(ends.first, ends.last, places, n - 1)
+      pulls_in(ends.last, ends.first, places, n - 1)
+    }
+  }
+}
+
+proof fn pulls_in(end: Corner, other: Corner, places: [Vec3; 3], n: WallIndex) {
+  require is_end_in_box(end, places, n), is_end_in_box(other, places, n)
+
+  spec wall = nth_wall(n)
+  claim if wall.keeps(end) or wall.keeps(other) {
+    is_end_in_box(wall.pulled_in(end, other), places, n + 1)
+  }
+
+  kept_corner(end, n)
+  kept_corner(other, n)
+  places_cut(end, other, places, n)
+  places_cut(other, end, places, n)
+  cuts_alike(wall, other, end, 2)
+  if wall.parts(other, end) { cut_corner(other, end, n) }
+}
+
+proof fn ends_near_box(end: Corner, places: [Vec3; 3]) {
+  require is_end_in_box(end, places, 6), are_near(places)
+
+  claim is_within_face(end.weights)
+    and is_about_in_box(geometry.point_on([0, 1, 2], end.weights, places))
+
+  ends_placed(end, places)
+  point = geometry.point_on([0, 1, 2], end.weights, places)
+  prove end.is_sound()
+  stays_near_box(end.place.x, point.x)
+  stays_near_box(end.place.y, point.y)
+  stays_near_box(end.place.z, point.z)
+}
+
+internal proof fn stays_near_box(x: F64, exact: F64) {
+  require x.abs() <= 1.0, (x - exact).abs() <= 9e-7
+
+  claim exact.abs() <= 1.0 + 1e-6
+
+  prove exact.abs() <= 3.0
+}
