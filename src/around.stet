@@ -16,7 +16,7 @@ internal spec fn is_on_side(faces: [Face], anchor: Anchor, side: Int) -> Bool {
 
 // Whether a set has the anchor's face, and its members' neighbors across edges that the anchor is
 // on.
-internal spec fn surrounds(faces: [Face], anchor: Anchor, group: SpecSet<Int>) -> Bool {
+spec fn surrounds(faces: [Face], anchor: Anchor, group: SpecSet<Int>) -> Bool {
   opaque
   group.has(anchor.face) and every one in 0..3 * faces.size {
     every other in 0..3 * faces.size {
@@ -35,10 +35,6 @@ internal spec fn is_around(faces: [Face], anchor: Anchor, face: Int) -> Bool {
   every group: SpecSet<Int> {
     if surrounds(faces, anchor, group) { group.has(face) }
   }
-}
-
-internal proof fn own_face(faces: [Face], anchor: Anchor) {
-  claim is_around(faces, anchor, anchor.face)
 }
 
 internal proof fn across(faces: [Face], anchor: Anchor, one: Int, other: Int) {
@@ -80,17 +76,6 @@ internal proof fn finds_all(faces: [Face], anchor: Anchor, next: [Int], found: [
       }
     }
   } by {
-    prove every side in 0..3 * faces.size {
-      if group.has(side / 3) and are_along_one_edge(faces, side, other) {
-        edges.leads_toward(faces, group, side, other)
-      }
-    } by {
-      prove is_on_side(faces, anchor, side)
-      prove edges.is_next(faces, side, next[side]) and group.has(next[side] / 3)
-    }
-
     edges.goes_around(faces, group, one, other)
   }
-
-  prove surrounds(faces, anchor, group)
 }

@@ -46,8 +46,9 @@ internal fn to_box(places: [Vec3; 3]) -> List<Corner> {
 
   for n in 0..6 {
     invariant identical(piece, clipped(places, n))
+
+    // It's within the walls so far, and meets each side where that edge, clipped by itself, ends.
     invariant piece.is_empty() or is_trimmed(piece, places, n)
-    invariant every corner in piece { is_placed(corner, places, n) }
 
     proof stays_placed(piece, places, n)
     proof trims(piece, places, n)

@@ -72,8 +72,6 @@ internal fn link_sides(faces: [Face], vertex_count: Size) -> List<Int> {
   }
 
   proof if sides.size > 0 { neighbors_in_order(faces, sides, sides.size - 1) }
-  prove every side in sides { is_next(faces, side, next[side]) }
-  proof all_are_linked(faces, sides, next)
   next
 }
 
@@ -88,9 +86,7 @@ fn sorted_sides(faces: [Face], vertex_count: Size) -> List<Int> {
 
   if vertex_count > max_numbered_vertices {
     var sides = List.filled_by(3 * faces.size, side => side)
-    spec unsorted = sides
     sides.sort_by(side => edge_of(faces, side))
-    prove every side in 0..sides.size { sides.has(unsorted[side]) }
     return sides
   }
 
@@ -100,9 +96,7 @@ fn sorted_sides(faces: [Face], vertex_count: Size) -> List<Int> {
     (low * vertex_count + high, side)
   })
 
-  spec unsorted = by_edge
   by_edge.sort_by_int(((edge_number, _)) => edge_number)
-  prove every side in 0..by_edge.size { by_edge.has(unsorted[side]) }
   by_edge.map(((_, side)) => side)
 }
 
@@ -142,17 +136,6 @@ proof fn neighbors_in_order(faces: [Face], sides: [Int], at: Int) {
   } else {
     every other in side + 1..3 * faces.size { not are_along_one_edge(faces, side, other) }
   }
-
-  prove every other in 0..3 * faces.size {
-    if are_along_one_edge(faces, side, other) { sides.has(other) }
-  }
-}
-
-proof fn all_are_linked(faces: [Face], sides: [Int], next: [Int]) {
-  require next.size == 3 * faces.size, are_all(faces, sides)
-  require every side in sides { 0 <= side < next.size and is_next(faces, side, next[side]) }
-
-  claim are_links(faces, next)
 }
 
 // Whether going around a ring from `side` meets one of these faces, by the time it gets to
@@ -179,7 +162,6 @@ internal proof fn goes_around(faces: [Face], group: SpecSet<Int>, from: Int, tar
 
   claim group.has(target / 3)
 
-  prove leads_toward(faces, group, from, target)
   prove every stop in 0..3 * faces.size {
     if are_along_one_edge(faces, from, stop)
         and distance(faces, from, stop) < distance(faces, from, target)

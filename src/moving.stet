@@ -90,7 +90,6 @@ proof fn vertex_stays_within(surface: Surface, vertex: Vertex, face: Int, pose: 
     shared_point(mine, theirs, vertex.anchor.weights, pose)
   }
 
-  prove lies_within(point, theirs, pose)
   same_corners(surface.given_face(face), theirs, vertex.anchor.weights, pose)
 }
 

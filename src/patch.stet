@@ -178,14 +178,7 @@ internal fn join(surface: Surface, pieces: [Piece]) -> Patch {
 
   var pool = Pool { surface }, triangles = List<Triangle>()
   for at, piece in pieces {
-    invariant identical(pool.surface, surface)
-    invariant every triangle in triangles { triangle.is_from(pieces) }
-    invariant every vertex in pool.vertices { vertex.is_from(pieces) }
-    invariant follow_own_faces(surface, pool.vertices, triangles)
-    invariant every triangle in triangles {
-      are_on(surface, pool.vertices, triangle.vertices, triangle.face)
-    }
-
+    // Each piece so far is drawn, and every piece that a vertex lies on has a corner there.
     invariant are_joined(surface, pieces, at, pool.vertices, triangles)
 
     spec (vertices_before, triangles_before) = (pool.vertices, triangles)
@@ -226,7 +219,6 @@ fn Pool.draw(edit self, edit triangles: List<Triangle>, piece: Piece, opacity: F
 
   outline = @add_all(piece)
   add_fan(edit triangles, outline, piece.face, opacity)
-  proof draws_outline(@surface, piece, outline, @vertices, triangles)
 }
 
 // A piece is convex, so a fan from any of its corners covers it.
@@ -370,13 +362,7 @@ fn Pool.add_all(edit self, piece: Piece) -> List<Int> {
   var outline = List<Int>()
   for done, corner in piece.corners {
     invariant @extends(old self) and outline.size == done
-    invariant are_on(@surface, @vertices, outline, piece.face)
     invariant is_outline(@surface, piece, outline, @vertices)
-    invariant every at in (old @vertices).size..@vertices.size {
-      outline.has(at)
-        and @vertices[at].anchor.face == piece.face
-        and is_corner_of(piece, @vertices[at])
-    }
 
     vertex = vertex_at(corner, piece.face, sources)
     prove is_corner_of(piece, vertex)

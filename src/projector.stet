@@ -158,10 +158,7 @@ proof fn normalizes(scaled: Vec3) {
     scaled.normalize() is some(found) and stretches_to(found, scaled)
   }
 
-  if is_scaled(scaled) {
-    prove 0.9 <= scaled.length_squared() <= 3.1
-    divides_by_length(scaled)
-  }
+  if is_scaled(scaled) { divides_by_length(scaled) }
 }
 
 proof fn divides_by_length(v: Vec3) {

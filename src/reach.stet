@@ -75,19 +75,6 @@ internal spec fn is_reached(surface: Surface, frame: Frame, start: Anchor, face:
   }
 }
 
-internal proof fn at_start(surface: Surface, frame: Frame, start: Anchor, face: Int) {
-  require is_around(surface.faces, start, face)
-
-  claim if is_open(surface, frame, face) { is_reached(surface, frame, start, face) }
-}
-
-internal proof fn across(surface: Surface, frame: Frame, start: Anchor, from: Int, to: Int) {
-  require are_along_one_edge(surface.faces, from, to), is_in_box(surface, frame, from)
-  require is_reached(surface, frame, start, from / 3)
-
-  claim if is_open(surface, frame, to / 3) { is_reached(surface, frame, start, to / 3) }
-}
-
 // Such a path is also a path on the mesh.
 internal proof fn stays_connected(surface: Surface, frame: Frame, start: Anchor) {
   claim every face: Int {
@@ -98,15 +85,5 @@ internal proof fn stays_connected(surface: Surface, frame: Frame, start: Anchor)
     if connected.is_closed(surface.faces, group) and group.has(start.face) {
       holds_picture(surface, frame, start, group)
     }
-  } by {
-    prove every from in 0..3 * surface.faces.size {
-      every to in 0..3 * surface.faces.size {
-        if group.has(from / 3) and are_along_one_edge(surface.faces, from, to) { group.has(to / 3) }
-      }
-    } by {
-      prove connected.share_an_edge(surface.faces[from / 3], surface.faces[to / 3])
-    }
-
-    prove around.surrounds(surface.faces, start, group)
   }
 }

@@ -74,27 +74,18 @@ internal fn from_anchor(surface: Surface, frame: Frame, start: Anchor) -> List<P
   var search = Search { start: proof_only(start) }
   first_faces = surface.faces_at(start)
   for at, face in first_faces {
-    invariant identical(search.start, start) and search.is_sound(surface, frame)
     invariant have_pieces(surface, frame, search.pieces, first_faces[..at])
 
-    proof reach.at_start(surface, frame, start, face)
     _ = search.enter(surface, frame, face)
   }
-
-  spec first_pieces = search.pieces
 
   // The list grows as it's gone through, by at most one piece for each face.
   for done in 0..surface.faces.size {
     invariant identical(search.start, start) and search.is_sound(surface, frame)
-    invariant starts_with(search.pieces, first_pieces) and done <= search.pieces.size
     invariant are_crossed(surface, frame, search.pieces, 3 * done)
 
     if done >= search.pieces.size { break }
     for k in 0..3 {
-      invariant identical(search.start, start) and search.is_sound(surface, frame)
-      invariant starts_with(search.pieces, first_pieces) and done < search.pieces.size
-      invariant are_crossed(surface, frame, search.pieces, 3 * done + k)
-
       spec before = search.pieces
       proof runs_along_edge(surface, frame, search.pieces[done], k)
       if clip.runs_along(search.pieces[done].corners, k) {
@@ -106,7 +97,6 @@ internal fn from_anchor(surface: Surface, frame: Frame, start: Anchor) -> List<P
   }
 
   proof pigeonhole_in_range(search.pieces, piece => piece.face, 0, surface.faces.size)
-  prove have_pieces(surface, frame, search.pieces, first_faces)
   proof leaves_none_out(surface, frame, start, first_faces, search.pieces)
   search.pieces
 }
@@ -123,18 +113,12 @@ fn Search.cross(edit self, surface: Surface, frame: Frame, side: Int) {
 
   var other = surface.next_side(side)
   for steps in 0..3 * surface.faces.size {
-    invariant identical(@pieces, old @pieces)
-      and identical(@start, old @start)
-      and @is_sound(surface, frame)
     invariant is_first_open(surface, frame, side, other)
     invariant steps < edges.distance(surface.faces, side, other)
 
-    proof reach.across(surface, frame, @start, side, other)
     if other == side or @enter(surface, frame, other / 3) { break }
     other = surface.next_side(other)
   }
-
-  prove is_first_open(surface, frame, side, other) and has_piece(@pieces, other / 3)
 }
 
 // Gives a face its piece if it's due one, and returns whether it now has one.

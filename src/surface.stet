@@ -58,7 +58,6 @@ pub fn Surface.welded(take positions: List<Vec3>, faces: [Face]) -> Surface fail
 
   var by_position = Map<(u64, u64, u64), Int>(), first = List<Int>()
   for vertex, position in positions {
-    invariant first.size == vertex
     invariant every key, at in by_position { 0 <= at < vertex and key_of(positions[at]) == key }
     invariant every at in 0..vertex { by_position.get(key_of(positions[at])) == first[at] }
     invariant every at in 0..vertex { 0 <= first[at] <= at }
@@ -70,8 +69,6 @@ pub fn Surface.welded(take positions: List<Vec3>, faces: [Face]) -> Surface fail
     every other in positions {
       if are_in_range(positions) { (key_of(one) == key_of(other)) == (one == other) }
     }
-  } by {
-    keys_match(one, other)
   }
 
   prove if are_in_range(positions) {
@@ -86,22 +83,6 @@ pub fn Surface.welded(take positions: List<Vec3>, faces: [Face]) -> Surface fail
 // Adding 0 turns -0 into 0, whose bits differ.
 fn key_of(position: Vec3) -> (u64, u64, u64) {
   ((position.x + 0.0).bits(), (position.y + 0.0).bits(), (position.z + 0.0).bits())
-}
-
-proof fn keys_match(one: Vec3, other: Vec3) {
-  require geometry.is_in_range(one), geometry.is_in_range(other)
-
-  claim (key_of(one) == key_of(other)) == (one == other)
-
-  bits_match(one.x, other.x)
-  bits_match(one.y, other.y)
-  bits_match(one.z, other.z)
-}
-
-proof fn bits_match(x: F64, y: F64) {
-  require x.abs() <= 1e50, y.abs() <= 1e50
-
-  claim (x == y) == ((x + 0.0).bits() == (y + 0.0).bits())
 }
 
 // Gives the vertices new positions, so that later patches are cut from this pose. The faces keep
@@ -165,13 +146,11 @@ internal fn Surface.faces_at(self, anchor: Anchor) -> List<Int> {
   claim every face in result { 0 <= face < @faces.size }
   claim every face: Int { result.has(face) == is_around(@faces, anchor, face) }
 
-  proof around.own_face(@faces, anchor)
   var found: List<Int> = [anchor.face], seen = Set.of([anchor.face])
 
   // The list grows as it's gone through, but has each face at most once.
   for done in 0..@faces.size {
     invariant @are_found(anchor, found, seen, 3 * done)
-    invariant done <= found.size
 
     if done >= found.size { break }
     for k in 0..3 {
@@ -185,12 +164,6 @@ internal fn Surface.faces_at(self, anchor: Anchor) -> List<Int> {
   }
 
   proof pigeonhole_in_range(found, face => face, 0, @faces.size)
-  prove every face in found {
-    every k in 0..3 {
-      around.has_next(@faces, anchor, @next_sides, found, 3 * face + k)
-    }
-  }
-
   proof around.finds_all(@faces, anchor, @next_sides, found)
   found
 }

@@ -193,17 +193,10 @@ proof fn starts_whole(piece: [Corner], places: [Vec3; 3]) {
   prove side_stretch(places, 0, 0) is some(ends) and starts_at(piece, 1, 0, ends)
   prove side_stretch(places, 1, 0) is some(ends) and starts_at(piece, 2, 1, ends)
   prove side_stretch(places, 2, 0) is some(ends) and starts_at(piece, 0, 2, ends)
-  prove fits(piece, 0, side_stretch(places, 0, 0))
-  prove fits(piece, 1, side_stretch(places, 1, 0))
-  prove fits(piece, 2, side_stretch(places, 2, 0))
 }
 
 proof fn ends_in_box(piece: [Corner], places: [Vec3; 3]) {
   claim if is_trimmed(piece, places, 6) { is_piece_of(piece, places) }
-
-  prove every corner in piece {
-    if is_bounded(corner, 6) and is_inside(corner.place, 6) { corner.is_sound() }
-  }
 }
 
 proof fn trims(piece: [Corner], places: [Vec3; 3], n: WallIndex) {
@@ -214,20 +207,12 @@ proof fn trims(piece: [Corner], places: [Vec3; 3], n: WallIndex) {
 
   wall = nth_wall(n)
   if left.size > 0 {
-    prove is_trimmed(piece, places, n)
-    prove every corner in piece { is_bounded(corner, n) and is_inside(corner.place, n) }
-    prove every corner in piece { not wall.clearance(corner).is_nan() } by {
-      kept_corner(corner, n)
-    }
-
     origins(piece, wall, piece.size)
-    prove every corner in left { comes_from(corner, piece, wall) }
     prove every corner in left { is_bounded(corner, n + 1) and is_inside(corner.place, n + 1) } by {
       any_corner(corner, piece, n)
     }
 
     prove every k in 0..3 { fits(left, k, side_stretch(places, k, n + 1)) } by {
-      prove identical(side_stretch(places, k, n + 1), shortened(side_stretch(places, k, n), wall))
       still_fits(piece, wall, k, side_stretch(places, k, n))
     }
   }
@@ -253,9 +238,7 @@ proof fn origins(piece: [Corner], wall: Wall, at: Int) {
   if 0 < at <= piece.size {
     origins(piece, wall, at - 1)
     (one, other) = (piece[at - 1], next_after(piece, at - 1))
-    prove every corner in kept_from(one, other, wall) { comes_from(corner, piece, wall) } by {
-      prove is_made_of(corner, one, other, wall) or is_made_of(corner, other, one, wall)
-    }
+    prove every corner in kept_from(one, other, wall) { comes_from(corner, piece, wall) }
   }
 }
 
@@ -314,10 +297,7 @@ proof fn cut_corner(inside: Corner, outside: Corner, n: WallIndex) {
 
 proof fn clearance_is_coarse(x: F64) {
   claim if 1.0 - x > 0.0 { 1.0 - x > 1e-17 }
-  claim if 1.0 - x < 0.0 { -(1.0 - x) > 1e-17 } by {
-    prove x > 1.0
-    prove 1.0 - x < -1e-17 by { cases x <= 2.0 }
-  }
+  claim if 1.0 - x < 0.0 { -(1.0 - x) > 1e-17 } by { prove x > 1.0 }
 }
 
 spec fn are_shares(inner: F64, outer: F64) -> Bool {
@@ -354,11 +334,7 @@ proof fn errors_add_up(total: F64, expected: F64, slack: F64) {
   require 0.0 <= slack <= 5.0, 0.0 <= total <= 9.0, 0.0 <= expected <= 9.0
   require (total - expected).abs() <= 7e-15, (expected - 1.0).abs() <= slack * 1e-14 + 2.5e-15
 
-  claim (total - 1.0).abs() <= (slack + 1.0) * 1e-14 by {
-    cases total - 1.0 >= 0.0
-    cases expected - 1.0 >= 0.0
-    cases total - expected >= 0.0
-  }
+  claim (total - 1.0).abs() <= (slack + 1.0) * 1e-14
 }
 
 proof fn mixed_weight(a: F64, inner: F64, b: F64, outer: F64) {
@@ -387,8 +363,6 @@ proof fn mixed_error(a: F64, inner: F64, b: F64, outer: F64, slack: F64) {
   require (a - 1.0).abs() <= slack * 1e-14, (b - 1.0).abs() <= slack * 1e-14
 
   claim (a * inner + b * outer - 1.0).abs() <= slack * 1e-14 + 2.5e-15
-
-  prove 0.9 <= a <= 1.1 and 0.9 <= b <= 1.1
 }
 
 proof fn mixed_coordinate(a: F64, inner: F64, b: F64, outer: F64, n: WallIndex) {
@@ -399,23 +373,6 @@ proof fn mixed_coordinate(a: F64, inner: F64, b: F64, outer: F64, n: WallIndex) 
   claim x.abs() <= reach and 1.0 <= reach
   claim if a <= 1.0 and b <= 1.0 { x <= 1.0 }
   claim if a >= -1.0 and b >= -1.0 { x >= -1.0 }
-
-  prove a.abs() <= 1e53 and b.abs() <= 1e53 by { cases n }
-  prove (a * inner + b * outer).abs() <= reach and 1.0 <= reach by { cases n }
-  stays_between(a, inner, b, outer)
-}
-
-proof fn stays_between(a: F64, inner: F64, b: F64, outer: F64) {
-  require are_shares(inner, outer), a.abs() <= 1e53, b.abs() <= 1e53
-
-  claim if a <= 1.0 and b <= 1.0 { a * inner + b * outer <= 1.0 + 1e-12 } by {
-    prove a * inner <= inner and b * outer <= outer
-  }
-
-  claim if a >= -1.0 and b >= -1.0 { a * inner + b * outer >= -1.0 - 1e-12 } by {
-    prove a * inner >= -1.0 * inner and b * outer >= -1.0 * outer
-    prove a * inner + b * outer >= -1.0 * inner + -1.0 * outer
-  }
 }
 
 proof fn still_fits(piece: [Corner], wall: Wall, k: Int, stretch: Stretch?) {
@@ -424,9 +381,7 @@ proof fn still_fits(piece: [Corner], wall: Wall, k: Int, stretch: Stretch?) {
 
   claim fits(trimmed(piece, wall), k, shortened(stretch, wall))
 
-  if every corner in piece { wall.keeps(corner) } {
-    prove identical(shortened(stretch, wall), stretch)
-  } else {
+  if any corner in piece { not wall.keeps(corner) } {
     kept = kept_before(piece, wall, piece.size)
     origins(piece, wall, piece.size)
     prove every corner in kept {
@@ -699,14 +654,6 @@ proof fn has_end(piece: [Corner], k: Int, stretch: Stretch?, corner: Corner) {
   require fits(piece, k, stretch)
 
   claim if weighs_as_end(turned(corner, k), stretch) { has_weights(piece, corner.weights) }
-
-  if stretch is some(ends) and weighs_as_end(turned(corner, k), stretch) {
-    prove every at in 0..piece.size {
-      if starts_at(piece, at, k, ends) { has_weights(piece, corner.weights) }
-    } by {
-      prove piece[at].weights == corner.weights or next_after(piece, at).weights == corner.weights
-    }
-  }
 }
 
 // A piece runs along a side of its face exactly when that edge, run either way, has length in the
@@ -724,16 +671,11 @@ internal proof fn runs_along_edge(piece: [Corner], places: [Vec3; 3], k: Int) {
   prove every corner in piece { corner.place == corner.place }
   prove every at in 0..piece.size {
     if is_along(piece[at], next_after(piece, at), k) { has_length(stretch) }
-  } by {
-    prove is_end(turned(piece[at], k), stretch)
-      and is_end(turned(next_after(piece, at), k), stretch)
   }
 
   if stretch is some(ends) and has_length(stretch) {
     prove every at in 0..piece.size {
       if starts_at(piece, at, k, ends) { has_side(piece, k) }
-    } by {
-      prove is_along(piece[at], next_after(piece, at), k)
     }
   }
 }

@@ -84,7 +84,6 @@ proof fn corner_meets(surface: Surface, frame: Frame, piece: Piece, at: Int, oth
   (mine, theirs) = (surface.faces[piece.face], surface.faces[other.face])
   my_places = reach.places_of(surface, frame, piece.face)
   their_places = reach.places_of(surface, frame, other.face)
-  spread.places_agree(surface, frame, piece.face, other.face)
   clip.shares_corner(mine, my_places, piece.corners, theirs, their_places, other.corners, at)
   prove every corner in other.corners {
     if corner.weights == geometry.carried_over(weights, mine, theirs) {
@@ -106,7 +105,6 @@ proof fn carries_site(mine: Face, weights: Weights, theirs: Face, carried: Weigh
   same_bits(carried[0], exact[0])
   same_bits(carried[1], exact[1])
   same_bits(carried[2], exact[2])
-  prove site_of(theirs, carried) == site_of(theirs, exact)
 }
 
 proof fn same_bits(x: F64, y: F64) {
@@ -156,34 +154,6 @@ spec fn is_drawn(
   }
 }
 
-proof fn draws_outline(
-  surface: Surface,
-  piece: Piece,
-  outline: [Int],
-  vertices: [Vertex],
-  triangles: [Triangle],
-) {
-  require outline.size == piece.corners.size,
-    outline.size > 0,
-    is_outline(surface, piece, outline, vertices)
-  require every vertex in outline { is_drawn_on(triangles, vertex, piece.face) }
-
-  claim is_drawn(surface, piece, vertices, triangles)
-
-  prove is_drawn_on(triangles, outline[0], piece.face)
-  prove every at, corner in piece.corners {
-    uses_site(
-      surface,
-      piece.face,
-      site_on(surface, piece.face, corner.weights),
-      vertices,
-      triangles,
-    )
-  } by {
-    prove is_drawn_on(triangles, outline[at], piece.face)
-  }
-}
-
 // What's true once `join` has been through the first `done` pieces.
 spec fn are_joined(
   surface: Surface,
@@ -222,55 +192,6 @@ proof fn joins_one_more(
   }
 
   claim are_joined(surface, pieces, done + 1, vertices, triangles)
-
-  prove every at, vertex in vertices {
-    is_agreed(surface, vertex.anchor.face, vertex.anchor.weights, pieces)
-  } by {
-    if at < old_vertices.size { prove identical(vertex, old_vertices[at]) }
-  }
-
-  prove every at, piece in pieces {
-    if at < done and piece.facing is :toward(_) { is_drawn(surface, piece, vertices, triangles) }
-  } by {
-    stays_drawn(surface, piece, old_vertices, old_triangles, vertices, triangles)
-  }
-}
-
-proof fn stays_drawn(
-  surface: Surface,
-  piece: Piece,
-  old_vertices: [Vertex],
-  old_triangles: [Triangle],
-  vertices: [Vertex],
-  triangles: [Triangle],
-) {
-  require starts_with(vertices, old_vertices), starts_with(triangles, old_triangles)
-  require is_drawn(surface, piece, old_vertices, old_triangles)
-
-  claim is_drawn(surface, piece, vertices, triangles)
-
-  prove has_face(triangles, piece.face)
-  prove every at in 0..old_vertices.size {
-    if is_drawn_on(old_triangles, at, piece.face) { is_drawn_on(triangles, at, piece.face) }
-  }
-
-  prove every corner in piece.corners {
-    uses_site(
-      surface,
-      piece.face,
-      site_on(surface, piece.face, corner.weights),
-      vertices,
-      triangles,
-    )
-  } by {
-    prove uses_site(
-      surface,
-      piece.face,
-      site_on(surface, piece.face, corner.weights),
-      old_vertices,
-      old_triangles,
-    )
-  }
 }
 
 proof fn leaves_no_cracks(
@@ -294,15 +215,7 @@ proof fn leaves_no_cracks(
   } by {
     if piece.face != vertex.anchor.face {
       site = site_at(surface, vertex)
-      prove site is not none
-      prove touches(surface, vertex.anchor.face, vertex.anchor.weights, piece)
-      prove is_agreed(surface, vertex.anchor.face, vertex.anchor.weights, pieces)
-      prove has_site(surface, piece, site)
-      prove is_drawn(surface, piece, vertices, triangles)
       prove uses_site(surface, piece.face, site, vertices, triangles)
-      prove every other in 0..vertices.size {
-        if site_at(surface, vertices[other]) == site { other == at }
-      }
     }
   }
 }
@@ -347,6 +260,4 @@ proof fn converts(x: F64, exact: F64) {
   require x.abs() <= 1.0, (x - exact).abs() <= 9e-7
 
   claim (2.0 * ((x + 1.0) / 2.0) - 1.0 - exact).abs() <= 1e-6
-
-  clip.stays_near_box(x, exact)
 }

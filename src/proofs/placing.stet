@@ -48,7 +48,7 @@ proof fn starts_placed(corner: Corner, places: [Vec3; 3], k: Int) {
     identical(corner.weights[i], if i == k { 1.0 } else { 0.0 })
   }
 
-  claim is_placed(corner, places, 0) by { cases k }
+  claim is_placed(corner, places, 0)
 
   if are_near(places) {
     starts_close(column(places, 0), corner.weights, k)
@@ -81,7 +81,6 @@ proof fn stays_placed(piece: [Corner], places: [Vec3; 3], n: WallIndex) {
     every corner in piece { is_placed(corner, places, n) }
 
   claim every corner in trimmed(piece, nth_wall(n)) { is_placed(corner, places, n + 1) } by {
-    prove comes_from(corner, piece, nth_wall(n))
     prove every inside in piece {
       every outside in piece {
         if is_made_of(corner, inside, outside, nth_wall(n)) { is_placed(corner, places, n + 1) }
@@ -102,8 +101,9 @@ proof fn places_cut(inside: Corner, outside: Corner, places: [Vec3; 3], n: WallI
   claim is_placed(inside, places, n + 1)
   claim if wall.parts(inside, outside) { is_placed(wall.cut(inside, outside), places, n + 1) }
 
-  prove drift_after(n) <= drift_after(n + 1) by { cases n }
+  prove drift_after(n) <= drift_after(n + 1)
   if are_near(places) and wall.parts(inside, outside) {
+    // Both ends' weights are bounded, which bounds the rounding of their mix.
     about_one(inside, n)
     about_one(outside, n)
     places_cut_along(inside, outside, places, 0, n)
@@ -115,7 +115,7 @@ proof fn places_cut(inside: Corner, outside: Corner, places: [Vec3; 3], n: WallI
 proof fn about_one(corner: Corner, n: WallIndex) {
   require is_bounded(corner, n)
 
-  claim are_about_one(corner.weights) by { cases n }
+  claim are_about_one(corner.weights)
 }
 
 proof fn places_cut_along(
@@ -178,21 +178,14 @@ proof fn lands_on_wall(at: F64, x: F64, y: F64) {
   clearance_is_coarse(at * x)
   clearance_is_coarse(at * y)
   shares_add_up(near, far)
-  shares_balance(near, far)
   balances_at(at, x, inner, y, outer)
-}
-
-proof fn shares_balance(near: F64, far: F64) {
-  require 1e-17 < near <= 1e7, 1e-17 < far <= 1e7
-
-  claim (near * (far / (near + far)) - far * (near / (near + far))).abs() <= 1e-8
 }
 
 proof fn balances_at(at: F64, x: F64, inner: F64, y: F64, outer: F64) {
   require at == 1.0 or at == -1.0, are_shares(inner, outer), x.abs() <= 2e6, y.abs() <= 2e6
   require ((1.0 - at * x) * inner - -(1.0 - at * y) * outer).abs() <= 1e-8
 
-  claim (at - (x * inner + y * outer)).abs() <= 3e-8 by { cases at == 1.0 }
+  claim (at - (x * inner + y * outer)).abs() <= 3e-8
 }
 
 proof fn stays_close(
@@ -221,6 +214,8 @@ proof fn stays_close(
   mixed_weight(a[1], inner, b[1], outer)
   mixed_weight(a[2], inner, b[2], outer)
   weighs_evenly(xs, a, inner, b, outer, mixed)
+
+  // The places that both ends should be at are bounded too.
   weighs_little(xs, a)
   weighs_little(xs, b)
   drifts_add_up(cut, x, weighed(xs, a), inner, y, weighed(xs, b), outer, weighed(xs, mixed), drift)
@@ -230,10 +225,6 @@ proof fn weighs_little(xs: Column, weights: Weights) {
   require is_near(xs), are_about_one(weights)
 
   claim weighed(xs, weights).abs() <= 1.2e6
-
-  prove -1e6 * weights[0] <= xs[0] * weights[0] <= 1e6 * weights[0]
-  prove -1e6 * weights[1] <= xs[1] * weights[1] <= 1e6 * weights[1]
-  prove -1e6 * weights[2] <= xs[2] * weights[2] <= 1e6 * weights[2]
 }
 
 proof fn weighs_evenly(xs: Column, a: Weights, inner: F64, b: Weights, outer: F64, mixed: Weights) {
@@ -312,7 +303,6 @@ proof fn pulls_in(end: Corner, other: Corner, places: [Vec3; 3], n: WallIndex) {
   kept_corner(other, n)
   places_cut(end, other, places, n)
   places_cut(other, end, places, n)
-  cuts_alike(wall, other, end, 2)
   if wall.parts(other, end) { cut_corner(other, end, n) }
 }
 
@@ -324,7 +314,8 @@ proof fn ends_near_box(end: Corner, places: [Vec3; 3]) {
 
   ends_placed(end, places)
   point = geometry.point_on([0, 1, 2], end.weights, places)
-  prove end.is_sound()
+
+  // On each axis, the end is between the walls, and its point is close to it.
   stays_near_box(end.place.x, point.x)
   stays_near_box(end.place.y, point.y)
   stays_near_box(end.place.z, point.z)
@@ -334,6 +325,4 @@ internal proof fn stays_near_box(x: F64, exact: F64) {
   require x.abs() <= 1.0, (x - exact).abs() <= 9e-7
 
   claim exact.abs() <= 1.0 + 1e-6
-
-  prove exact.abs() <= 3.0
 }

@@ -16,23 +16,10 @@ spec fn Search.extends(self, earlier: Search) -> Bool {
   identical(@start, earlier.start) and starts_with(@pieces, earlier.pieces)
 }
 
-internal proof fn places_agree(surface: Surface, frame: Frame, one: Int, other: Int) {
-  require 0 <= one < surface.faces.size, 0 <= other < surface.faces.size
-
-  claim clip.are_placed_alike(
-    surface.faces[one],
-    places_of(surface, frame, one),
-    surface.faces[other],
-    places_of(surface, frame, other),
-  )
-}
-
 proof fn runs_along_edge(surface: Surface, frame: Frame, piece: Piece, k: Int) {
   require piece.is_cut_from(surface, frame), 0 <= k < 3
 
-  claim clip.has_side(piece.corners, k) == reach.is_in_box(surface, frame, 3 * piece.face + k) by {
-    cases k
-  }
+  claim clip.has_side(piece.corners, k) == reach.is_in_box(surface, frame, 3 * piece.face + k)
 
   clip.runs_along_edge(piece.corners, places_of(surface, frame, piece.face), k)
 }
@@ -89,10 +76,6 @@ proof fn crosses_one_more(
 
   claim are_crossed(surface, frame, pieces, 3 * done + k + 1)
 
-  prove every face: Int {
-    if has_piece(before, face) { has_piece(pieces, face) }
-  }
-
   prove every side: Int {
     if is_crossed(surface, frame, before, side) { is_crossed(surface, frame, pieces, side) }
   }
@@ -122,8 +105,6 @@ proof fn leaves_none_out(
     if group.has(side / 3) and reach.is_in_box(surface, frame, side) {
       is_crossed(surface, frame, pieces, side)
     }
-  } by {
-    cases side % 3
   }
 
   prove every from in 0..3 * surface.faces.size {
@@ -135,12 +116,8 @@ proof fn leaves_none_out(
       if group.has(side / 3) and are_along_one_edge(surface.faces, side, to) {
         edges.leads_toward(surface.faces, group, side, to)
       }
-    } by {
-      prove reach.is_in_box(surface, frame, side) and is_crossed(surface, frame, pieces, side)
     }
 
     edges.goes_around(surface.faces, group, from, to)
   }
-
-  prove reach.holds_picture(surface, frame, start, group)
 }
