@@ -157,3 +157,14 @@ test "a box is refused if it spreads to a face that's 1e100 times its size" {
   projector = Projector { ..from_above(vec3(0.9e-50, 0.5e-50, 0.0), 1e-50, 1e-50), depth: 1e-50 }
   expect cut_at_center(surface, projector) fails :box_too_small
 }
+
+test "a face that only touches the box doesn't count against it, up to 1e50 half-sizes away" {
+  far = each(1e30, 1e50)
+  surface = sheet(2, (x, y) => vec3(if x == 2.0 { far } else { x * 1e-10 }, y * 1e-10, 0.0))
+  projector = from_above(vec3(0.5e-10, 0.5e-10, 0.0), 1e-10, 1e-10)
+  if far == 1e30 {
+    expect cut_at_center(surface, projector).triangles.size == 2
+  } else {
+    expect cut_at_center(surface, projector) fails :box_too_small
+  }
+}
