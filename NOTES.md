@@ -25,6 +25,8 @@ None.
 - A start's weights may be off by 1e-5, as they are from a ray cast in F32.
 - The box includes its walls, and a point within a billionth of its half-size of one counts as on it.
   A face that only touches the box, at a point or along a line, isn't in it.
+- A box is refused as too small if the patch comes to a face that isn't turned away and reaches more
+  than 1e50 half-sizes from its center, even if that face only touches it.
 - Where more than two faces share an edge, the patch spreads to all of them that face the projector.
 - A face with no area, or none beyond rounding, gets no triangles, even if it opens up in a later
   pose. The patch spreads through it, but never across an edge of no length.

@@ -95,28 +95,49 @@ be at least 1e-12 of the coordinates of the faces under it.
 ## What's proved, and what's tested
 
 **Proved,** of every patch that `cut` returns:
-- Each vertex's sources are the vertices that you gave for its anchor's face, in your order, and a
-  triangle that names that face uses the vertex.
-- Each triangle's vertices exist, and take all of their weight from the vertices of the face that it
-  names, or from copies that are welded to those.
-- That face is connected to the starting face through shared edges, which include welded seams.
-- That face's normal, as computed in F64 with each welded vertex at its first copy, points against
-  the projector's unit direction, and the triangle's opacity is above 0. Scaling your direction to
-  that unit vector is only tested.
-- No two vertices have the same weights on the same source edge or source vertex, with welded copies
-  counted as one. That two neighbors work out the same weights for a cut is only tested.
+- It has at least one triangle.
+- **It stays on its faces.** `follow` gives each vertex the blend of the values that you gave for
+  the corners of a face that it's drawn on. No weight is negative, and each three add up to 1 within
+  1e-13. In any pose that `move_to` would accept and that keeps welded copies together, each
+  triangle's corners are such blends of the face that it names.
+- **It has no cracks.** A vertex on a source edge or source vertex is used by every face of the
+  patch that has that edge or vertex, and no other vertex has the same weights there. Welded copies
+  count as one.
+- **It doesn't jump.** Each of its faces is reached from the start by a path across shared edges,
+  which include welded seams. The path begins on any face that the start is on. Each edge that it
+  crosses has a point in the box, and each face on it looks toward the projector or has no area
+  beyond rounding.
+- **It leaves out no face** that has area and that such a path reaches, going by the package's own
+  tests of which faces and edges are in the box, and which faces are too steep.
+- **It isn't on a face that's turned away.** Each face's normal points against your direction, and
+  each triangle's opacity is above 0 and at most 1. Normals are as computed in F64 with each welded
+  vertex at its first copy, and your direction is scaled to length 1, within 1e-14.
+- **It stays in the box.** Each `uv` is from 0 to 1. Each vertex's weights put it in the box, under
+  that point of the picture.
 
-It's also proved that `new` welds nothing, that `move_to` changes only the positions, and that
-`welded` joins two corners exactly when the keys that it makes from their positions match. That keys
-match just for equal positions, and that it's the first copy that's kept, are only tested.
+What's said of points in the box is proved of the corners' positions once they're converted to the
+box's coordinates. It holds within a millionth of the box's half-size, for faces and edges that are
+within a million half-sizes of its center.
 
-**Checked on every call:** no weight in a patch is negative, and each three add up to 1 within 1e-13.
+**Also proved:**
+- No call panics, unless memory runs out, and every cut ends. This relies on what Stet's libraries
+  claim of themselves, some of which is assumed.
+- `new` and `welded` refuse a mesh exactly when a position is out of range or a face names a missing
+  vertex. `new` welds nothing, and `welded` has each corner name the first vertex at its position.
+- `move_to` accepts exactly the poses that are in range and have the right size. It then sets the
+  positions and nothing else, and otherwise changes nothing.
+- `follow` fails exactly when it's given the wrong number of values.
 
 **Only tested,** mostly against a slow model, on generated meshes that are crumpled, lined up with
-the box, or tangled:
-- The patch covers all that it should, with no holes, overlaps or cracks, and doesn't spread by a
-  path that leaves the box or crosses a face that's turned away.
-- It stays in the box, and its picture coordinates and fades are right.
+the box, tangled, or closed into spheres and tori, with gradual fades and hard cutoffs:
+- When `cut` succeeds, and which `Problem` each call fails with.
+- The conversion to the box's coordinates, and so that the picture is where you aimed it, upright
+  and not mirrored. Also that the patch stays in the box on faces beyond a million half-sizes.
+- The fades, `vertex_opacities`, and the angle at which a face is left out.
+- That no face or edge in the box is taken to be outside it, and that the patch doesn't spread by a
+  face or an edge that only touches the box.
+- That a face's triangles wind as it does, and cover its part of the box with no holes or overlaps.
 - A patch on a welded surface differs only in its sources from one on a mesh that's welded by hand.
-- `follow`, `nearest`, `position`, that `move_to` sets the pose, which inputs are refused, and that
-  no call panics.
+- What `nearest` and `position` return.
+
+The claims on a patch are in src/cut.stet, and those that join it to `follow` are in src/moving.stet.
