@@ -100,6 +100,14 @@ pub fn Surface.move_to(edit self, take positions: List<Vec3>) fails Problem {
 // The point of the surface that's nearest to `point`. It looks at every face, so if a ray cast has
 // already given you a face and weights, make an Anchor from those instead.
 pub fn Surface.nearest(self, point: Vec3) -> Anchor fails Problem {
+  claim succeeds == (geometry.is_in_range(point) and @faces.size > 0)
+  claim if succeeds { 0 <= result.face < @faces.size }
+
+  // No sticker can start on a face with no area, so one is only picked if there's nothing else.
+  claim if succeeds and geometry.is_collapsed(@corners(result.face)) {
+    every face in 0..@faces.size { geometry.is_collapsed(@corners(face)) }
+  }
+
   if not geometry.is_in_range(point) { fail :bad_point }
 
   var best: Anchor? = none, distance_squared = F64.infinity()
