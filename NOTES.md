@@ -32,3 +32,4 @@ None.
   pose. The patch spreads through it, but never across an edge of no length.
 - Opacity falls evenly with a face's angle, and is fixed when the patch is cut.
 - If several faces are equally near a point, `nearest` picks the first.
+- `nearest` passes over faces with no area, unless the mesh has no others.

@@ -94,6 +94,12 @@ internal spec fn is_collapsed(corners: [Vec3; 3]) -> Bool {
     <= max(32.0 * F64.epsilon() * extent * largest_coordinate(corners), 1e-150)
 }
 
+internal fn has_area(corners: [Vec3; 3]) -> Bool {
+  claim result == not is_collapsed(corners)
+
+  not normal_of(corners).max_abs_component() <= normal_noise(corners)
+}
+
 // A normal much shorter than this has a square that rounds to 0.
 const min_normal = 1e-150
 

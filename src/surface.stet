@@ -110,18 +110,29 @@ pub fn Surface.nearest(self, point: Vec3) -> Anchor fails Problem {
 
   if not geometry.is_in_range(point) { fail :bad_point }
 
+  @nearest_among(point, geometry.has_area) else @nearest_among(point, _ => true) else fail :no_faces
+}
+
+fn Surface.nearest_among(self, point: Vec3, is_wanted: pure fn([Vec3; 3]) -> Bool) -> Anchor? {
+  claim match result {
+    some(anchor) => 0 <= anchor.face < @faces.size and is_wanted(@corners(anchor.face))
+    none => every face in 0..@faces.size { not is_wanted(@corners(face)) }
+  }
+
   var best: Anchor? = none, distance_squared = F64.infinity()
   for face in 0..@faces.size {
     corners = @corners(face)
-    if nearest.lower_bound(corners, point) >= distance_squared { continue }
+    if best is not none and nearest.lower_bound(corners, point) >= distance_squared { continue }
+    if not is_wanted(corners) { continue }
+
     found = nearest.on_triangle(corners, point)
-    if found.distance_squared < distance_squared {
+    if best is none or found.distance_squared < distance_squared {
       best = Anchor { face, weights: found.weights }
       distance_squared = found.distance_squared
     }
   }
 
-  best else fail :no_faces
+  best
 }
 
 // Where an anchor is in space.

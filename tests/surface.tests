@@ -29,15 +29,21 @@ expect nearest_weights(-1.0, 9.0) == [0.0, 0.0, 1.0]
 expect nearest_weights(0.0 / 0.0, 0.0) fails :bad_point
 expect Surface.new(corners, []).nearest(corners[0]) fails :no_faces
 
+test "on a mesh with no area at all, the nearest point is on one of its lines" {
+  lines = Surface.new(corners, [[0, 0, 2], [0, 1, 1]])
+  expect lines.position(lines.nearest(vec3(3.0, 1.0, 7.0))) == vec3(3.0, 0.0, 0.0)
+}
+
 type Small = Int where -3 <= it <= 3
 
 fn point_at(xyz: [Small; 3]) -> Vec3 { vec3(F64(xyz[0]), F64(xyz[1]), F64(xyz[2])) }
 
-test "no sample of any face is nearer than the nearest point" (drawn: [[Small; 3]; 7]) {
+test "no sample of a face with area is nearer than the nearest point" (drawn: [[Small; 3]; 7]) {
   points = drawn.map(point_at)
   surface = Surface.new(points, [[0, 1, 2], [3, 4, 5], [0, 2, 4]])
   distance = (surface.position(surface.nearest(points[6])) - points[6]).length()
   for [a, b, c] in surface.faces {
+    if (points[b] - points[a]).cross(points[c] - points[a]).length() == 0.0 { continue }
     for i in 0..=12 {
       for j in 0..=12 - i {
         sample = (points[a] * F64(i) + points[b] * F64(j) + points[c] * F64(12 - i - j)) / 12
