@@ -2,7 +2,7 @@
 
 import stickers { Face, Surface }
 import vectors { vec3 }
-import ./shapes { from_above, sheet }
+import ./shapes { floor, from_above, sheet }
 
 fn valley() -> Surface {
   sheet(4, (x, y) => vec3(x, y, 0.2 * (x - 2.0).powi(2) + 0.1 * y))
@@ -26,4 +26,25 @@ test "a start on a peak isn't put on a face that has collapsed to that vertex" {
 
   patch = stickers.cut(surface, surface.nearest(peak * 5), from_above(peak, 4.0, 4.0))
   expect patch.triangles.map(triangle => triangle.face).sorted() == [1, 2, 3]
+}
+
+test "on a sheet that's listed front first and then back, a start is on the front" {
+  front = valley()
+  both = Surface.new(front.positions, front.faces + front.faces.map(([a, b, c]) => [a, c, b]))
+  start = both.nearest(vec3(F64(each(5..35)) / 10.0, 1.3, 1.5))
+  projector = from_above(both.position(start), 1.0, 1.0)
+  expect stickers.cut(both, start, projector) == stickers.cut(front, start, projector)
+}
+
+test "the nearest point of a floor is straight down, even from far above" {
+  surface = floor(8)
+  start = surface.nearest(vec3(4.25, 4.5, each(1e8, 1e10, 1e50)))
+  expect surface.position(start) == vec3(4.25, 4.5, 0.0)
+}
+
+test "a point on a long, thin face is its own nearest point" {
+  (along, across) = (vec3(0.36, 0.48, 0.8), vec3(0.8, -0.6, 0.0))
+  surface = sheet(1, (x, y) => along * (1e9 * (x - 0.3)) + across * y)
+  point = along * 0.1 + across * 0.7
+  expect (surface.position(surface.nearest(point)) - point).length() < 1e-6
 }
