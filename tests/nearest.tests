@@ -1,6 +1,7 @@
 // Finding a start with `nearest`, and cutting from there, as README.md's example does.
 
-import stickers { Face, Surface }
+import random { Rng }
+import stickers { Face, Surface, Vec3 }
 import vectors { vec3 }
 import ./shapes { floor, from_above, sheet }
 
@@ -47,4 +48,43 @@ test "a point on a long, thin face is its own nearest point" {
   surface = sheet(1, (x, y) => along * (1e9 * (x - 0.3)) + across * y)
   point = along * 0.1 + across * 0.7
   expect (surface.position(surface.nearest(point)) - point).length() < 1e-6
+}
+
+// These are square to one another, and to no axis. They're whole, so that the scenes are exact.
+const east = vec3(1.0, 2.0, 2.0)
+const north = vec3(2.0, 1.0, -2.0)
+const skyward = vec3(-2.0, 2.0, -1.0)
+
+// A flat sheet, a point on it, and a point that's straight above that.
+data Sighting { surface: Surface, foot: Vec3, point: Vec3 }
+
+// Its cells are up to 2^`thinness` times as long as they're wide, and the point is up to 2^`height`
+// widths above them.
+fn sighting(edit rng: Rng, thinness: Int, height: Int) -> Sighting {
+  origin = vec3(1.0, -1.0, 1.0) * power_of_two(edit rng, 40)
+  length = east * power_of_two(edit rng, thinness)
+  foot = origin + (length * F64(rng.between(0, 48)) + north * F64(rng.between(0, 48))) / 16
+  point = foot + skyward * (power_of_two(edit rng, height) * F64(rng.between(-1, 1)))
+  Sighting { surface: sheet(3, (x, y) => origin + length * x + north * y), foot, point }
+}
+
+fn power_of_two(edit rng: Rng, max_exponent: Int) -> F64 { 2.0.powi(rng.between(0, max_exponent)) }
+
+test "the nearest point is the foot of the perpendicular, at any scale" (seed: u64) {
+  var rng = random.new(seed)
+  Sighting { surface, foot, point } = sighting(edit rng, 40, 44)
+  error = (surface.position(surface.nearest(point)) - foot).length()
+
+  // Rounding a face's corners is enough to tilt it, and so to move a point that's far above it.
+  size = (surface.positions[15] - surface.positions[0]).length()
+  tilt = 1e-7 * (size * (point - foot).length()).sqrt()
+  expect error <= 1e-14 * (size + foot.length() + point.length()) + tilt
+}
+
+test "later faces that cover the same ground don't change the nearest point" (seed: u64) {
+  var rng = random.new(seed)
+  Sighting { surface, point, .. } = sighting(edit rng, 12, 12)
+  more = List.filled_by(40, _ => [rng.below(16), rng.below(16), rng.below(16)])
+  expect Surface.new(surface.positions, surface.faces + more).nearest(point)
+    == surface.nearest(point)
 }
