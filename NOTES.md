@@ -31,5 +31,6 @@ None.
 - A face with no area, or none beyond rounding, gets no triangles, even if it opens up in a later
   pose. The patch spreads through it, but never across an edge of no length.
 - Opacity falls evenly with a face's angle, and is fixed when the patch is cut.
-- If several faces are equally near a point, `nearest` picks the first.
+- If several faces are equally near a point, `nearest` picks the first. A later one has to be
+  nearer by more than rounding.
 - `nearest` passes over faces with no area, unless the mesh has no others.

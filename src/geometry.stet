@@ -105,9 +105,13 @@ const min_normal = 1e-150
 
 // How much of a triangle's normal may be due to rounding, in its positions or in `normal_of`.
 internal fn normal_noise(corners: [Vec3; 3]) -> F64 {
+  max(32.0 * F64.epsilon() * extent_of(corners) * largest_coordinate(corners), min_normal)
+}
+
+// How far a triangle reaches from its first corner, along any axis.
+internal fn extent_of(corners: [Vec3; 3]) -> F64 {
   [a, b, c] = corners
-  extent = max((b - a).max_abs_component(), (c - a).max_abs_component())
-  max(32.0 * F64.epsilon() * extent * largest_coordinate(corners), min_normal)
+  max((b - a).max_abs_component(), (c - a).max_abs_component())
 }
 
 internal fn largest_coordinate(corners: [Vec3; 3]) -> F64 {

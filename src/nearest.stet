@@ -1,52 +1,80 @@
-// Finds the point of a triangle that's nearest to a point in space.
+// Finds the point of a triangle that's nearest to a point in space, and compares such points.
 
 import ./geometry { Vec3, Weights }
 
-internal data Nearest { weights: Weights, distance_squared: F64 }
+// A point of a triangle. It's kept as a step from the first corner, so that its rounding goes by
+// the triangle's extent, and not by how far off the origin or the target is.
+internal data Candidate { weights: Weights, corner: Vec3, step: Vec3, extent: F64 }
 
-internal fn on_triangle(corners: [Vec3; 3], point: Vec3) -> Nearest {
-  var best = on_side(corners, 0, point)
+fn Candidate.new(corners: [Vec3; 3], weights: Weights) -> Candidate {
+  [a, b, c] = corners
+  step = (b - a) * weights[1] + (c - a) * weights[2]
+  Candidate { weights, corner: a, step, extent: geometry.extent_of(corners) }
+}
+
+fn Candidate.way_to(self, target: Vec3) -> Vec3 { target - @corner - @step }
+
+const rounding = 8.0 * F64.epsilon()
+
+// Whether this is nearer to the target than the other is, by more than rounding.
+internal fn Candidate.beats(self, other: Candidate, target: Vec3) -> Bool {
+  (mine, theirs) = (@way_to(target), other.way_to(target))
+  apart = (@corner - other.corner) + (@step - other.step)
+
+  // This is the difference of the squared distances. Subtracting them would lose it, if they're
+  // large.
+  gain = apart.dot(mine + theirs)
+  gain > rounding * (@extent + other.extent + apart.length()) * (mine.length() + theirs.length())
+}
+
+// A quick test that no point of a triangle beats this one, which goes by its bounding box.
+internal fn Candidate.rules_out(self, corners: [Vec3; 3], target: Vec3) -> Bool {
+  [a, b, c] = corners
+  way_to_box = target.max(a.min(b).min(c)).min(a.max(b).max(c)) - target
+  way_to_box.length_squared() >= @way_to(target).length_squared() * (1.0 + rounding)
+}
+
+internal fn on_triangle(corners: [Vec3; 3], target: Vec3) -> Candidate {
+  var best = on_side(corners, 0, target)
   for from in 1..3 {
-    other = on_side(corners, from, point)
-    if other.distance_squared < best.distance_squared { best = other }
+    other = on_side(corners, from, target)
+    if other.beats(best, target) { best = other }
   }
 
-  // The sides compete with the inside, since rounding can spoil a sliver's normal.
-  inside = directly_under(corners, point) else return best
-  if inside.distance_squared <= best.distance_squared { inside } else { best }
+  // The sides compete with the inside, since rounding can tilt a sliver.
+  inside = directly_under(corners, target) else return best
+  if best.beats(inside, target) { best } else { inside }
 }
 
-// The squared distance to the triangle's bounding box, which is quick to find.
-internal fn lower_bound(corners: [Vec3; 3], point: Vec3) -> F64 {
-  [a, b, c] = corners
-  (point.max(a.min(b).min(c)).min(a.max(b).max(c)) - point).length_squared()
-}
-
-fn on_side(corners: [Vec3; 3], from: Int, point: Vec3) -> Nearest {
+fn on_side(corners: [Vec3; 3], from: Int, target: Vec3) -> Candidate {
   require 0 <= from < 3
 
   to = (from + 1) % 3
   side = corners[to] - corners[from]
-  along = side.dot(point - corners[from])
+  along = side.dot(target - corners[from])
   fraction = if along <= 0.0 { 0.0 } else { min(along / side.length_squared(), 1.0) }
 
   var weights = [0.0; 3]
   weights[from] = 1.0 - fraction
   weights[to] = fraction
-  measure(corners, weights, point)
+  Candidate.new(corners, weights)
 }
 
-fn directly_under(corners: [Vec3; 3], point: Vec3) -> Nearest? {
+// It goes across the first side and then along it, so that on a thin triangle the second weight
+// makes up for rounding in the first.
+fn directly_under(corners: [Vec3; 3], target: Vec3) -> Candidate? {
   [a, b, c] = corners
-  normal = geometry.normal_of(corners)
-  u = normal.dot((c - b).cross(point - b))
-  v = normal.dot((a - c).cross(point - c))
-  w = normal.dot((b - a).cross(point - a))
-  total = u + v + w
-  if u < 0.0 or v < 0.0 or w < 0.0 or total == 0.0 { return none }
-  measure(corners, [u / total, v / total, w / total], point)
+  (base, slant, offset) = (b - a, c - a, target - a)
+  w = multiple_of(square_to(base, slant), square_to(base, offset))
+  v = multiple_of(base, offset - slant * w)
+  u = 1.0 - v - w
+
+  // On a triangle with no area, they may be NaN.
+  if u >= 0.0 and v >= 0.0 and w >= 0.0 { Candidate.new(corners, [u, v, w]) } else { none }
 }
 
-fn measure(corners: [Vec3; 3], weights: Weights, point: Vec3) -> Nearest {
-  Nearest { weights, distance_squared: (geometry.blend(corners, weights) - point).length_squared() }
-}
+// The multiple of `axis` that comes nearest to `vector`.
+fn multiple_of(axis: Vec3, vector: Vec3) -> F64 { vector.dot(axis) / axis.length_squared() }
+
+// The part of `vector` that's square to `axis`.
+fn square_to(axis: Vec3, vector: Vec3) -> Vec3 { vector - axis * multiple_of(axis, vector) }

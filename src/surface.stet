@@ -3,7 +3,7 @@
 import ./around { is_around }
 import ./edges
 import ./geometry { Face, Vec3, Weights, are_in_range }
-import ./nearest
+import ./nearest { Candidate }
 import ./problem { Problem }
 
 // A point on a face, which follows the face when it moves. The weights go with the face's three
@@ -119,20 +119,19 @@ fn Surface.nearest_among(self, point: Vec3, is_wanted: pure fn([Vec3; 3]) -> Boo
     none => every face in 0..@faces.size { not is_wanted(@corners(face)) }
   }
 
-  var best: Anchor? = none, distance_squared = F64.infinity()
+  var best: (Int, Candidate)? = none
   for face in 0..@faces.size {
     corners = @corners(face)
-    if best is not none and nearest.lower_bound(corners, point) >= distance_squared { continue }
+    if best is some((_, leader)) and leader.rules_out(corners, point) { continue }
     if not is_wanted(corners) { continue }
 
     found = nearest.on_triangle(corners, point)
-    if best is none or found.distance_squared < distance_squared {
-      best = Anchor { face, weights: found.weights }
-      distance_squared = found.distance_squared
-    }
+    if best is some((_, leader)) and not found.beats(leader, point) { continue }
+    best = (face, found)
   }
 
-  best
+  (face, found) = try best
+  Anchor { face, weights: found.weights }
 }
 
 // Where an anchor is in space.

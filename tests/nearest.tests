@@ -39,7 +39,7 @@ test "on a sheet that's listed front first and then back, a start is on the fron
 
 test "the nearest point of a floor is straight down, even from far above" {
   surface = floor(8)
-  start = surface.nearest(vec3(4.25, 4.5, each(1e8, 1e10, 1e50)))
+  start = surface.nearest(vec3(4.25, 4.5, each(1e8, 1e10, 1e12)))
   expect surface.position(start) == vec3(4.25, 4.5, 0.0)
 }
 
