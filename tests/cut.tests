@@ -1,4 +1,4 @@
-import stickers { Anchor, Face, Projector, Surface }
+import stickers { Anchor, Face, Fade, Projector, Surface }
 import vectors { vec2, vec3 }
 import ./shapes { cut_at_center, floor, from_above, sheet }
 
@@ -36,6 +36,16 @@ test "a steep face's triangles are faded" {
   for triangle in patch.triangles {
     expect (triangle.opacity - if triangle.face < 2 { 1.0 } else { 0.5 }).abs() < 1e-12
   }
+}
+
+test "a chamfer that's right at a hard cutoff is all left out, however the part is turned" {
+  heading = F64(each(0..90)).to_radians()
+  (along, across) =
+    (vec3(heading.cos(), heading.sin(), 0.0), vec3(-heading.sin(), heading.cos(), 0.0))
+  surface = sheet(2, (x, y) => along * x + across * y - vec3(0.0, 0.0, max(x - 1.0, 0.0)))
+  fade = Fade { start_degrees: 45.0, end_degrees: 45.0 }
+  patch = cut_at_center(surface, Projector { ..from_above(along * 0.5 + across, 9.0, 9.0), fade })
+  expect patch.triangles.map(triangle => triangle.face).sorted() == [0, 1, 4, 5]
 }
 
 test "a thin bevel hardly fades the vertices that it shares with a broad face" {
