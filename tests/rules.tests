@@ -187,10 +187,11 @@ fn Scene.tumbled(self, edit rng: Rng) -> Scene {
   Scene { surface: Surface.new(positions, @surface.faces), start: @start, projector }
 }
 
-fn Scene.with_cutoff(self, degrees: F64) -> Scene {
-  fade = Fade { start_degrees: degrees, end_degrees: degrees }
-  Scene { ..self, projector: Projector { ..@projector, fade } }
+fn Scene.with_fade(self, start_degrees: F64, end_degrees: F64) -> Scene {
+  Scene { ..self, projector: Projector { ..@projector, fade: Fade { start_degrees, end_degrees } } }
 }
+
+fn Scene.with_cutoff(self, degrees: F64) -> Scene { @with_fade(degrees, degrees) }
 
 fn turn(point: Vec3, x: Vec3, y: Vec3) -> Vec3 { x * point.x + y * point.y + x.cross(y) * point.z }
 
@@ -209,10 +210,12 @@ fn expect_rules_on_lattice(surface: Surface, edit rng: Rng) {
   expect_rules(scene.tumbled(edit rng))
   expect_rules_when_welded(scene, edit rng)
 
-  // Many of a lattice's faces are exactly edge-on, which is right at a cutoff of 90 degrees.
-  hard = scene.with_cutoff(projector.fade.end_degrees)
-  expect_rules(hard)
-  expect_rules(hard.tumbled(edit rng))
+  // Many of a lattice's faces are at exactly 45 or 90 degrees, so end a fade right there too.
+  for (from, to) in [(45.0, 45.0), (30.0, 45.0), (70.0, 70.0), (90.0, 90.0)] {
+    faded = scene.with_fade(from, to)
+    expect_rules(faded)
+    expect_rules(faded.tumbled(edit rng))
+  }
 }
 
 fn expect_rules_on_crumpled_sheet(seed: u64) {
