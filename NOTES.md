@@ -30,7 +30,8 @@ None.
 - Where more than two faces share an edge, the patch spreads to all of them that face the projector.
 - A face with no area, or none beyond rounding, gets no triangles, even if it opens up in a later
   pose. The patch spreads through it, but never across an edge of no length.
-- Opacity falls evenly with a face's angle, and is fixed when the patch is cut.
+- Opacity falls evenly with a face's angle, and is fixed when the patch is cut. A face that's at the
+  fade's end, or within a billionth of that angle, is turned away.
 - If several faces are equally near a point, `nearest` picks the first. A later one has to be
   nearer by more than rounding.
 - `nearest` passes over faces with no area, unless the mesh has no others.

@@ -106,10 +106,14 @@ fn Fade.is_valid(self) -> Bool {
   0.0 <= @start_degrees <= @end_degrees <= 90.0 and @end_degrees > 0.0
 }
 
+// A face that's within this fraction of the fade's end is at it. Otherwise rounding would pick
+// among the faces of a chamfer that's right at a cutoff.
+const angle_slack = 1e-9
+
 fn Fade.opacity(self, degrees: F64) -> F64 {
   claim if @is_valid() and result > 0.0 { degrees < @end_degrees and result <= 1.0 }
 
-  if degrees >= @end_degrees { return 0.0 }
+  if degrees >= @end_degrees * (1.0 - angle_slack) { return 0.0 }
   if degrees <= @start_degrees { return 1.0 }
   (@end_degrees - degrees) / (@end_degrees - @start_degrees)
 }

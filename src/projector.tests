@@ -56,6 +56,13 @@ test "a face that's exactly at a hard cutoff is left out" {
   expect Frame.new(Projector { ..from_above, fade }).facing(ramp) == :away
 }
 
+test "a face that's short of a cutoff by more than rounding is let in, however low the cutoff" {
+  degrees = each(1e-12, 45.0)
+  fade = Fade { start_degrees: degrees, end_degrees: degrees }
+  expect tilted(degrees * (1.0 - 1e-8), fade) == :toward(1.0)
+  expect tilted(degrees * (1.0 - 1e-10), fade) == :away
+}
+
 test "rounding doesn't let in a face that's edge-on" {
   fade = Fade { start_degrees: 90.0, end_degrees: 90.0 }
   expect tilted(89.999, fade) == :toward(1.0) and tilted(90.0 - 1e-13, fade) == :away

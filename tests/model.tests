@@ -39,7 +39,7 @@ pub fn opacity(projector: Projector, triangle: [Vec3; 3]) -> F64? {
   fade = projector.fade
 
   // A face that's at the end of the fade but for rounding is left out, even by a hard cutoff.
-  if degrees >= fade.end_degrees - 1e-9 { return 0.0 }
+  if degrees >= fade.end_degrees * (1.0 - 1e-9) { return 0.0 }
   if degrees <= fade.start_degrees { return 1.0 }
   (fade.end_degrees - degrees) / (fade.end_degrees - fade.start_degrees)
 }
