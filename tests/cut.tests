@@ -178,3 +178,16 @@ test "a face that only touches the box doesn't count against it, up to 1e50 half
     expect cut_at_center(surface, projector) fails :box_too_small
   }
 }
+
+test "a box is refused if its center is so far off that the picture would be lost in rounding" {
+  surface = sheet(8, (x, y) => vec3(x - 4.0, y - 4.0, 0.0))
+  (direction, distance) = (vec3(1.0, 0.0, -1.0), each(1e15, 1e17))
+  projector = Projector {
+    ..from_above(direction * -distance, 3.0, 3.0),
+    direction,
+    depth: 4.0 * distance,
+  }
+
+  start = surface.nearest(vec3(0.0, 0.0, 0.0))
+  expect stickers.cut(surface, start, projector) fails :box_too_small
+}
