@@ -298,6 +298,27 @@ test "the rules hold on a torus" (seed: u64) {
   expect_rules_on_closed_mesh(surface, edit rng)
 }
 
+// The center goes back from the origin by a power of two, so it's still exactly in line with it.
+test "from however far back, a picture is where it's aimed, or is refused" (seed: u64) {
+  var rng = random.new(seed)
+  surface = sheet(6, (x, y) => vec3(x - 3.0, y - 3.0, 0.0) + random_point(edit rng) * 0.1)
+  near = Projector {
+    ..from_above(vec3(0.0, 0.0, 0.0), 2.0, 1.5),
+    direction: vec3(0.0, 0.0, -2.0) + random_point(edit rng) * 0.5,
+  }
+
+  distance = 2.0.powi(rng.between(0, 70))
+  far = Projector { ..near, center: near.direction * -distance, depth: 10.0 * distance }
+  patch = stickers.cut(surface, surface.nearest(near.center), far) catch problem {
+    expect problem is :box_too_small and distance > 1e11
+    return
+  }
+
+  for at, point in patch.follow(surface.positions) {
+    expect (model.in_box(near, point).xy() - patch.vertices[at].uv).length() < 1e-3
+  }
+}
+
 fn wild_length(edit rng: Rng) -> F64 {
   [1e-50, 1e-10, 1e-9, 1.0, 1.0, 2.0, 1e9, 1e11, 1e50][rng.below(9)]
 }
