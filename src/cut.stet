@@ -100,5 +100,8 @@ const min_box_ratio = 1e-12
 
 fn check_precision(corners: [Vec3; 3], projector: Projector) {
   shortest = min(projector.width, min(projector.height, projector.depth))
-  if shortest < min_box_ratio * geometry.largest_coordinate(corners) { fail Problem.box_too_small }
+
+  // Each corner is measured from the center, so the larger of the two sets the rounding.
+  largest = max(geometry.largest_coordinate(corners), projector.center.max_abs_component())
+  if shortest < min_box_ratio * largest { fail Problem.box_too_small }
 }

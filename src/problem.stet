@@ -28,7 +28,7 @@ pub Problem is Shown {
       :bad_direction => "the direction has to be finite, and not zero"
       :bad_up => "up has to be finite, not zero, and not parallel to the direction"
       :bad_fade => "the fade needs 0 <= start_degrees <= end_degrees <= 90, and end_degrees above 0"
-      :box_too_small => "a side of the box is under 1e-12 of the mesh's coordinates there"
+      :box_too_small => "a side of the box is under 1e-12 of its center's or the mesh's coordinates"
       :start_outside_box => "the starting point isn't in the box"
       :start_turned_away => "the starting point is on a face that's turned away too steeply"
       :nothing_covered => "the surface has no area inside the box at the starting point"
