@@ -1,6 +1,6 @@
 import stickers { Anchor, Face, Fade, Projector, Surface }
 import vectors { vec2, vec3 }
-import ./shapes { cut_at_center, floor, from_above, sheet }
+import ./shapes { cut_at_center, floor, from_above, two_leaves, sheet }
 
 test "a box whose corners are on a cell's diagonal gives two triangles on four vertices" {
   patch = cut_at_center(floor(1), from_above(vec3(0.5, 0.5, 0.0), 0.3, 0.3))
@@ -105,6 +105,12 @@ test "a start on a vertex doesn't spread to a surface that only touches there" {
   surface = Surface.new(floor(2).positions, [[0, 1, 4], [4, 5, 8]])
   patch = cut_at_center(surface, from_above(vec3(1.0, 1.0, 0.0), 4.0, 4.0))
   expect patch.triangles.map(triangle => triangle.face) == [0]
+}
+
+test "a start near an edge that's outside the box doesn't spread across it" {
+  surface = two_leaves(1e11)
+  patch = cut_at_center(surface, from_above(vec3(50.0, 0.0, 0.0), 1.0, 1.0))
+  expect patch.triangles.map(triangle => triangle.face) == [0, 0]
 }
 
 test "a start with rounded weights is in a small box that's far from the origin" {

@@ -23,6 +23,13 @@ pub fn sheet(n: Size, position: fn(F64, F64) -> Vec3) -> Surface {
 
 pub fn floor(n: Size) -> Surface { sheet(n, (x, y) => vec3(x, y, 0.0)) }
 
+// Two leaves that face up and reach out along x, one just over the other. They meet only at the
+// spine, which is on the y axis.
+pub fn two_leaves(size: F64) -> Surface {
+  corners = [vec3(0.0, -1.0, 0.0), vec3(0.0, 1.0, 0.0), vec3(1.0, 0.0, 0.0), vec3(1.0, 0.0, 0.01)]
+  Surface.new(corners.map(corner => corner * size), [[0, 2, 1], [0, 3, 1]])
+}
+
 // Joins a sheet to itself wherever its vertices meet.
 fn closed(surface: Surface) -> Surface {
   Surface.new(surface.positions, model.weld(surface.positions, surface.faces))
