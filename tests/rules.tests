@@ -2,10 +2,10 @@
 // end up, and not from what they say about themselves.
 
 import random { Rng }
-import stickers { Anchor, Face, Fade, Patch, Projector, Surface, Vec3 }
+import stickers { Anchor, Face, Fade, Patch, Projector, Surface, Vec3, Weights }
 import vectors { vec3 }
 import ./model
-import ./shapes { from_above, sheet, sphere, torus }
+import ./shapes { from_above, sheet, sphere, torus, two_leaves }
 
 data Scene { surface: Surface, start: Anchor, projector: Projector }
 
@@ -296,6 +296,31 @@ test "the rules hold on a torus" (seed: u64) {
   var rng = random.new(seed)
   surface = torus(rng.between(3, 8))
   expect_rules_on_closed_mesh(surface, edit rng)
+}
+
+// Weights from a ray cast, each of which may be off by a third of what's allowed.
+fn rounded(weights: Weights, edit rng: Rng) -> Weights {
+  error = random_point(edit rng) * 3e-6 * 10.0.powi(-rng.between(0, 12))
+  [weights[0] + error.x, weights[1] + error.y, weights[2] + error.z]
+}
+
+test "however near a start is to an edge, it only crosses one that's in the box" (seed: u64) {
+  var rng = random.new(seed)
+  size = 10.0.powi(rng.between(1, 11))
+  surface = two_leaves(size)
+  tip = if rng.chance(0.5) { 0.0 } else { 0.3 * 10.0.powi(-rng.between(0, 12)) }
+  start = Anchor { face: 0, weights: rounded([tip, 0.5, 0.5 - tip], edit rng) }
+  center = surface.position(start)
+  projector = Projector { ..from_above(center, 1.0, 1.0), depth: size }
+  patch = stickers.cut(surface, start, projector) catch problem {
+    expect problem is :nothing_covered and center.x < -0.49
+    return
+  }
+
+  // Leaving out the wall itself, where rounding decides.
+  if (center.x - 0.5).abs() > 0.01 {
+    expect patch.triangles.any(triangle => triangle.face == 1) == (center.x < 0.5)
+  }
 }
 
 // The center goes back from the origin by a power of two, so it's still exactly in line with it.

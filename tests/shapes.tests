@@ -27,7 +27,7 @@ pub fn floor(n: Size) -> Surface { sheet(n, (x, y) => vec3(x, y, 0.0)) }
 // spine, which is on the y axis.
 pub fn two_leaves(size: F64) -> Surface {
   corners = [vec3(0.0, -1.0, 0.0), vec3(0.0, 1.0, 0.0), vec3(1.0, 0.0, 0.0), vec3(1.0, 0.0, 0.01)]
-  Surface.new(corners.map(corner => corner * size), [[0, 2, 1], [0, 3, 1]])
+  Surface.new(corners.map(corner => corner * size), [[2, 1, 0], [3, 1, 0]])
 }
 
 // Joins a sheet to itself wherever its vertices meet.
