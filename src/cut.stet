@@ -1,6 +1,5 @@
 // The steps of a cut, from checking what the caller gave to joining the pieces.
 
-import ./clip
 import ./connected { are_connected }
 import ./geometry { Vec3 }
 import ./patch { Patch }
@@ -8,6 +7,7 @@ import ./problem { Problem }
 import ./projector { Frame, Projector }
 import ./reach { is_reached }
 import ./spread
+import ./starts { settle }
 import ./surface { Anchor, Surface }
 
 pub fn cut(surface: Surface, start: Anchor, projector: Projector) -> Patch fails Problem {
@@ -41,14 +41,24 @@ pub fn cut(surface: Surface, start: Anchor, projector: Projector) -> Patch fails
   // Nor does it spread by a path that leaves the box, or crosses a face that's turned away.
   claim if succeeds {
     every triangle in result.triangles {
-      is_reached(surface, Frame.new(projector), start, triangle.face)
+      is_reached(
+        surface,
+        Frame.new(projector),
+        settle(surface, Frame.new(projector), start),
+        triangle.face,
+      )
     }
   }
 
   // It leaves out no face that it can reach, unless that has no area.
   claim if succeeds {
     every face in 0..surface.faces.size {
-      if is_reached(surface, Frame.new(projector), start, face) {
+      if is_reached(
+        surface,
+        Frame.new(projector),
+        settle(surface, Frame.new(projector), start),
+        face,
+      ) {
         patch.has_face(result.triangles, face) or geometry.is_collapsed(surface.corners(face))
       }
     }
@@ -69,21 +79,22 @@ pub fn cut(surface: Surface, start: Anchor, projector: Projector) -> Patch fails
   }
 
   frame = Frame.new(projector)
-  point = surface.position(start)
+  if not surface.holds(start) { fail :bad_anchor }
   check_precision(surface.corners(start.face), projector)
-  if not clip.is_in_box(frame.place(point)) { fail :start_outside_box }
+  if not starts.is_in_box(surface, frame, start) { fail :start_outside_box }
 
-  pieces = spread.from_anchor(surface, frame, start)
+  settled = settle(surface, frame, start)
+  pieces = spread.from_anchor(surface, frame, settled)
   for piece in pieces { check_precision(surface.corners(piece.face), projector) }
 
-  proof reach.stays_connected(surface, frame, start)
+  proof reach.stays_connected(surface, frame, settled)
   proof patch.pieces_meet(surface, frame, pieces)
   joined = patch.join(surface, pieces)
   prove every vertex in joined.vertices { vertex.is_aimed(surface, frame) } by {
     patch.aims_vertex(surface, frame, pieces, vertex)
   }
 
-  if joined.triangles.is_empty() { fail why_empty(surface, frame, start) }
+  if joined.triangles.is_empty() { fail why_empty(surface, frame, settled) }
   joined
 }
 

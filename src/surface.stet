@@ -137,6 +137,11 @@ fn Surface.nearest_among(self, point: Vec3, is_wanted: pure fn([Vec3; 3]) -> Boo
 // Where an anchor is in space.
 pub fn Surface.position(self, anchor: Anchor) -> Vec3 fails Problem {
   if not @holds(anchor) { fail :bad_anchor }
+  @point_at(anchor)
+}
+
+internal fn Surface.point_at(self, anchor: Anchor) -> Vec3 {
+  require 0 <= anchor.face < @faces.size
 
   // Measuring from a corner keeps an error in the weights from growing with the distance to the
   // origin.
@@ -153,9 +158,6 @@ internal fn Surface.holds(self, anchor: Anchor) -> Bool {
     and min(u, min(v, w)) >= -weight_slack
     and (u + v + w - 1.0).abs() <= weight_slack
 }
-
-// A point with a weight this small counts as being on the opposite side of its face.
-const negligible_weight = 1e-9
 
 // The anchor's face, and if it's on an edge or a vertex, the other faces that meet around it.
 internal fn Surface.faces_at(self, anchor: Anchor) -> List<Int> {
@@ -209,7 +211,7 @@ fn Surface.is_on_side(self, anchor: Anchor, side: Int) -> Bool {
 
   (low, high) = edges.edge_of(@faces, side)
   for k, vertex in @faces[anchor.face] {
-    if anchor.weights[k] > negligible_weight and vertex != low and vertex != high { return false }
+    if anchor.weights[k] > 0.0 and vertex != low and vertex != high { return false }
   }
 
   true
