@@ -101,6 +101,14 @@ test "a start on the brink of a cliff works, even if it names the cliff's face" 
   expect patch.triangles.map(triangle => triangle.face).sorted() == [2, 3, 6, 7]
 }
 
+test "a start on the brink of a cliff works with weights that were rounded to F32" {
+  surface = sheet(2, (x, y) => vec3(max(x, 1.0), y, min(x - 1.0, 0.0)))
+  (v, w) = (F64(F32(0.1)), F64(F32(0.9)))
+  start = Anchor { face: 0, weights: [1.0 - v - w, v, w] }
+  patch = stickers.cut(surface, start, from_above(vec3(1.0, 0.9, 0.0), 4.0, 4.0))
+  expect patch.triangles.map(triangle => triangle.face).sorted() == [2, 3, 6, 7]
+}
+
 test "a start on a vertex doesn't spread to a surface that only touches there" {
   surface = Surface.new(floor(2).positions, [[0, 1, 4], [4, 5, 8]])
   patch = cut_at_center(surface, from_above(vec3(1.0, 1.0, 0.0), 4.0, 4.0))
