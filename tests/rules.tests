@@ -168,6 +168,23 @@ fn random_start(surface: Surface, edit rng: Rng) -> Anchor {
   Anchor { face: rng.below(surface.faces.size), weights }
 }
 
+// Weights from a ray cast, each of which may be off by a third of what's allowed.
+fn rounded(weights: Weights, edit rng: Rng) -> Weights {
+  error = random_point(edit rng) * 3e-6 * 10.0.powi(-rng.between(0, 12))
+  [weights[0] + error.x, weights[1] + error.y, weights[2] + error.z]
+}
+
+// The start has to be well inside the box, or else rounding could take it out.
+fn expect_same_when_rounded(scene: Scene, edit rng: Rng) {
+  start = Anchor { ..scene.start, weights: rounded(scene.start.weights, edit rng) }
+  expected = scene.cut() catch problem {
+    expect Scene { ..scene, start }.cut() fails other and other == problem
+    return
+  }
+
+  expect Scene { ..scene, start }.cut() == expected
+}
+
 // The same scene, turned, moved and scaled, so that what lined up exactly is off by rounding.
 fn Scene.tumbled(self, edit rng: Rng) -> Scene {
   x = random_point(edit rng).normalize_or_zero()
@@ -236,6 +253,7 @@ fn expect_rules_on_crumpled_sheet(seed: u64) {
   expect_rules(scene)
   expect_rules_when_welded(scene, edit rng)
   expect_rules(scene.with_cutoff(90.0 - 80.0 * rng.float()))
+  expect_same_when_rounded(scene, edit rng)
 }
 
 test "the rules hold on a crumpled sheet" (seed: u64) { expect_rules_on_crumpled_sheet(seed) }
@@ -284,6 +302,7 @@ fn expect_rules_on_closed_mesh(surface: Surface, edit rng: Rng) {
   expect_rules(scene)
   expect_rules(scene.with_cutoff(if rng.chance(0.5) { 90.0 } else { end_degrees }))
   expect_rules_when_welded(scene, edit rng)
+  expect_same_when_rounded(scene, edit rng)
 }
 
 test "the rules hold on a sphere" (seed: u64) {
@@ -296,12 +315,6 @@ test "the rules hold on a torus" (seed: u64) {
   var rng = random.new(seed)
   surface = torus(rng.between(3, 8))
   expect_rules_on_closed_mesh(surface, edit rng)
-}
-
-// Weights from a ray cast, each of which may be off by a third of what's allowed.
-fn rounded(weights: Weights, edit rng: Rng) -> Weights {
-  error = random_point(edit rng) * 3e-6 * 10.0.powi(-rng.between(0, 12))
-  [weights[0] + error.x, weights[1] + error.y, weights[2] + error.z]
 }
 
 test "however near a start is to an edge, it only crosses one that's in the box" (seed: u64) {
