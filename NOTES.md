@@ -22,8 +22,8 @@ None.
 - One part of a patch doesn't shade another. If two turns of a spiral ramp are connected inside the
   box, both get the picture.
 - A start on an edge or a vertex starts on every face that meets there through shared edges.
-- A start's weights may be off by 1e-5, as they are from a ray cast in F32.
-- A start within 1e-9 of an edge or a vertex, by its weights, is on it, if that spot is in the box.
+- A start's weights may be off by 1e-5, as they are from a ray cast in F32. So one that's that
+  near an edge or a vertex is on it, if that spot is in the box.
 - The box includes its walls, and a point within a billionth of its half-size of one counts as on it.
   A face that only touches the box, at a point or along a line, isn't in it.
 - A box is refused as too small if the patch comes to a face that isn't turned away and reaches more

@@ -2,10 +2,7 @@
 
 import ./clip
 import ./projector { Frame }
-import ./surface { Anchor, Surface }
-
-// A weight this small may be nothing but rounding.
-const negligible_weight = 1e-9
+import ./surface { Anchor, Surface, weight_slack }
 
 // Puts a start that's nearly on an edge or a vertex right on it, so that the patch begins on each
 // face there. On a large face, that spot may be outside the box, and then the start stays off it.
@@ -29,7 +26,7 @@ internal fn settle(surface: Surface, frame: Frame, start: Anchor) -> Anchor {
       if start.weights[j] > 1e-4 { settled.weights[j] > 0.0 }
     }
 
-    if start.weights[k] > negligible_weight or settled.weights[k] <= 0.0 { continue }
+    if start.weights[k] > weight_slack or settled.weights[k] <= 0.0 { continue }
 
     var moved = settled
     moved.weights[heaviest] += moved.weights[k]

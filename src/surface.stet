@@ -150,7 +150,7 @@ internal fn Surface.point_at(self, anchor: Anchor) -> Vec3 {
 }
 
 // How far a caller's weights may be off, which allows for a ray cast in F32.
-const weight_slack = 1e-5
+internal const weight_slack = 1e-5
 
 internal fn Surface.holds(self, anchor: Anchor) -> Bool {
   [u, v, w] = anchor.weights
