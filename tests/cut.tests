@@ -115,6 +115,12 @@ test "a start on a vertex doesn't spread to a surface that only touches there" {
   expect patch.triangles.map(triangle => triangle.face) == [0]
 }
 
+test "collapsed faces don't connect two surfaces that only touch at the starting vertex" {
+  surface = Surface.new(floor(2).positions, [[0, 1, 4], [1, 4, 4], [4, 4, 5], [4, 5, 8]])
+  patch = cut_at_center(surface, from_above(vec3(1.0, 1.0, 0.0), 4.0, 4.0))
+  expect patch.triangles.map(triangle => triangle.face) == [0]
+}
+
 test "a start near an edge that's outside the box doesn't spread across it" {
   surface = two_leaves(1e11)
   patch = cut_at_center(surface, from_above(vec3(50.0, 0.0, 0.0), 1.0, 1.0))
