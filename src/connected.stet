@@ -2,7 +2,9 @@
 
 import ./geometry { Face }
 
+// A face that repeats a vertex has no edge between the two, since that's only a point.
 spec fn has_edge(face: Face, a: Int, b: Int) -> Bool {
+  if a == b { return false }
   (face[0] == a and (face[1] == b or face[2] == b))
     or (face[1] == a and (face[0] == b or face[2] == b))
     or (face[2] == a and (face[0] == b or face[1] == b))

@@ -103,7 +103,7 @@ fn starting_faces(faces: [Face], start: Anchor) -> List<Int> {
   while waiting.pop() is some(face) {
     if found.has(face) { continue }
     found.push(face)
-    for edge in edges(faces[face]).filter(edge => edge.has_all(Set.of(under))) {
+    for edge in edges(faces[face]).filter(edge => edge.size == 2 and edge.has_all(Set.of(under))) {
       for other, vertices in faces {
         if edges(vertices).has(edge) { waiting.push(other) }
       }
