@@ -4,12 +4,12 @@ import ./edges { are_along_one_edge }
 import ./geometry { Face }
 import ./surface { Anchor }
 
-// Whether all of an anchor's weight is on the ends of a side.
+// Whether all of an anchor's weight is on the ends of a side, which aren't one vertex.
 internal spec fn is_on_side(faces: [Face], anchor: Anchor, side: Int) -> Bool {
   opaque
   if not (0 <= anchor.face < faces.size and 0 <= side < 3 * faces.size) { return false }
   (low, high) = edges.edge_of(faces, side)
-  every k, vertex in faces[anchor.face] {
+  low != high and every k, vertex in faces[anchor.face] {
     if anchor.weights[k] > 0.0 { vertex == low or vertex == high }
   }
 }

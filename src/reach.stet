@@ -81,6 +81,12 @@ internal proof fn stays_connected(surface: Surface, frame: Frame, start: Anchor)
     if is_reached(surface, frame, start, face) { are_connected(surface.faces, start.face, face) }
   }
 
+  prove every position in surface.positions {
+    not clip.has_length_in_box(frame.place(position), frame.place(position))
+  } by {
+    clip.point_has_no_length(frame.place(position))
+  }
+
   prove every group: SpecSet<Int> {
     if connected.is_closed(surface.faces, group) and group.has(start.face) {
       holds_picture(surface, frame, start, group)

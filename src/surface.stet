@@ -210,6 +210,8 @@ fn Surface.is_on_side(self, anchor: Anchor, side: Int) -> Bool {
   claim result == around.is_on_side(@faces, anchor, side)
 
   (low, high) = edges.edge_of(@faces, side)
+  if low == high { return false }  // Faces that share only this have just a vertex in common.
+
   for k, vertex in @faces[anchor.face] {
     if anchor.weights[k] > 0.0 and vertex != low and vertex != high { return false }
   }

@@ -32,6 +32,28 @@ spec fn has_length(stretch: Stretch?) -> Bool {
   stretch is some(ends) and ends.first.place != ends.last.place
 }
 
+internal proof fn point_has_no_length(place: Vec3) {
+  claim not has_length_in_box(place, place)
+
+  stays_a_point(place, 6)
+}
+
+// The walls drop a point that has a NaN, which wouldn't equal itself.
+proof fn stays_a_point(place: Vec3, n: Int) {
+  require 0 <= n <= 6
+  decreases n
+
+  claim if stretch_of(place, place, n) is some(ends) {
+    identical(ends.first.place, snap(place))
+      and identical(ends.last.place, snap(place))
+      and (n < 1 or not snap(place).x.is_nan())
+      and (n < 3 or not snap(place).y.is_nan())
+      and (n < 5 or not snap(place).z.is_nan())
+  }
+
+  if n > 0 { stays_a_point(place, n - 1) }
+}
+
 spec fn end_at(place: Vec3) -> Corner { Corner { weights: [1.0, 0.0, 0.0], place: snap(place) } }
 
 spec fn shortened(stretch: Stretch?, wall: Wall) -> Stretch? {
