@@ -7,7 +7,7 @@ import ./problem { Problem }
 import ./projector { Frame, Projector }
 import ./reach { is_reached }
 import ./spread
-import ./starts { settle }
+import ./starts
 import ./surface { Anchor, Surface }
 
 pub fn cut(surface: Surface, start: Anchor, projector: Projector) -> Patch fails Problem {
@@ -41,24 +41,14 @@ pub fn cut(surface: Surface, start: Anchor, projector: Projector) -> Patch fails
   // Nor does it spread by a path that leaves the box, or crosses a face that's turned away.
   claim if succeeds {
     every triangle in result.triangles {
-      is_reached(
-        surface,
-        Frame.new(projector),
-        settle(surface, Frame.new(projector), start),
-        triangle.face,
-      )
+      reaches(surface, Frame.new(projector), start, triangle.face)
     }
   }
 
   // It leaves out no face that it can reach, unless that has no area.
   claim if succeeds {
     every face in 0..surface.faces.size {
-      if is_reached(
-        surface,
-        Frame.new(projector),
-        settle(surface, Frame.new(projector), start),
-        face,
-      ) {
+      if reaches(surface, Frame.new(projector), start, face) {
         patch.has_face(result.triangles, face) or geometry.is_collapsed(surface.corners(face))
       }
     }
@@ -83,7 +73,7 @@ pub fn cut(surface: Surface, start: Anchor, projector: Projector) -> Patch fails
   check_precision(surface.corners(start.face), projector)
   if not starts.is_in_box(surface, frame, start) { fail :start_outside_box }
 
-  settled = settle(surface, frame, start)
+  settled = starts.settle(surface, frame, start)
   pieces = spread.from_anchor(surface, frame, settled)
   for piece in pieces { check_precision(surface.corners(piece.face), projector) }
 
@@ -96,6 +86,10 @@ pub fn cut(surface: Surface, start: Anchor, projector: Projector) -> Patch fails
 
   if joined.triangles.is_empty() { fail why_empty(surface, frame, settled) }
   joined
+}
+
+spec fn reaches(surface: Surface, frame: Frame, start: Anchor, face: Int) -> Bool {
+  surface.holds(start) and is_reached(surface, frame, starts.settle(surface, frame, start), face)
 }
 
 fn why_empty(surface: Surface, frame: Frame, start: Anchor) -> Problem {

@@ -17,6 +17,13 @@ internal fn settle(surface: Surface, frame: Frame, start: Anchor) -> Anchor {
     if start.weights[k] > 1e-4 { result.weights[k] > 0.0 }
   }
 
+  // One that's exactly on an edge stays there.
+  claim every k in 0..3 {
+    if start.weights[k] <= 0.0 and start.weights[0] == 1.0 - start.weights[1] - start.weights[2] {
+      result.weights[k] <= 0.0
+    }
+  }
+
   // The weights may not quite add up to 1, and a start's position goes by the last two.
   [_, v, w] = start.weights
   var settled = Anchor { face: start.face, weights: [1.0 - v - w, v, w] }
