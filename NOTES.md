@@ -1,7 +1,14 @@
 # Notes
 
 ## Open questions about the spec
-None.
+- **Should a patch spread through a sliver that only has area because of F32?** It doesn't, if the
+  sliver is turned away. A T-junction that's filled with a flat triangle stops no patch in F64, but
+  stops about half of them once the mesh has been rounded to F32. To get through, the caller would
+  have to say how precise the mesh is.
+- **Should `nearest` pick the side of a two-sided sheet that faces the point?** It picks the side
+  that's listed first, so a sticker from the other side is refused as turned away.
+- **Should a face with no area get triangles, in case it opens up later?** It gets none. So a sticker
+  that's cut across a closed pleat has a gap there once the pleat opens.
 
 ## Rules that must always hold
 1. Each triangle of my sticker lies within the one face that it names, however the mesh moves later.
@@ -21,7 +28,8 @@ None.
   box or crosses a face that's turned away.
 - One part of a patch doesn't shade another. If two turns of a spiral ramp are connected inside the
   box, both get the picture.
-- A start on an edge or a vertex starts on every face that meets there through shared edges.
+- A start on an edge or a vertex starts on every face that meets there through shared edges. An
+  edge runs between two different vertices, so a face that repeats one adds no connection there.
 - A start's weights may be off by 1e-5, as they are from a ray cast in F32. So one that's that
   near an edge or a vertex is on it, if that spot is in the box.
 - The box includes its walls, and a point within a billionth of its half-size of one counts as on it.

@@ -49,7 +49,7 @@ which shows a label on a vase, before and after the vase is bent.
 |-|-|
 | `Surface.new(positions, faces)` | Checks a mesh and finds each face's neighbors. Do it once for each mesh. |
 | `Surface.welded(positions, faces)` | The same, but vertices at exactly the same position count as one. **Use it for a model that's split at its texture seams or hard edges,** or a patch will stop there. |
-| `surface.nearest(point)` | Returns the nearest `Anchor`, which is a face and three weights. You can also make one from your own ray cast. |
+| `surface.nearest(point)` | Returns the nearest `Anchor`, which is a face and three weights. It passes over faces with no area. You can also make one from your own ray cast. |
 | `surface.position(anchor)` | Says where an anchor is. |
 | `surface.move_to(positions)` | Sets the pose that later patches are cut from. |
 | `stickers.cut(surface, start, projector)` | Returns the `Patch`. |
@@ -90,7 +90,8 @@ whole mesh takes 1.4 s to cut, with a peak of 800 MB, and 20 ms to follow. Weldi
 faces takes about 0.5 s. test/large.stet times these.
 
 The limits come from F64. Coordinates go up to 1e50. A box's sides go from 1e-50 to 1e50, and have to
-be at least 1e-12 of the coordinates of its center, and of the faces under it.
+be at least 1e-12 of the coordinates of its center, and of the faces under it. A patch doesn't
+cross an edge that's shorter than about 1e-16 of its distance from the box's center.
 
 ## What's proved, and what's tested
 
@@ -104,9 +105,9 @@ be at least 1e-12 of the coordinates of its center, and of the faces under it.
   patch that has that edge or vertex, and no other vertex has the same weights there. Welded copies
   count as one.
 - **It doesn't jump.** Each of its faces is reached from the start by a path across shared edges,
-  which include welded seams. The path begins on any face that the start is on. Each edge that it
-  crosses has a point in the box, and each face on it looks toward the projector or has no area
-  beyond rounding.
+  which include welded seams. Each edge that it crosses has a point in the box, and each face on it
+  looks toward the projector or has no area beyond rounding. The path begins on any face that the
+  start is on. A start that's just short of an edge may be put on it, but only at a spot in the box.
 - **It leaves out no face** that has area and that such a path reaches, going by the package's own
   tests of which faces and edges are in the box, and which faces are too steep.
 - **It isn't on a face that's turned away.** Each face's normal points against your direction, and
@@ -127,6 +128,8 @@ within a million half-sizes of its center.
 - `move_to` accepts exactly the poses that are in range and have the right size. It then sets the
   positions and nothing else, and otherwise changes nothing.
 - `follow` fails exactly when it's given the wrong number of values.
+- `nearest` fails exactly when the point is out of range or the mesh has no faces. It picks a face
+  that has area, if there is one.
 
 **Only tested,** mostly against a slow model, on generated meshes that are crumpled, lined up with
 the box, tangled, or closed into spheres and tori, with gradual fades and hard cutoffs:
@@ -138,6 +141,8 @@ the box, tangled, or closed into spheres and tori, with gradual fades and hard c
   face or an edge that only touches the box.
 - That a face's triangles wind as it does, and cover its part of the box with no holes or overlaps.
 - A patch on a welded surface differs only in its sources from one on a mesh that's welded by hand.
-- What `nearest` and `position` return.
+- That a start on an edge or a vertex still counts as on it when its weights are rounded.
+- That `nearest` finds the nearest point, and picks the first face in a tie. What `position` returns.
 
-The claims on a patch are in src/cut.stet, and those that join it to `follow` are in src/moving.stet.
+The claims on a patch are in src/cut.stet, and those on its start are in src/starts.stet. Those that
+join it to `follow` are in src/moving.stet.
