@@ -90,7 +90,7 @@ whole mesh takes 1.4 s to cut, with a peak of 800 MB, and 20 ms to follow. Weldi
 faces takes about 0.5 s. test/large.stet times these.
 
 The limits come from F64. Coordinates go up to 1e50. A box's sides go from 1e-50 to 1e50, and have to
-be at least 1e-12 of the coordinates of its center, and of the faces under it. A patch doesn't
+be at least 1e-12 of the coordinates of its center, and of the faces under it. A patch may not
 cross an edge that's shorter than about 1e-16 of its distance from the box's center.
 
 ## What's proved, and what's tested

@@ -82,6 +82,8 @@ internal fn from_anchor(surface: Surface, frame: Frame, start: Anchor) -> List<P
   // The list grows as it's gone through, by at most one piece for each face.
   for done in 0..surface.faces.size {
     invariant identical(search.start, start) and search.is_sound(surface, frame)
+
+    // The picture has been passed across each side of the pieces so far.
     invariant are_crossed(surface, frame, search.pieces, 3 * done)
 
     if done >= search.pieces.size { break }

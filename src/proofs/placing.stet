@@ -318,7 +318,7 @@ proof fn ends_near_box(end: Corner, places: [Vec3; 3]) {
   // On each axis, the end is between the walls, and its point is close to it.
   stays_near_box(end.place.x, point.x)
   stays_near_box(end.place.y, point.y)
-  stays_near_box(end.place.z, point.z)
+  stays_near_box(end.place.z, point.z)  // The depth is no different.
 }
 
 internal proof fn stays_near_box(x: F64, exact: F64) {
