@@ -65,3 +65,18 @@ pub fn from_above(center: Vec3, width: F64, height: F64) -> Projector {
 pub fn cut_at_center(surface: Surface, projector: Projector) -> Patch {
   stickers.cut(surface, surface.nearest(projector.center), projector)
 }
+
+// How much of the picture a patch shows, where 1 is all of it. An overlap counts twice.
+pub fn share_shown(patch: Patch) -> F64 {
+  var share = 0.0
+  for triangle in patch.triangles {
+    uvs = triangle.vertices.map(vertex => patch.vertices[vertex].uv)
+    share += (uvs[2] - uvs[0]).cross(uvs[1] - uvs[0]) / 2.0
+  }
+
+  share
+}
+
+pub fn faces_of(patch: Patch) -> List<Int> {
+  Set.of(patch.triangles.map(triangle => triangle.face)).keys().sorted()
+}
