@@ -63,6 +63,11 @@ pub fn cut(surface: Surface, start: Anchor, projector: Projector) -> Patch fails
     }
   }
 
+  // A start on a sliver isn't refused as turned away.
+  claim if fails :start_turned_away {
+    surface.holds(start) and not geometry.is_sliver(surface.corners(start.face))
+  }
+
   // Nothing spills out of the box, and each vertex shows the point of the picture that's over it.
   claim if succeeds {
     every vertex in result.vertices { vertex.is_aimed(surface, Frame.new(projector)) }

@@ -100,6 +100,15 @@ internal fn has_area(corners: [Vec3; 3]) -> Bool {
   not normal_of(corners).max_abs_component() <= normal_noise(corners)
 }
 
+// Whether a triangle's height over its longest edge is so small that rounding its corners to F32
+// could decide which way it's turned.
+internal spec fn is_sliver(corners: [Vec3; 3]) -> Bool {
+  [a, b, c] = corners
+  longest = max((b - a).length(), max((c - b).length(), (a - c).length()))
+  width = (b - a).cross(c - a).length() / longest
+  width <= 1e-6 * largest_coordinate(corners) and width <= 1e-3 * longest
+}
+
 // A normal much shorter than this has a square that rounds to 0.
 const min_normal = 1e-150
 

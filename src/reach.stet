@@ -33,6 +33,13 @@ pub proof fn open_faces_look_back(surface: Surface, frame: Frame, face: Int) {
   claim frame.sees_front_of(surface.corners(face)) or geometry.is_collapsed(surface.corners(face))
 }
 
+// A sliver never stops the picture, whichever way it's turned.
+pub proof fn slivers_are_open(surface: Surface, frame: Frame, face: Int) {
+  require 0 <= face < surface.faces.size, geometry.is_sliver(surface.corners(face))
+
+  claim is_open(surface, frame, face) == clip.is_partly_in_box(places_of(surface, frame, face))
+}
+
 // Whether more than a point of the edge that a side lies along is in the box.
 internal spec fn is_in_box(surface: Surface, frame: Frame, side: Int) -> Bool {
   opaque

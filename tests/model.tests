@@ -44,6 +44,13 @@ pub fn opacity(projector: Projector, triangle: [Vec3; 3]) -> F64? {
   (fade.end_degrees - degrees) / (fade.end_degrees - fade.start_degrees)
 }
 
+fn is_sliver(triangle: [Vec3; 3]) -> Bool {
+  [a, b, c] = triangle
+  (from, to, tip) = [(a, b, c), (b, c, a), (c, a, b)].sorted_by(((p, q, _)) => (q - p).length())[2]
+  width = (tip - from).cross((to - from).normalize_or_zero()).length()
+  width <= 1e-3 * (to - from).length() and triangle.any(p => width <= 1e-6 * p.max_abs_component())
+}
+
 // The fraction of a triangle that's in the box.
 fn fraction_in_box(projector: Projector, triangle: [Vec3; 3]) -> F64 {
   // The point a + s (b - a) + t (c - a) is within a limit if limit . (s, t, 1) isn't negative.
@@ -125,8 +132,9 @@ pub fn coverage(surface: Surface, start: Anchor, projector: Projector) -> List<F
   var waiting = starting_faces(surface.faces, start)
   while waiting.pop() is some(face) {
     is_turned_away = opacities[face] is some(value) and value < 1e-9
-    if not seen.add(face) or is_turned_away or fractions[face] == 0.0 { continue }
-    if opacities[face] is not none { covered[face] = fractions[face] }
+    if is_turned_away and not is_sliver(triangles[face]) { continue }
+    if not seen.add(face) or fractions[face] == 0.0 { continue }
+    if opacities[face] is not none and not is_turned_away { covered[face] = fractions[face] }
     for other, vertices in surface.faces {
       if are_joined(surface, projector, surface.faces[face], vertices) { waiting.push(other) }
     }

@@ -5,7 +5,7 @@ import random { Rng }
 import stickers { Anchor, Face, Fade, Patch, Projector, Surface, Vec3, Weights }
 import vectors { vec3 }
 import ./model
-import ./shapes { from_above, sheet, sphere, torus, two_leaves }
+import ./shapes { from_above, random_axes, random_point, sheet, sphere, torus, turn, two_leaves }
 
 data Scene { surface: Surface, start: Anchor, projector: Projector }
 
@@ -19,8 +19,6 @@ fn Scene.weights_on(self, face: Int, point: Vec3) -> Vec3 {
   w = (b - a).cross(point - a).dot(normal) / normal.length_squared()
   vec3(1.0 - v - w, v, w)
 }
-
-fn random_point(edit rng: Rng) -> Vec3 { vec3(rng.float(), rng.float(), rng.float()) * 2 - 1 }
 
 fn expect_within_faces(scene: Scene, patch: Patch) {
   var rng = random.new(1)
@@ -187,8 +185,7 @@ fn expect_same_when_rounded(scene: Scene, edit rng: Rng) {
 
 // The same scene, turned, moved and scaled, so that what lined up exactly is off by rounding.
 fn Scene.tumbled(self, edit rng: Rng) -> Scene {
-  x = random_point(edit rng).normalize_or_zero()
-  y = x.cross(random_point(edit rng)).normalize_or_zero()
+  (x, y) = random_axes(edit rng)
   (shift, scale) = (random_point(edit rng), 10.0.powi(rng.between(-40, 40)))
   positions = @surface.positions.map(position => (turn(position, x, y) + shift) * scale)
   projector = Projector {
@@ -209,8 +206,6 @@ fn Scene.with_fade(self, start_degrees: F64, end_degrees: F64) -> Scene {
 }
 
 fn Scene.with_cutoff(self, degrees: F64) -> Scene { @with_fade(degrees, degrees) }
-
-fn turn(point: Vec3, x: Vec3, y: Vec3) -> Vec3 { x * point.x + y * point.y + x.cross(y) * point.z }
 
 // With its walls on whole numbers, the box runs through vertices, along edges and flat on faces.
 fn expect_rules_on_lattice(surface: Surface, edit rng: Rng) {

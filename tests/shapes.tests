@@ -1,9 +1,23 @@
 // Meshes and projectors that several tests use.
 
 import math { pi, tau }
+import random { Rng }
 import stickers { Face, Patch, Projector, Surface, Vec3 }
 import vectors { vec3 }
 import ./model
+
+pub fn random_point(edit rng: Rng) -> Vec3 { vec3(rng.float(), rng.float(), rng.float()) * 2 - 1 }
+
+// Two directions that are 1 long and square to each other.
+pub fn random_axes(edit rng: Rng) -> (Vec3, Vec3) {
+  x = random_point(edit rng).normalize_or_zero()
+  (x, x.cross(random_point(edit rng)).normalize_or_zero())
+}
+
+// Turns a point so that the x and y axes go to these.
+pub fn turn(point: Vec3, x: Vec3, y: Vec3) -> Vec3 {
+  x * point.x + y * point.y + x.cross(y) * point.z
+}
 
 // A sheet of n by n cells, each of two faces, whose vertex (i, j) is at `position(i, j)`.
 pub fn sheet(n: Size, position: fn(F64, F64) -> Vec3) -> Surface {
