@@ -1,10 +1,6 @@
 # Notes
 
 ## Open questions about the spec
-- **Should a patch spread through a sliver that only has area because of F32?** It doesn't, if the
-  sliver is turned away. A T-junction that's filled with a flat triangle stops no patch in F64, but
-  stops about half of them once the mesh has been rounded to F32. To get through, the caller would
-  have to say how precise the mesh is.
 - **Should `nearest` pick the side of a two-sided sheet that faces the point?** It picks the side
   that's listed first, so a sticker from the other side is refused as turned away.
 - **Should a face with no area get triangles, in case it opens up later?** It gets none. So a sticker
@@ -14,18 +10,19 @@
 1. Each triangle of my sticker lies within the one face that it names, however the mesh moves later.
    The one exception is at a welded seam whose copies move apart, where rule 4 wins.
 2. My sticker never jumps to a surface that isn't connected to where I put it.
-3. My sticker never lands on a face that's turned away, and it fades on the steep ones.
+3. My sticker never lands on a face that's turned away, sliver or not, and it fades on steep ones.
 4. My sticker has no cracks: pieces that are cut along a common edge use the same vertex indexes,
    even if that edge is a welded seam.
 5. My sticker has no holes or overlaps: it covers all that it can reach inside the box, once.
 6. The picture is where I aimed it, upright and not mirrored, and nothing spills out of the box.
 7. Welded or not, each vertex of my sticker blends only the values that I gave for the corners of a
    face that it's drawn on.
+8. A sliver never stops my sticker, whichever way it's turned. README.md says what a sliver is.
 
 ## Other rules
 - Two faces are connected if they share an edge, by vertex index or by welding, and a stretch of
   that edge is inside the box. Sharing one vertex isn't enough, and nor is a path that leaves the
-  box or crosses a face that's turned away.
+  box or crosses a face that's turned away and isn't a sliver.
 - One part of a patch doesn't shade another. If two turns of a spiral ramp are connected inside the
   box, both get the picture.
 - A start on an edge or a vertex starts on every face that meets there through shared edges. An
@@ -34,8 +31,9 @@
   near an edge or a vertex is on it, if that spot is in the box.
 - The box includes its walls, and a point within a billionth of its half-size of one counts as on it.
   A face that only touches the box, at a point or along a line, isn't in it.
-- A box is refused as too small if the patch comes to a face that isn't turned away and reaches more
-  than 1e50 half-sizes from its center, even if that face only touches it.
+- A box is refused as too small if the patch comes to a face that reaches more than 1e50 half-sizes
+  from its center, even if that face only touches it. A face that's turned away doesn't count,
+  unless it's a sliver.
 - Where more than two faces share an edge, the patch spreads to all of them that face the projector.
 - A face with no area, or none beyond rounding, gets no triangles, even if it opens up in a later
   pose. The patch spreads through it, but never across an edge of no length.

@@ -56,7 +56,8 @@ which shows a label on a vase, before and after the vase is bent.
 | `patch.follow(positions)` | Places the patch's vertices on any pose of the mesh. |
 
 Each fails with a `Problem` that says what's wrong. `cut` never returns an empty patch. It fails if
-the start is outside the box, is turned away, or has nothing around it to cover.
+the start is outside the box, is on a face that's turned away and isn't a sliver, or has nothing
+around it to cover.
 
 ## Drawing a patch
 
@@ -69,6 +70,19 @@ the start is outside the box, is turned away, or has nothing around it to cover.
   change that, give the projector `fade: Fade { start_degrees: 45.0, end_degrees: 80.0 }`.
 - The patch lies exactly on the mesh, so draw it with a depth bias, or lift it along its normals.
   `patch.follow(vertex_normals)` blends those from your mesh's.
+
+## Slivers
+
+A face that's turned away stops a patch, unless it's a sliver, such as the flat triangle that fills
+a T-junction in an F32 file. A face is a sliver if its height over its longest edge, in the pose
+that the patch is cut from, is both:
+- at most 1e-6 of the largest coordinate of its corners, ignoring sign, and
+- at most 1e-3 of that edge.
+
+A sliver that's turned away is like a face with no area. It gets no triangles, but a patch spreads
+through it and can start on it, and may have a gap or an overlap there that's no wider than the
+sliver. One that isn't turned away gets its triangles and its opacity as any face does.
+**A real wall that's this thin doesn't stop a patch either.**
 
 ## Welded seams
 
@@ -106,10 +120,12 @@ cross an edge that's shorter than about 1e-16 of its distance from the box's cen
   count as one.
 - **It doesn't jump.** Each of its faces is reached from the start by a path across shared edges,
   which include welded seams. Each edge that it crosses has a point in the box, and each face on it
-  looks toward the projector or has no area beyond rounding. The path begins on any face that the
-  start is on. A start that's just short of an edge may be put on it, but only at a spot in the box.
-- **It leaves out no face** that has area and that such a path reaches, going by the package's own
-  tests of which faces and edges are in the box, and which faces are too steep.
+  looks toward the projector, is a sliver or has no area beyond rounding. The path begins on any
+  face that the start is on. A start that's just short of an edge may be put on it, but only at a
+  spot in the box.
+- **It leaves out no face** that such a path reaches, except those with no area and slivers that are
+  turned away. So no sliver stops it. This goes by the package's own tests of which faces and edges
+  are in the box, and which faces are too steep. A sliver's width is as computed in F64.
 - **It isn't on a face that's turned away.** Each face's normal points against your direction, and
   each triangle's opacity is above 0 and at most 1. Normals are as computed in F64 with each welded
   vertex at its first copy, and your direction is scaled to length 1, within 1e-14.
@@ -123,6 +139,7 @@ within a million half-sizes of its center.
 **Also proved:**
 - No call panics, unless memory runs out, and every cut ends. This relies on what Stet's libraries
   claim of themselves, some of which is assumed.
+- `cut` never refuses a start on a sliver as turned away.
 - `new` and `welded` refuse a mesh exactly when a position is out of range or a face names a missing
   vertex. `new` welds nothing, and `welded` has each corner name the first vertex at its position.
 - `move_to` accepts exactly the poses that are in range and have the right size. It then sets the

@@ -38,18 +38,20 @@ pub fn cut(surface: Surface, start: Anchor, projector: Projector) -> Patch fails
     every triangle in result.triangles { are_connected(surface.faces, start.face, triangle.face) }
   }
 
-  // Nor does it spread by a path that leaves the box, or crosses a face that's turned away.
+  // Nor does it spread by a path that leaves the box, or crosses a face that's turned away and
+  // isn't a sliver.
   claim if succeeds {
     every triangle in result.triangles {
       reaches(surface, Frame.new(projector), start, triangle.face)
     }
   }
 
-  // It leaves out no face that it can reach, unless that has no area.
+  // It leaves out no face that it can reach, unless that has no area or is a turned-away sliver.
   claim if succeeds {
     every face in 0..surface.faces.size {
       if reaches(surface, Frame.new(projector), start, face) {
-        patch.has_face(result.triangles, face) or geometry.is_collapsed(surface.corners(face))
+        patch.has_face(result.triangles, face)
+          or stays_bare(Frame.new(projector), surface.corners(face))
       }
     }
   }
@@ -97,10 +99,20 @@ spec fn reaches(surface: Surface, frame: Frame, start: Anchor, face: Int) -> Boo
   surface.holds(start) and is_reached(surface, frame, starts.settle(surface, frame, start), face)
 }
 
+spec fn stays_bare(frame: Frame, corners: [Vec3; 3]) -> Bool {
+  geometry.is_collapsed(corners) or (geometry.is_sliver(corners) and frame.facing(corners) is :away)
+}
+
 fn why_empty(surface: Surface, frame: Frame, start: Anchor) -> Problem {
   require 0 <= start.face < surface.faces.size
 
-  is_away = surface.faces_at(start).all(face => frame.facing(surface.corners(face)) is :away)
+  claim if result is :start_turned_away { not geometry.is_sliver(surface.corners(start.face)) }
+
+  is_away = surface.faces_at(start).all(face => {
+    corners = surface.corners(face)
+    frame.facing(corners).stops_picture(corners)
+  })
+
   if is_away { :start_turned_away } else { :nothing_covered }
 }
 

@@ -109,6 +109,15 @@ internal spec fn is_sliver(corners: [Vec3; 3]) -> Bool {
   width <= 1e-6 * largest_coordinate(corners) and width <= 1e-3 * longest
 }
 
+internal fn has_width(corners: [Vec3; 3]) -> Bool {
+  claim result == not is_sliver(corners)
+
+  [a, b, c] = corners
+  longest = max((b - a).length(), max((c - b).length(), (a - c).length()))
+  max_sliver_width = min(1e-6 * largest_coordinate(corners), 1e-3 * longest)
+  not normal_of(corners).length() / longest <= max_sliver_width
+}
+
 // A normal much shorter than this has a square that rounds to 0.
 const min_normal = 1e-150
 

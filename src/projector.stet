@@ -65,6 +65,11 @@ internal fn Frame.places(self, corners: [Vec3; 3]) -> [Vec3; 3] {
 // but doesn't stop it from spreading.
 internal type Facing = toward(F64) | away | no_area
 
+// A sliver may only be turned away by rounding, so the picture spreads through it all the same.
+internal fn Facing.stops_picture(self, corners: [Vec3; 3]) -> Bool {
+  self is :away and geometry.has_width(corners)
+}
+
 // Whether a triangle's normal points against the way that the picture travels.
 internal spec fn Frame.sees_front_of(self, corners: [Vec3; 3]) -> Bool {
   (corners[1] - corners[0]).cross(corners[2] - corners[0]).dot(@forward) < 0.0
@@ -87,7 +92,7 @@ proof fn cancels(x: F64, y: F64) { claim x * y - y * x == 0.0 or (x * y - y * x)
 internal fn Frame.facing(self, corners: [Vec3; 3]) -> Facing {
   claim if result is :toward(opacity) { 0.0 < opacity <= 1.0 and @sees_front_of(corners) }
 
-  // Only a face that has collapsed can be crossed whichever way it's turned.
+  // Only a face that has collapsed is turned no way at all.
   claim if result is :no_area { geometry.is_collapsed(corners) }
 
   normal = geometry.normal_of(corners)

@@ -17,20 +17,24 @@ internal spec fn places_of(surface: Surface, frame: Frame, face: Int) -> [Vec3; 
   frame.places(surface.corners(face))
 }
 
-// Whether a face is partly in the box, and isn't turned away.
+// Whether a face is partly in the box, and is a sliver or isn't turned away.
 internal spec fn is_open(surface: Surface, frame: Frame, face: Int) -> Bool {
   opaque
   0 <= face < surface.faces.size
-    and frame.facing(surface.corners(face)) is not :away
+    and (frame.facing(surface.corners(face)) is not :away
+      or geometry.is_sliver(surface.corners(face)))
     and clip.is_partly_in_box(places_of(surface, frame, face))
 }
 
 // `is_open` goes by the code's own `facing`, so this says that it lets in no face that's turned
-// away.
+// away, other than a sliver.
 pub proof fn open_faces_look_back(surface: Surface, frame: Frame, face: Int) {
   require 0 <= face < surface.faces.size, is_open(surface, frame, face)
 
-  claim frame.sees_front_of(surface.corners(face)) or geometry.is_collapsed(surface.corners(face))
+  spec corners = surface.corners(face)
+  claim frame.sees_front_of(corners)
+    or geometry.is_collapsed(corners)
+    or geometry.is_sliver(corners)
 }
 
 // A sliver never stops the picture, whichever way it's turned.

@@ -29,7 +29,7 @@ internal spec fn Piece.is_cut_from(self, surface: Surface, frame: Frame) -> Bool
   opaque
   0 <= @face < surface.faces.size
     and identical(@facing, frame.facing(surface.corners(@face)))
-    and @facing is not :away
+    and (@facing is not :away or geometry.is_sliver(surface.corners(@face)))
     and clip.is_piece_of(@corners, places_of(surface, frame, @face))
     and every corner in @corners { corner.is_true_to(places_of(surface, frame, @face)) }
     and if @facing is :toward(opacity) {
@@ -60,6 +60,7 @@ internal spec fn has_piece(pieces: [Piece], face: Int) -> Bool {
 internal fn from_anchor(surface: Surface, frame: Frame, start: Anchor) -> List<Piece> {
   require 0 <= start.face < surface.faces.size
 
+  claim succeeds or fails :box_too_small
   claim if succeeds {
     every piece in result { piece.is_sound(surface, frame, start) }
   }
@@ -154,7 +155,7 @@ fn piece_of(surface: Surface, frame: Frame, face: Int) -> Piece? {
 
   [a, b, c] = surface.corners(face)
   facing = frame.facing([a, b, c])
-  if facing is :away { return none }
+  if facing.stops_picture([a, b, c]) { return none }
   proof projector.front_has_three_corners(frame, a, b, c)
 
   // A face that reaches this far is beyond what clipping can work with.

@@ -163,7 +163,7 @@ internal fn Surface.holds(self, anchor: Anchor) -> Bool {
 internal fn Surface.faces_at(self, anchor: Anchor) -> List<Int> {
   require 0 <= anchor.face < @faces.size
 
-  claim every face in result { 0 <= face < @faces.size }
+  claim result.has(anchor.face) and every face in result { 0 <= face < @faces.size }
   claim every face: Int { result.has(face) == is_around(@faces, anchor, face) }
 
   var found: List<Int> = [anchor.face], seen = Set.of([anchor.face])
