@@ -142,3 +142,35 @@ pub fn coverage(surface: Surface, start: Anchor, projector: Projector) -> List<F
 
   covered
 }
+
+fn distance_to(triangle: [Vec3; 3], point: Vec3) -> F64 {
+  [a, b, c] = triangle
+  normal = (b - a).cross(c - a).normalize() else return F64.infinity()
+  sides = [(a, b), (b, c), (c, a)].map(((from, to)) => (to - from, point - from))
+  if sides.all(((side, offset)) => side.cross(offset).dot(normal) >= 0.0) {
+    return normal.dot(point - a).abs()
+  }
+
+  distances = sides.map(((side, offset)) => {
+    (offset - side * (offset.dot(side) / side.length_squared()).clamp(0.0, 1.0)).length()
+  })
+
+  min(distances[0], min(distances[1], distances[2]))
+}
+
+// The face that's picked for a point, where all coordinates are small whole numbers. Returns none
+// if no face has area.
+pub fn nearest_face(surface: Surface, point: Vec3) -> Int? {
+  triangles = surface.faces.map(face => corners(face, surface.positions))
+  distances = triangles.map(triangle => distance_to(triangle, point))
+  tied = List.filled_by(triangles.size, face => face).filter(face => {
+    distances.all(other => distances[face] < other + 1e-11)
+  })
+
+  for face in tied {
+    [a, b, c] = triangles[face]
+    if (b - a).cross(c - a).dot(point - a) > 0.0 { return face }
+  }
+
+  try tied.first()
+}

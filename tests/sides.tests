@@ -1,8 +1,10 @@
 // Which side of a two-sided sheet `nearest` picks.
 
-import stickers { Face, Projector, Surface, Vec3 }
+import random { Rng }
+import stickers { Anchor, Face, Projector, Surface, Vec3 }
 import vectors { vec3 }
-import ./shapes { faces_of, from_above, share_shown }
+import ./model
+import ./shapes { faces_of, floor, from_above, random_axes, random_point, share_shown, turn }
 
 const card_positions: List<Vec3> = [
   vec3(-1.0, -1.0, 0.0),
@@ -48,4 +50,83 @@ test "two sides that don't coincide go by distance alone" {
   back: List<Face> = [[6, 5, 4], [7, 6, 4]]
   expect Surface.new(positions, card_front + back).nearest(vec3(0.5, -0.5, -1.0)).face == 0
   expect Surface.new(positions, back + card_front).nearest(vec3(0.5, -0.5, -1.0)).face == 2
+}
+
+test "in a tangle, it picks the first of the nearest faces that looks at the point" (seed: u64) {
+  var rng = random.new(seed)
+  points = List.filled_by(8, _ => (random_point(edit rng) * vec3(3.0, 3.0, 1.0)).map(F64.round))
+  faces = List.filled_by(rng.between(1, 24), _ => [rng.below(7), rng.below(7), rng.below(7)])
+  surface = Surface.new(points, faces)
+  expected = model.nearest_face(surface, points[7]) else return
+  expect surface.nearest(points[7]).face == expected
+}
+
+// A floor from 0 to 3 that lists each face both ways round, in any order and from any corner. Half
+// of the time, it's welded from two copies of its vertices.
+fn two_sided_floor(edit rng: Rng) -> Surface {
+  front = floor(3)
+  both = front.faces + front.faces.map(([a, b, c]) => [c, b, a])
+  var faces = both.map(([a, b, c]) => [[a, b, c], [b, c, a], [c, a, b]][rng.below(3)])
+  rng.shuffle(edit faces)
+  if rng.chance(0.5) { return Surface.new(front.positions, faces) }
+
+  for edit face in faces {
+    for edit vertex in face { vertex += front.positions.size * rng.below(2) }
+  }
+
+  Surface.welded(front.positions + front.positions, faces)
+}
+
+// A way to stretch, turn, move and scale a floor.
+data Pose { length: F64, axes: (Vec3, Vec3), shift: Vec3, scale: F64 }
+
+// Some are square to the axes, where a face is no farther off than its bounding box.
+fn random_pose(edit rng: Rng) -> Pose {
+  square = (vec3(1.0, 0.0, 0.0), vec3(0.0, 1.0, 0.0))
+  Pose {
+    length: 10.0.powi(max(rng.between(-6, 9), 0)),
+    axes: if rng.chance(0.3) { square } else { random_axes(edit rng) },
+    shift: random_point(edit rng) * 10.0.powi(rng.between(-1, 9)),
+    scale: 10.0.powi(rng.between(-25, 25)),
+  }
+}
+
+fn Pose.place(self, point: Vec3) -> Vec3 {
+  (turn(point * vec3(@length, 1.0, 1.0), @axes.0, @axes.1) + @shift) * @scale
+}
+
+fn Pose.apply(self, take surface: Surface) -> Surface {
+  surface.move_to(surface.positions.map(position => @place(position)))
+  surface
+}
+
+// The point is over or beside the sheet, at any distance from an edge or a vertex, and at any
+// height that's more than rounding.
+test "a two-sided sheet gives the side that the point is on, in any order and pose" (seed: u64) {
+  var rng = random.new(seed)
+  (flat, pose) = (two_sided_floor(edit rng), random_pose(edit rng))
+  surface = pose.apply(flat)
+  for _ in 0..40 {
+    spot = vec3(F64(rng.between(-1, 7)), F64(rng.between(-1, 7)), 0.0) / 2
+    foot = spot + random_point(edit rng) * 10.0.powi(-rng.between(0, 17))
+    height = 1e-13 * (pose.length + pose.shift.length()) * 10.0.powi(rng.between(0, 16))
+    side = if rng.chance(0.5) { 1.0 } else { -1.0 }
+
+    // Rounding can tilt the sheet, so a point that's beside it has to be higher.
+    beside = (foot - foot.map(x => x.clamp(0.0, 3.0))) * vec3(pose.length, 1.0, 0.0)
+    point = vec3(foot.x, foot.y, side * height * (1.0 + beside.length()))
+    face = surface.nearest(pose.place(point)).face
+    [a, b, c] = model.corners(flat.faces[face], flat.positions)
+    expect (b - a).cross(c - a).z == side
+  }
+}
+
+test "a point that's on a two-sided sheet but for rounding gets the first side" (seed: u64) {
+  var rng = random.new(seed)
+  surface = random_pose(edit rng).apply(two_sided_floor(edit rng))
+  for face, vertices in surface.faces {
+    point = surface.position(Anchor { face, weights: [0.2, 0.3, 0.5] })
+    first = surface.faces.find_where(other => Set.of(other) == Set.of(vertices))
+    expect surface.nearest(point).face == first
+  }
 }
