@@ -1,8 +1,6 @@
 # Notes
 
 ## Open questions about the spec
-- **Should `nearest` pick the side of a two-sided sheet that faces the point?** It picks the side
-  that's listed first, so a sticker from the other side is refused as turned away.
 - **Should a face with no area get triangles, in case it opens up later?** It gets none. So a sticker
   that's cut across a closed pleat has a gap there once the pleat opens.
 
@@ -18,6 +16,7 @@
 7. Welded or not, each vertex of my sticker blends only the values that I gave for the corners of a
    face that it's drawn on.
 8. A sliver never stops my sticker, whichever way it's turned. README.md says what a sliver is.
+9. On a two-sided sheet, I get the side that my point is on, in whatever order the faces are listed.
 
 ## Other rules
 - Two faces are connected if they share an edge, by vertex index or by welding, and a stretch of
@@ -39,6 +38,8 @@
   pose. The patch spreads through it, but never across an edge of no length.
 - Opacity falls evenly with a face's angle, and is fixed when the patch is cut. A face that's at the
   fade's end, or within a billionth of that angle, is turned away.
-- If several faces are equally near a point, `nearest` picks the first. A later one has to be
-  nearer by more than rounding.
+- If several faces are equally near a point, `nearest` picks the first that has the point in front
+  of its plane by more than rounding, or else the first. Beyond the crease of a two-sided sheet
+  that's folded sharply, that may be an inner face. The start is then on the crease, and so on
+  every face there.
 - `nearest` passes over faces with no area, unless the mesh has no others.

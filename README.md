@@ -84,6 +84,15 @@ through it and can start on it, and may have a gap or an overlap there that's no
 sliver. One that isn't turned away gets its triangles and its opacity as any face does.
 **A real wall that's this thin doesn't stop a patch either.**
 
+## Two-sided sheets
+
+Among faces that are equally near, `nearest` picks the first that has your point in front of its
+plane, by more than rounding. If none has, it picks the first. So on a leaf or a card that lists
+each triangle once for each side, you get the side that your point is on. There are two limits:
+- A point that's right on the sheet gets the side that's listed first.
+- Two sides that don't coincide go by distance alone. A face that's nearer by more than rounding
+  wins, whichever way it looks.
+
 ## Welded seams
 
 The pieces on the two sides of a seam share their vertices there, so a patch has no crack. **A
@@ -159,7 +168,8 @@ the box, tangled, or closed into spheres and tori, with gradual fades and hard c
 - That a face's triangles wind as it does, and cover its part of the box with no holes or overlaps.
 - A patch on a welded surface differs only in its sources from one on a mesh that's welded by hand.
 - That a start on an edge or a vertex still counts as on it when its weights are rounded.
-- That `nearest` finds the nearest point, and picks the first face in a tie. What `position` returns.
+- That `nearest` finds the nearest point, and which face it picks in a tie, and so which side of a
+  two-sided sheet. What `position` returns.
 
 The claims on a patch are in src/cut.stet, and those on its start are in src/starts.stet. Those that
 join it to `follow` are in src/moving.stet.

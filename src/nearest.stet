@@ -16,22 +16,46 @@ fn Candidate.way_to(self, target: Vec3) -> Vec3 { target - @corner - @step }
 
 const rounding = 8.0 * F64.epsilon()
 
+// A triangle's point is only its nearest to within rounding, and depends on the order of its
+// corners. So the two sides of a sheet can differ by that much each, besides the comparison's own.
+const tie_slack = 3.0 * rounding
+
 // Whether this is nearer to the target than the other is, by more than rounding.
-internal fn Candidate.beats(self, other: Candidate, target: Vec3) -> Bool {
+internal fn Candidate.beats(self, other: Candidate, target: Vec3, slack: F64 = rounding) -> Bool {
   (mine, theirs) = (@way_to(target), other.way_to(target))
   apart = (@corner - other.corner) + (@step - other.step)
 
   // This is the difference of the squared distances. Subtracting them would lose it, if they're
   // large.
   gain = apart.dot(mine + theirs)
-  gain > rounding * (@extent + other.extent + apart.length()) * (mine.length() + theirs.length())
+  gain > slack * (@extent + other.extent + apart.length()) * (mine.length() + theirs.length())
 }
 
-// A quick test that no point of a triangle beats this one, which goes by its bounding box.
-internal fn Candidate.rules_out(self, corners: [Vec3; 3], target: Vec3) -> Bool {
+// Whether this one's triangle may be as near to the target as the leader's.
+internal fn Candidate.rivals(self, leader: Candidate, target: Vec3) -> Bool {
+  not leader.beats(self, target, tie_slack)
+}
+
+// The farthest that this may be from the target, given its rounding.
+internal fn Candidate.max_distance(self, target: Vec3) -> F64 {
+  distance = @way_to(target).length()
+  distance + tie_slack * (distance + @extent)
+}
+
+// Whether the target is in front of the triangle that this is on, by more than rounding. That can
+// both tilt the triangle and shift it.
+internal fn Candidate.looks_at(self, corners: [Vec3; 3], target: Vec3) -> Bool {
+  (normal, way) = (geometry.normal_of(corners), @way_to(target))
+  tilt = geometry.normal_noise(corners) * way.length()
+  shift = rounding * geometry.largest_coordinate(corners) * normal.length()
+  normal.dot(way) > tilt + shift and geometry.has_area(corners)
+}
+
+// A quick test that all of a triangle is farther off than this, which goes by its bounding box.
+internal fn is_beyond(corners: [Vec3; 3], target: Vec3, distance: F64) -> Bool {
   [a, b, c] = corners
   way_to_box = target.max(a.min(b).min(c)).min(a.max(b).max(c)) - target
-  way_to_box.length_squared() >= @way_to(target).length_squared() * (1.0 + rounding)
+  way_to_box.length_squared() > distance * distance
 }
 
 internal fn on_triangle(corners: [Vec3; 3], target: Vec3) -> Candidate {

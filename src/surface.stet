@@ -99,6 +99,9 @@ pub fn Surface.move_to(edit self, take positions: List<Vec3>) fails Problem {
 
 // The point of the surface that's nearest to `point`. It looks at every face, so if a ray cast has
 // already given you a face and weights, make an Anchor from those instead.
+//
+// Of faces that are equally near, it picks the first that has `point` in front of it, or else the
+// first. So on a two-sided sheet, it picks the side that `point` is on.
 pub fn Surface.nearest(self, point: Vec3) -> Anchor fails Problem {
   claim succeeds == (geometry.is_in_range(point) and @faces.size > 0)
   claim if succeeds { 0 <= result.face < @faces.size }
@@ -119,19 +122,38 @@ fn Surface.nearest_among(self, point: Vec3, is_wanted: pure fn([Vec3; 3]) -> Boo
     none => every face in 0..@faces.size { not is_wanted(@corners(face)) }
   }
 
-  var best: (Int, Candidate)? = none
+  // Ties are settled at the end, since two faces that tie with a third may not tie with each other.
+  var best: (Int, Candidate)? = none, rivals = List<Int>(), max_distance = 0.0
   for face in 0..@faces.size {
     corners = @corners(face)
-    if best is some((_, leader)) and leader.rules_out(corners, point) { continue }
+    if best is not none and nearest.is_beyond(corners, point, max_distance) { continue }
     if not is_wanted(corners) { continue }
 
     found = nearest.on_triangle(corners, point)
-    if best is some((_, leader)) and not found.beats(leader, point) { continue }
-    best = (face, found)
+    if best is some((_, leader)) and not found.beats(leader, point) {
+      if not found.rivals(leader, point) { continue }
+    } else {
+      best = (face, found)
+      max_distance = found.max_distance(point)
+    }
+
+    rivals.push(face)
   }
 
-  (face, found) = try best
-  Anchor { face, weights: found.weights }
+  (first, leader) = try best
+  if not leader.looks_at(@corners(first), point) {
+    for face in rivals {
+      corners = @corners(face)
+      if nearest.is_beyond(corners, point, max_distance) { continue }
+
+      found = nearest.on_triangle(corners, point)
+      if found.rivals(leader, point) and found.looks_at(corners, point) {
+        return Anchor { face, weights: found.weights }
+      }
+    }
+  }
+
+  Anchor { face: first, weights: leader.weights }
 }
 
 // Where an anchor is in space.

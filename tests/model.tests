@@ -163,9 +163,9 @@ fn distance_to(triangle: [Vec3; 3], point: Vec3) -> F64 {
 pub fn nearest_face(surface: Surface, point: Vec3) -> Int? {
   triangles = surface.faces.map(face => corners(face, surface.positions))
   distances = triangles.map(triangle => distance_to(triangle, point))
-  tied = List.filled_by(triangles.size, face => face).filter(face => {
-    distances.all(other => distances[face] < other + 1e-11)
-  })
+  tied = List
+    .filled_by(triangles.size, face => face)
+    .filter(face => { distances.all(other => distances[face] < other + 1e-11) })
 
   for face in tied {
     [a, b, c] = triangles[face]

@@ -3,6 +3,7 @@
 import random { Rng }
 import stickers { Face, Surface, Vec3 }
 import vectors { vec3 }
+import ./model
 import ./shapes { floor, from_above, sheet }
 
 fn valley() -> Surface {
@@ -81,10 +82,18 @@ test "the nearest point is the foot of the perpendicular, at any scale" (seed: u
   expect error <= 1e-14 * (size + foot.length() + point.length()) + tilt
 }
 
-test "later faces that cover the same ground don't change the nearest point" (seed: u64) {
+test "later faces on the same ground only win by looking at a point that's below it" (seed: u64) {
   var rng = random.new(seed)
-  Sighting { surface, point, .. } = sighting(edit rng, 12, 12)
+  Sighting { surface, foot, point } = sighting(edit rng, 12, 12)
   more = List.filled_by(40, _ => [rng.below(16), rng.below(16), rng.below(16)])
-  expect Surface.new(surface.positions, surface.faces + more).nearest(point)
-    == surface.nearest(point)
+  covered = Surface.new(surface.positions, surface.faces + more)
+  found = covered.nearest(point)
+  [a, b, c] = model.corners(covered.faces[found.face], covered.positions)
+  if (point - foot).dot(skyward) < 0.0 and (b - a).cross(c - a).dot(skyward) < 0.0 {
+    farther = (covered.position(found) - point).length() - (foot - point).length()
+    size = (surface.positions[15] - surface.positions[0]).length()
+    expect farther <= 1e-14 * (size + foot.length() + point.length())
+  } else {
+    expect found == surface.nearest(point)
+  }
 }

@@ -4,7 +4,9 @@ import random { Rng }
 import stickers { Anchor, Face, Projector, Surface, Vec3 }
 import vectors { vec3 }
 import ./model
-import ./shapes { faces_of, floor, from_above, random_axes, random_point, share_shown, turn }
+import ./shapes {
+  faces_of, floor, from_above, random_axes, random_point, share_shown, turn, two_leaves,
+}
 
 const card_positions: List<Vec3> = [
   vec3(-1.0, -1.0, 0.0),
@@ -50,6 +52,14 @@ test "two sides that don't coincide go by distance alone" {
   back: List<Face> = [[6, 5, 4], [7, 6, 4]]
   expect Surface.new(positions, card_front + back).nearest(vec3(0.5, -0.5, -1.0)).face == 0
   expect Surface.new(positions, back + card_front).nearest(vec3(0.5, -0.5, -1.0)).face == 2
+}
+
+test "beyond a sharp fold, an inner face may be picked, and the outside still gets the sticker" {
+  leaves = two_leaves(1.0)
+  folded = Surface.new(leaves.positions, leaves.faces + leaves.faces.map(([a, b, c]) => [c, b, a]))
+  start = folded.nearest(vec3(-1.0, 0.0, 0.5))
+  expect start.face == 0
+  expect faces_of(stickers.cut(folded, start, from_above(Vec3.zero(), 1.0, 1.0))) == [0, 1]
 }
 
 test "in a tangle, it picks the first of the nearest faces that looks at the point" (seed: u64) {
@@ -129,4 +139,12 @@ test "a point that's on a two-sided sheet but for rounding gets the first side" 
     first = surface.faces.find_where(other => Set.of(other) == Set.of(vertices))
     expect surface.nearest(point).face == first
   }
+}
+
+test "a faraway point that's level with a two-sided sheet gets the first side" (seed: u64) {
+  var rng = random.new(seed)
+  pose = random_pose(edit rng)
+  surface = pose.apply(card())
+  point = pose.place(vec3(0.0, -(10.0.powi(rng.between(1, 5))), 0.0))
+  expect surface.nearest(point).face == 0
 }
