@@ -1,8 +1,7 @@
 # Notes
 
 ## Open questions about the spec
-- **Should a face with no area get triangles, in case it opens up later?** It gets none. So a sticker
-  that's cut across a closed pleat has a gap there once the pleat opens.
+None.
 
 ## Rules that must always hold
 1. Each triangle of my sticker lies within the one face that it names, however the mesh moves later.
@@ -11,7 +10,8 @@
 3. My sticker never lands on a face that's turned away, sliver or not, and it fades on steep ones.
 4. My sticker has no cracks: pieces that are cut along a common edge use the same vertex indexes,
    even if that edge is a welded seam.
-5. My sticker has no holes or overlaps: it covers all that it can reach inside the box, once.
+5. My sticker has no holes or overlaps: it covers all that it can reach inside the box, once. The one
+   exception is at a sliver that's turned away, where either may be as wide as the sliver.
 6. The picture is where I aimed it, upright and not mirrored, and nothing spills out of the box.
 7. Welded or not, each vertex of my sticker blends only the values that I gave for the corners of a
    face that it's drawn on.

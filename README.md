@@ -70,6 +70,8 @@ around it to cover.
   change that, give the projector `fade: Fade { start_degrees: 45.0, end_degrees: 80.0 }`.
 - The patch lies exactly on the mesh, so draw it with a depth bias, or lift it along its normals.
   `patch.follow(vertex_normals)` blends those from your mesh's.
+- A face with no area gets no triangles, even if it opens later. So a sticker across a closed pleat
+  has to be cut again once the pleat opens.
 
 ## Slivers
 

@@ -1,6 +1,6 @@
 import stickers { Anchor, Face, Fade, Projector, Surface }
 import vectors { vec2, vec3 }
-import ./shapes { cut_at_center, floor, from_above, two_leaves, sheet }
+import ./shapes { cut_at_center, faces_of, floor, from_above, two_leaves, sheet }
 
 test "a box whose corners are on a cell's diagonal gives two triangles on four vertices" {
   patch = cut_at_center(floor(1), from_above(vec3(0.5, 0.5, 0.0), 0.3, 0.3))
@@ -77,6 +77,15 @@ test "a patch follows the mesh when it folds" {
   }
 
   expect patch.follow(floor(each(3, 5)).positions) fails :wrong_vertex_count(25)
+}
+
+test "a closed pleat gets no triangles until it's opened and cut again" {
+  var surface = sheet(3, (x, y) => vec3(if x < 2.0 { x } else { x - 1.0 }, y, 0.0))
+  projector = from_above(vec3(0.5, 0.5, 0.0), 6.0, 0.5)
+  expect faces_of(cut_at_center(surface, projector)) == [0, 1, 4, 5]
+
+  surface.move_to(floor(3).positions)
+  expect faces_of(cut_at_center(surface, projector)) == [0, 1, 2, 3, 4, 5]
 }
 
 test "a start that can't take the picture is refused" {
