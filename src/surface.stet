@@ -125,6 +125,10 @@ fn Surface.nearest_among(self, point: Vec3, is_wanted: pure fn([Vec3; 3]) -> Boo
   // Ties are settled at the end, since two faces that tie with a third may not tie with each other.
   var best: (Int, Candidate)? = none, rivals = List<Int>(), max_distance = 0.0
   for face in 0..@faces.size {
+    // A face that's wanted is only passed over for another.
+    invariant best is not none or every earlier in 0..face { not is_wanted(@corners(earlier)) }
+    invariant every rival in rivals { 0 <= rival < face and is_wanted(@corners(rival)) }
+
     corners = @corners(face)
     if best is not none and nearest.is_beyond(corners, point, max_distance) { continue }
     if not is_wanted(corners) { continue }
@@ -140,20 +144,30 @@ fn Surface.nearest_among(self, point: Vec3, is_wanted: pure fn([Vec3; 3]) -> Boo
     rivals.push(face)
   }
 
-  (first, leader) = try best
-  if not leader.looks_at(@corners(first), point) {
-    for face in rivals {
-      corners = @corners(face)
-      if nearest.is_beyond(corners, point, max_distance) { continue }
+  (face, leader) = try best
+  anchor = Anchor { face, weights: leader.weights }
+  if leader.looks_at(@corners(face), point) { return anchor }
+  @first_looking_at(point, rivals, leader) else anchor
+}
 
-      found = nearest.on_triangle(corners, point)
-      if found.rivals(leader, point) and found.looks_at(corners, point) {
-        return Anchor { face, weights: found.weights }
-      }
+// The first of these faces that ties with the leader, and has `point` in front of it.
+fn Surface.first_looking_at(self, point: Vec3, rivals: [Int], leader: Candidate) -> Anchor? {
+  proved require every face in rivals { 0 <= face < @faces.size }
+
+  claim if result is some(anchor) { rivals.has(anchor.face) }
+
+  max_distance = leader.max_distance(point)
+  for face in rivals {
+    corners = @corners(face)
+    if nearest.is_beyond(corners, point, max_distance) { continue }
+
+    found = nearest.on_triangle(corners, point)
+    if found.rivals(leader, point) and found.looks_at(corners, point) {
+      return Anchor { face, weights: found.weights }
     }
   }
 
-  Anchor { face: first, weights: leader.weights }
+  none
 }
 
 // Where an anchor is in space.
