@@ -1,7 +1,9 @@
 # Notes
 
 ## Open questions about the spec
-None.
+- **Beyond the crease of a sharply folded two-sided sheet, should `nearest` pick an outer face?** An
+  inner face can have the point in front of its plane too, and then the first that's listed wins.
+  That bends rule 9. The start is on the crease either way, so the patch begins on every face there.
 
 ## Rules that must always hold
 1. Each triangle of my sticker lies within the one face that it names, however the mesh moves later.
@@ -10,8 +12,8 @@ None.
 3. My sticker never lands on a face that's turned away, sliver or not, and it fades on steep ones.
 4. My sticker has no cracks: pieces that are cut along a common edge use the same vertex indexes,
    even if that edge is a welded seam.
-5. My sticker has no holes or overlaps: it covers all that it can reach inside the box, once. The one
-   exception is at a sliver that's turned away, where either may be as wide as the sliver.
+5. My sticker has no holes or overlaps: it covers all that it can reach inside the box, once. The
+   one exception is at a sliver that's turned away, where either may be as wide as the sliver.
 6. The picture is where I aimed it, upright and not mirrored, and nothing spills out of the box.
 7. Welded or not, each vertex of my sticker blends only the values that I gave for the corners of a
    face that it's drawn on.
@@ -38,8 +40,4 @@ None.
   pose. The patch spreads through it, but never across an edge of no length.
 - Opacity falls evenly with a face's angle, and is fixed when the patch is cut. A face that's at the
   fade's end, or within a billionth of that angle, is turned away.
-- If several faces are equally near a point, `nearest` picks the first that has the point in front
-  of its plane by more than rounding, or else the first. Beyond the crease of a two-sided sheet
-  that's folded sharply, that may be an inner face. The start is then on the crease, and so on
-  every face there.
 - `nearest` passes over faces with no area, unless the mesh has no others.
