@@ -1,11 +1,10 @@
 # Notes
 
 ## Open questions about the spec
-- **Beyond the crease of a sharply folded two-sided sheet, should `nearest` pick an outer face?** An
-  inner face can have the point in front of its plane too, and then the first that's listed wins.
-  That bends rule 9. The start is on the crease either way, so the patch begins on every face there.
+None.
 
 ## Rules that must always hold
+A sticker is a flat cut or a wrap.
 1. Each triangle of my sticker lies within the one face that it names, however the mesh moves later.
    The one exception is at a welded seam whose copies move apart, where rule 4 wins.
 2. My sticker never jumps to a surface that isn't connected to where I put it.
@@ -14,11 +13,17 @@
    even if that edge is a welded seam.
 5. My sticker has no holes or overlaps: it covers all that it can reach inside the box, once. The
    one exception is at a sliver that's turned away, where either may be as wide as the sliver.
-6. The picture is where I aimed it, upright and not mirrored, and nothing spills out of the box.
+6. The picture is where I aimed it, upright and not mirrored, and nothing spills out of the box. The
+   one exception is that a wrap may be bent on a large face, and mirrored within a very thin one.
 7. Welded or not, each vertex of my sticker blends only the values that I gave for the corners of a
    face that it's drawn on.
 8. A sliver never stops my sticker, whichever way it's turned. README.md says what a sliver is.
 9. On a two-sided sheet, I get the side that my point is on, in whatever order the faces are listed.
+   The one exception is beyond a sharp crease, where I may get an inner face.
+10. On a straight round bottle, my label lies evenly however far round it goes, with its middle at
+    my start.
+11. The two ends of my label never overlap or share a vertex, and no triangle runs from one to the
+    other across the gap. No path crosses the gap either.
 
 ## Other rules
 - Two faces are connected if they share an edge, by vertex index or by welding, and a stretch of
@@ -41,3 +46,13 @@
 - Opacity falls evenly with a face's angle, and is fixed when the patch is cut. A face that's at the
   fade's end, or within a billionth of that angle, is turned away.
 - `nearest` passes over faces with no area, unless the mesh has no others.
+- A wrap's axis touches a face if it comes within about 1e-14 of the face's largest coordinate, or
+  of the axis's point's. So a lid's middle that's off the axis by F32 rounding isn't on it.
+- A wrap's middle is at the start as it's given. But on a face that the axis touches, a start within
+  1e-5 of an edge or a vertex is first put on it. If its weights' error leaves it with a radius of 0
+  or less, it's refused as outside the box.
+- A width that's over all the way round only by rounding is taken as all the way round.
+- A wrap's start that's on both a face that's turned away and one that the axis touches, and on no
+  others, is refused as turned away, unless one of them is a sliver or has no area.
+- An axis is refused as `bad_point` or `bad_direction`. Its point counts toward `box_too_small` as a
+  flat box's center does, except in a coordinate that the axis runs straight along.
