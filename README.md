@@ -90,10 +90,12 @@ sliver. One that isn't turned away gets its triangles and its opacity as any fac
 
 Among faces that are equally near, `nearest` picks the first that has your point in front of its
 plane, by more than rounding. If none has, it picks the first. So on a leaf or a card that lists
-each triangle once for each side, you get the side that your point is on. There are two limits:
+each triangle once for each side, you get the side that your point is on. There are three limits:
 - A point that's right on the sheet gets the side that's listed first.
 - Two sides that don't coincide go by distance alone. A face that's nearer by more than rounding
   wins, whichever way it looks.
+- Beyond a sharp crease, the nearest point may be on an inner face, since that can have your point
+  in front of its plane too. The start is then on the crease, so a patch begins on each face there.
 
 ## Welded seams
 
