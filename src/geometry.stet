@@ -79,6 +79,18 @@ internal fn blend(corners: [Vec3; 3], weights: Weights) -> Vec3 {
   corners[0] * weights[0] + corners[1] * weights[1] + corners[2] * weights[2]
 }
 
+// Like `blend`, for a caller's weights. Measuring from a corner keeps an error in those from
+// growing with the distance to the origin.
+internal fn point_at(corners: [Vec3; 3], weights: Weights) -> Vec3 {
+  [a, b, c] = corners
+  a + (b - a) * weights[1] + (c - a) * weights[2]
+}
+
+// A corner that has a good part of the weight, and so one that no rounding takes it all from.
+internal fn heavy_corner(weights: Weights) -> Int {
+  if weights[1] > 0.3 { 1 } else if weights[2] > 0.3 { 2 } else { 0 }
+}
+
 // Points out of the triangle's front, and is as long as twice its area.
 internal fn normal_of(corners: [Vec3; 3]) -> Vec3 {
   (corners[1] - corners[0]).cross(corners[2] - corners[0])

@@ -126,7 +126,7 @@ fn Fade.opacity(self, degrees: F64) -> F64 {
 fn is_size(length: F64) -> Bool { geometry.min_length <= length <= geometry.max_length }
 
 // Scaling first keeps a very long or very short vector's square in range.
-fn unit(vector: Vec3) -> Vec3? {
+internal fn unit(vector: Vec3) -> Vec3? {
   claim if result is some(found) { is_unit_of(found, vector) }
 
   scaled = vector / vector.max_abs_component()

@@ -1,6 +1,7 @@
 // Decides whether a start is on an edge or a vertex, given that its weights were rounded.
 
 import ./clip
+import ./geometry
 import ./projector { Frame }
 import ./surface { Anchor, Surface, weight_slack }
 
@@ -27,7 +28,7 @@ internal fn settle(surface: Surface, frame: Frame, start: Anchor) -> Anchor {
   // The weights may not quite add up to 1, and a start's position goes by the last two.
   [_, v, w] = start.weights
   var settled = Anchor { face: start.face, weights: [1.0 - v - w, v, w] }
-  heaviest = if v > 0.3 { 1 } else if w > 0.3 { 2 } else { 0 }
+  heaviest = geometry.heavy_corner(start.weights)
   for k in 0..3 {
     invariant every j in 0..3 {
       if start.weights[j] > 1e-4 { settled.weights[j] > 0.0 }

@@ -179,10 +179,7 @@ pub fn Surface.position(self, anchor: Anchor) -> Vec3 fails Problem {
 internal fn Surface.point_at(self, anchor: Anchor) -> Vec3 {
   require 0 <= anchor.face < @faces.size
 
-  // Measuring from a corner keeps an error in the weights from growing with the distance to the
-  // origin.
-  [a, b, c] = @corners(anchor.face)
-  a + (b - a) * anchor.weights[1] + (c - a) * anchor.weights[2]
+  geometry.point_at(@corners(anchor.face), anchor.weights)
 }
 
 // How far a caller's weights may be off, which allows for a ray cast in F32.

@@ -1,0 +1,26 @@
+// Angles round an axis, in turns. They run from -0.5 to 0.5, and those two meet at the back.
+
+// One for each corner of a face.
+internal type Angles = [F64; 3]
+
+internal fn short_way(angle: F64) -> F64 { angle - angle.round() }
+
+// Whether the short way between two angles passes the back.
+fn passes_back(from: F64, to: F64) -> Bool {
+  (from < 0.0) != (to < 0.0) and (from - to).abs() > 0.5
+}
+
+fn passes_front(from: F64, to: F64) -> Bool {
+  (from < 0.0) != (to < 0.0) and not passes_back(from, to)
+}
+
+internal fn are_at_back(angles: Angles) -> Bool {
+  [a, b, c] = angles
+  passes_back(a, b) or passes_back(b, c) or passes_back(c, a)
+}
+
+// Whether a face's outline goes all the way round the axis.
+internal fn encircle(angles: Angles) -> Bool {
+  [a, b, c] = angles
+  are_at_back(angles) and (passes_front(a, b) or passes_front(b, c) or passes_front(c, a))
+}
