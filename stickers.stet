@@ -1,15 +1,18 @@
-// Cuts the patch of a triangle mesh that lies under a projected rectangle.
+// Cuts the patch of a triangle mesh that lies under a rectangle, which is either projected flat or
+// wrapped round an axis.
 
 pub module
 
 must not panic
 
+import ./src/axis as axes
 import ./src/cut as cutting
 import ./src/geometry
 import ./src/patch
 import ./src/problem
 import ./src/projector as projectors
 import ./src/surface as surfaces
+import ./src/wrap as wraps
 
 pub type Vec3 = geometry.Vec3
 pub type Face = geometry.Face
@@ -18,6 +21,10 @@ pub type Surface = surfaces.Surface
 pub type Anchor = surfaces.Anchor
 pub type Projector = projectors.Projector
 pub type Fade = projectors.Fade
+pub type Axis = axes.Axis
+pub type Wrap = wraps.Wrap
+pub type Width = wraps.Width
+pub type Side = wraps.Side
 pub type Patch = patch.Patch
 pub type Vertex = patch.Vertex
 pub type Triangle = patch.Triangle
@@ -31,4 +38,12 @@ pub fn cut(surface: Surface, start: Anchor, projector: Projector) -> Patch fails
   claim terminates
 
   cutting.cut(surface, start, projector)
+}
+
+// Like `cut`, but wraps the picture round an axis, with its middle at `start`.
+pub fn wrap(surface: Surface, start: Anchor, label: Wrap) -> Patch fails Problem {
+  claim same as cutting.wrap
+  claim terminates
+
+  cutting.wrap(surface, start, label)
 }

@@ -9,6 +9,7 @@ import ./reach { is_reached }
 import ./spread
 import ./starts
 import ./surface { Anchor, Surface }
+import ./wrap as wraps { Wrap }
 
 pub fn cut(surface: Surface, start: Anchor, projector: Projector) -> Patch fails Problem {
   // An empty patch would meet all the claims below.
@@ -75,14 +76,21 @@ pub fn cut(surface: Surface, start: Anchor, projector: Projector) -> Patch fails
     every vertex in result.vertices { vertex.is_aimed(surface, Frame.new(projector)) }
   }
 
-  frame = Frame.new(projector)
+  cut_with(surface, start, Frame.new(projector))
+}
+
+pub fn wrap(surface: Surface, start: Anchor, label: Wrap) -> Patch fails Problem {
+  cut_with(surface, start, starts.aim(surface, start, label))
+}
+
+fn cut_with(surface: Surface, start: Anchor, frame: Frame) -> Patch fails Problem {
   if not surface.holds(start) { fail :bad_anchor }
-  check_precision(surface.corners(start.face), projector)
+  frame.check_precision(surface.corners(start.face))
   if not starts.is_in_box(surface, frame, start) { fail :start_outside_box }
 
   settled = starts.settle(surface, frame, start)
   pieces = spread.from_anchor(surface, frame, settled)
-  for piece in pieces { check_precision(surface.corners(piece.face), projector) }
+  for piece in pieces { frame.check_precision(surface.corners(piece.face)) }
 
   proof reach.stays_connected(surface, frame, settled)
   proof patch.pieces_meet(surface, frame, pieces)
@@ -114,16 +122,4 @@ fn why_empty(surface: Surface, frame: Frame, start: Anchor) -> Problem {
   })
 
   if is_away { :start_turned_away } else { :nothing_covered }
-}
-
-// At this ratio, rounding moves a cut by about a ten-thousandth of the box. Much beyond it, the
-// patch would be noise.
-const min_box_ratio = 1e-12
-
-fn check_precision(corners: [Vec3; 3], projector: Projector) {
-  shortest = min(projector.width, min(projector.height, projector.depth))
-
-  // Each corner is measured from the center, so the larger of the two sets the rounding.
-  largest = max(geometry.largest_coordinate(corners), projector.center.max_abs_component())
-  if shortest < min_box_ratio * largest { fail Problem.box_too_small }
 }

@@ -15,6 +15,7 @@ pub type Problem =
   | start_turned_away
   | nothing_covered
   | wrong_vertex_count(Int)  // How many the mesh has.
+  | too_wide
 
 pub Problem is Shown {
   fn text(self) -> Text {
@@ -33,6 +34,7 @@ pub Problem is Shown {
       :start_turned_away => "the starting point is on a face that's turned away too steeply"
       :nothing_covered => "the surface has no area inside the box at the starting point"
       :wrong_vertex_count(count) => "there has to be one position for each of {count} vertices"
+      :too_wide => "the wrap is wider than all the way round, at its start's distance from the axis"
     }
   }
 }

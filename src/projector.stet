@@ -1,8 +1,10 @@
 // The box that a picture is projected through, and how it fades on steep faces.
 
 import vectors { vec3 }
-import ./geometry { Vec3 }
+import ./angles
+import ./geometry { Vec3, Weights }
 import ./problem { Problem }
+import ./wrap { Sleeve }
 
 pub data Projector {
   center: Vec3,     // The middle of the box, which is usually the starting point.
@@ -18,10 +20,13 @@ pub data Projector {
 // Opacity falls evenly from 1 to 0 between these two angles. Make them equal for a hard cutoff.
 pub data Fade { start_degrees: F64 = 60.0, end_degrees: F64 = 85.0 }
 
-// A projector that has been checked. It has coordinates of its own, in which the box runs from -1
-// to 1 on each axis, x goes right, y goes down and z goes away from the projector.
-internal type Frame { center: Vec3, axes: [Vec3; 3], forward: Vec3, fade: Fade }
+// A projector or a wrap that has been checked. It has coordinates of its own, in which the box runs
+// from -1 to 1 on each axis, x goes right, y goes down and z goes the way that the picture travels.
+internal type Frame { shape: Shape, fade: Fade }
   claim @fade.is_valid()
+
+type Shape = flat(Slab) | round(Sleeve)
+data Slab { center: Vec3, axes: [Vec3; 3], forward: Vec3, shortest_side: F64 }
 
 // If `up` were any closer to `direction`, rounding would decide how the picture is turned.
 const min_up_sine = 1e-6
@@ -29,7 +34,8 @@ const min_up_sine = 1e-6
 internal fn Frame.new(projector: Projector) -> Frame fails Problem {
   claim if succeeds { result.looks_along(projector.direction) }
   claim if succeeds {
-    identical((result.center, result.fade), (projector.center, projector.fade))
+    result.shape is :flat(slab)
+      and identical((slab.center, result.fade), (projector.center, projector.fade))
   }
 
   Projector { center, direction, up, width, height, depth, fade } = projector
@@ -44,21 +50,79 @@ internal fn Frame.new(projector: Projector) -> Frame fails Problem {
   down = forward.cross(right)
 
   axes = [right * (2.0 / width), down * (2.0 / height), forward * (2.0 / depth)]
-  Frame { center, axes, forward, fade }
+  shortest_side = min(width, min(height, depth))
+  Frame { shape: :flat(Slab { center, axes, forward, shortest_side }), fade }
+}
+
+internal fn Frame.round(sleeve: Sleeve, fade: Fade) -> Frame {
+  proved require fade.is_valid()
+
+  Frame { shape: :round(sleeve), fade }
 }
 
 internal spec fn Frame.looks_along(self, direction: Vec3) -> Bool {
-  is_unit_of(@forward, direction)
+  @shape is :flat(slab) and is_unit_of(slab.forward, direction)
 }
 
 // Converts a position to the box's coordinates.
 internal fn Frame.place(self, position: Vec3) -> Vec3 {
+  match @shape {
+    :flat(slab) => slab.place(position)
+    :round(sleeve) => sleeve.place(position)
+  }
+}
+
+fn Slab.place(self, position: Vec3) -> Vec3 {
   offset = position - @center
   vec3(offset.dot(@axes[0]), offset.dot(@axes[1]), offset.dot(@axes[2]))
 }
 
+// The same for a point of a face.
+internal fn Frame.place_at(self, corners: [Vec3; 3], weights: Weights) -> Vec3 {
+  match @shape {
+    :flat(slab) => slab.place(geometry.point_at(corners, weights))
+    :round(sleeve) => sleeve.place_at(corners, weights)
+  }
+}
+
 internal fn Frame.places(self, corners: [Vec3; 3]) -> [Vec3; 3] {
   [@place(corners[0]), @place(corners[1]), @place(corners[2])]
+}
+
+// A face that a wrap's axis touches has no one way round it, and so is outside the box.
+internal fn Frame.touches_axis(self, corners: [Vec3; 3]) -> Bool {
+  @shape is :round(sleeve) and sleeve.touches_axis(corners)
+}
+
+internal fn Frame.is_at_back(self, corners: [Vec3; 3]) -> Bool {
+  @shape is :round(sleeve) and angles.are_at_back(sleeve.angles(corners))
+}
+
+// Refuses a box that would be lost in the rounding of a face's corners.
+internal fn Frame.check_precision(self, corners: [Vec3; 3]) {
+  match @shape {
+    :flat(slab) => check_ratio(slab.shortest_side, corners, slab.center.max_abs_component())
+    :round(sleeve) =>
+      check_ratio(sleeve.shortest_side, corners, sleeve.spindle.largest_coordinate())
+  }
+}
+
+// At this ratio, rounding moves a cut by about a ten-thousandth of the box. Much beyond it, the
+// patch would be noise.
+const min_box_ratio = 1e-12
+
+// Each corner is measured from the center or the axis, so the larger of the two sets the rounding.
+internal fn check_ratio(side: F64, corners: [Vec3; 3], origin_coordinate: F64) {
+  largest = max(geometry.largest_coordinate(corners), origin_coordinate)
+  if side < min_box_ratio * largest { fail Problem.box_too_small }
+}
+
+// The way that the picture travels into a face.
+fn Frame.forward(self, corners: [Vec3; 3]) -> Vec3 {
+  match @shape {
+    :flat(slab) => slab.forward
+    :round(sleeve) => sleeve.forward(corners)
+  }
 }
 
 // How a face is turned. One that has no area isn't turned any way, so it gets none of the picture,
@@ -72,7 +136,7 @@ internal fn Facing.stops_picture(self, corners: [Vec3; 3]) -> Bool {
 
 // Whether a triangle's normal points against the way that the picture travels.
 internal spec fn Frame.sees_front_of(self, corners: [Vec3; 3]) -> Bool {
-  (corners[1] - corners[0]).cross(corners[2] - corners[0]).dot(@forward) < 0.0
+  (corners[1] - corners[0]).cross(corners[2] - corners[0]).dot(@forward(corners)) < 0.0
 }
 
 // A triangle that repeats a corner has no front.
@@ -99,15 +163,16 @@ internal fn Frame.facing(self, corners: [Vec3; 3]) -> Facing {
   noise = geometry.normal_noise(corners)
   if normal.max_abs_component() <= noise { return :no_area }
 
-  head_on = -normal.dot(@forward)
+  forward = @forward(corners)
+  head_on = -normal.dot(forward)
   if not head_on > noise { return :away }
 
-  tangent = (normal / head_on).cross(@forward).length()
+  tangent = (normal / head_on).cross(forward).length()
   opacity = @fade.opacity(tangent.atan().to_degrees())
   if opacity > 0.0 { :toward(opacity) } else { :away }
 }
 
-fn Fade.is_valid(self) -> Bool {
+internal fn Fade.is_valid(self) -> Bool {
   0.0 <= @start_degrees <= @end_degrees <= 90.0 and @end_degrees > 0.0
 }
 
@@ -123,7 +188,7 @@ fn Fade.opacity(self, degrees: F64) -> F64 {
   (@end_degrees - degrees) / (@end_degrees - @start_degrees)
 }
 
-fn is_size(length: F64) -> Bool { geometry.min_length <= length <= geometry.max_length }
+internal fn is_size(length: F64) -> Bool { geometry.min_length <= length <= geometry.max_length }
 
 // Scaling first keeps a very long or very short vector's square in range.
 internal fn unit(vector: Vec3) -> Vec3? {

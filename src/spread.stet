@@ -154,6 +154,7 @@ fn piece_of(surface: Surface, frame: Frame, face: Int) -> Piece? {
   }
 
   [a, b, c] = surface.corners(face)
+  if frame.touches_axis([a, b, c]) or frame.is_at_back([a, b, c]) { return none }
   facing = frame.facing([a, b, c])
   if facing.stops_picture([a, b, c]) { return none }
   proof projector.front_has_three_corners(frame, a, b, c)

@@ -1,9 +1,27 @@
 // Decides whether a start is on an edge or a vertex, given that its weights were rounded.
 
+import ./axis { Spindle }
 import ./clip
 import ./geometry
+import ./problem { Problem }
 import ./projector { Frame }
 import ./surface { Anchor, Surface, weight_slack }
+import ./wrap { Sleeve, Wrap }
+
+// Checks a wrap, and puts its box at its start.
+internal fn aim(surface: Surface, start: Anchor, wrap: Wrap) -> Frame fails Problem {
+  spindle = Spindle.new(wrap.axis)
+  if not wrap.has_sizes() { fail :bad_size }
+  if not wrap.fade.is_valid() { fail :bad_fade }
+  if not surface.holds(start) { fail :bad_anchor }
+
+  // This comes first, since the axis touches every face once rounding is as large as the mesh.
+  corners = surface.corners(start.face)
+  projector.check_ratio(min(wrap.height, wrap.depth), corners, spindle.largest_coordinate())
+
+  if spindle.touches(corners) { fail :start_outside_box }
+  Frame.round(Sleeve.new(wrap, spindle, corners, start.weights), wrap.fade)
+}
 
 // Puts a start that's nearly on an edge or a vertex right on it, so that the patch begins on each
 // face there. On a large face, that spot may be outside the box, and then the start stays off it.
@@ -48,5 +66,5 @@ internal fn settle(surface: Surface, frame: Frame, start: Anchor) -> Anchor {
 internal fn is_in_box(surface: Surface, frame: Frame, start: Anchor) -> Bool {
   require 0 <= start.face < surface.faces.size
 
-  clip.is_in_box(frame.place(surface.point_at(start)))
+  clip.is_in_box(frame.place_at(surface.corners(start.face), start.weights))
 }

@@ -173,12 +173,6 @@ fn Surface.first_looking_at(self, point: Vec3, rivals: [Int], leader: Candidate)
 // Where an anchor is in space.
 pub fn Surface.position(self, anchor: Anchor) -> Vec3 fails Problem {
   if not @holds(anchor) { fail :bad_anchor }
-  @point_at(anchor)
-}
-
-internal fn Surface.point_at(self, anchor: Anchor) -> Vec3 {
-  require 0 <= anchor.face < @faces.size
-
   geometry.point_at(@corners(anchor.face), anchor.weights)
 }
 

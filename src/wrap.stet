@@ -1,0 +1,106 @@
+// The box that a label is wrapped in, which is bent round an axis.
+
+import math { tau }
+import vectors { vec3 }
+import ./angles { Angles }
+import ./axis { Axis, Spindle }
+import ./geometry { Vec3, Weights }
+import ./problem { Problem }
+import ./projector { Fade, is_size }
+
+// The start is the middle of the box, and its distance from the axis is the radius.
+pub data Wrap {
+  axis: Axis,
+  width: Width,
+  height: F64,  // Along the axis.
+  depth: F64,   // Half of it is nearer to the axis than the start, and half is farther.
+  side: Side = :outside,
+  fade: Fade = Fade {},
+}
+
+// A length is measured round the axis, at the radius.
+pub type Width = length(F64) | all_round
+
+// The inside is the one that looks toward the axis, as in a ring or a tunnel.
+pub type Side = outside | inside
+
+// All the way round, in turns. The gap lets each end keep its own vertices.
+const max_span = 1.0 - 1e-7
+
+// A wrap that has been put at its start. `middle` is as the spindle measures it, and `scale` takes
+// a difference from that to the box's coordinates.
+internal type Sleeve {
+  internal readonly spindle: Spindle,
+  middle: Vec3,
+  scale: Vec3,
+  side: Side,
+  internal readonly shortest_side: F64,
+}
+
+internal fn Wrap.has_sizes(self) -> Bool {
+  is_size(@height) and is_size(@depth) and match @width {
+    :length(width) => is_size(width)
+    :all_round => true
+  }
+}
+
+// Takes the corners of the start's face, and its weights.
+internal fn Sleeve.new(wrap: Wrap, spindle: Spindle, corners: [Vec3; 3], weights: Weights) -> Sleeve
+    fails Problem {
+  middle = spindle.measure_at(corners, weights)
+  radius = middle.z
+
+  // A weight that's a little under 0 can do this, at a corner that's very near the axis.
+  if not radius > 0.0 { fail :start_outside_box }
+
+  width = match wrap.width {
+    :length(length) => length
+    :all_round => max_span * tau * radius
+  }
+
+  // A width that's only over by the radius's rounding is all the way round.
+  if width > max_span * tau * (radius + spindle.noise(corners)) { fail :too_wide }
+  across = max(2.0 * tau * radius / width, 2.0 / max_span)
+
+  scale = vec3(across, -2.0 / wrap.height, wrap.side.sign() * -2.0 / wrap.depth)
+  shortest_side = min(width, min(wrap.height, wrap.depth))
+  Sleeve { spindle, middle, scale, side: wrap.side, shortest_side }
+}
+
+// From the inside, both the way to the right and the way into the surface are reversed.
+fn Side.sign(self) -> F64 {
+  match self {
+    :outside => 1.0
+    :inside => -1.0
+  }
+}
+
+// How far round to the right of the picture's middle a position is.
+internal fn Sleeve.angle(self, position: Vec3) -> F64 { @from_middle(@spindle.measure(position)).x }
+
+internal fn Sleeve.angles(self, corners: [Vec3; 3]) -> Angles {
+  [@angle(corners[0]), @angle(corners[1]), @angle(corners[2])]
+}
+
+// Converts a position to the box's coordinates.
+internal fn Sleeve.place(self, position: Vec3) -> Vec3 {
+  @from_middle(@spindle.measure(position)) * @scale
+}
+
+internal fn Sleeve.place_at(self, corners: [Vec3; 3], weights: Weights) -> Vec3 {
+  @from_middle(@spindle.measure_at(corners, weights)) * @scale
+}
+
+fn Sleeve.from_middle(self, measure: Vec3) -> Vec3 {
+  offset = measure - @middle
+  vec3(angles.short_way(@side.sign() * offset.x), offset.y, offset.z)
+}
+
+// The way that the picture travels into a face.
+internal fn Sleeve.forward(self, corners: [Vec3; 3]) -> Vec3 {
+  @spindle.outward(corners) * -@side.sign()
+}
+
+internal fn Sleeve.touches_axis(self, corners: [Vec3; 3]) -> Bool {
+  @spindle.grazes(corners) or angles.encircle(@angles(corners))
+}

@@ -1,0 +1,129 @@
+// Labels that are wrapped round a can.
+
+import math { pi }
+import stickers { Anchor, Axis, Face, Fade, Patch, Problem, Surface, Vec3, Wrap }
+import vectors { Vec2, vec3 }
+import ./shapes { faces_of, share_shown }
+
+fn rim(degrees: F64, y: F64) -> Vec3 {
+  vec3(degrees.to_radians().sin(), y, degrees.to_radians().cos())
+}
+
+// It has eight sides, of two faces each, and no lids.
+fn can() -> Surface {
+  positions = List.filled_by(16, at => rim(45.0 * F64(at % 8), if at < 8 { -1.0 } else { 1.0 }))
+  var faces = List<Face>()
+  for k in 0..8 {
+    n = (k + 1) % 8
+    faces.extend([[k, n, 8 + n], [k, 8 + n, 8 + k]])
+  }
+
+  Surface.new(positions, faces)
+}
+
+fn flipped(surface: Surface, which: [Int]) -> Surface {
+  var faces = copy surface.faces
+  for face in which { faces[face].reverse() }
+  Surface.new(surface.positions, faces)
+}
+
+// It's at 22.5 degrees, and halfway up.
+const start = Anchor { face: 0, weights: [0.5, 0.0, 0.5] }
+
+const upright = Axis { point: vec3(0.0, 0.0, 0.0), direction: vec3(0.0, 1.0, 0.0) }
+const half_round = Wrap { axis: upright, width: :length(pi), height: 1.0, depth: 0.01 }
+const front_faces: List<Int> = [0, 1, 2, 3, 4, 5, 12, 13, 14, 15]
+
+fn faces_up_to(end: Int) -> List<Int> { List.filled_by(end, face => face) }
+
+fn is_near(found: F64, expected: F64) -> Bool { (found - expected).abs() < 1e-6 }
+
+fn are_all(found: [F64], expected: F64) -> Bool {
+  not found.is_empty() and found.all(value => is_near(value, expected))
+}
+
+// The points of the picture that a patch shows at some of the can's points.
+fn uvs_where(patch: Patch, is_wanted: fn(Vec3) -> Bool) -> List<Vec2<F64>> {
+  var uvs = List<Vec2<F64>>()
+  for at, point in patch.follow(can().positions) {
+    if is_wanted(point) { uvs.push(patch.vertices[at].uv) }
+  }
+
+  uvs
+}
+
+fn u_on_edge(patch: Patch, degrees: F64) -> List<F64> {
+  uvs_where(patch, point => (point - rim(degrees, point.y)).length() < 1e-12).map(uv => uv.x)
+}
+
+fn v_at_height(patch: Patch, y: F64) -> List<F64> {
+  uvs_where(patch, point => is_near(point.y, y)).map(uv => uv.y)
+}
+
+fn area(patch: Patch) -> F64 {
+  points = patch.follow(can().positions)
+  patch.triangles.sum(triangle => {
+    [a, b, c] = triangle.vertices
+    (points[b] - points[a]).cross(points[c] - points[a]).length() / 2.0
+  })
+}
+
+test "a label lies evenly round half of a can" {
+  patch = stickers.wrap(can(), start, half_round)
+  expect faces_of(patch) == front_faces
+  expect is_near(share_shown(patch), 1.0) and is_near(area(patch), 3.061467)
+  expect patch.triangles.all(triangle => triangle.opacity == 1.0)
+  for (degrees, u) in [(315.0, 0.125), (0.0, 0.375), (45.0, 0.625), (90.0, 0.875)] {
+    expect are_all(u_on_edge(patch, degrees), u)
+  }
+
+  expect are_all(v_at_height(patch, 0.5), 0.0)
+}
+
+test "the picture's top is toward the axis's direction" {
+  axis = Axis { point: vec3(0.0, each(7.0, 1e50), 0.0), direction: vec3(0.0, -3.0, 0.0) }
+  patch = stickers.wrap(can(), start, Wrap { ..half_round, axis })
+  expect are_all(u_on_edge(patch, 45.0), 0.375) and are_all(v_at_height(patch, 0.5), 1.0)
+}
+
+test "a label on the inside reads left to right from the axis" {
+  tunnel = flipped(can(), faces_up_to(16))
+  expect stickers.wrap(tunnel, start, half_round) fails :start_turned_away
+
+  patch = stickers.wrap(tunnel, start, Wrap { ..half_round, side: :inside })
+  expect faces_of(patch) == front_faces and is_near(share_shown(patch), 1.0)
+  expect are_all(u_on_edge(patch, 45.0), 0.375) and are_all(v_at_height(patch, 0.5), 0.0)
+}
+
+test "a wrap that makes no box is refused" {
+  bad = each(0.0, -1.0, 0.0 / 0.0, F64.infinity())
+  expect stickers.wrap(can(), start, Wrap { ..half_round, width: :length(bad) }) fails :bad_size
+  expect stickers.wrap(can(), start, Wrap { ..half_round, height: bad }) fails :bad_size
+  expect stickers.wrap(can(), start, Wrap { ..half_round, depth: bad }) fails :bad_size
+}
+
+test "a wrap's other bad input is refused" {
+  (label, problem) = each<(Wrap, Problem)>(
+    (Wrap { ..half_round, width: :length(6.29) }, :too_wide),
+    (Wrap { ..half_round, axis: Axis { ..upright, direction: Vec3.zero() } }, :bad_direction),
+    (Wrap { ..half_round, axis: Axis { ..upright, point: vec3(0.0, 2e50, 0.0) } }, :bad_point),
+    (Wrap { ..half_round, fade: Fade { start_degrees: 86.0 } }, :bad_fade),
+  )
+
+  expect stickers.wrap(can(), start, label) fails found and found == problem
+  expect stickers.wrap(can(), Anchor { ..start, face: 16 }, half_round) fails :bad_anchor
+}
+
+test "a wrap that would be lost in rounding is refused" {
+  label = each(
+    Wrap { ..half_round, width: :length(1e-13) },
+    Wrap { ..half_round, height: 1e-13 },
+    Wrap { ..half_round, depth: 1e-13 },
+    Wrap {
+      ..half_round,
+      axis: Axis { point: vec3(1e17, 1e20, 0.0), direction: vec3(1.0, 1e3, 0.0) },
+    },
+  )
+
+  expect stickers.wrap(can(), start, label) fails :box_too_small
+}
