@@ -6,7 +6,7 @@ internal type Angles = [F64; 3]
 internal fn short_way(angle: F64) -> F64 { angle - angle.round() }
 
 // Whether the short way between two angles passes the back.
-fn passes_back(from: F64, to: F64) -> Bool {
+internal fn passes_back(from: F64, to: F64) -> Bool {
   (from < 0.0) != (to < 0.0) and (from - to).abs() > 0.5
 }
 
@@ -23,4 +23,21 @@ internal fn are_at_back(angles: Angles) -> Bool {
 internal fn encircle(angles: Angles) -> Bool {
   [a, b, c] = angles
   are_at_back(angles) and (passes_front(a, b) or passes_front(b, c) or passes_front(c, a))
+}
+
+// An end of the picture.
+internal type End = left | right
+
+// The end that an angle is nearer to.
+internal fn end_at(angle: F64) -> End {
+  if angle < 0.0 { :left } else { :right }
+}
+
+// An angle of a face at the back, as it's reached by going round toward one end and on past it.
+internal fn unrolled(angle: F64, end: End?) -> F64 {
+  match (end, end_at(angle)) {
+    (some(:left), :right) => angle - 1.0
+    (some(:right), :left) => angle + 1.0
+    else => angle
+  }
 }

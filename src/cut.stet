@@ -2,6 +2,7 @@
 
 import ./connected { are_connected }
 import ./geometry { Vec3 }
+import ./parts { Part }
 import ./patch { Patch }
 import ./problem { Problem }
 import ./projector { Frame, Projector }
@@ -104,7 +105,8 @@ fn cut_with(surface: Surface, start: Anchor, frame: Frame) -> Patch fails Proble
 }
 
 spec fn reaches(surface: Surface, frame: Frame, start: Anchor, face: Int) -> Bool {
-  surface.holds(start) and is_reached(surface, frame, starts.settle(surface, frame, start), face)
+  surface.holds(start)
+    and is_reached(surface, frame, starts.settle(surface, frame, start), Part { face, end: none })
 }
 
 spec fn stays_bare(frame: Frame, corners: [Vec3; 3]) -> Bool {

@@ -3,9 +3,11 @@
 part proofs/patch
 
 import vectors { Vec2, vec2 }
+import ./angles { End }
 import ./clip { Corner }
 import ./geometry { Face, Vec3, Weights }
 import ./lists { starts_with }
+import ./parts { part_of }
 import ./problem { Problem }
 import ./projector { Frame }
 import ./reach
@@ -86,9 +88,11 @@ internal spec fn Vertex.is_on(self, surface: Surface, face: Int) -> Bool {
 internal spec fn Vertex.is_aimed(self, surface: Surface, frame: Frame) -> Bool {
   opaque
   if not 0 <= @anchor.face < surface.faces.size { return false }
-  places = reach.places_of(surface, frame, @anchor.face)
-  if clip.are_near(places) {
-    @shows(geometry.point_on([0, 1, 2], @anchor.weights, places))
+  any toward: End {
+    places = reach.places_of(surface, frame, part_of(surface, frame, @anchor.face, toward))
+    if clip.are_near(places) {
+      @shows(geometry.point_on([0, 1, 2], @anchor.weights, places))
+    }
   }
 }
 

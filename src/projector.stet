@@ -1,7 +1,7 @@
 // The box that a picture is projected through, and how it fades on steep faces.
 
 import vectors { vec3 }
-import ./angles
+import ./angles { End }
 import ./geometry { Vec3, Weights }
 import ./problem { Problem }
 import ./wrap { Sleeve }
@@ -64,11 +64,11 @@ internal spec fn Frame.looks_along(self, direction: Vec3) -> Bool {
   @shape is :flat(slab) and is_unit_of(slab.forward, direction)
 }
 
-// Converts a position to the box's coordinates.
-internal fn Frame.place(self, position: Vec3) -> Vec3 {
+// Converts a position to the box's coordinates. One on a face at the back has a place for each end.
+internal fn Frame.place(self, position: Vec3, end: End? = none) -> Vec3 {
   match @shape {
     :flat(slab) => slab.place(position)
-    :round(sleeve) => sleeve.place(position)
+    :round(sleeve) => sleeve.place(position, end)
   }
 }
 
@@ -85,8 +85,16 @@ internal fn Frame.place_at(self, corners: [Vec3; 3], weights: Weights) -> Vec3 {
   }
 }
 
-internal fn Frame.places(self, corners: [Vec3; 3]) -> [Vec3; 3] {
-  [@place(corners[0]), @place(corners[1]), @place(corners[2])]
+internal fn Frame.places(self, corners: [Vec3; 3], end: End?) -> [Vec3; 3] {
+  [@place(corners[0], end), @place(corners[1], end), @place(corners[2], end)]
+}
+
+// How far round from the picture's middle a position is. A flat picture doesn't go round at all.
+internal fn Frame.angle(self, position: Vec3) -> F64 {
+  match @shape {
+    :flat(_) => 0.0
+    :round(sleeve) => sleeve.angle(position)
+  }
 }
 
 // A face that a wrap's axis touches has no one way round it, and so is outside the box.

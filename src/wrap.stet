@@ -2,7 +2,7 @@
 
 import math { tau }
 import vectors { vec3 }
-import ./angles { Angles }
+import ./angles { Angles, End }
 import ./axis { Axis, Spindle }
 import ./geometry { Vec3, Weights }
 import ./problem { Problem }
@@ -83,8 +83,9 @@ internal fn Sleeve.angles(self, corners: [Vec3; 3]) -> Angles {
 }
 
 // Converts a position to the box's coordinates.
-internal fn Sleeve.place(self, position: Vec3) -> Vec3 {
-  @from_middle(@spindle.measure(position)) * @scale
+internal fn Sleeve.place(self, position: Vec3, end: End?) -> Vec3 {
+  offset = @from_middle(@spindle.measure(position))
+  vec3(angles.unrolled(offset.x, end), offset.y, offset.z) * @scale
 }
 
 internal fn Sleeve.place_at(self, corners: [Vec3; 3], weights: Weights) -> Vec3 {

@@ -1,6 +1,6 @@
 // Labels that are wrapped round a can.
 
-import math { pi }
+import math { pi, tau }
 import stickers { Anchor, Axis, Face, Fade, Patch, Problem, Surface, Vec3, Wrap }
 import vectors { Vec2, vec3 }
 import ./shapes { faces_of, share_shown }
@@ -32,6 +32,7 @@ const start = Anchor { face: 0, weights: [0.5, 0.0, 0.5] }
 
 const upright = Axis { point: vec3(0.0, 0.0, 0.0), direction: vec3(0.0, 1.0, 0.0) }
 const half_round = Wrap { axis: upright, width: :length(pi), height: 1.0, depth: 0.01 }
+const all_round = Wrap { ..half_round, width: :all_round }
 const front_faces: List<Int> = [0, 1, 2, 3, 4, 5, 12, 13, 14, 15]
 
 fn faces_up_to(end: Int) -> List<Int> { List.filled_by(end, face => face) }
@@ -93,6 +94,119 @@ test "a label on the inside reads left to right from the axis" {
   patch = stickers.wrap(tunnel, start, Wrap { ..half_round, side: :inside })
   expect faces_of(patch) == front_faces and is_near(share_shown(patch), 1.0)
   expect are_all(u_on_edge(patch, 45.0), 0.375) and are_all(v_at_height(patch, 0.5), 0.0)
+}
+
+// The lowest and highest values of u in each of a face's triangles.
+fn u_ranges(patch: Patch, face: Int) -> List<(F64, F64)> {
+  patch.triangles.filter(triangle => triangle.face == face).map(triangle => {
+    range_of(triangle.vertices.map(at => patch.vertices[at].uv.x))
+  })
+}
+
+fn range_of(values: [F64]) -> (F64, F64) {
+  sorted = values.sorted()
+  (sorted[0], sorted[sorted.size - 1])
+}
+
+fn runs(values: [F64], from: F64, to: F64) -> Bool {
+  (low, high) = range_of(values)
+  is_near(low, from) and is_near(high, to)
+}
+
+fn u_on_face(patch: Patch, face: Int) -> List<F64> {
+  u_ranges(patch, face).flat_map(((low, high)) => [low, high])
+}
+
+// Those that are in the picture's left half, and those in its right.
+fn u_by_half(patch: Patch, face: Int) -> (List<F64>, List<F64>) {
+  us = u_on_face(patch, face)
+  (us.filter(u => u < 0.5), us.filter(u => u >= 0.5))
+}
+
+fn expect_all_round(patch: Patch) {
+  expect faces_of(patch) == faces_up_to(16) and is_near(share_shown(patch), 1.0)
+  for face in 0..16 {
+    expect u_ranges(patch, face).all(((low, high)) => high - low < 0.125 + 1e-6)
+  }
+
+  // Each of the back's two faces has its own side of their diagonal.
+  (lower, upper) = (u_by_half(patch, 8), u_by_half(patch, 9))
+  expect runs(lower.0, 0.0, 0.0625) and runs(lower.1, 0.96875, 1.0)
+  expect runs(upper.0, 0.0, 0.03125) and runs(upper.1, 0.9375, 1.0)
+}
+
+test "all the way round, a face at the back holds both ends" {
+  patch = stickers.wrap(can(), start, all_round)
+  expect_all_round(patch)
+  expect is_near(area(patch), 6.122934)
+}
+
+test "a label goes all the way round a can of loose faces that's welded" {
+  whole = can()
+  positions = whole.faces.flat_map(face => face.map(vertex => whole.positions[vertex]))
+  faces: List<Face> = List.filled_by(16, face => [3 * face, 3 * face + 1, 3 * face + 2])
+  patch = stickers.wrap(Surface.welded(positions, faces), start, all_round)
+  expect_all_round(patch)
+
+  expected = stickers.wrap(whole, start, all_round)
+  expect patch.triangles == expected.triangles
+  expect patch.follow(positions) == expected.follow(whole.positions)
+}
+
+test "a can that's moved with its axis gets the same patch" {
+  shift = vec3(10.0, 0.0, 0.0)
+  var moved = can()
+  moved.move_to(can().positions.map(position => position + shift))
+  patch = stickers.wrap(moved, start, Wrap { ..all_round, axis: Axis { ..upright, point: shift } })
+
+  expected = stickers.wrap(can(), start, all_round)
+  expect patch.triangles == expected.triangles
+  (points, expected_points) = (patch.follow(can().positions), expected.follow(can().positions))
+  for at, vertex in patch.vertices {
+    expect (vertex.uv - expected.vertices[at].uv).length() < 1e-12
+    expect (points[at] - expected_points[at]).length() < 1e-12
+  }
+}
+
+test "a gap that falls on an edge leaves that edge bare" {
+  patch = stickers.wrap(can(), Anchor { ..start, face: 1 }, all_round)
+  expect faces_of(patch) == faces_up_to(16) and is_near(share_shown(patch), 1.0)
+  expect are_all(u_on_edge(patch, 45.0), 0.625) and u_on_edge(patch, 180.0).is_empty()
+  expect runs(u_on_face(patch, 6) + u_on_face(patch, 7), 0.875, 1.0)
+  expect runs(u_on_face(patch, 8) + u_on_face(patch, 9), 0.0, 0.125)
+}
+
+test "no path crosses the gap to an end that's cut off" {
+  patch = stickers.wrap(flipped(can(), [4, 5]), start, all_round)
+  expect faces_of(patch) == faces_up_to(16).filter(face => face < 4 or face >= 8)
+  expect runs(patch.vertices.map(vertex => vertex.uv.x), 0.0, 0.6875)
+  expect runs(u_on_face(patch, 8) + u_on_face(patch, 9), 0.0, 0.0625)
+}
+
+test "on a cone, the depth trims a label and its faces fade" {
+  var cone = can()
+  cone.move_to(can().positions.map(p => if p.y > 0.0 { p * vec3(7.0, 1.0, 7.0) } else { p }))
+  patch = stickers.wrap(cone, start, Wrap { ..all_round, depth: 1.5 })
+  expect runs(patch.vertices.map(vertex => vertex.uv.x), 0.0, 1.0)
+  expect runs(patch.vertices.map(vertex => vertex.uv.y), 0.25, 0.75)
+  expect faces_of(patch) == faces_up_to(16)
+  for triangle in patch.triangles {
+    expect is_near(triangle.opacity, if triangle.face % 2 == 0 { 0.553858 } else { 0.593257 })
+  }
+}
+
+test "a width may be anything up to all the way round" {
+  patch = stickers.wrap(can(), start, Wrap { ..all_round, width: :length(6.28) })
+  expect is_near(share_shown(patch), 1.0) and is_near(area(patch), 6.119831)
+
+  widest = tau * (1.0 - 1e-7)
+  expect_all_round(stickers.wrap(can(), start, Wrap {
+    ..all_round,
+    width: :length(widest + 1e-15),
+  }))
+
+  too_wide = Wrap { ..all_round, width: :length(each(widest + 1e-12, tau)) }
+  expect stickers.wrap(can(), start, too_wide) fails :too_wide
 }
 
 test "a wrap that makes no box is refused" {

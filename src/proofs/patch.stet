@@ -82,8 +82,8 @@ proof fn corner_meets(surface: Surface, frame: Frame, piece: Piece, at: Int, oth
   claim has_site(surface, other, site_on(surface, piece.face, weights))
 
   (mine, theirs) = (surface.faces[piece.face], surface.faces[other.face])
-  my_places = reach.places_of(surface, frame, piece.face)
-  their_places = reach.places_of(surface, frame, other.face)
+  my_places = reach.places_of(surface, frame, piece.part())
+  their_places = reach.places_of(surface, frame, other.part())
   clip.shares_corner(mine, my_places, piece.corners, theirs, their_places, other.corners, at)
   prove every corner in other.corners {
     if corner.weights == geometry.carried_over(weights, mine, theirs) {
@@ -237,7 +237,7 @@ internal proof fn aims_vertex(surface: Surface, frame: Frame, pieces: [Piece], v
       }
     }
   } by {
-    aims_corner(reach.places_of(surface, frame, piece.face), corner, vertex)
+    aims_corner(reach.places_of(surface, frame, piece.part()), corner, vertex)
   }
 }
 

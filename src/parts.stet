@@ -1,0 +1,45 @@
+// The parts of faces that a picture spreads through.
+//
+// A face at the back of a wrap has a part for each end of the picture, and one may be reached while
+// the other isn't. Any other face is all one part.
+
+import ./angles { End }
+import ./edges
+import ./geometry
+import ./projector { Frame }
+import ./surface { Anchor, Surface }
+
+// `end` is none unless the face is at the back.
+internal data Part { face: Int, end: End? }
+
+internal spec fn Part.is_on(self, surface: Surface, frame: Frame) -> Bool {
+  0 <= @face < surface.faces.size and (@end is not none) == frame.is_at_back(surface.corners(@face))
+}
+
+// No two parts of a mesh have the same number, and each is under twice its count of faces.
+internal fn Part.number(self) -> Int {
+  require 0 <= @face < 1 << 56
+
+  2 * @face + if @end is some(:left) { 1 } else { 0 }
+}
+
+// The part of a face that the picture comes to, when it's on its way toward one end.
+internal fn part_of(surface: Surface, frame: Frame, face: Int, toward: End) -> Part {
+  require 0 <= face < surface.faces.size
+
+  Part { face, end: if frame.is_at_back(surface.corners(face)) { toward } else { none } }
+}
+
+// The end that the picture is on its way toward, when it leaves a part by one of its sides.
+internal fn Part.heading(self, surface: Surface, frame: Frame, side: Int) -> End {
+  require 0 <= side < 3 * surface.faces.size
+
+  @end else angles.end_at(frame.angle(surface.positions[edges.edge_of(surface.faces, side).0]))
+}
+
+// The same, when it leaves the start. Every face there has the vertex that this goes by.
+internal fn first_heading(surface: Surface, frame: Frame, start: Anchor) -> End {
+  require 0 <= start.face < surface.faces.size
+
+  angles.end_at(frame.angle(surface.corners(start.face)[geometry.heavy_corner(start.weights)]))
+}
