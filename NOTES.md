@@ -53,6 +53,6 @@ A sticker is a flat cut or a wrap.
   or less, it's refused as outside the box.
 - A width that's over all the way round only by rounding is taken as all the way round.
 - A wrap's start that's on both a face that's turned away and one that the axis touches, and on no
-  others, is refused as turned away, unless one of them is a sliver or has no area.
+  others, is refused as turned away, unless one of them is a sliver.
 - An axis is refused as `bad_point` or `bad_direction`. Its point counts toward `box_too_small` as a
   flat box's center does, except in a coordinate that the axis runs straight along.

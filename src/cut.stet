@@ -5,7 +5,7 @@ import ./geometry { Vec3 }
 import ./parts { Part }
 import ./patch { Patch }
 import ./problem { Problem }
-import ./projector { Frame, Projector }
+import ./projector { Facing, Frame, Projector }
 import ./reach { is_reached }
 import ./spread
 import ./starts
@@ -81,7 +81,8 @@ pub fn cut(surface: Surface, start: Anchor, projector: Projector) -> Patch fails
 }
 
 pub fn wrap(surface: Surface, start: Anchor, label: Wrap) -> Patch fails Problem {
-  cut_with(surface, start, starts.aim(surface, start, label))
+  aim = starts.aim(surface, start, label)
+  cut_with(surface, aim.start, aim.frame)
 }
 
 fn cut_with(surface: Surface, start: Anchor, frame: Frame) -> Patch fails Problem {
@@ -118,9 +119,11 @@ fn why_empty(surface: Surface, frame: Frame, start: Anchor) -> Problem {
 
   claim if result is :start_turned_away { not geometry.is_sliver(surface.corners(start.face)) }
 
+  // A face that the axis touches is no reason to give a vaguer answer, whichever way it's turned.
   is_away = surface.faces_at(start).all(face => {
     corners = surface.corners(face)
-    frame.facing(corners).stops_picture(corners)
+    facing = if frame.touches_axis(corners) { Facing.away } else { frame.facing(corners) }
+    facing.stops_picture(corners)
   })
 
   if is_away { :start_turned_away } else { :nothing_covered }

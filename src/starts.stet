@@ -1,4 +1,5 @@
-// Decides whether a start is on an edge or a vertex, given that its weights were rounded.
+// Decides whether a start is on an edge or a vertex, given that its weights were rounded, and puts
+// a wrap at its start.
 
 import ./axis { Spindle }
 import ./clip
@@ -8,8 +9,13 @@ import ./projector { Frame }
 import ./surface { Anchor, Surface, weight_slack }
 import ./wrap { Sleeve, Wrap }
 
+// A wrap's box, and the start that's at its middle.
+internal data Aim { frame: Frame, start: Anchor }
+
 // Checks a wrap, and puts its box at its start.
-internal fn aim(surface: Surface, start: Anchor, wrap: Wrap) -> Frame fails Problem {
+internal fn aim(surface: Surface, start: Anchor, wrap: Wrap) -> Aim fails Problem {
+  claim if succeeds { result.start.face == start.face }
+
   spindle = Spindle.new(wrap.axis)
   if not wrap.has_sizes() { fail :bad_size }
   if not wrap.fade.is_valid() { fail :bad_fade }
@@ -19,8 +25,31 @@ internal fn aim(surface: Surface, start: Anchor, wrap: Wrap) -> Frame fails Prob
   corners = surface.corners(start.face)
   projector.check_ratio(min(wrap.height, wrap.depth), corners, spindle.largest_coordinate())
 
-  if spindle.touches(corners) { fail :start_outside_box }
-  Frame.round(Sleeve.new(wrap, spindle, corners, start.weights), wrap.fade)
+  middle = off_axis(surface, spindle, start) else fail :start_outside_box
+  sleeve = Sleeve.new(wrap, spindle, corners, middle.weights)
+  Aim { frame: Frame.round(sleeve, wrap.fade), start: middle }
+}
+
+// A start on a face that the axis touches will only do if it's on another face too. Then it's put
+// right on their edge or vertex, so that its measures are that other face's.
+fn off_axis(surface: Surface, spindle: Spindle, start: Anchor) -> Anchor? {
+  require 0 <= start.face < surface.faces.size
+
+  claim if result is some(found) { found.face == start.face }
+
+  if not spindle.touches(surface.corners(start.face)) { return start }
+
+  [_, v, w] = start.weights
+  var weights = [1.0 - v - w, v, w]
+  for k in 0..3 {
+    if start.weights[k] > weight_slack { continue }
+    weights[geometry.heavy_corner(start.weights)] += weights[k]
+    weights[k] = 0.0
+  }
+
+  moved = Anchor { face: start.face, weights }
+  is_beside = surface.faces_at(moved).any(face => not spindle.touches(surface.corners(face)))
+  if is_beside { moved } else { none }
 }
 
 // Puts a start that's nearly on an edge or a vertex right on it, so that the patch begins on each

@@ -195,6 +195,44 @@ test "on a cone, the depth trims a label and its faces fade" {
   }
 }
 
+// Its lid is a cone, of faces 16 to 23.
+fn lidded_can(tip: Vec3 = vec3(0.0, 5.0, 0.0)) -> Surface {
+  lid: List<Face> = List.filled_by(8, k => [8 + k, 8 + (k + 1) % 8, 16])
+  Surface.new(can().positions + [tip], can().faces + lid)
+}
+
+const roomy = Wrap { ..all_round, height: 4.0, depth: 4.0 }
+
+test "a face that the axis touches is outside the box" {
+  surface = lidded_can(vec3(each(0.0, 1e-15), 5.0, 0.0))
+  patch = stickers.wrap(surface, start, roomy)
+  expect faces_of(patch) == faces_up_to(16)
+  expect runs(patch.vertices.map(vertex => vertex.uv.y), 0.25, 0.75)
+
+  weights = each([0.25, 0.25, 0.5], [0.0, 0.0, 1.0], [0.5, 0.0, 0.5], [0.5, 0.4999, 0.0001])
+  expect stickers.wrap(surface, Anchor { face: 16, weights }, roomy) fails :start_outside_box
+}
+
+test "a start on the rim of a lid is on the can's side too" {
+  weights = each([0.5, 0.5, 0.0], [0.5, 0.499995, 0.000005], [0.0, 1.0, 0.0], [1.0, -1e-6, 1e-6])
+  label = Wrap { ..roomy, depth: each(4.0, 1e-6) }
+  patch = stickers.wrap(lidded_can(), Anchor { face: 16, weights }, label)
+  expect faces_of(patch) == faces_up_to(16) and is_near(share_shown(patch), 0.5)
+  expect runs(patch.vertices.map(vertex => vertex.uv.y), 0.5, 1.0)
+}
+
+test "a start on the rim of a lid is turned away if the can's side is" {
+  surface = flipped(lidded_can(), faces_up_to(16))
+  on_rim = Anchor { face: 16, weights: [0.5, 0.5, 0.0] }
+  expect stickers.wrap(surface, on_rim, roomy) fails :start_turned_away
+}
+
+test "a start whose rounded weights take it past the axis is outside the box" {
+  blade = Surface.new([vec3(0.0, 0.0, 1e-9), vec3(0.1, 0.0, 1.0), vec3(0.0, 1.0, 1.0)], [[0, 1, 2]])
+  past = Anchor { face: 0, weights: [1.0, -1e-6, 0.0] }
+  expect stickers.wrap(blade, past, roomy) fails :start_outside_box
+}
+
 test "a width may be anything up to all the way round" {
   patch = stickers.wrap(can(), start, Wrap { ..all_round, width: :length(6.28) })
   expect is_near(share_shown(patch), 1.0) and is_near(area(patch), 6.119831)
