@@ -1,7 +1,7 @@
 // A slow model of how much of each face a patch should cover. It's written from the spec, and calls
 // none of the package's code. It doesn't clip, but tries each point where two limits meet.
 
-import stickers { Anchor, Face, Projector, Surface, Vec3 }
+import stickers { Anchor, Face, Fade, Projector, Surface, Vec3 }
 import vectors { Vec2, vec2, vec3 }
 
 // Where a point is in the box, from 0 to 1 rightward, downward and inward.
@@ -13,11 +13,8 @@ pub fn in_box(projector: Projector, point: Vec3) -> Vec3 {
   along / vec3(projector.width, projector.height, projector.depth) + 0.5
 }
 
-// Six numbers, none of which is negative for a point in the box.
-fn margins(projector: Projector, point: Vec3) -> [F64; 6] {
-  p = in_box(projector, point)
-  [p.x, p.y, p.z, 1.0 - p.x, 1.0 - p.y, 1.0 - p.z]
-}
+// Six numbers, none of which is negative for a place in the box.
+fn margins(p: Vec3) -> [F64; 6] { [p.x, p.y, p.z, 1.0 - p.x, 1.0 - p.y, 1.0 - p.z] }
 
 pub fn corners(face: Face, positions: [Vec3]) -> [Vec3; 3] {
   [positions[face[0]], positions[face[1]], positions[face[2]]]
@@ -31,12 +28,15 @@ pub fn weld(positions: [Vec3], faces: [Face]) -> List<Face> {
 
 // Returns none for a face with no area.
 pub fn opacity(projector: Projector, triangle: [Vec3; 3]) -> F64? {
+  opacity_from(-projector.direction, projector.fade, triangle)
+}
+
+// The same, where `back` is the way that the picture comes from.
+pub fn opacity_from(back: Vec3, fade: Fade, triangle: [Vec3; 3]) -> F64? {
   [a, b, c] = triangle
   normal = (b - a).cross(c - a)
   if normal.length() <= 1e-9 * (b - a).length() * (c - a).length() { return none }
-  back = -projector.direction
   degrees = normal.cross(back).length().atan2(normal.dot(back)).to_degrees()
-  fade = projector.fade
 
   // A face that's at the end of the fade but for rounding is left out, even by a hard cutoff.
   if degrees >= fade.end_degrees * (1.0 - 1e-9) { return 0.0 }
@@ -52,10 +52,10 @@ fn is_sliver(triangle: [Vec3; 3]) -> Bool {
 }
 
 // The fraction of a triangle that's in the box.
-fn fraction_in_box(projector: Projector, triangle: [Vec3; 3]) -> F64 {
+fn fraction_in_box(places: [Vec3; 3]) -> F64 {
   // The point a + s (b - a) + t (c - a) is within a limit if limit . (s, t, 1) isn't negative.
   var limits: List<Vec3> = [vec3(1.0, 0.0, 0.0), vec3(0.0, 1.0, 0.0), vec3(-1.0, -1.0, 1.0)]
-  at = triangle.map(corner => margins(projector, corner))
+  at = places.map(margins)
   for i in 0..6 {
     limits.push(vec3(at[1][i] - at[0][i], at[2][i] - at[0][i], at[0][i]))
   }
@@ -83,10 +83,10 @@ fn convex_area(points: [Vec2<F64>]) -> F64 {
   if around.any(point => area < 1e-11 * point.length()) { 0.0 } else { area }
 }
 
-fn has_length_in_box(projector: Projector, from: Vec3, to: Vec3) -> Bool {
+fn has_length_in_box(from: Vec3, to: Vec3) -> Bool {
   var first = 0.0, last = 1.0
   for i in 0..6 {
-    (here, there) = (margins(projector, from)[i], margins(projector, to)[i])
+    (here, there) = (margins(from)[i], margins(to)[i])
     if here < -1e-11 and there < -1e-11 { return false }
     if here < -1e-11 { first = max(first, here / (here - there)) }
     if there < -1e-11 { last = min(last, here / (here - there)) }
@@ -95,16 +95,14 @@ fn has_length_in_box(projector: Projector, from: Vec3, to: Vec3) -> Bool {
   from != to and last - first > 1e-10
 }
 
-fn are_joined(surface: Surface, projector: Projector, one: Face, other: Face) -> Bool {
+fn are_joined(places: [Vec3], one: Face, other: Face) -> Bool {
   [(one[0], one[1]), (one[1], one[2]), (one[2], one[0])].any(((a, b)) => {
-    other.has(a)
-      and other.has(b)
-      and has_length_in_box(projector, surface.positions[a], surface.positions[b])
+    other.has(a) and other.has(b) and has_length_in_box(places[a], places[b])
   })
 }
 
 // The faces that can be reached from an anchor's own, across edges that the anchor is on.
-fn starting_faces(faces: [Face], start: Anchor) -> List<Int> {
+pub fn starting_faces(faces: [Face], start: Anchor) -> List<Int> {
   under = [0, 1, 2].filter(k => start.weights[k] > 0.0).map(k => faces[start.face][k])
   var found = List<Int>(), waiting: List<Int> = [start.face]
   while waiting.pop() is some(face) {
@@ -124,19 +122,29 @@ fn edges(face: Face) -> List<Set<Int>> { [0, 1, 2].map(k => Set.of([face[k], fac
 
 // The fraction of each face that a patch covers.
 pub fn coverage(surface: Surface, start: Anchor, projector: Projector) -> List<F64> {
-  triangles = surface.faces.map(face => corners(face, surface.positions))
-  fractions = triangles.map(triangle => fraction_in_box(projector, triangle))
-  opacities = triangles.map(triangle => opacity(projector, triangle))
+  places = surface.positions.map(position => in_box(projector, position))
+  opacities = surface.faces.map(face => opacity(projector, corners(face, surface.positions)))
+  coverage_from(surface, starting_faces(surface.faces, start), places, opacities)
+}
 
-  var covered = List.filled(triangles.size, 0.0), seen = Set<Int>()
-  var waiting = starting_faces(surface.faces, start)
+// The same, given the starting faces, each vertex's place in the box and each face's opacity.
+pub fn coverage_from(
+  surface: Surface,
+  first: [Int],
+  places: [Vec3],
+  opacities: [F64?],
+) -> List<F64> {
+  triangles = surface.faces.map(face => corners(face, surface.positions))
+  fractions = surface.faces.map(face => fraction_in_box(corners(face, places)))
+
+  var covered = List.filled(triangles.size, 0.0), seen = Set<Int>(), waiting = copy first
   while waiting.pop() is some(face) {
     is_turned_away = opacities[face] is some(value) and value < 1e-9
     if is_turned_away and not is_sliver(triangles[face]) { continue }
     if not seen.add(face) or fractions[face] == 0.0 { continue }
     if opacities[face] is not none and not is_turned_away { covered[face] = fractions[face] }
     for other, vertices in surface.faces {
-      if are_joined(surface, projector, surface.faces[face], vertices) { waiting.push(other) }
+      if are_joined(places, surface.faces[face], vertices) { waiting.push(other) }
     }
   }
 

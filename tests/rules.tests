@@ -4,48 +4,16 @@
 import random { Rng }
 import stickers { Anchor, Face, Fade, Patch, Projector, Surface, Vec3, Weights }
 import vectors { vec3 }
+import ./checks
 import ./model
-import ./shapes { from_above, random_axes, random_point, sheet, sphere, torus, turn, two_leaves }
+import ./shapes {
+  from_above, random_axes, random_point, random_start, rounded, sheet, sphere, torus, turn,
+  two_leaves,
+}
 
 data Scene { surface: Surface, start: Anchor, projector: Projector }
 
 fn Scene.cut(self) -> Patch { stickers.cut(@surface, @start, @projector) }
-
-// The weights that come nearest to `point` on a face.
-fn Scene.weights_on(self, face: Int, point: Vec3) -> Vec3 {
-  [a, b, c] = model.corners(@surface.faces[face], @surface.positions)
-  normal = (b - a).cross(c - a)
-  v = (point - a).cross(c - a).dot(normal) / normal.length_squared()
-  w = (b - a).cross(point - a).dot(normal) / normal.length_squared()
-  vec3(1.0 - v - w, v, w)
-}
-
-fn expect_within_faces(scene: Scene, patch: Patch) {
-  var rng = random.new(1)
-  scrambled = scene.surface.positions.map(_ => random_point(edit rng))
-  (before, after) = (patch.follow(scene.surface.positions), patch.follow(scrambled))
-  for triangle in patch.triangles {
-    [a, b, c] = model.corners(scene.surface.faces[triangle.face], scrambled)
-    for vertex in triangle.vertices {
-      weights = scene.weights_on(triangle.face, before[vertex])
-      expect min(weights.x, min(weights.y, weights.z)) > -1e-9
-      expect (a * weights.x + b * weights.y + c * weights.z - after[vertex]).length() < 1e-9
-    }
-  }
-}
-
-// `faces` are the ones that the caller gave, and not the surface's own account of them.
-fn expect_own_values(scene: Scene, faces: [Face], patch: Patch) {
-  var rng = random.new(1)
-  values = scene.surface.positions.map(_ => random_point(edit rng))
-  for at, value in patch.follow(values) {
-    Anchor { face, weights } = patch.vertices[at].anchor
-    [a, b, c] = model.corners(faces[face], values)
-    expect (a * weights[0] + b * weights[1] + c * weights[2] - value).length() < 1e-12
-    expect patch.vertices[at].sources == faces[face]
-    expect patch.triangles.any(triangle => triangle.face == face and triangle.vertices.has(at))
-  }
-}
 
 fn expect_faded(scene: Scene, patch: Patch) {
   for triangle in patch.triangles {
@@ -55,47 +23,7 @@ fn expect_faded(scene: Scene, patch: Patch) {
       and (triangle.opacity - opacity).abs() < 1e-9
   }
 
-  expect patch.vertex_opacities.size == patch.vertices.size
-  for vertex, opacity in patch.vertex_opacities {
-    around = patch.triangles.filter(triangle => triangle.vertices.has(vertex))
-    expect 0.0 < opacity <= 1.0
-    expect around.any(triangle => triangle.opacity <= opacity + 1e-12)
-    expect around.any(triangle => triangle.opacity >= opacity - 1e-12)
-  }
-}
-
-fn expect_no_cracks(scene: Scene, patch: Patch) {
-  points = patch.follow(scene.surface.positions)
-  var used = Map<Int, Set<Int>>(), along_edges = Map<(Int, Int), Set<Int>>()
-  for triangle in patch.triangles {
-    used.get_or_insert(triangle.face, Set()).extend(triangle.vertices)
-  }
-
-  for face, vertices in used {
-    for k in 0..3 {
-      (a, b) = (scene.surface.faces[face][(k + 1) % 3], scene.surface.faces[face][(k + 2) % 3])
-      along = vertices.filter(at => scene.weights_on(face, points[at]).component(k) < 1e-11)
-      expect along_edges.get_or_insert((min(a, b), max(a, b)), along) == along
-    }
-  }
-}
-
-// Triangles that wind as their face does, never use a side twice in one direction, and have the
-// right area between them, leave no hole or overlap.
-fn expect_coverage(scene: Scene, patch: Patch, expected: [F64]) {
-  points = patch.follow(scene.surface.positions)
-  var covered = List.filled(expected.size, 0.0), sides = Set<(Int, Int, Int)>()
-  for triangle in patch.triangles {
-    [a, b, c] = triangle.vertices
-    weights = triangle.vertices.map(vertex => scene.weights_on(triangle.face, points[vertex]))
-    fraction = (weights[1] - weights[0]).xy().cross((weights[2] - weights[0]).xy())
-    expect fraction > 0.0 and expected[triangle.face] > 0.0
-    covered[triangle.face] += fraction
-    for (from, to) in [(a, b), (b, c), (c, a)] { expect sides.add((triangle.face, from, to)) }
-  }
-
-  for face, fraction in covered { expect (fraction - expected[face]).abs() < 1e-7 }
-  expect Set.of(sides.map(side => side.1)).size == patch.vertices.size
+  checks.expect_smooth_opacities(patch)
 }
 
 fn expect_aimed(scene: Scene, patch: Patch) {
@@ -118,11 +46,12 @@ fn expect_rules(scene: Scene) {
   }
 
   patch = scene.cut()
-  expect_within_faces(scene, patch)
-  expect_own_values(scene, scene.surface.faces, patch)
+  points = patch.follow(scene.surface.positions)
+  checks.expect_within_faces(scene.surface, patch)
+  checks.expect_own_values(scene.surface, scene.surface.faces, patch)
   expect_faded(scene, patch)
-  expect_no_cracks(scene, patch)
-  expect_coverage(scene, patch, expected)
+  checks.expect_no_cracks(scene.surface, points, patch.triangles)
+  checks.expect_coverage(scene.surface, points, patch.triangles, expected)
   expect_aimed(scene, patch)
 }
 
@@ -138,7 +67,7 @@ fn expect_cut_alike(welded: Scene, by_hand: Scene, faces: [Face]) {
   expect patch.triangles == expected.triangles
   expect patch.vertex_opacities == expected.vertex_opacities
   expect patch.vertices.map(v => (v.anchor, v.uv)) == expected.vertices.map(v => (v.anchor, v.uv))
-  expect_own_values(welded, faces, patch)
+  checks.expect_own_values(welded.surface, faces, patch)
 }
 
 // Splits a scene's mesh, by having each corner of each face name any of three copies of its vertex.
@@ -159,17 +88,6 @@ fn expect_rules_when_welded(scene: Scene, edit rng: Rng) {
   welded.surface.move_to(pose)
   by_hand.surface.move_to(pose)
   expect_cut_alike(welded, by_hand, faces)
-}
-
-fn random_start(surface: Surface, edit rng: Rng) -> Anchor {
-  weights = [[0.25, 0.25, 0.5], [0.5, 0.0, 0.5], [0.0, 1.0, 0.0]][rng.below(3)]
-  Anchor { face: rng.below(surface.faces.size), weights }
-}
-
-// Weights from a ray cast, each of which may be off by a third of what's allowed.
-fn rounded(weights: Weights, edit rng: Rng) -> Weights {
-  error = random_point(edit rng) * 3e-6 * 10.0.powi(-rng.between(0, 12))
-  [weights[0] + error.x, weights[1] + error.y, weights[2] + error.z]
 }
 
 // The start has to be well inside the box, or else rounding could take it out.

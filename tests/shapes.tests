@@ -2,7 +2,7 @@
 
 import math { pi, tau }
 import random { Rng }
-import stickers { Face, Patch, Projector, Surface, Vec3 }
+import stickers { Anchor, Face, Patch, Projector, Surface, Vec3, Weights }
 import vectors { vec3 }
 import ./model
 
@@ -12,6 +12,17 @@ pub fn random_point(edit rng: Rng) -> Vec3 { vec3(rng.float(), rng.float(), rng.
 pub fn random_axes(edit rng: Rng) -> (Vec3, Vec3) {
   x = random_point(edit rng).normalize_or_zero()
   (x, x.cross(random_point(edit rng)).normalize_or_zero())
+}
+
+pub fn random_start(surface: Surface, edit rng: Rng) -> Anchor {
+  weights = [[0.25, 0.25, 0.5], [0.5, 0.0, 0.5], [0.0, 1.0, 0.0]][rng.below(3)]
+  Anchor { face: rng.below(surface.faces.size), weights }
+}
+
+// Weights from a ray cast, each of which may be off by a third of what's allowed.
+pub fn rounded(weights: Weights, edit rng: Rng) -> Weights {
+  error = random_point(edit rng) * 3e-6 * 10.0.powi(-rng.between(0, 12))
+  [weights[0] + error.x, weights[1] + error.y, weights[2] + error.z]
 }
 
 // Turns a point so that the x and y axes go to these.

@@ -1,0 +1,85 @@
+// Checks of the rules in NOTES.md that are the same for any kind of cut.
+
+import random
+import stickers { Anchor, Face, Patch, Surface, Triangle, Vec3 }
+import vectors { vec3 }
+import ./model
+import ./shapes { random_point }
+
+// The weights that come nearest to `point` on a face.
+pub fn weights_on(surface: Surface, face: Int, point: Vec3) -> Vec3 {
+  [a, b, c] = model.corners(surface.faces[face], surface.positions)
+  normal = (b - a).cross(c - a)
+  v = (point - a).cross(c - a).dot(normal) / normal.length_squared()
+  w = (b - a).cross(point - a).dot(normal) / normal.length_squared()
+  vec3(1.0 - v - w, v, w)
+}
+
+pub fn expect_within_faces(surface: Surface, patch: Patch) {
+  var rng = random.new(1)
+  scrambled = surface.positions.map(_ => random_point(edit rng))
+  (before, after) = (patch.follow(surface.positions), patch.follow(scrambled))
+  for triangle in patch.triangles {
+    [a, b, c] = model.corners(surface.faces[triangle.face], scrambled)
+    for vertex in triangle.vertices {
+      weights = weights_on(surface, triangle.face, before[vertex])
+      expect min(weights.x, min(weights.y, weights.z)) > -1e-9
+      expect (a * weights.x + b * weights.y + c * weights.z - after[vertex]).length() < 1e-9
+    }
+  }
+}
+
+// `faces` are the ones that the caller gave, and not the surface's own account of them.
+pub fn expect_own_values(surface: Surface, faces: [Face], patch: Patch) {
+  var rng = random.new(1)
+  values = surface.positions.map(_ => random_point(edit rng))
+  for at, value in patch.follow(values) {
+    Anchor { face, weights } = patch.vertices[at].anchor
+    [a, b, c] = model.corners(faces[face], values)
+    expect (a * weights[0] + b * weights[1] + c * weights[2] - value).length() < 1e-12
+    expect patch.vertices[at].sources == faces[face]
+    expect patch.triangles.any(triangle => triangle.face == face and triangle.vertices.has(at))
+  }
+}
+
+pub fn expect_no_cracks(surface: Surface, points: [Vec3], triangles: [Triangle]) {
+  var used = Map<Int, Set<Int>>(), along_edges = Map<(Int, Int), Set<Int>>()
+  for triangle in triangles {
+    used.get_or_insert(triangle.face, Set()).extend(triangle.vertices)
+  }
+
+  for face, vertices in used {
+    for k in 0..3 {
+      (a, b) = (surface.faces[face][(k + 1) % 3], surface.faces[face][(k + 2) % 3])
+      along = vertices.filter(at => weights_on(surface, face, points[at]).component(k) < 1e-11)
+      expect along_edges.get_or_insert((min(a, b), max(a, b)), along) == along
+    }
+  }
+}
+
+// Triangles that wind as their face does, never use a side twice in one direction, and have the
+// right area between them, leave no hole or overlap.
+pub fn expect_coverage(surface: Surface, points: [Vec3], triangles: [Triangle], expected: [F64]) {
+  var covered = List.filled(expected.size, 0.0), sides = Set<(Int, Int, Int)>()
+  for triangle in triangles {
+    [a, b, c] = triangle.vertices
+    weights = triangle.vertices.map(vertex => weights_on(surface, triangle.face, points[vertex]))
+    fraction = (weights[1] - weights[0]).xy().cross((weights[2] - weights[0]).xy())
+    expect fraction > 0.0 and expected[triangle.face] > 0.0
+    covered[triangle.face] += fraction
+    for (from, to) in [(a, b), (b, c), (c, a)] { expect sides.add((triangle.face, from, to)) }
+  }
+
+  for face, fraction in covered { expect (fraction - expected[face]).abs() < 1e-7 }
+  expect Set.of(sides.map(side => side.1)).size == points.size
+}
+
+pub fn expect_smooth_opacities(patch: Patch) {
+  expect patch.vertex_opacities.size == patch.vertices.size
+  for vertex, opacity in patch.vertex_opacities {
+    around = patch.triangles.filter(triangle => triangle.vertices.has(vertex))
+    expect 0.0 < opacity <= 1.0
+    expect around.any(triangle => triangle.opacity <= opacity + 1e-12)
+    expect around.any(triangle => triangle.opacity >= opacity - 1e-12)
+  }
+}
