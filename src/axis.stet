@@ -28,7 +28,9 @@ internal fn Spindle.new(axis: Axis) -> Spindle fails Problem {
 // mean anything.
 internal fn Spindle.measure(self, position: Vec3) -> Vec3 {
   offset = @offset(position)
-  vec3(offset.y.atan2(offset.x) / tau, position.dot(@up), offset.length())
+
+  // Adding 0 turns -0 into 0, or else one point could have two angles that round differently.
+  vec3((offset.y + 0.0).atan2(offset.x) / tau, position.dot(@up), offset.length())
 }
 
 // The same for a point of a face, across which they run evenly.

@@ -56,7 +56,7 @@ pub fn two_leaves(size: F64) -> Surface {
 }
 
 // Joins a sheet to itself wherever its vertices meet.
-fn closed(surface: Surface) -> Surface {
+pub fn closed(surface: Surface) -> Surface {
   Surface.new(surface.positions, model.weld(surface.positions, surface.faces))
 }
 
