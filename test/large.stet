@@ -1,7 +1,7 @@
 // Cuts patches from meshes of a million faces or more, checks their sizes, and prints the times.
 
 import math { tau }
-import stickers { Anchor, Face, Patch, Projector, Surface, Vec3 }
+import stickers { Anchor, Axis, Face, Patch, Projector, Surface, Vec3, Width, Wrap }
 import vectors { vec3 }
 
 data Mesh { positions: List<Vec3> = [], faces: List<Face> = [] }
@@ -43,6 +43,23 @@ fn book(n: Int) -> Mesh {
   mesh
 }
 
+// Its cells are about 1 by 1, and there are n of them each way.
+fn pipe(n: Int) -> Mesh {
+  var mesh = Mesh {}
+  for j in 0..=n {
+    for i in 0..n {
+      (angle, radius) = (tau * F64(i) / F64(n), F64(n) / tau)
+      mesh.positions.push(vec3(radius * angle.cos(), radius * angle.sin(), F64(j)))
+      (at, next) = (j * n + i, j * n + (i + 1) % n)
+      if j < n {
+        mesh.faces.extend([[at, next, next + n], [at, next + n, at + n]])
+      }
+    }
+  }
+
+  mesh
+}
+
 // Gives each face three vertices of its own.
 fn split(whole: Mesh) -> Mesh {
   var mesh = Mesh {}
@@ -79,6 +96,13 @@ fn cut(surface: Surface, start: Anchor, size: F64) -> Patch {
   timed("  cut a box of size {size}", () => stickers.cut(surface, start, projector))
 }
 
+fn wrap(surface: Surface, start: Anchor, width: Width, height: F64) -> Patch {
+  axis = Axis { point: vec3(0.0, 0.0, 0.0), direction: vec3(0.0, 0.0, 1.0) }
+  timed("  wrap a label of height {height}", () => {
+    stickers.wrap(surface, start, Wrap { axis, width, height, depth: 1.0 })
+  })
+}
+
 fn check_sizes(patch: Patch, vertices: Int, triangles: Int) {
   found = (patch.vertices.size, patch.triangles.size)
   if found != (vertices, triangles) { panic("expected {(vertices, triangles)}, but got {found}") }
@@ -96,6 +120,13 @@ fn main() {
   corner = Anchor { face: 0, weights: [1.0, 0.0, 0.0] }
   check_sizes(cut(prepare("a cone", cone(1_000_000)), corner, 4.0), 1_000_001, 1_000_000)
   check_sizes(cut(prepare("a book", book(1_000_000)), corner, 4.0), 500_002, 500_000)
+
+  round = prepare("a pipe", pipe(1000))
+  halfway = Anchor { face: 1_000_000, weights: [1.0, 0.0, 0.0] }
+  check_sizes(wrap(round, halfway, :length(50.0), 50.0), 51 * 51, 5000)
+
+  // The gap leaves the edges at the back bare, and nicks the diagonals on both sides of them.
+  check_sizes(wrap(round, halfway, :all_round, 1000.0), 1001 * 1001 + 2000, 2_002_000)
 
   loose = split(hills(1000))
   welded = timed("weld hills of {loose.faces.size} loose faces", () => {
