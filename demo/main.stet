@@ -1,9 +1,11 @@
-// Puts a label on a fluted vase, and draws three views of it in sticker.bmp: the patch's triangles,
-// the label, and the same patch after the vase has been bent and twisted.
+// Puts labels on a fluted vase, and draws them in sticker.bmp. The top row has a flat cut: the
+// patch's triangles, the label, and the same patch after the vase has been bent and twisted. The
+// bottom row has a wrap that goes all the way round: its triangles, its front, and the back, where
+// its two ends meet.
 
 import io
-import stickers { Fade, Patch, Projector, Surface, Triangle, Vec3, Weights }
-import vectors { vec2, vec3 }
+import stickers { Axis, Fade, Patch, Projector, Surface, Triangle, Vec3, Weights, Wrap }
+import vectors { Vec2, vec2, vec3 }
 import ./canvas { Canvas, Color }
 import ./scene
 
@@ -20,18 +22,37 @@ fn main() {
     fade: Fade { start_degrees: 45.0, end_degrees: 80.0 },
   })
 
-  var picture = Canvas.new(1200, 520)
-  draw(edit picture, 200.0, vase, vase.positions, label, :triangles)
-  draw(edit picture, 570.0, vase, vase.positions, label, :picture)
-  draw(edit picture, 940.0, vase, vase.positions.map(scene.bend), label, :picture)
+  band = stickers.wrap(vase, vase.nearest(vec3(0.0, -0.3, 0.7)), Wrap {
+    axis: Axis { point: vec3(0.0, 0.0, 0.0), direction: vec3(0.0, 1.0, 0.0) },
+    width: :all_round,
+    height: 0.7,
+    depth: 1.0,
+  })
+
+  var picture = Canvas.new(1200, 1040)
+  (bent, from_behind) = (vase.positions.map(scene.bend), vase.positions.map(scene.turn_round))
+  draw(edit picture, vec2(200.0, 780.0), vase, vase.positions, label, :triangles)
+  draw(edit picture, vec2(570.0, 780.0), vase, vase.positions, label, :face)
+  draw(edit picture, vec2(940.0, 780.0), vase, bent, label, :face)
+  draw(edit picture, vec2(200.0, 260.0), vase, vase.positions, band, :triangles)
+  draw(edit picture, vec2(570.0, 260.0), vase, vase.positions, band, :row_of_faces)
+  draw(edit picture, vec2(940.0, 260.0), vase, from_behind, band, :row_of_faces)
   io.save("sticker.bmp", picture.to_bmp())
-  Console.print("Wrote sticker.bmp. The label has {label.triangles.size} triangles.")
+  (cut, wrapped) = (label.triangles.size, band.triangles.size)
+  Console.print("Wrote sticker.bmp. The flat cut has {cut} triangles, and the wrap has {wrapped}.")
 }
 
-type Look = triangles | picture
+type Look = triangles | face | row_of_faces
 
-fn draw(edit picture: Canvas, x: F64, vase: Surface, pose: [Vec3], label: Patch, look: Look) {
-  on_screen = pose.map(p => vec3(x + 220.0 * p.x, 260.0 + 220.0 * p.y, 220.0 * p.z))
+fn draw(
+  edit picture: Canvas,
+  at: Vec2<F64>,
+  vase: Surface,
+  pose: [Vec3],
+  label: Patch,
+  look: Look,
+) {
+  on_screen = pose.map(p => vec3(at.x + 220.0 * p.x, at.y + 220.0 * p.y, 220.0 * p.z))
   for face in vase.faces { picture.fill(on_screen, face, _ => scene.clay) }
 
   // The patch lies exactly on the vase, so it needs a nudge toward the viewer to show.
@@ -39,18 +60,24 @@ fn draw(edit picture: Canvas, x: F64, vase: Surface, pose: [Vec3], label: Patch,
   for triangle in label.triangles {
     picture.fill(points, triangle.vertices, weights => match look {
       :triangles => if weights.any(weight => weight < 0.06) { scene.ink } else { scene.paper }
-      :picture => color_at(label, triangle, weights)
+      :face => color_at(label, triangle, weights, scene.winking_face)
+      :row_of_faces => color_at(label, triangle, weights, scene.row_of_faces)
     })
   }
 }
 
 // This is what a fragment shader would do.
-fn color_at(label: Patch, triangle: Triangle, weights: Weights) -> Color {
+fn color_at(
+  label: Patch,
+  triangle: Triangle,
+  weights: Weights,
+  paint: fn(Vec2<F64>) -> Color,
+) -> Color {
   var uv = vec2(0.0, 0.0), opacity = 0.0
   for k, vertex in triangle.vertices {
     uv += label.vertices[vertex].uv * weights[k]
     opacity += label.vertex_opacities[vertex] * weights[k]
   }
 
-  scene.clay.mix(scene.winking_face(uv), opacity)
+  scene.clay.mix(paint(uv), opacity)
 }

@@ -1,4 +1,4 @@
-// The demo's mesh and picture.
+// The demo's mesh and pictures.
 
 import math { tau }
 import stickers { Face, Surface, Vec3 }
@@ -38,9 +38,21 @@ pub fn bend(point: Vec3) -> Vec3 {
   vec3(twisted.x + 0.12 * height * height, point.y - 0.2 * twisted.x * height, twisted.y)
 }
 
+pub fn turn_round(point: Vec3) -> Vec3 { vec3(-point.x, point.y, -point.z) }
+
 pub fn winking_face(uv: Vec2<F64>) -> Color {
   at = (uv - 0.5) * vec2(3.0, 2.0)
-  if at.x.abs() > 1.38 or at.y.abs() > 0.88 { return red }
+  if at.x.abs() > 1.38 or at.y.abs() > 0.88 { red } else { face_at(at) }
+}
+
+// There are seven, inside one border.
+pub fn row_of_faces(uv: Vec2<F64>) -> Color {
+  at = (uv - 0.5) * vec2(12.6, 2.0)
+  if at.x.abs() > 6.2 or at.y.abs() > 0.88 { return red }
+  face_at(vec2(at.x - 1.75 * (at.x / 1.75).round(), at.y))
+}
+
+fn face_at(at: Vec2<F64>) -> Color {
   if at.length() > 0.76 { return paper }
 
   is_eye = (at - vec2(-0.26, -0.22)).length() < 0.11
