@@ -16,17 +16,17 @@ internal spec fn Part.is_on(self, surface: Surface, frame: Frame) -> Bool {
   0 <= @face < surface.faces.size and (@end is not none) == frame.is_at_back(surface.corners(@face))
 }
 
-// No two parts of a mesh have the same number, and each is under twice its count of faces.
+// No two parts of a mesh have the same number.
 internal fn Part.number(self) -> Int {
-  require 0 <= @face < 1 << 56
-
-  2 * @face + if @end is some(:left) { 1 } else { 0 }
+  if @end is some(:left) { -1 - @face } else { @face }
 }
 
 // The part of a face that the picture comes to, when it's on its way toward one end.
 internal fn part_of(surface: Surface, frame: Frame, face: Int, toward: End) -> Part {
   require 0 <= face < surface.faces.size
 
+  // This spares a flat cut from looking up the corners.
+  if frame.is_flat() { return Part { face, end: none } }
   Part { face, end: if frame.is_at_back(surface.corners(face)) { toward } else { none } }
 }
 
@@ -34,6 +34,7 @@ internal fn part_of(surface: Surface, frame: Frame, face: Int, toward: End) -> P
 internal fn Part.heading(self, surface: Surface, frame: Frame, side: Int) -> End {
   require 0 <= side < 3 * surface.faces.size
 
+  if frame.is_flat() { return angles.end_at(0.0) }
   @end else angles.end_at(frame.angle(surface.positions[edges.edge_of(surface.faces, side).0]))
 }
 

@@ -64,6 +64,8 @@ internal spec fn Frame.looks_along(self, direction: Vec3) -> Bool {
   @shape is :flat(slab) and is_unit_of(slab.forward, direction)
 }
 
+internal fn Frame.is_flat(self) -> Bool { @shape is :flat(_) }
+
 // Converts a position to the box's coordinates. One on a face at the back has a place for each end.
 internal fn Frame.place(self, position: Vec3, end: End? = none) -> Vec3 {
   match @shape {

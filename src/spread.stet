@@ -111,8 +111,8 @@ internal fn from_anchor(surface: Surface, frame: Frame, start: Anchor) -> List<P
   proof pigeonhole_in_range(
     search.pieces,
     piece => piece.part().number(),
-    0,
-    2 * surface.faces.size,
+    -surface.faces.size,
+    surface.faces.size,
   )
   proof leaves_none_out(surface, frame, start, first_faces, search.pieces)
   search.pieces
