@@ -3,11 +3,16 @@
 // One for each corner of a face.
 internal type Angles = [F64; 3]
 
-internal fn short_way(angle: F64) -> F64 { angle - angle.round() }
+internal fn short_way(angle: F64) -> F64 {
+  claim not result.abs() > 0.5
+
+  // The clamp changes no answer. The prover knows no range for `atan2`, and so needs it for this.
+  (angle - angle.round()).clamp(-0.5, 0.5)
+}
 
 // Whether the short way between two angles passes the back.
 internal fn passes_back(from: F64, to: F64) -> Bool {
-  (from < 0.0) != (to < 0.0) and (from - to).abs() > 0.5
+  if from < 0.0 { not to < 0.0 and to - from > 0.5 } else { to < 0.0 and from - to > 0.5 }
 }
 
 fn passes_front(from: F64, to: F64) -> Bool {
@@ -28,6 +33,10 @@ internal fn encircle(angles: Angles) -> Bool {
 // An end of the picture.
 internal type End = left | right
 
+internal spec fn End.opposite(self) -> End {
+  if self is :left { :right } else { :left }
+}
+
 // The end that an angle is nearer to.
 internal fn end_at(angle: F64) -> End {
   if angle < 0.0 { :left } else { :right }
@@ -41,3 +50,21 @@ internal fn unrolled(angle: F64, end: End?) -> F64 {
     else => angle
   }
 }
+
+// An edge of a face that's beside the axis passes the back exactly when the face does, and the
+// edge's ends are on different sides.
+internal proof fn sorts_edge(angles: Angles, i: Int, j: Int) {
+  require not encircle(angles), 0 <= i < 3, 0 <= j < 3
+
+  claim passes_back(angles[i], angles[j]) == passes_back(angles[j], angles[i])
+  claim passes_back(angles[i], angles[j])
+      == (are_at_back(angles) and end_at(angles[i]) != end_at(angles[j])) by {
+    cases i, j
+  }
+
+  either_way(angles[0], angles[1])
+  either_way(angles[1], angles[2])
+  either_way(angles[2], angles[0])
+}
+
+proof fn either_way(from: F64, to: F64) { claim passes_back(from, to) == passes_back(to, from) }

@@ -4,9 +4,10 @@
 // how their pieces come to share vertices. So whether a corner is kept depends on that corner
 // alone, and where a segment is cut doesn't depend on which way it runs.
 
-part proofs/clip, proofs/placing
+part proofs/clip, proofs/placing, proofs/sides
 
 import vectors { Axis, vec3 }
+import ./angles { End }
 import ./geometry { Face, Vec3, Weights, is_within_face }
 
 // A corner of a piece. `place` is in the box's coordinates, where the walls are at -1 and 1.
@@ -32,6 +33,9 @@ internal fn to_box(places: [Vec3; 3]) -> List<Corner> {
   claim result.is_empty() == not is_partly_in_box(places)
   claim result.is_empty() or is_piece_of(result, places)
   claim every corner in result { corner.is_true_to(places) } by { ends_placed(corner, places) }
+  claim every corner in result {
+    corner.keeps_to(places, :left) and corner.keeps_to(places, :right)
+  }
 
   var piece: List<Corner> = [
     Corner { weights: [1.0, 0.0, 0.0], place: snap(places[0]) },
@@ -56,6 +60,8 @@ internal fn to_box(places: [Vec3; 3]) -> List<Corner> {
   }
 
   proof ends_in_box(piece, places)
+  proof clips_sided(places, 6, :left)
+  proof clips_sided(places, 6, :right)
   piece
 }
 

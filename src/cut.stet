@@ -2,7 +2,7 @@
 
 import ./connected { are_connected }
 import ./geometry { Vec3 }
-import ./parts { Part }
+import ./parts { Part, part_of }
 import ./patch { Patch }
 import ./problem { Problem }
 import ./projector { Facing, Frame, Projector }
@@ -81,11 +81,85 @@ pub fn cut(surface: Surface, start: Anchor, projector: Projector) -> Patch fails
 }
 
 pub fn wrap(surface: Surface, start: Anchor, label: Wrap) -> Patch fails Problem {
+  // So the claims on `cut_with` hold of a wrap.
+  claim if succeeds {
+    aimed = starts.aim(surface, start, label)
+    aimed.start.face == start.face
+      and identical(result, cut_with(surface, aimed.start, aimed.frame))
+  }
+
+  claim if fails :start_turned_away {
+    surface.holds(start) and not geometry.is_sliver(surface.corners(start.face))
+  }
+
   aim = starts.aim(surface, start, label)
   cut_with(surface, aim.start, aim.frame)
 }
 
+// Its claims are those of `cut`, for either kind of box. They differ where a face has two parts.
 fn cut_with(surface: Surface, start: Anchor, frame: Frame) -> Patch fails Problem {
+  claim if succeeds { result.triangles.size > 0 }
+  claim if succeeds {
+    patch.are_shared(surface, result.vertices) and every triangle in result.triangles {
+      patch.are_on(surface, result.vertices, triangle.vertices, triangle.face)
+        and geometry.are_distinct(surface.faces[triangle.face])
+    }
+  }
+
+  // A face at the back needn't use a vertex that's toward an end whose part wasn't reached.
+  claim if succeeds {
+    every at, vertex in result.vertices {
+      every part: Part {
+        if reaches_part(surface, frame, start, part)
+            and patch.has_face(result.triangles, part.face)
+            and vertex.is_on(surface, part.face)
+            and patch.is_in_half(vertex.uv.x, part.end) {
+          patch.is_drawn_on(result.triangles, at, part.face)
+        }
+      }
+    }
+  }
+
+  claim if succeeds {
+    patch.follow_own_faces(surface, result.vertices, result.triangles)
+      and result.source_count == surface.positions.size
+  }
+
+  claim if succeeds {
+    every triangle in result.triangles { are_connected(surface.faces, start.face, triangle.face) }
+  }
+
+  claim if succeeds {
+    every triangle in result.triangles {
+      reaches_part(surface, frame, start, part_of(surface, frame, triangle.face, :left))
+        or reaches_part(surface, frame, start, part_of(surface, frame, triangle.face, :right))
+    }
+  }
+
+  claim if succeeds {
+    every part: Part {
+      if 0 <= part.face < surface.faces.size and reaches_part(surface, frame, start, part) {
+        patch.has_face(result.triangles, part.face) or stays_bare(frame, surface.corners(part.face))
+      }
+    }
+  }
+
+  claim if succeeds {
+    every triangle in result.triangles {
+      0.0 < triangle.opacity <= 1.0
+        and frame.sees_front_of(surface.corners(triangle.face))
+        and not frame.touches_axis(surface.corners(triangle.face))
+    }
+  }
+
+  claim if fails :start_turned_away {
+    surface.holds(start) and not geometry.is_sliver(surface.corners(start.face))
+  }
+
+  claim if succeeds {
+    every vertex in result.vertices { vertex.is_aimed(surface, frame) }
+  }
+
   if not surface.holds(start) { fail :bad_anchor }
   frame.check_precision(surface.corners(start.face))
   if not starts.is_in_box(surface, frame, start) { fail :start_outside_box }
@@ -106,8 +180,11 @@ fn cut_with(surface: Surface, start: Anchor, frame: Frame) -> Patch fails Proble
 }
 
 spec fn reaches(surface: Surface, frame: Frame, start: Anchor, face: Int) -> Bool {
-  surface.holds(start)
-    and is_reached(surface, frame, starts.settle(surface, frame, start), Part { face, end: none })
+  reaches_part(surface, frame, start, Part { face, end: none })
+}
+
+spec fn reaches_part(surface: Surface, frame: Frame, start: Anchor, part: Part) -> Bool {
+  surface.holds(start) and is_reached(surface, frame, starts.settle(surface, frame, start), part)
 }
 
 spec fn stays_bare(frame: Frame, corners: [Vec3; 3]) -> Bool {

@@ -8,9 +8,9 @@ import ./clip { Corner }
 import ./geometry { Face, Vec3, Weights }
 import ./lists { starts_with }
 import ./parts { part_of }
+import ./places { places_of }
 import ./problem { Problem }
 import ./projector { Frame }
-import ./reach
 import ./spread { Piece }
 import ./surface { Anchor, Surface }
 
@@ -88,11 +88,14 @@ internal spec fn Vertex.is_on(self, surface: Surface, face: Int) -> Bool {
 internal spec fn Vertex.is_aimed(self, surface: Surface, frame: Frame) -> Bool {
   opaque
   if not 0 <= @anchor.face < surface.faces.size { return false }
-  any toward: End {
-    places = reach.places_of(surface, frame, part_of(surface, frame, @anchor.face, toward))
-    if clip.are_near(places) {
-      @shows(geometry.point_on([0, 1, 2], @anchor.weights, places))
-    }
+  @is_aimed_on(places_of(surface, frame, part_of(surface, frame, @anchor.face, :left)))
+    or @is_aimed_on(places_of(surface, frame, part_of(surface, frame, @anchor.face, :right)))
+}
+
+spec fn Vertex.is_aimed_on(self, places: [Vec3; 3]) -> Bool {
+  opaque
+  if clip.are_near(places) {
+    @shows(geometry.point_on([0, 1, 2], @anchor.weights, places))
   }
 }
 
@@ -156,6 +159,34 @@ internal spec fn have_no_cracks(
   }
 }
 
+// Whether a value of u is within the half of the picture that's toward a part's end, if it has one.
+internal spec fn is_in_half(u: F64, end: End?) -> Bool {
+  match end {
+    none => true
+    some(:left) => u < 0.5
+    some(:right) => u > 0.5
+  }
+}
+
+// Whether each vertex is used by the face of every piece that it lies on.
+internal spec fn are_stitched(
+  surface: Surface,
+  pieces: [Piece],
+  vertices: [Vertex],
+  triangles: [Triangle],
+) -> Bool {
+  opaque
+  every at, vertex in vertices {
+    every piece in pieces {
+      if piece.facing is :toward(_)
+          and vertex.is_on(surface, piece.face)
+          and is_in_half(vertex.uv.x, piece.end) {
+        is_drawn_on(triangles, at, piece.face)
+      }
+    }
+  }
+}
+
 internal spec fn Triangle.is_from(self, pieces: [Piece]) -> Bool {
   any piece in pieces {
     piece.face == @face and identical(piece.facing, :toward(@opacity))
@@ -166,7 +197,7 @@ internal fn join(surface: Surface, pieces: [Piece]) -> Patch {
   proved require every piece in pieces { piece.is_polygon_on(surface) }
   proved require every piece in pieces { meets_all(surface, piece, pieces) }
 
-  claim have_no_cracks(surface, result.vertices, result.triangles)
+  claim are_stitched(surface, pieces, result.vertices, result.triangles)
   claim every piece in pieces {
     if piece.facing is :toward(_) { has_face(result.triangles, piece.face) }
   }

@@ -2,6 +2,7 @@
 
 import vectors { vec3 }
 import ./angles { End }
+import ./clip
 import ./geometry { Vec3, Weights }
 import ./problem { Problem }
 import ./wrap { Sleeve }
@@ -97,6 +98,20 @@ internal fn Frame.angle(self, position: Vec3) -> F64 {
     :flat(_) => 0.0
     :round(sleeve) => sleeve.angle(position)
   }
+}
+
+internal proof fn unrolls(frame: Frame, position: Vec3, end: End?) {
+  require end is none or not frame.is_flat()
+
+  spec (place, own_end) = (frame.place(position, end), angles.end_at(frame.angle(position)))
+  claim frame.is_flat() or clip.is_toward(place, end else own_end)
+  claim if end is some(far_end) and far_end != own_end {
+    clip.is_beyond(place, far_end)
+  } else {
+    identical(place, frame.place(position, none))
+  }
+
+  if frame.shape is :round(sleeve) { wrap.unrolls(sleeve, position, end) }
 }
 
 // A face that a wrap's axis touches has no one way round it, and so is outside the box.

@@ -7,17 +7,9 @@ import ./connected { are_connected }
 import ./edges { are_along_one_edge }
 import ./geometry { Vec3 }
 import ./parts { Part, part_of }
+import ./places { end_of, passes_back, place_of, places_of }
 import ./projector { Frame }
 import ./surface { Anchor, Surface }
-
-// Where a part's corners are in the box's coordinates.
-internal spec fn places_of(surface: Surface, frame: Frame, part: Part) -> [Vec3; 3] {
-  opaque
-
-  require 0 <= part.face < surface.faces.size
-
-  frame.places(surface.corners(part.face), part.end)
-}
 
 // Whether some of a part is in the box, and its face is a sliver or isn't turned away.
 internal spec fn is_open(surface: Surface, frame: Frame, part: Part) -> Bool {
@@ -55,13 +47,18 @@ internal spec fn is_in_box(surface: Surface, frame: Frame, side: Int, toward: En
   opaque
   if not 0 <= side < 3 * surface.faces.size { return false }
   (low, high) = edges.edge_of(surface.faces, side)
-  (from, to) = (surface.positions[low], surface.positions[high])
-  if angles.passes_back(frame.angle(from), frame.angle(to)) {
-    clip.has_length_in_box(frame.place(from, toward), frame.place(to, toward))
-  } else {
-    angles.end_at(frame.angle(from)) == toward
-      and clip.has_length_in_box(frame.place(from), frame.place(to))
-  }
+  end: End? = if passes_back(surface, frame, low, high) { toward } else { none }
+  (end is not none or end_of(surface, frame, low) == toward)
+    and clip.has_length_in_box(
+      place_of(surface, frame, low, end),
+      place_of(surface, frame, high, end),
+    )
+}
+
+internal proof fn is_one_edge(surface: Surface, frame: Frame, one: Int, other: Int, toward: End) {
+  require are_along_one_edge(surface.faces, one, other)
+
+  claim is_in_box(surface, frame, one, toward) == is_in_box(surface, frame, other, toward)
 }
 
 // Whether the picture can pass from one side's face to another's.
@@ -119,4 +116,59 @@ internal proof fn stays_connected(surface: Surface, frame: Frame, start: Anchor)
       are_connected(surface.faces, start.face, part.face)
     }
   }
+
+  prove every side in 0..3 * surface.faces.size {
+    every toward: End {
+      (low, high) = edges.edge_of(surface.faces, side)
+      if is_in_box(surface, frame, side, toward) { low != high }
+    }
+  } by {
+    (low, _) = edges.edge_of(surface.faces, side)
+    clip.point_has_no_length(place_of(surface, frame, low, none))
+  }
+
+  prove every faces: SpecSet<Int> {
+    every part: Part {
+      if connected.is_closed(surface.faces, faces)
+          and faces.has(start.face)
+          and is_reached(surface, frame, start, part) {
+        faces.has(part.face)
+      }
+    }
+  } by {
+    holds_parts(surface, frame, start, faces, part)
+  }
+}
+
+proof fn holds_parts(
+  surface: Surface,
+  frame: Frame,
+  start: Anchor,
+  faces: SpecSet<Int>,
+  reached: Part,
+) {
+  require connected.is_closed(surface.faces, faces), faces.has(start.face)
+  require is_reached(surface, frame, start, reached)
+  require every side in 0..3 * surface.faces.size {
+    every toward: End {
+      (low, high) = edges.edge_of(surface.faces, side)
+      if is_in_box(surface, frame, side, toward) { low != high }
+    }
+  }
+
+  claim faces.has(reached.face)
+
+  all = faces.filter(face => 0 <= face < surface.faces.size).keys()
+  group = SpecSet.of(all.map(face => Part { face, end: none }))
+    .union(SpecSet.of(all.map(face => Part { face, end: :left })))
+    .union(SpecSet.of(all.map(face => Part { face, end: :right })))
+  prove every part: Part {
+    group.has(part) == (0 <= part.face < surface.faces.size and faces.has(part.face))
+  }
+
+  prove every face: Int {
+    if is_around(surface.faces, start, face) { faces.has(face) }
+  }
+
+  prove holds_picture(surface, frame, start, group)
 }

@@ -9,9 +9,10 @@ import ./edges { are_along_one_edge }
 import ./geometry
 import ./lists { starts_with }
 import ./parts { Part, part_of }
+import ./places { places_of }
 import ./problem { Problem }
 import ./projector { Facing, Frame }
-import ./reach { is_open, is_reached, places_of }
+import ./reach { is_open, is_reached }
 import ./surface { Anchor, Surface }
 
 // A part of a face that the picture has reached, and what there is of it in the box.
@@ -32,12 +33,12 @@ type Search {
 internal spec fn Piece.is_cut_from(self, surface: Surface, frame: Frame) -> Bool {
   opaque
   0 <= @face < surface.faces.size
-    and @part().is_on(surface, frame)
-    and not frame.touches_axis(surface.corners(@face))
+    and places.is_off_axis(surface, frame, @part())
     and identical(@facing, frame.facing(surface.corners(@face)))
     and (@facing is not :away or geometry.is_sliver(surface.corners(@face)))
+    and geometry.are_in_range(places_of(surface, frame, @part()))
     and clip.is_piece_of(@corners, places_of(surface, frame, @part()))
-    and every corner in @corners { corner.is_true_to(places_of(surface, frame, @part())) }
+    and every corner in @corners { places.is_cut_from(corner, surface, frame, @part()) }
     and if @facing is :toward(opacity) {
       0.0 < opacity <= 1.0
         and frame.sees_front_of(surface.corners(@face))
@@ -127,6 +128,7 @@ fn Search.cross(edit self, surface: Surface, frame: Frame, side: Int, toward: En
   proved require has_piece(@pieces, part_of(surface, frame, side / 3, toward))
 
   claim @extends(old self) and @is_sound(surface, frame)
+  claim succeeds or fails :box_too_small
   claim if succeeds { is_crossed(surface, frame, @pieces, side, toward) }
 
   var other = surface.next_side(side)
@@ -146,6 +148,7 @@ fn Search.enter(edit self, surface: Surface, frame: Frame, part: Part) -> Bool {
   proved require @is_sound(surface, frame), part.is_on(surface, frame)
 
   claim @extends(old self) and @is_sound(surface, frame)
+  claim succeeds or fails :box_too_small
   claim if succeeds { result == is_open(surface, frame, part) }
   claim if succeeds {
     if result { has_piece(@pieces, part) } else { identical(@pieces, old @pieces) }
@@ -164,6 +167,7 @@ fn piece_of(surface: Surface, frame: Frame, part: Part) -> Piece? {
   require 0 <= part.face < surface.faces.size
   proved require part.is_on(surface, frame)
 
+  claim succeeds or fails :box_too_small
   claim if succeeds { (result is not none) == is_open(surface, frame, part) }
   claim if succeeds and result is some(piece) {
     piece.part() == part and piece.is_cut_from(surface, frame)

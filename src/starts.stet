@@ -76,9 +76,19 @@ internal fn settle(surface: Surface, frame: Frame, start: Anchor) -> Anchor {
   [_, v, w] = start.weights
   var settled = Anchor { face: start.face, weights: [1.0 - v - w, v, w] }
   heaviest = geometry.heavy_corner(start.weights)
+  spec first = settled.weights
+  prove start.weights[heaviest] > 0.3 and first[heaviest] > 0.0
+  prove every j in 0..3 {
+    if start.weights[j] > 1e-4 { first[j] > 0.0 }
+  }
+
   for k in 0..3 {
+    invariant settled.face == start.face and settled.weights[heaviest] > 0.0
+    invariant if is_in_box(surface, frame, start) { is_in_box(surface, frame, settled) }
     invariant every j in 0..3 {
-      if start.weights[j] > 1e-4 { settled.weights[j] > 0.0 }
+      j == heaviest
+        or identical(settled.weights[j], first[j])
+        or (start.weights[j] <= weight_slack and settled.weights[j] == 0.0)
     }
 
     if start.weights[k] > weight_slack or settled.weights[k] <= 0.0 { continue }
@@ -86,6 +96,7 @@ internal fn settle(surface: Surface, frame: Frame, start: Anchor) -> Anchor {
     var moved = settled
     moved.weights[heaviest] += moved.weights[k]
     moved.weights[k] = 0.0
+    prove k != heaviest and moved.weights[heaviest] > 0.0
     if is_in_box(surface, frame, moved) { settled = moved }
   }
 

@@ -4,6 +4,7 @@ import math { tau }
 import vectors { vec3 }
 import ./angles { Angles, End }
 import ./axis { Axis, Spindle }
+import ./clip
 import ./geometry { Vec3, Weights }
 import ./problem { Problem }
 import ./projector { Fade, is_size }
@@ -36,6 +37,7 @@ internal type Sleeve {
   side: Side,
   internal readonly shortest_side: F64,
 }
+  claim not @scale.x < 2.0000002  // So a whole turn is wider than the box.
 
 internal fn Wrap.has_sizes(self) -> Bool {
   is_size(@height) and is_size(@depth) and match @width {
@@ -104,4 +106,26 @@ internal fn Sleeve.forward(self, corners: [Vec3; 3]) -> Vec3 {
 
 internal fn Sleeve.touches_axis(self, corners: [Vec3; 3]) -> Bool {
   @spindle.grazes(corners) or angles.encircle(@angles(corners))
+}
+
+// Going on round by a turn takes a position out of the box, past the end that it went toward.
+internal proof fn unrolls(sleeve: Sleeve, position: Vec3, end: End?) {
+  spec (place, own_end) = (sleeve.place(position, end), angles.end_at(sleeve.angle(position)))
+  claim clip.is_toward(place, end else own_end)
+  claim if end is some(far_end) and far_end != own_end {
+    clip.is_beyond(place, far_end)
+  } else {
+    identical(place, sleeve.place(position, none))
+  }
+
+  scales(angles.unrolled(sleeve.angle(position), end), sleeve.scale.x)
+}
+
+proof fn scales(angle: F64, scale: F64) {
+  require not scale < 2.0000002
+
+  claim if not angle < 0.0 { not angle * scale < 0.0 }
+  claim if not angle > 0.0 { not angle * scale > 0.0 }
+  claim if not angle < 0.49999999 { not angle * scale <= 1.0 + 1e-8 }
+  claim if not angle > -0.49999999 { not angle * scale >= -1.0 - 1e-8 }
 }

@@ -18,9 +18,11 @@ spec fn is_corner_of(piece: Piece, vertex: Vertex) -> Bool {
 
 spec fn Vertex.is_at(self, corner: Corner) -> Bool {
   identical(@anchor.weights, corner.weights)
-    and identical(@uv.x, (corner.place.x + 1.0) / 2.0)
+    and identical(@uv.x, u_of(corner))
     and identical(@uv.y, (corner.place.y + 1.0) / 2.0)
 }
+
+spec fn u_of(corner: Corner) -> F64 { (corner.place.x + 1.0) / 2.0 }
 
 spec fn has_site(surface: Surface, piece: Piece, site: Site?) -> Bool {
   opaque
@@ -35,11 +37,11 @@ spec fn touches(surface: Surface, face: Int, weights: Weights, piece: Piece) -> 
   piece.facing is :toward(_) and geometry.is_common(weights, mine, theirs)
 }
 
-// Whether each piece that a point touches has a corner there.
-spec fn is_agreed(surface: Surface, face: Int, weights: Weights, pieces: [Piece]) -> Bool {
+// Whether each piece that a point touches has a corner there, unless it's at the other end.
+spec fn is_agreed(surface: Surface, face: Int, weights: Weights, u: F64, pieces: [Piece]) -> Bool {
   opaque
   every piece in pieces {
-    if touches(surface, face, weights, piece) {
+    if touches(surface, face, weights, piece) and is_in_half(u, piece.end) {
       has_site(surface, piece, site_on(surface, face, weights))
     }
   }
@@ -48,7 +50,9 @@ spec fn is_agreed(surface: Surface, face: Int, weights: Weights, pieces: [Piece]
 internal spec fn meets_all(surface: Surface, piece: Piece, pieces: [Piece]) -> Bool {
   opaque
   if piece.facing is :toward(_) {
-    every corner in piece.corners { is_agreed(surface, piece.face, corner.weights, pieces) }
+    every corner in piece.corners {
+      is_agreed(surface, piece.face, corner.weights, u_of(corner), pieces)
+    }
   }
 }
 
@@ -59,10 +63,11 @@ internal proof fn pieces_meet(surface: Surface, frame: Frame, pieces: [Piece]) {
   claim every piece in pieces { meets_all(surface, piece, pieces) } by {
     if piece.facing is :toward(_) {
       prove every at, corner in piece.corners {
-        is_agreed(surface, piece.face, corner.weights, pieces)
+        is_agreed(surface, piece.face, corner.weights, u_of(corner), pieces)
       } by {
         prove every other in pieces {
-          if touches(surface, piece.face, corner.weights, other) {
+          if touches(surface, piece.face, corner.weights, other)
+              and is_in_half(u_of(corner), other.end) {
             has_site(surface, other, site_on(surface, piece.face, corner.weights))
           }
         } by {
@@ -77,13 +82,16 @@ proof fn corner_meets(surface: Surface, frame: Frame, piece: Piece, at: Int, oth
   require piece.is_cut_from(surface, frame), other.is_cut_from(surface, frame)
   require piece.facing is :toward(_), 0 <= at < piece.corners.size
   require touches(surface, piece.face, piece.corners[at].weights, other)
+  require is_in_half(u_of(piece.corners[at]), other.end)
 
   spec weights = piece.corners[at].weights
   claim has_site(surface, other, site_on(surface, piece.face, weights))
 
   (mine, theirs) = (surface.faces[piece.face], surface.faces[other.face])
-  my_places = reach.places_of(surface, frame, piece.part())
-  their_places = reach.places_of(surface, frame, other.part())
+  my_places = places_of(surface, frame, piece.part())
+  their_places = places_of(surface, frame, other.part())
+  halves(piece.corners[at].place.x)
+  places.agree_at(surface, frame, piece.part(), piece.corners[at], other.part())
   clip.shares_corner(mine, my_places, piece.corners, theirs, their_places, other.corners, at)
   prove every corner in other.corners {
     if corner.weights == geometry.carried_over(weights, mine, theirs) {
@@ -92,6 +100,13 @@ proof fn corner_meets(surface: Surface, frame: Frame, piece: Piece, at: Int, oth
   } by {
     carries_site(mine, weights, theirs, corner.weights)
   }
+}
+
+proof fn halves(x: F64) {
+  require x.abs() <= 1.0
+
+  claim if x >= 0.0 { (x + 1.0) / 2.0 >= 0.5 }
+  claim if x <= 0.0 { (x + 1.0) / 2.0 <= 0.5 }
 }
 
 proof fn carries_site(mine: Face, weights: Weights, theirs: Face, carried: Weights) {
@@ -164,7 +179,7 @@ spec fn are_joined(
 ) -> Bool {
   opaque
   every vertex in vertices {
-    is_agreed(surface, vertex.anchor.face, vertex.anchor.weights, pieces)
+    is_agreed(surface, vertex.anchor.face, vertex.anchor.weights, vertex.uv.x, pieces)
   }
     and every at, piece in pieces {
       if at < done and piece.facing is :toward(_) { is_drawn(surface, piece, vertices, triangles) }
@@ -204,11 +219,13 @@ proof fn leaves_no_cracks(
   require are_joined(surface, pieces, pieces.size, vertices, triangles)
   require every triangle in triangles { triangle.is_from(pieces) }
 
-  claim have_no_cracks(surface, vertices, triangles)
+  claim are_stitched(surface, pieces, vertices, triangles)
 
   prove every at, vertex in vertices {
     every piece in pieces {
-      if piece.facing is :toward(_) and vertex.is_on(surface, piece.face) {
+      if piece.facing is :toward(_)
+          and vertex.is_on(surface, piece.face)
+          and is_in_half(vertex.uv.x, piece.end) {
         is_drawn_on(triangles, at, piece.face)
       }
     }
@@ -237,16 +254,15 @@ internal proof fn aims_vertex(surface: Surface, frame: Frame, pieces: [Piece], v
       }
     }
   } by {
-    aims_corner(reach.places_of(surface, frame, piece.part()), corner, vertex)
+    aims_corner(places_of(surface, frame, piece.part()), corner, vertex)
+    prove piece.part() == part_of(surface, frame, piece.face, piece.end else :right)
   }
 }
 
 proof fn aims_corner(places: [Vec3; 3], corner: Corner, vertex: Vertex) {
   require corner.is_sound(), corner.is_true_to(places), vertex.is_at(corner)
 
-  claim if clip.are_near(places) {
-    vertex.shows(geometry.point_on([0, 1, 2], vertex.anchor.weights, places))
-  }
+  claim vertex.is_aimed_on(places)
 
   if clip.are_near(places) {
     point = geometry.point_on([0, 1, 2], corner.weights, places)

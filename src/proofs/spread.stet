@@ -34,7 +34,20 @@ proof fn runs_along_edge(surface: Surface, frame: Frame, piece: Piece, k: Int) {
       == (clip.has_side(piece.corners, k) and toward == heading)
   }
 
-  clip.runs_along_edge(piece.corners, places_of(surface, frame, piece.part()), k)
+  (part, i, j) = (piece.part(), (k + 1) % 3, (k + 2) % 3)
+  (from, to) = (places_of(surface, frame, part)[i], places_of(surface, frame, part)[j])
+  clip.runs_along_edge(piece.corners, places_of(surface, frame, part), k)
+  places.places_vertex(surface, frame, part, i)
+  places.places_vertex(surface, frame, part, j)
+  places.sorts_edge(surface, frame, part, i, j)
+  clip.beyond_has_no_length(from, to, piece.end else :right)
+  (a, b) = (surface.faces[piece.face][i], surface.faces[piece.face][j])
+  prove edges.edge_of(surface.faces, 3 * piece.face + k) == (min(a, b), max(a, b)) by { cases k }
+  prove heading == (piece.end else places.end_of(surface, frame, min(a, b)))
+  prove every toward: End {
+    (part == part_of(surface, frame, piece.face, toward))
+      == (piece.end is none or piece.end == toward)
+  }
 }
 
 // Whether each of these faces has a piece on the way toward an end, if that part is open.
@@ -187,8 +200,30 @@ proof fn closes(
       if faces.has(side / 3) and are_along_one_edge(surface.faces, side, to) {
         edges.leads_toward(surface.faces, faces, side, to)
       }
+    } by {
+      reach.is_one_edge(surface, frame, from, side, toward)
+      leads_on(surface, frame, pieces, faces, side, to, toward)
     }
 
     edges.goes_around(surface.faces, faces, from, to)
   }
+}
+
+proof fn leads_on(
+  surface: Surface,
+  frame: Frame,
+  pieces: [Piece],
+  faces: SpecSet<Int>,
+  side: Int,
+  to: Int,
+  toward: End,
+) {
+  require are_along_one_edge(surface.faces, side, to),
+    is_crossed(surface, frame, pieces, side, toward)
+  require is_open(surface, frame, part_of(surface, frame, to / 3, toward))
+  require every face in 0..surface.faces.size {
+    faces.has(face) == has_piece(pieces, part_of(surface, frame, face, toward))
+  }
+
+  claim edges.leads_toward(surface.faces, faces, side, to)
 }
