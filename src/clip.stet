@@ -91,7 +91,7 @@ internal spec fn Corner.is_true_to(self, places: [Vec3; 3]) -> Bool {
   opaque
   error = @place - geometry.point_on([0, 1, 2], @weights, places)
   if are_near(places) {
-    error.x.abs() <= 9e-7 and error.y.abs() <= 9e-7 and error.z.abs() <= 9e-7
+    error.x.abs() <= 9.2e-8 and error.y.abs() <= 9.2e-8 and error.z.abs() <= 9.2e-8
   }
 }
 

@@ -144,6 +144,27 @@ fn cut_with(surface: Surface, start: Anchor, frame: Frame) -> Patch fails Proble
     }
   }
 
+  // Each triangle keeps to the end of a part that was reached, so none runs across the gap or uses
+  // a vertex of the other end. And each part that's reached has a triangle at its own end.
+  claim if succeeds {
+    every triangle in result.triangles {
+      any part: Part {
+        reaches_part(surface, frame, start, part)
+          and triangle.keeps_to(surface, frame, part, result.vertices)
+      }
+    }
+  }
+
+  claim if succeeds {
+    every part: Part {
+      if 0 <= part.face < surface.faces.size and reaches_part(surface, frame, start, part) {
+        stays_bare(frame, surface.corners(part.face)) or any triangle in result.triangles {
+          triangle.keeps_to(surface, frame, part, result.vertices)
+        }
+      }
+    }
+  }
+
   claim if succeeds {
     every triangle in result.triangles {
       0.0 < triangle.opacity <= 1.0
@@ -173,6 +194,27 @@ fn cut_with(surface: Surface, start: Anchor, frame: Frame) -> Patch fails Proble
   joined = patch.join(surface, pieces)
   prove every vertex in joined.vertices { vertex.is_aimed(surface, frame) } by {
     patch.aims_vertex(surface, frame, pieces, vertex)
+  }
+
+  prove every triangle in joined.triangles {
+    every piece in pieces {
+      if triangle.is_in(surface, piece, joined.vertices) {
+        triangle.keeps_to(surface, frame, piece.part(), joined.vertices)
+      }
+    }
+  } by {
+    patch.keeps_to_part(surface, frame, pieces, joined.vertices, triangle, piece)
+  }
+
+  prove every piece in pieces {
+    stays_bare(frame, surface.corners(piece.face)) or any triangle in joined.triangles {
+      triangle.keeps_to(surface, frame, piece.part(), joined.vertices)
+    }
+  } by {
+    prove piece.facing is :toward(_) or stays_bare(frame, surface.corners(piece.face))
+    prove if piece.facing is :toward(_) {
+      any triangle in joined.triangles { triangle.is_in(surface, piece, joined.vertices) }
+    }
   }
 
   if joined.triangles.is_empty() { fail why_empty(surface, frame, settled) }

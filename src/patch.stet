@@ -1,14 +1,14 @@
 // Joins the pieces of faces into one small mesh.
 
-part proofs/patch
+part proofs/gap, proofs/patch
 
 import vectors { Vec2, vec2 }
 import ./angles { End }
 import ./clip { Corner }
 import ./geometry { Face, Vec3, Weights }
 import ./lists { starts_with }
-import ./parts { part_of }
-import ./places { places_of }
+import ./parts { Part, part_of }
+import ./places { end_of, place_of, places_of }
 import ./problem { Problem }
 import ./projector { Frame }
 import ./spread { Piece }
@@ -187,6 +187,31 @@ internal spec fn are_stitched(
   }
 }
 
+// Whether a triangle on a part of a wrap that's toward one end has no vertex toward the other.
+internal spec fn Triangle.keeps_to(
+  self,
+  surface: Surface,
+  frame: Frame,
+  part: Part,
+  vertices: [Vertex],
+) -> Bool {
+  opaque
+  @face == part.face and every end: End {
+    every at in @vertices {
+      if not frame.is_flat() and places.lies_toward(surface, frame, part, end) {
+        0 <= at < vertices.size and vertices[at].keeps_to(surface, frame, part.face, end)
+      }
+    }
+  }
+}
+
+spec fn Vertex.keeps_to(self, surface: Surface, frame: Frame, face: Int, end: End) -> Bool {
+  opaque
+  if places.is_near(surface, frame, face) and places.is_near(surface, frame, @anchor.face) {
+    not is_in_half(@uv.x, end.opposite())
+  }
+}
+
 internal spec fn Triangle.is_from(self, pieces: [Piece]) -> Bool {
   any piece in pieces {
     piece.face == @face and identical(piece.facing, :toward(@opacity))
@@ -198,6 +223,7 @@ internal fn join(surface: Surface, pieces: [Piece]) -> Patch {
   proved require every piece in pieces { meets_all(surface, piece, pieces) }
 
   claim are_stitched(surface, pieces, result.vertices, result.triangles)
+  claim are_fans(surface, pieces, pieces.size, result.vertices, result.triangles)
   claim every piece in pieces {
     if piece.facing is :toward(_) { has_face(result.triangles, piece.face) }
   }
@@ -215,9 +241,14 @@ internal fn join(surface: Surface, pieces: [Piece]) -> Patch {
   for at, piece in pieces {
     // Each piece so far is drawn, and every piece that a vertex lies on has a corner there.
     invariant are_joined(surface, pieces, at, pool.vertices, triangles)
+    invariant are_fans(surface, pieces, at, pool.vertices, triangles)
 
     spec (vertices_before, triangles_before) = (pool.vertices, triangles)
     if piece.facing is :toward(opacity) { pool.draw(edit triangles, piece, opacity) }
+    proof fans_one_more(
+      surface, pieces, at, vertices_before, triangles_before, pool.vertices, triangles,
+    )
+
     proof joins_one_more(
       surface, pieces, at, vertices_before, triangles_before, pool.vertices, triangles,
     )
@@ -251,6 +282,10 @@ fn Pool.draw(edit self, edit triangles: List<Triangle>, piece: Piece, opacity: F
 
   claim every at in (old @vertices).size..@vertices.size { is_corner_of(piece, @vertices[at]) }
   claim is_drawn(@surface, piece, @vertices, triangles)
+  claim triangles.size > (old triangles).size
+  claim every at in (old triangles).size..triangles.size {
+    triangles[at].is_in(@surface, piece, @vertices)
+  }
 
   outline = @add_all(piece)
   add_fan(edit triangles, outline, piece.face, opacity)
@@ -265,6 +300,7 @@ fn add_fan(edit triangles: List<Triangle>, outline: [Int], face: Int, opacity: F
       and every vertex in triangles[at].vertices { outline.has(vertex) }
   }
 
+  claim if outline.size >= 3 { triangles.size > (old triangles).size }
   claim if outline.size >= 3 {
     every vertex in outline { is_drawn_on(triangles, vertex, face) }
   }
@@ -392,16 +428,21 @@ fn Pool.add_all(edit self, piece: Piece) -> List<Int> {
   }
 
   claim is_outline(@surface, piece, result, @vertices)
+  claim every at in result { stands_for(@surface, piece, @vertices[at]) }
 
   sources = @surface.given_face(piece.face)
   var outline = List<Int>()
   for done, corner in piece.corners {
     invariant @extends(old self) and outline.size == done
     invariant is_outline(@surface, piece, outline, @vertices)
+    invariant every at in outline {
+      0 <= at < @vertices.size and stands_for(@surface, piece, @vertices[at])
+    }
 
     vertex = vertex_at(corner, piece.face, sources)
     prove is_corner_of(piece, vertex)
     outline.push(@add(vertex))
+    prove stands_for(@surface, piece, @vertices[outline[done]])
   }
 
   outline
@@ -415,6 +456,7 @@ fn Pool.add(edit self, vertex: Vertex) -> Int {
   claim @extends(old self)
   claim 0 <= result < @vertices.size and @vertices[result].is_on(@surface, vertex.anchor.face)
   claim @vertices[result].site(@surface) == vertex.site(@surface)
+  claim if vertex.site(@surface) is none { identical(@vertices[result], vertex) }
   claim every at in (old @vertices).size..@vertices.size {
     at == result and identical(@vertices[at], vertex)
   }

@@ -7,7 +7,7 @@
 import ./angles { End }
 import ./clip { Corner }
 import ./geometry { Face, Vec3, Weights }
-import ./parts { Part }
+import ./parts { Part, part_of }
 import ./projector { Frame }
 import ./surface { Surface }
 
@@ -182,4 +182,77 @@ internal proof fn agree_at(surface: Surface, frame: Frame, one: Part, corner: Co
 
 spec fn position_in(face: Face, vertex: Int) -> Int {
   if face[0] == vertex { 0 } else if face[1] == vertex { 1 } else { 2 }
+}
+
+// Whether a part is all in the half of the picture that's toward one end. A part at the back always
+// is, and any other is unless the picture's middle runs through it.
+internal spec fn lies_toward(surface: Surface, frame: Frame, part: Part, end: End) -> Bool {
+  face = surface.faces.get(part.face) else return false
+  if part.end is some(own_end) { return own_end == end }
+  every k in 0..3 { end_of(surface, frame, face[k]) == end }
+}
+
+// Whether all of a face is within a million half-sizes of the box's center.
+internal spec fn is_near(surface: Surface, frame: Frame, face: Int) -> Bool {
+  0 <= face < surface.faces.size
+    and clip.are_near(places_of(surface, frame, part_of(surface, frame, face, :left)))
+    and clip.are_near(places_of(surface, frame, part_of(surface, frame, face, :right)))
+}
+
+internal proof fn lies_with_part(
+  surface: Surface,
+  frame: Frame,
+  part: Part,
+  corner: Corner,
+  end: End,
+) {
+  require not frame.is_flat(), is_cut_from(corner, surface, frame, part)
+
+  claim if lies_toward(surface, frame, part, end) { clip.is_toward(corner.place, end) }
+
+  places_vertex(surface, frame, part, 0)
+  places_vertex(surface, frame, part, 1)
+  places_vertex(surface, frame, part, 2)
+}
+
+// How a corner on the side that's opposite corner `k` goes with that side's vertices.
+internal proof fn sides_corner(
+  surface: Surface,
+  frame: Frame,
+  part: Part,
+  corner: Corner,
+  k: Int,
+  end: End,
+) {
+  require not frame.is_flat(), is_cut_from(corner, surface, frame, part)
+  require 0 <= k < 3, corner.weights[k] == 0.0
+
+  spec (face, i, j) = (surface.faces[part.face], (k + 1) % 3, (k + 2) % 3)
+  claim (corner.weights[i] != 0.0 and leaves(surface, frame, part, face[i]))
+      or (corner.weights[j] != 0.0 and leaves(surface, frame, part, face[j])) by {
+    cases k
+  }
+
+  claim if part.end == end
+      or ((corner.weights[i] == 0.0 or end_of(surface, frame, face[i]) == end)
+        and (corner.weights[j] == 0.0 or end_of(surface, frame, face[j]) == end)) {
+    clip.is_toward(corner.place, end)
+  } by {
+    cases k
+  }
+
+  has_anchor(surface, frame, part, corner)
+  places_vertex(surface, frame, part, 0)
+  places_vertex(surface, frame, part, 1)
+  places_vertex(surface, frame, part, 2)
+}
+
+internal proof fn are_a_turn_apart(surface: Surface, frame: Frame, vertex: Int) {
+  require not frame.is_flat(), 0 <= vertex < surface.positions.size
+
+  spec (left, right) =
+    (place_of(surface, frame, vertex, :left).x, place_of(surface, frame, vertex, :right).x)
+  claim if left.abs() <= 1e6 and right.abs() <= 1e6 { right - left >= 2.000000198 }
+
+  projector.turns_past_box(frame, surface.positions[vertex])
 }

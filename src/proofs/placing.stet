@@ -14,7 +14,7 @@ spec fn weighed(xs: Column, weights: Weights) -> F64 {
 }
 
 // Each wall may add a little rounding.
-spec fn drift_after(n: Int) -> F64 { (F64(n.clamp(0, 6)) + 1.0) * 1.2e-7 }
+spec fn drift_after(n: Int) -> F64 { (F64(n.clamp(0, 6)) + 1.0) * 1.3e-8 }
 
 spec fn is_placed(corner: Corner, places: [Vec3; 3], n: Int) -> Bool {
   opaque
@@ -67,13 +67,13 @@ proof fn starts_close(xs: Column, weights: Weights, k: Int) {
   claim is_close(snap_coordinate(xs[k]), xs, weights, drift_after(0)) by { cases k }
 
   snaps_little(xs[k])
-  prove (weighed(xs, weights) - xs[k]).abs() <= 1e-8 by { cases k }
+  prove (weighed(xs, weights) - xs[k]).abs() <= 1.5e-9 by { cases k }
 }
 
 proof fn snaps_little(x: F64) {
   require x.abs() <= 5e6
 
-  claim snap_coordinate(x).abs() <= 5e6 and (snap_coordinate(x) - x).abs() <= 3e-8
+  claim snap_coordinate(x).abs() <= 5e6 and (snap_coordinate(x) - x).abs() <= 4e-9
 }
 
 proof fn stays_placed(piece: [Corner], places: [Vec3; 3], n: WallIndex) {
@@ -147,8 +147,11 @@ proof fn places_cut_along(
     if axis == wall.axis { wall.at } else { snap_coordinate(x * inner + y * outer) },
   )
   snaps_little(x * inner + y * outer)
-  prove (cut - (x * inner + y * outer)).abs() <= 3e-8
-  prove 0.0 <= drift_after(n) <= 1e-6 and drift_after(n) + 1e-7 <= drift_after(n + 1) by { cases n }
+  prove (cut - (x * inner + y * outer)).abs() <= 4e-9
+  prove 0.0 <= drift_after(n) <= 1e-6 and drift_after(n) + 1.2e-8 <= drift_after(n + 1) by {
+    cases n
+  }
+
   stays_close(
     column(places, axis),
     x,
@@ -173,7 +176,7 @@ proof fn lands_on_wall(at: F64, x: F64, y: F64) {
 
   spec (near, far) = (1.0 - at * x, -(1.0 - at * y))
   spec (inner, outer) = (far / (near + far), near / (near + far))
-  claim are_shares(inner, outer) and (at - (x * inner + y * outer)).abs() <= 3e-8
+  claim are_shares(inner, outer) and (at - (x * inner + y * outer)).abs() <= 4e-9
 
   clearance_is_coarse(at * x)
   clearance_is_coarse(at * y)
@@ -183,9 +186,9 @@ proof fn lands_on_wall(at: F64, x: F64, y: F64) {
 
 proof fn balances_at(at: F64, x: F64, inner: F64, y: F64, outer: F64) {
   require at == 1.0 or at == -1.0, are_shares(inner, outer), x.abs() <= 2e6, y.abs() <= 2e6
-  require ((1.0 - at * x) * inner - -(1.0 - at * y) * outer).abs() <= 1e-8
+  require ((1.0 - at * x) * inner - -(1.0 - at * y) * outer).abs() <= 1.5e-9
 
-  claim (at - (x * inner + y * outer)).abs() <= 3e-8
+  claim (at - (x * inner + y * outer)).abs() <= 4e-9
 }
 
 proof fn stays_close(
@@ -201,14 +204,14 @@ proof fn stays_close(
 ) {
   require is_near(xs), are_shares(inner, outer), 0.0 <= drift <= 1e-6
   require are_about_one(a), is_close(x, xs, a, drift), are_about_one(b), is_close(y, xs, b, drift)
-  require cut.abs() <= 5e6, (cut - (x * inner + y * outer)).abs() <= 3e-8
+  require cut.abs() <= 5e6, (cut - (x * inner + y * outer)).abs() <= 4e-9
 
   spec mixed = [
     mix(a[0], inner, b[0], outer),
     mix(a[1], inner, b[1], outer),
     mix(a[2], inner, b[2], outer),
   ]
-  claim is_close(cut, xs, mixed, drift + 1e-7)
+  claim is_close(cut, xs, mixed, drift + 1.2e-8)
 
   mixed_weight(a[0], inner, b[0], outer)
   mixed_weight(a[1], inner, b[1], outer)
@@ -232,7 +235,7 @@ proof fn weighs_evenly(xs: Column, a: Weights, inner: F64, b: Weights, outer: F6
   require is_mix(mixed[1], a[1], inner, b[1], outer), is_mix(mixed[2], a[2], inner, b[2], outer)
 
   claim weighed(xs, mixed).abs() <= 1e7
-  claim (weighed(xs, mixed) - (weighed(xs, a) * inner + weighed(xs, b) * outer)).abs() <= 3e-8
+  claim (weighed(xs, mixed) - (weighed(xs, a) * inner + weighed(xs, b) * outer)).abs() <= 4e-9
 }
 
 // The points x and y should be at p and q, and the cut between them should be at r.
@@ -250,11 +253,11 @@ proof fn drifts_add_up(
   require are_shares(inner, outer), 0.0 <= drift <= 1e-6, cut.abs() <= 5e6, r.abs() <= 1e7
   require x.abs() <= 2e6, p.abs() <= 1.2e6, (x - p).abs() <= drift
   require y.abs() <= 2e6, q.abs() <= 1.2e6, (y - q).abs() <= drift
-  require (cut - (x * inner + y * outer)).abs() <= 3e-8, (r - (p * inner + q * outer)).abs() <= 3e-8
+  require (cut - (x * inner + y * outer)).abs() <= 4e-9, (r - (p * inner + q * outer)).abs() <= 4e-9
 
-  claim cut.abs() <= 2e6 and (cut - r).abs() <= drift + 1e-7
+  claim cut.abs() <= 2e6 and (cut - r).abs() <= drift + 1.2e-8
 
-  prove (x * inner + y * outer - (p * inner + q * outer)).abs() <= drift + 2e-8
+  prove (x * inner + y * outer - (p * inner + q * outer)).abs() <= drift + 3e-9
   prove (p * inner + q * outer).abs() <= 1.3e6
 }
 
@@ -322,7 +325,7 @@ proof fn ends_near_box(end: Corner, places: [Vec3; 3]) {
 }
 
 internal proof fn stays_near_box(x: F64, exact: F64) {
-  require x.abs() <= 1.0, (x - exact).abs() <= 9e-7
+  require x.abs() <= 1.0, (x - exact).abs() <= 9.2e-8
 
   claim exact.abs() <= 1.0 + 1e-6
 }
