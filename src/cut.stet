@@ -85,6 +85,7 @@ pub fn wrap(surface: Surface, start: Anchor, label: Wrap) -> Patch fails Problem
   claim if succeeds {
     aimed = starts.aim(surface, start, label)
     aimed.start.face == start.face
+      and not aimed.frame.is_flat()
       and identical(result, cut_with(surface, aimed.start, aimed.frame))
   }
 
@@ -98,6 +99,8 @@ pub fn wrap(surface: Surface, start: Anchor, label: Wrap) -> Patch fails Problem
 
 // Its claims are those of `cut`, for either kind of box. They differ where a face has two parts.
 fn cut_with(surface: Surface, start: Anchor, frame: Frame) -> Patch fails Problem {
+  claim never panics
+  claim terminates
   claim if succeeds { result.triangles.size > 0 }
   claim if succeeds {
     patch.are_shared(surface, result.vertices) and every triangle in result.triangles {

@@ -1,10 +1,11 @@
-// Where `follow` puts a patch that `cut` made. These lemmas join the claims of the two calls.
+// Where `follow` puts a patch that `cut` or `wrap` made. These lemmas join the calls' claims.
 
-import ./cut { cut }
+import ./cut { cut, wrap }
 import ./geometry { Face, Vec3, Weights, is_among, is_within_face, point_on }
-import ./patch { Vertex }
+import ./patch { Patch, Vertex }
 import ./projector { Projector }
 import ./surface { Anchor, Surface }
+import ./wrap as wraps { Wrap }
 
 // Each vertex blends only what the caller gave for the corners of a face that it's drawn on.
 pub proof fn blends_own_face(
@@ -44,14 +45,53 @@ pub proof fn stays_within_faces(
     }
   }
 
-  if cut(surface, start, projector) returns sticker {
-    prove every triangle in sticker.triangles {
+  if cut(surface, start, projector) returns sticker { patch_stays_within(surface, sticker, pose) }
+}
+
+// The same two, for a wrap.
+pub proof fn wrap_blends_own_face(surface: Surface, start: Anchor, label: Wrap, values: [Vec3]) {
+  require values.size == surface.positions.size
+
+  claim if wrap(surface, start, label) returns sticker {
+    every at, vertex in sticker.vertices {
+      Anchor { face, weights } = vertex.anchor
+      patch.is_drawn_on(sticker.triangles, at, face)
+        and identical(
+          sticker.follow(values)[at],
+          point_on(surface.given_face(face), weights, values),
+        )
+    }
+  }
+}
+
+pub proof fn wrap_stays_within_faces(surface: Surface, start: Anchor, label: Wrap, pose: [Vec3]) {
+  require is_untorn(surface, pose)
+
+  claim if wrap(surface, start, label) returns sticker {
+    every triangle in sticker.triangles {
       every at in triangle.vertices {
         lies_within(sticker.follow(pose)[at], surface.given_face(triangle.face), pose)
       }
-    } by {
-      vertex_stays_within(surface, sticker.vertices[at], triangle.face, pose)
     }
+  }
+
+  if wrap(surface, start, label) returns sticker { patch_stays_within(surface, sticker, pose) }
+}
+
+proof fn patch_stays_within(surface: Surface, sticker: Patch, pose: [Vec3]) {
+  require is_untorn(surface, pose), sticker.source_count == surface.positions.size
+  require patch.follow_own_faces(surface, sticker.vertices, sticker.triangles)
+  require every triangle in sticker.triangles {
+    patch.are_on(surface, sticker.vertices, triangle.vertices, triangle.face)
+      and geometry.are_distinct(surface.faces[triangle.face])
+  }
+
+  claim every triangle in sticker.triangles {
+    every at in triangle.vertices {
+      lies_within(sticker.follow(pose)[at], surface.given_face(triangle.face), pose)
+    }
+  } by {
+    vertex_stays_within(surface, sticker.vertices[at], triangle.face, pose)
   }
 }
 

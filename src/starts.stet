@@ -1,9 +1,10 @@
 // Decides whether a start is on an edge or a vertex, given that its weights were rounded, and puts
 // a wrap at its start.
 
+import arrays
 import ./axis { Spindle }
 import ./clip
-import ./geometry
+import ./geometry { Weights }
 import ./problem { Problem }
 import ./projector { Frame }
 import ./surface { Anchor, Surface, weight_slack }
@@ -14,7 +15,23 @@ internal data Aim { frame: Frame, start: Anchor }
 
 // Checks a wrap, and puts its box at its start.
 internal fn aim(surface: Surface, start: Anchor, wrap: Wrap) -> Aim fails Problem {
-  claim if succeeds { result.start.face == start.face }
+  claim never panics
+  claim terminates
+  claim if succeeds {
+    result.start.face == start.face and not result.frame.is_flat()
+  }
+
+  // Only a start on a face that the axis touches is moved, and then only onto an edge that it's
+  // nearly on.
+  claim if succeeds and not Spindle.new(wrap.axis).touches(surface.corners(start.face)) {
+    identical(result.start, start)
+  }
+
+  claim if succeeds {
+    every k in 0..3 {
+      if start.weights[k] > 1e-4 { result.start.weights[k] > 0.0 }
+    }
+  }
 
   spindle = Spindle.new(wrap.axis)
   if not wrap.has_sizes() { fail :bad_size }
@@ -33,23 +50,32 @@ internal fn aim(surface: Surface, start: Anchor, wrap: Wrap) -> Aim fails Proble
 // A start on a face that the axis touches will only do if it's on another face too. Then it's put
 // right on their edge or vertex, so that its measures are that other face's.
 fn off_axis(surface: Surface, spindle: Spindle, start: Anchor) -> Anchor? {
-  require 0 <= start.face < surface.faces.size
+  proved require surface.holds(start)
 
-  claim if result is some(found) { found.face == start.face }
+  claim if result is some(found) {
+    found.face == start.face and every k in 0..3 {
+      if start.weights[k] > 1e-4 { found.weights[k] > 0.0 }
+    }
+  }
 
   if not spindle.touches(surface.corners(start.face)) { return start }
 
-  [_, v, w] = start.weights
-  var weights = [1.0 - v - w, v, w]
-  for k in 0..3 {
-    if start.weights[k] > weight_slack { continue }
-    weights[geometry.heavy_corner(start.weights)] += weights[k]
-    weights[k] = 0.0
-  }
-
-  moved = Anchor { face: start.face, weights }
+  moved = Anchor { face: start.face, weights: without_slack(start.weights) }
   is_beside = surface.faces_at(moved).any(face => not spindle.touches(surface.corners(face)))
   if is_beside { moved } else { none }
+}
+
+fn without_slack(weights: Weights) -> Weights {
+  proved require every k in 0..3 { weights[k] <= 2.0 }
+
+  claim every k in 0..3 {
+    if weights[k] > 1e-4 { result[k] > 0.0 }
+  } by {
+    cases k
+  }
+
+  [u, v, w] = arrays.map(weights, weight => if weight > weight_slack { weight } else { 0.0 })
+  [u / (u + v + w), v / (u + v + w), w / (u + v + w)]
 }
 
 // Puts a start that's nearly on an edge or a vertex right on it, so that the patch begins on each
