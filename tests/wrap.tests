@@ -233,6 +233,15 @@ test "a start whose rounded weights take it past the axis is outside the box" {
   expect stickers.wrap(blade, past, roomy) fails :start_outside_box
 }
 
+// The start's rounded weights take it just off the face, whose far corner is then past the back.
+test "a start on a face that reaches to the back begins on its own part" {
+  slope = Surface.new([rim(0.0, 0.0), rim(90.0, -3.0), rim(179.9999, 0.0)], [[0, 1, 2]])
+  axis = Axis { ..upright, direction: vec3(0.0, each(1.0, -1.0), 0.0) }
+  beside = Anchor { face: 0, weights: [1.0, 0.0, -1e-6] }
+  patch = stickers.wrap(slope, beside, Wrap { ..roomy, axis })
+  expect patch.vertices.any(vertex => vertex.anchor.weights[0] == 1.0)
+}
+
 test "a width may be anything up to all the way round" {
   patch = stickers.wrap(can(), start, Wrap { ..all_round, width: :length(6.28) })
   expect is_near(share_shown(patch), 1.0) and is_near(area(patch), 6.119831)
