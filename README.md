@@ -1,9 +1,9 @@
 # stickers
 
 Puts labels, paint marks and highlights on a curved triangle mesh. You give it a mesh, a starting
-point and a projection box. It spreads across connected faces, clips each to the box and fades the
-steep ones. You get a small mesh with picture coordinates, whose vertices are weights on your
-triangles, so that it follows them when they move.
+point and a box, which is either projected flat or wrapped round an axis. It spreads across
+connected faces, clips each to the box and fades the steep ones. You get a small mesh with picture
+coordinates, whose vertices are weights on your triangles, so that it follows them when they move.
 
 Add it to your program with `stet add DIR local/stickers`, where DIR is this folder.
 
@@ -41,7 +41,7 @@ fn main() {
 ```
 
 To see one drawn, run `stet build demo/main.stet -o tmp/demo && tmp/demo`. It writes sticker.bmp,
-which shows a label on a vase, before and after the vase is bent.
+which shows a label on a vase, before and after the vase is bent, and a wrap that goes all round it.
 
 ## Calls
 
@@ -52,12 +52,66 @@ which shows a label on a vase, before and after the vase is bent.
 | `surface.nearest(point)` | Returns the nearest `Anchor`, which is a face and three weights. It passes over faces with no area. You can also make one from your own ray cast. |
 | `surface.position(anchor)` | Says where an anchor is. |
 | `surface.move_to(positions)` | Sets the pose that later patches are cut from. |
-| `stickers.cut(surface, start, projector)` | Returns the `Patch`. |
+| `stickers.cut(surface, start, projector)` | Returns the `Patch` under a flat projection. |
+| `stickers.wrap(surface, start, label)` | Returns the `Patch` of a label that's wrapped round an axis. |
 | `patch.follow(positions)` | Places the patch's vertices on any pose of the mesh. |
 
-Each fails with a `Problem` that says what's wrong. `cut` never returns an empty patch. It fails if
-the start is outside the box, is on a face that's turned away and isn't a sliver, or has nothing
-around it to cover.
+Each fails with a `Problem` that says what's wrong. `cut` and `wrap` never return an empty patch.
+They fail if the start is outside the box, is on a face that's turned away and isn't a sliver, or
+has nothing around it to cover.
+
+## Wrapping a label
+
+A flat cut stretches its picture where the surface curves away. On a bottle, a can or an arm, use a
+wrap, which lies evenly however far round it goes. The rest of this page holds for both.
+
+```stet
+import local/stickers { Axis, Face, Surface, Vec3, Wrap }
+import math { tau }
+import vectors { vec3 }
+
+fn main() {
+  // A can of radius 1 and height 2, with eight sides.
+  var positions = List<Vec3>(), faces = List<Face>()
+  for side in 0..8 {
+    angle = tau * F64(side) / 8.0
+    positions.extend([vec3(angle.sin(), -1.0, angle.cos()), vec3(angle.sin(), 1.0, angle.cos())])
+    (here, next) = (2 * side, 2 * ((side + 1) % 8))
+    faces.extend([[here, next, next + 1], [here, next + 1, here + 1]])
+  }
+
+  can = Surface.new(positions, faces)
+  label = stickers.wrap(can, can.nearest(vec3(0.0, 0.0, 5.0)), Wrap {
+    axis: Axis { point: vec3(0.0, 0.0, 0.0), direction: vec3(0.0, 1.0, 0.0) },
+    width: :all_round,  // Or a length, such as :length(1.9).
+    height: 1.0,
+    depth: 0.1,
+  })
+
+  // This prints "32 triangles on 34 vertices".
+  Console.print("{label.triangles.size} triangles on {label.vertices.size} vertices")
+}
+```
+
+Each vertex of the mesh has an angle round the axis, a height along it and a distance from it.
+Across a face, all three run evenly between its corners' values, and the angle goes the short way
+round. The start's three values are the middle of the box, and its distance is the radius.
+- The box spans width / radius radians, the height along the axis, and the depth out from it.
+- The picture's top is toward the axis's direction, and it reads left to right from outside. For a
+  ring or a tunnel, add `side: :inside`. The picture then travels outward, and reads from the axis.
+- `:all_round` is a full turn less a ten-millionth, so that each end keeps its own vertices. A
+  length that's any wider is refused as `too_wide`.
+- A face at the back can hold both ends. Each of those parts gets the picture only if a path inside
+  the box reaches it, and no path crosses the gap between the ends.
+- A face fades, or is turned away, by the angle between its normal and the line that runs square out
+  from the axis through the average of its corners. For the inside, that line runs inward.
+- A face that the axis touches, within rounding, is outside the box, and so is a start that's only
+  on such faces. A start on the rim of such a lid works, since it's on the side too.
+
+There are two limits:
+- **The picture widens or narrows** where the surface is farther from the axis, or nearer, than the
+  start.
+- **It may be bent on large faces,** and even mirrored within a very thin one.
 
 ## Drawing a patch
 
@@ -67,7 +121,8 @@ around it to cover.
   picture's top left to (1, 1) at its bottom right.
 - `patch.vertex_opacities` is the fade averaged at each vertex, which looks better on a smooth mesh.
 - A face starts to fade when it's turned 60 degrees from the projector, and is left out from 85. To
-  change that, give the projector `fade: Fade { start_degrees: 45.0, end_degrees: 80.0 }`.
+  change that, give the projector `fade: Fade { start_degrees: 45.0, end_degrees: 80.0 }`. A wrap
+  takes the same.
 - The patch lies exactly on the mesh, so draw it with a depth bias, or lift it along its normals.
   `patch.follow(vertex_normals)` blends those from your mesh's.
 - A face with no area gets no triangles, even if it opens later. So a sticker across a closed pleat
@@ -106,19 +161,21 @@ shared vertex can follow only one side, and follows its anchor's face.**
   it are then stretched off their own face.
 
 Only `follow` and `sources` tell the copies apart. `surface.faces` names the first copy of each
-vertex, which is the one with the lowest number. `cut`, `nearest` and `position` go by where that
-copy is, even after a `move_to` that parts it from the others.
+vertex, which is the one with the lowest number. `cut`, `wrap`, `nearest` and `position` go by where
+that copy is, even after a `move_to` that parts it from the others.
 
 ## Speed and limits
 
 A cut's time depends on the patch, and not on the mesh. On a mesh of 2 million faces, `Surface.new`
 takes about 0.5 s and `nearest` 25 ms. A patch of 5,000 triangles takes 5 ms. One that covers the
-whole mesh takes 1.4 s to cut, with a peak of 800 MB, and 20 ms to follow. Welding that mesh from loose
-faces takes about 0.5 s. test/large.stet times these.
+whole mesh takes 1.4 s to cut, with a peak of 800 MB, and 20 ms to follow. Welding that mesh from
+loose faces takes about 0.5 s. A wrap's time depends on its patch too, and is up to about twice a
+flat cut's. test/large.stet times these.
 
-The limits come from F64. Coordinates go up to 1e50. A box's sides go from 1e-50 to 1e50, and have to
-be at least 1e-12 of the coordinates of its center, and of the faces under it. A patch may not
-cross an edge that's shorter than about 1e-16 of its distance from the box's center.
+The limits come from F64. Coordinates go up to 1e50. A box's sides go from 1e-50 to 1e50, and have
+to be at least 1e-12 of the coordinates of its center, and of the faces under it. For a wrap, the
+axis's point takes the center's place. A patch may not cross an edge that's shorter than about 1e-16
+of its distance from the box's center, or of a wrap's coordinates.
 
 ## What's proved, and what's tested
 
@@ -149,10 +206,21 @@ What's said of points in the box is proved of the corners' positions once they'r
 box's coordinates. It holds within a millionth of the box's half-size, for faces and edges that are
 within a million half-sizes of its center.
 
+**All of that is proved of `wrap` too,** with these differences:
+- A path goes from part to part, where a face at the back has a part for each end. Such a face uses
+  a vertex that's on it if the part at that vertex's end is reached.
+- "Your direction" is the line out from the axis, as the package computes it for each face.
+- No triangle is on a face that the axis touches, by the package's own test, even if it's a sliver.
+- **The two ends stay apart.** Each triangle is on a part that's reached. Unless the picture's
+  middle runs through that part, all three of its vertices are in that part's half of the picture.
+  So it doesn't run across the gap, or use a vertex of the other end. Each part that's reached has
+  such a triangle, unless its face has no area or is a sliver that's turned away. This holds where
+  the triangle's face, and those that its vertices are anchored to, are within a million half-sizes.
+
 **Also proved:**
-- No call panics, unless memory runs out, and every cut ends. This relies on what Stet's libraries
-  claim of themselves, some of which is assumed.
-- `cut` never refuses a start on a sliver as turned away.
+- No call panics, unless memory runs out, and every cut and wrap ends. This relies on what Stet's
+  libraries claim of themselves, some of which is assumed.
+- `cut` and `wrap` never refuse a start on a sliver as turned away.
 - `new` and `welded` refuse a mesh exactly when a position is out of range or a face names a missing
   vertex. `new` welds nothing, and `welded` has each corner name the first vertex at its position.
 - `move_to` accepts exactly the poses that are in range and have the right size. It then sets the
@@ -174,6 +242,13 @@ the box, tangled, or closed into spheres and tori, with gradual fades and hard c
 - That a start on an edge or a vertex still counts as on it when its weights are rounded.
 - That `nearest` finds the nearest point, and which face it picks in a tie, and so which side of a
   two-sided sheet. What `position` returns.
+
+**Only tested of a wrap** are the same things, against a slow model that unrolls crumpled tubes,
+scrolls, spheres, tori and tangles, from both sides and in any pose. So are these:
+- Its angles, heights and distances. So that a label lies evenly on a straight round bottle, with
+  its middle at the start, and reads the right way.
+- That its two ends don't overlap, and that nothing wider than all the way round is accepted.
+- Which faces the axis touches, which are at the back, and the line that a face fades by.
 
 The claims on a patch are in src/cut.stet, and those on its start are in src/starts.stet. Those that
 join it to `follow` are in src/moving.stet.
