@@ -58,13 +58,5 @@ internal proof fn sorts_edge(angles: Angles, i: Int, j: Int) {
 
   claim passes_back(angles[i], angles[j]) == passes_back(angles[j], angles[i])
   claim passes_back(angles[i], angles[j])
-      == (are_at_back(angles) and end_at(angles[i]) != end_at(angles[j])) by {
-    cases i, j
-  }
-
-  either_way(angles[0], angles[1])
-  either_way(angles[1], angles[2])
-  either_way(angles[2], angles[0])
+    == (are_at_back(angles) and end_at(angles[i]) != end_at(angles[j]))
 }
-
-proof fn either_way(from: F64, to: F64) { claim passes_back(from, to) == passes_back(to, from) }

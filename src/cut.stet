@@ -214,7 +214,6 @@ fn cut_with(surface: Surface, start: Anchor, frame: Frame) -> Patch fails Proble
       triangle.keeps_to(surface, frame, piece.part(), joined.vertices)
     }
   } by {
-    prove piece.facing is :toward(_) or stays_bare(frame, surface.corners(piece.face))
     prove if piece.facing is :toward(_) {
       any triangle in joined.triangles { triangle.is_in(surface, piece, joined.vertices) }
     }

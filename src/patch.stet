@@ -241,6 +241,8 @@ internal fn join(surface: Surface, pieces: [Piece]) -> Patch {
   for at, piece in pieces {
     // Each piece so far is drawn, and every piece that a vertex lies on has a corner there.
     invariant are_joined(surface, pieces, at, pool.vertices, triangles)
+
+    // Each triangle uses only vertices that stand for the corners of one piece.
     invariant are_fans(surface, pieces, at, pool.vertices, triangles)
 
     spec (vertices_before, triangles_before) = (pool.vertices, triangles)
@@ -435,9 +437,6 @@ fn Pool.add_all(edit self, piece: Piece) -> List<Int> {
   for done, corner in piece.corners {
     invariant @extends(old self) and outline.size == done
     invariant is_outline(@surface, piece, outline, @vertices)
-    invariant every at in outline {
-      0 <= at < @vertices.size and stands_for(@surface, piece, @vertices[at])
-    }
 
     vertex = vertex_at(corner, piece.face, sources)
     prove is_corner_of(piece, vertex)

@@ -66,7 +66,6 @@ internal proof fn places_vertex(surface: Surface, frame: Frame, part: Part, k: I
 
   claim frame.is_flat() or clip.is_toward(place, part.end else end_of(surface, frame, vertex))
 
-  prove identical(place, frame.place(surface.positions[vertex], part.end)) by { cases k }
   projector.unrolls(frame, surface.positions[vertex], part.end)
 }
 
@@ -82,9 +81,8 @@ internal proof fn sorts_edge(surface: Surface, frame: Frame, part: Part, i: Int,
 
   [a, b, c] = surface.faces[part.face]
   all = [angle_of(surface, frame, a), angle_of(surface, frame, b), angle_of(surface, frame, c)]
-  prove angles.are_at_back(all) == (part.end is not none) and not angles.encircle(all)
-  prove identical(all[i], angle_of(surface, frame, from)) by { cases i }
-  prove identical(all[j], angle_of(surface, frame, to)) by { cases j }
+  prove identical(all[i], angle_of(surface, frame, from))
+  prove identical(all[j], angle_of(surface, frame, to))
   angles.sorts_edge(all, i, j)
 }
 
@@ -163,7 +161,6 @@ internal proof fn agree_at(surface: Surface, frame: Frame, one: Part, corner: Co
   has_anchor(surface, frame, one, corner)
   mine = anchor_of(surface, frame, one, corner.weights)
   theirs = position_in(their_face, my_face[mine])
-  prove their_face[theirs] == my_face[mine]
   if other.end is not none {
     toward = end_of(surface, frame, my_face[mine])
     prove every k in 0..3 {
@@ -173,8 +170,6 @@ internal proof fn agree_at(surface: Surface, frame: Frame, one: Part, corner: Co
       sorts_edge(surface, frame, one, mine, k)
       sorts_edge(surface, frame, other, theirs, position_in(their_face, my_face[k]))
     }
-
-    prove clip.is_toward(corner.place, toward)
   }
 
   agree(surface, frame, one, other, mine, theirs)
@@ -229,30 +224,24 @@ internal proof fn sides_corner(
 
   spec (face, i, j) = (surface.faces[part.face], (k + 1) % 3, (k + 2) % 3)
   claim (corner.weights[i] != 0.0 and leaves(surface, frame, part, face[i]))
-      or (corner.weights[j] != 0.0 and leaves(surface, frame, part, face[j])) by {
-    cases k
-  }
+    or (corner.weights[j] != 0.0 and leaves(surface, frame, part, face[j]))
 
   claim if part.end == end
       or ((corner.weights[i] == 0.0 or end_of(surface, frame, face[i]) == end)
         and (corner.weights[j] == 0.0 or end_of(surface, frame, face[j]) == end)) {
     clip.is_toward(corner.place, end)
-  } by {
-    cases k
   }
 
-  has_anchor(surface, frame, part, corner)
   places_vertex(surface, frame, part, 0)
   places_vertex(surface, frame, part, 1)
   places_vertex(surface, frame, part, 2)
 }
 
+// A vertex's places for the two ends are farther apart than the box is wide.
 internal proof fn are_a_turn_apart(surface: Surface, frame: Frame, vertex: Int) {
   require not frame.is_flat(), 0 <= vertex < surface.positions.size
 
   spec (left, right) =
     (place_of(surface, frame, vertex, :left).x, place_of(surface, frame, vertex, :right).x)
   claim if left.abs() <= 1e6 and right.abs() <= 1e6 { right - left >= 2.000000198 }
-
-  projector.turns_past_box(frame, surface.positions[vertex])
 }

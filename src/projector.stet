@@ -114,16 +114,6 @@ internal proof fn unrolls(frame: Frame, position: Vec3, end: End?) {
   if frame.shape is :round(sleeve) { wrap.unrolls(sleeve, position, end) }
 }
 
-// A position's places for the two ends are farther apart than the box is wide.
-internal proof fn turns_past_box(frame: Frame, position: Vec3) {
-  require not frame.is_flat()
-
-  spec (left, right) = (frame.place(position, :left).x, frame.place(position, :right).x)
-  claim if left.abs() <= 1e6 and right.abs() <= 1e6 { right - left >= 2.000000198 }
-
-  if frame.shape is :round(sleeve) { wrap.turns_past_box(sleeve, position) }
-}
-
 // A face that a wrap's axis touches has no one way round it, and so is outside the box.
 internal fn Frame.touches_axis(self, corners: [Vec3; 3]) -> Bool {
   @shape is :round(sleeve) and sleeve.touches_axis(corners)

@@ -55,12 +55,6 @@ internal spec fn is_in_box(surface: Surface, frame: Frame, side: Int, toward: En
     )
 }
 
-internal proof fn is_one_edge(surface: Surface, frame: Frame, one: Int, other: Int, toward: End) {
-  require are_along_one_edge(surface.faces, one, other)
-
-  claim is_in_box(surface, frame, one, toward) == is_in_box(surface, frame, other, toward)
-}
-
 // Whether the picture can pass from one side's face to another's.
 internal spec fn passes(surface: Surface, frame: Frame, from: Int, to: Int, toward: End) -> Bool {
   are_along_one_edge(surface.faces, from, to)

@@ -129,24 +129,3 @@ proof fn scales(angle: F64, scale: F64) {
   claim if not angle < 0.49999999 { not angle * scale <= 1.0 + 1e-8 }
   claim if not angle > -0.49999999 { not angle * scale >= -1.0 - 1e-8 }
 }
-
-internal proof fn turns_past_box(sleeve: Sleeve, position: Vec3) {
-  spec (left, right) = (sleeve.place(position, :left).x, sleeve.place(position, :right).x)
-  claim if left.abs() <= 1e6 and right.abs() <= 1e6 { right - left >= 2.000000198 }
-
-  if left.abs() <= 1e6 and right.abs() <= 1e6 {
-    scales_turn(sleeve.angle(position), sleeve.scale.x)
-  }
-}
-
-proof fn scales_turn(angle: F64, scale: F64) {
-  spec (left, right) =
-    (angles.unrolled(angle, :left) * scale, angles.unrolled(angle, :right) * scale)
-
-  require not angle.abs() > 0.5, not scale < 2.0000002, left.abs() <= 1e6, right.abs() <= 1e6
-
-  claim right - left >= 2.000000198 by { cases angle < 0.0 }
-
-  prove angle.abs() <= 0.5 and scale >= 2.0000002
-  prove scale <= 3e6 by { cases angle < 0.0 }
-}

@@ -57,16 +57,6 @@ proof fn fans_one_more(
   require if pieces[done].facing is :toward(_) { triangles.size > old_triangles.size }
 
   claim are_fans(surface, pieces, done + 1, vertices, triangles)
-
-  prove every triangle in old_triangles {
-    every piece in pieces {
-      if triangle.is_in(surface, piece, old_vertices) { triangle.is_in(surface, piece, vertices) }
-    }
-  }
-
-  if pieces[done].facing is :toward(_) {
-    prove triangles[old_triangles.size].is_in(surface, pieces[done], vertices)
-  }
 }
 
 // How far across the box a point of an edge is, on the way toward one end.
@@ -125,10 +115,6 @@ proof fn stay_apart(a_left: F64, a_right: F64, u: F64, b_left: F64, b_right: F64
 
   claim not ((a_left * u + b_left * v).abs() <= 1.0 + 9.5e-8
     and (a_right * u + b_right * v).abs() <= 1.0 + 9.5e-8)
-
-  prove (a_right - a_left) * u >= 2.000000197 * u - 1e-10
-  prove (b_right - b_left) * v >= 2.000000197 * v - 1e-10
-  prove (a_right * u + b_right * v) - (a_left * u + b_left * v) >= 2.000000193
 }
 
 // A corner on the side that's opposite corner `k` of a part at the back is in the box at that end.
@@ -147,14 +133,11 @@ proof fn finds_in_box(
   claim edge_point(face[i], corner.weights[i], face[j], corner.weights[j])
     .is_in_box(surface, frame, end)
 
-  places.places_vertex(surface, frame, part, i)
   places.places_vertex(surface, frame, part, j)
   [a, b, c] = places_of(surface, frame, part)
-  prove corner.place.x.abs() <= 1.0 and geometry.is_within_face(corner.weights)
-  prove (corner.place.x - geometry.point_on([0, 1, 2], corner.weights, [a, b, c]).x).abs() <= 9.2e-8
   weighs_two([a.x, b.x, c.x], corner.weights, corner.place.x, k)
-  prove identical([a.x, b.x, c.x][i], place_of(surface, frame, face[i], end).x) by { cases k }
-  prove identical([a.x, b.x, c.x][j], place_of(surface, frame, face[j], end).x) by { cases k }
+  prove identical([a.x, b.x, c.x][i], place_of(surface, frame, face[i], end).x)
+  prove identical([a.x, b.x, c.x][j], place_of(surface, frame, face[j], end).x)
 }
 
 proof fn weighs_two(xs: [F64; 3], weights: Weights, x: F64, k: Int) {
@@ -189,23 +172,19 @@ proof fn sides_site(
   [u, v, w] = corner.weights
   k = if u == 0.0 { 0 } else if v == 0.0 { 1 } else { 2 }
   (face, i, j) = (surface.faces[part.face], (k + 1) % 3, (k + 2) % 3)
-  prove corner.weights[k] == 0.0
   places.sides_corner(surface, frame, part, corner, k, end)
   point = edge_point(face[i], corner.weights[i], face[j], corner.weights[j])
   prove site
-      == if corner.weights[i] == 0.0 {
-        Site.at_vertex(face[j])
-      } else if corner.weights[j] == 0.0 {
-        Site.at_vertex(face[i])
-      } else {
-        Site.on_edge(point)
-      } by {
-    cases k
-  }
+    == if corner.weights[i] == 0.0 {
+      Site.at_vertex(face[j])
+    } else if corner.weights[j] == 0.0 {
+      Site.at_vertex(face[i])
+    } else {
+      Site.on_edge(point)
+    }
 
   places.sorts_edge(surface, frame, part, i, j)
   if part.end is some(own_end) {
-    prove part == part_of(surface, frame, part.face, own_end)
     finds_in_box(surface, frame, part, corner, k, own_end)
     is_at_one_end(surface, frame, point)
   }

@@ -255,7 +255,6 @@ internal proof fn aims_vertex(surface: Surface, frame: Frame, pieces: [Piece], v
     }
   } by {
     aims_corner(places_of(surface, frame, piece.part()), corner, vertex)
-    prove piece.part() == part_of(surface, frame, piece.face, piece.end else :right)
   }
 }
 

@@ -148,11 +148,6 @@ internal proof fn beyond_has_no_length(from: Vec3, to: Vec3, end: End) {
     snaps_in_place(to, end)
     is_past_wall(end_at(from))
     is_past_wall(flipped(end_at(to)))
-    prove identical(
-      stretch_of(from, to, 1),
-      if end is :left { none } else { stretch_of(from, to, 0) },
-    )
-    prove stretch_of(from, to, 2) is none by { unfold stretch_of(from, to, 2) 3 }
-    prove stretch_of(from, to, 6) is none by { unfold stretch_of(from, to, 6) 5 }
+    prove stretch_of(from, to, 6) is none
   }
 }

@@ -42,12 +42,7 @@ proof fn runs_along_edge(surface: Surface, frame: Frame, piece: Piece, k: Int) {
   places.sorts_edge(surface, frame, part, i, j)
   clip.beyond_has_no_length(from, to, piece.end else :right)
   (a, b) = (surface.faces[piece.face][i], surface.faces[piece.face][j])
-  prove edges.edge_of(surface.faces, 3 * piece.face + k) == (min(a, b), max(a, b)) by { cases k }
-  prove heading == (piece.end else places.end_of(surface, frame, min(a, b)))
-  prove every toward: End {
-    (part == part_of(surface, frame, piece.face, toward))
-      == (piece.end is none or piece.end == toward)
-  }
+  prove edges.edge_of(surface.faces, 3 * piece.face + k) == (min(a, b), max(a, b))
 }
 
 // Whether each of these faces has a piece on the way toward an end, if that part is open.
@@ -158,7 +153,6 @@ proof fn leaves_none_out(
   }
 
   group = SpecSet.of(pieces.map(piece => piece.part()))
-  prove every part: Part { group.has(part) == has_piece(pieces, part) }
   closes(surface, frame, pieces, group, :left)
   closes(surface, frame, pieces, group, :right)
 }
@@ -201,7 +195,6 @@ proof fn closes(
         edges.leads_toward(surface.faces, faces, side, to)
       }
     } by {
-      reach.is_one_edge(surface, frame, from, side, toward)
       leads_on(surface, frame, pieces, faces, side, to, toward)
     }
 
