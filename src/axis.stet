@@ -1,6 +1,5 @@
 // The line that a label is wrapped round, and where things are in relation to it.
 
-import arrays
 import math { tau }
 import vectors { Vec2, vec2, vec3 }
 import ./angles { short_way }
@@ -33,9 +32,13 @@ internal fn Spindle.measure(self, position: Vec3) -> Vec3 {
   vec3((offset.y + 0.0).atan2(offset.x) / tau, position.dot(@up), offset.length())
 }
 
+fn Spindle.measures(self, corners: [Vec3; 3]) -> [Vec3; 3] {
+  [@measure(corners[0]), @measure(corners[1]), @measure(corners[2])]
+}
+
 // The same for a point of a face, across which they run evenly.
 internal fn Spindle.measure_at(self, corners: [Vec3; 3], weights: Weights) -> Vec3 {
-  var measures = arrays.map(corners, corner => @measure(corner))
+  var measures = @measures(corners)
   from = measures[geometry.heavy_corner(weights)].x
   for edit measure in measures { measure.x = from + short_way(measure.x - from) }
   geometry.point_at(measures, weights)
@@ -49,12 +52,13 @@ internal fn Spindle.outward(self, corners: [Vec3; 3]) -> Vec3 {
 
 // Whether the axis passes through a face, or within rounding of it.
 internal fn Spindle.touches(self, corners: [Vec3; 3]) -> Bool {
-  @grazes(corners) or angles.encircle(arrays.map(corners, corner => @measure(corner).x))
+  [a, b, c] = @measures(corners)
+  @grazes(corners) or angles.encircle([a.x, b.x, c.x])
 }
 
 // Whether it passes within rounding of a face's outline.
 internal fn Spindle.grazes(self, corners: [Vec3; 3]) -> Bool {
-  [a, b, c] = arrays.map(corners, corner => @offset(corner))
+  (a, b, c) = (@offset(corners[0]), @offset(corners[1]), @offset(corners[2]))
   min(distance_to_edge(a, b), min(distance_to_edge(b, c), distance_to_edge(c, a)))
     <= @noise(corners)
 }

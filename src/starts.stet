@@ -1,7 +1,6 @@
 // Decides whether a start is on an edge or a vertex, given that its weights were rounded, and puts
 // a wrap at its start.
 
-import arrays
 import ./axis { Spindle }
 import ./clip
 import ./geometry { Weights }
@@ -74,8 +73,12 @@ fn without_slack(weights: Weights) -> Weights {
     cases k
   }
 
-  [u, v, w] = arrays.map(weights, weight => if weight > weight_slack { weight } else { 0.0 })
+  (u, v, w) = (beyond_slack(weights[0]), beyond_slack(weights[1]), beyond_slack(weights[2]))
   [u / (u + v + w), v / (u + v + w), w / (u + v + w)]
+}
+
+fn beyond_slack(weight: F64) -> F64 {
+  if weight > weight_slack { weight } else { 0.0 }
 }
 
 // Puts a start that's nearly on an edge or a vertex right on it, so that the patch begins on each
