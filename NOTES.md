@@ -1,7 +1,9 @@
 # Notes
 
 ## Open questions about the spec
-None.
+- **Should an axis that misses a face only by F32 rounding count as touching it?** "Within rounding"
+  is taken as F64's, as it is for a face with no area. So on a lid whose middle is 1e-8 off the
+  axis, the faces that it just misses can get the picture, if they're in the box and not too steep.
 
 ## Rules that must always hold
 A sticker is a flat cut or a wrap.
@@ -47,7 +49,7 @@ A sticker is a flat cut or a wrap.
   fade's end, or within a billionth of that angle, is turned away.
 - `nearest` passes over faces with no area, unless the mesh has no others.
 - A wrap's axis touches a face if it comes within about 1e-14 of the face's largest coordinate, or
-  of the axis's point's. So a lid's middle that's off the axis by F32 rounding isn't on it.
+  of the axis's point's.
 - A wrap's middle is at the start as it's given. But on a face that the axis touches, a start within
   1e-5 of an edge or a vertex is first put on it. If its weights' error leaves it with a radius of 0
   or less, it's refused as outside the box.
