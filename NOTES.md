@@ -1,18 +1,19 @@
 # Notes
 
 ## Open questions about the spec
-- **Should an axis that misses a face only by F32 rounding count as touching it?** "Within rounding"
-  is taken as F64's, as it is for a face with no area. So on a lid whose middle is 1e-8 off the
-  axis, the faces that it just misses can get the picture, if they're in the box and not too steep.
+- **Should a weld keep a face from turning over?** A cut goes by where the first copies are, as on
+  any welded surface, so rules 3, 5, 6 and 8 are about the faces as they're welded. One that's about
+  as thin as the distance can then lose its area, turn another way or stop being a sliver.
 
 ## Rules that must always hold
 A sticker is a flat cut or a wrap.
 1. Each triangle of my sticker lies within the one face that it names, however the mesh moves later.
-   The one exception is at a welded seam whose copies move apart, where rule 4 wins.
+   The one exception is at a welded seam whose copies are apart, when they're welded or later. There
+   rule 4 wins, and a triangle may be off its face by as much as they're apart.
 2. My sticker never jumps to a surface that isn't connected to where I put it.
 3. My sticker never lands on a face that's turned away, sliver or not, and it fades on steep ones.
 4. My sticker has no cracks: pieces that are cut along a common edge use the same vertex indexes,
-   even if that edge is a welded seam.
+   even if that edge is a welded seam. It crosses a seam that's welded within a distance too.
 5. My sticker has no holes or overlaps: it covers all that it can reach inside the box, once. The
    one exception is at a sliver that's turned away, where either may be as wide as the sliver.
 6. The picture is where I aimed it, upright and not mirrored, and nothing spills out of the box. The
@@ -26,8 +27,17 @@ A sticker is a flat cut or a wrap.
     my start.
 11. The two ends of my label never overlap or share a vertex, and no triangle runs from one to the
     other across the gap. No path crosses the gap either.
+12. No vertex is welded to a first copy that's farther away than my distance.
 
 ## Other rules
+- Welding takes the vertices in order, even those that no face uses. Each is a copy of the
+  lowest-numbered earlier first copy that's at most the distance away, in a straight line. If
+  there's none, it's a first copy. With no distance, or 0, only equal positions are welded.
+- How far apart two vertices are is worked out in F64, with no underflow. So rounding can decide a
+  pair whose gap is the distance to 15 digits.
+- A distance that isn't a number from 0 to 1e50 is refused as `bad_distance`. If the mesh is bad
+  too, it's the mesh that's refused.
+- The time to weld grows in step with the mesh, whatever the distance.
 - Two faces are connected if they share an edge, by vertex index or by welding, and a stretch of
   that edge is inside the box. Sharing one vertex isn't enough, and nor is a path that leaves the
   box or crosses a face that's turned away and isn't a sliver.
