@@ -108,10 +108,14 @@ round. The start's three values are the middle of the box, and its distance is t
 - A face that the axis touches, within rounding, is outside the box, and so is a start that's only
   on such faces. A start on the rim of such a lid works, since it's on the side too.
 
-There are two limits:
+There are three limits:
 - **The picture widens or narrows** where the surface is farther from the axis, or nearer, than the
   start.
 - **It may be bent on large faces,** and even mirrored within a very thin one.
+- **The axis touches a face only within F64's rounding,** which is about 1e-14 of the largest
+  coordinate of the face or of the axis's point. So on a lid whose middle is 1e-8 off the axis, as
+  it may be in an F32 file, the faces that the axis just misses can get the picture, if they're in
+  the box and not too steep.
 
 ## Drawing a patch
 

@@ -213,6 +213,12 @@ test "a face that the axis touches is outside the box" {
   expect stickers.wrap(surface, Anchor { face: 16, weights }, roomy) fails :start_outside_box
 }
 
+// The middle is moved toward face 20, which leaves the axis passing through face 16.
+test "on a lid whose middle is just off the axis, the faces that it misses get the picture" {
+  surface = lidded_can(rim(202.5, 0.0) * 1e-8 + vec3(0.0, 5.0, 0.0))
+  expect faces_of(stickers.wrap(surface, start, roomy)) == faces_up_to(24).filter(at => at != 16)
+}
+
 test "a start on the rim of a lid is on the can's side too" {
   weights = each([0.5, 0.5, 0.0], [0.5, 0.499995, 0.000005], [0.0, 1.0, 0.0], [1.0, -1e-6, 1e-6])
   label = Wrap { ..roomy, depth: each(4.0, 1e-6) }
