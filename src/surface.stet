@@ -1,6 +1,7 @@
 // A mesh that has been checked, and whose faces know their neighbors.
 
 import ./around { is_around }
+import ./copies
 import ./edges
 import ./geometry { Face, Vec3, Weights, are_in_range }
 import ./nearest { Candidate }
@@ -56,33 +57,10 @@ pub fn Surface.welded(take positions: List<Vec3>, faces: [Face]) -> Surface fail
 
   check_faces(faces, positions.size)
 
-  var by_position = Map<(u64, u64, u64), Int>(), first = List<Int>()
-  for vertex, position in positions {
-    invariant every key, at in by_position { 0 <= at < vertex and key_of(positions[at]) == key }
-    invariant every at in 0..vertex { by_position.get(key_of(positions[at])) == first[at] }
-    invariant every at in 0..vertex { 0 <= first[at] <= at }
-
-    first.push(by_position.get_or_insert(key_of(position), vertex))
-  }
-
-  prove every one in positions {
-    every other in positions {
-      if are_in_range(positions) { (key_of(one) == key_of(other)) == (one == other) }
-    }
-  }
-
-  prove if are_in_range(positions) {
-    every vertex in 0..positions.size { is_first_copy(positions, first[vertex], vertex) }
-  }
-
+  first = copies.exact(positions)
   var surface = Surface.new(positions, faces.map(([a, b, c]) => [first[a], first[b], first[c]]))
   surface.before_welding = copy faces
   surface
-}
-
-// Adding 0 turns -0 into 0, whose bits differ.
-fn key_of(position: Vec3) -> (u64, u64, u64) {
-  ((position.x + 0.0).bits(), (position.y + 0.0).bits(), (position.z + 0.0).bits())
 }
 
 // Gives the vertices new positions, so that later patches are cut from this pose. The faces keep
@@ -261,15 +239,9 @@ spec fn Surface.was_given(self, faces: [Face]) -> Bool {
 spec fn Surface.is_welded(self) -> Bool {
   every face in 0..@faces.size {
     every k in 0..3 {
-      is_first_copy(@positions, @faces[face][k], @given_face(face)[k])
+      copies.is_first_copy(@positions, @faces[face][k], @given_face(face)[k])
     }
   }
-}
-
-spec fn is_first_copy(positions: [Vec3], first: Int, vertex: Int) -> Bool {
-  0 <= first <= vertex < positions.size
-    and positions[first] == positions[vertex]
-    and every earlier in 0..first { positions[earlier] != positions[vertex] }
 }
 
 internal fn Surface.corners(self, face: Int) -> [Vec3; 3] {
