@@ -37,3 +37,65 @@ internal spec fn is_first_copy(positions: [Vec3], first: Int, vertex: Int) -> Bo
     and positions[first] == positions[vertex]
     and every earlier in 0..first { positions[earlier] != positions[vertex] }
 }
+
+// For each vertex, the lowest-numbered first copy that's at most `distance` away, or else itself.
+internal fn within(positions: [Vec3], distance: F64) -> List<Int> {
+  // Only first copies are filed. They're over `distance` apart, so no cell can hold many.
+  var grid = Map<Cell, List<Int>>(), first = List<Int>()
+  for vertex, position in positions {
+    var lowest = vertex
+    low = cell_of(position.map(coordinate => coordinate - distance), distance)
+    high = cell_of(position.map(coordinate => coordinate + distance), distance)
+    for x in low.0..=high.0 {
+      for y in low.1..=high.1 {
+        for z in low.2..=high.2 {
+          filed = grid.get((x, y, z)) else continue
+          for other in filed {
+            if other < lowest and is_near(positions[other], position, distance) { lowest = other }
+          }
+        }
+      }
+    }
+
+    if lowest == vertex {
+      grid.get_or_insert(cell_of(position, distance), []).push(vertex)
+    }
+
+    first.push(lowest)
+  }
+
+  first
+}
+
+// A length under `tiny` is magnified before it's squared, or the square could round to 0. A power
+// of two adds no rounding.
+const tiny = 1e-100
+const magnifier = 2.0.powi(600)
+
+// The tests of each coordinate round as the search's bounds do, so it can't miss a point that's
+// near.
+fn is_near(point: Vec3, center: Vec3, distance: F64) -> Bool {
+  scale = if distance < tiny { magnifier } else { 1.0 }
+  center.x - distance <= point.x <= center.x + distance
+    and center.y - distance <= point.y <= center.y + distance
+    and center.z - distance <= point.z <= center.z + distance
+    and ((point - center) * scale).length() <= distance * scale
+}
+
+type Cell = (Int, Int, Int)
+
+fn cell_of(point: Vec3, distance: F64) -> Cell {
+  (slab_of(point.x, distance), slab_of(point.y, distance), slab_of(point.z, distance))
+}
+
+// Floats near this multiple of a distance are from 4 to 8 times that distance apart.
+const coarse = 2.0.powi(55)
+
+// Numbers the grid's slabs along one axis, in order and with no gaps. Adding a large float rounds a
+// coordinate to its slab, and the sum's bits count the slabs. Dividing by the distance instead
+// would overflow where it's tiny. Here the slabs just widen, to hold a float or two each.
+fn slab_of(coordinate: F64, distance: F64) -> Int {
+  large = coarse * distance
+  count = Int((large + coordinate.abs()).bits()) - Int(large.bits())
+  if coordinate < 0.0 { -count } else { count }
+}

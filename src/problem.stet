@@ -16,6 +16,7 @@ pub type Problem =
   | nothing_covered
   | wrong_vertex_count(Int)  // How many the mesh has.
   | too_wide
+  | bad_distance
 
 pub Problem is Shown {
   fn text(self) -> Text {
@@ -35,6 +36,7 @@ pub Problem is Shown {
       :nothing_covered => "the surface has no area inside the box at the starting point"
       :wrong_vertex_count(count) => "there has to be one position for each of {count} vertices"
       :too_wide => "the wrap is wider than all the way round, at its start's distance from the axis"
+      :bad_distance => "the distance to weld within has to be a number from 0 to 1e50"
     }
   }
 }

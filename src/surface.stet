@@ -48,16 +48,29 @@ pub fn Surface.new(take positions: List<Vec3>, take faces: List<Face>) -> Surfac
 // Like `new`, but vertices at exactly the same position count as one. Use it for a mesh that's
 // split along its texture seams or hard edges, where a patch would otherwise stop.
 //
+// For seams that are a little off, give a distance as `within`. Each vertex is then a copy of the
+// lowest-numbered earlier one that's at most that far away, and isn't itself a copy.
+//
 // Faces and vertices keep their numbers, and a patch follows the vertices that each face was given.
 // But its vertices on a seam are shared by both sides, and follow only their anchors' faces.
-pub fn Surface.welded(take positions: List<Vec3>, faces: [Face]) -> Surface fails Problem {
-  claim succeeds == is_mesh(old positions, faces)
-  claim if succeeds { result.was_given(faces) and result.is_welded() }
-  claim if succeeds { identical(result.positions, old positions) }
+pub fn Surface.welded(take positions: List<Vec3>, faces: [Face], within: F64 = 0.0) -> Surface
+    fails Problem {
+  claim succeeds == (is_mesh(old positions, faces) and 0.0 <= within <= 1e50)
+  claim if succeeds {
+    result.was_given(faces) and identical(result.positions, old positions)
+  }
+
+  claim if succeeds and within == 0.0 { result.is_welded() }
 
   check_faces(faces, positions.size)
+  first = if within == 0.0 {
+    copies.exact(positions)
+  } else {
+    check_positions(positions)
+    if not 0.0 < within <= geometry.max_length { fail :bad_distance }
+    copies.within(positions, within)
+  }
 
-  first = copies.exact(positions)
   var surface = Surface.new(positions, faces.map(([a, b, c]) => [first[a], first[b], first[c]]))
   surface.before_welding = copy faces
   surface

@@ -1,0 +1,112 @@
+// Seams that are a little off, and so are welded within a distance.
+
+import stickers { Anchor, Axis, Face, Patch, Projector, Surface, Vec3, Wrap }
+import vectors { vec3 }
+import ./shapes { faces_of, share_shown }
+
+// A can of eight sides, whose last column of vertices, 8 and 17, is 1e-7 from its first.
+const can_positions = List.filled_by(18, at => {
+  (angle, y) = ((45.0 * F64(at % 9)).to_radians(), if at < 9 { -1.0 } else { 1.0 })
+  if at % 9 == 8 { vec3(-1e-7, y, 1.0) } else { vec3(angle.sin(), y, angle.cos()) }
+})
+
+const can_faces: List<Face> = List.filled_by(16, face => {
+  k = face / 2
+  if face % 2 == 0 { [k, k + 1, 10 + k] } else { [k, 10 + k, 9 + k] }
+})
+
+fn can(within: F64) -> Surface { Surface.welded(can_positions, can_faces, within) }
+
+const start = Anchor { face: 0, weights: [0.5, 0.0, 0.5] }
+const upright = Axis { point: vec3(0.0, 0.0, 0.0), direction: vec3(0.0, 1.0, 0.0) }
+const all_round = Wrap { axis: upright, width: :all_round, height: 1.0, depth: 0.01 }
+
+fn is_near(found: F64, expected: F64) -> Bool { (found - expected).abs() < 1e-6 }
+
+test "a label goes all round a can that's welded within more than its seam's width" {
+  surface = Surface.welded(can_positions, can_faces, within: 1e-6)
+  expect surface.faces == can_faces[..14] + [[7, 0, 9], [7, 9, 16]]
+  expect surface.positions == can_positions
+
+  patch = stickers.wrap(surface, start, all_round)
+  points = patch.follow(can_positions)
+  area = patch.triangles.sum(triangle => {
+    [a, b, c] = triangle.vertices
+    (points[b] - points[a]).cross(points[c] - points[a]).length() / 2.0
+  })
+
+  expect faces_of(patch) == List.filled_by(16, face => face)
+  expect is_near(share_shown(patch), 1.0) and is_near(area, 6.122934)
+}
+
+test "a label stops at a seam that's wider than the distance" {
+  surface = each(can(1e-8), can(0.0), can(-0.0), Surface.welded(can_positions, can_faces))
+  expect surface.faces == can_faces
+
+  patch = stickers.wrap(surface, start, all_round)
+  us = patch.vertices.map(vertex => vertex.uv.x).sorted()
+  expect faces_of(patch) == List.filled_by(10, face => face)
+  expect is_near(us[0], 0.4375) and is_near(us[us.size - 1], 1.0)
+}
+
+test "a flat cut crosses the seam with no crack, and follows the can" {
+  projector = Projector { ..shapes.from_above(vec3(0.0, 0.0, 1.0), 1.0, 1.0), depth: 1.0 }
+  patch = stickers.cut(can(1e-6), start, projector)
+  expect faces_of(patch) == [0, 1, 14, 15] and is_near(share_shown(patch), 1.0)
+
+  shift = vec3(10.0, 0.0, 0.0)
+  points = patch.follow(can_positions)
+  moved = patch.follow(can_positions.map(position => position + shift))
+  expect points.count(point => is_near(point.x, 0.0)) == 2
+  for at, point in points {
+    expect (moved[at] - point - shift).length() < 1e-6
+    if is_near(point.x, 0.0) {
+      around = patch.triangles.filter(triangle => triangle.vertices.has(at))
+      expect around.any(triangle => triangle.face <= 1)
+      expect around.any(triangle => triangle.face >= 14)
+    }
+  }
+}
+
+// Puts each point on a face of its own, whose other corners are far from everything.
+fn first_copies(points: [Vec3], within: F64) -> List<Int> {
+  n = points.size
+  others = List.filled_by(2 * n, at => vec3(F64(2 * at), 9.0, F64(at % 2)))
+  faces: List<Face> = List.filled_by(n, at => [at, n + 2 * at, n + 2 * at + 1])
+  Surface.welded(points + others, faces, within).faces.map(face => face[0])
+}
+
+fn joins_origin(point: Vec3, within: F64) -> Bool {
+  first_copies([Vec3.zero(), point], within) == [0, 0]
+}
+
+expect joins_origin(vec3(0.003, 0.004, 0.0), 0.0051)
+expect not joins_origin(vec3(0.003, 0.004, 0.0), 0.0049)
+expect joins_origin(vec3(0.25, 0.0, 0.0), 0.25)
+expect joins_origin(vec3(-1e-9, -1e-9, -1e-9), 1e-6)
+
+fn first_copies_in_row(xs: [F64]) -> List<Int> {
+  first_copies(xs.map(x => vec3(x, 0.0, 0.0)), 0.001)
+}
+
+expect first_copies_in_row([0.0, 0.0008, 0.0016]) == [0, 0, 2]
+expect first_copies_in_row([0.0008, 0.0, 0.0016]) == [0, 0, 0]
+expect first_copies_in_row([0.0, 0.0016, 0.0009]) == [0, 1, 0]
+
+expect can(each(-1.0, 1e51, F64.infinity(), F64.nan())) fails :bad_distance
+expect can(1e50).faces.all(face => face == [0, 0, 0])
+
+test "a bad mesh is refused for the same reason, whatever the distance" {
+  within = each(0.0, 1e-6, -1.0, F64.nan())
+  positions = can_positions + [vec3(0.0, each(F64.nan(), F64.infinity(), -1e51), 0.0)]
+  expect Surface.welded(positions, can_faces, within) fails :bad_position(18)
+  expect Surface.welded(positions, can_faces + [[0, 1, 19]], within) fails :bad_face(16)
+}
+
+test "a tiny distance on a huge can welds just the vertices that are at one position" {
+  positions = can_faces.flat_map(face => face.map(vertex => can_positions[vertex] * 1e40))
+  faces: List<Face> = List.filled_by(16, face => [3 * face, 3 * face + 1, 3 * face + 2])
+  surface = Surface.welded(positions, faces, within: 1e-300)
+  expect surface.faces == Surface.welded(positions, faces).faces
+  expect Set.of(surface.faces.flat_map(face => copy face[..])).size == 18
+}
