@@ -26,6 +26,25 @@ pub fn weld(positions: [Vec3], faces: [Face]) -> List<Face> {
   faces.map(([a, b, c]) => [first[a], first[b], first[c]])
 }
 
+// The same, where each vertex is a copy of the lowest-numbered earlier one that's at most `within`
+// away, and isn't itself a copy.
+pub fn weld_within(positions: [Vec3], faces: [Face], within: F64) -> List<Face> {
+  var first = List<Int>(), originals = List<Int>()
+  for vertex, position in positions {
+    found = originals.first_where(earlier => gap(positions[earlier], position) <= within)
+    first.push(found else vertex)
+    if first[vertex] == vertex { originals.push(vertex) }
+  }
+
+  faces.map(([a, b, c]) => [first[a], first[b], first[c]])
+}
+
+// How far apart two points are, however near.
+pub fn gap(one: Vec3, other: Vec3) -> F64 {
+  offset = one - other
+  offset.x.hypot(offset.y).hypot(offset.z)
+}
+
 // Returns none for a face with no area.
 pub fn opacity(projector: Projector, triangle: [Vec3; 3]) -> F64? {
   opacity_from(-projector.direction, projector.fade, triangle)
