@@ -1,17 +1,20 @@
 // Cuts patches from meshes of a million faces or more, checks their sizes, and prints the times.
 
 import math { tau }
+import random
 import stickers { Anchor, Axis, Face, Patch, Projector, Surface, Vec3, Width, Wrap }
 import vectors { vec3 }
 
 data Mesh { positions: List<Vec3> = [], faces: List<Face> = [] }
 
-fn hills(n: Int) -> Mesh {
+fn hills(n: Int, height: F64 = 9.0) -> Mesh {
   var mesh = Mesh {}
   for j in 0..=n {
     for i in 0..=n {
       at = mesh.positions.size
-      mesh.positions.push(vec3(F64(i), F64(j), 9.0 * (F64(i) / 20.0).sin() * (F64(j) / 30.0).cos()))
+      mesh.positions.push(
+        vec3(F64(i), F64(j), height * (F64(i) / 20.0).sin() * (F64(j) / 30.0).cos())
+      )
       if i == n or j == n { continue }
       mesh.faces.extend([[at, at + 1, at + n + 2], [at, at + n + 2, at + n + 1]])
     }
@@ -72,6 +75,16 @@ fn split(whole: Mesh) -> Mesh {
   mesh
 }
 
+// Shifts each coordinate by up to `limit`, either way.
+fn shaken(take mesh: Mesh, limit: F64) -> Mesh {
+  var rng = random.new(1)
+  for edit position in mesh.positions {
+    position = position.map(coordinate => coordinate + limit * (2.0 * rng.float() - 1.0))
+  }
+
+  mesh
+}
+
 fn timed<T: Owned, E>(label: Str, work: fn() -> T fails E) -> T fails E {
   began = Clock.monotonic()
   answer = work()
@@ -108,6 +121,23 @@ fn check_sizes(patch: Patch, vertices: Int, triangles: Int) {
   if found != (vertices, triangles) { panic("expected {(vertices, triangles)}, but got {found}") }
 }
 
+// Checks how many first copies are left.
+fn weld(mesh: Mesh, within: F64, expected: Int) -> Surface {
+  surface = timed("weld {mesh.faces.size} loose faces within {within}", () => {
+    Surface.welded(mesh.positions, mesh.faces, within)
+  })
+
+  var found = 0
+  for face, vertices in surface.faces {
+    for k, vertex in vertices {
+      if vertex == mesh.faces[face][k] { found += 1 }
+    }
+  }
+
+  if found != expected { panic("expected {expected} first copies, but got {found}") }
+  surface
+}
+
 fn main() {
   land = prepare("hills", hills(1000))
   middle = timed("  find the nearest point", () => land.nearest(land.positions[500 * 1001 + 500]))
@@ -134,4 +164,12 @@ fn main() {
   })
 
   check_sizes(cut(welded, middle, 1000.0), 1001 * 1001, 2_000_000)
+
+  grid = shaken(split(hills(1000, height: 0.0)), 1e-7)
+  check_sizes(cut(weld(grid, 1e-6, 1001 * 1001), middle, 1002.0), 1001 * 1001, 2_000_000)
+
+  // No distance, however large or small, may crowd the search.
+  _ = weld(grid, 0.999, 1001 * 1001)
+  _ = weld(grid, 1e50, 1)
+  _ = weld(grid, 5e-324, 6_000_000)
 }
