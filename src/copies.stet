@@ -1,5 +1,7 @@
 // Finds which vertices are copies of which, for welding.
 
+part proofs/copies
+
 import ./geometry { Vec3, are_in_range }
 
 // For each vertex, the first that's at exactly its position.
@@ -40,23 +42,23 @@ internal spec fn is_first_copy(positions: [Vec3], first: Int, vertex: Int) -> Bo
 
 // For each vertex, the lowest-numbered first copy that's at most `distance` away, or else itself.
 internal fn within(positions: [Vec3], distance: F64) -> List<Int> {
-  // Only first copies are filed. They're over `distance` apart, so no cell can hold many.
-  var grid = Map<Cell, List<Int>>(), first = List<Int>()
-  for vertex, position in positions {
-    var lowest = vertex
-    low = cell_of(position.map(coordinate => coordinate - distance), distance)
-    high = cell_of(position.map(coordinate => coordinate + distance), distance)
-    for x in low.0..=high.0 {
-      for y in low.1..=high.1 {
-        for z in low.2..=high.2 {
-          filed = grid.get((x, y, z)) else continue
-          for other in filed {
-            if other < lowest and is_near(positions[other], position, distance) { lowest = other }
-          }
-        }
-      }
-    }
+  proved require are_in_range(positions), is_distance(distance)
 
+  claim result.size == positions.size and every at, first in result { 0 <= first <= at }
+  claim every vertex, first in result { is_first_copy_within(positions, distance, first, vertex) }
+  claim every vertex, first in result {
+    is_no_farther(positions[first], positions[vertex], distance)
+  } by {
+    stays_near(positions, distance, first, vertex)
+  }
+
+  // Only first copies are filed. They're over `distance` apart, so no cell can hold many.
+  var grid = Grid(), first = List<Int>()
+  for vertex, position in positions {
+    invariant first.size == vertex and holds_first_copies(grid, positions, distance, vertex)
+    invariant every at, found in first { is_first_copy_within(positions, distance, found, at) }
+
+    lowest = search(grid, positions, distance, vertex)
     if lowest == vertex {
       grid.get_or_insert(cell_of(position, distance), []).push(vertex)
     }
@@ -67,14 +69,64 @@ internal fn within(positions: [Vec3], distance: F64) -> List<Int> {
   first
 }
 
-// A length under `tiny` is magnified before it's squared, or the square could round to 0. A power
+// Looks for a vertex's first copy in each cell that's within the distance of it.
+fn search(grid: Grid, positions: [Vec3], distance: F64, vertex: Int) -> Int {
+  proved require are_in_range(positions), is_distance(distance), 0 <= vertex < positions.size
+  proved require holds_first_copies(grid, positions, distance, vertex)
+
+  claim is_first_copy_within(positions, distance, result, vertex)
+
+  position = positions[vertex]
+  low = cell_of(position.map(coordinate => coordinate - distance), distance)
+  high = cell_of(position.map(coordinate => coordinate + distance), distance)
+  prove every point in positions {
+    if is_within(point, position, distance) { is_between(low, cell_of(point, distance), high) }
+  } by {
+    slabs_in_order(position.x - distance, point.x, distance)
+    slabs_in_order(position.y - distance, point.y, distance)
+    slabs_in_order(position.z - distance, point.z, distance)
+    slabs_in_order(point.x, position.x + distance, distance)
+    slabs_in_order(point.y, position.y + distance, distance)
+    slabs_in_order(point.z, position.z + distance, distance)
+  }
+
+  var lowest = vertex
+  for x in low.0..high.0 + 1 {
+    invariant is_lowest_before((x, low.1, low.2), positions, distance, lowest, vertex)
+
+    for y in low.1..high.1 + 1 {
+      invariant is_lowest_before((x, y, low.2), positions, distance, lowest, vertex)
+
+      for z in low.2..high.2 + 1 {
+        invariant is_lowest_before((x, y, z), positions, distance, lowest, vertex)
+
+        filed = grid.get((x, y, z)) else continue
+        for at, other in filed {
+          invariant is_lowest_before((x, y, z), positions, distance, lowest, vertex)
+          invariant every done in filed[..at] {
+            lowest <= done or not is_within(positions[done], position, distance)
+          }
+
+          prove 0 <= other < vertex and is_original(positions, distance, other)
+          if other < lowest and is_near(positions[other], position, distance) { lowest = other }
+        }
+      }
+    }
+  }
+
+  lowest
+}
+
+// With a distance under `tiny`, lengths are magnified, or their squares could round to 0. A power
 // of two adds no rounding.
 const tiny = 1e-100
 const magnifier = 2.0.powi(600)
 
-// The tests of each coordinate round as the search's bounds do, so it can't miss a point that's
-// near.
+// The tests of each coordinate round just as the bounds in `search` do, so that the answer never
+// depends on the grid.
 fn is_near(point: Vec3, center: Vec3, distance: F64) -> Bool {
+  claim result == is_within(point, center, distance)
+
   scale = if distance < tiny { magnifier } else { 1.0 }
   center.x - distance <= point.x <= center.x + distance
     and center.y - distance <= point.y <= center.y + distance
@@ -83,19 +135,30 @@ fn is_near(point: Vec3, center: Vec3, distance: F64) -> Bool {
 }
 
 type Cell = (Int, Int, Int)
+type Grid = Map<Cell, List<Int>>
 
 fn cell_of(point: Vec3, distance: F64) -> Cell {
   (slab_of(point.x, distance), slab_of(point.y, distance), slab_of(point.z, distance))
 }
 
 // Floats near this multiple of a distance are from 4 to 8 times that distance apart.
-const coarse = 2.0.powi(55)
+const coarse = F64(1 << 55)
 
 // Numbers the grid's slabs along one axis, in order and with no gaps. Adding a large float rounds a
-// coordinate to its slab, and the sum's bits count the slabs. Dividing by the distance instead
+// coordinate to its slab, and the sum's rank counts the slabs. Dividing by the distance instead
 // would overflow where it's tiny. Here the slabs just widen, to hold a float or two each.
 fn slab_of(coordinate: F64, distance: F64) -> Int {
+  claim never panics
+
   large = coarse * distance
-  count = Int((large + coordinate.abs()).bits()) - Int(large.bits())
+  count = rank_of(large + coordinate.abs()) - rank_of(large)
   if coordinate < 0.0 { -count } else { count }
+}
+
+// How many floats there are from 0 up to this size.
+fn rank_of(size: F64) -> Int {
+  claim never panics
+  claim 0 <= result < Int.max_value()
+
+  Int(size.abs().bits())
 }

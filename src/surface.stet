@@ -56,11 +56,23 @@ pub fn Surface.new(take positions: List<Vec3>, take faces: List<Face>) -> Surfac
 pub fn Surface.welded(take positions: List<Vec3>, faces: [Face], within: F64 = 0.0) -> Surface
     fails Problem {
   claim succeeds == (is_mesh(old positions, faces) and 0.0 <= within <= 1e50)
+  claim (fails :bad_distance) == (is_mesh(old positions, faces) and not 0.0 <= within <= 1e50)
   claim if succeeds {
     result.was_given(faces) and identical(result.positions, old positions)
   }
 
   claim if succeeds and within == 0.0 { result.is_welded() }
+  claim if succeeds and within > 0.0 { result.is_welded_within(within) }
+
+  // No corner is welded to a vertex that's farther away than the distance.
+  claim if succeeds and within > 0.0 {
+    every face in 0..faces.size {
+      every k in 0..3 {
+        (given, welded) = (faces[face][k], result.faces[face][k])
+        copies.is_no_farther(result.positions[welded], result.positions[given], within)
+      }
+    }
+  }
 
   check_faces(faces, positions.size)
   first = if within == 0.0 {
@@ -253,6 +265,15 @@ spec fn Surface.is_welded(self) -> Bool {
   every face in 0..@faces.size {
     every k in 0..3 {
       copies.is_first_copy(@positions, @faces[face][k], @given_face(face)[k])
+    }
+  }
+}
+
+// Whether each corner names the first copy, within a distance, of the vertex that the caller gave.
+spec fn Surface.is_welded_within(self, distance: F64) -> Bool {
+  every face in 0..@faces.size {
+    every k in 0..3 {
+      copies.is_first_copy_within(@positions, distance, @faces[face][k], @given_face(face)[k])
     }
   }
 }
