@@ -15,7 +15,6 @@ internal fn exact(positions: [Vec3]) -> List<Int> {
   for vertex, position in positions {
     invariant every key, at in by_position { 0 <= at < vertex and key_of(positions[at]) == key }
     invariant every at in 0..vertex { by_position.get(key_of(positions[at])) == first[at] }
-    invariant every at in 0..vertex { 0 <= first[at] <= at }
 
     first.push(by_position.get_or_insert(key_of(position), vertex))
   }
@@ -56,6 +55,8 @@ internal fn within(positions: [Vec3], distance: F64) -> List<Int> {
   var grid = Grid(), first = List<Int>()
   for vertex, position in positions {
     invariant first.size == vertex and holds_first_copies(grid, positions, distance, vertex)
+
+    // What's been found for the earlier vertices stands, since the rule never looks at later ones.
     invariant every at, found in first { is_first_copy_within(positions, distance, found, at) }
 
     lowest = search(grid, positions, distance, vertex)

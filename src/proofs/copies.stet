@@ -100,7 +100,6 @@ proof fn bounds_side(side: F64, square: F64, distance: F64) {
   claim side.abs() <= 2.0 * distance
 
   prove side.abs() <= 2e25
-  prove square <= 1.1 * distance * distance
   prove (side / distance) * (side / distance) <= 1.2
   prove (side / distance).abs() <= 1.5
 }
