@@ -49,6 +49,7 @@ which shows a label on a vase, before and after the vase is bent, and a wrap tha
 |-|-|
 | `Surface.new(positions, faces)` | Checks a mesh and finds each face's neighbors. Do it once for each mesh. |
 | `Surface.welded(positions, faces)` | The same, but vertices at exactly the same position count as one. **Use it for a model that's split at its texture seams or hard edges,** or a patch will stop there. |
+| `Surface.welded(positions, faces, within: 1e-6)` | The same, for seams that are a little off. The distance is in the mesh's own units. |
 | `surface.nearest(point)` | Returns the nearest `Anchor`, which is a face and three weights. It passes over faces with no area. You can also make one from your own ray cast. |
 | `surface.position(anchor)` | Says where an anchor is. |
 | `surface.move_to(positions)` | Sets the pose that later patches are cut from. |
@@ -168,13 +169,54 @@ Only `follow` and `sources` tell the copies apart. `surface.faces` names the fir
 vertex, which is the one with the lowest number. `cut`, `wrap`, `nearest` and `position` go by where
 that copy is, even after a `move_to` that parts it from the others.
 
+### Seams that are a little off
+
+If a loop works out a can's last column afresh, or a file has only a few decimals, the two sides of
+a seam aren't at exactly the same positions. Give a distance, in the mesh's own units:
+
+```stet
+import local/stickers { Surface }
+import vectors { vec3 }
+
+fn main() {
+  // Two halves of a square. Vertices 3 and 4 were meant to be at 0 and 2.
+  square = Surface.welded(
+    [
+      vec3(0.0, 0.0, 0.0), vec3(1.0, 0.0, 0.0), vec3(1.0, 1.0, 0.0),
+      vec3(-1e-7, 0.0, 0.0), vec3(1.0, 1.0000001, 0.0), vec3(0.0, 1.0, 0.0),
+    ],
+    [[0, 1, 2], [3, 4, 5]],
+    within: 1e-6,
+  )
+
+  // This prints "[0, 2, 5]".
+  Console.print("{square.faces[1]}")
+}
+```
+
+The vertices are taken in order. Each is a copy of the lowest-numbered earlier vertex that's at most
+that far away, in a straight line, and isn't itself a copy. So a row of close vertices doesn't all
+run together. A distance that isn't a number from 0 to 1e50 is refused as `bad_distance`, and 0 is
+the same as giving none.
+
+The result is a welded surface like any other, whose copies are apart from the start:
+- **A triangle at the seam may be off its face** by as much as the copies are apart. Two copies of
+  one vertex can be up to twice the distance apart.
+- A patch is cut from where the first copies are, and follows the vertices that you gave. So it may
+  end up outside the box by as much as the distance.
+- **Keep the distance well under your mesh's finest detail.** A face that's about that thin can lose
+  its area or turn another way, and separate parts whose vertices come that near are joined.
+
 ## Speed and limits
 
 A cut's time depends on the patch, and not on the mesh. On a mesh of 2 million faces, `Surface.new`
 takes about 0.5 s and `nearest` 25 ms. A patch of 5,000 triangles takes 5 ms. One that covers the
 whole mesh takes 1.4 s to cut, with a peak of 800 MB, and 20 ms to follow. Welding that mesh from
 loose faces takes about 0.5 s. A wrap's time depends on its patch too, and is up to about twice a
-flat cut's. test/large.stet times these.
+flat cut's. Welding within a distance takes time in step with the mesh, which for that one is from
+0.2 to 2 s, whether the distance is tiny or huge. test/large.stet times these. The slowest case
+that's known is a solid cloud of vertices in random order, about the distance apart, where 6 million
+take 16 s.
 
 The limits come from F64. Coordinates go up to 1e50. A box's sides go from 1e-50 to 1e50, and have
 to be at least 1e-12 of the coordinates of its center, and of the faces under it. For a wrap, the
@@ -188,7 +230,8 @@ of its distance from the box's center, or of a wrap's coordinates.
 - **It stays on its faces.** `follow` gives each vertex the blend of the values that you gave for
   the corners of a face that it's drawn on. No weight is negative, and each three add up to 1 within
   1e-13. In any pose that `move_to` would accept and that keeps welded copies together, each
-  triangle's corners are such blends of the face that it names.
+  triangle's corners are such blends of the face that it names. A mesh whose seams are a little off
+  isn't in such a pose.
 - **It has no cracks.** A vertex on a source edge or source vertex is used by every face of the
   patch that has that edge or vertex, and no other vertex has the same weights there. Welded copies
   count as one.
@@ -204,7 +247,7 @@ of its distance from the box's center, or of a wrap's coordinates.
   each triangle's opacity is above 0 and at most 1. Normals are as computed in F64 with each welded
   vertex at its first copy, and your direction is scaled to length 1, within 1e-14.
 - **It stays in the box.** Each `uv` is from 0 to 1. Each vertex's weights put it in the box, under
-  that point of the picture.
+  that point of the picture, with each welded vertex at its first copy.
 
 What's said of points in the box is proved of the corners' positions once they're converted to the
 box's coordinates. It holds within a millionth of the box's half-size, for faces and edges that are
@@ -221,12 +264,23 @@ within a million half-sizes of its center.
   such a triangle, unless its face has no area or is a sliver that's turned away. This holds where
   the triangle's face, and those that its vertices are anchored to, are within a million half-sizes.
 
+**Proved of welding within a distance:**
+- **Each corner names the first copy that the rule gives,** so the search misses none. "At most that
+  far away" is as computed in F64, where rounding can decide a gap that's the distance to 15 digits.
+- **No corner is welded to a vertex that's farther away than your distance,** by more than 1e-14 of
+  it. That's a second measure, proved for distances from 1e-25 to 1e25, and only tested beyond them.
+- All that's proved of a patch holds on such a surface too. So it spreads across the seam as it
+  does across any shared edge, with no crack.
+
 **Also proved:**
 - No call panics, unless memory runs out, and every cut and wrap ends. This relies on what Stet's
   libraries claim of themselves, some of which is assumed.
 - `cut` and `wrap` never refuse a start on a sliver as turned away.
 - `new` and `welded` refuse a mesh exactly when a position is out of range or a face names a missing
-  vertex. `new` welds nothing, and `welded` has each corner name the first vertex at its position.
+  vertex. `welded` fails with `bad_distance` exactly when the mesh is good and the distance isn't
+  from 0 to 1e50, and otherwise accepts a good mesh.
+- `new` welds nothing. With no distance, or 0, `welded` has each corner name the first vertex at its
+  position. With any distance, it keeps the positions and faces that you gave, for `follow`.
 - `move_to` accepts exactly the poses that are in range and have the right size. It then sets the
   positions and nothing else, and otherwise changes nothing.
 - `follow` fails exactly when it's given the wrong number of values.
@@ -235,7 +289,7 @@ within a million half-sizes of its center.
 
 **Only tested,** mostly against a slow model, on generated meshes that are crumpled, lined up with
 the box, tangled, or closed into spheres and tori, with gradual fades and hard cutoffs:
-- When `cut` succeeds, and which `Problem` each call fails with.
+- When `cut` succeeds, and which `Problem` each call fails with, apart from the cases above.
 - The conversion to the box's coordinates, and so that the picture is where you aimed it, upright
   and not mirrored. Also that the patch stays in the box on faces beyond a million half-sizes.
 - The fades, `vertex_opacities`, and the angle at which a face is left out.
@@ -254,5 +308,12 @@ scrolls, spheres, tori and tangles, from both sides and in any pose. So are thes
 - That its two ends don't overlap, and that nothing wider than all the way round is accepted.
 - Which faces the axis touches, which are at the back, and the line that a face fades by.
 
+**Only tested of welding within a distance:**
+- That the F64 test of a gap takes in each vertex that's within the distance, but for rounding, at
+  every scale down to the smallest float. That's against a slow model, on clouds and on lattices
+  full of ties.
+- That a triangle is off its face by no more than the copies are apart.
+- That the time grows in step with the mesh. It's only measured.
+
 The claims on a patch are in src/cut.stet, and those on its start are in src/starts.stet. Those that
-join it to `follow` are in src/moving.stet.
+join it to `follow` are in src/moving.stet, and those on welding are in src/surface.stet.
