@@ -225,57 +225,53 @@ of its distance from the box's center, or of a wrap's coordinates.
 
 ## What's proved, and what's tested
 
-**Proved,** of every patch that `cut` returns:
+**Proved,** of every patch that `cut` or `wrap` returns:
 - It has at least one triangle.
-- **It stays on its faces.** `follow` gives each vertex the blend of the values that you gave for
-  the corners of a face that it's drawn on. No weight is negative, and each three add up to 1 within
-  1e-13. In any pose that `move_to` would accept and that keeps welded copies together, each
-  triangle's corners are such blends of the face that it names. A mesh whose seams are a little off
-  isn't in such a pose.
+- **It stays on its faces.** `follow` gives each vertex a blend of the values that you gave for the
+  corners of a face that it's drawn on. No weight is negative, and the three add up to 1 within
+  1e-13. Each triangle lies within the face that it names, in any pose that `move_to` would accept
+  and that has welded copies exactly together.
 - **It has no cracks.** A vertex on a source edge or source vertex is used by every face of the
-  patch that has that edge or vertex, and no other vertex has the same weights there. Welded copies
-  count as one.
-- **It doesn't jump.** Each of its faces is reached from the start by a path across shared edges,
-  which include welded seams. Each edge that it crosses has a point in the box, and each face on it
-  looks toward the projector, is a sliver or has no area beyond rounding. The path begins on any
-  face that the start is on. A start that's just short of an edge may be put on it, but only at a
-  spot in the box.
-- **It leaves out no face** that such a path reaches, except those with no area and slivers that are
-  turned away. So no sliver stops it. This goes by the package's own tests of which faces and edges
-  are in the box, and which faces are too steep. A sliver's width is as computed in F64.
-- **It isn't on a face that's turned away.** Each face's normal points against your direction, and
-  each triangle's opacity is above 0 and at most 1. Normals are as computed in F64 with each welded
-  vertex at its first copy, and your direction is scaled to length 1, within 1e-14.
-- **It stays in the box.** Each `uv` is from 0 to 1. Each vertex's weights put it in the box, under
-  that point of the picture, with each welded vertex at its first copy.
+  patch that meets there, and has no duplicate. Welded copies count as one.
+- **It doesn't jump.** A path leads from the start to each of its faces. The path crosses only
+  shared or welded edges that have a point in the box, and only faces that aren't turned away, are
+  slivers or have no area. It may begin on any face that the start is on. A start that's just short
+  of an edge may be put on it, but only at a spot in the box.
+- **It leaves out no face that it can reach,** so no sliver stops it. Each gets at least one
+  triangle, unless it has no area or is a sliver that's turned away.
+- **It isn't on a face that's turned away,** and each triangle's opacity is above 0 and at most 1.
+- **It stays in the box.** Each `uv` is from 0 to 1, and each vertex is in the box, under that point
+  of the picture.
+- **A wrap's two ends stay apart.** Except on the faces that the picture's middle runs through, each
+  triangle keeps to its own half of the picture. So it doesn't run across the gap, or use a vertex
+  of the other end. Where a face holds both ends, the rules on paths and cracks hold for each part.
+- **A wrap isn't on a face that the axis touches,** even if that's a sliver.
 
-What's said of points in the box is proved of the corners' positions once they're converted to the
-box's coordinates. It holds within a millionth of the box's half-size, for faces and edges that are
-within a million half-sizes of its center.
-
-**All of that is proved of `wrap` too,** with these differences:
-- A path goes from part to part, where a face at the back has a part for each end. Such a face uses
-  a vertex that's on it if the part at that vertex's end is reached.
-- "Your direction" is the line out from the axis, as the package computes it for each face.
-- No triangle is on a face that the axis touches, by the package's own test, even if it's a sliver.
-- **The two ends stay apart.** Each triangle is on a part that's reached. Unless the picture's
-  middle runs through that part, all three of its vertices are in that part's half of the picture.
-  So it doesn't run across the gap, or use a vertex of the other end. Each part that's reached has
-  such a triangle, unless its face has no area or is a sliver that's turned away. This holds where
-  the triangle's face, and those that its vertices are anchored to, are within a million half-sizes.
+**Those proofs stop short in these ways:**
+- **They rule out only faces that are turned 90 degrees or more** from your direction, as computed
+  in F64. That a patch stops at the fade's end, and no sooner, is only tested.
+- **They go by the box that the package works out.** That it has the place and size that you asked
+  for is only tested. So is finding all the faces and edges that are in it.
+- **A wrap goes by the package's own measures:** angles, heights and distances, the line that a face
+  fades by, and which faces the axis touches or are at the back. Those are only tested. The
+  measures run evenly across a face, so the middle of a flat side may be nearer to the axis than the
+  depth allows.
+- What's said of points in the box, and of a wrap's ends, is proved for faces that are within a
+  million half-sizes of the box's center. A point may be off by a millionth of a half-size.
+- On a welded surface, the box and the way that a face is turned go by where the first copies are.
 
 **Proved of welding within a distance:**
-- **Each corner names the first copy that the rule gives,** so the search misses none. "At most that
-  far away" is as computed in F64, where rounding can decide a gap that's the distance to 15 digits.
+- **Each corner names the first copy that the rule gives,** going by the package's own F64 test of
+  whether two vertices are within the distance.
 - **No corner is welded to a vertex that's farther away than your distance,** by more than 1e-14 of
-  it. That's a second measure, proved for distances from 1e-25 to 1e25, and only tested beyond them.
-- All that's proved of a patch holds on such a surface too. So it spreads across the seam as it
-  does across any shared edge, with no crack.
+  it. That's proved for distances from 1e-25 to 1e25, and only tested beyond them.
+- A patch crosses an edge whose two ends are welded as it does any shared edge, with no crack. But
+  while the copies are apart, its triangles aren't proved to lie within their faces, or near them.
 
 **Also proved:**
 - No call panics, unless memory runs out, and every cut and wrap ends. This relies on what Stet's
   libraries claim of themselves, some of which is assumed.
-- `cut` and `wrap` never refuse a start on a sliver as turned away.
+- `cut` and `wrap` never refuse a start as turned away if the face that it names is a sliver.
 - `new` and `welded` refuse a mesh exactly when a position is out of range or a face names a missing
   vertex. `welded` fails with `bad_distance` exactly when the mesh is good and the distance isn't
   from 0 to 1e50, and otherwise accepts a good mesh.
@@ -290,28 +286,26 @@ within a million half-sizes of its center.
 **Only tested,** mostly against a slow model, on generated meshes that are crumpled, lined up with
 the box, tangled, or closed into spheres and tori, with gradual fades and hard cutoffs:
 - When `cut` succeeds, and which `Problem` each call fails with, apart from the cases above.
-- The conversion to the box's coordinates, and so that the picture is where you aimed it, upright
-  and not mirrored. Also that the patch stays in the box on faces beyond a million half-sizes.
-- The fades, `vertex_opacities`, and the angle at which a face is left out.
-- That no face or edge in the box is taken to be outside it, and that the patch doesn't spread by a
-  face or an edge that only touches the box.
+- That the picture is where you aimed it, upright and not mirrored, and that the patch stays in the
+  box on faces beyond a million half-sizes.
+- The fades, and `vertex_opacities`.
+- That the patch doesn't spread by a face or an edge that only touches the box.
 - That a face's triangles wind as it does, and cover its part of the box with no holes or overlaps.
-- A patch on a welded surface differs only in its sources from one on a mesh that's welded by hand.
+- That a patch on a welded surface differs only in its sources from one on a mesh welded by hand.
 - That a start on an edge or a vertex still counts as on it when its weights are rounded.
 - That `nearest` finds the nearest point, and which face it picks in a tie, and so which side of a
   two-sided sheet. What `position` returns.
 
 **Only tested of a wrap** are the same things, against a slow model that unrolls crumpled tubes,
 scrolls, spheres, tori and tangles, from both sides and in any pose. So are these:
-- Its angles, heights and distances. So that a label lies evenly on a straight round bottle, with
-  its middle at the start, and reads the right way.
+- That a label lies evenly on a straight round bottle, with its middle at the start, and reads the
+  right way.
 - That its two ends don't overlap, and that nothing wider than all the way round is accepted.
-- Which faces the axis touches, which are at the back, and the line that a face fades by.
 
 **Only tested of welding within a distance:**
-- That the F64 test of a gap takes in each vertex that's within the distance, but for rounding, at
-  every scale down to the smallest float. That's against a slow model, on clouds and on lattices
-  full of ties.
+- That the F64 test misses no vertex that's within the distance, at any scale down to the smallest
+  float. Rounding can decide a gap that equals the distance to 15 digits. That's against a slow
+  model, on clouds and on lattices full of ties.
 - That a triangle is off its face by no more than the copies are apart.
 - That the time grows in step with the mesh. It's only measured.
 
