@@ -59,3 +59,67 @@ Cuts look along -z with up +y, and wraps go round the y axis, unless it says oth
 - There's a slower weld than README.md's 16 s. For 5.8 million vertices packed like stacked oranges,
   just over the distance apart and shuffled, it took 63 s, against 4 s in order and 0.9 s for
   216,000 shuffled. I know of no real mesh like that.
+
+## 2027-01-09, at 58b723c
+
+**One bug found,** on coarse meshes only. I looked where the review above didn't, from a program
+that adds the package:
+- Which way each triangle's picture reads, in about 30,000 wraps round tilted and off-center axes,
+  on cubes, icospheres, cans and bottles.
+- 19,200 cuts and wraps on solids made of unit cubes, which are full of ties. About 8,900 gave a
+  patch. Each was repeated renumbered, turned, moved, scaled from 1e-49 to 1e48, with a triangle
+  strip's collapsed faces, from another face at its start, and with its weights a little off. No
+  patch changed its faces, or their shares of the picture.
+- 8,000 labels of height 1 on faces from 1e3 to 1e11 across. Each showed its whole picture.
+- Times on large meshes: 600,000 vertices on a line or at powers of two, a can with 300,000
+  sides, a lid with 200,000, welds that collapse most faces, and each face listed 100,000 times. No
+  call took a second. A release of the calling program passes too.
+
+### Bug: a wrap is mirrored on a face that isn't thin
+**Input.** A cube has the vertices (-1, -1, -1), (-1, -1, 1), (-1, 1, -1), (-1, 1, 1), (1, -1, -1),
+(1, -1, 1), (1, 1, -1) and (1, 1, 1). Its faces are [0, 1, 3], [0, 3, 2], [4, 6, 7], [4, 7, 5],
+[0, 4, 5], [0, 5, 1], [2, 3, 7], [2, 7, 6], [0, 2, 6], [0, 6, 4], [1, 5, 7] and [1, 7, 3]. Wrap the
+outside round the axis through (0, 0, 0) with direction (7, 6, 10), with the usual fade.
+1. Start on face 11 with the weights (0.25, 0.25, 0.5). The width is 0.1, the height 0.02 and the
+   depth 1.
+2. Start at `nearest` of (0, 0, 5). The width, height and depth are all 1.
+
+**The right answer** has no mirrored triangle. Rule 6 in NOTES.md and README.md's limits allow one
+only within a very thin face, and face 11 is half a square.
+
+**What it did.** In the first, the whole picture is on face 11 at opacity 1, and all of it is
+mirrored: the `uv`s wind the other way than they do round the y axis. In the second, the three
+triangles on face 11 are mirrored and the two on face 6 aren't, all at opacity 1.
+
+Of 1,000 random axes through the cube's middle, 107 mirrored a face, and 43 did at opacity 1 (all
+the way round, with a height of 2 and a depth of 1). On icospheres of 80 and 320 faces, with the
+axis through a point 0.3 from the middle, 52 and 20 did, on faded faces. I never saw it on a can.
+The `uv`s seem to be what README.md's even measures give, so two written rules may conflict here.
+
+### More gaps for the owner to decide
+Each follows from a rule that's written down. The worst are first. Cuts look along -z with up +y,
+and wraps go round the y axis.
+
+1. **On a two-sided cup, a label also lands inside the far wall.** List each face of README.md's can
+   for both sides. Cut from `nearest` of (0, 0, 5), with a width of 2.2, a height of 1 and a depth
+   of 3. The patch passes from the outer side to the inner one at the can's outline, and is on faces
+   20, 21, 26 and 27 at opacity 0.7. With a depth of 5 it's drawn twice over, as it is with 12, 16,
+   24 or 32 sides, but not with 64. The one-sided can stops it.
+2. **A vertex that no face uses can spoil a welded surface's later poses.** Take (0, 0, 0) twice,
+   (1, 0, 0), (1, 1, 0) and (0, 1, 0), with the faces [1, 2, 3] and [1, 3, 4]. Weld it, and move all
+   but the unused vertex 0 to z = 10. `nearest` of (0.5, 0.5, 15) is then (1, 0.5, 10), and a box of
+   side 0.5 there shows 5% of its picture. Unwelded, it's (0.5, 0.5, 10), and shows all of it.
+3. **A wrap fades on the middle of a wide flat side.** Stretch the cube 10 times along x, and wrap a
+   label of side 1 from `nearest` of (0, 0, 5). It looks straight out from the axis, but its opacity
+   is 0.47, and it's 0.68 wide. Stretched 40 times, it's refused as turned away.
+4. **A cutoff at 90 degrees paints the side walls of an F32 box.** Turn the cube at random and round
+   it to F32. Cut straight at one side, with a box of side 3 and a fade from 90 to 90. In 278 of 300
+   turns, an edge-on wall got the picture at opacity 1. In F64, none did.
+5. **The earlier gap 4 comes up in F64 too, away from the origin.** On a unit card whose back uses
+   the other diagonal, `nearest` gave the far side for 22 of 500 turns at x = 1,000, and for 62 at
+   x = 10,000. At x = 100, it never did.
+
+### Also noticed
+- A start on an edge of a face that's turned away is refused as `nothing_covered`, and not as
+  `start_turned_away`, if a collapsed face such as [0, 1, 1] has that edge too.
+- A width of exactly the circumference is refused as `too_wide`, as README.md says.
