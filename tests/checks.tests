@@ -4,7 +4,7 @@ import random
 import stickers { Anchor, Face, Patch, Surface, Triangle, Vec3 }
 import vectors { vec3 }
 import ./model
-import ./shapes { random_point }
+import ./shapes { faces_of, random_point, share_shown }
 
 // The weights that come nearest to `point` on a face.
 pub fn weights_on(surface: Surface, face: Int, point: Vec3) -> Vec3 {
@@ -82,4 +82,12 @@ pub fn expect_smooth_opacities(patch: Patch) {
     expect around.any(triangle => triangle.opacity <= opacity + 1e-12)
     expect around.any(triangle => triangle.opacity >= opacity - 1e-12)
   }
+}
+
+// A patch is on just these faces, at full opacity, and shows this much of the picture.
+pub fn expect_shown(patch: Patch, faces: [Int], share: F64) {
+  expect faces_of(patch) == faces
+  expect (share_shown(patch) - share).abs() < 1e-6
+  expect patch.triangles.all(triangle => triangle.opacity == 1.0)
+  expect patch.vertex_opacities.all(opacity => opacity == 1.0)
 }

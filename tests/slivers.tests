@@ -4,6 +4,7 @@ import math { tau }
 import random
 import stickers { Anchor, Face, Patch, Projector, Surface, Vec3 }
 import vectors { vec3 }
+import ./checks { expect_shown }
 import ./model
 import ./shapes { faces_of, from_above, random_axes, random_point, share_shown, sheet, turn }
 
@@ -21,13 +22,6 @@ const on_junction = Anchor { face: 1, weights: [0.25, 0.25, 0.5] }
 fn label(surface: Surface, start: Anchor = beside_junction) -> Patch {
   projector = Projector { ..from_above(surface.position(start), 1.0, 1.0), depth: 1.0 }
   stickers.cut(surface, start, projector)
-}
-
-fn expect_shown(patch: Patch, faces: [Int], share: F64) {
-  expect faces_of(patch) == faces
-  expect (share_shown(patch) - share).abs() < 1e-6
-  expect patch.triangles.all(triangle => triangle.opacity == 1.0)
-  expect patch.vertex_opacities.all(opacity => opacity == 1.0)
 }
 
 test "a label crosses a sliver that's upright or upside down" {
@@ -51,6 +45,12 @@ test "far from the origin, a sliver is at most a thousandth of its longest edge 
 
 test "a label can start on a sliver that's turned away" {
   expect_shown(label(panel(vec3(0.0, 0.0, 1.0000001)), on_junction), [0, 3], 1.0)
+}
+
+test "a label crosses a filler that has no area, or is a sliver, until it's welded" {
+  positions = panel(vec3(0.0, 0.0, 1.00005)).positions + [vec3(0.0, 0.0, each(1.0, 1.0000001))]
+  surface = Surface.welded(positions, [[0, 1, 2], [0, 5, 1], [0, 3, 4], [4, 3, 1]], within: 1e-4)
+  expect_shown(label(surface, each(beside_junction, on_junction)), [0, 3], 1.0)
 }
 
 test "a panel that's stored in F32 shows the whole label, however it's turned" (seed: u64) {
