@@ -1,7 +1,7 @@
 // The steps of a cut, from checking what the caller gave to joining the pieces.
 
 import ./connected { are_connected }
-import ./geometry { Vec3 }
+import ./geometry
 import ./parts { Part, part_of }
 import ./patch { Patch }
 import ./problem { Problem }
@@ -52,24 +52,23 @@ pub fn cut(surface: Surface, start: Anchor, projector: Projector) -> Patch fails
   claim if succeeds {
     every face in 0..surface.faces.size {
       if reaches(surface, Frame.new(projector), start, face) {
-        patch.has_face(result.triangles, face)
-          or stays_bare(Frame.new(projector), surface.corners(face))
+        patch.has_face(result.triangles, face) or stays_bare(surface, Frame.new(projector), face)
       }
     }
   }
 
-  // It never lands on a face that's turned away from the caller's direction.
+  // It never lands on a face that, as the caller gave it, is turned away from their direction.
   claim if succeeds { Frame.new(projector).looks_along(projector.direction) }
   claim if succeeds {
     every triangle in result.triangles {
       0.0 < triangle.opacity <= 1.0
-        and Frame.new(projector).sees_front_of(surface.corners(triangle.face))
+        and Frame.new(projector).sees_front_of(surface.given_corners(triangle.face))
     }
   }
 
   // A start on a sliver isn't refused as turned away.
   claim if fails :start_turned_away {
-    surface.holds(start) and not geometry.is_sliver(surface.corners(start.face))
+    surface.holds(start) and not geometry.is_sliver(surface.given_corners(start.face))
   }
 
   // Nothing spills out of the box, and each vertex shows the point of the picture that's over it.
@@ -90,7 +89,7 @@ pub fn wrap(surface: Surface, start: Anchor, label: Wrap) -> Patch fails Problem
   }
 
   claim if fails :start_turned_away {
-    surface.holds(start) and not geometry.is_sliver(surface.corners(start.face))
+    surface.holds(start) and not geometry.is_sliver(surface.given_corners(start.face))
   }
 
   aim = starts.aim(surface, start, label)
@@ -142,7 +141,7 @@ fn cut_with(surface: Surface, start: Anchor, frame: Frame) -> Patch fails Proble
   claim if succeeds {
     every part: Part {
       if 0 <= part.face < surface.faces.size and reaches_part(surface, frame, start, part) {
-        patch.has_face(result.triangles, part.face) or stays_bare(frame, surface.corners(part.face))
+        patch.has_face(result.triangles, part.face) or stays_bare(surface, frame, part.face)
       }
     }
   }
@@ -161,7 +160,7 @@ fn cut_with(surface: Surface, start: Anchor, frame: Frame) -> Patch fails Proble
   claim if succeeds {
     every part: Part {
       if 0 <= part.face < surface.faces.size and reaches_part(surface, frame, start, part) {
-        stays_bare(frame, surface.corners(part.face)) or any triangle in result.triangles {
+        stays_bare(surface, frame, part.face) or any triangle in result.triangles {
           triangle.keeps_to(surface, frame, part, result.vertices)
         }
       }
@@ -171,13 +170,13 @@ fn cut_with(surface: Surface, start: Anchor, frame: Frame) -> Patch fails Proble
   claim if succeeds {
     every triangle in result.triangles {
       0.0 < triangle.opacity <= 1.0
-        and frame.sees_front_of(surface.corners(triangle.face))
+        and frame.sees_front_of(surface.given_corners(triangle.face))
         and not frame.touches_axis(surface.corners(triangle.face))
     }
   }
 
   claim if fails :start_turned_away {
-    surface.holds(start) and not geometry.is_sliver(surface.corners(start.face))
+    surface.holds(start) and not geometry.is_sliver(surface.given_corners(start.face))
   }
 
   claim if succeeds {
@@ -210,7 +209,7 @@ fn cut_with(surface: Surface, start: Anchor, frame: Frame) -> Patch fails Proble
   }
 
   prove every piece in pieces {
-    stays_bare(frame, surface.corners(piece.face)) or any triangle in joined.triangles {
+    stays_bare(surface, frame, piece.face) or any triangle in joined.triangles {
       triangle.keeps_to(surface, frame, piece.part(), joined.vertices)
     }
   } by {
@@ -231,14 +230,19 @@ spec fn reaches_part(surface: Surface, frame: Frame, start: Anchor, part: Part) 
   surface.holds(start) and is_reached(surface, frame, starts.settle(surface, frame, start), part)
 }
 
-spec fn stays_bare(frame: Frame, corners: [Vec3; 3]) -> Bool {
-  geometry.is_collapsed(corners) or (geometry.is_sliver(corners) and frame.facing(corners) is :away)
+spec fn stays_bare(surface: Surface, frame: Frame, face: Int) -> Bool {
+  require 0 <= face < surface.faces.size
+
+  corners = surface.given_corners(face)
+  surface.is_collapsed(face) or (geometry.is_sliver(corners) and frame.facing(corners) is :away)
 }
 
 fn why_empty(surface: Surface, frame: Frame, start: Anchor) -> Problem {
   require 0 <= start.face < surface.faces.size
 
-  claim if result is :start_turned_away { not geometry.is_sliver(surface.corners(start.face)) }
+  claim if result is :start_turned_away {
+    not geometry.is_sliver(surface.given_corners(start.face))
+  }
 
   // A face that the axis touches is no reason to give a vaguer answer, whichever way it's turned.
   is_away = surface.faces_at(start).all(face => {

@@ -26,15 +26,16 @@ internal spec fn is_open(surface: Surface, frame: Frame, part: Part) -> Bool {
 pub proof fn open_faces_look_back(surface: Surface, frame: Frame, part: Part) {
   require 0 <= part.face < surface.faces.size, is_open(surface, frame, part)
 
-  spec corners = surface.corners(part.face)
+  spec corners = surface.given_corners(part.face)
   claim frame.sees_front_of(corners)
-    or geometry.is_collapsed(corners)
+    or surface.is_collapsed(part.face)
     or geometry.is_sliver(corners)
 }
 
-// A sliver never stops the picture, whichever way it's turned.
+// A sliver never stops the picture, whichever way it's turned, and nor does a face with no area.
 pub proof fn slivers_are_open(surface: Surface, frame: Frame, part: Part) {
-  require 0 <= part.face < surface.faces.size, geometry.is_sliver(surface.corners(part.face))
+  require 0 <= part.face < surface.faces.size
+  require geometry.is_sliver(surface.given_corners(part.face)) or surface.is_collapsed(part.face)
 
   claim is_open(surface, frame, part)
     == (not frame.touches_axis(surface.corners(part.face))

@@ -278,10 +278,25 @@ spec fn Surface.is_welded_within(self, distance: F64) -> Bool {
   }
 }
 
+// Where a face's first copies are, which is what the picture's place on it goes by.
 internal fn Surface.corners(self, face: Int) -> [Vec3; 3] {
   require 0 <= face < @faces.size
 
   geometry.corners_of(@faces[face], @positions)
+}
+
+// Where the caller put a face's corners, which is what its shape and its opacity go by.
+internal fn Surface.given_corners(self, face: Int) -> [Vec3; 3] {
+  require 0 <= face < @faces.size
+
+  geometry.corners_of(@given_face(face), @positions)
+}
+
+// Whether a face has no area as the caller gave it, or has two corners that are welded together.
+internal spec fn Surface.is_collapsed(self, face: Int) -> Bool {
+  require 0 <= face < @faces.size
+
+  geometry.is_collapsed(@given_corners(face)) or not geometry.are_distinct(@faces[face])
 }
 
 // The next side in the ring of those that lie along the same edge.

@@ -15,10 +15,21 @@ pub fn weights_on(surface: Surface, face: Int, point: Vec3) -> Vec3 {
   vec3(1.0 - v - w, v, w)
 }
 
-pub fn expect_within_faces(surface: Surface, patch: Patch) {
-  var rng = random.new(1)
+// Where a patch's vertices are when each welded vertex is at its first copy.
+pub fn by_first_copies(surface: Surface, faces: [Face], patch: Patch) -> List<Vec3> {
+  var pose = copy surface.positions
+  for face, vertices in faces {
+    for k, vertex in vertices { pose[vertex] = surface.positions[surface.faces[face][k]] }
+  }
+
+  patch.follow(pose)
+}
+
+pub fn expect_within_faces(surface: Surface, faces: [Face], patch: Patch) {
+  var rng = random.new(1), moved = copy surface
   scrambled = surface.positions.map(_ => random_point(edit rng))
-  (before, after) = (patch.follow(surface.positions), patch.follow(scrambled))
+  moved.move_to(scrambled)
+  (before, after) = (by_first_copies(surface, faces, patch), by_first_copies(moved, faces, patch))
   for triangle in patch.triangles {
     [a, b, c] = model.corners(surface.faces[triangle.face], scrambled)
     for vertex in triangle.vertices {

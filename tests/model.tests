@@ -39,6 +39,15 @@ pub fn weld_within(positions: [Vec3], faces: [Face], within: F64) -> List<Face> 
   faces.map(([a, b, c]) => [first[a], first[b], first[c]])
 }
 
+// The triangles that say how a surface's faces are shaped and turned. They're those that the caller
+// gave, but one that has two corners welded together has no area.
+pub fn as_given(surface: Surface, given: [Face]) -> List<[Vec3; 3]> {
+  List.filled_by(given.size, face => {
+    welded = surface.faces[face]
+    corners(if Set.of(welded).size == 3 { given[face] } else { welded }, surface.positions)
+  })
+}
+
 // How far apart two points are, however near.
 pub fn gap(one: Vec3, other: Vec3) -> F64 {
   offset = one - other
@@ -140,20 +149,22 @@ pub fn starting_faces(faces: [Face], start: Anchor) -> List<Int> {
 fn edges(face: Face) -> List<Set<Int>> { [0, 1, 2].map(k => Set.of([face[k], face[(k + 1) % 3]])) }
 
 // The fraction of each face that a patch covers.
-pub fn coverage(surface: Surface, start: Anchor, projector: Projector) -> List<F64> {
+pub fn coverage(surface: Surface, given: [Face], start: Anchor, projector: Projector) -> List<F64> {
   places = surface.positions.map(position => in_box(projector, position))
-  opacities = surface.faces.map(face => opacity(projector, corners(face, surface.positions)))
-  coverage_from(surface, starting_faces(surface.faces, start), places, opacities)
+  triangles = as_given(surface, given)
+  opacities = triangles.map(triangle => opacity(projector, triangle))
+  coverage_from(surface, starting_faces(surface.faces, start), places, triangles, opacities)
 }
 
-// The same, given the starting faces, each vertex's place in the box and each face's opacity.
+// The same, given the starting faces, each vertex's place in the box, and each face's shape and
+// opacity.
 pub fn coverage_from(
   surface: Surface,
   first: [Int],
   places: [Vec3],
+  triangles: [[Vec3; 3]],
   opacities: [F64?],
 ) -> List<F64> {
-  triangles = surface.faces.map(face => corners(face, surface.positions))
   fractions = surface.faces.map(face => fraction_in_box(corners(face, places)))
 
   var covered = List.filled(triangles.size, 0.0), seen = Set<Int>(), waiting = copy first

@@ -11,13 +11,13 @@ import ./shapes {
   two_leaves,
 }
 
-data Scene { surface: Surface, start: Anchor, projector: Projector }
+pub data Scene { surface: Surface, start: Anchor, projector: Projector }
 
 fn Scene.cut(self) -> Patch { stickers.cut(@surface, @start, @projector) }
 
-fn expect_faded(scene: Scene, patch: Patch) {
+fn expect_faded(scene: Scene, faces: [Face], patch: Patch) {
   for triangle in patch.triangles {
-    corners = model.corners(scene.surface.faces[triangle.face], scene.surface.positions)
+    corners = model.corners(faces[triangle.face], scene.surface.positions)
     expect model.opacity(scene.projector, corners) is some(opacity)
       and opacity > 0.0
       and (triangle.opacity - opacity).abs() < 1e-9
@@ -26,8 +26,7 @@ fn expect_faded(scene: Scene, patch: Patch) {
   checks.expect_smooth_opacities(patch)
 }
 
-fn expect_aimed(scene: Scene, patch: Patch) {
-  points = patch.follow(scene.surface.positions)
+fn expect_aimed(scene: Scene, patch: Patch, points: [Vec3]) {
   for at, vertex in patch.vertices {
     place = model.in_box(scene.projector, points[at])
     expect (place.xy() - vertex.uv).length() < 1e-8 and (place.z - 0.5).abs() < 0.5 + 1e-8
@@ -38,25 +37,29 @@ fn expect_aimed(scene: Scene, patch: Patch) {
   }
 }
 
-fn expect_rules(scene: Scene) {
-  expected = model.coverage(scene.surface, scene.start, scene.projector)
+fn expect_rules(scene: Scene) { expect_rules_as_given(scene, scene.surface.faces) }
+
+// `faces` are the ones that the surface was welded from.
+pub fn expect_rules_as_given(scene: Scene, faces: [Face]) {
+  expected = model.coverage(scene.surface, faces, scene.start, scene.projector)
   if expected.all(fraction => fraction == 0.0) {
     expect scene.cut() fails :start_turned_away | :nothing_covered
     return
   }
 
   patch = scene.cut()
-  points = patch.follow(scene.surface.positions)
-  checks.expect_within_faces(scene.surface, patch)
-  checks.expect_own_values(scene.surface, scene.surface.faces, patch)
-  expect_faded(scene, patch)
+  points = checks.by_first_copies(scene.surface, faces, patch)
+  checks.expect_within_faces(scene.surface, faces, patch)
+  checks.expect_own_values(scene.surface, faces, patch)
+  expect_faded(scene, faces, patch)
   checks.expect_no_cracks(scene.surface, points, patch.triangles)
   checks.expect_coverage(scene.surface, points, patch.triangles, expected)
-  expect_aimed(scene, patch)
+  expect_aimed(scene, patch, points)
 }
 
-// A patch on a welded surface differs from one on a mesh that was welded by hand only in the
-// vertices that it follows. So it has the same shared vertices, and no more cracks.
+// While its copies are together, a patch on a welded surface differs from one on a mesh that was
+// welded by hand only in the vertices that it follows. So it has the same shared vertices, and no
+// more cracks.
 fn expect_cut_alike(welded: Scene, by_hand: Scene, faces: [Face]) {
   expected = by_hand.cut() catch problem {
     expect welded.cut() fails other and other == problem
@@ -81,13 +84,16 @@ fn expect_rules_when_welded(scene: Scene, edit rng: Rng) {
   }
 
   var welded = Scene { ..scene, surface: Surface.welded(positions, faces) }
-  var by_hand = Scene { ..scene, surface: Surface.new(positions, model.weld(positions, faces)) }
+  by_hand = Scene { ..scene, surface: Surface.new(positions, model.weld(positions, faces)) }
   expect_cut_alike(welded, by_hand, faces)
 
-  pose = positions.map(position => position + random_point(edit rng) * 0.1)
-  welded.surface.move_to(pose)
-  by_hand.surface.move_to(pose)
-  expect_cut_alike(welded, by_hand, faces)
+  welded.surface.move_to(shapes.torn_pose(welded.surface, edit rng))
+  place = model.in_box(scene.projector, welded.surface.position(scene.start))
+  if (place - 0.5).max_abs_component() > 0.5 {
+    expect welded.cut() fails :start_outside_box
+  } else {
+    expect_rules_as_given(welded, faces)
+  }
 }
 
 // The start has to be well inside the box, or else rounding could take it out.

@@ -6,7 +6,9 @@ import stickers { Anchor, Axis, Face, Patch, Projector, Surface, Triangle, Vec3,
 import vectors { vec3 }
 import ./checks
 import ./model
+import ./rules
 import ./shapes { faces_of, random_point, share_shown }
+import ./wrap_rules
 
 // A can of eight sides, whose last column of vertices, 8 and 17, is 1e-7 from its first.
 const can_positions = List.filled_by(18, at => {
@@ -131,12 +133,8 @@ test "every label goes all round a can whose last column is worked out afresh" (
 
 // A torus of loose faces, whose copies of each vertex are up to `within` apart.
 fn loose_torus(within: F64, edit rng: Rng) -> (List<Vec3>, List<Face>) {
-  whole = shapes.torus(rng.between(4, 8))
-  corners = whole.faces.flat_map(face => face.map(vertex => whole.positions[vertex]))
-  (
-    corners.map(corner => corner + random_point(edit rng) * (0.28 * within)),
-    List.filled_by(whole.faces.size, face => [3 * face, 3 * face + 1, 3 * face + 2]),
-  )
+  (corners, faces) = shapes.loose(shapes.torus(rng.between(4, 8)))
+  (corners.map(corner => corner + random_point(edit rng) * (0.28 * within)), faces)
 }
 
 // Each corner of a triangle is within `limit` of the face that the caller gave.
@@ -153,42 +151,21 @@ fn expect_near_faces(surface: Surface, faces: [Face], patch: Patch, limit: F64) 
   }
 }
 
-// Leaves each triangle only its vertices in one half of the picture. A face at the back has a part
-// for each end of a label, and one of those may be in the box when the other isn't.
-fn in_half(patch: Patch, is_left: Bool) -> List<Triangle> {
-  patch.triangles.filter_map(triangle => {
-    kept = triangle.vertices.filter(at => (patch.vertices[at].uv.x < 0.5) == is_left)
-    Triangle { ..triangle, vertices: [try kept.first(), kept[kept.size / 2], try kept.last()] }
-  })
-}
-
 fn expect_stickers_on_loose_torus(seed: u64) {
   var rng = random.new(seed)
   within = 10.0.powi(-rng.between(2, 9))
   (positions, faces) = loose_torus(within, edit rng)
   surface = Surface.welded(positions, faces, within)
-  by_hand = Surface.new(positions, model.weld_within(positions, faces, within))
-  expect surface.faces == by_hand.faces
+  expect surface.faces == model.weld_within(positions, faces, within)
   expect 2 * Set.of(surface.faces.flat_map(face => copy face[..])).size == faces.size
 
   // This face looks up and out, so it takes either kind of sticker.
   anchor = Anchor { face: 0, weights: [0.25, 0.25, 0.5] }
   projector = shapes.from_above(surface.position(anchor), 1.0 + 6.0 * rng.float(), 4.0)
   label = Wrap { ..all_round, axis: Axis { ..upright, direction: vec3(0.0, 0.0, 1.0) }, depth: 9.0 }
-  flat = stickers.cut(by_hand, anchor, projector)
-  round = stickers.wrap(by_hand, anchor, label)
-  checks.expect_no_cracks(by_hand, flat.follow(positions), flat.triangles)
-  for is_left in [true, false] {
-    checks.expect_no_cracks(by_hand, round.follow(positions), in_half(round, is_left))
-  }
-
-  for (patch, expected) in [
-    (stickers.cut(surface, anchor, projector), flat),
-    (stickers.wrap(surface, anchor, label), round),
-  ] {
-    expect patch.triangles == expected.triangles
-    expect patch.vertices.map(v => (v.anchor, v.uv)) == expected.vertices.map(v => (v.anchor, v.uv))
-    checks.expect_own_values(surface, faces, patch)
+  rules.expect_rules_as_given(rules.Scene { surface, start: anchor, projector }, faces)
+  wrap_rules.expect_rules_as_given(wrap_rules.Scene { surface, start: anchor, label }, faces)
+  for patch in [stickers.cut(surface, anchor, projector), stickers.wrap(surface, anchor, label)] {
     expect_near_faces(surface, faces, patch, within)
   }
 }

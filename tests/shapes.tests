@@ -60,6 +60,27 @@ pub fn closed(surface: Surface) -> Surface {
   Surface.new(surface.positions, model.weld(surface.positions, surface.faces))
 }
 
+// A mesh's positions and faces, with three vertices of its own for each face.
+pub fn loose(surface: Surface) -> (List<Vec3>, List<Face>) {
+  (
+    surface.faces.flat_map(face => face.map(vertex => surface.positions[vertex])),
+    List.filled_by(surface.faces.size, face => [3 * face, 3 * face + 1, 3 * face + 2]),
+  )
+}
+
+// A pose that parts a welded surface's copies. Half of the time, only the first copies move, so
+// that many faces keep their shapes exactly.
+pub fn torn_pose(surface: Surface, edit rng: Rng) -> List<Vec3> {
+  first_copies = Set.of(surface.faces.flat_map(face => copy face[..]))
+  moves_all = rng.chance(0.5)
+  var pose = copy surface.positions
+  for vertex in 0..pose.size {
+    if moves_all or first_copies.has(vertex) { pose[vertex] += random_point(edit rng) * 0.1 }
+  }
+
+  pose
+}
+
 // The point that's `step` nths of the way around the z axis. A whole turn ends just where it began.
 fn around(step: F64, n: Size, radius: F64, z: F64) -> Vec3 {
   angle = tau * (step % F64(n)) / F64(n)

@@ -94,7 +94,7 @@ test "a step in a floor stops a patch only if it's turned away and isn't a slive
   surface = Surface.new(stepped.positions, faces)
   start = Anchor { face: rng.below(faces.size), weights: [0.25, 0.25, 0.5] }
   projector = from_above(surface.position(start), 0.2 + 4.0 * rng.float(), 0.2 + 4.0 * rng.float())
-  expected = model.coverage(surface, start, projector)
+  expected = model.coverage(surface, faces, start, projector)
   if expected.all(fraction => fraction == 0.0) {
     expect stickers.cut(surface, start, projector) fails :start_turned_away
     return

@@ -8,7 +8,12 @@ import vectors { vec3 }
 import ./model
 
 // Face f of the mesh has the copies 3 f, 3 f + 1 and 3 f + 2 in `surface`. Each vertex has five.
-pub data Unrolled { surface: Surface, places: List<Vec3>, coverage: List<F64> }
+pub data Unrolled {
+  surface: Surface,
+  places: List<Vec3>,
+  opacities: List<F64?>,
+  coverage: List<F64>,
+}
 
 // The way from the axis to a point.
 fn radial(axis: Axis, point: Vec3) -> Vec3 {
@@ -33,7 +38,7 @@ fn touches(axis: Axis, triangle: [Vec3; 3]) -> Bool {
     })
 }
 
-pub fn opacity(label: Wrap, triangle: [Vec3; 3]) -> F64? {
+fn opacity(label: Wrap, triangle: [Vec3; 3]) -> F64? {
   outward = radial(label.axis, (triangle[0] + triangle[1] + triangle[2]) / 3)
   model.opacity_from(if label.side == :inside { -outward } else { outward }, label.fade, triangle)
 }
@@ -58,7 +63,7 @@ pub fn radius(surface: Surface, start: Anchor, axis: Axis) -> F64 {
 }
 
 // Returns none if the axis touches each face that the start is on.
-pub fn unroll(surface: Surface, start: Anchor, label: Wrap) -> Unrolled? {
+pub fn unroll(surface: Surface, given: [Face], start: Anchor, label: Wrap) -> Unrolled? {
   triangles = surface.faces.map(face => model.corners(face, surface.positions))
   touched = triangles.map(triangle => touches(label.axis, triangle))
   under = model.starting_faces(surface.faces, start)
@@ -91,11 +96,13 @@ pub fn unroll(surface: Surface, start: Anchor, label: Wrap) -> Unrolled? {
     .filter(at => { under.has(at / 3) and faces[at].has(5 * zero_vertex + 2) })
 
   copies = Surface.new(List.filled_by(places.size, at => surface.positions[at / 5]), faces)
-  opacities = List.filled_by(faces.size, at => opacity(label, triangles[at / 3]))
+  outlines = model.as_given(surface, given).flat_map(triangle => List.filled(3, triangle))
+  opacities = outlines.map(triangle => opacity(label, triangle))
   Unrolled {
     surface: copies,
     places,
-    coverage: model.coverage_from(copies, first, places, opacities),
+    opacities,
+    coverage: model.coverage_from(copies, first, places, outlines, opacities),
   }
 }
 

@@ -2,14 +2,14 @@
 
 import math { tau }
 import random { Rng }
-import stickers { Anchor, Axis, Fade, Patch, Side, Surface, Triangle, Vec3, Width, Wrap }
+import stickers { Anchor, Axis, Face, Fade, Patch, Side, Surface, Triangle, Vec3, Width, Wrap }
 import vectors { vec3 }
 import ./checks
 import ./model
 import ./shapes { random_axes, random_point, random_start, rounded, share_shown, turn }
 import ./unrolled { Unrolled }
 
-data Scene { surface: Surface, start: Anchor, label: Wrap }
+pub data Scene { surface: Surface, start: Anchor, label: Wrap }
 
 fn Scene.wrap(self) -> Patch { stickers.wrap(@surface, @start, @label) }
 
@@ -29,9 +29,12 @@ fn on_its_copy(laid_out: Unrolled, patch: Patch, points: [Vec3], triangle: Trian
   Triangle { ..triangle, face: copies[0] }
 }
 
-fn expect_rules(scene: Scene) {
+fn expect_rules(scene: Scene) { expect_rules_as_given(scene, scene.surface.faces) }
+
+// `faces` are the ones that the surface was welded from.
+pub fn expect_rules_as_given(scene: Scene, faces: [Face]) {
   Scene { surface, start, label } = scene
-  laid_out = unrolled.unroll(surface, start, label) else {
+  laid_out = unrolled.unroll(surface, faces, start, label) else {
     expect scene.wrap() fails :start_outside_box
     return
   }
@@ -42,17 +45,16 @@ fn expect_rules(scene: Scene) {
   }
 
   patch = scene.wrap()
-  checks.expect_within_faces(surface, patch)
-  checks.expect_own_values(surface, surface.faces, patch)
+  checks.expect_within_faces(surface, faces, patch)
+  checks.expect_own_values(surface, faces, patch)
   checks.expect_smooth_opacities(patch)
   for triangle in patch.triangles {
-    corners = model.corners(surface.faces[triangle.face], surface.positions)
-    expect unrolled.opacity(label, corners) is some(opacity)
+    expect laid_out.opacities[3 * triangle.face] is some(opacity)
       and opacity > 0.0
       and (triangle.opacity - opacity).abs() < 1e-9
   }
 
-  points = patch.follow(surface.positions)
+  points = checks.by_first_copies(surface, faces, patch)
   triangles = patch.triangles.map(triangle => on_its_copy(laid_out, patch, points, triangle))
   checks.expect_no_cracks(laid_out.surface, points, triangles)
   checks.expect_coverage(laid_out.surface, points, triangles, laid_out.coverage)
@@ -77,8 +79,7 @@ fn Scene.tumbled(self, edit rng: Rng) -> Scene {
 
 // A mesh of loose faces that's welded differs from one that was welded by hand only in its sources.
 fn expect_same_when_welded(scene: Scene) {
-  positions = scene.surface.faces.flat_map(face => face.map(at => scene.surface.positions[at]))
-  faces = List.filled_by(scene.surface.faces.size, face => [3 * face, 3 * face + 1, 3 * face + 2])
+  (positions, faces) = shapes.loose(scene.surface)
   welded = Scene { ..scene, surface: Surface.welded(positions, faces) }
   by_hand = Scene { ..scene, surface: Surface.new(positions, model.weld(positions, faces)) }
   expected = by_hand.wrap() catch problem {
@@ -90,6 +91,19 @@ fn expect_same_when_welded(scene: Scene) {
   expect patch.triangles == expected.triangles
   expect patch.vertices.map(v => (v.anchor, v.uv)) == expected.vertices.map(v => (v.anchor, v.uv))
   checks.expect_own_values(welded.surface, faces, patch)
+}
+
+// The same mesh of loose faces, once its copies have drifted apart. The label goes as far round.
+fn expect_rules_when_torn(scene: Scene, edit rng: Rng) {
+  (positions, faces) = shapes.loose(scene.surface)
+  var surface = Surface.welded(positions, faces), label = scene.label
+  surface.move_to(shapes.torn_pose(surface, edit rng))
+  if label.width is :length(length) {
+    radii = [surface, scene.surface].map(each => unrolled.radius(each, scene.start, label.axis))
+    label.width = :length(length * radii[0] / radii[1])
+  }
+
+  expect_rules_as_given(Scene { ..scene, surface, label }, faces)
 }
 
 const z_axis = Axis { point: vec3(0.0, 0.0, 0.0), direction: vec3(0.0, 0.0, 1.0) }
@@ -116,6 +130,9 @@ fn expect_rules_around(surface: Surface, axis: Axis, edit rng: Rng) {
     expect_rules(scene.tumbled(edit rng))
     expect_same_when_welded(scene)
   }
+
+  side = Side.all[rng.below(2)]
+  expect_rules_when_torn(Scene { surface, start, label: Wrap { ..label, side } }, edit rng)
 }
 
 fn on_circle(turns: F64, radius: F64, z: F64) -> Vec3 {
