@@ -1,9 +1,7 @@
 # Notes
 
 ## Open questions about the spec
-- **Should a weld keep a face from turning over?** A cut goes by where the first copies are, as on
-  any welded surface, so rules 3, 5, 6 and 8 are about the faces as they're welded. One that's about
-  as thin as the distance can then lose its area, turn another way or stop being a sliver.
+None.
 
 ## Rules that must always hold
 A sticker is a flat cut or a wrap.
@@ -11,13 +9,16 @@ A sticker is a flat cut or a wrap.
    The one exception is at a welded seam whose copies are apart, when they're welded or later. There
    rule 4 wins, and a triangle may be off its face by as much as they're apart.
 2. My sticker never jumps to a surface that isn't connected to where I put it.
-3. My sticker never lands on a face that's turned away, sliver or not, and it fades on steep ones.
+3. My sticker never lands on a face that's turned away as I gave it, welded or not and sliver or
+   not, and it fades on steep ones.
 4. My sticker has no cracks: pieces that are cut along a common edge use the same vertex indexes,
    even if that edge is a welded seam. It crosses a seam that's welded within a distance too.
-5. My sticker has no holes or overlaps: it covers all that it can reach inside the box, once. The
-   one exception is at a sliver that's turned away, where either may be as wide as the sliver.
-6. The picture is where I aimed it, upright and not mirrored, and nothing spills out of the box. The
-   one exception is that a wrap may be bent on a large face, and mirrored within a very thin one.
+5. My sticker has no holes or overlaps: it covers all that it can reach inside the box, once. At a
+   sliver that's turned away, either may be as wide as the sliver. Nor does this hold on a face
+   that's no wider than its welded copies are apart.
+6. The picture is where I aimed it, upright and not mirrored, and nothing spills out of the box. But
+   a wrap may be bent on a large face, and mirrored within a very thin one. And any sticker may be
+   mirrored on a face that's no wider than its welded copies are apart.
 7. Welded or not, each vertex of my sticker blends only the values that I gave for the corners of a
    face that it's drawn on.
 8. A sliver never stops my sticker, whichever way it's turned. README.md says what a sliver is.
@@ -38,6 +39,9 @@ A sticker is a flat cut or a wrap.
 - A distance that isn't a number from 0 to 1e50 is refused as `bad_distance`. If the mesh is bad
   too, it's the mesh that's refused.
 - The time to weld grows in step with the mesh, whatever the distance.
+- On a welded surface, a wrap takes the line that a face fades by from the corners that I gave, and
+  the face is turned away if their average is on the axis. Whether the axis touches the face goes by
+  first copies. So does all of `nearest`, even which faces have area and which look at my point.
 - Two faces are connected if they share an edge, by vertex index or by welding, and a stretch of
   that edge is inside the box. Sharing one vertex isn't enough, and nor is a path that leaves the
   box or crosses a face that's turned away and isn't a sliver.

@@ -165,9 +165,14 @@ shared vertex can follow only one side, and follows its anchor's face.**
 - If the copies of a vertex move apart, it goes with that face. The other side's triangles that use
   it are then stretched off their own face.
 
-Only `follow` and `sources` tell the copies apart. `surface.faces` names the first copy of each
-vertex, which is the one with the lowest number. `cut`, `wrap`, `nearest` and `position` go by where
-that copy is, even after a `move_to` that parts it from the others.
+`surface.faces` names the first copy of each vertex, which is the one with the lowest number. Copies
+can be apart after a `move_to`, or a weld within a distance. Then:
+- **Where the picture falls goes by the first copies,** and so do `nearest` and `position`.
+- **A face's shape goes by the corners that you gave it,** in the pose that's cut from. That's
+  whether it has area, whether it's a sliver, which way it's turned and its opacity. But a face with
+  two corners welded together has no area.
+- So **the picture may be mirrored, or have a gap,** on a face that's no wider than the copies are
+  apart.
 
 ### Seams that are a little off
 
@@ -204,8 +209,8 @@ The result is a welded surface like any other, whose copies are apart from the s
   one vertex can be up to twice the distance apart.
 - A patch is cut from where the first copies are, and follows the vertices that you gave. So it may
   end up outside the box by as much as the distance.
-- **Keep the distance well under your mesh's finest detail.** A face that's about that thin can lose
-  its area or turn another way, and separate parts whose vertices come that near are joined.
+- **Keep the distance well under your mesh's finest detail.** A face with an edge that short can
+  lose its area, and separate parts whose vertices come that near are joined.
 
 ## Speed and limits
 
@@ -239,7 +244,8 @@ of its distance from the box's center, or of a wrap's coordinates.
   of an edge may be put on it, but only at a spot in the box.
 - **It leaves out no face that it can reach,** so no sliver stops it. Each gets at least one
   triangle, unless it has no area or is a sliver that's turned away.
-- **It isn't on a face that's turned away,** and each triangle's opacity is above 0 and at most 1.
+- **It isn't on a face that's turned away** as you gave it, welded or not. Each triangle's opacity
+  is above 0 and at most 1.
 - **It stays in the box.** Each `uv` is from 0 to 1, and each vertex is in the box, under that point
   of the picture.
 - **A wrap's two ends stay apart.** Except on the faces that the picture's middle runs through, each
@@ -258,7 +264,7 @@ of its distance from the box's center, or of a wrap's coordinates.
   depth allows.
 - What's said of points in the box, and of a wrap's ends, is proved for faces that are within a
   million half-sizes of the box's center. A point may be off by a millionth of a half-size.
-- On a welded surface, the box and the way that a face is turned go by where the first copies are.
+- On a welded surface, what's in the box goes by where the first copies are.
 
 **Proved of welding within a distance:**
 - **Each corner names the first copy that the rule gives,** going by the package's own F64 test of
@@ -291,7 +297,8 @@ the box, tangled, or closed into spheres and tori, with gradual fades and hard c
 - The fades, and `vertex_opacities`.
 - That the patch doesn't spread by a face or an edge that only touches the box.
 - That a face's triangles wind as it does, and cover its part of the box with no holes or overlaps.
-- That a patch on a welded surface differs only in its sources from one on a mesh welded by hand.
+- That a patch on a welded surface whose copies are together differs only in its sources from one on
+  a mesh welded by hand.
 - That a start on an edge or a vertex still counts as on it when its weights are rounded.
 - That `nearest` finds the nearest point, and which face it picks in a tie, and so which side of a
   two-sided sheet. What `position` returns.

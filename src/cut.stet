@@ -10,6 +10,7 @@ import ./reach { is_reached }
 import ./spread
 import ./starts
 import ./surface { Anchor, Surface }
+import ./turning { facing_of }
 import ./wrap as wraps { Wrap }
 
 pub fn cut(surface: Surface, start: Anchor, projector: Projector) -> Patch fails Problem {
@@ -246,9 +247,9 @@ fn why_empty(surface: Surface, frame: Frame, start: Anchor) -> Problem {
 
   // A face that the axis touches is no reason to give a vaguer answer, whichever way it's turned.
   is_away = surface.faces_at(start).all(face => {
-    corners = surface.corners(face)
-    facing = if frame.touches_axis(corners) { Facing.away } else { frame.facing(corners) }
-    facing.stops_picture(corners)
+    is_touched = frame.touches_axis(surface.corners(face))
+    facing = if is_touched { Facing.away } else { facing_of(surface, frame, face) }
+    facing.stops_picture(surface.given_corners(face))
   })
 
   if is_away { :start_turned_away } else { :nothing_covered }

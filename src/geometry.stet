@@ -20,6 +20,13 @@ internal spec fn are_distinct(face: Face) -> Bool {
   face[0] != face[1] and face[1] != face[2] and face[2] != face[0]
 }
 
+internal fn repeats_vertex(face: Face) -> Bool {
+  claim result == not are_distinct(face)
+
+  [a, b, c] = face
+  a == b or b == c or c == a
+}
+
 // Finding an area takes a length to the fourth power, which has to fit in an F64.
 internal const min_length = 1e-50
 internal const max_length = 1e50

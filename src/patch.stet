@@ -321,7 +321,7 @@ fn smooth_opacities(surface: Surface, triangles: [Triangle], vertex_count: Size)
 
   var sums = List.filled(vertex_count, 0.0), weights = List.filled(vertex_count, 0.0)
   for triangle in triangles {
-    weight = geometry.area_of(surface.corners(triangle.face))
+    weight = geometry.area_of(surface.given_corners(triangle.face))
     for vertex in triangle.vertices {
       sums[vertex] += weight * triangle.opacity
       weights[vertex] += weight

@@ -164,25 +164,11 @@ internal spec fn Frame.sees_front_of(self, corners: [Vec3; 3]) -> Bool {
   (corners[1] - corners[0]).cross(corners[2] - corners[0]).dot(@forward(corners)) < 0.0
 }
 
-// A triangle that repeats a corner has no front.
-internal proof fn front_has_three_corners(frame: Frame, a: Vec3, b: Vec3, c: Vec3) {
-  claim if identical(a, b) or identical(b, c) or identical(c, a) {
-    not frame.sees_front_of([a, b, c])
-  }
-
-  side = b - a
-  cancels(side.x, side.y)
-  cancels(side.y, side.z)
-  cancels(side.z, side.x)
-}
-
-proof fn cancels(x: F64, y: F64) { claim x * y - y * x == 0.0 or (x * y - y * x).is_nan() }
-
 internal fn Frame.facing(self, corners: [Vec3; 3]) -> Facing {
   claim if result is :toward(opacity) { 0.0 < opacity <= 1.0 and @sees_front_of(corners) }
 
   // Only a face that has collapsed is turned no way at all.
-  claim if result is :no_area { geometry.is_collapsed(corners) }
+  claim (result is :no_area) == geometry.is_collapsed(corners)
 
   normal = geometry.normal_of(corners)
   noise = geometry.normal_noise(corners)

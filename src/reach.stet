@@ -10,18 +10,19 @@ import ./parts { Part, part_of }
 import ./places { end_of, passes_back, place_of, places_of }
 import ./projector { Frame }
 import ./surface { Anchor, Surface }
+import ./turning { facing_of }
 
 // Whether some of a part is in the box, and its face is a sliver or isn't turned away.
 internal spec fn is_open(surface: Surface, frame: Frame, part: Part) -> Bool {
   opaque
   0 <= part.face < surface.faces.size
     and not frame.touches_axis(surface.corners(part.face))
-    and (frame.facing(surface.corners(part.face)) is not :away
-      or geometry.is_sliver(surface.corners(part.face)))
+    and (facing_of(surface, frame, part.face) is not :away
+      or geometry.is_sliver(surface.given_corners(part.face)))
     and clip.is_partly_in_box(places_of(surface, frame, part))
 }
 
-// `is_open` goes by the code's own `facing`, so this says that it lets in no face that's turned
+// `is_open` goes by the code's own `facing_of`, so this says that it lets in no face that's turned
 // away, other than a sliver.
 pub proof fn open_faces_look_back(surface: Surface, frame: Frame, part: Part) {
   require 0 <= part.face < surface.faces.size, is_open(surface, frame, part)

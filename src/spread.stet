@@ -14,6 +14,7 @@ import ./problem { Problem }
 import ./projector { Facing, Frame }
 import ./reach { is_open, is_reached }
 import ./surface { Anchor, Surface }
+import ./turning { facing_of }
 
 // A part of a face that the picture has reached, and what there is of it in the box.
 internal data Piece { face: Int, end: End?, facing: Facing, corners: List<Corner> }
@@ -34,14 +35,14 @@ internal spec fn Piece.is_cut_from(self, surface: Surface, frame: Frame) -> Bool
   opaque
   0 <= @face < surface.faces.size
     and places.is_off_axis(surface, frame, @part())
-    and identical(@facing, frame.facing(surface.corners(@face)))
-    and (@facing is not :away or geometry.is_sliver(surface.corners(@face)))
+    and identical(@facing, facing_of(surface, frame, @face))
+    and (@facing is not :away or geometry.is_sliver(surface.given_corners(@face)))
     and geometry.are_in_range(places_of(surface, frame, @part()))
     and clip.is_piece_of(@corners, places_of(surface, frame, @part()))
     and every corner in @corners { places.is_cut_from(corner, surface, frame, @part()) }
     and if @facing is :toward(opacity) {
       0.0 < opacity <= 1.0
-        and frame.sees_front_of(surface.corners(@face))
+        and frame.sees_front_of(surface.given_corners(@face))
         and geometry.are_distinct(surface.faces[@face])
     }
 }
@@ -174,14 +175,12 @@ fn piece_of(surface: Surface, frame: Frame, part: Part) -> Piece? {
   }
 
   Part { face, end } = part
-  [a, b, c] = surface.corners(face)
-  if frame.touches_axis([a, b, c]) { return none }
-  facing = frame.facing([a, b, c])
-  if facing.stops_picture([a, b, c]) { return none }
-  proof projector.front_has_three_corners(frame, a, b, c)
+  if frame.touches_axis(surface.corners(face)) { return none }
+  facing = facing_of(surface, frame, face)
+  if facing.stops_picture(surface.given_corners(face)) { return none }
 
   // A face that reaches this far is beyond what clipping can work with.
-  places = frame.places([a, b, c], end)
+  places = frame.places(surface.corners(face), end)
   if not places.all(geometry.is_in_range) { fail Problem.box_too_small }
 
   corners = clip.to_box(places)

@@ -89,7 +89,7 @@ pub fn Surface.welded(take positions: List<Vec3>, faces: [Face], within: F64 = 0
 }
 
 // Gives the vertices new positions, so that later patches are cut from this pose. The faces keep
-// their neighbors, and a welded vertex is where its first copy is.
+// their neighbors, and the picture falls on a welded vertex where its first copy is.
 pub fn Surface.move_to(edit self, take positions: List<Vec3>) fails Problem {
   claim succeeds == ((old positions).size == (old @positions).size and are_in_range(old positions))
   claim identical(@positions, if succeeds { old positions } else { old @positions })

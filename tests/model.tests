@@ -59,11 +59,13 @@ pub fn opacity(projector: Projector, triangle: [Vec3; 3]) -> F64? {
   opacity_from(-projector.direction, projector.fade, triangle)
 }
 
-// The same, where `back` is the way that the picture comes from.
+// The same, where `back` is the way that the picture comes from. If there's none, no face looks
+// toward it.
 pub fn opacity_from(back: Vec3, fade: Fade, triangle: [Vec3; 3]) -> F64? {
   [a, b, c] = triangle
   normal = (b - a).cross(c - a)
   if normal.length() <= 1e-9 * (b - a).length() * (c - a).length() { return none }
+  if back == Vec3.zero() { return 0.0 }
   degrees = normal.cross(back).length().atan2(normal.dot(back)).to_degrees()
 
   // A face that's at the end of the fade but for rounding is left out, even by a hard cutoff.

@@ -1,7 +1,7 @@
 // Stickers on models that are split at their hard edges.
 
 import random
-import stickers { Face, Patch, Projector, Surface, Vec3 }
+import stickers { Face, Patch, Projector, Surface, Triangle, Vec3 }
 import vectors { vec3 }
 import ./shapes { cut_at_center, from_above }
 
@@ -80,7 +80,7 @@ test "a sticker goes with a slope that's moved away from the other" {
   expect moved.any(point => is_near(point, vec3(3.25, 0.25, 0.75)))
 }
 
-test "in a new pose, a welded vertex is where its first copy is" {
+test "in a new pose, the picture falls on a welded vertex where its first copy is" {
   var roof = welded_roof(), pose = copy roof_positions
   pose[4].z += 3.0
   roof.move_to(pose)
@@ -88,7 +88,14 @@ test "in a new pose, a welded vertex is where its first copy is" {
 
   center = vec3(0.5, 0.0, 0.5)
   expect is_near(roof.position(roof.nearest(center)), center)
-  expect cut_square(roof, center, 0.5) == cut_square(welded_roof(), center, 0.5)
+  (patch, unmoved) = (cut_square(roof, center, 0.5), cut_square(welded_roof(), center, 0.5))
+  expect patch.vertices == unmoved.vertices and patch.triangles.size == unmoved.triangles.size
+
+  // But faces 2 and 3 fade by their own corners, which turn them 76 and 61 degrees.
+  for at, triangle in patch.triangles {
+    expect Triangle { ..triangle, opacity: 1.0 } == unmoved.triangles[at]
+    expect (triangle.opacity - if triangle.face == 2 { 0.36145 } else { 0.960686 }).abs() < 1e-6
+  }
 }
 
 test "a sticker that ends on the ridge gets its own slope's normals there" {

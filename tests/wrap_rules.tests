@@ -182,6 +182,10 @@ test "an edge from a coordinate of 0 to one of -0 has no length" {
   expect_rules_on_tangle(16974280527381923713)
 }
 
+test "a face is turned away if the average of its given corners is on the axis" {
+  expect_rules_on_tangle(13)
+}
+
 // This goes by where the vertices end up, and not by the model.
 test "on a straight round bottle, a label lies evenly, with its middle at the start" (seed: u64) {
   var rng = random.new(seed)
