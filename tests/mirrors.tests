@@ -1,0 +1,60 @@
+// Wraps on coarse faces, where the even measures can mirror the picture.
+
+import stickers { Anchor, Axis, Face, Patch, Side, Surface, Vec3, Wrap }
+import vectors { vec3 }
+import ./checks { expect_shown }
+import ./shapes
+
+const cube_positions: List<Vec3> =
+  List.filled_by(8, at => { vec3(F64(at / 4), F64(at / 2 % 2), F64(at % 2)) * 2 - 1 })
+
+const cube_faces: List<Face> = [
+  [0, 1, 3],
+  [0, 3, 2],
+  [4, 6, 7],
+  [4, 7, 5],
+  [0, 4, 5],
+  [0, 5, 1],
+  [2, 3, 7],
+  [2, 7, 6],
+  [0, 2, 6],
+  [0, 6, 4],
+  [1, 5, 7],
+  [1, 7, 3],
+]
+
+// Its faces look toward this side.
+fn cube(side: Side) -> Surface {
+  faces = cube_faces.map(([a, b, c]) => if side == :outside { [a, b, c] } else { [b, a, c] })
+  Surface.new(cube_positions, faces)
+}
+
+fn wrap(surface: Surface, face: Int, label: Wrap) -> Patch {
+  stickers.wrap(surface, Anchor { face, weights: [0.25, 0.25, 0.5] }, label)
+}
+
+const tilted = Axis { point: vec3(0.0, 0.0, 0.0), direction: vec3(7.0, 6.0, 10.0) }
+
+test "a start on a face that would mirror the picture is turned away" {
+  side = each(Side.all)
+  label = Wrap { axis: tilted, width: :length(0.1), height: 0.02, depth: 1.0, side }
+  expect wrap(cube(side), 11, label) fails :start_turned_away
+}
+
+test "a label on a cube leaves out the faces that would mirror it" {
+  label = Wrap { axis: tilted, width: :length(2.0), height: 2.0, depth: 2.0 }
+  expect_shown(wrap(cube(:outside), 6, label), [1, 2, 3, 6, 7], 0.698622)
+}
+
+// It's thin while `y` is -5.2 or more.
+fn blade(y: F64) -> Surface {
+  Surface.new([vec3(-8.0, -8.0, 1.0), vec3(-2.0, y, 1.0), vec3(8.0, 8.0, 1.0)], [[0, 1, 2]])
+}
+
+const upright = Axis { ..tilted, direction: vec3(0.0, 1.0, 0.0) }
+const small = Wrap { axis: upright, width: :length(0.1), height: 0.1, depth: 1.0 }
+
+test "a face may only mirror the picture if its height is at most a tenth of its longest edge" {
+  expect_shown(wrap(blade(each(-5.0, -5.199)), 0, small), [0], -1.0)
+  expect wrap(blade(each(-5.4, -5.201)), 0, small) fails :start_turned_away
+}
