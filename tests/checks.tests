@@ -85,6 +85,15 @@ pub fn expect_coverage(surface: Surface, points: [Vec3], triangles: [Triangle], 
   expect Set.of(sides.map(side => side.1)).size == points.size
 }
 
+// Each triangle winds as its face does, so one that winds the other way in the picture mirrors it.
+pub fn expect_not_mirrored(surface: Surface, faces: [Face], patch: Patch) {
+  for triangle in patch.triangles {
+    uvs = triangle.vertices.map(vertex => patch.vertices[vertex].uv)
+    expect (uvs[2] - uvs[0]).cross(uvs[1] - uvs[0]) > -1e-8
+      or model.is_thin(model.corners(faces[triangle.face], surface.positions))
+  }
+}
+
 pub fn expect_smooth_opacities(patch: Patch) {
   expect patch.vertex_opacities.size == patch.vertices.size
   for vertex, opacity in patch.vertex_opacities {

@@ -1,9 +1,10 @@
 // Wraps on coarse faces, where the even measures can mirror the picture.
 
-import stickers { Anchor, Axis, Face, Patch, Side, Surface, Vec3, Wrap }
+import random
+import stickers { Anchor, Axis, Face, Fade, Patch, Side, Surface, Vec3, Wrap }
 import vectors { vec3 }
 import ./checks { expect_shown }
-import ./shapes
+import ./shapes { random_point }
 
 const cube_positions: List<Vec3> =
   List.filled_by(8, at => { vec3(F64(at / 4), F64(at / 2 % 2), F64(at % 2)) * 2 - 1 })
@@ -57,4 +58,29 @@ const small = Wrap { axis: upright, width: :length(0.1), height: 0.1, depth: 1.0
 test "a face may only mirror the picture if its height is at most a tenth of its longest edge" {
   expect_shown(wrap(blade(each(-5.0, -5.199)), 0, small), [0], -1.0)
   expect wrap(blade(each(-5.4, -5.201)), 0, small) fails :start_turned_away
+}
+
+// This goes by the picture alone, and not by the model. With its copies apart, a face can be turned
+// one way by its own corners and another by its first copies.
+test "round any axis, only a thin face of a coarse mesh mirrors the picture" (seed: u64) {
+  var rng = random.new(seed), whole = cube(Side.all[rng.below(2)])
+  stretch = random_point(edit rng).abs() + 0.05
+  whole.move_to(cube_positions.map(position => position * stretch))
+  (positions, faces) = shapes.loose(whole)
+  var surface = Surface.welded(positions, faces)
+  if rng.chance(0.5) { surface.move_to(shapes.torn_pose(surface, edit rng)) }
+
+  axis = Axis { point: random_point(edit rng) * stretch, direction: random_point(edit rng) }
+  fade = Fade { start_degrees: 90.0, end_degrees: 90.0 }
+  for side in Side.all {
+    label = Wrap { axis, width: :all_round, height: 9.0, depth: 9.0, side, fade }
+    for face in 0..faces.size {
+      patch = wrap(surface, face, label) catch problem {
+        expect problem is :start_turned_away | :start_outside_box
+        continue
+      }
+
+      checks.expect_not_mirrored(surface, faces, patch)
+    }
+  }
 }

@@ -74,11 +74,21 @@ pub fn opacity_from(back: Vec3, fade: Fade, triangle: [Vec3; 3]) -> F64? {
   (fade.end_degrees - degrees) / (fade.end_degrees - fade.start_degrees)
 }
 
-fn is_sliver(triangle: [Vec3; 3]) -> Bool {
+// A triangle's longest edge, and its height over that.
+fn length_and_width(triangle: [Vec3; 3]) -> (F64, F64) {
   [a, b, c] = triangle
   (from, to, tip) = [(a, b, c), (b, c, a), (c, a, b)].sorted_by(((p, q, _)) => (q - p).length())[2]
-  width = (tip - from).cross((to - from).normalize_or_zero()).length()
-  width <= 1e-3 * (to - from).length() and triangle.any(p => width <= 1e-6 * p.max_abs_component())
+  ((to - from).length(), (tip - from).cross((to - from).normalize_or_zero()).length())
+}
+
+fn is_sliver(triangle: [Vec3; 3]) -> Bool {
+  (length, width) = length_and_width(triangle)
+  width <= 1e-3 * length and triangle.any(p => width <= 1e-6 * p.max_abs_component())
+}
+
+pub fn is_thin(triangle: [Vec3; 3]) -> Bool {
+  (length, width) = length_and_width(triangle)
+  width <= length / 10.0
 }
 
 // The fraction of a triangle that's in the box.

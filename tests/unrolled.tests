@@ -43,6 +43,17 @@ fn opacity(label: Wrap, triangle: [Vec3; 3]) -> F64? {
   model.opacity_from(if label.side == :inside { -outward } else { outward }, label.fade, triangle)
 }
 
+// Whether a face's corners run clockwise on the picture. If they're in line but for rounding, they
+// don't.
+fn mirrors(label: Wrap, triangle: [Vec3; 3]) -> Bool {
+  if touches(label.axis, triangle) { return false }
+  [a, b, c] =
+    triangle.map(corner => measure(label.axis, triangle[0], corner)) else panic("it has three")
+  size = a.max(b).max(c) - a.min(b).min(c)
+  area = (b - a).cross(c - a).z
+  (if label.side == :inside { area } else { -area }) > 1e-9 * size.x * size.y
+}
+
 // A start's angle from `zero`, its height and its distance.
 fn middle_of(surface: Surface, start: Anchor, axis: Axis, zero: Vec3) -> Vec3 {
   var middle = Vec3.zero()
@@ -97,7 +108,12 @@ pub fn unroll(surface: Surface, given: [Face], start: Anchor, label: Wrap) -> Un
 
   copies = Surface.new(List.filled_by(places.size, at => surface.positions[at / 5]), faces)
   outlines = model.as_given(surface, given).flat_map(triangle => List.filled(3, triangle))
-  opacities = outlines.map(triangle => opacity(label, triangle))
+  opacities: List<F64?> = List.filled_by(faces.size, at => {
+    found = try opacity(label, outlines[at])
+    is_mirrored = mirrors(label, outlines[at]) or mirrors(label, triangles[at / 3])
+    if is_mirrored and not model.is_thin(outlines[at]) { 0.0 } else { found }
+  })
+
   Unrolled {
     surface: copies,
     places,

@@ -45,6 +45,7 @@ pub fn expect_rules_as_given(scene: Scene, faces: [Face]) {
   }
 
   patch = scene.wrap()
+  checks.expect_not_mirrored(surface, faces, patch)
   checks.expect_within_faces(surface, faces, patch)
   checks.expect_own_values(surface, faces, patch)
   checks.expect_smooth_opacities(patch)
