@@ -1,7 +1,9 @@
 # Notes
 
 ## Open questions about the spec
-None.
+- **Where copies are apart, which corners say that a wrap would mirror a face?** The picture falls
+  by first copies, but how a face is turned goes by the corners that I gave. To keep both rule 3 and
+  rule 6, it's turned away if either would mirror it. Whether it's thin goes by my corners.
 
 ## Rules that must always hold
 A sticker is a flat cut or a wrap.
@@ -17,8 +19,9 @@ A sticker is a flat cut or a wrap.
    sliver that's turned away, either may be as wide as the sliver. Nor does this hold on a face
    that's no wider than its welded copies are apart.
 6. The picture is where I aimed it, upright and not mirrored, and nothing spills out of the box. But
-   a wrap may be bent on a large face, and mirrored within a very thin one. And any sticker may be
-   mirrored on a face that's no wider than its welded copies are apart.
+   a wrap may be bent on a large face, and mirrored on a thin one, though never on any other.
+   README.md says what's thin. A flat cut may be mirrored on a face that's no wider than its welded
+   copies are apart.
 7. Welded or not, each vertex of my sticker blends only the values that I gave for the corners of a
    face that it's drawn on.
 8. A sliver never stops my sticker, whichever way it's turned. README.md says what a sliver is.
@@ -64,6 +67,8 @@ A sticker is a flat cut or a wrap.
 - `nearest` passes over faces with no area, unless the mesh has no others.
 - A wrap's axis touches a face if it comes within about 1e-14 of the face's largest coordinate, or
   of the axis's point's.
+- A face that a wrap's measures squash to a line, within a billionth of its extent in the picture,
+  doesn't count as mirroring it.
 - A wrap's middle is at the start as it's given. But on a face that the axis touches, a start within
   1e-5 of an edge or a vertex is first put on it. If its weights' error leaves it with a radius of 0
   or less, it's refused as outside the box.

@@ -106,13 +106,16 @@ round. The start's three values are the middle of the box, and its distance is t
   the box reaches it, and no path crosses the gap between the ends.
 - A face fades, or is turned away, by the angle between its normal and the line that runs square out
   from the axis through the average of its corners. For the inside, that line runs inward.
+- On a coarse mesh, the even measures can run backward across a face. **A face on which they'd
+  mirror the picture counts as turned away,** unless it's thin, which means that its height over its
+  longest edge is at most a tenth of that edge. That may leave a hole, which a finer mesh avoids.
 - A face that the axis touches, within rounding, is outside the box, and so is a start that's only
   on such faces. A start on the rim of such a lid works, since it's on the side too.
 
 There are three limits:
 - **The picture widens or narrows** where the surface is farther from the axis, or nearer, than the
   start.
-- **It may be bent on large faces,** and even mirrored within a very thin one.
+- **It may be bent on large faces,** and even mirrored within a thin one.
 - **The axis touches a face only within F64's rounding,** which is about 1e-14 of the largest
   coordinate of the face or of the axis's point. So on a lid whose middle is 1e-8 off the axis, as
   it may be in an F32 file, the faces that the axis just misses can get the picture, if they're in
@@ -252,6 +255,7 @@ of its distance from the box's center, or of a wrap's coordinates.
   triangle keeps to its own half of the picture. So it doesn't run across the gap, or use a vertex
   of the other end. Where a face holds both ends, the rules on paths and cracks hold for each part.
 - **A wrap isn't on a face that the axis touches,** even if that's a sliver.
+- **A wrap isn't on a face that's found to mirror the picture,** unless that face is thin.
 
 **Those proofs stop short in these ways:**
 - **They rule out only faces that are turned 90 degrees or more** from your direction, as computed
@@ -259,9 +263,9 @@ of its distance from the box's center, or of a wrap's coordinates.
 - **They go by the box that the package works out.** That it has the place and size that you asked
   for is only tested. So is finding all the faces and edges that are in it.
 - **A wrap goes by the package's own measures:** angles, heights and distances, the line that a face
-  fades by, and which faces the axis touches or are at the back. Those are only tested. The
-  measures run evenly across a face, so the middle of a flat side may be nearer to the axis than the
-  depth allows.
+  fades by, and which faces the axis touches, are at the back or would mirror the picture. Those are
+  only tested. The measures run evenly across a face, so the middle of a flat side may be nearer to
+  the axis than the depth allows.
 - What's said of points in the box, and of a wrap's ends, is proved for faces that are within a
   million half-sizes of the box's center. A point may be off by a millionth of a half-size.
 - On a welded surface, what's in the box goes by where the first copies are.
@@ -307,6 +311,7 @@ the box, tangled, or closed into spheres and tori, with gradual fades and hard c
 scrolls, spheres, tori and tangles, from both sides and in any pose. So are these:
 - That a label lies evenly on a straight round bottle, with its middle at the start, and reads the
   right way.
+- That round any axis, welded or not, its picture is only mirrored on a thin face.
 - That its two ends don't overlap, and that nothing wider than all the way round is accepted.
 
 **Only tested of welding within a distance:**

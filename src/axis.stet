@@ -32,7 +32,7 @@ internal fn Spindle.measure(self, position: Vec3) -> Vec3 {
   vec3((offset.y + 0.0).atan2(offset.x) / tau, position.dot(@up), offset.length())
 }
 
-fn Spindle.measures(self, corners: [Vec3; 3]) -> [Vec3; 3] {
+internal fn Spindle.measures(self, corners: [Vec3; 3]) -> [Vec3; 3] {
   [@measure(corners[0]), @measure(corners[1]), @measure(corners[2])]
 }
 

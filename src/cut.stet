@@ -173,6 +173,7 @@ fn cut_with(surface: Surface, start: Anchor, frame: Frame) -> Patch fails Proble
       0.0 < triangle.opacity <= 1.0
         and frame.sees_front_of(surface.given_corners(triangle.face))
         and not frame.touches_axis(surface.corners(triangle.face))
+        and not turning.reads_backward(surface, frame, triangle.face)
     }
   }
 

@@ -131,10 +131,24 @@ internal spec fn is_sliver(corners: [Vec3; 3]) -> Bool {
 internal fn has_width(corners: [Vec3; 3]) -> Bool {
   claim result == not is_sliver(corners)
 
-  [a, b, c] = corners
-  longest = max((b - a).length(), max((c - b).length(), (a - c).length()))
+  longest = longest_edge(corners)
   max_sliver_width = min(1e-6 * largest_coordinate(corners), 1e-3 * longest)
   not normal_of(corners).length() / longest <= max_sliver_width
+}
+
+// Whether a triangle's height over its longest edge is at most a tenth of that edge.
+internal fn is_thin(corners: [Vec3; 3]) -> Bool {
+  claim if is_sliver(corners) { result }
+
+  longest = longest_edge(corners)
+  prove not longest < 0.0
+  prove not 1e-3 * longest > 0.1 * longest
+  normal_of(corners).length() / longest <= 0.1 * longest
+}
+
+fn longest_edge(corners: [Vec3; 3]) -> F64 {
+  [a, b, c] = corners
+  max((b - a).length(), max((c - b).length(), (a - c).length()))
 }
 
 // A normal much shorter than this has a square that rounds to 0.

@@ -123,6 +123,11 @@ internal fn Frame.is_at_back(self, corners: [Vec3; 3]) -> Bool {
   @shape is :round(sleeve) and angles.are_at_back(sleeve.angles(corners))
 }
 
+// A flat picture reads the right way on any face that looks toward it.
+internal fn Frame.mirrors(self, corners: [Vec3; 3]) -> Bool {
+  @shape is :round(sleeve) and sleeve.mirrors(corners)
+}
+
 // Refuses a box that would be lost in the rounding of a face's corners.
 internal fn Frame.check_precision(self, corners: [Vec3; 3]) {
   match @shape {

@@ -43,6 +43,7 @@ internal spec fn Piece.is_cut_from(self, surface: Surface, frame: Frame) -> Bool
     and if @facing is :toward(opacity) {
       0.0 < opacity <= 1.0
         and frame.sees_front_of(surface.given_corners(@face))
+        and not turning.reads_backward(surface, frame, @face)
         and geometry.are_distinct(surface.faces[@face])
     }
 }

@@ -10,11 +10,24 @@ internal fn facing_of(surface: Surface, frame: Frame, face: Int) -> Facing {
   require 0 <= face < surface.faces.size
 
   claim if result is :toward(opacity) {
-    0.0 < opacity <= 1.0 and frame.sees_front_of(surface.given_corners(face))
+    0.0 < opacity <= 1.0
+      and frame.sees_front_of(surface.given_corners(face))
+      and not reads_backward(surface, frame, face)
   }
 
   claim (result is :no_area) == surface.is_collapsed(face)
 
   if geometry.repeats_vertex(surface.faces[face]) { return :no_area }
-  frame.facing(surface.given_corners(face))
+  facing = frame.facing(surface.given_corners(face))
+  if facing is :toward(_) and reads_backward(surface, frame, face) { :away } else { facing }
+}
+
+// Whether a wrap would mirror the picture on a face that isn't thin. The picture falls by the first
+// copies, so they count as well as the given corners.
+internal fn reads_backward(surface: Surface, frame: Frame, face: Int) -> Bool {
+  require 0 <= face < surface.faces.size
+
+  (given, welded) = (surface.given_corners(face), surface.corners(face))
+  (frame.mirrors(given) or (welded != given and frame.mirrors(welded)))
+    and not geometry.is_thin(given)
 }

@@ -1,7 +1,7 @@
 // The box that a label is wrapped in, which is bent round an axis.
 
 import math { tau }
-import vectors { vec3 }
+import vectors { vec2, vec3 }
 import ./angles { Angles, End }
 import ./axis { Axis, Spindle }
 import ./clip
@@ -106,6 +106,21 @@ internal fn Sleeve.forward(self, corners: [Vec3; 3]) -> Vec3 {
 
 internal fn Sleeve.touches_axis(self, corners: [Vec3; 3]) -> Bool {
   @spindle.grazes(corners) or angles.encircle(@angles(corners))
+}
+
+// A face is squashed to a line, but for rounding, if it has under this share of its bounding box in
+// the picture.
+const min_mirrored_share = 1e-9
+
+// Whether the even measures would put the picture on a face backward. One that the axis touches has
+// no such measures.
+internal fn Sleeve.mirrors(self, corners: [Vec3; 3]) -> Bool {
+  [a, b, c] = @spindle.measures(corners)
+  to_b = vec2(angles.short_way(b.x - a.x), b.y - a.y)
+  to_c = vec2(angles.short_way(c.x - a.x), c.y - a.y)
+  size = to_b.abs().max(to_c.abs()).max((to_c - to_b).abs())
+  @side.sign() * to_b.cross(to_c) < -min_mirrored_share * size.x * size.y
+    and not @touches_axis(corners)
 }
 
 // Going on round by a turn takes a position out of the box, past the end that it went toward.

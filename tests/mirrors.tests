@@ -56,7 +56,8 @@ const upright = Axis { ..tilted, direction: vec3(0.0, 1.0, 0.0) }
 const small = Wrap { axis: upright, width: :length(0.1), height: 0.1, depth: 1.0 }
 
 test "a face may only mirror the picture if its height is at most a tenth of its longest edge" {
-  expect_shown(wrap(blade(each(-5.0, -5.199)), 0, small), [0], -1.0)
+  expect_shown(wrap(blade(-5.0), 0, small), [0], -1.0)
+  expect_shown(wrap(blade(-5.199), 0, Wrap { ..small, depth: 2.0 }), [0], -1.0)
   expect wrap(blade(each(-5.4, -5.201)), 0, small) fails :start_turned_away
 }
 
@@ -82,5 +83,17 @@ test "round any axis, only a thin face of a coarse mesh mirrors the picture" (se
 
       checks.expect_not_mirrored(surface, faces, patch)
     }
+  }
+}
+
+// The blade mirrors the picture if its second corner is at y = -5.4, and not if that's at y = -6.5.
+test "a face is turned away if its own corners would mirror the picture, or its first copies would" {
+  (first, own) = each((-5.4, -6.5), (-6.5, -5.4), (-6.5, -6.6))
+  positions = blade(first).positions + [blade(own).positions[1]]
+  surface = Surface.welded(positions, [[1, 1, 1], [0, 3, 2]], within: 2.0)
+  if own == -6.6 {
+    expect shapes.share_shown(wrap(surface, 1, small)) > 0.0
+  } else {
+    expect wrap(surface, 1, small) fails :start_turned_away
   }
 }
