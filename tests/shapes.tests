@@ -103,6 +103,27 @@ pub fn torus(n: Size) -> Surface {
   }))
 }
 
+pub fn rim(degrees: F64, y: F64) -> Vec3 {
+  vec3(degrees.to_radians().sin(), y, degrees.to_radians().cos())
+}
+
+// It stands on the y axis, and has eight sides, of two faces each, and no lids.
+pub fn can() -> Surface {
+  positions = List.filled_by(16, at => rim(45.0 * F64(at % 8), if at < 8 { -1.0 } else { 1.0 }))
+  var faces = List<Face>()
+  for k in 0..8 {
+    n = (k + 1) % 8
+    faces.extend([[k, n, 8 + n], [k, 8 + n, 8 + k]])
+  }
+
+  Surface.new(positions, faces)
+}
+
+// Lists each face again, after all the others, with its corners backward.
+pub fn two_sided(surface: Surface) -> Surface {
+  Surface.new(surface.positions, surface.faces + surface.faces.map(([a, b, c]) => [c, b, a]))
+}
+
 pub fn from_above(center: Vec3, width: F64, height: F64) -> Projector {
   direction = vec3(0.0, 0.0, -1.0)
   Projector { center, direction, up: vec3(0.0, 1.0, 0.0), width, height, depth: 10.0 }

@@ -33,6 +33,11 @@ test "a sliver that looks at the projector keeps its triangles" {
   expect_shown(label(panel(vec3(0.0, -1e-7, 1.0))), [0, 1, 3], 1.0)
 }
 
+test "a label crosses a sliver that runs along an edge the same way as its neighbor" {
+  faces: List<Face> = [[0, 1, 2], [1, 4, 0], [0, 3, 4], [4, 3, 1]]
+  expect_shown(label(Surface.new(panel(vec3(0.0, 1e-7, 1.0)).positions, faces)), [0, 1, 3], 1.0)
+}
+
 test "a sliver is at most a millionth of its largest coordinate wide" {
   expect_shown(label(panel(vec3(0.0, 0.0, 1.000003))), [0, 3], 1.0)
   expect_shown(label(panel(vec3(0.0, 0.0, 1.000005))), [0], 0.75)

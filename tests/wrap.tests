@@ -3,23 +3,7 @@
 import math { pi, tau }
 import stickers { Anchor, Axis, Face, Fade, Patch, Problem, Surface, Vec3, Wrap }
 import vectors { Vec2, vec3 }
-import ./shapes { faces_of, share_shown }
-
-fn rim(degrees: F64, y: F64) -> Vec3 {
-  vec3(degrees.to_radians().sin(), y, degrees.to_radians().cos())
-}
-
-// It has eight sides, of two faces each, and no lids.
-fn can() -> Surface {
-  positions = List.filled_by(16, at => rim(45.0 * F64(at % 8), if at < 8 { -1.0 } else { 1.0 }))
-  var faces = List<Face>()
-  for k in 0..8 {
-    n = (k + 1) % 8
-    faces.extend([[k, n, 8 + n], [k, 8 + n, 8 + k]])
-  }
-
-  Surface.new(positions, faces)
-}
+import ./shapes { can, faces_of, rim, share_shown }
 
 fn flipped(surface: Surface, which: [Int]) -> Surface {
   var faces = copy surface.faces
