@@ -41,8 +41,8 @@ pub fn cut(surface: Surface, start: Anchor, projector: Projector) -> Patch fails
     every triangle in result.triangles { are_connected(surface.faces, start.face, triangle.face) }
   }
 
-  // Nor does it spread by a path that leaves the box, or crosses a face that's turned away and
-  // isn't a sliver.
+  // Nor does it spread by a path that leaves the box, changes sides of a sheet, or crosses a face
+  // that's turned away and isn't a sliver.
   claim if succeeds {
     every triangle in result.triangles {
       reaches(surface, Frame.new(projector), start, triangle.face)

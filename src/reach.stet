@@ -57,9 +57,23 @@ internal spec fn is_in_box(surface: Surface, frame: Frame, side: Int, toward: En
     )
 }
 
+// Whether two sides along one edge are on the same side of the sheet. Neighbors there run along
+// their edge in opposite directions. A sliver, or a face with no area, is on either side.
+internal spec fn keeps_to_side(surface: Surface, from: Int, to: Int) -> Bool {
+  opaque
+  if not are_along_one_edge(surface.faces, from, to) { return false }
+  (one, other) = (from / 3, to / 3)
+  surface.faces[one][(from + 1) % 3] != surface.faces[other][(to + 1) % 3]
+    or geometry.is_sliver(surface.given_corners(one))
+    or geometry.is_sliver(surface.given_corners(other))
+    or surface.is_collapsed(one)
+    or surface.is_collapsed(other)
+}
+
 // Whether the picture can pass from one side's face to another's.
 internal spec fn passes(surface: Surface, frame: Frame, from: Int, to: Int, toward: End) -> Bool {
   are_along_one_edge(surface.faces, from, to)
+    and keeps_to_side(surface, from, to)
     and is_in_box(surface, frame, from, toward)
     and is_open(surface, frame, part_of(surface, frame, to / 3, toward))
 }
@@ -97,7 +111,7 @@ internal spec fn is_closed(
 }
 
 // Whether there's a path from the start to a part, which only enters open parts, and only crosses
-// edges that are in the box.
+// edges that are in the box, to the same side of the sheet.
 internal spec fn is_reached(surface: Surface, frame: Frame, start: Anchor, part: Part) -> Bool {
   opaque
   every group: SpecSet<Part> {

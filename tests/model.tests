@@ -135,9 +135,15 @@ fn has_length_in_box(from: Vec3, to: Vec3) -> Bool {
   from != to and last - first > 1e-10
 }
 
-fn are_joined(places: [Vec3], one: Face, other: Face) -> Bool {
-  [(one[0], one[1]), (one[1], one[2]), (one[2], one[0])].any(((a, b)) => {
-    other.has(a) and other.has(b) and has_length_in_box(places[a], places[b])
+fn sides_of(face: Face) -> [(Int, Int); 3] {
+  [(face[0], face[1]), (face[1], face[2]), (face[2], face[0])]
+}
+
+// The two have to run along their edge in opposite directions, unless `is_either_way`.
+fn are_joined(places: [Vec3], one: Face, other: Face, is_either_way: Bool) -> Bool {
+  sides_of(one).any(((a, b)) => {
+    (sides_of(other).has((b, a)) or (is_either_way and sides_of(other).has((a, b))))
+      and has_length_in_box(places[a], places[b])
   })
 }
 
@@ -178,6 +184,9 @@ pub fn coverage_from(
   opacities: [F64?],
 ) -> List<F64> {
   fractions = surface.faces.map(face => fraction_in_box(corners(face, places)))
+  is_hairline = List.filled_by(triangles.size, face => {
+    opacities[face] is none or is_sliver(triangles[face])
+  })
 
   var covered = List.filled(triangles.size, 0.0), seen = Set<Int>(), waiting = copy first
   while waiting.pop() is some(face) {
@@ -186,7 +195,8 @@ pub fn coverage_from(
     if not seen.add(face) or fractions[face] == 0.0 { continue }
     if opacities[face] is not none and not is_turned_away { covered[face] = fractions[face] }
     for other, vertices in surface.faces {
-      if are_joined(places, surface.faces[face], vertices) { waiting.push(other) }
+      is_either_way = is_hairline[face] or is_hairline[other]
+      if are_joined(places, surface.faces[face], vertices, is_either_way) { waiting.push(other) }
     }
   }
 
