@@ -32,6 +32,8 @@ A sticker is a flat cut or a wrap.
 11. The two ends of my label never overlap or share a vertex, and no triangle runs from one to the
     other across the gap. No path crosses the gap either.
 12. No vertex is welded to a first copy that's farther away than my distance.
+13. My sticker stays on the side of a two-sided sheet where I put it. It can only change sides at a
+    start that's on an edge or a vertex, or by a sliver or a face with no area.
 
 ## Other rules
 - Welding takes the vertices in order, even those that no face uses. Each is a copy of the
@@ -47,7 +49,8 @@ A sticker is a flat cut or a wrap.
   first copies. So does all of `nearest`, even which faces have area and which look at my point.
 - Two faces are connected if they share an edge, by vertex index or by welding, and a stretch of
   that edge is inside the box. Sharing one vertex isn't enough, and nor is a path that leaves the
-  box or crosses a face that's turned away and isn't a sliver.
+  box or crosses a face that's turned away and isn't a sliver. They also have to run along that edge
+  in opposite directions, unless one is a sliver or has no area.
 - One part of a patch doesn't shade another. If two turns of a spiral ramp are connected inside the
   box, both get the picture.
 - A start on an edge or a vertex starts on every face that meets there through shared edges. An
@@ -59,7 +62,8 @@ A sticker is a flat cut or a wrap.
 - A box is refused as too small if the patch comes to a face that reaches more than 1e50 half-sizes
   from its center, even if that face only touches it. A face that's turned away doesn't count,
   unless it's a sliver.
-- Where more than two faces share an edge, the patch spreads to all of them that face the projector.
+- Where more than two faces share an edge, the patch spreads to all of them that face the projector,
+  unless they all run along it the same way and none is a sliver or has no area.
 - A face with no area, or none beyond rounding, gets no triangles, even if it opens up in a later
   pose. The patch spreads through it, but never across an edge of no length.
 - Opacity falls evenly with a face's angle, and is fixed when the patch is cut. A face that's at the

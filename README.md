@@ -151,6 +151,11 @@ sliver. One that isn't turned away gets its triangles and its opacity as any fac
 
 ## Two-sided sheets
 
+A patch stays on the side where you put it, even in a box that's deep enough to hold a cup's far
+wall. A path doesn't cross an edge between two faces whose corners run along it in the same
+direction, unless one of them is a sliver or has no area. **So a patch can still change sides** by
+such a face, or at a start that's on an edge or a vertex, since that begins on each face there.
+
 Among faces that are equally near, `nearest` picks the first that has your point in front of its
 plane, by more than rounding. If none has, it picks the first. So on a leaf or a card that lists
 each triangle once for each side, you get the side that your point is on. There are three limits:
@@ -245,6 +250,8 @@ of its distance from the box's center, or of a wrap's coordinates.
   shared or welded edges that have a point in the box, and only faces that aren't turned away, are
   slivers or have no area. It may begin on any face that the start is on. A start that's just short
   of an edge may be put on it, but only at a spot in the box.
+- **That path keeps to one side of a sheet.** It only crosses between faces that run along their
+  edge in opposite directions, unless one of them is a sliver or has no area.
 - **It leaves out no face that it can reach,** so no sliver stops it. Each gets at least one
   triangle, unless it has no area or is a sliver that's turned away.
 - **It isn't on a face that's turned away** as you gave it, welded or not. Each triangle's opacity
@@ -303,6 +310,8 @@ the box, tangled, or closed into spheres and tori, with gradual fades and hard c
 - That a face's triangles wind as it does, and cover its part of the box with no holes or overlaps.
 - That a patch on a welded surface whose copies are together differs only in its sources from one on
   a mesh welded by hand.
+- That listing a mesh's other side changes nothing in a sticker that starts inside a face, on meshes
+  with no slivers.
 - That a start on an edge or a vertex still counts as on it when its weights are rounded.
 - That `nearest` finds the nearest point, and which face it picks in a tie, and so which side of a
   two-sided sheet. What `position` returns.

@@ -19,6 +19,13 @@ internal fn edge_of(faces: [Face], side: Int) -> (Int, Int) {
   (min(from, to), max(from, to))
 }
 
+// The vertex that a side runs from, going round its face.
+internal fn tail_of(faces: [Face], side: Int) -> Int {
+  require 0 <= side < 3 * faces.size
+
+  faces[side / 3][(side + 1) % 3]
+}
+
 // Whether two numbers are sides that lie along one edge.
 internal spec fn are_along_one_edge(faces: [Face], one: Int, other: Int) -> Bool {
   0 <= one < 3 * faces.size

@@ -14,7 +14,7 @@ import ./problem { Problem }
 import ./projector { Facing, Frame }
 import ./reach { is_open, is_reached }
 import ./surface { Anchor, Surface }
-import ./turning { facing_of }
+import ./turning { facing_of, is_hairline }
 
 // A part of a face that the picture has reached, and what there is of it in the box.
 internal data Piece { face: Int, end: End?, facing: Facing, corners: List<Corner> }
@@ -25,9 +25,26 @@ type Search {
   start: ProofOnly<Anchor>,
   pieces: List<Piece> = [],
 
-  // Whether each part that has been tried was given a piece, by its number. It's a Map, so that a
-  // small patch costs no more on a large mesh.
-  tried: Map<Int, Bool> = Map(),
+  // The number of each part that has been tried. It's a Set, so that a small patch costs no more on
+  // a large mesh.
+  tried: Set<Int> = Set(),
+
+  // The ways in which edges with many faces have been crossed.
+  crossings: Set<Crossing> = Set(),
+}
+
+// Sides that agree in all of this lead to the same parts.
+data Crossing { edge: (Int, Int), tail: Int, is_hairline: Bool, toward: End }
+
+fn Crossing.new(surface: Surface, side: Int, toward: End) -> Crossing {
+  require 0 <= side < 3 * surface.faces.size
+
+  Crossing {
+    edge: edges.edge_of(surface.faces, side),
+    tail: edges.tail_of(surface.faces, side),
+    is_hairline: is_hairline(surface, side / 3),
+    toward,
+  }
 }
 
 // Whether a piece is its face's part of the box, and only shows if it faces the projector.
@@ -87,7 +104,7 @@ internal fn from_anchor(surface: Surface, frame: Frame, start: Anchor) -> List<P
   for at, face in first_faces {
     invariant have_pieces(surface, frame, search.pieces, first_faces[..at], first_heading)
 
-    _ = search.enter(surface, frame, part_of(surface, frame, face, first_heading))
+    search.enter(surface, frame, part_of(surface, frame, face, first_heading))
   }
 
   // The list grows as it's gone through, by at most two pieces for each face.
@@ -121,48 +138,74 @@ internal fn from_anchor(surface: Surface, frame: Frame, start: Anchor) -> List<P
   search.pieces
 }
 
-// Goes around a side's ring as far as the next face that has a piece. That face goes on from there
-// in its turn, so an edge with many faces is only gone around once.
+// A two-sided sheet has this many faces along an edge.
+const max_usual_ring = 4
+
+// Goes around a side's ring, and enters each face there that's on the same side of the sheet. A
+// long ring isn't gone around twice in the same way, or the time would grow with its square.
 fn Search.cross(edit self, surface: Surface, frame: Frame, side: Int, toward: End) {
   require 0 <= side < 3 * surface.faces.size
   proved require is_reached(surface, frame, @start, part_of(surface, frame, side / 3, toward))
   proved require reach.is_in_box(surface, frame, side, toward), @is_sound(surface, frame)
   proved require has_piece(@pieces, part_of(surface, frame, side / 3, toward))
 
-  claim @extends(old self) and @is_sound(surface, frame)
+  claim if succeeds { @extends(old self) and @is_sound(surface, frame) }
   claim succeeds or fails :box_too_small
   claim if succeeds { is_crossed(surface, frame, @pieces, side, toward) }
 
   var other = surface.next_side(side)
   for steps in 0..3 * surface.faces.size {
-    invariant is_first_open(surface, frame, side, other, toward)
+    invariant are_along_one_edge(surface.faces, side, other)
+    invariant @extends(old self) and @is_sound(surface, frame)
     invariant steps < edges.distance(surface.faces, side, other)
+    invariant every done in 0..3 * surface.faces.size {
+      if edges.distance(surface.faces, side, done) < edges.distance(surface.faces, side, other) {
+        is_entered(surface, frame, @pieces, side, done, toward)
+      }
+    }
 
-    if other == side or @enter(surface, frame, part_of(surface, frame, other / 3, toward)) { break }
+    if other == side {
+      proof crosses_alike(surface, frame, @pieces, side, toward)
+      if steps >= max_usual_ring { @crossings.add(Crossing.new(surface, side, toward)) }
+      return
+    }
+
+    if steps == max_usual_ring - 1 and @crossings.has(Crossing.new(surface, side, toward)) {
+      return
+    }
+
+    if are_on_one_side(surface, side, other) {
+      @enter(surface, frame, part_of(surface, frame, other / 3, toward))
+    }
+
     other = surface.next_side(other)
   }
 }
 
-// Gives a part its piece if it's due one, and returns whether it now has one.
-fn Search.enter(edit self, surface: Surface, frame: Frame, part: Part) -> Bool {
+// Of two faces that run along their edge the same way, one is on the back of the other's sheet.
+fn are_on_one_side(surface: Surface, side: Int, other: Int) -> Bool {
+  proved require are_along_one_edge(surface.faces, side, other)
+
+  claim result == reach.keeps_to_side(surface, side, other)
+
+  edges.tail_of(surface.faces, side) != edges.tail_of(surface.faces, other)
+    or is_hairline(surface, side / 3)
+    or is_hairline(surface, other / 3)
+}
+
+// Gives a part its piece, if it's due one.
+fn Search.enter(edit self, surface: Surface, frame: Frame, part: Part) {
   require 0 <= part.face < surface.faces.size
   proved require if is_open(surface, frame, part) { is_reached(surface, frame, @start, part) }
   proved require @is_sound(surface, frame), part.is_on(surface, frame)
 
-  claim @extends(old self) and @is_sound(surface, frame)
+  claim if succeeds { @extends(old self) and @is_sound(surface, frame) }
   claim succeeds or fails :box_too_small
-  claim if succeeds { result == is_open(surface, frame, part) }
-  claim if succeeds {
-    if result { has_piece(@pieces, part) } else { identical(@pieces, old @pieces) }
-  }
+  claim if succeeds and is_open(surface, frame, part) { has_piece(@pieces, part) }
 
-  if @tried.get(part.number()) is some(was_given) { return was_given }
-
-  found = piece_of(surface, frame, part)
-  @tried[part.number()] = found is not none
-  piece = found else return false
-  @pieces.push(piece)
-  true
+  if not @tried.add(part.number()) { return }
+  if piece_of(surface, frame, part) is some(piece) { @pieces.push(piece) }
+  proof stay_crossed(surface, frame, old @pieces, @pieces)
 }
 
 fn piece_of(surface: Surface, frame: Frame, part: Part) -> Piece? {

@@ -31,3 +31,14 @@ internal fn reads_backward(surface: Surface, frame: Frame, face: Int) -> Bool {
   (frame.mirrors(given) or (welded != given and frame.mirrors(welded)))
     and not geometry.is_thin(given)
 }
+
+// Whether a face is a sliver or has no area, and so is on either side of a sheet.
+internal fn is_hairline(surface: Surface, face: Int) -> Bool {
+  require 0 <= face < surface.faces.size
+
+  claim result == (geometry.is_sliver(surface.given_corners(face)) or surface.is_collapsed(face))
+
+  corners = surface.given_corners(face)
+  geometry.repeats_vertex(surface.faces[face])
+    or not (geometry.has_area(corners) and geometry.has_width(corners))
+}

@@ -46,6 +46,12 @@ fn book(n: Int) -> Mesh {
   mesh
 }
 
+// Lists each face again, for its other side.
+fn two_sided(take mesh: Mesh) -> Mesh {
+  mesh.faces.append(mesh.faces.map(([a, b, c]) => [c, b, a]))
+  mesh
+}
+
 // Its cells are about 1 by 1, and there are n of them each way.
 fn pipe(n: Int) -> Mesh {
   var mesh = Mesh {}
@@ -150,6 +156,16 @@ fn main() {
   corner = Anchor { face: 0, weights: [1.0, 0.0, 0.0] }
   check_sizes(cut(prepare("a cone", cone(1_000_000)), corner, 4.0), 1_000_001, 1_000_000)
   check_sizes(cut(prepare("a book", book(1_000_000)), corner, 4.0), 500_002, 500_000)
+
+  // With a page that lies the other way, a path from inside one page leads to all that face up.
+  var open_book = book(1_000_000)
+  open_book.positions.push(vec3(0.0, -1.0, 0.0))
+  open_book.faces.push([1, 0, 1_000_002])
+  inside = Anchor { face: 0, weights: [0.25, 0.25, 0.5] }
+  check_sizes(cut(prepare("an open book", open_book), inside, 4.0), 500_003, 500_001)
+
+  cloth = prepare("two-sided hills", two_sided(hills(1000)))
+  check_sizes(cut(cloth, middle, 1000.0), 1001 * 1001, 2_000_000)
 
   round = prepare("a pipe", pipe(1000))
   halfway = Anchor { face: 1_000_000, weights: [1.0, 0.0, 0.0] }

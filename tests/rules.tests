@@ -239,7 +239,15 @@ test "the rules hold on a torus" (seed: u64) {
 test "however near a start is to an edge, it only crosses one that's in the box" (seed: u64) {
   var rng = random.new(seed)
   size = 10.0.powi(rng.between(1, 11))
-  surface = two_leaves(size)
+
+  // The leaves run along the spine the same way, so a path needs a face with no area to cross by.
+  (leaves, has_filler) = (two_leaves(size), each(true, false))
+  surface = if has_filler {
+    Surface.new(leaves.positions, leaves.faces + [[0, 1, 1]])
+  } else {
+    leaves
+  }
+
   tip = if rng.chance(0.5) { 0.0 } else { 0.3 * 10.0.powi(-rng.between(0, 12)) }
   start = Anchor { face: 0, weights: rounded([tip, 0.5, 0.5 - tip], edit rng) }
   center = surface.position(start)
@@ -251,7 +259,8 @@ test "however near a start is to an edge, it only crosses one that's in the box"
 
   // Leaving out the wall itself, where rounding decides.
   if (center.x - 0.5).abs() > 0.01 {
-    expect patch.triangles.any(triangle => triangle.face == 1) == (center.x < 0.5)
+    expect patch.triangles.any(triangle => triangle.face == 1)
+      == (center.x < 0.5 and (has_filler or tip < 1e-5))
   }
 }
 

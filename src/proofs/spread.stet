@@ -8,10 +8,54 @@ spec fn Search.is_sound(self, surface: Surface, frame: Frame) -> Bool {
       piece.is_sound(surface, frame, @start) and @tried.has(piece.part().number())
     }
     and every part: Part {
-      if part.is_on(surface, frame) and @tried.get(part.number()) is some(was_given) {
-        was_given == is_open(surface, frame, part) and if was_given { has_piece(@pieces, part) }
+      if part.is_on(surface, frame)
+          and @tried.has(part.number())
+          and is_open(surface, frame, part) {
+        has_piece(@pieces, part)
       }
     }
+    and are_made(surface, frame, @pieces, @crossings)
+}
+
+// Whether each side that would be crossed in one of these ways already has been.
+spec fn are_made(
+  surface: Surface,
+  frame: Frame,
+  pieces: [Piece],
+  crossings: Set<Crossing>,
+) -> Bool {
+  opaque
+  every side in 0..3 * surface.faces.size {
+    every toward: End {
+      if crossings.has(Crossing.new(surface, side, toward)) {
+        is_crossed(surface, frame, pieces, side, toward)
+      }
+    }
+  }
+}
+
+proof fn stay_crossed(surface: Surface, frame: Frame, before: [Piece], pieces: [Piece]) {
+  require starts_with(pieces, before)
+
+  claim every side: Int {
+    every toward: End {
+      if is_crossed(surface, frame, before, side, toward) {
+        is_crossed(surface, frame, pieces, side, toward)
+      }
+    }
+  }
+}
+
+proof fn crosses_alike(surface: Surface, frame: Frame, pieces: [Piece], side: Int, toward: End) {
+  require 0 <= side < 3 * surface.faces.size, is_crossed(surface, frame, pieces, side, toward)
+
+  claim every twin in 0..3 * surface.faces.size {
+    every end: End {
+      if Crossing.new(surface, twin, end) == Crossing.new(surface, side, toward) {
+        is_crossed(surface, frame, pieces, twin, end)
+      }
+    }
+  }
 }
 
 spec fn Search.extends(self, earlier: Search) -> Bool {
@@ -61,17 +105,23 @@ spec fn have_pieces(
   }
 }
 
-// Whether going around a ring from `side` gets to `stop` before any other open part.
-spec fn is_first_open(surface: Surface, frame: Frame, side: Int, stop: Int, toward: End) -> Bool {
-  are_along_one_edge(surface.faces, side, stop) and every other in 0..3 * surface.faces.size {
-    if are_along_one_edge(surface.faces, side, other)
-        and is_open(surface, frame, part_of(surface, frame, other / 3, toward)) {
-      edges.distance(surface.faces, side, stop) <= edges.distance(surface.faces, side, other)
-    }
+// Whether the face of `other` has a piece, if the picture can cross to it from `side`.
+spec fn is_entered(
+  surface: Surface,
+  frame: Frame,
+  pieces: [Piece],
+  side: Int,
+  other: Int,
+  toward: End,
+) -> Bool {
+  if not are_along_one_edge(surface.faces, side, other) { return true }
+  part = part_of(surface, frame, other / 3, toward)
+  if reach.keeps_to_side(surface, side, other) and is_open(surface, frame, part) {
+    has_piece(pieces, part)
   }
 }
 
-// Whether the first open part around a side's ring has a piece.
+// The same, for all of a side's ring.
 spec fn is_crossed(
   surface: Surface,
   frame: Frame,
@@ -80,9 +130,8 @@ spec fn is_crossed(
   toward: End,
 ) -> Bool {
   opaque
-  any stop in 0..3 * surface.faces.size {
-    is_first_open(surface, frame, side, stop, toward)
-      and has_piece(pieces, part_of(surface, frame, stop / 3, toward))
+  every other in 0..3 * surface.faces.size {
+    is_entered(surface, frame, pieces, side, other, toward)
   }
 }
 
@@ -118,13 +167,7 @@ proof fn crosses_one_more(
 
   claim are_crossed(surface, frame, pieces, 3 * done + k + 1)
 
-  prove every side: Int {
-    every toward: End {
-      if is_crossed(surface, frame, before, side, toward) {
-        is_crossed(surface, frame, pieces, side, toward)
-      }
-    }
-  }
+  stay_crossed(surface, frame, before, pieces)
 }
 
 proof fn leaves_none_out(
@@ -169,54 +212,10 @@ proof fn closes(
 
   claim reach.is_closed(surface, frame, group, toward)
 
-  faces = SpecSet.of(range_list(0, surface.faces.size).filter(face => {
-    0 <= face < surface.faces.size and group.has(part_of(surface, frame, face, toward))
-  }))
-
-  prove every face in 0..surface.faces.size {
-    faces.has(face) == has_piece(pieces, part_of(surface, frame, face, toward))
-  }
-
-  prove every side in 0..3 * surface.faces.size {
-    if faces.has(side / 3) and reach.is_in_box(surface, frame, side, toward) {
-      is_crossed(surface, frame, pieces, side, toward)
-    }
-  }
-
   prove every from in 0..3 * surface.faces.size {
-    every to in 0..3 * surface.faces.size {
-      if faces.has(from / 3) and reach.passes(surface, frame, from, to, toward) {
-        faces.has(to / 3)
-      }
+    if group.has(part_of(surface, frame, from / 3, toward))
+        and reach.is_in_box(surface, frame, from, toward) {
+      is_crossed(surface, frame, pieces, from, toward)
     }
-  } by {
-    prove every side in 0..3 * surface.faces.size {
-      if faces.has(side / 3) and are_along_one_edge(surface.faces, side, to) {
-        edges.leads_toward(surface.faces, faces, side, to)
-      }
-    } by {
-      leads_on(surface, frame, pieces, faces, side, to, toward)
-    }
-
-    edges.goes_around(surface.faces, faces, from, to)
   }
-}
-
-proof fn leads_on(
-  surface: Surface,
-  frame: Frame,
-  pieces: [Piece],
-  faces: SpecSet<Int>,
-  side: Int,
-  to: Int,
-  toward: End,
-) {
-  require are_along_one_edge(surface.faces, side, to),
-    is_crossed(surface, frame, pieces, side, toward)
-  require is_open(surface, frame, part_of(surface, frame, to / 3, toward))
-  require every face in 0..surface.faces.size {
-    faces.has(face) == has_piece(pieces, part_of(surface, frame, face, toward))
-  }
-
-  claim edges.leads_toward(surface.faces, faces, side, to)
 }
