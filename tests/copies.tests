@@ -70,7 +70,7 @@ test "the largest distance reaches across half of the largest mesh" {
 expect first_copies([], 1.0) == []
 expect first_copies([Vec3.zero(), -Vec3.zero()], 5e-324) == [0, 0]
 
-test "a vertex that no face uses can be a first copy" {
+test "a vertex that no face uses isn't a first copy" {
   points = [0.0, 0.0008, 0.0016].map(x => vec3(x, 0.0, 0.0))
-  expect Surface.welded(points, [[1, 2, 2]], within: 0.001).faces == [[0, 2, 2]]
+  expect Surface.welded(points, [[1, 2, 2]], within: 0.001).faces == [[1, 1, 1]]
 }
