@@ -16,6 +16,11 @@ internal spec fn has_vertex(face: Face, vertex: Int) -> Bool {
   face[0] == vertex or face[1] == vertex or face[2] == vertex
 }
 
+internal spec fn is_used(faces: [Face], vertex: Int) -> Bool {
+  opaque
+  any face in faces { has_vertex(face, vertex) }
+}
+
 internal spec fn are_distinct(face: Face) -> Bool {
   face[0] != face[1] and face[1] != face[2] and face[2] != face[0]
 }

@@ -74,6 +74,13 @@ pub fn Surface.welded(take positions: List<Vec3>, faces: [Face], within: F64 = 0
     }
   }
 
+  // Nor is one welded to a vertex that no face uses, which the caller may leave behind.
+  claim if succeeds {
+    every face in 0..faces.size {
+      every k in 0..3 { geometry.is_used(faces, result.faces[face][k]) }
+    }
+  }
+
   check_faces(faces, positions.size)
   first = if within == 0.0 {
     copies.exact(positions)

@@ -1,9 +1,10 @@
 // Welded meshes that have vertices which no face uses.
 
+import random
 import stickers { Anchor, Face, Projector, Surface, Vec3 }
 import vectors { vec3 }
 import ./checks { expect_shown }
-import ./shapes { cut_at_center, from_above }
+import ./shapes { cut_at_center, from_above, random_point }
 
 fn flat(points: [(F64, F64)]) -> List<Vec3> { points.map(((x, y)) => vec3(x, y, 0.0)) }
 
@@ -42,3 +43,18 @@ test "a leftover vertex is still checked and counted" {
   expect surface.move_to(square[1..]) fails :wrong_vertex_count(5)
   expect surface.move_to(bad[5..] + square[1..]) fails :bad_position(0)
 }
+
+test "leftover vertices, wherever they're listed, change only the others' numbers" (seed: u64) {
+  var rng = random.new(seed)
+  points = List.filled_by(60, _ => (random_point(edit rng) * 2).map(F64.round))
+  faces: List<Face> = List.filled_by(12, _ => [rng.below(60), rng.below(60), rng.below(60)])
+  kept = Set.of(faces.flat_map(face => copy face[..])).keys().sorted()
+  renumbered: List<Face> = faces.map(([a, b, c]) => [rank(kept, a), rank(kept, b), rank(kept, c)])
+  for within in [0.0, 1.0, 3.0 * rng.float()] {
+    tidy = Surface.welded(kept.map(vertex => points[vertex]), renumbered, within)
+    expected: List<Face> = tidy.faces.map(([a, b, c]) => [kept[a], kept[b], kept[c]])
+    expect Surface.welded(points, faces, within).faces == expected
+  }
+}
+
+fn rank(vertices: [Int], vertex: Int) -> Int { vertices.count(other => other < vertex) }

@@ -20,19 +20,27 @@ pub fn corners(face: Face, positions: [Vec3]) -> [Vec3; 3] {
   [positions[face[0]], positions[face[1]], positions[face[2]]]
 }
 
-// The faces that a mesh would have if each named the first vertex at each of its positions.
+fn used_vertices(faces: [Face]) -> List<Int> {
+  Set.of(faces.flat_map(face => copy face[..])).keys().sorted()
+}
+
+// The faces that a mesh would have if each named the first vertex in use at each of its positions.
 pub fn weld(positions: [Vec3], faces: [Face]) -> List<Face> {
-  first = positions.map(position => positions.find(position) else panic("it's in the list"))
+  used = used_vertices(faces)
+  first = List.filled_by(positions.size, vertex => {
+    used.first_where(other => positions[other] == positions[vertex]) else vertex
+  })
+
   faces.map(([a, b, c]) => [first[a], first[b], first[c]])
 }
 
-// The same, where each vertex is a copy of the lowest-numbered earlier one that's at most `within`
-// away, and isn't itself a copy.
+// The same, where each vertex in use is a copy of the lowest-numbered earlier one that's at most
+// `within` away, and isn't itself a copy.
 pub fn weld_within(positions: [Vec3], faces: [Face], within: F64) -> List<Face> {
-  var first = List<Int>(), originals = List<Int>()
-  for vertex, position in positions {
-    found = originals.first_where(earlier => gap(positions[earlier], position) <= within)
-    first.push(found else vertex)
+  var first = List.filled_by(positions.size, vertex => vertex), originals = List<Int>()
+  for vertex in used_vertices(faces) {
+    found = originals.first_where(earlier => gap(positions[earlier], positions[vertex]) <= within)
+    first[vertex] = found else vertex
     if first[vertex] == vertex { originals.push(vertex) }
   }
 
