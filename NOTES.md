@@ -36,9 +36,10 @@ A sticker is a flat cut or a wrap.
     start that's on an edge or a vertex, or by a sliver or a face with no area.
 
 ## Other rules
-- Welding takes the vertices in order, even those that no face uses. Each is a copy of the
-  lowest-numbered earlier first copy that's at most the distance away, in a straight line. If
-  there's none, it's a first copy. With no distance, or 0, only equal positions are welded.
+- Welding takes the vertices that faces use, in order. Each is a copy of the lowest-numbered earlier
+  first copy that's at most the distance away, in a straight line. If there's none, it's a first
+  copy. With no distance, or 0, only equal positions are welded. A face with no area uses its
+  vertices as any other does.
 - How far apart two vertices are is worked out in F64, with no underflow. So rounding can decide a
   pair whose gap is the distance to 15 digits.
 - A distance that isn't a number from 0 to 1e50 is refused as `bad_distance`. If the mesh is bad

@@ -173,8 +173,11 @@ shared vertex can follow only one side, and follows its anchor's face.**
 - If the copies of a vertex move apart, it goes with that face. The other side's triangles that use
   it are then stretched off their own face.
 
-`surface.faces` names the first copy of each vertex, which is the one with the lowest number. Copies
-can be apart after a `move_to`, or a weld within a distance. Then:
+`surface.faces` names the first copy of each vertex, which is the one with the lowest number. A
+vertex that no face uses takes no part in welding, with or without a distance. It keeps its number,
+and is still checked and counted.
+
+Copies can be apart after a `move_to`, or a weld within a distance. Then:
 - **Where the picture falls goes by the first copies,** and so do `nearest` and `position`.
 - **A face's shape goes by the corners that you gave it,** in the pose that's cut from. That's
   whether it has area, whether it's a sliver, which way it's turned and its opacity. But a face with
@@ -207,10 +210,11 @@ fn main() {
 }
 ```
 
-The vertices are taken in order. Each is a copy of the lowest-numbered earlier vertex that's at most
-that far away, in a straight line, and isn't itself a copy. So a row of close vertices doesn't all
-run together. A distance that isn't a number from 0 to 1e50 is refused as `bad_distance`, and 0 is
-the same as giving none.
+The vertices that faces use are taken in order. Each is a copy of the lowest-numbered earlier one
+that's at most that far away, in a straight line, and isn't itself a copy. So a row of close
+vertices doesn't all run together. But **a nearby vertex that's in use can keep a seam open,** if
+it comes first and is within the distance of only one side. A distance that isn't a number from 0 to
+1e50 is refused as `bad_distance`, and 0 is the same as giving none.
 
 The result is a welded surface like any other, whose copies are apart from the start:
 - **A triangle at the seam may be off its face** by as much as the copies are apart. Two copies of
@@ -292,8 +296,9 @@ of its distance from the box's center, or of a wrap's coordinates.
 - `new` and `welded` refuse a mesh exactly when a position is out of range or a face names a missing
   vertex. `welded` fails with `bad_distance` exactly when the mesh is good and the distance isn't
   from 0 to 1e50, and otherwise accepts a good mesh.
-- `new` welds nothing. With no distance, or 0, `welded` has each corner name the first vertex at its
-  position. With any distance, it keeps the positions and faces that you gave, for `follow`.
+- `new` welds nothing. With no distance, or 0, `welded` has each corner name the first vertex in use
+  at its position. With any distance, it welds no corner to a vertex that no face uses, and keeps
+  the positions and faces that you gave, for `follow`.
 - `move_to` accepts exactly the poses that are in range and have the right size. It then sets the
   positions and nothing else, and otherwise changes nothing.
 - `follow` fails exactly when it's given the wrong number of values.

@@ -1,22 +1,57 @@
-// Finds which vertices are copies of which, for welding.
+// Finds which vertices are copies of which, for welding. A vertex that no face uses takes no part,
+// and is left as its own first copy.
 
 part proofs/copies
 
-import ./geometry { Vec3, are_in_range }
+import ./geometry { Face, Vec3, are_in_range, is_used }
 
-// For each vertex, the first that's at exactly its position.
-internal fn exact(positions: [Vec3]) -> List<Int> {
-  claim result.size == positions.size and every at, first in result { 0 <= first <= at }
-  claim if are_in_range(positions) {
-    every vertex, first in result { is_first_copy(positions, first, vertex) }
+// For each vertex, whether a face uses it.
+fn uses(faces: [Face], vertex_count: Size) -> List<Bool> {
+  proved require every face in faces { geometry.is_among(face, vertex_count) }
+
+  claim result.size == vertex_count
+    and every vertex, is_in_use in result { is_in_use == is_used(faces, vertex) }
+
+  var used = List.filled(vertex_count, false)
+  for at, [a, b, c] in faces {
+    invariant used.size == vertex_count
+    invariant every vertex, is_in_use in used {
+      is_in_use == any done in 0..at { geometry.has_vertex(faces[done], vertex) }
+    }
+
+    used[a] = true
+    used[b] = true
+    used[c] = true
   }
 
+  used
+}
+
+// For each vertex, the first that's at exactly its position.
+internal fn exact(positions: [Vec3], faces: [Face]) -> List<Int> {
+  proved require every face in faces { geometry.is_among(face, positions.size) }
+
+  claim result.size == positions.size and every at, first in result { 0 <= first <= at }
+  claim if are_in_range(positions) {
+    every vertex, first in result {
+      if is_used(faces, vertex) { is_first_copy(positions, faces, first, vertex) }
+    }
+  }
+
+  used = uses(faces, positions.size)
   var by_position = Map<(u64, u64, u64), Int>(), first = List<Int>()
   for vertex, position in positions {
-    invariant every key, at in by_position { 0 <= at < vertex and key_of(positions[at]) == key }
-    invariant every at in 0..vertex { by_position.get(key_of(positions[at])) == first[at] }
+    invariant every key, at in by_position {
+      0 <= at < vertex and used[at] and key_of(positions[at]) == key
+    }
 
-    first.push(by_position.get_or_insert(key_of(position), vertex))
+    invariant every at in 0..vertex {
+      if used[at] { by_position.get(key_of(positions[at])) == first[at] }
+    }
+
+    first.push(
+      if used[vertex] { by_position.get_or_insert(key_of(position), vertex) } else { vertex }
+    )
   }
 
   prove every one in positions {
@@ -33,33 +68,51 @@ fn key_of(position: Vec3) -> (u64, u64, u64) {
   ((position.x + 0.0).bits(), (position.y + 0.0).bits(), (position.z + 0.0).bits())
 }
 
-internal spec fn is_first_copy(positions: [Vec3], first: Int, vertex: Int) -> Bool {
+internal spec fn is_first_copy(positions: [Vec3], faces: [Face], first: Int, vertex: Int) -> Bool {
   0 <= first <= vertex < positions.size
+    and is_used(faces, first)
     and positions[first] == positions[vertex]
-    and every earlier in 0..first { positions[earlier] != positions[vertex] }
+    and every earlier in 0..first {
+      not is_used(faces, earlier) or positions[earlier] != positions[vertex]
+    }
 }
 
 // For each vertex, the lowest-numbered first copy that's at most `distance` away, or else itself.
-internal fn within(positions: [Vec3], distance: F64) -> List<Int> {
+internal fn within(positions: [Vec3], faces: [Face], distance: F64) -> List<Int> {
   proved require are_in_range(positions), is_distance(distance)
+  proved require every face in faces { geometry.is_among(face, positions.size) }
 
   claim result.size == positions.size and every at, first in result { 0 <= first <= at }
-  claim every vertex, first in result { is_first_copy_within(positions, distance, first, vertex) }
   claim every vertex, first in result {
-    is_no_farther(positions[first], positions[vertex], distance)
-  } by {
-    stays_near(positions, distance, first, vertex)
+    if is_used(faces, vertex) {
+      is_used(faces, first) and is_first_copy_within(positions, faces, distance, first, vertex)
+    }
   }
+
+  claim every vertex, first in result {
+    if is_used(faces, vertex) { is_no_farther(positions[first], positions[vertex], distance) }
+  } by {
+    stays_near(positions, faces, distance, first, vertex)
+  }
+
+  used = uses(faces, positions.size)
 
   // Only first copies are filed. They're over `distance` apart, so no cell can hold many.
   var grid = Grid(), first = List<Int>()
   for vertex, position in positions {
-    invariant first.size == vertex and holds_first_copies(grid, positions, distance, vertex)
+    invariant first.size == vertex and holds_first_copies(grid, positions, faces, distance, vertex)
 
     // What's been found for the earlier vertices stands, since the rule never looks at later ones.
-    invariant every at, found in first { is_first_copy_within(positions, distance, found, at) }
+    invariant every at, found in first {
+      if used[at] { is_first_copy_within(positions, faces, distance, found, at) }
+    }
 
-    lowest = search(grid, positions, distance, vertex)
+    if not used[vertex] {
+      first.push(vertex)
+      continue
+    }
+
+    lowest = search(grid, positions, faces, distance, vertex)
     if lowest == vertex {
       grid.get_or_insert(cell_of(position, distance), []).push(vertex)
     }
@@ -71,11 +124,11 @@ internal fn within(positions: [Vec3], distance: F64) -> List<Int> {
 }
 
 // Looks for a vertex's first copy in each cell that's within the distance of it.
-fn search(grid: Grid, positions: [Vec3], distance: F64, vertex: Int) -> Int {
+fn search(grid: Grid, positions: [Vec3], faces: [Face], distance: F64, vertex: Int) -> Int {
   proved require are_in_range(positions), is_distance(distance), 0 <= vertex < positions.size
-  proved require holds_first_copies(grid, positions, distance, vertex)
+  proved require holds_first_copies(grid, positions, faces, distance, vertex)
 
-  claim is_first_copy_within(positions, distance, result, vertex)
+  claim is_first_copy_within(positions, faces, distance, result, vertex)
 
   position = positions[vertex]
   low = cell_of(position.map(coordinate => coordinate - distance), distance)
@@ -93,22 +146,22 @@ fn search(grid: Grid, positions: [Vec3], distance: F64, vertex: Int) -> Int {
 
   var lowest = vertex
   for x in low.0..high.0 + 1 {
-    invariant is_lowest_before((x, low.1, low.2), positions, distance, lowest, vertex)
+    invariant is_lowest_before((x, low.1, low.2), positions, faces, distance, lowest, vertex)
 
     for y in low.1..high.1 + 1 {
-      invariant is_lowest_before((x, y, low.2), positions, distance, lowest, vertex)
+      invariant is_lowest_before((x, y, low.2), positions, faces, distance, lowest, vertex)
 
       for z in low.2..high.2 + 1 {
-        invariant is_lowest_before((x, y, z), positions, distance, lowest, vertex)
+        invariant is_lowest_before((x, y, z), positions, faces, distance, lowest, vertex)
 
         filed = grid.get((x, y, z)) else continue
         for at, other in filed {
-          invariant is_lowest_before((x, y, z), positions, distance, lowest, vertex)
+          invariant is_lowest_before((x, y, z), positions, faces, distance, lowest, vertex)
           invariant every done in filed[..at] {
             lowest <= done or not is_within(positions[done], position, distance)
           }
 
-          prove 0 <= other < vertex and is_original(positions, distance, other)
+          prove 0 <= other < vertex and is_original(positions, faces, distance, other)
           if other < lowest and is_near(positions[other], position, distance) { lowest = other }
         }
       }

@@ -49,7 +49,8 @@ pub fn Surface.new(take positions: List<Vec3>, take faces: List<Face>) -> Surfac
 // split along its texture seams or hard edges, where a patch would otherwise stop.
 //
 // For seams that are a little off, give a distance as `within`. Each vertex is then a copy of the
-// lowest-numbered earlier one that's at most that far away, and isn't itself a copy.
+// lowest-numbered earlier one that's at most that far away, and isn't itself a copy. With or
+// without a distance, a vertex that no face uses takes no part.
 //
 // Faces and vertices keep their numbers, and a patch follows the vertices that each face was given.
 // But its vertices on a seam are shared by both sides, and follow only their anchors' faces.
@@ -61,8 +62,8 @@ pub fn Surface.welded(take positions: List<Vec3>, faces: [Face], within: F64 = 0
     result.was_given(faces) and identical(result.positions, old positions)
   }
 
-  claim if succeeds and within == 0.0 { result.is_welded() }
-  claim if succeeds and within > 0.0 { result.is_welded_within(within) }
+  claim if succeeds and within == 0.0 { result.is_welded(faces) }
+  claim if succeeds and within > 0.0 { result.is_welded_within(faces, within) }
 
   // No corner is welded to a vertex that's farther away than the distance.
   claim if succeeds and within > 0.0 {
@@ -83,11 +84,11 @@ pub fn Surface.welded(take positions: List<Vec3>, faces: [Face], within: F64 = 0
 
   check_faces(faces, positions.size)
   first = if within == 0.0 {
-    copies.exact(positions)
+    copies.exact(positions, faces)
   } else {
     check_positions(positions)
     if not 0.0 < within <= geometry.max_length { fail :bad_distance }
-    copies.within(positions, within)
+    copies.within(positions, faces, within)
   }
 
   var surface = Surface.new(positions, faces.map(([a, b, c]) => [first[a], first[b], first[c]]))
@@ -267,20 +268,26 @@ spec fn Surface.was_given(self, faces: [Face]) -> Bool {
   @faces.size == faces.size and every face in 0..faces.size { @given_face(face) == faces[face] }
 }
 
-// Whether each corner names the first vertex that's at the position where the caller put it.
-spec fn Surface.is_welded(self) -> Bool {
+// Whether each corner names the first vertex in use that's at the position where the caller put it.
+spec fn Surface.is_welded(self, given: [Face]) -> Bool {
   every face in 0..@faces.size {
     every k in 0..3 {
-      copies.is_first_copy(@positions, @faces[face][k], @given_face(face)[k])
+      copies.is_first_copy(@positions, given, @faces[face][k], @given_face(face)[k])
     }
   }
 }
 
 // Whether each corner names the first copy, within a distance, of the vertex that the caller gave.
-spec fn Surface.is_welded_within(self, distance: F64) -> Bool {
+spec fn Surface.is_welded_within(self, given: [Face], distance: F64) -> Bool {
   every face in 0..@faces.size {
     every k in 0..3 {
-      copies.is_first_copy_within(@positions, distance, @faces[face][k], @given_face(face)[k])
+      copies.is_first_copy_within(
+        @positions,
+        given,
+        distance,
+        @faces[face][k],
+        @given_face(face)[k],
+      )
     }
   }
 }

@@ -7,27 +7,28 @@ spec fn is_distance(distance: F64) -> Bool { 0.0 < distance <= 1e50 }
 // Whether `first` is the lowest-numbered vertex that `vertex` may copy, or itself if there's none.
 internal spec fn is_first_copy_within(
   positions: [Vec3],
+  faces: [Face],
   distance: F64,
   first: Int,
   vertex: Int,
 ) -> Bool {
-  (first == vertex or may_copy(positions, distance, first, vertex))
-    and every earlier in 0..first { not may_copy(positions, distance, earlier, vertex) }
+  (first == vertex or may_copy(positions, faces, distance, first, vertex))
+    and every earlier in 0..first { not may_copy(positions, faces, distance, earlier, vertex) }
 }
 
-// Whether `first` comes earlier, is at most the distance away, and isn't itself a copy.
-spec fn may_copy(positions: [Vec3], distance: F64, first: Int, vertex: Int) -> Bool {
+// Whether `first` comes earlier, is at most the distance away, is in use and isn't itself a copy.
+spec fn may_copy(positions: [Vec3], faces: [Face], distance: F64, first: Int, vertex: Int) -> Bool {
   0 <= first < vertex < positions.size
     and is_within(positions[first], positions[vertex], distance)
-    and is_original(positions, distance, first)
+    and is_original(positions, faces, distance, first)
 }
 
-spec fn is_original(positions: [Vec3], distance: F64, vertex: Int) -> Bool {
+spec fn is_original(positions: [Vec3], faces: [Face], distance: F64, vertex: Int) -> Bool {
   decreases vertex
 
-  0 <= vertex < positions.size and every earlier in 0..vertex {
+  0 <= vertex < positions.size and is_used(faces, vertex) and every earlier in 0..vertex {
     not is_within(positions[earlier], positions[vertex], distance)
-      or not is_original(positions, distance, earlier)
+      or not is_original(positions, faces, distance, earlier)
   }
 }
 
@@ -51,9 +52,15 @@ internal spec fn is_no_farther(one: Vec3, other: Vec3, distance: F64) -> Bool {
   if 1e-25 <= distance <= 1e25 { ((one - other) / distance).length() <= 1.0 + 1e-14 }
 }
 
-internal proof fn stays_near(positions: [Vec3], distance: F64, first: Int, vertex: Int) {
+internal proof fn stays_near(
+  positions: [Vec3],
+  faces: [Face],
+  distance: F64,
+  first: Int,
+  vertex: Int,
+) {
   require are_in_range(positions), is_distance(distance), 0 <= vertex < positions.size
-  require is_first_copy_within(positions, distance, first, vertex)
+  require is_first_copy_within(positions, faces, distance, first, vertex)
 
   claim is_no_farther(positions[first], positions[vertex], distance)
 
@@ -105,15 +112,21 @@ proof fn bounds_side(side: F64, square: F64, distance: F64) {
 }
 
 // Whether the grid has just the originals among the first `count` vertices, each in its own cell.
-spec fn holds_first_copies(grid: Grid, positions: [Vec3], distance: F64, count: Int) -> Bool {
+spec fn holds_first_copies(
+  grid: Grid,
+  positions: [Vec3],
+  faces: [Face],
+  distance: F64,
+  count: Int,
+) -> Bool {
   count <= positions.size
     and every _, filed in grid {
       every vertex in filed {
-        0 <= vertex < count and is_original(positions, distance, vertex)
+        0 <= vertex < count and is_original(positions, faces, distance, vertex)
       }
     }
     and every vertex in 0..count {
-      if is_original(positions, distance, vertex) {
+      if is_original(positions, faces, distance, vertex) {
         grid.get(cell_of(positions[vertex], distance)) is some(filed) and filed.has(vertex)
       }
     }
@@ -123,13 +136,14 @@ spec fn holds_first_copies(grid: Grid, positions: [Vec3], distance: F64, count: 
 spec fn is_lowest_before(
   end: (Int, Int, Int),
   positions: [Vec3],
+  faces: [Face],
   distance: F64,
   lowest: Int,
   vertex: Int,
 ) -> Bool {
-  (lowest == vertex or may_copy(positions, distance, lowest, vertex))
+  (lowest == vertex or may_copy(positions, faces, distance, lowest, vertex))
     and every earlier in 0..lowest {
-      if may_copy(positions, distance, earlier, vertex) {
+      if may_copy(positions, faces, distance, earlier, vertex) {
         cell_of(positions[earlier], distance) >= end
       }
     }
