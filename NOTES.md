@@ -26,14 +26,16 @@ A sticker is a flat cut or a wrap.
    face that it's drawn on.
 8. A sliver never stops my sticker, whichever way it's turned. README.md says what a sliver is.
 9. On a two-sided sheet, I get the side that my point is on, in whatever order the faces are listed.
-   The one exception is beyond a sharp crease, where I may get an inner face.
+   Beyond a sharp crease, I may get an inner face. And a card whose back is split along the other
+   diagonal may give me either side, so I have to list the same triangles for both.
 10. On a straight round bottle, my label lies evenly however far round it goes, with its middle at
     my start.
 11. The two ends of my label never overlap or share a vertex, and no triangle runs from one to the
     other across the gap. No path crosses the gap either.
 12. No vertex is welded to a first copy that's farther away than my distance.
-13. My sticker stays on the side of a two-sided sheet where I put it. It can only change sides at a
-    start that's on an edge or a vertex, or by a sliver or a face with no area.
+13. My sticker stays on the side of a two-sided sheet where I put it, if both sides list the same
+    triangles. It can only change sides at a start that's on an edge or a vertex, by a sliver or a
+    face with no area, or on a face that's no wider than its welded copies are apart.
 
 ## Other rules
 - Welding takes the vertices that faces use, in order. Each is a copy of the lowest-numbered earlier

@@ -158,10 +158,13 @@ such a face, or at a start that's on an edge or a vertex, since that begins on e
 
 Among faces that are equally near, `nearest` picks the first that has your point in front of its
 plane, by more than rounding. If none has, it picks the first. So on a leaf or a card that lists
-each triangle once for each side, you get the side that your point is on. There are three limits:
+each triangle once for each side, you get the side that your point is on. There are four limits:
 - A point that's right on the sheet gets the side that's listed first.
 - Two sides that don't coincide go by distance alone. A face that's nearer by more than rounding
   wins, whichever way it looks.
+- That includes a card whose back is split along the other diagonal. Once its corners are rounded,
+  as in an F32 file, the two sides no longer coincide, and about half of your points may get the far
+  one. **List the same triangles for both sides.**
 - Beyond a sharp crease, the nearest point may be on an inner face, since that can have your point
   in front of its plane too. The start is then on the crease, so a patch begins on each face there.
 
