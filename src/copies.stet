@@ -13,12 +13,7 @@ fn uses(faces: [Face], vertex_count: Size) -> List<Bool> {
     and every vertex, is_in_use in result { is_in_use == is_used(faces, vertex) }
 
   var used = List.filled(vertex_count, false)
-  for at, [a, b, c] in faces {
-    invariant used.size == vertex_count
-    invariant every vertex, is_in_use in used {
-      is_in_use == any done in 0..at { geometry.has_vertex(faces[done], vertex) }
-    }
-
+  for [a, b, c] in faces {
     used[a] = true
     used[b] = true
     used[c] = true
