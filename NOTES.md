@@ -4,6 +4,9 @@
 - **Where copies are apart, which corners say that a wrap would mirror a face?** The picture falls
   by first copies, but how a face is turned goes by the corners that I gave. To keep both rule 3 and
   rule 6, it's turned away if either would mirror it. Whether it's thin goes by my corners.
+- **Should a path cross from a face to its own back?** Where copies are apart, a narrow or steep
+  face can look at the projector from both of its sides. They run along their edges in opposite
+  directions, so the rule lets the patch change sides there. Rule 13 allows for it.
 
 ## Rules that must always hold
 A sticker is a flat cut or a wrap.
@@ -20,8 +23,8 @@ A sticker is a flat cut or a wrap.
    that's no wider than its welded copies are apart.
 6. The picture is where I aimed it, upright and not mirrored, and nothing spills out of the box. But
    a wrap may be bent on a large face, and mirrored on a thin one, though never on any other.
-   README.md says what's thin. A flat cut may be mirrored on a face that's no wider than its welded
-   copies are apart.
+   README.md says what's thin. A flat cut may be mirrored on a face that, as the projector sees it,
+   is no wider than its welded copies are apart.
 7. Welded or not, each vertex of my sticker blends only the values that I gave for the corners of a
    face that it's drawn on.
 8. A sliver never stops my sticker, whichever way it's turned. README.md says what a sliver is.
@@ -35,7 +38,7 @@ A sticker is a flat cut or a wrap.
 12. No vertex is welded to a first copy that's farther away than my distance.
 13. My sticker stays on the side of a two-sided sheet where I put it, if both sides list the same
     triangles. It can only change sides at a start that's on an edge or a vertex, by a sliver or a
-    face with no area, or on a face that's no wider than its welded copies are apart.
+    face with no area, or on a face whose two sides both look at the projector as I gave them.
 
 ## Other rules
 - Welding takes the vertices that faces use, in order. Each is a copy of the lowest-numbered earlier
@@ -52,8 +55,8 @@ A sticker is a flat cut or a wrap.
   first copies. So does all of `nearest`, even which faces have area and which look at my point.
 - Two faces are connected if they share an edge, by vertex index or by welding, and a stretch of
   that edge is inside the box. Sharing one vertex isn't enough, and nor is a path that leaves the
-  box or crosses a face that's turned away and isn't a sliver. They also have to run along that edge
-  in opposite directions, unless one is a sliver or has no area.
+  box or crosses a face that's turned away and isn't a sliver. The two also have to run along that
+  edge in opposite directions, unless one is a sliver or has no area.
 - One part of a patch doesn't shade another. If two turns of a spiral ramp are connected inside the
   box, both get the picture.
 - A start on an edge or a vertex starts on every face that meets there through shared edges. An
@@ -66,7 +69,7 @@ A sticker is a flat cut or a wrap.
   from its center, even if that face only touches it. A face that's turned away doesn't count,
   unless it's a sliver.
 - Where more than two faces share an edge, the patch spreads to all of them that face the projector,
-  unless they all run along it the same way and none is a sliver or has no area.
+  unless all that it could enter run along it the same way, and none is a sliver or has no area.
 - A face with no area, or none beyond rounding, gets no triangles, even if it opens up in a later
   pose. The patch spreads through it, but never across an edge of no length.
 - Opacity falls evenly with a face's angle, and is fixed when the patch is cut. A face that's at the

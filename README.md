@@ -139,8 +139,8 @@ There are three limits:
 ## Slivers
 
 A face that's turned away stops a patch, unless it's a sliver, such as the flat triangle that fills
-a T-junction in an F32 file. A face is a sliver if its height over its longest edge, in the pose
-that the patch is cut from, is both:
+a T-junction in an F32 file. A face is a sliver if its height over its longest edge, by the corners
+that you gave and in the pose that the patch is cut from, is both:
 - at most 1e-6 of the largest coordinate of its corners, ignoring sign, and
 - at most 1e-3 of that edge.
 
@@ -154,7 +154,9 @@ sliver. One that isn't turned away gets its triangles and its opacity as any fac
 A patch stays on the side where you put it, even in a box that's deep enough to hold a cup's far
 wall. A path doesn't cross an edge between two faces whose corners run along it in the same
 direction, unless one of them is a sliver or has no area. **So a patch can still change sides** by
-such a face, or at a start that's on an edge or a vertex, since that begins on each face there.
+such a face, or at a start that's on an edge or a vertex, since that begins on each face there. It
+can also do so where welded copies are apart, on a face that's so narrow or so steep that your
+corners for both of its sides look at the projector.
 
 Among faces that are equally near, `nearest` picks the first that has your point in front of its
 plane, by more than rounding. If none has, it picks the first. So on a leaf or a card that lists
@@ -186,7 +188,7 @@ Copies can be apart after a `move_to`, or a weld within a distance. Then:
   whether it has area, whether it's a sliver, which way it's turned and its opacity. But a face with
   two corners welded together has no area.
 - So **the picture may be mirrored, or have a gap,** on a face that's no wider than the copies are
-  apart.
+  apart, as the projector sees it.
 
 ### Seams that are a little off
 
@@ -277,9 +279,9 @@ of its distance from the box's center, or of a wrap's coordinates.
 - **They go by the box that the package works out.** That it has the place and size that you asked
   for is only tested. So is finding all the faces and edges that are in it.
 - **A wrap goes by the package's own measures:** angles, heights and distances, the line that a face
-  fades by, and which faces the axis touches, are at the back or would mirror the picture. Those are
-  only tested. The measures run evenly across a face, so the middle of a flat side may be nearer to
-  the axis than the depth allows.
+  fades by, and which faces the axis touches, are at the back, are thin or would mirror the picture.
+  Those are only tested. The measures run evenly across a face, so the middle of a flat side may be
+  nearer to the axis than the depth allows.
 - What's said of points in the box, and of a wrap's ends, is proved for faces that are within a
   million half-sizes of the box's center. A point may be off by a millionth of a half-size.
 - On a welded surface, what's in the box goes by where the first copies are.
@@ -319,7 +321,7 @@ the box, tangled, or closed into spheres and tori, with gradual fades and hard c
 - That a patch on a welded surface whose copies are together differs only in its sources from one on
   a mesh welded by hand.
 - That listing a mesh's other side changes nothing in a sticker that starts inside a face, on meshes
-  with no slivers.
+  that have no slivers or faces with no area.
 - That a start on an edge or a vertex still counts as on it when its weights are rounded.
 - That `nearest` finds the nearest point, and which face it picks in a tie, and so which side of a
   two-sided sheet. What `position` returns.

@@ -87,7 +87,7 @@ test "round any axis, only a thin face of a coarse mesh mirrors the picture" (se
 }
 
 // The blade mirrors the picture if its second corner is at y = -5.4, and not if that's at y = -6.5.
-test "a face is turned away if its own corners would mirror the picture, or its first copies would" {
+test "a face is turned away if its own corners or its first copies would mirror the picture" {
   (first, own) = each((-5.4, -6.5), (-6.5, -5.4), (-6.5, -6.6))
   positions = blade(first).positions + [blade(own).positions[1]]
   surface = Surface.welded(positions, [[1, 1, 1], [0, 3, 2]], within: 2.0)
