@@ -104,7 +104,7 @@ internal fn from_anchor(surface: Surface, frame: Frame, start: Anchor) -> List<P
   for at, face in first_faces {
     invariant have_pieces(surface, frame, search.pieces, first_faces[..at], first_heading)
 
-    search.enter(surface, frame, part_of(surface, frame, face, first_heading))
+    search.enter(surface, frame, part_of(surface, frame, face, first_heading), across: none)
   }
 
   // The list grows as it's gone through, by at most two pieces for each face.
@@ -174,10 +174,7 @@ fn Search.cross(edit self, surface: Surface, frame: Frame, side: Int, toward: En
       return
     }
 
-    if are_on_one_side(surface, side, other) {
-      @enter(surface, frame, part_of(surface, frame, other / 3, toward))
-    }
-
+    @enter(surface, frame, part_of(surface, frame, other / 3, toward), across: (side, other))
     other = surface.next_side(other)
   }
 }
@@ -193,24 +190,39 @@ fn are_on_one_side(surface: Surface, side: Int, other: Int) -> Bool {
     or is_hairline(surface, other / 3)
 }
 
-// Gives a part its piece, if it's due one.
-fn Search.enter(edit self, surface: Surface, frame: Frame, part: Part) {
+// Gives a part its piece, if it's due one. The picture either starts on it, or comes `across` from
+// another face's side to its own. Whether that changes sides of the sheet is asked last, since it's
+// slow to work out, and most faces that it would keep out are turned away.
+fn Search.enter(edit self, surface: Surface, frame: Frame, part: Part, across: (Int, Int)?) {
+  spec is_let_in = if across is some((side, other)) { reach.keeps_to_side(surface, side, other) }
+
   require 0 <= part.face < surface.faces.size
-  proved require if is_open(surface, frame, part) { is_reached(surface, frame, @start, part) }
+  proved require if across is some((side, other)) { are_along_one_edge(surface.faces, side, other) }
+  proved require if is_let_in and is_open(surface, frame, part) {
+    is_reached(surface, frame, @start, part)
+  }
+
   proved require @is_sound(surface, frame), part.is_on(surface, frame)
 
   claim if succeeds { @extends(old self) and @is_sound(surface, frame) }
   claim succeeds or fails :box_too_small
-  claim if succeeds and is_open(surface, frame, part) { has_piece(@pieces, part) }
+  claim if succeeds and is_let_in and is_open(surface, frame, part) { has_piece(@pieces, part) }
 
-  if not @tried.add(part.number()) { return }
-  if piece_of(surface, frame, part) is some(piece) { @pieces.push(piece) }
+  if @tried.has(part.number()) { return }
+
+  if turning.facing_if_passable(surface, frame, part.face) is some(facing) {
+    if across is some((side, other)) and not are_on_one_side(surface, side, other) { return }
+    if piece_of(surface, frame, part, facing) is some(piece) { @pieces.push(piece) }
+  }
+
+  @tried.add(part.number())
   proof stay_crossed(surface, frame, old @pieces, @pieces)
 }
 
-fn piece_of(surface: Surface, frame: Frame, part: Part) -> Piece? {
+fn piece_of(surface: Surface, frame: Frame, part: Part, facing: Facing) -> Piece? {
   require 0 <= part.face < surface.faces.size
   proved require part.is_on(surface, frame)
+  proved require identical(turning.facing_if_passable(surface, frame, part.face), some(facing))
 
   claim succeeds or fails :box_too_small
   claim if succeeds { (result is not none) == is_open(surface, frame, part) }
@@ -219,9 +231,6 @@ fn piece_of(surface: Surface, frame: Frame, part: Part) -> Piece? {
   }
 
   Part { face, end } = part
-  if frame.touches_axis(surface.corners(face)) { return none }
-  facing = facing_of(surface, frame, face)
-  if facing.stops_picture(surface.given_corners(face)) { return none }
 
   // A face that reaches this far is beyond what clipping can work with.
   places = frame.places(surface.corners(face), end)

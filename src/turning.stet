@@ -22,6 +22,15 @@ internal fn facing_of(surface: Surface, frame: Frame, face: Int) -> Facing {
   if facing is :toward(_) and reads_backward(surface, frame, face) { :away } else { facing }
 }
 
+// The same, or none if the face stops the picture or a wrap's axis touches it.
+internal fn facing_if_passable(surface: Surface, frame: Frame, face: Int) -> Facing? {
+  require 0 <= face < surface.faces.size
+
+  if frame.touches_axis(surface.corners(face)) { return none }
+  facing = facing_of(surface, frame, face)
+  if facing.stops_picture(surface.given_corners(face)) { none } else { facing }
+}
+
 // Whether a wrap would mirror the picture on a face that isn't thin. The picture falls by the first
 // copies, so they count as well as the given corners.
 internal fn reads_backward(surface: Surface, frame: Frame, face: Int) -> Bool {
