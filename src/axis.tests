@@ -1,4 +1,4 @@
-const upright = Axis { point: vec3(0.0, 0.0, 0.0), direction: vec3(0.0, 1.0, 0.0) }
+import ../tests/shapes { upright }
 
 fn at(degrees: F64, height: F64, distance: F64) -> Vec3 {
   vec3(distance * degrees.to_radians().sin(), height, distance * degrees.to_radians().cos())

@@ -1,10 +1,14 @@
 // Checks of the rules in NOTES.md that are the same for any kind of cut.
 
 import random
-import stickers { Anchor, Face, Patch, Surface, Triangle, Vec3 }
+import stickers { Anchor, Face, Patch, Problem, Surface, Triangle, Vec3 }
 import vectors { vec3 }
 import ./model
 import ./shapes { faces_of, random_point, share_shown }
+
+pub fn is_near(found: F64, expected: F64) -> Bool { (found - expected).abs() < 1e-6 }
+
+pub fn is_same_point(one: Vec3, other: Vec3) -> Bool { (one - other).length() < 1e-12 }
 
 // The weights that come nearest to `point` on a face.
 pub fn weights_on(surface: Surface, face: Int, point: Vec3) -> Vec3 {
@@ -104,10 +108,32 @@ pub fn expect_smooth_opacities(patch: Patch) {
   }
 }
 
+// While its copies are together, a patch on a welded surface differs from one on a mesh that was
+// welded by hand only in the vertices that it follows. So it has the same shared vertices, and no
+// more cracks.
+pub fn expect_as_welded_by_hand(
+  positions: [Vec3],
+  faces: [Face],
+  put_on: fn(Surface) -> Patch fails Problem,
+) {
+  welded = Surface.welded(positions, faces)
+  by_hand = Surface.new(positions, model.weld(positions, faces))
+  expected = put_on(by_hand) catch problem {
+    expect put_on(welded) fails other and other == problem
+    return
+  }
+
+  patch = put_on(welded)
+  expect patch.triangles == expected.triangles
+  expect patch.vertex_opacities == expected.vertex_opacities
+  expect patch.vertices.map(v => (v.anchor, v.uv)) == expected.vertices.map(v => (v.anchor, v.uv))
+  expect_own_values(welded, faces, patch)
+}
+
 // A patch is on just these faces, at full opacity, and shows this much of the picture.
 pub fn expect_shown(patch: Patch, faces: [Int], share: F64) {
   expect faces_of(patch) == faces
-  expect (share_shown(patch) - share).abs() < 1e-6
+  expect is_near(share_shown(patch), share)
   expect patch.triangles.all(triangle => triangle.opacity == 1.0)
   expect patch.vertex_opacities.all(opacity => opacity == 1.0)
 }

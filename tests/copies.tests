@@ -8,8 +8,15 @@ import ./shapes { random_point }
 
 fn one_face_each(count: Size) -> List<Face> { List.filled_by(count, at => [at, at, at]) }
 
-fn first_copies(points: [Vec3], within: F64) -> List<Int> {
-  Surface.welded(points, one_face_each(points.size), within).faces.map(face => face[0])
+// It makes no difference whether each point's face is just that point, or has two more corners.
+pub fn first_copies(points: [Vec3], within: F64) -> List<Int> {
+  n = points.size
+  found = Surface.welded(points, one_face_each(n), within).faces.map(face => face[0])
+
+  others = List.filled_by(2 * n, at => vec3(F64(2 * at), 9.0, F64(at % 2)))
+  faces: List<Face> = List.filled_by(n, at => [at, n + 2 * at, n + 2 * at + 1])
+  expect Surface.welded(points + others, faces, within).faces.map(face => face[0]) == found
+  found
 }
 
 fn expect_as_in_model(points: [Vec3], within: F64) {

@@ -4,7 +4,7 @@ import random
 import stickers { Anchor, Axis, Face, Fade, Patch, Side, Surface, Vec3, Wrap }
 import vectors { vec3 }
 import ./checks { expect_shown }
-import ./shapes { random_point }
+import ./shapes { random_point, upright }
 
 const cube_positions: List<Vec3> =
   List.filled_by(8, at => { vec3(F64(at / 4), F64(at / 2 % 2), F64(at % 2)) * 2 - 1 })
@@ -52,7 +52,6 @@ fn blade(y: F64) -> Surface {
   Surface.new([vec3(-8.0, -8.0, 1.0), vec3(-2.0, y, 1.0), vec3(8.0, 8.0, 1.0)], [[0, 1, 2]])
 }
 
-const upright = Axis { ..tilted, direction: vec3(0.0, 1.0, 0.0) }
 const small = Wrap { axis: upright, width: :length(0.1), height: 0.1, depth: 1.0 }
 
 test "a face may only mirror the picture if its height is at most a tenth of its longest edge" {

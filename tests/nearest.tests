@@ -32,7 +32,7 @@ test "a start on a peak isn't put on a face that has collapsed to that vertex" {
 
 test "on a sheet that's listed front first and then back, a start is on the front" {
   front = valley()
-  both = Surface.new(front.positions, front.faces + front.faces.map(([a, b, c]) => [a, c, b]))
+  both = shapes.two_sided(front, each(0..3))
   start = both.nearest(vec3(F64(each(5..35)) / 10.0, 1.3, 1.5))
   projector = from_above(both.position(start), 1.0, 1.0)
   expect stickers.cut(both, start, projector) == stickers.cut(front, start, projector)

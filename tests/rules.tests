@@ -8,7 +8,7 @@ import ./checks
 import ./model
 import ./shapes {
   from_above, random_axes, random_point, random_start, rounded, sheet, sphere, torus, turn,
-  two_leaves,
+  two_leaves, wild_length,
 }
 
 pub data Scene { surface: Surface, start: Anchor, projector: Projector }
@@ -57,22 +57,6 @@ pub fn expect_rules_as_given(scene: Scene, faces: [Face]) {
   expect_aimed(scene, patch, points)
 }
 
-// While its copies are together, a patch on a welded surface differs from one on a mesh that was
-// welded by hand only in the vertices that it follows. So it has the same shared vertices, and no
-// more cracks.
-fn expect_cut_alike(welded: Scene, by_hand: Scene, faces: [Face]) {
-  expected = by_hand.cut() catch problem {
-    expect welded.cut() fails other and other == problem
-    return
-  }
-
-  patch = welded.cut()
-  expect patch.triangles == expected.triangles
-  expect patch.vertex_opacities == expected.vertex_opacities
-  expect patch.vertices.map(v => (v.anchor, v.uv)) == expected.vertices.map(v => (v.anchor, v.uv))
-  checks.expect_own_values(welded.surface, faces, patch)
-}
-
 // Splits a scene's mesh, by having each corner of each face name any of three copies of its vertex.
 // Then it's welded and cut, both before and after the copies drift apart.
 fn expect_rules_when_welded(scene: Scene, edit rng: Rng) {
@@ -83,10 +67,9 @@ fn expect_rules_when_welded(scene: Scene, edit rng: Rng) {
     for edit vertex in face { vertex += whole.size * rng.below(3) }
   }
 
-  var welded = Scene { ..scene, surface: Surface.welded(positions, faces) }
-  by_hand = Scene { ..scene, surface: Surface.new(positions, model.weld(positions, faces)) }
-  expect_cut_alike(welded, by_hand, faces)
+  checks.expect_as_welded_by_hand(positions, faces, surface => Scene { ..scene, surface }.cut())
 
+  var welded = Scene { ..scene, surface: Surface.welded(positions, faces) }
   welded.surface.move_to(shapes.torn_pose(welded.surface, edit rng))
   place = model.in_box(scene.projector, welded.surface.position(scene.start))
   if (place - 0.5).max_abs_component() > 0.5 {
@@ -283,10 +266,6 @@ test "from however far back, a picture is where it's aimed, or is refused" (seed
   for at, point in patch.follow(surface.positions) {
     expect (model.in_box(near, point).xy() - patch.vertices[at].uv).length() < 1e-3
   }
-}
-
-fn wild_length(edit rng: Rng) -> F64 {
-  [1e-50, 1e-10, 1e-9, 1.0, 1.0, 2.0, 1e9, 1e11, 1e50][rng.below(9)]
 }
 
 fn wild_point(edit rng: Rng) -> Vec3 {

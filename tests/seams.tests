@@ -4,10 +4,11 @@ import math { tau }
 import random { Rng }
 import stickers { Anchor, Axis, Face, Patch, Projector, Surface, Triangle, Vec3, Wrap }
 import vectors { vec3 }
-import ./checks
+import ./checks { is_near }
+import ./copies { first_copies }
 import ./model
 import ./rules
-import ./shapes { faces_of, random_point, share_shown }
+import ./shapes { area_of, faces_of, random_point, share_shown, upright }
 import ./wrap_rules
 
 // A can of eight sides, whose last column of vertices, 8 and 17, is 1e-7 from its first.
@@ -24,10 +25,7 @@ const can_faces: List<Face> = List.filled_by(16, face => {
 fn can(within: F64) -> Surface { Surface.welded(can_positions, can_faces, within) }
 
 const start = Anchor { face: 0, weights: [0.5, 0.0, 0.5] }
-const upright = Axis { point: vec3(0.0, 0.0, 0.0), direction: vec3(0.0, 1.0, 0.0) }
 const all_round = Wrap { axis: upright, width: :all_round, height: 1.0, depth: 0.01 }
-
-fn is_near(found: F64, expected: F64) -> Bool { (found - expected).abs() < 1e-6 }
 
 test "a label goes all round a can that's welded within more than its seam's width" {
   surface = Surface.welded(can_positions, can_faces, within: 1e-6)
@@ -35,14 +33,8 @@ test "a label goes all round a can that's welded within more than its seam's wid
   expect surface.positions == can_positions
 
   patch = stickers.wrap(surface, start, all_round)
-  points = patch.follow(can_positions)
-  area = patch.triangles.sum(triangle => {
-    [a, b, c] = triangle.vertices
-    (points[b] - points[a]).cross(points[c] - points[a]).length() / 2.0
-  })
-
   expect faces_of(patch) == List.filled_by(16, face => face)
-  expect is_near(share_shown(patch), 1.0) and is_near(area, 6.122934)
+  expect is_near(share_shown(patch), 1.0) and is_near(area_of(patch, can_positions), 6.122934)
 }
 
 test "a label stops at a seam that's wider than the distance" {
@@ -74,14 +66,6 @@ test "a flat cut crosses the seam with no crack, and follows the can" {
   }
 }
 
-// Puts each point on a face of its own, whose other corners are far from everything.
-fn first_copies(points: [Vec3], within: F64) -> List<Int> {
-  n = points.size
-  others = List.filled_by(2 * n, at => vec3(F64(2 * at), 9.0, F64(at % 2)))
-  faces: List<Face> = List.filled_by(n, at => [at, n + 2 * at, n + 2 * at + 1])
-  Surface.welded(points + others, faces, within).faces.map(face => face[0])
-}
-
 fn joins_origin(point: Vec3, within: F64) -> Bool {
   first_copies([Vec3.zero(), point], within) == [0, 0]
 }
@@ -110,8 +94,7 @@ test "a bad mesh is refused for the same reason, whatever the distance" {
 }
 
 test "a tiny distance on a huge can welds just the vertices that are at one position" {
-  positions = can_faces.flat_map(face => face.map(vertex => can_positions[vertex] * 1e40))
-  faces: List<Face> = List.filled_by(16, face => [3 * face, 3 * face + 1, 3 * face + 2])
+  (positions, faces) = shapes.loose(Surface.new(can_positions.map(p => p * 1e40), can_faces))
   surface = Surface.welded(positions, faces, within: 1e-300)
   expect surface.faces == Surface.welded(positions, faces).faces
   expect Set.of(surface.faces.flat_map(face => copy face[..])).size == 18

@@ -1,12 +1,17 @@
-// Meshes and projectors that several tests use.
+// Meshes, projectors and measures that several tests use.
 
 import math { pi, tau }
 import random { Rng }
-import stickers { Anchor, Face, Patch, Projector, Surface, Vec3, Weights }
+import stickers { Anchor, Axis, Face, Patch, Projector, Surface, Vec3, Weights }
 import vectors { vec3 }
 import ./model
 
 pub fn random_point(edit rng: Rng) -> Vec3 { vec3(rng.float(), rng.float(), rng.float()) * 2 - 1 }
+
+// Nearly half of these are about 1, and the rest are out to the limits.
+pub fn wild_length(edit rng: Rng) -> F64 {
+  [1e-50, 1e-10, 1e-9, 1.0, 1.0, 1.0, 1.0, 2.0, 1e9, 1e11, 1e50][rng.below(11)]
+}
 
 // Two directions that are 1 long and square to each other.
 pub fn random_axes(edit rng: Rng) -> (Vec3, Vec3) {
@@ -82,7 +87,7 @@ pub fn torn_pose(surface: Surface, edit rng: Rng) -> List<Vec3> {
 }
 
 // The point that's `step` nths of the way around the z axis. A whole turn ends just where it began.
-fn around(step: F64, n: Size, radius: F64, z: F64) -> Vec3 {
+pub fn around(step: F64, n: Size, radius: F64, z: F64) -> Vec3 {
   angle = tau * (step % F64(n)) / F64(n)
   vec3(radius * angle.cos(), radius * angle.sin(), z)
 }
@@ -103,6 +108,8 @@ pub fn torus(n: Size) -> Surface {
   }))
 }
 
+pub const upright = Axis { point: vec3(0.0, 0.0, 0.0), direction: vec3(0.0, 1.0, 0.0) }
+
 pub fn rim(degrees: F64, y: F64) -> Vec3 {
   vec3(degrees.to_radians().sin(), y, degrees.to_radians().cos())
 }
@@ -119,9 +126,10 @@ pub fn can() -> Surface {
   Surface.new(positions, faces)
 }
 
-// Lists each face again, after all the others, with its corners backward.
-pub fn two_sided(surface: Surface) -> Surface {
-  Surface.new(surface.positions, surface.faces + surface.faces.map(([a, b, c]) => [c, b, a]))
+// Lists each face again, after all the others, with its corners backward from the one numbered `k`.
+pub fn two_sided(surface: Surface, k: Int = 2) -> Surface {
+  backs: List<Face> = surface.faces.map(face => [face[k], face[(k + 2) % 3], face[(k + 1) % 3]])
+  Surface.new(surface.positions, surface.faces + backs)
 }
 
 pub fn from_above(center: Vec3, width: F64, height: F64) -> Projector {
@@ -142,6 +150,14 @@ pub fn share_shown(patch: Patch) -> F64 {
   }
 
   share
+}
+
+pub fn area_of(patch: Patch, positions: [Vec3]) -> F64 {
+  points = patch.follow(positions)
+  patch.triangles.sum(triangle => {
+    [a, b, c] = triangle.vertices
+    (points[b] - points[a]).cross(points[c] - points[a]).length() / 2.0
+  })
 }
 
 pub fn faces_of(patch: Patch) -> List<Int> {

@@ -5,7 +5,7 @@ import stickers { Anchor, Face, Projector, Surface, Vec3 }
 import vectors { vec3 }
 import ./model
 import ./shapes {
-  faces_of, floor, from_above, random_axes, random_point, share_shown, turn, two_leaves,
+  faces_of, floor, from_above, random_axes, random_point, share_shown, turn, two_leaves, two_sided,
 }
 
 const card_positions: List<Vec3> = [
@@ -17,9 +17,7 @@ const card_positions: List<Vec3> = [
 
 const card_front: List<Face> = [[0, 1, 2], [0, 2, 3]]
 
-fn card() -> Surface {
-  Surface.new(card_positions, card_front + [[2, 1, 0], [3, 2, 0]])
-}
+fn card() -> Surface { two_sided(Surface.new(card_positions, card_front)) }
 
 test "a sticker goes on the back of a card" {
   start = card().nearest(vec3(0.5, -0.5, -1.0))
@@ -55,8 +53,7 @@ test "two sides that don't coincide go by distance alone" {
 }
 
 test "beyond a sharp fold, an inner face may be picked, and the outside still gets the sticker" {
-  leaves = two_leaves(1.0)
-  folded = Surface.new(leaves.positions, leaves.faces + leaves.faces.map(([a, b, c]) => [c, b, a]))
+  folded = two_sided(two_leaves(1.0))
   start = folded.nearest(vec3(-1.0, 0.0, 0.5))
   expect start.face == 0
   expect faces_of(stickers.cut(folded, start, from_above(Vec3.zero(), 1.0, 1.0))) == [0, 1]
@@ -75,8 +72,8 @@ test "in a tangle, it picks the first of the nearest faces that looks at the poi
 // of the time, it's welded from two copies of its vertices.
 fn two_sided_floor(edit rng: Rng) -> Surface {
   front = floor(3)
-  both = front.faces + front.faces.map(([a, b, c]) => [c, b, a])
-  var faces = both.map(([a, b, c]) => [[a, b, c], [b, c, a], [c, a, b]][rng.below(3)])
+  var faces =
+    two_sided(front).faces.map(([a, b, c]) => [[a, b, c], [b, c, a], [c, a, b]][rng.below(3)])
   rng.shuffle(edit faces)
   if rng.chance(0.5) { return Surface.new(front.positions, faces) }
 

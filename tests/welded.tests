@@ -3,9 +3,8 @@
 import random
 import stickers { Face, Patch, Projector, Surface, Triangle, Vec3 }
 import vectors { vec3 }
+import ./checks { is_same_point }
 import ./shapes { cut_at_center, from_above }
-
-fn is_near(one: Vec3, other: Vec3) -> Bool { (one - other).length() < 1e-12 }
 
 const crate_sides: List<Vec3> = [
   vec3(1.0, 0.0, 0.0),
@@ -31,7 +30,7 @@ fn expect_lid_normals(sides: [Vec3]) {
   projector = Projector { ..from_above(vec3(0.0, 0.0, 1.0), 1.0, 1.0), depth: 1.0 }
   patch = cut_at_center(Surface.welded(positions, faces), projector)
   expect (patch.triangles.size, patch.vertices.size) == (2, 4)
-  for normal in patch.follow(normals) { expect is_near(normal, vec3(0.0, 0.0, 1.0)) }
+  for normal in patch.follow(normals) { expect is_same_point(normal, vec3(0.0, 0.0, 1.0)) }
 }
 
 test "a label on a crate's lid gets the lid's normals" { expect_lid_normals(crate_sides) }
@@ -69,15 +68,15 @@ test "a sticker on one slope takes only that slope's vertices and normals" {
   patch = cut_square(welded_roof(), vec3(0.5, 0.0, 0.5), 0.5)
   expect (patch.triangles.size, patch.vertices.size) == (4, 6)
   for vertex in patch.vertices { expect roof_faces[2..].has(vertex.sources) }
-  for normal in patch.follow(roof_normals) { expect is_near(normal, right) }
+  for normal in patch.follow(roof_normals) { expect is_same_point(normal, right) }
 }
 
 test "a sticker goes with a slope that's moved away from the other" {
   patch = cut_square(welded_roof(), vec3(0.5, 0.0, 0.5), 0.5)
   shift = vec3(3.0, 0.0, 0.0)
   moved = patch.follow(roof_positions[..4] + roof_positions[4..].map(position => position + shift))
-  for at, point in patch.follow(roof_positions) { expect is_near(moved[at], point + shift) }
-  expect moved.any(point => is_near(point, vec3(3.25, 0.25, 0.75)))
+  for at, point in patch.follow(roof_positions) { expect is_same_point(moved[at], point + shift) }
+  expect moved.any(point => is_same_point(point, vec3(3.25, 0.25, 0.75)))
 }
 
 test "in a new pose, the picture falls on a welded vertex where its first copy is" {
@@ -87,7 +86,7 @@ test "in a new pose, the picture falls on a welded vertex where its first copy i
   expect roof.faces[2] == [1, 5, 6]
 
   center = vec3(0.5, 0.0, 0.5)
-  expect is_near(roof.position(roof.nearest(center)), center)
+  expect is_same_point(roof.position(roof.nearest(center)), center)
   (patch, unmoved) = (cut_square(roof, center, 0.5), cut_square(welded_roof(), center, 0.5))
   expect patch.vertices == unmoved.vertices and patch.triangles.size == unmoved.triangles.size
 
@@ -101,7 +100,7 @@ test "in a new pose, the picture falls on a welded vertex where its first copy i
 test "a sticker that ends on the ridge gets its own slope's normals there" {
   patch = cut_square(welded_roof(), vec3(0.5, 0.0, 0.5), 1.0)
   expect (patch.triangles.size, patch.vertices.size) == (4, 6)
-  for normal in patch.follow(roof_normals) { expect is_near(normal, right) }
+  for normal in patch.follow(roof_normals) { expect is_same_point(normal, right) }
 }
 
 test "both slopes share a sticker's vertices on the ridge, which follow their anchors' faces" {
@@ -115,9 +114,12 @@ test "both slopes share a sticker's vertices on the ridge, which follow their an
       around = patch.triangles.filter(triangle => triangle.vertices.has(at))
       expect around.any(triangle => triangle.face < 2)
       expect around.any(triangle => triangle.face >= 2)
-      expect is_near(normals[at], if patch.vertices[at].anchor.face < 2 { left } else { right })
+      expect is_same_point(
+        normals[at],
+        if patch.vertices[at].anchor.face < 2 { left } else { right },
+      )
     } else {
-      expect is_near(normals[at], if point.x < 0.0 { left } else { right })
+      expect is_same_point(normals[at], if point.x < 0.0 { left } else { right })
     }
   }
 }
@@ -125,5 +127,5 @@ test "both slopes share a sticker's vertices on the ridge, which follow their an
 test "a sticker stops at the ridge of a roof that isn't welded" {
   patch = cut_square(Surface.new(roof_positions, roof_faces), vec3(0.25, 0.0, 0.75), 1.0)
   expect (patch.triangles.size, patch.vertices.size) == (3, 5)
-  for normal in patch.follow(roof_normals) { expect is_near(normal, right) }
+  for normal in patch.follow(roof_normals) { expect is_same_point(normal, right) }
 }

@@ -3,7 +3,8 @@
 import math { pi, tau }
 import stickers { Anchor, Axis, Face, Fade, Patch, Problem, Surface, Vec3, Wrap }
 import vectors { Vec2, vec3 }
-import ./shapes { can, faces_of, rim, share_shown }
+import ./checks { is_near }
+import ./shapes { area_of, can, faces_of, rim, share_shown, upright }
 
 fn flipped(surface: Surface, which: [Int]) -> Surface {
   var faces = copy surface.faces
@@ -14,14 +15,11 @@ fn flipped(surface: Surface, which: [Int]) -> Surface {
 // It's at 22.5 degrees, and halfway up.
 const start = Anchor { face: 0, weights: [0.5, 0.0, 0.5] }
 
-const upright = Axis { point: vec3(0.0, 0.0, 0.0), direction: vec3(0.0, 1.0, 0.0) }
 const half_round = Wrap { axis: upright, width: :length(pi), height: 1.0, depth: 0.01 }
 const all_round = Wrap { ..half_round, width: :all_round }
 const front_faces: List<Int> = [0, 1, 2, 3, 4, 5, 12, 13, 14, 15]
 
 fn faces_up_to(end: Int) -> List<Int> { List.filled_by(end, face => face) }
-
-fn is_near(found: F64, expected: F64) -> Bool { (found - expected).abs() < 1e-6 }
 
 fn are_all(found: [F64], expected: F64) -> Bool {
   not found.is_empty() and found.all(value => is_near(value, expected))
@@ -45,18 +43,10 @@ fn v_at_height(patch: Patch, y: F64) -> List<F64> {
   uvs_where(patch, point => is_near(point.y, y)).map(uv => uv.y)
 }
 
-fn area(patch: Patch) -> F64 {
-  points = patch.follow(can().positions)
-  patch.triangles.sum(triangle => {
-    [a, b, c] = triangle.vertices
-    (points[b] - points[a]).cross(points[c] - points[a]).length() / 2.0
-  })
-}
-
 test "a label lies evenly round half of a can" {
   patch = stickers.wrap(can(), start, half_round)
   expect faces_of(patch) == front_faces
-  expect is_near(share_shown(patch), 1.0) and is_near(area(patch), 3.061467)
+  expect is_near(share_shown(patch), 1.0) and is_near(area_of(patch, can().positions), 3.061467)
   expect patch.triangles.all(triangle => triangle.opacity == 1.0)
   for (degrees, u) in [(315.0, 0.125), (0.0, 0.375), (45.0, 0.625), (90.0, 0.875)] {
     expect are_all(u_on_edge(patch, degrees), u)
@@ -122,13 +112,12 @@ fn expect_all_round(patch: Patch) {
 test "all the way round, a face at the back holds both ends" {
   patch = stickers.wrap(can(), start, all_round)
   expect_all_round(patch)
-  expect is_near(area(patch), 6.122934)
+  expect is_near(area_of(patch, can().positions), 6.122934)
 }
 
 test "a label goes all the way round a can of loose faces that's welded" {
   whole = can()
-  positions = whole.faces.flat_map(face => face.map(vertex => whole.positions[vertex]))
-  faces: List<Face> = List.filled_by(16, face => [3 * face, 3 * face + 1, 3 * face + 2])
+  (positions, faces) = shapes.loose(whole)
   patch = stickers.wrap(Surface.welded(positions, faces), start, all_round)
   expect_all_round(patch)
 
@@ -234,7 +223,7 @@ test "a start on a face that reaches to the back begins on its own part" {
 
 test "a width may be anything up to all the way round" {
   patch = stickers.wrap(can(), start, Wrap { ..all_round, width: :length(6.28) })
-  expect is_near(share_shown(patch), 1.0) and is_near(area(patch), 6.119831)
+  expect is_near(share_shown(patch), 1.0) and is_near(area_of(patch, can().positions), 6.119831)
 
   widest = tau * (1.0 - 1e-7)
   expect_all_round(stickers.wrap(can(), start, Wrap {

@@ -6,7 +6,9 @@ import stickers { Anchor, Axis, Face, Fade, Patch, Side, Surface, Triangle, Vec3
 import vectors { vec3 }
 import ./checks
 import ./model
-import ./shapes { random_axes, random_point, random_start, rounded, share_shown, turn }
+import ./shapes {
+  around, random_axes, random_point, random_start, rounded, share_shown, turn, wild_length,
+}
 import ./unrolled { Unrolled }
 
 pub data Scene { surface: Surface, start: Anchor, label: Wrap }
@@ -78,22 +80,6 @@ fn Scene.tumbled(self, edit rng: Rng) -> Scene {
   Scene { surface, start: @start, label }
 }
 
-// A mesh of loose faces that's welded differs from one that was welded by hand only in its sources.
-fn expect_same_when_welded(scene: Scene) {
-  (positions, faces) = shapes.loose(scene.surface)
-  welded = Scene { ..scene, surface: Surface.welded(positions, faces) }
-  by_hand = Scene { ..scene, surface: Surface.new(positions, model.weld(positions, faces)) }
-  expected = by_hand.wrap() catch problem {
-    expect welded.wrap() fails other and other == problem
-    return
-  }
-
-  patch = welded.wrap()
-  expect patch.triangles == expected.triangles
-  expect patch.vertices.map(v => (v.anchor, v.uv)) == expected.vertices.map(v => (v.anchor, v.uv))
-  checks.expect_own_values(welded.surface, faces, patch)
-}
-
 // The same mesh of loose faces, once its copies have drifted apart. The label goes as far round.
 fn expect_rules_when_torn(scene: Scene, edit rng: Rng) {
   (positions, faces) = shapes.loose(scene.surface)
@@ -125,24 +111,25 @@ fn expect_rules_around(surface: Surface, axis: Axis, edit rng: Rng) {
     fade: Fade { start_degrees: end_degrees * min(1.0, 1.5 * rng.float()), end_degrees },
   }
 
+  (positions, faces) = shapes.loose(surface)
   for side in Side.all {
     scene = Scene { surface, start, label: Wrap { ..label, side } }
     expect_rules(scene)
     expect_rules(scene.tumbled(edit rng))
-    expect_same_when_welded(scene)
+    checks.expect_as_welded_by_hand(
+      positions,
+      faces,
+      mesh => Scene { ..scene, surface: mesh }.wrap(),
+    )
   }
 
   side = Side.all[rng.below(2)]
   expect_rules_when_torn(Scene { surface, start, label: Wrap { ..label, side } }, edit rng)
 }
 
-fn on_circle(turns: F64, radius: F64, z: F64) -> Vec3 {
-  vec3(radius * (tau * turns).cos(), radius * (tau * turns).sin(), z)
-}
-
 // A tube of radius 2 and height n round the z axis, with n sides.
 fn tube(n: Size) -> Surface {
-  shapes.closed(shapes.sheet(n, (i, j) => on_circle((i % F64(n)) / F64(n), 2.0, j)))
+  shapes.closed(shapes.sheet(n, (i, j) => around(i, n, 2.0, j)))
 }
 
 test "the rules hold on a crumpled tube" (seed: u64) {
@@ -155,7 +142,7 @@ test "the rules hold on a crumpled tube" (seed: u64) {
 test "the rules hold on a scroll that goes round more than once" (seed: u64) {
   var rng = random.new(seed)
   (step, rise) = (0.15 + 0.2 * rng.float(), rng.float())
-  surface = shapes.sheet(6, (i, j) => on_circle(i * step, 2.0 + 0.1 * i, j + rise * i))
+  surface = shapes.sheet(6, (i, j) => around(i * step, 1, 2.0 + 0.1 * i, j + rise * i))
   expect_rules_around(surface, z_axis, edit rng)
 }
 
@@ -216,11 +203,9 @@ test "on a straight round bottle, a label lies evenly, with its middle at the st
 // What share of the way round a tube of n sides a point on one of them is, measured along the
 // sides.
 fn way_round(point: Vec3, side: F64, n: Int) -> F64 {
-  (from, to) = (on_circle(side / F64(n), 2.0, 0.0), on_circle((side + 1.0) / F64(n), 2.0, 0.0))
+  (from, to) = (around(side, n, 2.0, 0.0), around(side + 1.0, n, 2.0, 0.0))
   (side + (point - from).dot(to - from) / (to - from).length_squared()) / F64(n)
 }
-
-fn wild_length(edit rng: Rng) -> F64 { [1e-50, 1e-10, 1.0, 1.0, 1.0, 1e9, 1e50][rng.below(7)] }
 
 test "wildly mixed scales give a refusal, or a patch whose numbers are in range" (seed: u64) {
   var rng = random.new(seed)
