@@ -143,23 +143,6 @@ test "a start with rounded weights is in a small box that's far from the origin"
   expect patch.triangles.size == 2
 }
 
-test "a patch stops at a seam, unless the surface is welded" {
-  positions = floor(1).positions + [vec3(-0.0, 0.0, 0.0), vec3(1.0, 1.0, 0.0)]
-  faces: List<Face> = [[0, 1, 3], [4, 5, 2]]
-  projector = from_above(vec3(0.75, 0.25, 0.0), 4.0, 4.0)
-  expect cut_at_center(Surface.new(positions, faces), projector).triangles.size == 1
-
-  patch = cut_at_center(Surface.welded(positions, faces), projector)
-  expect patch.triangles.map(triangle => triangle.face) == [0, 1]
-  expect patch.follow(positions).size == 4
-}
-
-test "welding doesn't close a gap, however narrow" {
-  positions = floor(1).positions + [vec3(0.0, 0.0, 1e-15), vec3(1.0, 1.0, 0.0)]
-  surface = Surface.welded(positions, [[0, 1, 3], [4, 5, 2]])
-  expect cut_at_center(surface, from_above(vec3(0.75, 0.25, 0.0), 4.0, 4.0)).triangles.size == 1
-}
-
 test "a patch is cut from the surface's latest pose" {
   var surface = floor(4)
   surface.move_to(floor(4).positions.map(position => position * 2))

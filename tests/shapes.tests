@@ -126,6 +126,21 @@ pub fn can() -> Surface {
   Surface.new(positions, faces)
 }
 
+// A can of eight sides, whose last column of vertices, 8 and 17, is 1e-7 from its first.
+pub const open_can_positions: List<Vec3> = List.filled_by(18, at => {
+  (angle, y) = ((45.0 * F64(at % 9)).to_radians(), if at < 9 { -1.0 } else { 1.0 })
+  if at % 9 == 8 { vec3(-1e-7, y, 1.0) } else { vec3(angle.sin(), y, angle.cos()) }
+})
+
+pub const open_can_faces: List<Face> = List.filled_by(16, face => {
+  k = face / 2
+  if face % 2 == 0 { [k, k + 1, 10 + k] } else { [k, 10 + k, 9 + k] }
+})
+
+pub fn welded_can(within: F64) -> Surface {
+  Surface.welded(open_can_positions, open_can_faces, within)
+}
+
 // Lists each face again, after all the others, with its corners backward from the one numbered `k`.
 pub fn two_sided(surface: Surface, k: Int = 2) -> Surface {
   backs: List<Face> = surface.faces.map(face => [face[k], face[(k + 2) % 3], face[(k + 1) % 3]])
