@@ -4,11 +4,7 @@ import random { Rng }
 import stickers { Face, Surface, Vec3 }
 import vectors { vec3 }
 import ./model
-import ./shapes { floor, from_above, sheet }
-
-fn valley() -> Surface {
-  sheet(4, (x, y) => vec3(x, y, 0.2 * (x - 2.0).powi(2) + 0.1 * y))
-}
+import ./shapes { floor, from_above, random_point, sheet, valley }
 
 test "a start isn't put on the degenerate faces that join two triangle strips" {
   plain = valley()
@@ -28,14 +24,6 @@ test "a start on a peak isn't put on a face that has collapsed to that vertex" {
 
   patch = stickers.cut(surface, surface.nearest(peak * 5), from_above(peak, 4.0, 4.0))
   expect patch.triangles.map(triangle => triangle.face).sorted() == [1, 2, 3]
-}
-
-test "on a sheet that's listed front first and then back, a start is on the front" {
-  front = valley()
-  both = shapes.two_sided(front, each(0..3))
-  start = both.nearest(vec3(F64(each(5..35)) / 10.0, 1.3, 1.5))
-  projector = from_above(both.position(start), 1.0, 1.0)
-  expect stickers.cut(both, start, projector) == stickers.cut(front, start, projector)
 }
 
 test "the nearest point of a floor is straight down, even from far above" {
@@ -96,4 +84,13 @@ test "later faces on the same ground only win by looking at a point that's below
   } else {
     expect found == surface.nearest(point)
   }
+}
+
+test "in a tangle, it picks the first of the nearest faces that looks at the point" (seed: u64) {
+  var rng = random.new(seed)
+  points = List.filled_by(8, _ => (random_point(edit rng) * vec3(3.0, 3.0, 1.0)).map(F64.round))
+  faces = List.filled_by(rng.between(1, 24), _ => [rng.below(7), rng.below(7), rng.below(7)])
+  surface = Surface.new(points, faces)
+  expected = model.nearest_face(surface, points[7]) else return
+  expect surface.nearest(points[7]).face == expected
 }

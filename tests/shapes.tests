@@ -53,6 +53,10 @@ pub fn sheet(n: Size, position: fn(F64, F64) -> Vec3) -> Surface {
 
 pub fn floor(n: Size) -> Surface { sheet(n, (x, y) => vec3(x, y, 0.0)) }
 
+pub fn valley() -> Surface {
+  sheet(4, (x, y) => vec3(x, y, 0.2 * (x - 2.0).powi(2) + 0.1 * y))
+}
+
 // Two leaves that face up and reach out along x, one just over the other. They meet only at the
 // spine, which is on the y axis.
 pub fn two_leaves(size: F64) -> Surface {

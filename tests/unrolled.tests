@@ -1,4 +1,4 @@
-// A slow model of a wrap. It's written from the ticket's words, and calls none of the package's
+// A slow model of a wrap. It's written from README.md's words, and calls none of the package's
 // code. It unrolls the whole mesh, with a copy for each lap, and then covers that as a flat cut
 // would.
 
