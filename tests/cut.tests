@@ -1,6 +1,6 @@
 import stickers { Anchor, Face, Fade, Projector, Surface }
 import vectors { vec2, vec3 }
-import ./shapes { cut_at_center, faces_of, floor, from_above, two_leaves, sheet }
+import ./shapes { cut_at_center, cut_at_origin, faces_of, floor, from_above, two_leaves, sheet }
 
 test "a box whose corners are on a cell's diagonal gives two triangles on four vertices" {
   patch = cut_at_center(floor(1), from_above(vec3(0.5, 0.5, 0.0), 0.3, 0.3))
@@ -100,6 +100,41 @@ test "a start that can't take the picture is refused" {
   expect stickers.cut(surface, start, from_below) fails :start_turned_away
   expect stickers.cut(surface, start, touching) fails :nothing_covered
   expect stickers.cut(surface, start, elsewhere) fails :start_outside_box
+}
+
+test "a start is only refused as turned away if each face that it's on is" {
+  positions = [vec3(0.0, 0.0, 0.0), vec3(1.0, 0.0, 0.0), vec3(0.0, 1.0, 0.0)]
+  (alone, with_line) =
+    (Surface.new(positions, [[1, 0, 2]]), Surface.new(positions, [[1, 0, 2], [0, 1, 1]]))
+  expect cut_at_origin(alone, [0.5, 0.5, 0.0]) fails :start_turned_away
+  expect cut_at_origin(with_line, [0.5, 0.5, 0.0]) fails :nothing_covered
+}
+
+test "of several faults, a flat cut is refused for the first in a fixed order" {
+  surface =
+    Surface.new([vec3(-1.0, -1.0, 1.0), vec3(1.0, -1.0, 1.0), vec3(0.0, 1.0, 1.0)], [[0, 1, 2]])
+  start = Anchor { face: 1, weights: [0.25, 0.25, 0.5] }
+  var projector = Projector {
+    center: vec3(1e51, 0.0, 0.0),
+    direction: vec3(0.0, 0.0, 0.0),
+    up: vec3(0.0, 0.0, 0.0),
+    width: 0.0,
+    height: 1.0,
+    depth: 1.0,
+    fade: Fade { start_degrees: 70.0, end_degrees: 60.0 },
+  }
+
+  expect stickers.cut(surface, start, projector) fails :bad_point
+  projector.center = vec3(0.0, 0.0, 0.0)
+  expect stickers.cut(surface, start, projector) fails :bad_size
+  projector.width = 1.0
+  expect stickers.cut(surface, start, projector) fails :bad_fade
+  projector.fade = Fade {}
+  expect stickers.cut(surface, start, projector) fails :bad_direction
+  projector.direction = vec3(0.0, 0.0, -1.0)
+  expect stickers.cut(surface, start, projector) fails :bad_up
+  projector.up = vec3(0.0, 1.0, 0.0)
+  expect stickers.cut(surface, start, projector) fails :bad_anchor
 }
 
 test "a start on the brink of a cliff works, even if it names the cliff's face" {

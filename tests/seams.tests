@@ -8,8 +8,8 @@ import ./checks { expect_shown, is_near, is_same_point }
 import ./model
 import ./rules
 import ./shapes {
-  area_of, cut_at_center, faces_of, floor, from_above, open_can_faces, open_can_positions,
-  random_point, share_shown, upright, welded_can,
+  area_of, cut_at_center, cut_at_origin, faces_of, floor, from_above, open_can_faces,
+  open_can_positions, random_point, share_shown, upright, welded_can,
 }
 import ./wrap_rules
 
@@ -266,7 +266,7 @@ test "a label has no cracks where only one of its ends is on a face at the back"
   expect_stickers_on_loose_torus(33096699443123)
 }
 
-// Narrow faces that welding would turn another way.
+// Narrow faces that welding would turn another way, or leave with no area.
 
 // The floor, face 3, begins at x = `floor_x`. The wall, faces 1 and 2, has its foot at x = `foot`.
 fn step_positions(floor_x: F64, foot: F64) -> List<Vec3> {
@@ -332,4 +332,17 @@ test "a face whose first copies are in line gets an opacity at each of its verti
   in_line = [vec3(-1.0, 0.0, 0.0), vec3(1.0, 0.0, 0.0), vec3(0.0, 0.0, 0.0)]
   surface = Surface.welded(in_line + [vec3(0.0, 0.0009, 0.0)], [[0, 1, 3], [2, 2, 2]], 0.001)
   expect_shown(stickers.cut(surface, on_top, Projector { ..over_step, width: 4.0 }), [0], 0.0)
+}
+
+const small_and_large: List<Face> = [[0, 1, 2], [1, 3, 2]]
+
+test "a sticker can start on a face that's welded to a line" {
+  positions = [Vec3.zero(), vec3(0.0005, 0.0, 0.0), vec3(0.0, 1.0, 0.0), vec3(1.0, 0.0, 0.0)]
+  expect_shown(cut_at_origin(Surface.welded(positions, small_and_large, 0.001)), [1], 0.03125)
+}
+
+test "a start on a face that's welded to a point is refused" {
+  positions = [Vec3.zero(), vec3(0.0005, 0.0, 0.0), vec3(0.0, 0.0005, 0.0), vec3(1.0, 1.0, 0.0)]
+  expect cut_at_origin(Surface.welded(positions, small_and_large, 0.001)) fails :nothing_covered
+  expect faces_of(cut_at_origin(Surface.welded(positions, small_and_large))) == [0, 1]
 }

@@ -156,6 +156,12 @@ pub fn from_above(center: Vec3, width: F64, height: F64) -> Projector {
   Projector { center, direction, up: vec3(0.0, 1.0, 0.0), width, height, depth: 10.0 }
 }
 
+// A flat cut from above, in a box of 4 by 4 by 1 at the origin.
+pub fn cut_at_origin(surface: Surface, weights: Weights = [0.25, 0.25, 0.5]) -> Patch {
+  projector = Projector { ..from_above(Vec3.zero(), 4.0, 4.0), depth: 1.0 }
+  stickers.cut(surface, Anchor { face: 0, weights }, projector)
+}
+
 pub fn cut_at_center(surface: Surface, projector: Projector) -> Patch {
   stickers.cut(surface, surface.nearest(projector.center), projector)
 }

@@ -3,10 +3,11 @@
 import random { Rng }
 import stickers { Anchor, Axis, Face, Patch, Projector, Side, Surface, Vec3, Wrap }
 import vectors { vec3 }
+import ./checks { is_near }
 import ./model
 import ./shapes {
-  can, faces_of, floor, from_above, random_axes, random_point, share_shown, turn, two_leaves,
-  two_sided, valley,
+  can, cut_at_origin, faces_of, floor, from_above, random_axes, random_point, share_shown, turn,
+  two_leaves, two_sided, valley,
 }
 
 // Which side `nearest` picks.
@@ -30,7 +31,7 @@ test "a sticker goes on the back of a card" {
   direction = vec3(0.0, 0.0, 1.0)
   projector = Projector { ..from_above(center, 0.5, 0.5), direction, depth: 0.5 }
   patch = stickers.cut(card(), start, projector)
-  expect faces_of(patch) == [2] and (share_shown(patch) - 1.0).abs() < 1e-6
+  expect faces_of(patch) == [2] and is_near(share_shown(patch), 1.0)
 }
 
 fn face_of_card(x: F64, y: F64, z: F64) -> Int { card().nearest(vec3(x, y, z)).face }
@@ -166,13 +167,13 @@ fn cut_from(face: Int, weights: [F64; 3] = [0.5, 0.0, 0.5]) -> Patch {
 test "a label on the front of a cup doesn't land inside its far wall" {
   patch = cut_from(0)
   expect faces_of(patch) == [0, 1, 2, 3, 12, 13, 14, 15]
-  expect (share_shown(patch) - 0.909091).abs() < 1e-6
+  expect is_near(share_shown(patch), 0.909091)
 }
 
 test "a label inside a cup's far wall doesn't land on its front" {
   patch = cut_from(24)
   expect faces_of(patch) == [20, 21, 22, 23, 24, 25, 26, 27]
-  expect (share_shown(patch) - 0.909091).abs() < 1e-6
+  expect is_near(share_shown(patch), 0.909091)
 }
 
 test "a start on a cup's outline begins on both of its sides" {
@@ -185,6 +186,36 @@ test "a wrap round an axis that's beside a cup doesn't land inside it" {
   label = Wrap { axis, width: :length(3.0), height: 1.0, depth: 5.0 }
   patch = stickers.wrap(cup(), Anchor { face: 0, weights: [0.5, 0.0, 0.5] }, label)
   expect faces_of(patch) == [0, 1, 2, 3, 12, 13, 14, 15]
+}
+
+test "a sticker crosses to a narrow face's welded back only if that looks at the projector too" {
+  (x, faces) = each<(F64, List<Int>)>((-0.0004, [0, 1]), (0.0004, [0]))
+  positions = [vec3(0.0, -1.0, 0.0), vec3(0.0, 1.0, 0.0), vec3(0.0004, 0.0, 0.0), vec3(x, 0.0, 0.0)]
+  patch = cut_at_origin(Surface.welded(positions, [[0, 2, 1], [0, 1, 3]], within: 0.001))
+  expect faces_of(patch) == faces and patch.triangles.all(triangle => triangle.opacity == 1.0)
+}
+
+// The tent's inner faces are 0 and 1. Its outer ones, 2 and 3, have vertices of their own.
+test "beyond a sharp crease, a sticker only begins on the outside too if the sides are welded" {
+  tent: List<Vec3> = [
+    vec3(0.0, -1.0, 0.0),
+    vec3(0.0, 1.0, 0.0),
+    vec3(-0.3, 0.0, -1.0),
+    vec3(0.3, 0.0, -1.0),
+  ]
+  faces: List<Face> = [[1, 0, 2], [0, 1, 3], [4, 5, 6], [5, 4, 7]]
+  (surface, covered, share) = each<(Surface, List<Int>, F64)>(
+    (Surface.new(tent + tent, faces), [0], 0.5),
+    (Surface.welded(tent + tent, faces), [0, 3], 1.0),
+  )
+
+  start = surface.nearest(vec3(1.0, 0.0, 0.6))
+  expect start.face == 0 and surface.position(start) == Vec3.zero()
+
+  direction = vec3(-1.0, 0.0, -0.6)
+  projector = Projector { ..from_above(Vec3.zero(), 0.5, 0.5), direction, depth: 1.0 }
+  patch = stickers.cut(surface, start, projector)
+  expect faces_of(patch) == covered and is_near(share_shown(patch), share)
 }
 
 // The patch, or none if the start is refused.

@@ -168,6 +168,22 @@ test "on a cone, the depth trims a label and its faces fade" {
   }
 }
 
+// A flat side that looks straight out from the axis at its middle, which is the start.
+fn label_on_panel(half_width: F64) -> Patch {
+  corners = [vec3(-1.0, -1.0, 1.0), vec3(1.0, -1.0, 1.0), vec3(1.0, 1.0, 1.0), vec3(-1.0, 1.0, 1.0)]
+  panel = Surface.new(corners.map(p => p * vec3(half_width, 1.0, 1.0)), [[0, 1, 2], [0, 2, 3]])
+  stickers.wrap(panel, start, Wrap { axis: upright, width: :length(1.0), height: 1.0, depth: 1.0 })
+}
+
+test "a large face fades as a whole" {
+  (half_width, opacity) = each((1.0, 1.0), (10.0, 0.467970))
+  patch = label_on_panel(half_width)
+  expect faces_of(patch) == [0, 1] and is_near(share_shown(patch), 1.0)
+  expect are_all(patch.triangles.map(triangle => triangle.opacity), opacity)
+}
+
+expect label_on_panel(40.0) fails :start_turned_away
+
 // Its lid is a cone, of faces 16 to 23.
 fn lidded_can(tip: Vec3 = vec3(0.0, 5.0, 0.0)) -> Surface {
   lid: List<Face> = List.filled_by(8, k => [8 + k, 8 + (k + 1) % 8, 16])
@@ -252,6 +268,30 @@ test "a wrap's other bad input is refused" {
 
   expect stickers.wrap(can(), start, label) fails found and found == problem
   expect stickers.wrap(can(), Anchor { ..start, face: 16 }, half_round) fails :bad_anchor
+}
+
+test "of several faults, a wrap is refused for the first in a fixed order" {
+  surface =
+    Surface.new([vec3(-1.0, -1.0, 1.0), vec3(1.0, -1.0, 1.0), vec3(0.0, 1.0, 1.0)], [[0, 1, 2]])
+  missing = Anchor { face: 1, weights: [0.25, 0.25, 0.5] }
+  var label = Wrap {
+    axis: Axis { point: vec3(1e51, 0.0, 0.0), direction: Vec3.zero() },
+    width: :length(100.0),
+    height: 0.0,
+    depth: 1.0,
+    fade: Fade { start_degrees: 70.0, end_degrees: 60.0 },
+  }
+
+  expect stickers.wrap(surface, missing, label) fails :bad_point
+  label.axis.point = upright.point
+  expect stickers.wrap(surface, missing, label) fails :bad_direction
+  label.axis.direction = upright.direction
+  expect stickers.wrap(surface, missing, label) fails :bad_size
+  label.height = 1.0
+  expect stickers.wrap(surface, missing, label) fails :bad_fade
+  label.fade = Fade {}
+  expect stickers.wrap(surface, missing, label) fails :bad_anchor
+  expect stickers.wrap(surface, Anchor { ..missing, face: 0 }, label) fails :too_wide
 }
 
 test "a wrap that would be lost in rounding is refused" {
