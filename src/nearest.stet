@@ -1,10 +1,68 @@
-// Finds the point of a triangle that's nearest to a point in space, and compares such points.
+// Finds the point of a surface that's nearest to a point in space.
 
 import ./geometry { Vec3, Weights }
+import ./surface { Anchor, Surface }
+
+// Returns none if no face is wanted.
+internal fn among(surface: Surface, point: Vec3, is_wanted: pure fn([Vec3; 3]) -> Bool) -> Anchor? {
+  claim match result {
+    some(anchor) =>
+      0 <= anchor.face < surface.faces.size and is_wanted(surface.corners(anchor.face))
+    none => every face in 0..surface.faces.size { not is_wanted(surface.corners(face)) }
+  }
+
+  // Ties are settled at the end, since two faces that tie with a third may not tie with each other.
+  var best: (Int, Candidate)? = none, rivals = List<Int>(), max_distance = 0.0
+  for face in 0..surface.faces.size {
+    // A face that's wanted is only passed over for another.
+    invariant best is not none
+      or every earlier in 0..face { not is_wanted(surface.corners(earlier)) }
+    invariant every rival in rivals { 0 <= rival < face and is_wanted(surface.corners(rival)) }
+
+    corners = surface.corners(face)
+    if best is not none and is_beyond(corners, point, max_distance) { continue }
+    if not is_wanted(corners) { continue }
+
+    found = on_triangle(corners, point)
+    if best is some((_, leader)) and not found.beats(leader, point) {
+      if not found.rivals(leader, point) { continue }
+    } else {
+      best = (face, found)
+      max_distance = found.max_distance(point)
+    }
+
+    rivals.push(face)
+  }
+
+  (face, leader) = try best
+  anchor = Anchor { face, weights: leader.weights }
+  if leader.looks_at(surface.corners(face), point) { return anchor }
+  first_looking_at(surface, point, rivals, leader) else anchor
+}
+
+// The first of these faces that ties with the leader, and has `point` in front of it.
+fn first_looking_at(surface: Surface, point: Vec3, rivals: [Int], leader: Candidate) -> Anchor? {
+  proved require every face in rivals { 0 <= face < surface.faces.size }
+
+  claim if result is some(anchor) { rivals.has(anchor.face) }
+
+  max_distance = leader.max_distance(point)
+  for face in rivals {
+    corners = surface.corners(face)
+    if is_beyond(corners, point, max_distance) { continue }
+
+    found = on_triangle(corners, point)
+    if found.rivals(leader, point) and found.looks_at(corners, point) {
+      return Anchor { face, weights: found.weights }
+    }
+  }
+
+  none
+}
 
 // A point of a triangle. It's kept as a step from the first corner, so that its rounding goes by
 // the triangle's extent, and not by how far off the origin or the target is.
-internal data Candidate { weights: Weights, corner: Vec3, step: Vec3, extent: F64 }
+data Candidate { weights: Weights, corner: Vec3, step: Vec3, extent: F64 }
 
 fn Candidate.new(corners: [Vec3; 3], weights: Weights) -> Candidate {
   [a, b, c] = corners
@@ -21,7 +79,7 @@ const rounding = 8.0 * F64.epsilon()
 const tie_slack = 3.0 * rounding
 
 // Whether this is nearer to the target than the other is, by more than rounding.
-internal fn Candidate.beats(self, other: Candidate, target: Vec3, slack: F64 = rounding) -> Bool {
+fn Candidate.beats(self, other: Candidate, target: Vec3, slack: F64 = rounding) -> Bool {
   (mine, theirs) = (@way_to(target), other.way_to(target))
   apart = (@corner - other.corner) + (@step - other.step)
 
@@ -32,19 +90,19 @@ internal fn Candidate.beats(self, other: Candidate, target: Vec3, slack: F64 = r
 }
 
 // Whether this one's triangle may be as near to the target as the leader's.
-internal fn Candidate.rivals(self, leader: Candidate, target: Vec3) -> Bool {
+fn Candidate.rivals(self, leader: Candidate, target: Vec3) -> Bool {
   not leader.beats(self, target, tie_slack)
 }
 
 // The farthest that this may be from the target, given its rounding.
-internal fn Candidate.max_distance(self, target: Vec3) -> F64 {
+fn Candidate.max_distance(self, target: Vec3) -> F64 {
   distance = @way_to(target).length()
   distance + tie_slack * (distance + @extent)
 }
 
 // Whether the target is in front of the triangle that this is on, by more than rounding. That can
 // both tilt the triangle and shift it.
-internal fn Candidate.looks_at(self, corners: [Vec3; 3], target: Vec3) -> Bool {
+fn Candidate.looks_at(self, corners: [Vec3; 3], target: Vec3) -> Bool {
   (normal, way) = (geometry.normal_of(corners), @way_to(target))
   tilt = geometry.normal_noise(corners) * way.length()
   shift = rounding * geometry.largest_coordinate(corners) * normal.length()
@@ -52,13 +110,13 @@ internal fn Candidate.looks_at(self, corners: [Vec3; 3], target: Vec3) -> Bool {
 }
 
 // A quick test that all of a triangle is farther off than this, which goes by its bounding box.
-internal fn is_beyond(corners: [Vec3; 3], target: Vec3, distance: F64) -> Bool {
+fn is_beyond(corners: [Vec3; 3], target: Vec3, distance: F64) -> Bool {
   [a, b, c] = corners
   way_to_box = target.max(a.min(b).min(c)).min(a.max(b).max(c)) - target
   way_to_box.length_squared() > distance * distance
 }
 
-internal fn on_triangle(corners: [Vec3; 3], target: Vec3) -> Candidate {
+fn on_triangle(corners: [Vec3; 3], target: Vec3) -> Candidate {
   var best = on_side(corners, 0, target)
   for from in 1..3 {
     other = on_side(corners, from, target)

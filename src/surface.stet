@@ -4,7 +4,7 @@ import ./around { is_around }
 import ./copies
 import ./edges
 import ./geometry { Face, Vec3, Weights, are_in_range }
-import ./nearest { Candidate }
+import ./nearest
 import ./problem { Problem }
 
 // A point on a face, which follows the face when it moves. The weights go with the face's three
@@ -124,61 +124,9 @@ pub fn Surface.nearest(self, point: Vec3) -> Anchor fails Problem {
 
   if not geometry.is_in_range(point) { fail :bad_point }
 
-  @nearest_among(point, geometry.has_area) else @nearest_among(point, _ => true) else fail :no_faces
-}
-
-fn Surface.nearest_among(self, point: Vec3, is_wanted: pure fn([Vec3; 3]) -> Bool) -> Anchor? {
-  claim match result {
-    some(anchor) => 0 <= anchor.face < @faces.size and is_wanted(@corners(anchor.face))
-    none => every face in 0..@faces.size { not is_wanted(@corners(face)) }
-  }
-
-  // Ties are settled at the end, since two faces that tie with a third may not tie with each other.
-  var best: (Int, Candidate)? = none, rivals = List<Int>(), max_distance = 0.0
-  for face in 0..@faces.size {
-    // A face that's wanted is only passed over for another.
-    invariant best is not none or every earlier in 0..face { not is_wanted(@corners(earlier)) }
-    invariant every rival in rivals { 0 <= rival < face and is_wanted(@corners(rival)) }
-
-    corners = @corners(face)
-    if best is not none and nearest.is_beyond(corners, point, max_distance) { continue }
-    if not is_wanted(corners) { continue }
-
-    found = nearest.on_triangle(corners, point)
-    if best is some((_, leader)) and not found.beats(leader, point) {
-      if not found.rivals(leader, point) { continue }
-    } else {
-      best = (face, found)
-      max_distance = found.max_distance(point)
-    }
-
-    rivals.push(face)
-  }
-
-  (face, leader) = try best
-  anchor = Anchor { face, weights: leader.weights }
-  if leader.looks_at(@corners(face), point) { return anchor }
-  @first_looking_at(point, rivals, leader) else anchor
-}
-
-// The first of these faces that ties with the leader, and has `point` in front of it.
-fn Surface.first_looking_at(self, point: Vec3, rivals: [Int], leader: Candidate) -> Anchor? {
-  proved require every face in rivals { 0 <= face < @faces.size }
-
-  claim if result is some(anchor) { rivals.has(anchor.face) }
-
-  max_distance = leader.max_distance(point)
-  for face in rivals {
-    corners = @corners(face)
-    if nearest.is_beyond(corners, point, max_distance) { continue }
-
-    found = nearest.on_triangle(corners, point)
-    if found.rivals(leader, point) and found.looks_at(corners, point) {
-      return Anchor { face, weights: found.weights }
-    }
-  }
-
-  none
+  nearest.among(self, point, geometry.has_area)
+    else nearest.among(self, point, _ => true)
+    else fail :no_faces
 }
 
 // Where an anchor is in space.
