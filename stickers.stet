@@ -7,6 +7,7 @@ must not panic
 
 import ./src/axis as axes
 import ./src/cut as cutting
+import ./src/fade as fades
 import ./src/geometry
 import ./src/patch
 import ./src/problem
@@ -20,7 +21,7 @@ pub type Weights = geometry.Weights
 pub type Surface = surfaces.Surface
 pub type Anchor = surfaces.Anchor
 pub type Projector = projectors.Projector
-pub type Fade = projectors.Fade
+pub type Fade = fades.Fade
 pub type Axis = axes.Axis
 pub type Wrap = wraps.Wrap
 pub type Width = wraps.Width

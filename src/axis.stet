@@ -5,7 +5,7 @@ import vectors { Vec2, vec2, vec3 }
 import ./angles { short_way }
 import ./geometry { Vec3, Weights }
 import ./problem { Problem }
-import ./projector { unit }
+import ./unit { unit }
 
 pub data Axis {
   point: Vec3,      // Any point on it.

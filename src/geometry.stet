@@ -36,6 +36,8 @@ internal fn repeats_vertex(face: Face) -> Bool {
 internal const min_length = 1e-50
 internal const max_length = 1e50
 
+internal fn is_size(length: F64) -> Bool { min_length <= length <= max_length }
+
 internal fn is_in_range(point: Vec3) -> Bool {
   point.x.abs() <= max_length and point.y.abs() <= max_length and point.z.abs() <= max_length
 }

@@ -1,10 +1,12 @@
-// The box that a picture is projected through, and how it fades on steep faces.
+// The box that a picture is projected through.
 
 import vectors { vec3 }
 import ./angles { End }
 import ./clip
-import ./geometry { Vec3, Weights }
+import ./fade { Fade }
+import ./geometry { Vec3, Weights, is_size }
 import ./problem { Problem }
+import ./unit { is_unit_of, unit }
 import ./wrap { Sleeve }
 
 pub data Projector {
@@ -16,10 +18,6 @@ pub data Projector {
   depth: F64,  // Half of it is in front of the center, and half is behind.
   fade: Fade = Fade {},
 }
-
-// A face that looks straight at the projector is at 0 degrees, and one that's edge-on is at 90.
-// Opacity falls evenly from 1 to 0 between these two angles. Make them equal for a hard cutoff.
-pub data Fade { start_degrees: F64 = 60.0, end_degrees: F64 = 85.0 }
 
 // A projector or a wrap that has been checked. It has coordinates of its own, in which the box runs
 // from -1 to 1 on each axis, x goes right, y goes down and z goes the way that the picture travels.
@@ -186,78 +184,4 @@ internal fn Frame.facing(self, corners: [Vec3; 3]) -> Facing {
   tangent = (normal / head_on).cross(forward).length()
   opacity = @fade.opacity(tangent.atan().to_degrees())
   if opacity > 0.0 { :toward(opacity) } else { :away }
-}
-
-internal fn Fade.is_valid(self) -> Bool {
-  0.0 <= @start_degrees <= @end_degrees <= 90.0 and @end_degrees > 0.0
-}
-
-// A face that's within this fraction of the fade's end is at it. Otherwise rounding would pick
-// among the faces of a chamfer that's right at a cutoff.
-const angle_slack = 1e-9
-
-fn Fade.opacity(self, degrees: F64) -> F64 {
-  claim if @is_valid() and result > 0.0 { degrees < @end_degrees and result <= 1.0 }
-
-  if degrees >= @end_degrees * (1.0 - angle_slack) { return 0.0 }
-  if degrees <= @start_degrees { return 1.0 }
-  (@end_degrees - degrees) / (@end_degrees - @start_degrees)
-}
-
-internal fn is_size(length: F64) -> Bool { geometry.min_length <= length <= geometry.max_length }
-
-// Scaling first keeps a very long or very short vector's square in range.
-internal fn unit(vector: Vec3) -> Vec3? {
-  claim if result is some(found) { is_unit_of(found, vector) }
-
-  scaled = vector / vector.max_abs_component()
-  proof scales_to_one(vector)
-  proof normalizes(scaled)
-  scaled.normalize()
-}
-
-// Whether `found` is 1 long and points the way that `vector` does, apart from rounding.
-spec fn is_unit_of(found: Vec3, vector: Vec3) -> Bool {
-  opaque
-  largest = max(vector.x.abs(), max(vector.y.abs(), vector.z.abs()))
-  largest > 0.0 and stretches_to(found, vector / largest)
-}
-
-spec fn stretches_to(found: Vec3, scaled: Vec3) -> Bool {
-  error = found * scaled.length() - scaled
-  (found.length_squared() - 1.0).abs() <= 1e-14
-    and error.x.abs() <= 1e-14
-    and error.y.abs() <= 1e-14
-    and error.z.abs() <= 1e-14
-}
-
-proof fn scales_to_one(vector: Vec3) {
-  spec scaled = vector / vector.max_abs_component()
-  claim if scaled.normalize() is not none { vector.max_abs_component() > 0.0 and is_scaled(scaled) }
-}
-
-spec fn is_scaled(v: Vec3) -> Bool {
-  v.x.abs() <= 1.0
-    and v.y.abs() <= 1.0
-    and v.z.abs() <= 1.0
-    and (v.x.abs() == 1.0 or v.y.abs() == 1.0 or v.z.abs() == 1.0)
-}
-
-proof fn normalizes(scaled: Vec3) {
-  claim if is_scaled(scaled) {
-    scaled.normalize() is some(found) and stretches_to(found, scaled)
-  }
-
-  if is_scaled(scaled) { divides_by_length(scaled) }
-}
-
-proof fn divides_by_length(v: Vec3) {
-  require v.x.abs() <= 1.0, v.y.abs() <= 1.0, v.z.abs() <= 1.0, 0.9 <= v.length_squared() <= 3.1
-
-  spec found = v * (1.0 / v.length())
-  claim identical(v.normalize(), some(found))
-  claim (found.length_squared() - 1.0).abs() <= 1e-14
-  claim (found.x * v.length() - v.x).abs() <= 1e-14
-  claim (found.y * v.length() - v.y).abs() <= 1e-14
-  claim (found.z * v.length() - v.z).abs() <= 1e-14
 }

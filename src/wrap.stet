@@ -5,9 +5,9 @@ import vectors { vec2, vec3 }
 import ./angles { Angles, End }
 import ./axis { Axis, Spindle }
 import ./clip
-import ./geometry { Vec3, Weights }
+import ./fade { Fade }
+import ./geometry { Vec3, Weights, is_size }
 import ./problem { Problem }
-import ./projector { Fade, is_size }
 
 // The start is the middle of the box, and its distance from the axis is the radius.
 pub data Wrap {
