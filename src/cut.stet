@@ -1,11 +1,12 @@
 // The steps of a cut, from checking what the caller gave to joining the pieces.
 
 import ./connected { are_connected }
+import ./frame { Facing, Frame }
 import ./geometry
 import ./parts { Part, part_of }
 import ./patch { Patch }
 import ./problem { Problem }
-import ./projector { Facing, Frame, Projector }
+import ./projector { Projector }
 import ./reach { is_reached }
 import ./spread
 import ./starts

@@ -5,8 +5,8 @@
 
 import ./angles { End }
 import ./edges
+import ./frame { Frame }
 import ./geometry
-import ./projector { Frame }
 import ./surface { Anchor, Surface }
 
 // `end` is none unless the face is at the back.

@@ -5,12 +5,12 @@ part proofs/gap, proofs/patch
 import vectors { Vec2, vec2 }
 import ./angles { End }
 import ./clip { Corner }
+import ./frame { Frame }
 import ./geometry { Face, Vec3, Weights }
 import ./lists { starts_with }
 import ./parts { Part, part_of }
 import ./places { end_of, place_of, places_of }
 import ./problem { Problem }
-import ./projector { Frame }
 import ./spread { Piece }
 import ./surface { Anchor, Surface }
 

@@ -6,9 +6,9 @@
 
 import ./angles { End }
 import ./clip { Corner }
+import ./frame { Frame, unrolls }
 import ./geometry { Face, Vec3, Weights }
 import ./parts { Part, part_of }
-import ./projector { Frame }
 import ./surface { Surface }
 
 internal spec fn angle_of(surface: Surface, frame: Frame, vertex: Int) -> F64 {
@@ -66,7 +66,7 @@ internal proof fn places_vertex(surface: Surface, frame: Frame, part: Part, k: I
 
   claim frame.is_flat() or clip.is_toward(place, part.end else end_of(surface, frame, vertex))
 
-  projector.unrolls(frame, surface.positions[vertex], part.end)
+  unrolls(frame, surface.positions[vertex], part.end)
 }
 
 // A face at the back has each edge either pass the back, or keep to one side. No other face has an

@@ -1,13 +1,10 @@
-// The box that a picture is projected through.
+// The flat box that a picture is projected through.
 
 import vectors { vec3 }
-import ./angles { End }
-import ./clip
 import ./fade { Fade }
-import ./geometry { Vec3, Weights, is_size }
+import ./geometry { Vec3, is_size }
 import ./problem { Problem }
 import ./unit { is_unit_of, unit }
-import ./wrap { Sleeve }
 
 pub data Projector {
   center: Vec3,     // The middle of the box, which is usually the starting point.
@@ -19,22 +16,17 @@ pub data Projector {
   fade: Fade = Fade {},
 }
 
-// A projector or a wrap that has been checked. It has coordinates of its own, in which the box runs
-// from -1 to 1 on each axis, x goes right, y goes down and z goes the way that the picture travels.
-internal type Frame { shape: Shape, fade: Fade }
-  claim @fade.is_valid()
-
-type Shape = flat(Slab) | round(Sleeve)
-data Slab { center: Vec3, axes: [Vec3; 3], forward: Vec3, shortest_side: F64 }
+// A projector that has been checked. `axes` take an offset from `center` to the box's coordinates.
+internal data Slab { center: Vec3, axes: [Vec3; 3], forward: Vec3, shortest_side: F64 }
 
 // If `up` were any closer to `direction`, rounding would decide how the picture is turned.
 const min_up_sine = 1e-6
 
-internal fn Frame.new(projector: Projector) -> Frame fails Problem {
-  claim if succeeds { result.looks_along(projector.direction) }
+internal fn Slab.new(projector: Projector) -> Slab fails Problem {
   claim if succeeds {
-    result.shape is :flat(slab)
-      and identical((slab.center, result.fade), (projector.center, projector.fade))
+    is_unit_of(result.forward, projector.direction)
+      and identical(result.center, projector.center)
+      and projector.fade.is_valid()
   }
 
   Projector { center, direction, up, width, height, depth, fade } = projector
@@ -50,138 +42,10 @@ internal fn Frame.new(projector: Projector) -> Frame fails Problem {
 
   axes = [right * (2.0 / width), down * (2.0 / height), forward * (2.0 / depth)]
   shortest_side = min(width, min(height, depth))
-  Frame { shape: :flat(Slab { center, axes, forward, shortest_side }), fade }
+  Slab { center, axes, forward, shortest_side }
 }
 
-internal fn Frame.round(sleeve: Sleeve, fade: Fade) -> Frame {
-  proved require fade.is_valid()
-
-  Frame { shape: :round(sleeve), fade }
-}
-
-internal spec fn Frame.looks_along(self, direction: Vec3) -> Bool {
-  @shape is :flat(slab) and is_unit_of(slab.forward, direction)
-}
-
-internal fn Frame.is_flat(self) -> Bool { @shape is :flat(_) }
-
-// Converts a position to the box's coordinates. One on a face at the back has a place for each end.
-internal fn Frame.place(self, position: Vec3, end: End? = none) -> Vec3 {
-  match @shape {
-    :flat(slab) => slab.place(position)
-    :round(sleeve) => sleeve.place(position, end)
-  }
-}
-
-fn Slab.place(self, position: Vec3) -> Vec3 {
+internal fn Slab.place(self, position: Vec3) -> Vec3 {
   offset = position - @center
   vec3(offset.dot(@axes[0]), offset.dot(@axes[1]), offset.dot(@axes[2]))
-}
-
-// The same for a point of a face.
-internal fn Frame.place_at(self, corners: [Vec3; 3], weights: Weights) -> Vec3 {
-  match @shape {
-    :flat(slab) => slab.place(geometry.point_at(corners, weights))
-    :round(sleeve) => sleeve.place_at(corners, weights)
-  }
-}
-
-internal fn Frame.places(self, corners: [Vec3; 3], end: End?) -> [Vec3; 3] {
-  [@place(corners[0], end), @place(corners[1], end), @place(corners[2], end)]
-}
-
-// How far round from the picture's middle a position is. A flat picture doesn't go round at all.
-internal fn Frame.angle(self, position: Vec3) -> F64 {
-  match @shape {
-    :flat(_) => 0.0
-    :round(sleeve) => sleeve.angle(position)
-  }
-}
-
-internal proof fn unrolls(frame: Frame, position: Vec3, end: End?) {
-  require end is none or not frame.is_flat()
-
-  spec (place, own_end) = (frame.place(position, end), angles.end_at(frame.angle(position)))
-  claim frame.is_flat() or clip.is_toward(place, end else own_end)
-  claim if end is some(far_end) and far_end != own_end {
-    clip.is_beyond(place, far_end)
-  } else {
-    identical(place, frame.place(position, none))
-  }
-
-  if frame.shape is :round(sleeve) { wrap.unrolls(sleeve, position, end) }
-}
-
-// A face that a wrap's axis touches has no one way round it, and so is outside the box.
-internal fn Frame.touches_axis(self, corners: [Vec3; 3]) -> Bool {
-  @shape is :round(sleeve) and sleeve.touches_axis(corners)
-}
-
-internal fn Frame.is_at_back(self, corners: [Vec3; 3]) -> Bool {
-  @shape is :round(sleeve) and angles.are_at_back(sleeve.angles(corners))
-}
-
-// A flat picture reads the right way on any face that looks toward it.
-internal fn Frame.mirrors(self, corners: [Vec3; 3]) -> Bool {
-  @shape is :round(sleeve) and sleeve.mirrors(corners)
-}
-
-// Refuses a box that would be lost in the rounding of a face's corners.
-internal fn Frame.check_precision(self, corners: [Vec3; 3]) {
-  match @shape {
-    :flat(slab) => check_ratio(slab.shortest_side, corners, slab.center.max_abs_component())
-    :round(sleeve) =>
-      check_ratio(sleeve.shortest_side, corners, sleeve.spindle.largest_coordinate())
-  }
-}
-
-// At this ratio, rounding moves a cut by about a ten-thousandth of the box. Much beyond it, the
-// patch would be noise.
-const min_box_ratio = 1e-12
-
-// Each corner is measured from the center or the axis, so the larger of the two sets the rounding.
-internal fn check_ratio(side: F64, corners: [Vec3; 3], origin_coordinate: F64) {
-  largest = max(geometry.largest_coordinate(corners), origin_coordinate)
-  if side < min_box_ratio * largest { fail Problem.box_too_small }
-}
-
-// The way that the picture travels into a face.
-fn Frame.forward(self, corners: [Vec3; 3]) -> Vec3 {
-  match @shape {
-    :flat(slab) => slab.forward
-    :round(sleeve) => sleeve.forward(corners)
-  }
-}
-
-// How a face is turned. One that has no area isn't turned any way, so it gets none of the picture,
-// but doesn't stop it from spreading.
-internal type Facing = toward(F64) | away | no_area
-
-// A sliver may only be turned away by rounding, so the picture spreads through it all the same.
-internal fn Facing.stops_picture(self, corners: [Vec3; 3]) -> Bool {
-  self is :away and geometry.has_width(corners)
-}
-
-// Whether a triangle's normal points against the way that the picture travels.
-internal spec fn Frame.sees_front_of(self, corners: [Vec3; 3]) -> Bool {
-  (corners[1] - corners[0]).cross(corners[2] - corners[0]).dot(@forward(corners)) < 0.0
-}
-
-internal fn Frame.facing(self, corners: [Vec3; 3]) -> Facing {
-  claim if result is :toward(opacity) { 0.0 < opacity <= 1.0 and @sees_front_of(corners) }
-
-  // Only a face that has collapsed is turned no way at all.
-  claim (result is :no_area) == geometry.is_collapsed(corners)
-
-  normal = geometry.normal_of(corners)
-  noise = geometry.normal_noise(corners)
-  if normal.max_abs_component() <= noise { return :no_area }
-
-  forward = @forward(corners)
-  head_on = -normal.dot(forward)
-  if not head_on > noise { return :away }
-
-  tangent = (normal / head_on).cross(forward).length()
-  opacity = @fade.opacity(tangent.atan().to_degrees())
-  if opacity > 0.0 { :toward(opacity) } else { :away }
 }

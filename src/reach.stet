@@ -5,10 +5,10 @@ import ./around { is_around }
 import ./clip
 import ./connected { are_connected }
 import ./edges { are_along_one_edge }
+import ./frame { Frame }
 import ./geometry { Vec3 }
 import ./parts { Part, part_of }
 import ./places { end_of, passes_back, place_of, places_of }
-import ./projector { Frame }
 import ./surface { Anchor, Surface }
 import ./turning { facing_of }
 

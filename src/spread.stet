@@ -6,12 +6,12 @@ import ./angles { End }
 import ./around
 import ./clip { Corner }
 import ./edges { are_along_one_edge }
+import ./frame { Facing, Frame }
 import ./geometry
 import ./lists { starts_with }
 import ./parts { Part, part_of }
 import ./places { places_of }
 import ./problem { Problem }
-import ./projector { Facing, Frame }
 import ./reach { is_open, is_reached }
 import ./surface { Anchor, Surface }
 import ./turning { facing_of, is_hairline }

@@ -3,9 +3,9 @@
 
 import ./axis { Spindle }
 import ./clip
+import ./frame { Frame, check_ratio }
 import ./geometry { Weights }
 import ./problem { Problem }
-import ./projector { Frame }
 import ./surface { Anchor, Surface, weight_slack }
 import ./wrap { Sleeve, Wrap }
 
@@ -39,7 +39,7 @@ internal fn aim(surface: Surface, start: Anchor, wrap: Wrap) -> Aim fails Proble
 
   // This comes first, since the axis touches every face once rounding is as large as the mesh.
   corners = surface.corners(start.face)
-  projector.check_ratio(min(wrap.height, wrap.depth), corners, spindle.largest_coordinate())
+  check_ratio(min(wrap.height, wrap.depth), corners, spindle.largest_coordinate())
 
   middle = off_axis(surface, spindle, start) else fail :start_outside_box
   sleeve = Sleeve.new(wrap, spindle, corners, middle.weights)

@@ -2,8 +2,8 @@
 //
 // That goes by the corners that the caller gave, since welding can tilt a narrow face any way.
 
+import ./frame { Facing, Frame }
 import ./geometry
-import ./projector { Facing, Frame }
 import ./surface { Surface }
 
 internal fn facing_of(surface: Surface, frame: Frame, face: Int) -> Facing {

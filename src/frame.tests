@@ -1,3 +1,5 @@
+import vectors { vec3 }
+
 const from_above = Projector {
   center: vec3(1.0, 1.0, 0.0),
   direction: vec3(0.0, 0.0, -3.0),
