@@ -1,5 +1,6 @@
 // The steps of a cut, from checking what the caller gave to joining the pieces.
 
+import ./aim { Aim }
 import ./connected { are_connected }
 import ./frame { Facing, Frame }
 import ./geometry
@@ -84,7 +85,7 @@ pub fn cut(surface: Surface, start: Anchor, projector: Projector) -> Patch fails
 pub fn wrap(surface: Surface, start: Anchor, label: Wrap) -> Patch fails Problem {
   // So the claims on `cut_with` hold of a wrap.
   claim if succeeds {
-    aimed = starts.aim(surface, start, label)
+    aimed = Aim.new(surface, start, label)
     aimed.start.face == start.face
       and not aimed.frame.is_flat()
       and identical(result, cut_with(surface, aimed.start, aimed.frame))
@@ -94,7 +95,7 @@ pub fn wrap(surface: Surface, start: Anchor, label: Wrap) -> Patch fails Problem
     surface.holds(start) and not geometry.is_sliver(surface.given_corners(start.face))
   }
 
-  aim = starts.aim(surface, start, label)
+  aim = Aim.new(surface, start, label)
   cut_with(surface, aim.start, aim.frame)
 }
 

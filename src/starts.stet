@@ -1,54 +1,14 @@
-// Decides whether a start is on an edge or a vertex, given that its weights were rounded, and puts
-// a wrap at its start.
+// Decides whether a start is on an edge or a vertex, given that its weights were rounded.
 
 import ./axis { Spindle }
 import ./clip
-import ./frame { Frame, check_ratio }
+import ./frame { Frame }
 import ./geometry { Weights }
-import ./problem { Problem }
 import ./surface { Anchor, Surface, weight_slack }
-import ./wrap { Sleeve, Wrap }
-
-// A wrap's box, and the start that's at its middle.
-internal data Aim { frame: Frame, start: Anchor }
-
-// Checks a wrap, and puts its box at its start.
-internal fn aim(surface: Surface, start: Anchor, wrap: Wrap) -> Aim fails Problem {
-  claim never panics
-  claim terminates
-  claim if succeeds {
-    result.start.face == start.face and not result.frame.is_flat()
-  }
-
-  // Only a start on a face that the axis touches is moved, and then only onto an edge that it's
-  // nearly on.
-  claim if succeeds and not Spindle.new(wrap.axis).touches(surface.corners(start.face)) {
-    identical(result.start, start)
-  }
-
-  claim if succeeds {
-    every k in 0..3 {
-      if start.weights[k] > 1e-4 { result.start.weights[k] > 0.0 }
-    }
-  }
-
-  spindle = Spindle.new(wrap.axis)
-  if not wrap.has_sizes() { fail :bad_size }
-  if not wrap.fade.is_valid() { fail :bad_fade }
-  if not surface.holds(start) { fail :bad_anchor }
-
-  // This comes first, since the axis touches every face once rounding is as large as the mesh.
-  corners = surface.corners(start.face)
-  check_ratio(min(wrap.height, wrap.depth), corners, spindle.largest_coordinate())
-
-  middle = off_axis(surface, spindle, start) else fail :start_outside_box
-  sleeve = Sleeve.new(wrap, spindle, corners, middle.weights)
-  Aim { frame: Frame.round(sleeve, wrap.fade), start: middle }
-}
 
 // A start on a face that the axis touches will only do if it's on another face too. Then it's put
 // right on their edge or vertex, so that its measures are that other face's.
-fn off_axis(surface: Surface, spindle: Spindle, start: Anchor) -> Anchor? {
+internal fn off_axis(surface: Surface, spindle: Spindle, start: Anchor) -> Anchor? {
   proved require surface.holds(start)
 
   claim if result is some(found) {
