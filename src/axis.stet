@@ -2,7 +2,7 @@
 
 import math { tau }
 import vectors { Vec2, vec2, vec3 }
-import ./angles { short_way }
+import ./angles { Angles, short_way }
 import ./geometry { Vec3, Weights }
 import ./problem { Problem }
 import ./unit { unit }
@@ -53,14 +53,14 @@ internal fn Spindle.outward(self, corners: [Vec3; 3]) -> Vec3 {
 // Whether the axis passes through a face, or within rounding of it.
 internal fn Spindle.touches(self, corners: [Vec3; 3]) -> Bool {
   [a, b, c] = @measures(corners)
-  @grazes(corners) or angles.encircle([a.x, b.x, c.x])
+  @touches_at(corners, [a.x, b.x, c.x])
 }
 
-// Whether it passes within rounding of a face's outline.
-internal fn Spindle.grazes(self, corners: [Vec3; 3]) -> Bool {
+// The same, given the corners' angles. They may be measured from anywhere, and either way round.
+internal fn Spindle.touches_at(self, corners: [Vec3; 3], turns: Angles) -> Bool {
   (a, b, c) = (@offset(corners[0]), @offset(corners[1]), @offset(corners[2]))
-  min(distance_to_edge(a, b), min(distance_to_edge(b, c), distance_to_edge(c, a)))
-    <= @noise(corners)
+  to_outline = min(distance_to_edge(a, b), min(distance_to_edge(b, c), distance_to_edge(c, a)))
+  to_outline <= @noise(corners) or angles.encircle(turns)
 }
 
 // How much of a corner's distance from the axis may be due to rounding.

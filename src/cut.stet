@@ -2,7 +2,7 @@
 
 import ./aim { Aim }
 import ./connected { are_connected }
-import ./frame { Facing, Frame }
+import ./frame { Frame }
 import ./geometry
 import ./parts { Part, part_of }
 import ./patch { Patch }
@@ -12,7 +12,7 @@ import ./reach { is_reached }
 import ./spread
 import ./starts
 import ./surface { Anchor, Surface }
-import ./turning { facing_of }
+import ./turning
 import ./wrap as wraps { Wrap }
 
 pub fn cut(surface: Surface, start: Anchor, projector: Projector) -> Patch fails Problem {
@@ -238,7 +238,8 @@ spec fn stays_bare(surface: Surface, frame: Frame, face: Int) -> Bool {
   require 0 <= face < surface.faces.size
 
   corners = surface.given_corners(face)
-  surface.is_collapsed(face) or (geometry.is_sliver(corners) and frame.facing(corners) is :away)
+  surface.is_collapsed(face)
+    or (geometry.is_sliver(corners) and turning.by_normal(frame, corners) is :away)
 }
 
 fn why_empty(surface: Surface, frame: Frame, start: Anchor) -> Problem {
@@ -248,11 +249,10 @@ fn why_empty(surface: Surface, frame: Frame, start: Anchor) -> Problem {
     not geometry.is_sliver(surface.given_corners(start.face))
   }
 
-  // A face that the axis touches is no reason to give a vaguer answer, whichever way it's turned.
+  // A sliver is never to blame, even if it stops the picture because the axis touches it.
   is_away = surface.faces_at(start).all(face => {
-    is_touched = frame.touches_axis(surface.corners(face))
-    facing = if is_touched { Facing.away } else { facing_of(surface, frame, face) }
-    facing.stops_picture(surface.given_corners(face))
+    turning.facing_if_passable(surface, frame, face) is none
+      and geometry.has_width(surface.given_corners(face))
   })
 
   if is_away { :start_turned_away } else { :nothing_covered }

@@ -11,7 +11,7 @@ import ./wrap { Sleeve }
 
 // A projector or a wrap that has been checked. It has coordinates of its own, in which the box runs
 // from -1 to 1 on each axis, x goes right, y goes down and z goes the way that the picture travels.
-internal type Frame { shape: Shape, fade: Fade }
+internal type Frame { shape: Shape, internal readonly fade: Fade }
   claim @fade.is_valid()
 
 type Shape = flat(Slab) | round(Sleeve)
@@ -114,42 +114,14 @@ internal fn check_ratio(side: F64, corners: [Vec3; 3], origin_coordinate: F64) {
 }
 
 // The way that the picture travels into a face.
-fn Frame.forward(self, corners: [Vec3; 3]) -> Vec3 {
+internal fn Frame.forward(self, corners: [Vec3; 3]) -> Vec3 {
   match @shape {
     :flat(slab) => slab.forward
     :round(sleeve) => sleeve.forward(corners)
   }
 }
 
-// How a face is turned. One that has no area isn't turned any way, so it gets none of the picture,
-// but doesn't stop it from spreading.
-internal type Facing = toward(F64) | away | no_area
-
-// A sliver may only be turned away by rounding, so the picture spreads through it all the same.
-internal fn Facing.stops_picture(self, corners: [Vec3; 3]) -> Bool {
-  self is :away and geometry.has_width(corners)
-}
-
 // Whether a triangle's normal points against the way that the picture travels.
 internal spec fn Frame.sees_front_of(self, corners: [Vec3; 3]) -> Bool {
   (corners[1] - corners[0]).cross(corners[2] - corners[0]).dot(@forward(corners)) < 0.0
-}
-
-internal fn Frame.facing(self, corners: [Vec3; 3]) -> Facing {
-  claim if result is :toward(opacity) { 0.0 < opacity <= 1.0 and @sees_front_of(corners) }
-
-  // Only a face that has collapsed is turned no way at all.
-  claim (result is :no_area) == geometry.is_collapsed(corners)
-
-  normal = geometry.normal_of(corners)
-  noise = geometry.normal_noise(corners)
-  if normal.max_abs_component() <= noise { return :no_area }
-
-  forward = @forward(corners)
-  head_on = -normal.dot(forward)
-  if not head_on > noise { return :away }
-
-  tangent = (normal / head_on).cross(forward).length()
-  opacity = @fade.opacity(tangent.atan().to_degrees())
-  if opacity > 0.0 { :toward(opacity) } else { :away }
 }

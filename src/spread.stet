@@ -6,7 +6,7 @@ import ./angles { End }
 import ./around
 import ./clip { Corner }
 import ./edges { are_along_one_edge }
-import ./frame { Facing, Frame }
+import ./frame { Frame }
 import ./geometry
 import ./lists { starts_with }
 import ./parts { Part, part_of }
@@ -14,7 +14,7 @@ import ./places { places_of }
 import ./problem { Problem }
 import ./reach { is_open, is_reached }
 import ./surface { Anchor, Surface }
-import ./turning { facing_of, is_hairline }
+import ./turning { Facing, facing_of, is_hairline }
 
 // A part of a face that the picture has reached, and what there is of it in the box.
 internal data Piece { face: Int, end: End?, facing: Facing, corners: List<Corner> }

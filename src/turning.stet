@@ -2,10 +2,35 @@
 //
 // That goes by the corners that the caller gave, since welding can tilt a narrow face any way.
 
-import ./frame { Facing, Frame }
-import ./geometry
+import ./frame { Frame }
+import ./geometry { Vec3 }
 import ./surface { Surface }
 
+// How a face is turned. One that has no area isn't turned any way, so it gets none of the picture,
+// but doesn't stop it from spreading.
+internal type Facing = toward(F64) | away | no_area
+
+// How a triangle is turned, going by its normal alone.
+internal fn by_normal(frame: Frame, corners: [Vec3; 3]) -> Facing {
+  claim if result is :toward(opacity) { 0.0 < opacity <= 1.0 and frame.sees_front_of(corners) }
+
+  // Only a face that has collapsed is turned no way at all.
+  claim (result is :no_area) == geometry.is_collapsed(corners)
+
+  normal = geometry.normal_of(corners)
+  noise = geometry.normal_noise(corners)
+  if normal.max_abs_component() <= noise { return :no_area }
+
+  forward = frame.forward(corners)
+  head_on = -normal.dot(forward)
+  if not head_on > noise { return :away }
+
+  tangent = (normal / head_on).cross(forward).length()
+  opacity = frame.fade.opacity(tangent.atan().to_degrees())
+  if opacity > 0.0 { :toward(opacity) } else { :away }
+}
+
+// The same for a face of a surface, which is also turned away if it would mirror a wrap.
 internal fn facing_of(surface: Surface, frame: Frame, face: Int) -> Facing {
   require 0 <= face < surface.faces.size
 
@@ -18,17 +43,18 @@ internal fn facing_of(surface: Surface, frame: Frame, face: Int) -> Facing {
   claim (result is :no_area) == surface.is_collapsed(face)
 
   if geometry.repeats_vertex(surface.faces[face]) { return :no_area }
-  facing = frame.facing(surface.given_corners(face))
+  facing = by_normal(frame, surface.given_corners(face))
   if facing is :toward(_) and reads_backward(surface, frame, face) { :away } else { facing }
 }
 
-// The same, or none if the face stops the picture or a wrap's axis touches it.
+// The same, or none if the face stops the picture. One that a wrap's axis touches always does. So
+// does one that's turned away, unless it's a sliver, which may only be turned away by rounding.
 internal fn facing_if_passable(surface: Surface, frame: Frame, face: Int) -> Facing? {
   require 0 <= face < surface.faces.size
 
   if frame.touches_axis(surface.corners(face)) { return none }
   facing = facing_of(surface, frame, face)
-  if facing.stops_picture(surface.given_corners(face)) { none } else { facing }
+  if facing is :away and geometry.has_width(surface.given_corners(face)) { none } else { facing }
 }
 
 // Whether a wrap would mirror the picture on a face that isn't thin. The picture falls by the first

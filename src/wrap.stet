@@ -104,8 +104,10 @@ internal fn Sleeve.forward(self, corners: [Vec3; 3]) -> Vec3 {
   @spindle.outward(corners) * -@side.sign()
 }
 
+// This goes by the same rounded angles that `place` does, so that no face which is let into the box
+// goes all the way round it.
 internal fn Sleeve.touches_axis(self, corners: [Vec3; 3]) -> Bool {
-  @spindle.grazes(corners) or angles.encircle(@angles(corners))
+  @spindle.touches_at(corners, @angles(corners))
 }
 
 // A face is squashed to a line, but for rounding, if it has under this share of its bounding box in
