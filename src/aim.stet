@@ -19,7 +19,7 @@ internal fn Aim.new(surface: Surface, start: Anchor, wrap: Wrap) -> Aim fails Pr
 
   // Only a start on a face that the axis touches is moved, and then only onto an edge that it's
   // nearly on.
-  claim if succeeds and not Spindle.new(wrap.axis).touches(surface.corners(start.face)) {
+  claim if succeeds and not Spindle.new(wrap.axis).touches(surface.first_copy_corners(start.face)) {
     identical(result.start, start)
   }
 
@@ -35,7 +35,7 @@ internal fn Aim.new(surface: Surface, start: Anchor, wrap: Wrap) -> Aim fails Pr
   if not surface.holds(start) { fail :bad_anchor }
 
   // This comes first, since the axis touches every face once rounding is as large as the mesh.
-  corners = surface.corners(start.face)
+  corners = surface.first_copy_corners(start.face)
   check_ratio(min(wrap.height, wrap.depth), corners, spindle.largest_coordinate())
 
   middle = starts.off_axis(surface, spindle, start) else fail :start_outside_box

@@ -23,7 +23,7 @@ pub fn cut(surface: Surface, start: Anchor, projector: Projector) -> Patch fails
   claim if succeeds {
     patch.are_shared(surface, result.vertices) and every triangle in result.triangles {
       patch.are_on(surface, result.vertices, triangle.vertices, triangle.face)
-        and geometry.are_distinct(surface.faces[triangle.face])
+        and geometry.are_distinct_spec(surface.faces[triangle.face])
     }
   }
 
@@ -71,7 +71,7 @@ pub fn cut(surface: Surface, start: Anchor, projector: Projector) -> Patch fails
 
   // A start on a sliver isn't refused as turned away.
   claim if fails :start_turned_away {
-    surface.holds(start) and not geometry.is_sliver(surface.given_corners(start.face))
+    surface.holds(start) and not geometry.is_sliver_spec(surface.given_corners(start.face))
   }
 
   // Nothing spills out of the box, and each vertex shows the point of the picture that's over it.
@@ -92,7 +92,7 @@ pub fn wrap(surface: Surface, start: Anchor, label: Wrap) -> Patch fails Problem
   }
 
   claim if fails :start_turned_away {
-    surface.holds(start) and not geometry.is_sliver(surface.given_corners(start.face))
+    surface.holds(start) and not geometry.is_sliver_spec(surface.given_corners(start.face))
   }
 
   aim = Aim.new(surface, start, label)
@@ -107,7 +107,7 @@ fn cut_with(surface: Surface, start: Anchor, frame: Frame) -> Patch fails Proble
   claim if succeeds {
     patch.are_shared(surface, result.vertices) and every triangle in result.triangles {
       patch.are_on(surface, result.vertices, triangle.vertices, triangle.face)
-        and geometry.are_distinct(surface.faces[triangle.face])
+        and geometry.are_distinct_spec(surface.faces[triangle.face])
     }
   }
 
@@ -174,13 +174,13 @@ fn cut_with(surface: Surface, start: Anchor, frame: Frame) -> Patch fails Proble
     every triangle in result.triangles {
       0.0 < triangle.opacity <= 1.0
         and frame.sees_front_of(surface.given_corners(triangle.face))
-        and not frame.touches_axis(surface.corners(triangle.face))
+        and not frame.touches_axis(surface.first_copy_corners(triangle.face))
         and not turning.reads_backward(surface, frame, triangle.face)
     }
   }
 
   claim if fails :start_turned_away {
-    surface.holds(start) and not geometry.is_sliver(surface.given_corners(start.face))
+    surface.holds(start) and not geometry.is_sliver_spec(surface.given_corners(start.face))
   }
 
   claim if succeeds {
@@ -188,12 +188,14 @@ fn cut_with(surface: Surface, start: Anchor, frame: Frame) -> Patch fails Proble
   }
 
   if not surface.holds(start) { fail :bad_anchor }
-  frame.check_precision(surface.corners(start.face))
+  frame.check_precision(surface.first_copy_corners(start.face))
   if not starts.is_in_box(surface, frame, start) { fail :start_outside_box }
 
   settled = starts.settle(surface, frame, start)
   pieces = spread.from_anchor(surface, frame, settled)
-  for piece in pieces { frame.check_precision(surface.corners(piece.face)) }
+  for piece in pieces {
+    frame.check_precision(surface.first_copy_corners(piece.face))
+  }
 
   proof reach.stays_connected(surface, frame, settled)
   proof patch.pieces_meet(surface, frame, pieces)
@@ -238,21 +240,21 @@ spec fn stays_bare(surface: Surface, frame: Frame, face: Int) -> Bool {
   require 0 <= face < surface.faces.size
 
   corners = surface.given_corners(face)
-  surface.is_collapsed(face)
-    or (geometry.is_sliver(corners) and turning.by_normal(frame, corners) is :away)
+  surface.is_degenerate(face)
+    or (geometry.is_sliver_spec(corners) and turning.by_normal(frame, corners) is :away)
 }
 
 fn why_empty(surface: Surface, frame: Frame, start: Anchor) -> Problem {
   require 0 <= start.face < surface.faces.size
 
   claim if result is :start_turned_away {
-    not geometry.is_sliver(surface.given_corners(start.face))
+    not geometry.is_sliver_spec(surface.given_corners(start.face))
   }
 
   // A sliver is never to blame, even if it stops the picture because the axis touches it.
   is_away = surface.faces_at(start).all(face => {
     turning.facing_if_passable(surface, frame, face) is none
-      and geometry.has_width(surface.given_corners(face))
+      and not geometry.is_sliver(surface.given_corners(face))
   })
 
   if is_away { :start_turned_away } else { :nothing_covered }

@@ -1,4 +1,7 @@
 // Points and triangles.
+//
+// Here and in the other modules, `name_spec` is the rule that claims go by, and `name` is the code
+// that's proved to follow it. They're written separately, so that one slip can't change both.
 
 import vectors
 
@@ -21,15 +24,15 @@ internal spec fn is_used(faces: [Face], vertex: Int) -> Bool {
   any face in faces { has_vertex(face, vertex) }
 }
 
-internal spec fn are_distinct(face: Face) -> Bool {
+internal spec fn are_distinct_spec(face: Face) -> Bool {
   face[0] != face[1] and face[1] != face[2] and face[2] != face[0]
 }
 
-internal fn repeats_vertex(face: Face) -> Bool {
-  claim result == not are_distinct(face)
+internal fn are_distinct(face: Face) -> Bool {
+  claim result == are_distinct_spec(face)
 
   [a, b, c] = face
-  a == b or b == c or c == a
+  not (a == b or b == c or c == a)
 }
 
 // Finding an area takes a length to the fourth power, which has to fit in an F64.
@@ -112,40 +115,40 @@ internal fn normal_of(corners: [Vec3; 3]) -> Vec3 {
 
 internal fn area_of(corners: [Vec3; 3]) -> F64 { normal_of(corners).length() / 2.0 }
 
-// Whether a triangle's area is nothing but rounding.
-internal spec fn is_collapsed(corners: [Vec3; 3]) -> Bool {
+// Whether a triangle's area is more than rounding.
+internal spec fn has_area_spec(corners: [Vec3; 3]) -> Bool {
   [a, b, c] = corners
   extent = max((b - a).max_abs_component(), (c - a).max_abs_component())
-  (b - a).cross(c - a).max_abs_component()
-    <= max(32.0 * F64.epsilon() * extent * largest_coordinate(corners), 1e-150)
+  noise = max(32.0 * F64.epsilon() * extent * largest_coordinate(corners), 1e-150)
+  not (b - a).cross(c - a).max_abs_component() <= noise
 }
 
 internal fn has_area(corners: [Vec3; 3]) -> Bool {
-  claim result == not is_collapsed(corners)
+  claim result == has_area_spec(corners)
 
   not normal_of(corners).max_abs_component() <= normal_noise(corners)
 }
 
 // Whether a triangle's height over its longest edge is so small that rounding its corners to F32
 // could decide which way it's turned.
-internal spec fn is_sliver(corners: [Vec3; 3]) -> Bool {
+internal spec fn is_sliver_spec(corners: [Vec3; 3]) -> Bool {
   [a, b, c] = corners
   longest = max((b - a).length(), max((c - b).length(), (a - c).length()))
   width = (b - a).cross(c - a).length() / longest
   width <= 1e-6 * largest_coordinate(corners) and width <= 1e-3 * longest
 }
 
-internal fn has_width(corners: [Vec3; 3]) -> Bool {
-  claim result == not is_sliver(corners)
+internal fn is_sliver(corners: [Vec3; 3]) -> Bool {
+  claim result == is_sliver_spec(corners)
 
   longest = longest_edge(corners)
   max_sliver_width = min(1e-6 * largest_coordinate(corners), 1e-3 * longest)
-  not normal_of(corners).length() / longest <= max_sliver_width
+  normal_of(corners).length() / longest <= max_sliver_width
 }
 
 // Whether a triangle's height over its longest edge is at most a tenth of that edge.
 internal fn is_thin(corners: [Vec3; 3]) -> Bool {
-  claim if is_sliver(corners) { result }
+  claim if is_sliver_spec(corners) { result }
 
   longest = longest_edge(corners)
   prove not longest < 0.0

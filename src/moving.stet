@@ -83,7 +83,7 @@ proof fn patch_stays_within(surface: Surface, sticker: Patch, pose: [Vec3]) {
   require patch.follow_own_faces(surface, sticker.vertices, sticker.triangles)
   require every triangle in sticker.triangles {
     patch.are_on(surface, sticker.vertices, triangle.vertices, triangle.face)
-      and geometry.are_distinct(surface.faces[triangle.face])
+      and geometry.are_distinct_spec(surface.faces[triangle.face])
   }
 
   claim every triangle in sticker.triangles {
@@ -116,8 +116,8 @@ spec fn lies_within(point: Vec3, face: Face, pose: [Vec3]) -> Bool {
 proof fn vertex_stays_within(surface: Surface, vertex: Vertex, face: Int, pose: [Vec3]) {
   require is_untorn(surface, pose), is_within_face(vertex.anchor.weights)
   require vertex.has_given_sources(surface), vertex.is_on(surface, face)
-  require geometry.are_distinct(surface.faces[vertex.anchor.face])
-  require geometry.are_distinct(surface.faces[face])
+  require geometry.are_distinct_spec(surface.faces[vertex.anchor.face])
+  require geometry.are_distinct_spec(surface.faces[face])
 
   spec point = point_on(vertex.sources, vertex.anchor.weights, pose)
   claim lies_within(point, surface.given_face(face), pose)
@@ -154,7 +154,9 @@ proof fn own_point(face: Face, weights: Weights, pose: [Vec3]) {
 // A point on the outline of one face is within any other that has the vertices that it blends.
 proof fn shared_point(mine: Face, theirs: Face, weights: Weights, pose: [Vec3]) {
   require geometry.are_in_range(pose), is_among(mine, pose.size), is_among(theirs, pose.size)
-  require geometry.are_distinct(mine), geometry.are_distinct(theirs), is_within_face(weights)
+  require geometry.are_distinct_spec(mine),
+    geometry.are_distinct_spec(theirs),
+    is_within_face(weights)
   require any k in 0..3 { weights[k] == 0.0 }
   require every k in 0..3 { weights[k] == 0.0 or geometry.has_vertex(theirs, mine[k]) }
 

@@ -7,8 +7,8 @@ import ./surface { Anchor, Surface }
 internal fn among(surface: Surface, point: Vec3, is_wanted: pure fn([Vec3; 3]) -> Bool) -> Anchor? {
   claim match result {
     some(anchor) =>
-      0 <= anchor.face < surface.faces.size and is_wanted(surface.corners(anchor.face))
-    none => every face in 0..surface.faces.size { not is_wanted(surface.corners(face)) }
+      0 <= anchor.face < surface.faces.size and is_wanted(surface.first_copy_corners(anchor.face))
+    none => every face in 0..surface.faces.size { not is_wanted(surface.first_copy_corners(face)) }
   }
 
   // Ties are settled at the end, since two faces that tie with a third may not tie with each other.
@@ -16,10 +16,12 @@ internal fn among(surface: Surface, point: Vec3, is_wanted: pure fn([Vec3; 3]) -
   for face in 0..surface.faces.size {
     // A face that's wanted is only passed over for another.
     invariant best is not none
-      or every earlier in 0..face { not is_wanted(surface.corners(earlier)) }
-    invariant every rival in rivals { 0 <= rival < face and is_wanted(surface.corners(rival)) }
+      or every earlier in 0..face { not is_wanted(surface.first_copy_corners(earlier)) }
+    invariant every rival in rivals {
+      0 <= rival < face and is_wanted(surface.first_copy_corners(rival))
+    }
 
-    corners = surface.corners(face)
+    corners = surface.first_copy_corners(face)
     if best is not none and is_beyond(corners, point, max_distance) { continue }
     if not is_wanted(corners) { continue }
 
@@ -36,7 +38,7 @@ internal fn among(surface: Surface, point: Vec3, is_wanted: pure fn([Vec3; 3]) -
 
   (face, leader) = try best
   anchor = Anchor { face, weights: leader.weights }
-  if leader.looks_at(surface.corners(face), point) { return anchor }
+  if leader.looks_at(surface.first_copy_corners(face), point) { return anchor }
   first_looking_at(surface, point, rivals, leader) else anchor
 }
 
@@ -48,7 +50,7 @@ fn first_looking_at(surface: Surface, point: Vec3, rivals: [Int], leader: Candid
 
   max_distance = leader.max_distance(point)
   for face in rivals {
-    corners = surface.corners(face)
+    corners = surface.first_copy_corners(face)
     if is_beyond(corners, point, max_distance) { continue }
 
     found = on_triangle(corners, point)

@@ -13,7 +13,8 @@ import ./surface { Anchor, Surface }
 internal data Part { face: Int, end: End? }
 
 internal spec fn Part.is_on(self, surface: Surface, frame: Frame) -> Bool {
-  0 <= @face < surface.faces.size and (@end is not none) == frame.is_at_back(surface.corners(@face))
+  0 <= @face < surface.faces.size
+    and (@end is not none) == frame.is_at_back(surface.first_copy_corners(@face))
 }
 
 // No two parts of a mesh have the same number.
@@ -27,7 +28,7 @@ internal fn part_of(surface: Surface, frame: Frame, face: Int, toward: End) -> P
 
   // This spares a flat cut from looking up the corners.
   if frame.is_flat() { return Part { face, end: none } }
-  Part { face, end: if frame.is_at_back(surface.corners(face)) { toward } else { none } }
+  Part { face, end: if frame.is_at_back(surface.first_copy_corners(face)) { toward } else { none } }
 }
 
 // The end that the picture is on its way toward, when it leaves a part by one of its sides.
@@ -42,5 +43,7 @@ internal fn Part.heading(self, surface: Surface, frame: Frame, side: Int) -> End
 internal fn first_heading(surface: Surface, frame: Frame, start: Anchor) -> End {
   require 0 <= start.face < surface.faces.size
 
-  angles.end_at(frame.angle(surface.corners(start.face)[geometry.heavy_corner(start.weights)]))
+  angles.end_at(
+    frame.angle(surface.first_copy_corners(start.face)[geometry.heavy_corner(start.weights)])
+  )
 }

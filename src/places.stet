@@ -39,12 +39,12 @@ internal spec fn places_of(surface: Surface, frame: Frame, part: Part) -> [Vec3;
 
   require 0 <= part.face < surface.faces.size
 
-  frame.places(surface.corners(part.face), part.end)
+  frame.places(surface.first_copy_corners(part.face), part.end)
 }
 
 // Whether a part is one that its face has, and the axis doesn't touch that face.
 internal spec fn is_off_axis(surface: Surface, frame: Frame, part: Part) -> Bool {
-  part.is_on(surface, frame) and not frame.touches_axis(surface.corners(part.face))
+  part.is_on(surface, frame) and not frame.touches_axis(surface.first_copy_corners(part.face))
 }
 
 // Whether a part leaves a vertex at its own angle.

@@ -16,9 +16,9 @@ import ./turning { facing_of }
 internal spec fn is_open(surface: Surface, frame: Frame, part: Part) -> Bool {
   opaque
   0 <= part.face < surface.faces.size
-    and not frame.touches_axis(surface.corners(part.face))
+    and not frame.touches_axis(surface.first_copy_corners(part.face))
     and (facing_of(surface, frame, part.face) is not :away
-      or geometry.is_sliver(surface.given_corners(part.face)))
+      or geometry.is_sliver_spec(surface.given_corners(part.face)))
     and clip.is_partly_in_box(places_of(surface, frame, part))
 }
 
@@ -29,17 +29,18 @@ pub proof fn open_faces_look_back(surface: Surface, frame: Frame, part: Part) {
 
   spec corners = surface.given_corners(part.face)
   claim frame.sees_front_of(corners)
-    or surface.is_collapsed(part.face)
-    or geometry.is_sliver(corners)
+    or surface.is_degenerate(part.face)
+    or geometry.is_sliver_spec(corners)
 }
 
 // A sliver never stops the picture, whichever way it's turned, and nor does a face with no area.
 pub proof fn slivers_are_open(surface: Surface, frame: Frame, part: Part) {
   require 0 <= part.face < surface.faces.size
-  require geometry.is_sliver(surface.given_corners(part.face)) or surface.is_collapsed(part.face)
+  require geometry.is_sliver_spec(surface.given_corners(part.face))
+    or surface.is_degenerate(part.face)
 
   claim is_open(surface, frame, part)
-    == (not frame.touches_axis(surface.corners(part.face))
+    == (not frame.touches_axis(surface.first_copy_corners(part.face))
       and clip.is_partly_in_box(places_of(surface, frame, part)))
 }
 
@@ -64,10 +65,10 @@ internal spec fn keeps_to_side(surface: Surface, from: Int, to: Int) -> Bool {
   if not are_along_one_edge(surface.faces, from, to) { return false }
   (one, other) = (from / 3, to / 3)
   surface.faces[one][(from + 1) % 3] != surface.faces[other][(to + 1) % 3]
-    or geometry.is_sliver(surface.given_corners(one))
-    or geometry.is_sliver(surface.given_corners(other))
-    or surface.is_collapsed(one)
-    or surface.is_collapsed(other)
+    or geometry.is_sliver_spec(surface.given_corners(one))
+    or geometry.is_sliver_spec(surface.given_corners(other))
+    or surface.is_degenerate(one)
+    or surface.is_degenerate(other)
 }
 
 // Whether the picture can pass from one side's face to another's.

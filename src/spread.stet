@@ -14,7 +14,7 @@ import ./places { places_of }
 import ./problem { Problem }
 import ./reach { is_open, is_reached }
 import ./surface { Anchor, Surface }
-import ./turning { Facing, facing_of, is_hairline }
+import ./turning { Facing, facing_of, is_sliver_or_degenerate }
 
 // A part of a face that the picture has reached, and what there is of it in the box.
 internal data Piece { face: Int, end: End?, facing: Facing, corners: List<Corner> }
@@ -34,7 +34,7 @@ type Search {
 }
 
 // Sides that agree in all of this lead to the same parts.
-data Crossing { edge: (Int, Int), tail: Int, is_hairline: Bool, toward: End }
+data Crossing { edge: (Int, Int), tail: Int, is_sliver_or_degenerate: Bool, toward: End }
 
 fn Crossing.new(surface: Surface, side: Int, toward: End) -> Crossing {
   require 0 <= side < 3 * surface.faces.size
@@ -42,7 +42,7 @@ fn Crossing.new(surface: Surface, side: Int, toward: End) -> Crossing {
   Crossing {
     edge: edges.edge_of(surface.faces, side),
     tail: edges.tail_of(surface.faces, side),
-    is_hairline: is_hairline(surface, side / 3),
+    is_sliver_or_degenerate: is_sliver_or_degenerate(surface, side / 3),
     toward,
   }
 }
@@ -53,7 +53,7 @@ internal spec fn Piece.is_cut_from(self, surface: Surface, frame: Frame) -> Bool
   0 <= @face < surface.faces.size
     and places.is_off_axis(surface, frame, @part())
     and identical(@facing, facing_of(surface, frame, @face))
-    and (@facing is not :away or geometry.is_sliver(surface.given_corners(@face)))
+    and (@facing is not :away or geometry.is_sliver_spec(surface.given_corners(@face)))
     and geometry.are_in_range(places_of(surface, frame, @part()))
     and clip.is_piece_of(@corners, places_of(surface, frame, @part()))
     and every corner in @corners { places.is_cut_from(corner, surface, frame, @part()) }
@@ -61,7 +61,7 @@ internal spec fn Piece.is_cut_from(self, surface: Surface, frame: Frame) -> Bool
       0.0 < opacity <= 1.0
         and frame.sees_front_of(surface.given_corners(@face))
         and not turning.reads_backward(surface, frame, @face)
-        and geometry.are_distinct(surface.faces[@face])
+        and geometry.are_distinct_spec(surface.faces[@face])
     }
 }
 
@@ -186,8 +186,8 @@ fn are_on_one_side(surface: Surface, side: Int, other: Int) -> Bool {
   claim result == reach.keeps_to_side(surface, side, other)
 
   edges.tail_of(surface.faces, side) != edges.tail_of(surface.faces, other)
-    or is_hairline(surface, side / 3)
-    or is_hairline(surface, other / 3)
+    or is_sliver_or_degenerate(surface, side / 3)
+    or is_sliver_or_degenerate(surface, other / 3)
 }
 
 // Gives a part its piece, if it's due one. The picture either starts on it, or comes `across` from
@@ -233,7 +233,7 @@ fn piece_of(surface: Surface, frame: Frame, part: Part, facing: Facing) -> Piece
   Part { face, end } = part
 
   // A face that reaches this far is beyond what clipping can work with.
-  places = frame.places(surface.corners(face), end)
+  places = frame.places(surface.first_copy_corners(face), end)
   if not places.all(geometry.is_in_range) { fail Problem.box_too_small }
 
   corners = clip.to_box(places)

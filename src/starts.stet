@@ -17,10 +17,11 @@ internal fn off_axis(surface: Surface, spindle: Spindle, start: Anchor) -> Ancho
     }
   }
 
-  if not spindle.touches(surface.corners(start.face)) { return start }
+  if not spindle.touches(surface.first_copy_corners(start.face)) { return start }
 
   moved = Anchor { face: start.face, weights: without_slack(start.weights) }
-  is_beside = surface.faces_at(moved).any(face => not spindle.touches(surface.corners(face)))
+  is_beside =
+    surface.faces_at(moved).any(face => not spindle.touches(surface.first_copy_corners(face)))
   if is_beside { moved } else { none }
 }
 
@@ -95,5 +96,5 @@ internal fn settle(surface: Surface, frame: Frame, start: Anchor) -> Anchor {
 internal fn is_in_box(surface: Surface, frame: Frame, start: Anchor) -> Bool {
   require 0 <= start.face < surface.faces.size
 
-  clip.is_in_box(frame.place_at(surface.corners(start.face), start.weights))
+  clip.is_in_box(frame.place_at(surface.first_copy_corners(start.face), start.weights))
 }

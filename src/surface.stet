@@ -118,8 +118,8 @@ pub fn Surface.nearest(self, point: Vec3) -> Anchor fails Problem {
   claim if succeeds { 0 <= result.face < @faces.size }
 
   // No sticker can start on a face with no area, so one is only picked if there's nothing else.
-  claim if succeeds and geometry.is_collapsed(@corners(result.face)) {
-    every face in 0..@faces.size { geometry.is_collapsed(@corners(face)) }
+  claim if succeeds and not geometry.has_area_spec(@first_copy_corners(result.face)) {
+    every face in 0..@faces.size { not geometry.has_area_spec(@first_copy_corners(face)) }
   }
 
   if not geometry.is_in_range(point) { fail :bad_point }
@@ -132,7 +132,7 @@ pub fn Surface.nearest(self, point: Vec3) -> Anchor fails Problem {
 // Where an anchor is in space.
 pub fn Surface.position(self, anchor: Anchor) -> Vec3 fails Problem {
   if not @holds(anchor) { fail :bad_anchor }
-  geometry.point_at(@corners(anchor.face), anchor.weights)
+  geometry.point_at(@first_copy_corners(anchor.face), anchor.weights)
 }
 
 // How far a caller's weights may be off, which allows for a ray cast in F32.
@@ -241,7 +241,7 @@ spec fn Surface.is_welded_within(self, given: [Face], distance: F64) -> Bool {
 }
 
 // Where a face's first copies are, which is what the picture's place on it goes by.
-internal fn Surface.corners(self, face: Int) -> [Vec3; 3] {
+internal fn Surface.first_copy_corners(self, face: Int) -> [Vec3; 3] {
   require 0 <= face < @faces.size
 
   geometry.corners_of(@faces[face], @positions)
@@ -255,10 +255,11 @@ internal fn Surface.given_corners(self, face: Int) -> [Vec3; 3] {
 }
 
 // Whether a face has no area as the caller gave it, or has two corners that are welded together.
-internal spec fn Surface.is_collapsed(self, face: Int) -> Bool {
+// README.md says of both that they have no area.
+internal spec fn Surface.is_degenerate(self, face: Int) -> Bool {
   require 0 <= face < @faces.size
 
-  geometry.is_collapsed(@given_corners(face)) or not geometry.are_distinct(@faces[face])
+  not geometry.has_area_spec(@given_corners(face)) or not geometry.are_distinct_spec(@faces[face])
 }
 
 // The next side in the ring of those that lie along the same edge.

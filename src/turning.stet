@@ -14,8 +14,7 @@ internal type Facing = toward(F64) | away | no_area
 internal fn by_normal(frame: Frame, corners: [Vec3; 3]) -> Facing {
   claim if result is :toward(opacity) { 0.0 < opacity <= 1.0 and frame.sees_front_of(corners) }
 
-  // Only a face that has collapsed is turned no way at all.
-  claim (result is :no_area) == geometry.is_collapsed(corners)
+  claim (result is not :no_area) == geometry.has_area_spec(corners)
 
   normal = geometry.normal_of(corners)
   noise = geometry.normal_noise(corners)
@@ -40,9 +39,9 @@ internal fn facing_of(surface: Surface, frame: Frame, face: Int) -> Facing {
       and not reads_backward(surface, frame, face)
   }
 
-  claim (result is :no_area) == surface.is_collapsed(face)
+  claim (result is :no_area) == surface.is_degenerate(face)
 
-  if geometry.repeats_vertex(surface.faces[face]) { return :no_area }
+  if not geometry.are_distinct(surface.faces[face]) { return :no_area }
   facing = by_normal(frame, surface.given_corners(face))
   if facing is :toward(_) and reads_backward(surface, frame, face) { :away } else { facing }
 }
@@ -52,9 +51,13 @@ internal fn facing_of(surface: Surface, frame: Frame, face: Int) -> Facing {
 internal fn facing_if_passable(surface: Surface, frame: Frame, face: Int) -> Facing? {
   require 0 <= face < surface.faces.size
 
-  if frame.touches_axis(surface.corners(face)) { return none }
+  if frame.touches_axis(surface.first_copy_corners(face)) { return none }
   facing = facing_of(surface, frame, face)
-  if facing is :away and geometry.has_width(surface.given_corners(face)) { none } else { facing }
+  if facing is :away and not geometry.is_sliver(surface.given_corners(face)) {
+    none
+  } else {
+    facing
+  }
 }
 
 // Whether a wrap would mirror the picture on a face that isn't thin. The picture falls by the first
@@ -62,18 +65,20 @@ internal fn facing_if_passable(surface: Surface, frame: Frame, face: Int) -> Fac
 internal fn reads_backward(surface: Surface, frame: Frame, face: Int) -> Bool {
   require 0 <= face < surface.faces.size
 
-  (given, welded) = (surface.given_corners(face), surface.corners(face))
+  (given, welded) = (surface.given_corners(face), surface.first_copy_corners(face))
   (frame.mirrors(given) or (welded != given and frame.mirrors(welded)))
     and not geometry.is_thin(given)
 }
 
-// Whether a face is a sliver or has no area, and so is on either side of a sheet.
-internal fn is_hairline(surface: Surface, face: Int) -> Bool {
+// Such a face isn't on one side of a sheet more than the other.
+internal fn is_sliver_or_degenerate(surface: Surface, face: Int) -> Bool {
   require 0 <= face < surface.faces.size
 
-  claim result == (geometry.is_sliver(surface.given_corners(face)) or surface.is_collapsed(face))
+  claim result
+    == (geometry.is_sliver_spec(surface.given_corners(face)) or surface.is_degenerate(face))
 
   corners = surface.given_corners(face)
-  geometry.repeats_vertex(surface.faces[face])
-    or not (geometry.has_area(corners) and geometry.has_width(corners))
+  not geometry.are_distinct(surface.faces[face])
+    or not geometry.has_area(corners)
+    or geometry.is_sliver(corners)
 }

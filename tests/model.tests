@@ -192,7 +192,7 @@ pub fn coverage_from(
   opacities: [F64?],
 ) -> List<F64> {
   fractions = surface.faces.map(face => fraction_in_box(corners(face, places)))
-  is_hairline = List.filled_by(triangles.size, face => {
+  is_sliver_or_degenerate = List.filled_by(triangles.size, face => {
     opacities[face] is none or is_sliver(triangles[face])
   })
 
@@ -203,7 +203,7 @@ pub fn coverage_from(
     if not seen.add(face) or fractions[face] == 0.0 { continue }
     if opacities[face] is not none and not is_turned_away { covered[face] = fractions[face] }
     for other, vertices in surface.faces {
-      is_either_way = is_hairline[face] or is_hairline[other]
+      is_either_way = is_sliver_or_degenerate[face] or is_sliver_or_degenerate[other]
       if are_joined(places, surface.faces[face], vertices, is_either_way) { waiting.push(other) }
     }
   }

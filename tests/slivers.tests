@@ -1,4 +1,4 @@
-// Stickers across hairline faces.
+// Stickers across slivers.
 
 import math { tau }
 import random

@@ -576,7 +576,7 @@ internal proof fn shares_corner(
   at: Int,
 ) {
   require is_piece_of(my_piece, my_places), is_piece_of(their_piece, their_places)
-  require geometry.are_distinct(mine), geometry.are_distinct(theirs)
+  require geometry.are_distinct_spec(mine), geometry.are_distinct_spec(theirs)
   require are_placed_alike(mine, my_places, theirs, their_places)
   require 0 <= at < my_piece.size, geometry.is_common(my_piece[at].weights, mine, theirs)
 
@@ -629,7 +629,10 @@ proof fn is_their_end(
   k: Int,
   n: Int,
 ) {
-  require geometry.are_distinct(mine), geometry.are_distinct(theirs), 0 <= k < 3, 0 <= n <= 6
+  require geometry.are_distinct_spec(mine),
+    geometry.are_distinct_spec(theirs),
+    0 <= k < 3,
+    0 <= n <= 6
   require are_placed_alike(mine, my_places, theirs, their_places)
   require geometry.is_common(corner.weights, mine, theirs),
     every i in 0..3 { corner.weights[i] >= 0.0 }

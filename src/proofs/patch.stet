@@ -110,7 +110,7 @@ proof fn halves(x: F64) {
 }
 
 proof fn carries_site(mine: Face, weights: Weights, theirs: Face, carried: Weights) {
-  require geometry.are_distinct(mine), geometry.are_distinct(theirs)
+  require geometry.are_distinct_spec(mine), geometry.are_distinct_spec(theirs)
   require geometry.is_common(weights, mine, theirs),
     carried == geometry.carried_over(weights, mine, theirs)
 
