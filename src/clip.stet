@@ -51,7 +51,7 @@ internal fn to_box(places: [Vec3; 3]) -> List<Corner> {
   for n in 0..6 {
     invariant identical(piece, clipped(places, n))
 
-    // It's within the walls so far, and meets each side where that edge, clipped by itself, ends.
+    // It's within the walls so far, and meets each edge at the ends of that edge's stretch.
     invariant piece.is_empty() or is_trimmed(piece, places, n)
 
     proof stays_placed(piece, places, n)
@@ -65,12 +65,12 @@ internal fn to_box(places: [Vec3; 3]) -> List<Corner> {
   piece
 }
 
-// Whether a polygon is within both a face and the box, and meets each of the face's sides just at
+// Whether a polygon is within both a face and the box, and meets each of the face's edges just at
 // the ends of that edge's stretch.
 internal spec fn is_piece_of(piece: [Corner], places: [Vec3; 3]) -> Bool {
   piece.size >= 3
     and every corner in piece { corner.is_sound() }
-    and every k in 0..3 { fits(piece, k, side_stretch(places, k, 6)) }
+    and every k in 0..3 { fits(piece, k, edge_stretch(places, k, 6)) }
 }
 
 internal spec fn Corner.is_sound(self) -> Bool {
@@ -128,11 +128,11 @@ spec fn is_about_in_box(place: Vec3) -> Bool {
 
 internal fn is_in_box(place: Vec3) -> Bool { snap(place).max_abs_component() <= 1.0 }
 
-// Whether a piece has more than a single point of the side that's opposite its face's corner `k`.
+// Whether a piece has more than a single point of the edge that's opposite its face's corner `k`.
 internal fn runs_along(piece: [Corner], k: Int) -> Bool {
   require 0 <= k < 3
 
-  claim result == has_side(piece, k)
+  claim result == runs_along_spec(piece, k)
 
   for at, corner in piece {
     invariant every done in 0..at { not is_along(piece[done], next_after(piece, done), k) }
@@ -190,7 +190,7 @@ fn Wall.crossing(self, inside: Corner, outside: Corner) -> Corner {
   Corner { weights, place: @project(snap(inside.place * inner + outside.place * outer)) }
 }
 
-// A weight of 0 says that a corner is on a side of its face, so no other may underflow to 0.
+// A weight of 0 says that a corner is on an edge of its face, so no other may underflow to 0.
 const min_weight = 1e-300
 
 fn mix(one: F64, one_share: F64, other: F64, other_share: F64) -> F64 {

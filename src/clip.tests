@@ -8,7 +8,7 @@ test "a face inside the box is kept whole" {
   expect runs_along(piece, each(0..3))
 }
 
-test "a face around the box is cut to a rectangle, with none of its own sides" {
+test "a face around the box is cut to a rectangle, with none of its own edges" {
   piece = to_box([flat(-9.0, -9.0), flat(30.0, -9.0), flat(-9.0, 30.0)])
   expect piece.size == 4 and piece.all(corner => corner.place.abs() == flat(1.0, 1.0))
   expect not runs_along(piece, each(0..3))
@@ -23,7 +23,7 @@ test "a face that touches one wall and crosses another leaves nothing" {
   expect to_box([flat(1.0, 0.0), flat(3.0, 0.0), flat(1.0, 2.0)]).is_empty()
 }
 
-test "a side that only grazes the box's corner isn't a side of the piece" {
+test "an edge that only grazes the box's corner isn't an edge of the piece" {
   piece = to_box([flat(0.0, 0.0), flat(2.0, 0.0), flat(0.0, 2.0)])
   expect piece.size == 4 and not runs_along(piece, 0) and runs_along(piece, 1)
 }

@@ -119,24 +119,24 @@ fn is_beyond(corners: [Vec3; 3], target: Vec3, distance: F64) -> Bool {
 }
 
 fn on_triangle(corners: [Vec3; 3], target: Vec3) -> Candidate {
-  var best = on_side(corners, 0, target)
+  var best = on_edge(corners, 0, target)
   for from in 1..3 {
-    other = on_side(corners, from, target)
+    other = on_edge(corners, from, target)
     if other.beats(best, target) { best = other }
   }
 
-  // The sides compete with the inside, since rounding can tilt a sliver.
+  // The edges compete with the inside, since rounding can tilt a sliver.
   inside = directly_under(corners, target) else return best
   if best.beats(inside, target) { best } else { inside }
 }
 
-fn on_side(corners: [Vec3; 3], from: Int, target: Vec3) -> Candidate {
+fn on_edge(corners: [Vec3; 3], from: Int, target: Vec3) -> Candidate {
   require 0 <= from < 3
 
   to = (from + 1) % 3
-  side = corners[to] - corners[from]
-  along = side.dot(target - corners[from])
-  fraction = if along <= 0.0 { 0.0 } else { min(along / side.length_squared(), 1.0) }
+  edge = corners[to] - corners[from]
+  along = edge.dot(target - corners[from])
+  fraction = if along <= 0.0 { 0.0 } else { min(along / edge.length_squared(), 1.0) }
 
   var weights = [0.0; 3]
   weights[from] = 1.0 - fraction
@@ -144,7 +144,7 @@ fn on_side(corners: [Vec3; 3], from: Int, target: Vec3) -> Candidate {
   Candidate.new(corners, weights)
 }
 
-// It goes across the first side and then along it, so that on a thin triangle the second weight
+// It goes across the first edge and then along it, so that on a thin triangle the second weight
 // makes up for rounding in the first.
 fn directly_under(corners: [Vec3; 3], target: Vec3) -> Candidate? {
   [a, b, c] = corners

@@ -31,12 +31,12 @@ internal fn part_of(surface: Surface, frame: Frame, face: Int, toward: End) -> P
   Part { face, end: if frame.is_at_back(surface.first_copy_corners(face)) { toward } else { none } }
 }
 
-// The end that the picture is on its way toward, when it leaves a part by one of its sides.
-internal fn Part.heading(self, surface: Surface, frame: Frame, side: Int) -> End {
-  require 0 <= side < 3 * surface.faces.size
+// The end that the picture is on its way toward, when it leaves a part by one of its half-edges.
+internal fn Part.heading(self, surface: Surface, frame: Frame, half_edge: Int) -> End {
+  require 0 <= half_edge < 3 * surface.faces.size
 
   if frame.is_flat() { return angles.end_at(0.0) }
-  @end else angles.end_at(frame.angle(surface.positions[edges.edge_of(surface.faces, side).0]))
+  @end else angles.end_at(frame.angle(surface.positions[edges.edge_of(surface.faces, half_edge).0]))
 }
 
 // The same, when it leaves the start. Every face there has the vertex that this goes by.

@@ -210,7 +210,7 @@ internal proof fn lies_with_part(
   places_vertex(surface, frame, part, 2)
 }
 
-// How a corner on the side that's opposite corner `k` goes with that side's vertices.
+// How a corner on the edge that's opposite corner `k` goes with that edge's vertices.
 internal proof fn sides_corner(
   surface: Surface,
   frame: Frame,

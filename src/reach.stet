@@ -44,12 +44,12 @@ pub proof fn slivers_are_open(surface: Surface, frame: Frame, part: Part) {
       and clip.is_partly_in_box(places_of(surface, frame, part)))
 }
 
-// Whether more than a point of the edge that a side lies along is in the box, on the way toward one
-// end. Only an edge that passes the back is on the way to both.
-internal spec fn is_in_box(surface: Surface, frame: Frame, side: Int, toward: End) -> Bool {
+// Whether more than a point of the edge that a half-edge lies along is in the box, on the way
+// toward one end. Only an edge that passes the back is on the way to both.
+internal spec fn is_in_box(surface: Surface, frame: Frame, half_edge: Int, toward: End) -> Bool {
   opaque
-  if not 0 <= side < 3 * surface.faces.size { return false }
-  (low, high) = edges.edge_of(surface.faces, side)
+  if not 0 <= half_edge < 3 * surface.faces.size { return false }
+  (low, high) = edges.edge_of(surface.faces, half_edge)
   end: End? = if passes_back(surface, frame, low, high) { toward } else { none }
   (end is not none or end_of(surface, frame, low) == toward)
     and clip.has_length_in_box(
@@ -58,9 +58,9 @@ internal spec fn is_in_box(surface: Surface, frame: Frame, side: Int, toward: En
     )
 }
 
-// Whether two sides along one edge are on the same side of the sheet. Neighbors there run along
-// their edge in opposite directions. A sliver, or a face with no area, is on either side.
-internal spec fn keeps_to_side(surface: Surface, from: Int, to: Int) -> Bool {
+// Whether two half-edges along one edge are on the same side of the sheet. Neighbors there run
+// along their edge in opposite directions. A sliver, or a face with no area, is on either side.
+internal spec fn keeps_to_side_spec(surface: Surface, from: Int, to: Int) -> Bool {
   opaque
   if not are_along_one_edge(surface.faces, from, to) { return false }
   (one, other) = (from / 3, to / 3)
@@ -71,10 +71,10 @@ internal spec fn keeps_to_side(surface: Surface, from: Int, to: Int) -> Bool {
     or surface.is_degenerate(other)
 }
 
-// Whether the picture can pass from one side's face to another's.
+// Whether the picture can pass from one half-edge's face to another's.
 internal spec fn passes(surface: Surface, frame: Frame, from: Int, to: Int, toward: End) -> Bool {
   are_along_one_edge(surface.faces, from, to)
-    and keeps_to_side(surface, from, to)
+    and keeps_to_side_spec(surface, from, to)
     and is_in_box(surface, frame, from, toward)
     and is_open(surface, frame, part_of(surface, frame, to / 3, toward))
 }
@@ -128,13 +128,13 @@ internal proof fn stays_connected(surface: Surface, frame: Frame, start: Anchor)
     }
   }
 
-  prove every side in 0..3 * surface.faces.size {
+  prove every half_edge in 0..3 * surface.faces.size {
     every toward: End {
-      (low, high) = edges.edge_of(surface.faces, side)
-      if is_in_box(surface, frame, side, toward) { low != high }
+      (low, high) = edges.edge_of(surface.faces, half_edge)
+      if is_in_box(surface, frame, half_edge, toward) { low != high }
     }
   } by {
-    (low, _) = edges.edge_of(surface.faces, side)
+    (low, _) = edges.edge_of(surface.faces, half_edge)
     clip.point_has_no_length(place_of(surface, frame, low, none))
   }
 
@@ -160,10 +160,10 @@ proof fn holds_parts(
 ) {
   require connected.is_closed(surface.faces, faces), faces.has(start.face)
   require is_reached(surface, frame, start, reached)
-  require every side in 0..3 * surface.faces.size {
+  require every half_edge in 0..3 * surface.faces.size {
     every toward: End {
-      (low, high) = edges.edge_of(surface.faces, side)
-      if is_in_box(surface, frame, side, toward) { low != high }
+      (low, high) = edges.edge_of(surface.faces, half_edge)
+      if is_in_box(surface, frame, half_edge, toward) { low != high }
     }
   }
 

@@ -33,16 +33,16 @@ type Search {
   crossings: Set<Crossing> = Set(),
 }
 
-// Sides that agree in all of this lead to the same parts.
+// Half-edges that agree in all of this lead to the same parts.
 data Crossing { edge: (Int, Int), tail: Int, is_sliver_or_degenerate: Bool, toward: End }
 
-fn Crossing.new(surface: Surface, side: Int, toward: End) -> Crossing {
-  require 0 <= side < 3 * surface.faces.size
+fn Crossing.new(surface: Surface, half_edge: Int, toward: End) -> Crossing {
+  require 0 <= half_edge < 3 * surface.faces.size
 
   Crossing {
-    edge: edges.edge_of(surface.faces, side),
-    tail: edges.tail_of(surface.faces, side),
-    is_sliver_or_degenerate: is_sliver_or_degenerate(surface, side / 3),
+    edge: edges.edge_of(surface.faces, half_edge),
+    tail: edges.tail_of(surface.faces, half_edge),
+    is_sliver_or_degenerate: is_sliver_or_degenerate(surface, half_edge / 3),
     toward,
   }
 }
@@ -111,7 +111,7 @@ internal fn from_anchor(surface: Surface, frame: Frame, start: Anchor) -> List<P
   for done in 0..2 * surface.faces.size {
     invariant identical(search.start, start) and search.is_sound(surface, frame)
 
-    // The picture has been passed across each side of the pieces so far.
+    // The picture has been passed across each half-edge of the pieces so far.
     invariant are_crossed(surface, frame, search.pieces, 3 * done)
 
     if done >= search.pieces.size { break }
@@ -120,8 +120,8 @@ internal fn from_anchor(surface: Surface, frame: Frame, start: Anchor) -> List<P
       proof runs_along_edge(surface, frame, search.pieces[done], k)
       if clip.runs_along(search.pieces[done].corners, k) {
         part = search.pieces[done].part()
-        side = 3 * part.face + k
-        search.cross(surface, frame, side, part.heading(surface, frame, side))
+        half_edge = 3 * part.face + k
+        search.cross(surface, frame, half_edge, part.heading(surface, frame, half_edge))
       }
 
       proof crosses_one_more(surface, frame, before, search.pieces, done, k)
@@ -141,63 +141,64 @@ internal fn from_anchor(surface: Surface, frame: Frame, start: Anchor) -> List<P
 // A two-sided sheet has this many faces along an edge.
 const max_usual_ring = 4
 
-// Goes around a side's ring, and enters each face there that's on the same side of the sheet. A
-// long ring isn't gone around twice in the same way, or the time would grow with its square.
-fn Search.cross(edit self, surface: Surface, frame: Frame, side: Int, toward: End) {
-  require 0 <= side < 3 * surface.faces.size
-  proved require is_reached(surface, frame, @start, part_of(surface, frame, side / 3, toward))
-  proved require reach.is_in_box(surface, frame, side, toward), @is_sound(surface, frame)
-  proved require has_piece(@pieces, part_of(surface, frame, side / 3, toward))
+// Goes around a half-edge's ring, and enters each face there that's on the same side of the sheet.
+// A long ring isn't gone around twice in the same way, or the time would grow with its square.
+fn Search.cross(edit self, surface: Surface, frame: Frame, half_edge: Int, toward: End) {
+  require 0 <= half_edge < 3 * surface.faces.size
+  proved require is_reached(surface, frame, @start, part_of(surface, frame, half_edge / 3, toward))
+  proved require reach.is_in_box(surface, frame, half_edge, toward), @is_sound(surface, frame)
+  proved require has_piece(@pieces, part_of(surface, frame, half_edge / 3, toward))
 
   claim if succeeds { @extends(old self) and @is_sound(surface, frame) }
   claim succeeds or fails :box_too_small
-  claim if succeeds { is_crossed(surface, frame, @pieces, side, toward) }
+  claim if succeeds { is_crossed(surface, frame, @pieces, half_edge, toward) }
 
-  var other = surface.next_side(side)
+  var other = surface.next_half_edge(half_edge)
   for steps in 0..3 * surface.faces.size {
-    invariant are_along_one_edge(surface.faces, side, other)
+    invariant are_along_one_edge(surface.faces, half_edge, other)
     invariant @extends(old self) and @is_sound(surface, frame)
-    invariant steps < edges.distance(surface.faces, side, other)
+    invariant steps < edges.distance(surface.faces, half_edge, other)
     invariant every done in 0..3 * surface.faces.size {
-      if edges.distance(surface.faces, side, done) < edges.distance(surface.faces, side, other) {
-        is_entered(surface, frame, @pieces, side, done, toward)
+      if edges.distance(surface.faces, half_edge, done)
+          < edges.distance(surface.faces, half_edge, other) {
+        is_entered(surface, frame, @pieces, half_edge, done, toward)
       }
     }
 
-    if other == side {
-      proof crosses_alike(surface, frame, @pieces, side, toward)
-      if steps >= max_usual_ring { @crossings.add(Crossing.new(surface, side, toward)) }
+    if other == half_edge {
+      proof crosses_alike(surface, frame, @pieces, half_edge, toward)
+      if steps >= max_usual_ring { @crossings.add(Crossing.new(surface, half_edge, toward)) }
       return
     }
 
-    if steps == max_usual_ring - 1 and @crossings.has(Crossing.new(surface, side, toward)) {
+    if steps == max_usual_ring - 1 and @crossings.has(Crossing.new(surface, half_edge, toward)) {
       return
     }
 
-    @enter(surface, frame, part_of(surface, frame, other / 3, toward), across: (side, other))
-    other = surface.next_side(other)
+    @enter(surface, frame, part_of(surface, frame, other / 3, toward), across: (half_edge, other))
+    other = surface.next_half_edge(other)
   }
 }
 
 // Of two faces that run along their edge the same way, one is on the back of the other's sheet.
-fn are_on_one_side(surface: Surface, side: Int, other: Int) -> Bool {
-  proved require are_along_one_edge(surface.faces, side, other)
+fn keeps_to_side(surface: Surface, from: Int, to: Int) -> Bool {
+  proved require are_along_one_edge(surface.faces, from, to)
 
-  claim result == reach.keeps_to_side(surface, side, other)
+  claim result == reach.keeps_to_side_spec(surface, from, to)
 
-  edges.tail_of(surface.faces, side) != edges.tail_of(surface.faces, other)
-    or is_sliver_or_degenerate(surface, side / 3)
-    or is_sliver_or_degenerate(surface, other / 3)
+  edges.tail_of(surface.faces, from) != edges.tail_of(surface.faces, to)
+    or is_sliver_or_degenerate(surface, from / 3)
+    or is_sliver_or_degenerate(surface, to / 3)
 }
 
 // Gives a part its piece, if it's due one. The picture either starts on it, or comes `across` from
-// another face's side to its own. Whether that changes sides of the sheet is asked last, since it's
-// slow to work out, and most faces that it would keep out are turned away.
+// another face's half-edge to its own. Whether that changes sides of the sheet is asked last, since
+// it's slow to work out, and most faces that it would keep out are turned away.
 fn Search.enter(edit self, surface: Surface, frame: Frame, part: Part, across: (Int, Int)?) {
-  spec is_let_in = if across is some((side, other)) { reach.keeps_to_side(surface, side, other) }
+  spec is_let_in = if across is some((from, to)) { reach.keeps_to_side_spec(surface, from, to) }
 
   require 0 <= part.face < surface.faces.size
-  proved require if across is some((side, other)) { are_along_one_edge(surface.faces, side, other) }
+  proved require if across is some((from, to)) { are_along_one_edge(surface.faces, from, to) }
   proved require if is_let_in and is_open(surface, frame, part) {
     is_reached(surface, frame, @start, part)
   }
@@ -211,7 +212,7 @@ fn Search.enter(edit self, surface: Surface, frame: Frame, part: Part, across: (
   if @tried.has(part.number()) { return }
 
   if turning.facing_if_passable(surface, frame, part.face) is some(facing) {
-    if across is some((side, other)) and not are_on_one_side(surface, side, other) { return }
+    if across is some((from, to)) and not keeps_to_side(surface, from, to) { return }
     if piece_of(surface, frame, part, facing) is some(piece) { @pieces.push(piece) }
   }
 

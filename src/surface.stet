@@ -20,9 +20,9 @@ pub type Surface {
 
   // The caller's faces, if the surface is welded.
   before_welding: List<Face>? = none,
-  next_sides: List<Int>,
+  next_half_edges: List<Int>,
 }
-  claim edges.are_links(@faces, @next_sides)
+  claim edges.are_links(@faces, @next_half_edges)
   claim is_mesh(@positions, @faces)
   claim if @before_welding is some(given) {
     given.size == @faces.size and is_mesh(@positions, given)
@@ -41,8 +41,8 @@ pub fn Surface.new(take positions: List<Vec3>, take faces: List<Face>) -> Surfac
 
   check_positions(positions)
   check_faces(faces, positions.size)
-  next_sides = edges.link_sides(faces, positions.size)
-  Surface { positions, faces, next_sides }
+  next_half_edges = edges.link_half_edges(faces, positions.size)
+  Surface { positions, faces, next_half_edges }
 }
 
 // Like `new`, but vertices at exactly the same position count as one. Use it for a mesh that's
@@ -162,20 +162,20 @@ internal fn Surface.faces_at(self, anchor: Anchor) -> List<Int> {
     for k in 0..3 {
       invariant @are_found(anchor, found, seen, 3 * done + k)
 
-      side = 3 * found[done] + k
-      other = @next_side(side)
-      proof around.across(@faces, anchor, side, other)
-      if @is_on_side(anchor, other) and seen.add(other / 3) { found.push(other / 3) }
+      half_edge = 3 * found[done] + k
+      other = @next_half_edge(half_edge)
+      proof around.across(@faces, anchor, half_edge, other)
+      if @is_on_edge(anchor, other) and seen.add(other / 3) { found.push(other / 3) }
     }
   }
 
   proof pigeonhole_in_range(found, face => face, 0, @faces.size)
-  proof around.finds_all(@faces, anchor, @next_sides, found)
+  proof around.finds_all(@faces, anchor, @next_half_edges, found)
   found
 }
 
 // What's true of the faces that `faces_at` has found, once it has tried the first `done` of their
-// sides.
+// half-edges.
 spec fn Surface.are_found(self, anchor: Anchor, found: [Int], seen: Set<Int>, done: Int) -> Bool {
   seen.has(anchor.face)
     and found.all_distinct(face => face)
@@ -184,18 +184,18 @@ spec fn Surface.are_found(self, anchor: Anchor, found: [Int], seen: Set<Int>, do
     and every at, face in found {
       every k in 0..3 {
         if 3 * at + k < done {
-          around.has_next(@faces, anchor, @next_sides, found, 3 * face + k)
+          around.has_next(@faces, anchor, @next_half_edges, found, 3 * face + k)
         }
       }
     }
 }
 
-fn Surface.is_on_side(self, anchor: Anchor, side: Int) -> Bool {
-  require 0 <= anchor.face < @faces.size, 0 <= side < 3 * @faces.size
+fn Surface.is_on_edge(self, anchor: Anchor, half_edge: Int) -> Bool {
+  require 0 <= anchor.face < @faces.size, 0 <= half_edge < 3 * @faces.size
 
-  claim result == around.is_on_side(@faces, anchor, side)
+  claim result == around.is_on_edge_spec(@faces, anchor, half_edge)
 
-  (low, high) = edges.edge_of(@faces, side)
+  (low, high) = edges.edge_of(@faces, half_edge)
   if low == high { return false }  // Faces that share only this have just a vertex in common.
 
   for k, vertex in @faces[anchor.face] {
@@ -262,13 +262,13 @@ internal spec fn Surface.is_degenerate(self, face: Int) -> Bool {
   not geometry.has_area_spec(@given_corners(face)) or not geometry.are_distinct_spec(@faces[face])
 }
 
-// The next side in the ring of those that lie along the same edge.
-internal fn Surface.next_side(self, side: Int) -> Int {
-  require 0 <= side < 3 * @faces.size
+// The next half-edge in the ring of those that lie along the same edge.
+internal fn Surface.next_half_edge(self, half_edge: Int) -> Int {
+  require 0 <= half_edge < 3 * @faces.size
 
-  claim edges.is_next(@faces, side, result)
+  claim edges.is_next(@faces, half_edge, result)
 
-  @next_sides[side]
+  @next_half_edges[half_edge]
 }
 
 fn check_positions(positions: [Vec3]) {

@@ -52,8 +52,8 @@ pub proof fn sites_agree(surface: Surface, one: Vertex, other: Vertex) {
   }
 }
 
-// Whether this vertex's side opposite corner i, and the other's opposite j, are one edge with the
-// same weights. `turn` is 1 if the sides run the same way, and 2 if not.
+// Whether this vertex's edge opposite corner i, and the other's opposite j, are one edge with the
+// same weights. `turn` is 1 if the edges run the same way, and 2 if not.
 spec fn Vertex.matches_along(
   self,
   surface: Surface,

@@ -17,7 +17,7 @@ spec fn stretch_of(from: Vec3, to: Vec3, n: Int) -> Stretch? {
   shortened(stretch_of(from, to, n - 1), nth_wall(n - 1))
 }
 
-spec fn side_stretch(places: [Vec3; 3], k: Int, n: Int) -> Stretch? {
+spec fn edge_stretch(places: [Vec3; 3], k: Int, n: Int) -> Stretch? {
   [a, b, c] = places
   if k == 0 {
     stretch_of(b, c, n)
@@ -80,28 +80,28 @@ spec fn flipped(corner: Corner) -> Corner {
   Corner { weights: [v, u, w], place: corner.place }
 }
 
-// A piece's corner, with its weights in the order of the stretch on side `k`.
+// A piece's corner, with its weights in the order of the stretch on edge `k`.
 spec fn turned(corner: Corner, k: Int) -> Corner {
   [u, v, w] = corner.weights
   weights = if k == 0 { [v, w, u] } else if k == 1 { [w, u, v] } else { [u, v, w] }
   Corner { weights, place: corner.place }
 }
 
-spec fn is_on_side(corner: Corner, k: Int) -> Bool { turned(corner, k).weights[2] == 0.0 }
+spec fn is_on_edge(corner: Corner, k: Int) -> Bool { turned(corner, k).weights[2] == 0.0 }
 
 spec fn is_along(corner: Corner, next: Corner, k: Int) -> Bool {
-  is_on_side(corner, k) and is_on_side(next, k) and corner.place != next.place
+  is_on_edge(corner, k) and is_on_edge(next, k) and corner.place != next.place
 }
 
 spec fn is_end(corner: Corner, stretch: Stretch?) -> Bool {
   stretch is some(ends) and (identical(corner, ends.first) or identical(corner, ends.last))
 }
 
-// Whether a piece's corners on side `k` are the ends of this stretch, and no others.
+// Whether a piece's corners on edge `k` are the ends of this stretch, and no others.
 spec fn fits(piece: [Corner], k: Int, stretch: Stretch?) -> Bool {
   opaque
   every corner in piece {
-    if is_on_side(corner, k) { is_end(turned(corner, k), stretch) }
+    if is_on_edge(corner, k) { is_end(turned(corner, k), stretch) }
   }
     and if stretch is some(ends) {
       any at in 0..piece.size { starts_at(piece, at, k, ends) }
@@ -163,7 +163,7 @@ spec fn is_trimmed(piece: [Corner], places: [Vec3; 3], n: Int) -> Bool {
   opaque
   piece.size >= 3
     and every corner in piece { is_bounded(corner, n) and is_inside(corner.place, n) }
-    and every k in 0..3 { fits(piece, k, side_stretch(places, k, n)) }
+    and every k in 0..3 { fits(piece, k, edge_stretch(places, k, n)) }
 }
 
 // Each wall may add a little rounding.
@@ -212,9 +212,9 @@ proof fn starts_whole(piece: [Corner], places: [Vec3; 3]) {
   claim is_trimmed(piece, places, 0)
 
   prove is_bounded(piece[0], 0) and is_bounded(piece[1], 0) and is_bounded(piece[2], 0)
-  prove side_stretch(places, 0, 0) is some(ends) and starts_at(piece, 1, 0, ends)
-  prove side_stretch(places, 1, 0) is some(ends) and starts_at(piece, 2, 1, ends)
-  prove side_stretch(places, 2, 0) is some(ends) and starts_at(piece, 0, 2, ends)
+  prove edge_stretch(places, 0, 0) is some(ends) and starts_at(piece, 1, 0, ends)
+  prove edge_stretch(places, 1, 0) is some(ends) and starts_at(piece, 2, 1, ends)
+  prove edge_stretch(places, 2, 0) is some(ends) and starts_at(piece, 0, 2, ends)
 }
 
 proof fn ends_in_box(piece: [Corner], places: [Vec3; 3]) {
@@ -234,8 +234,8 @@ proof fn trims(piece: [Corner], places: [Vec3; 3], n: WallIndex) {
       any_corner(corner, piece, n)
     }
 
-    prove every k in 0..3 { fits(left, k, side_stretch(places, k, n + 1)) } by {
-      still_fits(piece, wall, k, side_stretch(places, k, n))
+    prove every k in 0..3 { fits(left, k, edge_stretch(places, k, n + 1)) } by {
+      still_fits(piece, wall, k, edge_stretch(places, k, n))
     }
   }
 }
@@ -407,7 +407,7 @@ proof fn still_fits(piece: [Corner], wall: Wall, k: Int, stretch: Stretch?) {
     kept = kept_before(piece, wall, piece.size)
     origins(piece, wall, piece.size)
     prove every corner in kept {
-      if is_on_side(corner, k) { is_end(turned(corner, k), shortened(stretch, wall)) }
+      if is_on_edge(corner, k) { is_end(turned(corner, k), shortened(stretch, wall)) }
     } by {
       is_new_end(corner, piece, wall, k, stretch)
     }
@@ -425,7 +425,7 @@ proof fn still_fits(piece: [Corner], wall: Wall, k: Int, stretch: Stretch?) {
 }
 
 proof fn is_new_end(corner: Corner, piece: [Corner], wall: Wall, k: Int, stretch: Stretch?) {
-  require fits(piece, k, stretch), comes_from(corner, piece, wall), is_on_side(corner, k)
+  require fits(piece, k, stretch), comes_from(corner, piece, wall), is_on_edge(corner, k)
 
   claim is_end(turned(corner, k), shortened(stretch, wall))
 
@@ -448,21 +448,21 @@ proof fn made_of_ends(
   k: Int,
   stretch: Stretch?,
 ) {
-  require is_made_of(corner, inside, outside, wall), is_on_side(corner, k)
-  require if is_on_side(inside, k) { is_end(turned(inside, k), stretch) }
-  require if is_on_side(outside, k) { is_end(turned(outside, k), stretch) }
+  require is_made_of(corner, inside, outside, wall), is_on_edge(corner, k)
+  require if is_on_edge(inside, k) { is_end(turned(inside, k), stretch) }
+  require if is_on_edge(outside, k) { is_end(turned(outside, k), stretch) }
 
   claim is_end(turned(corner, k), shortened(stretch, wall))
 
   cuts_alike(wall, inside, outside, k)
 }
 
-// A cut doesn't depend on the order of the weights, and is on a side only if both its ends are.
+// A cut doesn't depend on the order of the weights, and is on an edge only if both its ends are.
 proof fn cuts_alike(wall: Wall, inside: Corner, outside: Corner, k: Int) {
   spec corner = wall.cut(inside, outside)
   claim identical(turned(corner, k), wall.cut(turned(inside, k), turned(outside, k)))
   claim identical(flipped(corner), wall.cut(flipped(inside), flipped(outside)))
-  claim is_on_side(corner, k) == (is_on_side(inside, k) and is_on_side(outside, k))
+  claim is_on_edge(corner, k) == (is_on_edge(inside, k) and is_on_edge(outside, k))
 }
 
 proof fn keeps_ends(piece: [Corner], wall: Wall, k: Int, at: Int, ends: Stretch, left: Stretch) {
@@ -478,7 +478,7 @@ proof fn keeps_ends(piece: [Corner], wall: Wall, k: Int, at: Int, ends: Stretch,
   cuts_alike(wall, next_after(piece, at), piece[at], k)
 }
 
-// What's kept from one side of a piece is all together, and the next corner follows it, if that's
+// What's kept from one edge of a piece is all together, and the next corner follows it, if that's
 // kept.
 proof fn kept_in_order(piece: [Corner], wall: Wall, at: Int) {
   require 0 <= at < piece.size
@@ -548,10 +548,10 @@ proof fn reaches_vertex(from: Vec3, to: Vec3, n: Int) {
   claim if is_kept(end_at(from), n) {
     stretch is some(ends)
       and identical(ends.first, end_at(from))
-      and if is_on_side(ends.last, 1) { identical(ends.last, ends.first) }
+      and if is_on_edge(ends.last, 1) { identical(ends.last, ends.first) }
   } else {
     if stretch is some(ends) {
-      not is_on_side(ends.first, 1) and not is_on_side(ends.last, 1)
+      not is_on_edge(ends.first, 1) and not is_on_edge(ends.last, 1)
     }
   }
 
@@ -588,13 +588,13 @@ internal proof fn shares_corner(
   prove corner.is_sound()
   prove u >= 0.0 and v >= 0.0 and w >= 0.0 and (u != 0.0 or v != 0.0 or w != 0.0)
   k = if u == 0.0 and v != 0.0 { 0 } else if v == 0.0 and w != 0.0 { 1 } else { 2 }
-  prove fits(my_piece, k, side_stretch(my_places, k, 6))
-  prove is_end(turned(corner, k), side_stretch(my_places, k, 6))
+  prove fits(my_piece, k, edge_stretch(my_places, k, 6))
+  prove is_end(turned(corner, k), edge_stretch(my_places, k, 6))
   is_their_end(mine, my_places, theirs, their_places, corner, k, 6)
   moved = Corner { weights: carried, place: corner.place }
-  has_end(their_piece, 0, side_stretch(their_places, 0, 6), moved)
-  has_end(their_piece, 1, side_stretch(their_places, 1, 6), moved)
-  has_end(their_piece, 2, side_stretch(their_places, 2, 6), moved)
+  has_end(their_piece, 0, edge_stretch(their_places, 0, 6), moved)
+  has_end(their_piece, 1, edge_stretch(their_places, 1, 6), moved)
+  has_end(their_piece, 2, edge_stretch(their_places, 2, 6), moved)
 }
 
 internal spec fn are_placed_alike(
@@ -636,17 +636,17 @@ proof fn is_their_end(
   require are_placed_alike(mine, my_places, theirs, their_places)
   require geometry.is_common(corner.weights, mine, theirs),
     every i in 0..3 { corner.weights[i] >= 0.0 }
-  require is_on_side(corner, k), turned(corner, k).weights[0] != 0.0
-  require is_end(turned(corner, k), side_stretch(my_places, k, n))
+  require is_on_edge(corner, k), turned(corner, k).weights[0] != 0.0
+  require is_end(turned(corner, k), edge_stretch(my_places, k, n))
 
   spec moved = Corner {
     weights: geometry.carried_over(corner.weights, mine, theirs),
     place: corner.place,
   }
 
-  claim weighs_as_end(turned(moved, 0), side_stretch(their_places, 0, n))
-    or weighs_as_end(turned(moved, 1), side_stretch(their_places, 1, n))
-    or weighs_as_end(turned(moved, 2), side_stretch(their_places, 2, n))
+  claim weighs_as_end(turned(moved, 0), edge_stretch(their_places, 0, n))
+    or weighs_as_end(turned(moved, 1), edge_stretch(their_places, 1, n))
+    or weighs_as_end(turned(moved, 2), edge_stretch(their_places, 2, n))
 
   [a, b, c] = my_places
   if k == 0 {
@@ -662,7 +662,7 @@ proof fn is_any_end(from: Vec3, to: Vec3, others: [Vec3; 3], end: Corner, n: Int
   require 0 <= n <= 6, is_end(end, stretch_of(from, to, n))
 
   claim is_end(flipped(end), stretch_of(to, from, n))
-  claim if is_on_side(end, 1) {
+  claim if is_on_edge(end, 1) {
     is_end(end, stretch_of(from, others[0], n))
       and is_end(end, stretch_of(from, others[1], n))
       and is_end(end, stretch_of(from, others[2], n))
@@ -681,17 +681,17 @@ proof fn has_end(piece: [Corner], k: Int, stretch: Stretch?, corner: Corner) {
   claim if weighs_as_end(turned(corner, k), stretch) { has_weights(piece, corner.weights) }
 }
 
-// A piece runs along a side of its face exactly when that edge, run either way, has length in the
+// A piece runs along an edge of its face exactly when that edge, run either way, has length in the
 // box.
 internal proof fn runs_along_edge(piece: [Corner], places: [Vec3; 3], k: Int) {
   require is_piece_of(piece, places), 0 <= k < 3
 
   spec (from, to) = (places[(k + 1) % 3], places[(k + 2) % 3])
-  claim has_side(piece, k) == has_length_in_box(from, to)
+  claim runs_along_spec(piece, k) == has_length_in_box(from, to)
   claim has_length_in_box(to, from) == has_length_in_box(from, to)
 
   runs_either_way(from, to, 6)
-  stretch = side_stretch(places, k, 6)
+  stretch = edge_stretch(places, k, 6)
   prove identical(stretch, stretch_of(from, to, 6)) and fits(piece, k, stretch)
   prove every corner in piece { corner.place == corner.place }
   prove every at in 0..piece.size {
@@ -700,12 +700,12 @@ internal proof fn runs_along_edge(piece: [Corner], places: [Vec3; 3], k: Int) {
 
   if stretch is some(ends) and has_length(stretch) {
     prove every at in 0..piece.size {
-      if starts_at(piece, at, k, ends) { has_side(piece, k) }
+      if starts_at(piece, at, k, ends) { runs_along_spec(piece, k) }
     }
   }
 }
 
-internal spec fn has_side(piece: [Corner], k: Int) -> Bool {
+internal spec fn runs_along_spec(piece: [Corner], k: Int) -> Bool {
   opaque
   any at in 0..piece.size { is_along(piece[at], next_after(piece, at), k) }
 }

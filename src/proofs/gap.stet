@@ -117,7 +117,7 @@ proof fn stay_apart(a_left: F64, a_right: F64, u: F64, b_left: F64, b_right: F64
     and (a_right * u + b_right * v).abs() <= 1.0 + 9.5e-8)
 }
 
-// A corner on the side that's opposite corner `k` of a part at the back is in the box at that end.
+// A corner on the edge that's opposite corner `k` of a part at the back is in the box at that end.
 proof fn finds_in_box(
   surface: Surface,
   frame: Frame,

@@ -266,7 +266,7 @@ proof fn ends_placed(corner: Corner, places: [Vec3; 3]) {
 }
 
 spec fn is_end_in_box(end: Corner, places: [Vec3; 3], n: Int) -> Bool {
-  is_on_side(end, 2)
+  is_on_edge(end, 2)
     and is_bounded(end, n)
     and is_inside(end.place, n)
     and is_placed(end, places, n)

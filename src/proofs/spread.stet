@@ -17,7 +17,7 @@ spec fn Search.is_sound(self, surface: Surface, frame: Frame) -> Bool {
     and are_made(surface, frame, @pieces, @crossings)
 }
 
-// Whether each side that would be crossed in one of these ways already has been.
+// Whether each half-edge that would be crossed in one of these ways already has been.
 spec fn are_made(
   surface: Surface,
   frame: Frame,
@@ -25,10 +25,10 @@ spec fn are_made(
   crossings: Set<Crossing>,
 ) -> Bool {
   opaque
-  every side in 0..3 * surface.faces.size {
+  every half_edge in 0..3 * surface.faces.size {
     every toward: End {
-      if crossings.has(Crossing.new(surface, side, toward)) {
-        is_crossed(surface, frame, pieces, side, toward)
+      if crossings.has(Crossing.new(surface, half_edge, toward)) {
+        is_crossed(surface, frame, pieces, half_edge, toward)
       }
     }
   }
@@ -37,21 +37,28 @@ spec fn are_made(
 proof fn stay_crossed(surface: Surface, frame: Frame, before: [Piece], pieces: [Piece]) {
   require starts_with(pieces, before)
 
-  claim every side: Int {
+  claim every half_edge: Int {
     every toward: End {
-      if is_crossed(surface, frame, before, side, toward) {
-        is_crossed(surface, frame, pieces, side, toward)
+      if is_crossed(surface, frame, before, half_edge, toward) {
+        is_crossed(surface, frame, pieces, half_edge, toward)
       }
     }
   }
 }
 
-proof fn crosses_alike(surface: Surface, frame: Frame, pieces: [Piece], side: Int, toward: End) {
-  require 0 <= side < 3 * surface.faces.size, is_crossed(surface, frame, pieces, side, toward)
+proof fn crosses_alike(
+  surface: Surface,
+  frame: Frame,
+  pieces: [Piece],
+  half_edge: Int,
+  toward: End,
+) {
+  require 0 <= half_edge < 3 * surface.faces.size,
+    is_crossed(surface, frame, pieces, half_edge, toward)
 
   claim every twin in 0..3 * surface.faces.size {
     every end: End {
-      if Crossing.new(surface, twin, end) == Crossing.new(surface, side, toward) {
+      if Crossing.new(surface, twin, end) == Crossing.new(surface, half_edge, toward) {
         is_crossed(surface, frame, pieces, twin, end)
       }
     }
@@ -62,7 +69,8 @@ spec fn Search.extends(self, earlier: Search) -> Bool {
   identical(@start, earlier.start) and starts_with(@pieces, earlier.pieces)
 }
 
-// Whether a piece is its face's on the way toward an end, and one of its sides is in the box there.
+// Whether a piece is its face's on the way toward an end, and one of its half-edges is in the box
+// there.
 spec fn leaves_by(surface: Surface, frame: Frame, piece: Piece, k: Int, toward: End) -> Bool {
   0 <= piece.face < surface.faces.size
     and piece.part() == part_of(surface, frame, piece.face, toward)
@@ -75,7 +83,7 @@ proof fn runs_along_edge(surface: Surface, frame: Frame, piece: Piece, k: Int) {
   spec heading = piece.part().heading(surface, frame, 3 * piece.face + k)
   claim every toward: End {
     leaves_by(surface, frame, piece, k, toward)
-      == (clip.has_side(piece.corners, k) and toward == heading)
+      == (clip.runs_along_spec(piece.corners, k) and toward == heading)
   }
 
   (part, i, j) = (piece.part(), (k + 1) % 3, (k + 2) % 3)
@@ -105,37 +113,37 @@ spec fn have_pieces(
   }
 }
 
-// Whether the face of `other` has a piece, if the picture can cross to it from `side`.
+// Whether the face of `other` has a piece, if the picture can cross to it from `half_edge`.
 spec fn is_entered(
   surface: Surface,
   frame: Frame,
   pieces: [Piece],
-  side: Int,
+  half_edge: Int,
   other: Int,
   toward: End,
 ) -> Bool {
-  if not are_along_one_edge(surface.faces, side, other) { return true }
+  if not are_along_one_edge(surface.faces, half_edge, other) { return true }
   part = part_of(surface, frame, other / 3, toward)
-  if reach.keeps_to_side(surface, side, other) and is_open(surface, frame, part) {
+  if reach.keeps_to_side_spec(surface, half_edge, other) and is_open(surface, frame, part) {
     has_piece(pieces, part)
   }
 }
 
-// The same, for all of a side's ring.
+// The same, for all of a half-edge's ring.
 spec fn is_crossed(
   surface: Surface,
   frame: Frame,
   pieces: [Piece],
-  side: Int,
+  half_edge: Int,
   toward: End,
 ) -> Bool {
   opaque
   every other in 0..3 * surface.faces.size {
-    is_entered(surface, frame, pieces, side, other, toward)
+    is_entered(surface, frame, pieces, half_edge, other, toward)
   }
 }
 
-// Whether the first `done` of the pieces' sides have been crossed, if they're in the box.
+// Whether the first `done` of the pieces' half-edges have been crossed, if they're in the box.
 spec fn are_crossed(surface: Surface, frame: Frame, pieces: [Piece], done: Int) -> Bool {
   opaque
   every at, piece in pieces {
