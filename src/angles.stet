@@ -52,7 +52,7 @@ internal fn unrolled(angle: F64, end: End?) -> F64 {
 }
 
 // An edge of a face that's beside the axis passes the back exactly when the face does, and the
-// edge's ends are on different sides.
+// edge's ends are in different halves of the picture.
 internal proof fn sorts_edge(angles: Angles, i: Int, j: Int) {
   require not encircle(angles), 0 <= i < 3, 0 <= j < 3
 

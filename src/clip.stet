@@ -4,7 +4,7 @@
 // how their pieces come to share vertices. So whether a corner is kept depends on that corner
 // alone, and where a segment is cut doesn't depend on which way it runs.
 
-part proofs/clip, proofs/placing, proofs/sides
+part proofs/clip, proofs/halves, proofs/placing
 
 import vectors { Axis, vec3 }
 import ./angles { End }
@@ -60,8 +60,8 @@ internal fn to_box(places: [Vec3; 3]) -> List<Corner> {
   }
 
   proof ends_in_box(piece, places)
-  proof clips_sided(places, 6, :left)
-  proof clips_sided(places, 6, :right)
+  proof clipping_keeps_half(places, 6, :left)
+  proof clipping_keeps_half(places, 6, :right)
   piece
 }
 

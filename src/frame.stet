@@ -97,9 +97,9 @@ internal fn Frame.mirrors(self, corners: [Vec3; 3]) -> Bool {
 // Refuses a box that would be lost in the rounding of a face's corners.
 internal fn Frame.check_precision(self, corners: [Vec3; 3]) {
   match @shape {
-    :flat(slab) => check_ratio(slab.shortest_side, corners, slab.center.max_abs_component())
+    :flat(slab) => check_ratio(slab.smallest_size, corners, slab.center.max_abs_component())
     :round(sleeve) =>
-      check_ratio(sleeve.shortest_side, corners, sleeve.spindle.largest_coordinate())
+      check_ratio(sleeve.smallest_size, corners, sleeve.spindle.largest_coordinate())
   }
 }
 
@@ -108,9 +108,9 @@ internal fn Frame.check_precision(self, corners: [Vec3; 3]) {
 const min_box_ratio = 1e-12
 
 // Each corner is measured from the center or the axis, so the larger of the two sets the rounding.
-internal fn check_ratio(side: F64, corners: [Vec3; 3], origin_coordinate: F64) {
+internal fn check_ratio(size: F64, corners: [Vec3; 3], origin_coordinate: F64) {
   largest = max(geometry.largest_coordinate(corners), origin_coordinate)
-  if side < min_box_ratio * largest { fail Problem.box_too_small }
+  if size < min_box_ratio * largest { fail Problem.box_too_small }
 }
 
 // The way that the picture travels into a face.

@@ -69,7 +69,7 @@ internal proof fn places_vertex(surface: Surface, frame: Frame, part: Part, k: I
   unrolls(frame, surface.positions[vertex], part.end)
 }
 
-// A face at the back has each edge either pass the back, or keep to one side. No other face has an
+// A face at the back has each edge either pass the back, or keep to one half. No other face has an
 // edge that passes the back.
 internal proof fn sorts_edge(surface: Surface, frame: Frame, part: Part, i: Int, j: Int) {
   require is_off_axis(surface, frame, part), 0 <= i < 3, 0 <= j < 3
@@ -211,7 +211,7 @@ internal proof fn lies_with_part(
 }
 
 // How a corner on the edge that's opposite corner `k` goes with that edge's vertices.
-internal proof fn sides_corner(
+internal proof fn corner_goes_with_edge(
   surface: Surface,
   frame: Frame,
   part: Part,

@@ -17,7 +17,7 @@ pub data Projector {
 }
 
 // A projector that has been checked. `axes` take an offset from `center` to the box's coordinates.
-internal data Slab { center: Vec3, axes: [Vec3; 3], forward: Vec3, shortest_side: F64 }
+internal data Slab { center: Vec3, axes: [Vec3; 3], forward: Vec3, smallest_size: F64 }
 
 // If `up` were any closer to `direction`, rounding would decide how the picture is turned.
 const min_up_sine = 1e-6
@@ -41,8 +41,8 @@ internal fn Slab.new(projector: Projector) -> Slab fails Problem {
   down = forward.cross(right)
 
   axes = [right * (2.0 / width), down * (2.0 / height), forward * (2.0 / depth)]
-  shortest_side = min(width, min(height, depth))
-  Slab { center, axes, forward, shortest_side }
+  smallest_size = min(width, min(height, depth))
+  Slab { center, axes, forward, smallest_size }
 }
 
 internal fn Slab.place(self, position: Vec3) -> Vec3 {

@@ -22,7 +22,8 @@ pub data Wrap {
 // A length is measured round the axis, at the radius.
 pub type Width = length(F64) | all_round
 
-// The inside is the one that looks toward the axis, as in a ring or a tunnel.
+// Which side of the surface a label goes on. The inside is the one that looks toward the axis, as
+// in a ring or a tunnel.
 pub type Side = outside | inside
 
 // All the way round, in turns. The gap lets each end keep its own vertices.
@@ -35,7 +36,7 @@ internal type Sleeve {
   middle: Vec3,
   scale: Vec3,
   side: Side,
-  internal readonly shortest_side: F64,
+  internal readonly smallest_size: F64,
 }
   claim not @scale.x < 2.0000002  // So a whole turn is wider than the box.
 
@@ -65,8 +66,8 @@ internal fn Sleeve.new(wrap: Wrap, spindle: Spindle, corners: [Vec3; 3], weights
   across = max(2.0 * tau * radius / width, 2.0 / max_span)
 
   scale = vec3(across, -2.0 / wrap.height, wrap.side.sign() * -2.0 / wrap.depth)
-  shortest_side = min(width, min(wrap.height, wrap.depth))
-  Sleeve { spindle, middle, scale, side: wrap.side, shortest_side }
+  smallest_size = min(width, min(wrap.height, wrap.depth))
+  Sleeve { spindle, middle, scale, side: wrap.side, smallest_size }
 }
 
 // From the inside, both the way to the right and the way into the surface are reversed.

@@ -87,9 +87,9 @@ proof fn measures_in_distances(offset: Vec3, distance: F64) {
 
   square = offset.length_squared()
   prove square <= 2e50
-  bounds_side(offset.x, square, distance)
-  bounds_side(offset.y, square, distance)
-  bounds_side(offset.z, square, distance)
+  bounds_coordinate(offset.x, square, distance)
+  bounds_coordinate(offset.y, square, distance)
+  bounds_coordinate(offset.z, square, distance)
   divides_square(offset, distance)
 }
 
@@ -101,14 +101,14 @@ proof fn divides_square(offset: Vec3, distance: F64) {
   claim (offset / distance).length_squared() <= 1.0 + 1e-14
 }
 
-proof fn bounds_side(side: F64, square: F64, distance: F64) {
-  require 1e-25 <= distance <= 1e25, side * side <= square <= 2e50, square.sqrt() <= distance
+proof fn bounds_coordinate(x: F64, square: F64, distance: F64) {
+  require 1e-25 <= distance <= 1e25, x * x <= square <= 2e50, square.sqrt() <= distance
 
-  claim side.abs() <= 2.0 * distance
+  claim x.abs() <= 2.0 * distance
 
-  prove side.abs() <= 2e25
-  prove (side / distance) * (side / distance) <= 1.2
-  prove (side / distance).abs() <= 1.5
+  prove x.abs() <= 2e25
+  prove (x / distance) * (x / distance) <= 1.2
+  prove (x / distance).abs() <= 1.5
 }
 
 // Whether the grid has just the originals among the first `count` vertices, each in its own cell.

@@ -154,7 +154,7 @@ proof fn weighs_two(xs: [F64; 3], weights: Weights, x: F64, k: Int) {
 }
 
 // A corner's site is toward an end if its part is, and only if the corner is.
-proof fn sides_site(
+proof fn site_goes_with_corner(
   surface: Surface,
   frame: Frame,
   part: Part,
@@ -172,7 +172,7 @@ proof fn sides_site(
   [u, v, w] = corner.weights
   k = if u == 0.0 { 0 } else if v == 0.0 { 1 } else { 2 }
   (face, i, j) = (surface.faces[part.face], (k + 1) % 3, (k + 2) % 3)
-  places.sides_corner(surface, frame, part, corner, k, end)
+  places.corner_goes_with_edge(surface, frame, part, corner, k, end)
   point = edge_point(face[i], corner.weights[i], face[j], corner.weights[j])
   prove site
     == if corner.weights[i] == 0.0 {
@@ -254,10 +254,10 @@ proof fn vertex_keeps_to(
     prove every own in piece.corners {
       if site_on(surface, piece.face, own.weights) == site { site.is_toward(surface, frame, end) }
     } by {
-      sides_site(surface, frame, piece.part(), own, site, end)
+      site_goes_with_corner(surface, frame, piece.part(), own, site, end)
     }
 
-    sides_site(surface, frame, source, corner, site, end)
+    site_goes_with_corner(surface, frame, source, corner, site, end)
     halves(corner.place.x)
   }
 }

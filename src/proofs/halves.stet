@@ -1,4 +1,4 @@
-// Why a corner stays to the left or the right, if the corners of the face that it blends are.
+// Why a corner stays in the picture's left or right half, if all the corners that it blends are.
 
 part of clip
 
@@ -27,7 +27,7 @@ spec fn blends_only_beyond(corner: Corner, places: [Vec3; 3], end: End) -> Bool 
 }
 
 // What's true of a corner after the first `n` walls.
-spec fn is_sided(corner: Corner, places: [Vec3; 3], n: Int, end: End) -> Bool {
+spec fn keeps_to_half(corner: Corner, places: [Vec3; 3], n: Int, end: End) -> Bool {
   opaque
   (not blends_only_toward(corner, places, end) or is_toward(corner.place, end))
     and if blends_only_beyond(corner, places, end) {
@@ -42,19 +42,19 @@ internal spec fn Corner.keeps_to(self, places: [Vec3; 3], end: End) -> Bool {
     and if blends_only_toward(self, places, end) { is_toward(@place, end) }
 }
 
-proof fn clips_sided(places: [Vec3; 3], n: Int, end: End) {
+proof fn clipping_keeps_half(places: [Vec3; 3], n: Int, end: End) {
   require geometry.are_in_range(places), 0 <= n <= 6
   decreases n
 
-  claim every corner in clipped(places, n) { is_sided(corner, places, n, end) }
+  claim every corner in clipped(places, n) { keeps_to_half(corner, places, n, end) }
 
   if n == 0 {
     snaps_in_place(places[0], end)
     snaps_in_place(places[1], end)
     snaps_in_place(places[2], end)
   } else {
-    clips_sided(places, n - 1, end)
-    stays_sided(clipped(places, n - 1), places, n - 1, end)
+    clipping_keeps_half(places, n - 1, end)
+    trimming_keeps_half(clipped(places, n - 1), places, n - 1, end)
   }
 }
 
@@ -63,28 +63,40 @@ proof fn snaps_in_place(place: Vec3, end: End) {
   claim if is_beyond(place, end) { identical(snap(place).x, place.x) }
 }
 
-proof fn stays_sided(piece: [Corner], places: [Vec3; 3], n: WallIndex, end: End) {
-  require every corner in piece { is_sided(corner, places, n, end) }
+proof fn trimming_keeps_half(piece: [Corner], places: [Vec3; 3], n: WallIndex, end: End) {
+  require every corner in piece { keeps_to_half(corner, places, n, end) }
 
-  claim every corner in trimmed(piece, nth_wall(n)) { is_sided(corner, places, n + 1, end) } by {
+  claim every corner in trimmed(piece, nth_wall(n)) {
+    keeps_to_half(corner, places, n + 1, end)
+  } by {
     prove every inside in piece {
       every outside in piece {
-        if is_made_of(corner, inside, outside, nth_wall(n)) { is_sided(corner, places, n + 1, end) }
+        if is_made_of(corner, inside, outside, nth_wall(n)) {
+          keeps_to_half(corner, places, n + 1, end)
+        }
       }
     } by {
-      cut_sided(inside, outside, places, n, end)
+      cut_keeps_half(inside, outside, places, n, end)
     }
   }
 
   origins(piece, nth_wall(n), piece.size)
 }
 
-proof fn cut_sided(inside: Corner, outside: Corner, places: [Vec3; 3], n: WallIndex, end: End) {
-  require is_sided(inside, places, n, end), is_sided(outside, places, n, end)
+proof fn cut_keeps_half(
+  inside: Corner,
+  outside: Corner,
+  places: [Vec3; 3],
+  n: WallIndex,
+  end: End,
+) {
+  require keeps_to_half(inside, places, n, end), keeps_to_half(outside, places, n, end)
 
   spec wall = nth_wall(n)
-  claim if wall.keeps(inside) { is_sided(inside, places, n + 1, end) } by { cases n }
-  claim if wall.parts(inside, outside) { is_sided(wall.cut(inside, outside), places, n + 1, end) }
+  claim if wall.keeps(inside) { keeps_to_half(inside, places, n + 1, end) } by { cases n }
+  claim if wall.parts(inside, outside) {
+    keeps_to_half(wall.cut(inside, outside), places, n + 1, end)
+  }
 
   is_past_wall(inside)
   is_past_wall(outside)
