@@ -82,7 +82,7 @@ internal spec fn Corner.is_sound(self) -> Bool {
 }
 
 // Whether a face is within a million half-sizes of the box. Rounding grows with that distance.
-internal spec fn are_near(places: [Vec3; 3]) -> Bool {
+internal spec fn are_near_box(places: [Vec3; 3]) -> Bool {
   every p in places { p.x.abs() <= 1e6 and p.y.abs() <= 1e6 and p.z.abs() <= 1e6 }
 }
 
@@ -90,7 +90,7 @@ internal spec fn are_near(places: [Vec3; 3]) -> Bool {
 internal spec fn Corner.is_true_to(self, places: [Vec3; 3]) -> Bool {
   opaque
   error = @place - geometry.point_on([0, 1, 2], @weights, places)
-  if are_near(places) {
+  if are_near_box(places) {
     error.x.abs() <= 9.2e-8 and error.y.abs() <= 9.2e-8 and error.z.abs() <= 9.2e-8
   }
 }
@@ -110,7 +110,7 @@ internal spec fn has_length_in_box(from: Vec3, to: Vec3) -> Bool {
 // `has_length_in_box` shares its arithmetic with the code, so this says that an edge which passes
 // it really has a point in the box.
 pub proof fn edge_meets_box(from: Vec3, to: Vec3) {
-  require are_near([from, to, to]), has_length_in_box(from, to)
+  require are_near_box([from, to, to]), has_length_in_box(from, to)
 
   claim any weights: Weights {
     is_within_face(weights)
@@ -119,7 +119,7 @@ pub proof fn edge_meets_box(from: Vec3, to: Vec3) {
   }
 
   stretch_stays_placed(from, to, 6)
-  if stretch_of(from, to, 6) is some(ends) { ends_near_box(ends.first, [from, to, to]) }
+  if stretch_of(from, to, 6) is some(ends) { ends_about_in_box(ends.first, [from, to, to]) }
 }
 
 spec fn is_about_in_box(place: Vec3) -> Bool {

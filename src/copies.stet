@@ -129,7 +129,7 @@ fn search(grid: Grid, positions: [Vec3], faces: [Face], distance: F64, vertex: I
   low = cell_of(position.map(coordinate => coordinate - distance), distance)
   high = cell_of(position.map(coordinate => coordinate + distance), distance)
   prove every point in positions {
-    if is_within(point, position, distance) { is_between(low, cell_of(point, distance), high) }
+    if is_within_spec(point, position, distance) { is_between(low, cell_of(point, distance), high) }
   } by {
     slabs_in_order(position.x - distance, point.x, distance)
     slabs_in_order(position.y - distance, point.y, distance)
@@ -153,11 +153,11 @@ fn search(grid: Grid, positions: [Vec3], faces: [Face], distance: F64, vertex: I
         for at, other in filed {
           invariant is_lowest_before((x, y, z), positions, faces, distance, lowest, vertex)
           invariant every done in filed[..at] {
-            lowest <= done or not is_within(positions[done], position, distance)
+            lowest <= done or not is_within_spec(positions[done], position, distance)
           }
 
           prove 0 <= other < vertex and is_original(positions, faces, distance, other)
-          if other < lowest and is_near(positions[other], position, distance) { lowest = other }
+          if other < lowest and is_within(positions[other], position, distance) { lowest = other }
         }
       }
     }
@@ -173,8 +173,8 @@ const magnifier = 2.0.powi(600)
 
 // The tests of each coordinate round just as the bounds in `search` do, so that the answer never
 // depends on the grid.
-fn is_near(point: Vec3, center: Vec3, distance: F64) -> Bool {
-  claim result == is_within(point, center, distance)
+fn is_within(point: Vec3, center: Vec3, distance: F64) -> Bool {
+  claim result == is_within_spec(point, center, distance)
 
   scale = if distance < tiny { magnifier } else { 1.0 }
   center.x - distance <= point.x <= center.x + distance

@@ -189,7 +189,7 @@ fn cut_with(surface: Surface, start: Anchor, frame: Frame) -> Patch fails Proble
 
   if not surface.holds(start) { fail :bad_anchor }
   frame.check_precision(surface.first_copy_corners(start.face))
-  if not starts.is_in_box(surface, frame, start) { fail :start_outside_box }
+  if not starts.is_start_in_box(surface, frame, start) { fail :start_outside_box }
 
   settled = starts.settle(surface, frame, start)
   pieces = spread.from_anchor(surface, frame, settled)

@@ -188,10 +188,10 @@ internal spec fn lies_toward(surface: Surface, frame: Frame, part: Part, end: En
 }
 
 // Whether all of a face is within a million half-sizes of the box's center.
-internal spec fn is_near(surface: Surface, frame: Frame, face: Int) -> Bool {
+internal spec fn is_face_near_box(surface: Surface, frame: Frame, face: Int) -> Bool {
   0 <= face < surface.faces.size
-    and clip.are_near(places_of(surface, frame, part_of(surface, frame, face, :left)))
-    and clip.are_near(places_of(surface, frame, part_of(surface, frame, face, :right)))
+    and clip.are_near_box(places_of(surface, frame, part_of(surface, frame, face, :left)))
+    and clip.are_near_box(places_of(surface, frame, part_of(surface, frame, face, :right)))
 }
 
 internal proof fn lies_with_part(

@@ -46,7 +46,12 @@ pub proof fn slivers_are_open(surface: Surface, frame: Frame, part: Part) {
 
 // Whether more than a point of the edge that a half-edge lies along is in the box, on the way
 // toward one end. Only an edge that passes the back is on the way to both.
-internal spec fn is_in_box(surface: Surface, frame: Frame, half_edge: Int, toward: End) -> Bool {
+internal spec fn is_edge_in_box(
+  surface: Surface,
+  frame: Frame,
+  half_edge: Int,
+  toward: End,
+) -> Bool {
   opaque
   if not 0 <= half_edge < 3 * surface.faces.size { return false }
   (low, high) = edges.edge_of(surface.faces, half_edge)
@@ -75,7 +80,7 @@ internal spec fn keeps_to_side_spec(surface: Surface, from: Int, to: Int) -> Boo
 internal spec fn passes(surface: Surface, frame: Frame, from: Int, to: Int, toward: End) -> Bool {
   are_along_one_edge(surface.faces, from, to)
     and keeps_to_side_spec(surface, from, to)
-    and is_in_box(surface, frame, from, toward)
+    and is_edge_in_box(surface, frame, from, toward)
     and is_open(surface, frame, part_of(surface, frame, to / 3, toward))
 }
 
@@ -131,7 +136,7 @@ internal proof fn stays_connected(surface: Surface, frame: Frame, start: Anchor)
   prove every half_edge in 0..3 * surface.faces.size {
     every toward: End {
       (low, high) = edges.edge_of(surface.faces, half_edge)
-      if is_in_box(surface, frame, half_edge, toward) { low != high }
+      if is_edge_in_box(surface, frame, half_edge, toward) { low != high }
     }
   } by {
     (low, _) = edges.edge_of(surface.faces, half_edge)
@@ -163,7 +168,7 @@ proof fn holds_parts(
   require every half_edge in 0..3 * surface.faces.size {
     every toward: End {
       (low, high) = edges.edge_of(surface.faces, half_edge)
-      if is_in_box(surface, frame, half_edge, toward) { low != high }
+      if is_edge_in_box(surface, frame, half_edge, toward) { low != high }
     }
   }
 

@@ -146,7 +146,7 @@ const max_usual_ring = 4
 fn Search.cross(edit self, surface: Surface, frame: Frame, half_edge: Int, toward: End) {
   require 0 <= half_edge < 3 * surface.faces.size
   proved require is_reached(surface, frame, @start, part_of(surface, frame, half_edge / 3, toward))
-  proved require reach.is_in_box(surface, frame, half_edge, toward), @is_sound(surface, frame)
+  proved require reach.is_edge_in_box(surface, frame, half_edge, toward), @is_sound(surface, frame)
   proved require has_piece(@pieces, part_of(surface, frame, half_edge / 3, toward))
 
   claim if succeeds { @extends(old self) and @is_sound(surface, frame) }

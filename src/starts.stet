@@ -48,7 +48,7 @@ internal fn settle(surface: Surface, frame: Frame, start: Anchor) -> Anchor {
   proved require surface.holds(start)
 
   claim result.face == start.face
-  claim if is_in_box(surface, frame, start) { is_in_box(surface, frame, result) }
+  claim if is_start_in_box(surface, frame, start) { is_start_in_box(surface, frame, result) }
 
   // A start that's well inside its face isn't put on an edge, and so can't begin on another face.
   claim every k in 0..3 {
@@ -74,7 +74,7 @@ internal fn settle(surface: Surface, frame: Frame, start: Anchor) -> Anchor {
 
   for k in 0..3 {
     invariant settled.face == start.face and settled.weights[heaviest] > 0.0
-    invariant if is_in_box(surface, frame, start) { is_in_box(surface, frame, settled) }
+    invariant if is_start_in_box(surface, frame, start) { is_start_in_box(surface, frame, settled) }
     invariant every j in 0..3 {
       j == heaviest
         or identical(settled.weights[j], first[j])
@@ -87,13 +87,13 @@ internal fn settle(surface: Surface, frame: Frame, start: Anchor) -> Anchor {
     moved.weights[heaviest] += moved.weights[k]
     moved.weights[k] = 0.0
     prove k != heaviest and moved.weights[heaviest] > 0.0
-    if is_in_box(surface, frame, moved) { settled = moved }
+    if is_start_in_box(surface, frame, moved) { settled = moved }
   }
 
   settled
 }
 
-internal fn is_in_box(surface: Surface, frame: Frame, start: Anchor) -> Bool {
+internal fn is_start_in_box(surface: Surface, frame: Frame, start: Anchor) -> Bool {
   require 0 <= start.face < surface.faces.size
 
   clip.is_in_box(frame.place_at(surface.first_copy_corners(start.face), start.weights))

@@ -27,7 +27,7 @@ internal spec fn Vertex.is_aimed(self, surface: Surface, frame: Frame) -> Bool {
 
 spec fn Vertex.is_aimed_on(self, places: [Vec3; 3]) -> Bool {
   opaque
-  if clip.are_near(places) {
+  if clip.are_near_box(places) {
     @shows(geometry.point_on([0, 1, 2], @anchor.weights, places))
   }
 }
@@ -140,7 +140,8 @@ internal spec fn Triangle.keeps_to(
 
 spec fn Vertex.keeps_to(self, surface: Surface, frame: Frame, face: Int, end: End) -> Bool {
   opaque
-  if places.is_near(surface, frame, face) and places.is_near(surface, frame, @anchor.face) {
+  if places.is_face_near_box(surface, frame, face)
+      and places.is_face_near_box(surface, frame, @anchor.face) {
     not is_in_half(@uv.x, end.opposite())
   }
 }

@@ -169,7 +169,7 @@ spec fn is_trimmed(piece: [Corner], places: [Vec3; 3], n: Int) -> Bool {
 // Each wall may add a little rounding.
 spec fn is_bounded(corner: Corner, n: Int) -> Bool {
   opaque
-  0 <= n <= 6 and is_within(corner, F64(n), reach_after(n))
+  0 <= n <= 6 and is_bounded_by(corner, F64(n), reach_after(n))
 }
 
 // A cut's coordinates are sums of two shares, so they can at most double at each wall.
@@ -185,7 +185,7 @@ spec fn reach_after(n: Int) -> F64 {
   }
 }
 
-spec fn is_within(corner: Corner, slack: F64, reach: F64) -> Bool {
+spec fn is_bounded_by(corner: Corner, slack: F64, reach: F64) -> Bool {
   ([u, v, w], p) = (corner.weights, corner.place)
   u >= 0.0
     and v >= 0.0
@@ -307,14 +307,15 @@ proof fn cut_corner(inside: Corner, outside: Corner, n: WallIndex) {
   (near, far) = (wall.clearance(inside), -wall.clearance(outside))
   shares_add_up(near, far)
   (inner, outer) = (far / (near + far), near / (near + far))
-  prove is_within(inside, F64(n), reach_after(n)) and is_within(outside, F64(n), reach_after(n))
+  prove is_bounded_by(inside, F64(n), reach_after(n))
+    and is_bounded_by(outside, F64(n), reach_after(n))
   prove 0.0 <= F64(n) <= 5.0 and identical(F64(n + 1), F64(n) + 1.0) by { cases n }
   mixed_weights(inside.weights, inner, outside.weights, outer, F64(n))
   mixed_coordinate(inside.place.x, inner, outside.place.x, outer, n)
   mixed_coordinate(inside.place.y, inner, outside.place.y, outer, n)
   mixed_coordinate(inside.place.z, inner, outside.place.z, outer, n)
   prove identical(corner, wall.crossing(inside, outside))
-  prove is_within(corner, F64(n) + 1.0, reach_after(n + 1))
+  prove is_bounded_by(corner, F64(n) + 1.0, reach_after(n + 1))
 }
 
 proof fn clearance_is_coarse(x: F64) {

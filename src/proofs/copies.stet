@@ -19,7 +19,7 @@ internal spec fn is_first_copy_within(
 // Whether `first` comes earlier, is at most the distance away, is in use and isn't itself a copy.
 spec fn may_copy(positions: [Vec3], faces: [Face], distance: F64, first: Int, vertex: Int) -> Bool {
   0 <= first < vertex < positions.size
-    and is_within(positions[first], positions[vertex], distance)
+    and is_within_spec(positions[first], positions[vertex], distance)
     and is_original(positions, faces, distance, first)
 }
 
@@ -27,13 +27,13 @@ spec fn is_original(positions: [Vec3], faces: [Face], distance: F64, vertex: Int
   decreases vertex
 
   0 <= vertex < positions.size and is_used(faces, vertex) and every earlier in 0..vertex {
-    not is_within(positions[earlier], positions[vertex], distance)
+    not is_within_spec(positions[earlier], positions[vertex], distance)
       or not is_original(positions, faces, distance, earlier)
   }
 }
 
 // What "at most that far away" means in F64.
-spec fn is_within(point: Vec3, center: Vec3, distance: F64) -> Bool {
+spec fn is_within_spec(point: Vec3, center: Vec3, distance: F64) -> Bool {
   scale = if distance < 1e-100 { magnifier } else { 1.0 }
   is_in_cube(point, center, distance) and ((point - center) * scale).length() <= distance * scale
 }
@@ -45,8 +45,8 @@ spec fn is_in_cube(point: Vec3, center: Vec3, distance: F64) -> Bool {
 }
 
 // Whether two points are no farther apart than the distance, but for rounding. This measures in
-// distances, so no slip in `is_within` can hide here. The prover can't follow the squares of those
-// beyond this range.
+// distances, so no slip in `is_within_spec` can hide here. The prover can't follow the squares of
+// those beyond this range.
 internal spec fn is_no_farther(one: Vec3, other: Vec3, distance: F64) -> Bool {
   opaque
   if 1e-25 <= distance <= 1e25 { ((one - other) / distance).length() <= 1.0 + 1e-14 }
@@ -71,7 +71,7 @@ internal proof fn stays_near(
 }
 
 proof fn unmagnified(point: Vec3, center: Vec3, distance: F64) {
-  require 1e-25 <= distance, is_within(point, center, distance)
+  require 1e-25 <= distance, is_within_spec(point, center, distance)
 
   claim (point - center).length() <= distance
 

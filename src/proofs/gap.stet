@@ -65,7 +65,8 @@ spec fn EdgePoint.across(self, surface: Surface, frame: Frame, end: End) -> F64 
     + place_of(surface, frame, @high, end).x * F64.from_bits(@high_weight)
 }
 
-spec fn EdgePoint.is_in_box(self, surface: Surface, frame: Frame, end: End) -> Bool {
+// Whether a point of an edge is within the box's width, on the way toward one end.
+spec fn EdgePoint.is_between_ends(self, surface: Surface, frame: Frame, end: End) -> Bool {
   opaque
   place_of(surface, frame, @low, end).x.abs() <= 1e6
     and place_of(surface, frame, @high, end).x.abs() <= 1e6
@@ -81,7 +82,7 @@ spec fn Site.is_toward(self, surface: Surface, frame: Frame, end: End) -> Bool {
   match self {
     :at_vertex(vertex) => end_of(surface, frame, vertex) == end
     :on_edge(point) => if places.passes_back(surface, frame, point.low, point.high) {
-      point.is_in_box(surface, frame, end)
+      point.is_between_ends(surface, frame, end)
     } else {
       end_of(surface, frame, point.low) == end and end_of(surface, frame, point.high) == end
     }
@@ -92,9 +93,11 @@ proof fn is_at_one_end(surface: Surface, frame: Frame, point: EdgePoint) {
   require not frame.is_flat()
   require 0 <= point.low < surface.positions.size, 0 <= point.high < surface.positions.size
 
-  claim not (point.is_in_box(surface, frame, :left) and point.is_in_box(surface, frame, :right))
+  claim not (point.is_between_ends(surface, frame, :left)
+    and point.is_between_ends(surface, frame, :right))
 
-  if point.is_in_box(surface, frame, :left) and point.is_in_box(surface, frame, :right) {
+  if point.is_between_ends(surface, frame, :left)
+      and point.is_between_ends(surface, frame, :right) {
     places.are_a_turn_apart(surface, frame, point.low)
     places.are_a_turn_apart(surface, frame, point.high)
     stay_apart(
@@ -118,7 +121,7 @@ proof fn stay_apart(a_left: F64, a_right: F64, u: F64, b_left: F64, b_right: F64
 }
 
 // A corner on the edge that's opposite corner `k` of a part at the back is in the box at that end.
-proof fn finds_in_box(
+proof fn finds_between_ends(
   surface: Surface,
   frame: Frame,
   part: Part,
@@ -127,11 +130,11 @@ proof fn finds_in_box(
   end: End,
 ) {
   require places.is_cut_from(corner, surface, frame, part), part.end == end
-  require clip.are_near(places_of(surface, frame, part)), 0 <= k < 3, corner.weights[k] == 0.0
+  require clip.are_near_box(places_of(surface, frame, part)), 0 <= k < 3, corner.weights[k] == 0.0
 
   spec (face, i, j) = (surface.faces[part.face], (k + 1) % 3, (k + 2) % 3)
   claim edge_point(face[i], corner.weights[i], face[j], corner.weights[j])
-    .is_in_box(surface, frame, end)
+    .is_between_ends(surface, frame, end)
 
   places.places_vertex(surface, frame, part, j)
   [a, b, c] = places_of(surface, frame, part)
@@ -164,7 +167,7 @@ proof fn site_goes_with_corner(
 ) {
   require not frame.is_flat(), places.is_cut_from(corner, surface, frame, part)
   require site_on(surface, part.face, corner.weights) == site
-  require places.is_near(surface, frame, part.face)
+  require places.is_face_near_box(surface, frame, part.face)
 
   claim if places.lies_toward(surface, frame, part, end) { site.is_toward(surface, frame, end) }
   claim if site.is_toward(surface, frame, end) { clip.is_toward(corner.place, end) }
@@ -185,7 +188,7 @@ proof fn site_goes_with_corner(
 
   places.sorts_edge(surface, frame, part, i, j)
   if part.end is some(own_end) {
-    finds_in_box(surface, frame, part, corner, k, own_end)
+    finds_between_ends(surface, frame, part, corner, k, own_end)
     is_at_one_end(surface, frame, point)
   }
 }
@@ -248,8 +251,8 @@ proof fn vertex_keeps_to(
     halves(own.place.x)
   }
 
-  if places.is_near(surface, frame, piece.face)
-      and places.is_near(surface, frame, source.face)
+  if places.is_face_near_box(surface, frame, piece.face)
+      and places.is_face_near_box(surface, frame, source.face)
       and site_at(surface, vertex) is some(site) {
     prove every own in piece.corners {
       if site_on(surface, piece.face, own.weights) == site { site.is_toward(surface, frame, end) }

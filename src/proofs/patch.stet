@@ -263,11 +263,11 @@ proof fn aims_corner(places: [Vec3; 3], corner: Corner, vertex: Vertex) {
 
   claim vertex.is_aimed_on(places)
 
-  if clip.are_near(places) {
+  if clip.are_near_box(places) {
     point = geometry.point_on([0, 1, 2], corner.weights, places)
     converts(corner.place.x, point.x)
     converts(corner.place.y, point.y)
-    clip.stays_near_box(corner.place.z, point.z)
+    clip.stays_about_in_box(corner.place.z, point.z)
   }
 }
 

@@ -18,7 +18,7 @@ spec fn drift_after(n: Int) -> F64 { (F64(n.clamp(0, 6)) + 1.0) * 1.3e-8 }
 
 spec fn is_placed(corner: Corner, places: [Vec3; 3], n: Int) -> Bool {
   opaque
-  if are_near(places) {
+  if are_near_box(places) {
     is_placed_along(corner, places, 0, n)
       and is_placed_along(corner, places, 1, n)
       and is_placed_along(corner, places, 2, n)
@@ -33,7 +33,7 @@ spec fn is_close(x: F64, xs: Column, weights: Weights, drift: F64) -> Bool {
   x.abs() <= 2e6 and (x - weighed(xs, weights)).abs() <= drift
 }
 
-spec fn is_near(xs: Column) -> Bool {
+spec fn is_column_near_box(xs: Column) -> Bool {
   xs[0].abs() <= 1e6 and xs[1].abs() <= 1e6 and xs[2].abs() <= 1e6
 }
 
@@ -50,7 +50,7 @@ proof fn starts_placed(corner: Corner, places: [Vec3; 3], k: Int) {
 
   claim is_placed(corner, places, 0)
 
-  if are_near(places) {
+  if are_near_box(places) {
     starts_close(column(places, 0), corner.weights, k)
     starts_close(column(places, 1), corner.weights, k)
     starts_close(column(places, 2), corner.weights, k)
@@ -58,7 +58,7 @@ proof fn starts_placed(corner: Corner, places: [Vec3; 3], k: Int) {
 }
 
 proof fn starts_close(xs: Column, weights: Weights, k: Int) {
-  require is_near(xs),
+  require is_column_near_box(xs),
     0 <= k < 3,
     every i in 0..3 {
       identical(weights[i], if i == k { 1.0 } else { 0.0 })
@@ -102,7 +102,7 @@ proof fn places_cut(inside: Corner, outside: Corner, places: [Vec3; 3], n: WallI
   claim if wall.parts(inside, outside) { is_placed(wall.cut(inside, outside), places, n + 1) }
 
   prove drift_after(n) <= drift_after(n + 1)
-  if are_near(places) and wall.parts(inside, outside) {
+  if are_near_box(places) and wall.parts(inside, outside) {
     // Both ends' weights are bounded, which bounds the rounding of their mix.
     about_one(inside, n)
     about_one(outside, n)
@@ -125,7 +125,7 @@ proof fn places_cut_along(
   axis: Axis,
   n: WallIndex,
 ) {
-  require are_near(places), nth_wall(n).parts(inside, outside)
+  require are_near_box(places), nth_wall(n).parts(inside, outside)
   require are_about_one(inside.weights), is_placed(inside, places, n)
   require are_about_one(outside.weights), is_placed(outside, places, n)
 
@@ -202,7 +202,7 @@ proof fn stays_close(
   cut: F64,
   drift: F64,
 ) {
-  require is_near(xs), are_shares(inner, outer), 0.0 <= drift <= 1e-6
+  require is_column_near_box(xs), are_shares(inner, outer), 0.0 <= drift <= 1e-6
   require are_about_one(a), is_close(x, xs, a, drift), are_about_one(b), is_close(y, xs, b, drift)
   require cut.abs() <= 5e6, (cut - (x * inner + y * outer)).abs() <= 4e-9
 
@@ -225,13 +225,15 @@ proof fn stays_close(
 }
 
 proof fn weighs_little(xs: Column, weights: Weights) {
-  require is_near(xs), are_about_one(weights)
+  require is_column_near_box(xs), are_about_one(weights)
 
   claim weighed(xs, weights).abs() <= 1.2e6
 }
 
 proof fn weighs_evenly(xs: Column, a: Weights, inner: F64, b: Weights, outer: F64, mixed: Weights) {
-  require is_near(xs), are_shares(inner, outer), is_mix(mixed[0], a[0], inner, b[0], outer)
+  require is_column_near_box(xs),
+    are_shares(inner, outer),
+    is_mix(mixed[0], a[0], inner, b[0], outer)
   require is_mix(mixed[1], a[1], inner, b[1], outer), is_mix(mixed[2], a[2], inner, b[2], outer)
 
   claim weighed(xs, mixed).abs() <= 1e7
@@ -274,7 +276,7 @@ spec fn is_end_in_box(end: Corner, places: [Vec3; 3], n: Int) -> Bool {
 
 // An edge that's clipped by itself stays in place, just as a piece does.
 proof fn stretch_stays_placed(from: Vec3, to: Vec3, n: Int) {
-  require are_near([from, to, to]), 0 <= n <= 6
+  require are_near_box([from, to, to]), 0 <= n <= 6
   decreases n
 
   spec places = [from, to, to]
@@ -309,8 +311,8 @@ proof fn pulls_in(end: Corner, other: Corner, places: [Vec3; 3], n: WallIndex) {
   if wall.parts(other, end) { cut_corner(other, end, n) }
 }
 
-proof fn ends_near_box(end: Corner, places: [Vec3; 3]) {
-  require is_end_in_box(end, places, 6), are_near(places)
+proof fn ends_about_in_box(end: Corner, places: [Vec3; 3]) {
+  require is_end_in_box(end, places, 6), are_near_box(places)
 
   claim is_within_face(end.weights)
     and is_about_in_box(geometry.point_on([0, 1, 2], end.weights, places))
@@ -319,12 +321,12 @@ proof fn ends_near_box(end: Corner, places: [Vec3; 3]) {
   point = geometry.point_on([0, 1, 2], end.weights, places)
 
   // On each axis, the end is between the walls, and its point is close to it.
-  stays_near_box(end.place.x, point.x)
-  stays_near_box(end.place.y, point.y)
-  stays_near_box(end.place.z, point.z)  // The depth is no different.
+  stays_about_in_box(end.place.x, point.x)
+  stays_about_in_box(end.place.y, point.y)
+  stays_about_in_box(end.place.z, point.z)  // The depth is no different.
 }
 
-internal proof fn stays_near_box(x: F64, exact: F64) {
+internal proof fn stays_about_in_box(x: F64, exact: F64) {
   require x.abs() <= 1.0, (x - exact).abs() <= 9.2e-8
 
   claim exact.abs() <= 1.0 + 1e-6

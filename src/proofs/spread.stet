@@ -74,7 +74,7 @@ spec fn Search.extends(self, earlier: Search) -> Bool {
 spec fn leaves_by(surface: Surface, frame: Frame, piece: Piece, k: Int, toward: End) -> Bool {
   0 <= piece.face < surface.faces.size
     and piece.part() == part_of(surface, frame, piece.face, toward)
-    and reach.is_in_box(surface, frame, 3 * piece.face + k, toward)
+    and reach.is_edge_in_box(surface, frame, 3 * piece.face + k, toward)
 }
 
 proof fn runs_along_edge(surface: Surface, frame: Frame, piece: Piece, k: Int) {
@@ -222,7 +222,7 @@ proof fn closes(
 
   prove every from in 0..3 * surface.faces.size {
     if group.has(part_of(surface, frame, from / 3, toward))
-        and reach.is_in_box(surface, frame, from, toward) {
+        and reach.is_edge_in_box(surface, frame, from, toward) {
       is_crossed(surface, frame, pieces, from, toward)
     }
   }
