@@ -9,6 +9,7 @@ part proofs/clip, proofs/halves, proofs/placing
 import vectors { Axis, vec3 }
 import ./angles { End }
 import ./geometry { Face, Vec3, Weights, is_within_face }
+import ./margins { max_corner_drift, max_step_drift }
 
 // A corner of a piece. `place` is in the box's coordinates, where the walls are at -1 and 1.
 internal data Corner { weights: Weights, place: Vec3 }
@@ -91,7 +92,9 @@ internal spec fn Corner.is_true_to(self, places: [Vec3; 3]) -> Bool {
   opaque
   error = @place - geometry.point_on([0, 1, 2], @weights, places)
   if are_near_box(places) {
-    error.x.abs() <= 9.2e-8 and error.y.abs() <= 9.2e-8 and error.z.abs() <= 9.2e-8
+    error.x.abs() <= max_corner_drift
+      and error.y.abs() <= max_corner_drift
+      and error.z.abs() <= max_corner_drift
   }
 }
 

@@ -8,6 +8,7 @@ import ./clip { Corner }
 import ./frame { Frame }
 import ./geometry { Face, Vec3, Weights }
 import ./lists { starts_with }
+import ./margins { max_corner_drift, max_edge_drift, min_rounded_turn }
 import ./parts { Part, part_of }
 import ./places { end_of, place_of, places_of }
 import ./problem { Problem }

@@ -8,6 +8,7 @@ import ./angles { End }
 import ./clip { Corner }
 import ./frame { Frame, unrolls }
 import ./geometry { Face, Vec3, Weights }
+import ./margins { min_rounded_turn }
 import ./parts { Part, part_of }
 import ./surface { Surface }
 
@@ -243,5 +244,5 @@ internal proof fn are_a_turn_apart(surface: Surface, frame: Frame, vertex: Int) 
 
   spec (left, right) =
     (place_of(surface, frame, vertex, :left).x, place_of(surface, frame, vertex, :right).x)
-  claim if left.abs() <= 1e6 and right.abs() <= 1e6 { right - left >= 2.000000198 }
+  claim if left.abs() <= 1e6 and right.abs() <= 1e6 { right - left >= min_rounded_turn }
 }

@@ -7,6 +7,7 @@ import ./axis { Axis, Spindle }
 import ./clip
 import ./fade { Fade }
 import ./geometry { Vec3, Weights, is_size }
+import ./margins { max_span, min_turn }
 import ./problem { Problem }
 
 // The start is the middle of the box, and its distance from the axis is the radius.
@@ -26,9 +27,6 @@ pub type Width = length(F64) | all_round
 // in a ring or a tunnel.
 pub type Side = outside | inside
 
-// All the way round, in turns. The gap lets each end keep its own vertices.
-const max_span = 1.0 - 1e-7
-
 // A wrap that has been put at its start. `middle` is as the spindle measures it, and `scale` takes
 // a difference from that to the box's coordinates.
 internal type Sleeve {
@@ -38,7 +36,7 @@ internal type Sleeve {
   side: Side,
   internal readonly smallest_size: F64,
 }
-  claim not @scale.x < 2.0000002  // So a whole turn is wider than the box.
+  claim not @scale.x < min_turn  // So a whole turn is wider than the box.
 
 internal fn Wrap.has_sizes(self) -> Bool {
   is_size(@height) and is_size(@depth) and match @width {
@@ -140,7 +138,7 @@ internal proof fn unrolls(sleeve: Sleeve, position: Vec3, end: End?) {
 }
 
 proof fn scales(angle: F64, scale: F64) {
-  require not scale < 2.0000002
+  require not scale < min_turn
 
   claim if not angle < 0.0 { not angle * scale < 0.0 }
   claim if not angle > 0.0 { not angle * scale > 0.0 }

@@ -71,7 +71,7 @@ spec fn EdgePoint.is_between_ends(self, surface: Surface, frame: Frame, end: End
   place_of(surface, frame, @low, end).x.abs() <= 1e6
     and place_of(surface, frame, @high, end).x.abs() <= 1e6
     and are_weights(F64.from_bits(@low_weight), F64.from_bits(@high_weight))
-    and @across(surface, frame, end).abs() <= 1.0 + 9.5e-8
+    and @across(surface, frame, end).abs() <= 1.0 + max_edge_drift
 }
 
 spec fn are_weights(u: F64, v: F64) -> Bool {
@@ -112,12 +112,12 @@ proof fn is_at_one_end(surface: Surface, frame: Frame, point: EdgePoint) {
 }
 
 proof fn stay_apart(a_left: F64, a_right: F64, u: F64, b_left: F64, b_right: F64, v: F64) {
-  require a_left.abs() <= 1e6, a_right.abs() <= 1e6, a_right - a_left >= 2.000000198
-  require b_left.abs() <= 1e6, b_right.abs() <= 1e6, b_right - b_left >= 2.000000198
+  require a_left.abs() <= 1e6, a_right.abs() <= 1e6, a_right - a_left >= min_rounded_turn
+  require b_left.abs() <= 1e6, b_right.abs() <= 1e6, b_right - b_left >= min_rounded_turn
   require are_weights(u, v)
 
-  claim not ((a_left * u + b_left * v).abs() <= 1.0 + 9.5e-8
-    and (a_right * u + b_right * v).abs() <= 1.0 + 9.5e-8)
+  claim not ((a_left * u + b_left * v).abs() <= 1.0 + max_edge_drift
+    and (a_right * u + b_right * v).abs() <= 1.0 + max_edge_drift)
 }
 
 // A corner on the edge that's opposite corner `k` of a part at the back is in the box at that end.
@@ -146,12 +146,13 @@ proof fn finds_between_ends(
 proof fn weighs_two(xs: [F64; 3], weights: Weights, x: F64, k: Int) {
   require xs[0].abs() <= 1e6, xs[1].abs() <= 1e6, xs[2].abs() <= 1e6, x.abs() <= 1.0
   require geometry.is_within_face(weights), 0 <= k < 3, weights[k] == 0.0
-  require (x - (xs[0] * weights[0] + xs[1] * weights[1] + xs[2] * weights[2])).abs() <= 9.2e-8
+  require (x - (xs[0] * weights[0] + xs[1] * weights[1] + xs[2] * weights[2])).abs()
+    <= max_corner_drift
 
   spec (i, j) = ((k + 1) % 3, (k + 2) % 3)
   claim are_weights(weights[i], weights[j]) and are_weights(weights[j], weights[i]) by { cases k }
-  claim (xs[i] * weights[i] + xs[j] * weights[j]).abs() <= 1.0 + 9.5e-8 by { cases k }
-  claim (xs[j] * weights[j] + xs[i] * weights[i]).abs() <= 1.0 + 9.5e-8 by { cases k }
+  claim (xs[i] * weights[i] + xs[j] * weights[j]).abs() <= 1.0 + max_edge_drift by { cases k }
+  claim (xs[j] * weights[j] + xs[i] * weights[i]).abs() <= 1.0 + max_edge_drift by { cases k }
 
   prove weights[0] <= 1.1 and weights[1] <= 1.1 and weights[2] <= 1.1
 }

@@ -272,7 +272,7 @@ proof fn aims_corner(places: [Vec3; 3], corner: Corner, vertex: Vertex) {
 }
 
 proof fn converts(x: F64, exact: F64) {
-  require x.abs() <= 1.0, (x - exact).abs() <= 9.2e-8
+  require x.abs() <= 1.0, (x - exact).abs() <= max_corner_drift
 
   claim (2.0 * ((x + 1.0) / 2.0) - 1.0 - exact).abs() <= 1e-6
 }

@@ -14,7 +14,7 @@ spec fn weighed(xs: Column, weights: Weights) -> F64 {
 }
 
 // Each wall may add a little rounding.
-spec fn drift_after(n: Int) -> F64 { (F64(n.clamp(0, 6)) + 1.0) * 1.3e-8 }
+spec fn drift_after(n: Int) -> F64 { (F64(n.clamp(0, 6)) + 1.0) * max_step_drift }
 
 spec fn is_placed(corner: Corner, places: [Vec3; 3], n: Int) -> Bool {
   opaque
@@ -327,7 +327,7 @@ proof fn ends_about_in_box(end: Corner, places: [Vec3; 3]) {
 }
 
 internal proof fn stays_about_in_box(x: F64, exact: F64) {
-  require x.abs() <= 1.0, (x - exact).abs() <= 9.2e-8
+  require x.abs() <= 1.0, (x - exact).abs() <= max_corner_drift
 
   claim exact.abs() <= 1.0 + 1e-6
 }
