@@ -3,7 +3,7 @@
 import ./axis { Spindle }
 import ./frame { Frame, check_ratio }
 import ./problem { Problem }
-import ./starts
+import ./starts { clear_weight }
 import ./surface { Anchor, Surface }
 import ./wrap { Sleeve, Wrap }
 
@@ -25,7 +25,7 @@ internal fn Aim.new(surface: Surface, start: Anchor, wrap: Wrap) -> Aim fails Pr
 
   claim if succeeds {
     every k in 0..3 {
-      if start.weights[k] > 1e-4 { result.start.weights[k] > 0.0 }
+      if start.weights[k] > clear_weight { result.start.weights[k] > 0.0 }
     }
   }
 

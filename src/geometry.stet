@@ -103,9 +103,13 @@ internal fn point_at(corners: [Vec3; 3], weights: Weights) -> Vec3 {
   a + (b - a) * weights[1] + (c - a) * weights[2]
 }
 
+// Three weights add up to about 1, so one of them is over this. It's a little under a third, to
+// allow for their error.
+internal const heavy_weight = 0.3
+
 // A corner that has a good part of the weight, and so one that no rounding takes it all from.
 internal fn heavy_corner(weights: Weights) -> Int {
-  if weights[1] > 0.3 { 1 } else if weights[2] > 0.3 { 2 } else { 0 }
+  if weights[1] > heavy_weight { 1 } else if weights[2] > heavy_weight { 2 } else { 0 }
 }
 
 // Points out of the triangle's front, and is as long as twice its area.

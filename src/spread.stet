@@ -25,8 +25,8 @@ type Search {
   start: ProofOnly<Anchor>,
   pieces: List<Piece> = [],
 
-  // The number of each part that has been tried. It's a Set, so that a small patch costs no more on
-  // a large mesh.
+  // The number of each part that has its piece, or is found to be due none. It's a Set, so that a
+  // small patch costs no more on a large mesh.
   tried: Set<Int> = Set(),
 
   // The ways in which edges with many faces have been crossed.
@@ -212,6 +212,8 @@ fn Search.enter(edit self, surface: Surface, frame: Frame, part: Part, across: (
   if @tried.has(part.number()) { return }
 
   if turning.facing_if_passable(surface, frame, part.face) is some(facing) {
+    // This only rules out one way in. Another may keep to its side, so the part isn't marked as
+    // tried. The other reasons to leave a part out hold however the picture comes to it.
     if across is some((from, to)) and not keeps_to_side(surface, from, to) { return }
     if piece_of(surface, frame, part, facing) is some(piece) { @pieces.push(piece) }
   }

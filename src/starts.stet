@@ -1,10 +1,20 @@
 // Decides whether a start is on an edge or a vertex, given that its weights were rounded.
+//
+// There are two ways to put it there, since one comes before there's a box and the other after.
+// `off_axis` decides where a wrap's box goes. A corner on the axis has no angle, so even a trace of
+// weight there, of either sign, has to go, and the rest are scaled to add up to 1 again. `settle`
+// has a box that the start mustn't leave, so it moves one weight at a time, and keeps only the
+// moves that stay inside.
 
 import ./axis { Spindle }
 import ./clip
 import ./frame { Frame }
 import ./geometry { Weights }
 import ./surface { Anchor, Surface, weight_slack }
+
+// The claims say that a start never loses a weight that's over this. It's ten times `weight_slack`,
+// but isn't worked out from it, so that a slip there can't loosen the claims too.
+internal const clear_weight = 1e-4
 
 // A start on a face that the axis touches will only do if it's on another face too. Then it's put
 // right on their edge or vertex, so that its measures are that other face's.
@@ -13,7 +23,7 @@ internal fn off_axis(surface: Surface, spindle: Spindle, start: Anchor) -> Ancho
 
   claim if result is some(found) {
     found.face == start.face and every k in 0..3 {
-      if start.weights[k] > 1e-4 { found.weights[k] > 0.0 }
+      if start.weights[k] > clear_weight { found.weights[k] > 0.0 }
     }
   }
 
@@ -29,7 +39,7 @@ fn without_slack(weights: Weights) -> Weights {
   proved require every k in 0..3 { weights[k] <= 2.0 }
 
   claim every k in 0..3 {
-    if weights[k] > 1e-4 { result[k] > 0.0 }
+    if weights[k] > clear_weight { result[k] > 0.0 }
   } by {
     cases k
   }
@@ -52,7 +62,7 @@ internal fn settle(surface: Surface, frame: Frame, start: Anchor) -> Anchor {
 
   // A start that's well inside its face isn't put on an edge, and so can't begin on another face.
   claim every k in 0..3 {
-    if start.weights[k] > 1e-4 { result.weights[k] > 0.0 }
+    if start.weights[k] > clear_weight { result.weights[k] > 0.0 }
   }
 
   // One that's exactly on an edge stays there.
@@ -67,9 +77,9 @@ internal fn settle(surface: Surface, frame: Frame, start: Anchor) -> Anchor {
   var settled = Anchor { face: start.face, weights: [1.0 - v - w, v, w] }
   heaviest = geometry.heavy_corner(start.weights)
   spec first = settled.weights
-  prove start.weights[heaviest] > 0.3 and first[heaviest] > 0.0
+  prove start.weights[heaviest] > geometry.heavy_weight and first[heaviest] > 0.0
   prove every j in 0..3 {
-    if start.weights[j] > 1e-4 { first[j] > 0.0 }
+    if start.weights[j] > clear_weight { first[j] > 0.0 }
   }
 
   for k in 0..3 {
