@@ -34,7 +34,7 @@ pub type Problem = problem.Problem
 // Cuts the patch that's in the projector's box and connected to `start`. The work depends on the
 // size of the patch, and not on the size of the mesh.
 pub fn cut(surface: Surface, start: Anchor, projector: Projector) -> Patch fails Problem {
-  // So the claims on that function, which are the package's rules, hold of this one.
+  // So the package's rules, which are claimed in src/cut.stet, hold of this function.
   claim same as cutting.cut
   claim terminates
 

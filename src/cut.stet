@@ -1,10 +1,13 @@
 // The steps of a cut, from checking what the caller gave to joining the pieces.
+//
+// `cut` and `wrap` each work out a box, and return what `cut_with` does. So the rules are stated
+// once, on that function.
 
 import ./aim { Aim }
 import ./connected { are_connected }
 import ./frame { Frame }
 import ./geometry
-import ./parts { Part, part_of }
+import ./parts { Part }
 import ./patch { Patch }
 import ./problem { Problem }
 import ./projector { Projector }
@@ -16,74 +19,25 @@ import ./turning
 import ./wrap as wraps { Wrap }
 
 pub fn cut(surface: Surface, start: Anchor, projector: Projector) -> Patch fails Problem {
-  // An empty patch would meet all the claims below.
-  claim if succeeds { result.triangles.size > 0 }
+  spec frame = Frame.new(projector)
 
-  // Each triangle is anchored to the one face that it names, and neighbors share their vertices.
+  // So the rules on `cut_with` hold of a flat cut, whose box looks along the caller's direction.
   claim if succeeds {
-    patch.are_shared(surface, result.vertices) and every triangle in result.triangles {
-      patch.are_on(surface, result.vertices, triangle.vertices, triangle.face)
-        and geometry.are_distinct_spec(surface.faces[triangle.face])
-    }
+    identical(result, cut_with(surface, start, frame)) and frame.looks_along(projector.direction)
   }
 
-  // A vertex on an edge or a vertex of the mesh is used by each face of the patch that meets there.
+  claim if fails :start_turned_away { may_be_turned_away(surface, start) }
+
+  // Each face is all one part here, so the rule on cracks has no exception.
   claim if succeeds {
     patch.have_no_cracks(surface, result.vertices, result.triangles)
-  }
-
-  // Each vertex blends only what the caller gave for the corners of a face that it's drawn on.
-  claim if succeeds {
-    patch.follow_own_faces(surface, result.vertices, result.triangles)
-      and result.source_count == surface.positions.size
-  }
-
-  // The patch never jumps to a disconnected surface.
-  claim if succeeds {
-    every triangle in result.triangles { are_connected(surface.faces, start.face, triangle.face) }
-  }
-
-  // Nor does it spread by a path that leaves the box, changes sides of a sheet, or crosses a face
-  // that's turned away and isn't a sliver.
-  claim if succeeds {
-    every triangle in result.triangles {
-      reaches(surface, Frame.new(projector), start, triangle.face)
-    }
-  }
-
-  // It leaves out no face that it can reach, unless that has no area or is a turned-away sliver.
-  claim if succeeds {
-    every face in 0..surface.faces.size {
-      if reaches(surface, Frame.new(projector), start, face) {
-        patch.has_face(result.triangles, face) or stays_bare(surface, Frame.new(projector), face)
-      }
-    }
-  }
-
-  // It never lands on a face that, as the caller gave it, is turned away from their direction.
-  claim if succeeds { Frame.new(projector).looks_along(projector.direction) }
-  claim if succeeds {
-    every triangle in result.triangles {
-      0.0 < triangle.opacity <= 1.0
-        and Frame.new(projector).sees_front_of(surface.given_corners(triangle.face))
-    }
-  }
-
-  // A start on a sliver isn't refused as turned away.
-  claim if fails :start_turned_away {
-    surface.holds(start) and not geometry.is_sliver_spec(surface.given_corners(start.face))
-  }
-
-  // Nothing spills out of the box, and each vertex shows the point of the picture that's over it.
-  claim if succeeds {
-    every vertex in result.vertices { vertex.is_aimed(surface, Frame.new(projector)) }
   }
 
   cut_with(surface, start, Frame.new(projector))
 }
 
 pub fn wrap(surface: Surface, start: Anchor, label: Wrap) -> Patch fails Problem {
-  // So the claims on `cut_with` hold of a wrap.
+  // So the rules on `cut_with` hold of a wrap, whose box is put at its start.
   claim if succeeds {
     aimed = Aim.new(surface, start, label)
     aimed.start.face == start.face
@@ -91,31 +45,45 @@ pub fn wrap(surface: Surface, start: Anchor, label: Wrap) -> Patch fails Problem
       and identical(result, cut_with(surface, aimed.start, aimed.frame))
   }
 
-  claim if fails :start_turned_away {
-    surface.holds(start) and not geometry.is_sliver_spec(surface.given_corners(start.face))
-  }
+  claim if fails :start_turned_away { may_be_turned_away(surface, start) }
 
   aim = Aim.new(surface, start, label)
   cut_with(surface, aim.start, aim.frame)
 }
 
-// Its claims are those of `cut`, for either kind of box. They differ where a face has two parts.
-fn cut_with(surface: Surface, start: Anchor, frame: Frame) -> Patch fails Problem {
+// Cuts with either kind of box. Its claims are the package's rules.
+//
+// A path goes from part to part. A face at the back of a wrap has a part for each end of the
+// picture, and any other face is all one part.
+internal fn cut_with(surface: Surface, start: Anchor, frame: Frame) -> Patch fails Problem {
   claim never panics
   claim terminates
+
+  // The patch has a triangle. An empty one would meet most of the claims below.
   claim if succeeds { result.triangles.size > 0 }
+
+  // It stays on its faces. Each triangle is anchored to the one face that it names, and each vertex
+  // blends only what the caller gave for the corners of a face that it's drawn on.
   claim if succeeds {
-    patch.are_shared(surface, result.vertices) and every triangle in result.triangles {
+    every triangle in result.triangles {
       patch.are_on(surface, result.vertices, triangle.vertices, triangle.face)
         and geometry.are_distinct_spec(surface.faces[triangle.face])
     }
   }
 
-  // A face at the back needn't use a vertex that's toward an end whose part wasn't reached.
+  claim if succeeds {
+    patch.follow_own_faces(surface, result.vertices, result.triangles)
+      and result.source_count == surface.positions.size
+  }
+
+  // It has no cracks. A vertex on an edge or a vertex of the mesh has no duplicate, and is used by
+  // each face of the patch that meets there. But a face at the back needn't use one that's toward
+  // an end whose part wasn't reached.
+  claim if succeeds { patch.are_shared(surface, result.vertices) }
   claim if succeeds {
     every at, vertex in result.vertices {
       every part: Part {
-        if reaches_part(surface, frame, start, part)
+        if reaches(surface, frame, start, part)
             and patch.has_face(result.triangles, part.face)
             and vertex.is_on(surface, part.face)
             and patch.is_in_half(vertex.uv.x, part.end) {
@@ -125,44 +93,28 @@ fn cut_with(surface: Surface, start: Anchor, frame: Frame) -> Patch fails Proble
     }
   }
 
-  claim if succeeds {
-    patch.follow_own_faces(surface, result.vertices, result.triangles)
-      and result.source_count == surface.positions.size
-  }
-
+  // It never jumps to a disconnected surface.
   claim if succeeds {
     every triangle in result.triangles { are_connected(surface.faces, start.face, triangle.face) }
   }
 
-  claim if succeeds {
-    every triangle in result.triangles {
-      reaches_part(surface, frame, start, part_of(surface, frame, triangle.face, :left))
-        or reaches_part(surface, frame, start, part_of(surface, frame, triangle.face, :right))
-    }
-  }
-
-  claim if succeeds {
-    every part: Part {
-      if 0 <= part.face < surface.faces.size and reaches_part(surface, frame, start, part) {
-        patch.has_face(result.triangles, part.face) or stays_bare(surface, frame, part.face)
-      }
-    }
-  }
-
-  // Each triangle keeps to the end of a part that was reached, so none runs across the gap or uses
-  // a vertex of the other end. And each part that's reached has a triangle at its own end.
+  // Nor does it spread by a path that leaves the box, changes sides of a sheet, or crosses a face
+  // that's turned away and isn't a sliver. Each triangle also keeps to its part's end of a wrap, so
+  // none runs across the gap or uses a vertex of the other end.
   claim if succeeds {
     every triangle in result.triangles {
       any part: Part {
-        reaches_part(surface, frame, start, part)
+        part.is_on(surface, frame)
+          and reaches(surface, frame, start, part)
           and triangle.keeps_to(surface, frame, part, result.vertices)
       }
     }
   }
 
+  // It leaves out no part that it can reach, unless that has no area or is a turned-away sliver.
   claim if succeeds {
     every part: Part {
-      if 0 <= part.face < surface.faces.size and reaches_part(surface, frame, start, part) {
+      if 0 <= part.face < surface.faces.size and reaches(surface, frame, start, part) {
         stays_bare(surface, frame, part.face) or any triangle in result.triangles {
           triangle.keeps_to(surface, frame, part, result.vertices)
         }
@@ -170,6 +122,8 @@ fn cut_with(surface: Surface, start: Anchor, frame: Frame) -> Patch fails Proble
     }
   }
 
+  // It never lands on a face that's turned away as the caller gave it, that a wrap's axis touches,
+  // or that would mirror a wrap and isn't thin.
   claim if succeeds {
     every triangle in result.triangles {
       0.0 < triangle.opacity <= 1.0
@@ -179,13 +133,12 @@ fn cut_with(surface: Surface, start: Anchor, frame: Frame) -> Patch fails Proble
     }
   }
 
-  claim if fails :start_turned_away {
-    surface.holds(start) and not geometry.is_sliver_spec(surface.given_corners(start.face))
-  }
-
+  // It stays in the box, and each vertex shows the point of the picture that's over it.
   claim if succeeds {
     every vertex in result.vertices { vertex.is_aimed(surface, frame) }
   }
+
+  claim if fails :start_turned_away { may_be_turned_away(surface, start) }
 
   if not surface.holds(start) { fail :bad_anchor }
   frame.check_precision(surface.first_copy_corners(start.face))
@@ -202,6 +155,15 @@ fn cut_with(surface: Surface, start: Anchor, frame: Frame) -> Patch fails Proble
   joined = patch.join(surface, pieces)
   prove every vertex in joined.vertices { vertex.is_aimed(surface, frame) } by {
     patch.aims_vertex(surface, frame, pieces, vertex)
+  }
+
+  // Each triangle is in a piece, and it's that piece's part which the claims speak of.
+  prove every piece in pieces {
+    piece.part().is_on(surface, frame) and reaches(surface, frame, start, piece.part())
+  }
+
+  prove every triangle in joined.triangles {
+    any piece in pieces { triangle.is_in(surface, piece, joined.vertices) }
   }
 
   prove every triangle in joined.triangles {
@@ -228,11 +190,12 @@ fn cut_with(surface: Surface, start: Anchor, frame: Frame) -> Patch fails Proble
   joined
 }
 
-spec fn reaches(surface: Surface, frame: Frame, start: Anchor, face: Int) -> Bool {
-  reaches_part(surface, frame, start, Part { face, end: none })
+// A start on a sliver is never refused as turned away.
+spec fn may_be_turned_away(surface: Surface, start: Anchor) -> Bool {
+  surface.holds(start) and not geometry.is_sliver_spec(surface.given_corners(start.face))
 }
 
-spec fn reaches_part(surface: Surface, frame: Frame, start: Anchor, part: Part) -> Bool {
+spec fn reaches(surface: Surface, frame: Frame, start: Anchor, part: Part) -> Bool {
   surface.holds(start) and is_reached(surface, frame, starts.settle(surface, frame, start), part)
 }
 

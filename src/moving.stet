@@ -1,22 +1,17 @@
-// Where `follow` puts a patch that `cut` or `wrap` made. These lemmas join the calls' claims.
+// Where `follow` puts a patch. These lemmas join its claims to those of `cut_with`, which makes
+// each patch that `cut` or `wrap` returns.
 
-import ./cut { cut, wrap }
+import ./cut { cut_with }
+import ./frame { Frame }
 import ./geometry { Face, Vec3, Weights, is_among, is_within_face, point_on }
 import ./patch { Patch, Vertex }
-import ./projector { Projector }
 import ./surface { Anchor, Surface }
-import ./wrap as wraps { Wrap }
 
 // Each vertex blends only what the caller gave for the corners of a face that it's drawn on.
-pub proof fn blends_own_face(
-  surface: Surface,
-  start: Anchor,
-  projector: Projector,
-  values: [Vec3],
-) {
+pub proof fn blends_own_face(surface: Surface, start: Anchor, frame: Frame, values: [Vec3]) {
   require values.size == surface.positions.size
 
-  claim if cut(surface, start, projector) returns sticker {
+  claim if cut_with(surface, start, frame) returns sticker {
     every at, vertex in sticker.vertices {
       Anchor { face, weights } = vertex.anchor
       patch.is_drawn_on(sticker.triangles, at, face)
@@ -29,15 +24,10 @@ pub proof fn blends_own_face(
 }
 
 // In any pose that doesn't tear a welded seam, each triangle's corners are within its face.
-pub proof fn stays_within_faces(
-  surface: Surface,
-  start: Anchor,
-  projector: Projector,
-  pose: [Vec3],
-) {
+pub proof fn stays_within_faces(surface: Surface, start: Anchor, frame: Frame, pose: [Vec3]) {
   require is_untorn(surface, pose)
 
-  claim if cut(surface, start, projector) returns sticker {
+  claim if cut_with(surface, start, frame) returns sticker {
     every triangle in sticker.triangles {
       every at in triangle.vertices {
         lies_within(sticker.follow(pose)[at], surface.given_face(triangle.face), pose)
@@ -45,37 +35,7 @@ pub proof fn stays_within_faces(
     }
   }
 
-  if cut(surface, start, projector) returns sticker { patch_stays_within(surface, sticker, pose) }
-}
-
-// The same two, for a wrap.
-pub proof fn wrap_blends_own_face(surface: Surface, start: Anchor, label: Wrap, values: [Vec3]) {
-  require values.size == surface.positions.size
-
-  claim if wrap(surface, start, label) returns sticker {
-    every at, vertex in sticker.vertices {
-      Anchor { face, weights } = vertex.anchor
-      patch.is_drawn_on(sticker.triangles, at, face)
-        and identical(
-          sticker.follow(values)[at],
-          point_on(surface.given_face(face), weights, values),
-        )
-    }
-  }
-}
-
-pub proof fn wrap_stays_within_faces(surface: Surface, start: Anchor, label: Wrap, pose: [Vec3]) {
-  require is_untorn(surface, pose)
-
-  claim if wrap(surface, start, label) returns sticker {
-    every triangle in sticker.triangles {
-      every at in triangle.vertices {
-        lies_within(sticker.follow(pose)[at], surface.given_face(triangle.face), pose)
-      }
-    }
-  }
-
-  if wrap(surface, start, label) returns sticker { patch_stays_within(surface, sticker, pose) }
+  if cut_with(surface, start, frame) returns sticker { patch_stays_within(surface, sticker, pose) }
 }
 
 proof fn patch_stays_within(surface: Surface, sticker: Patch, pose: [Vec3]) {
