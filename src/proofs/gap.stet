@@ -136,7 +136,6 @@ proof fn finds_between_ends(
   claim edge_point(face[i], corner.weights[i], face[j], corner.weights[j])
     .is_between_ends(surface, frame, end)
 
-  places.places_vertex(surface, frame, part, j)
   [a, b, c] = places_of(surface, frame, part)
   weighs_two([a.x, b.x, c.x], corner.weights, corner.place.x, k)
   prove identical([a.x, b.x, c.x][i], place_of(surface, frame, face[i], end).x)
