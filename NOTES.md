@@ -50,8 +50,8 @@ Spreading:
   fade's end, or within a billionth of that angle, is turned away.
 
 The box:
-- The box includes its walls, and a point within a billionth of its half-size of one counts as on it.
-  A face that only touches the box, at a point or along a line, isn't in it.
+- The box includes its walls, and a point within a billionth of its half-size of one counts as on
+  it. A face that only touches the box, at a point or along a line, isn't in it.
 - A box is refused as too small if the patch comes to a face that reaches more than 1e50 half-sizes
   from its center, even if that face only touches it. A face that's turned away doesn't count,
   unless it's a sliver.
